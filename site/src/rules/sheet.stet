@@ -1,0 +1,106 @@
+// The table that the engineer fills in. It holds only what was typed, and never a result.
+import json { Json }
+import ./entry { FlowText, FlowUncertaintyText, GradeText, GradeUncertaintyText }
+
+// The work of testing every reading grows with the fourth power of this.
+pub const max_streams = 100
+
+pub table Quantity | word: Str {
+  flow             | "flow"
+  grade            | "grade"
+}
+
+// Names one reading, which is one instrument or one assay.
+pub data Instrument { stream: Int, quantity: Quantity }
+
+// The cells of one row.
+pub data Typed {
+  name: Text = "",
+  from: Text = "",
+  to: Text = "",
+  flow: FlowText = "",
+  flow_uncertainty: FlowUncertaintyText = "",
+  grade: GradeText = "",
+  grade_uncertainty: GradeUncertaintyText = "",
+}
+
+// A reading that's set aside stays in its cell, but the balance goes without it.
+pub data Stream {
+  key id: Int,
+  typed: Typed,
+  is_product: Bool = false,
+  is_flow_aside: Bool = false,
+  is_grade_aside: Bool = false,
+}
+
+pub fn Stream.label(self) -> Text {
+  if @typed.name.is_blank() { "Stream {@id}" } else { @typed.name.trim() }
+}
+
+pub type Sheet { pub title: Text = "", pub readonly streams: List<Stream> = [] }
+  claim @streams.size <= max_streams
+  // The ids rise down the table, so no two streams share one.
+  // allow(slow-guard): the claim above keeps the list short.
+  claim every later in 0..@streams.size {
+    every earlier in 0..later { @streams[earlier].id < @streams[later].id }
+  }
+
+pub Sheet is Json
+
+pub fn Sheet.new(title: Str = "") -> Sheet { Sheet { title } }
+
+pub fn Sheet.is_full(self) -> Bool { @streams.size >= max_streams }
+
+pub fn Sheet.stream(self, id: Int) -> Stream? { @streams.first_where(stream => stream.id == id) }
+
+// Adds a stream at the bottom, unless the sheet is full.
+pub fn Sheet.add(edit self, typed: Typed, is_product: Bool = false) {
+  claim @streams.size == min(old @streams.size + 1, max_streams)
+  claim every i, stream in old @streams { @streams[i] == stream }
+  claim if not old @is_full() { @streams[@streams.size - 1].typed == typed }
+
+  if @is_full() { return }
+  id = (@streams.last()?.id else 0) + 1
+  @streams.push(Stream { id, typed, is_product })
+}
+
+pub fn Sheet.remove(edit self, id: Int) {
+  claim every stream in @streams { stream.id != id }
+  claim every stream in old @streams { stream.id == id or @streams.has(stream) }
+
+  at = @streams.find_where(stream => stream.id == id) else return
+  _ = @streams.remove(at)
+}
+
+// A reading that's typed afresh is a new one, so it's no longer set aside.
+pub fn Sheet.retype(edit self, id: Int, typed: Typed) {
+  claim @streams.size == old @streams.size
+  claim every i, stream in old @streams {
+    if stream.id == id { @streams[i].typed == typed } else { @streams[i] == stream }
+  }
+
+  at = @streams.find_where(stream => stream.id == id) else return
+  edit stream = @streams[at]
+  if typed.flow != stream.typed.flow { stream.is_flow_aside = false }
+  if typed.grade != stream.typed.grade { stream.is_grade_aside = false }
+  stream.typed = typed
+}
+
+pub fn Sheet.set_aside(edit self, instrument: Instrument, is_aside: Bool) {
+  claim @streams.size == old @streams.size
+  claim every i, stream in old @streams { @streams[i].typed == stream.typed }
+
+  at = @streams.find_where(stream => stream.id == instrument.stream) else return
+  match instrument.quantity {
+    :flow => @streams[at].is_flow_aside = is_aside
+    :grade => @streams[at].is_grade_aside = is_aside
+  }
+}
+
+pub fn Sheet.mark_product(edit self, id: Int, is_product: Bool) {
+  claim @streams.size == old @streams.size
+  claim every i, stream in old @streams { @streams[i].typed == stream.typed }
+
+  at = @streams.find_where(stream => stream.id == id) else return
+  @streams[at].is_product = is_product
+}
