@@ -1,0 +1,27 @@
+import ./plant { Plant }
+import ./sheet { Sheet, Typed }
+
+// Reads lines of "name | from | to | flow | ± | grade | ±", whose last cells may be left off. A
+// name that ends in * is a product.
+pub fn sheet_of(lines: [Str]) -> Sheet {
+  var sheet = Sheet()
+  for line in lines {
+    var cells: List<Text> = line.split('|').list().map(cell => "{cell.trim()}")
+    cells.grow_by(7 - cells.size, "")
+    typed = Typed {
+      name: cells[0].replace("*", ""),
+      from: cells[1],
+      to: cells[2],
+      flow: cells[3],
+      flow_uncertainty: cells[4],
+      grade: cells[5],
+      grade_uncertainty: cells[6],
+    }
+
+    sheet.add(typed, is_product: cells[0].ends_with("*"))
+  }
+
+  sheet
+}
+
+pub fn plant_of(lines: [Str]) -> Plant { Plant.of(sheet_of(lines)) }

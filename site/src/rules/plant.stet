@@ -1,0 +1,182 @@
+// The plant that a sheet describes: its places, the streams between them and their readings.
+import text_search
+import unicode
+import ./entry { Amount, Uncertainty }
+import ./sheet { Instrument, Quantity, Sheet, Stream }
+
+// `deviation` is one standard deviation, in the reading's own unit.
+pub data Reading { amount: Amount, is_exact: Bool, deviation: F64 }
+
+// Only a machine has to balance. Nothing enters a source, and nothing leaves an outlet.
+pub type Role = source | machine | outlet
+
+pub data Place { name: Text, role: Role }
+
+// A stream that joins two places, which are given by their positions in the plant.
+pub data Link {
+  key id: Int,
+  name: Text,
+  from: Size,
+  to: Size,
+  flow: Reading?,
+  grade: Reading?,
+  is_product: Bool,
+}
+
+pub data Plant { places: List<Place>, links: List<Link> }
+
+pub fn Link.reading(self, quantity: Quantity) -> Reading? {
+  match quantity {
+    :flow => @flow
+    :grade => @grade
+  }
+}
+
+// 1 if the stream enters the place, -1 if it leaves, and otherwise 0.
+pub fn Link.direction_at(self, place: Int) -> Int {
+  if @to == place { 1 } else if @from == place { -1 } else { 0 }
+}
+
+pub fn Plant.of(sheet: Sheet) -> Plant {
+  spec connected = sheet.streams.filter(is_connected)
+  claim result.links.size == connected.size
+  claim every i, link in result.links { has_readings_of(link, connected[i]) }
+
+  streams = sheet.streams.filter(is_connected)
+  places = find_places(streams)
+  keys = places.keys()
+  Plant { places: places.values(), links: streams.map(stream => link_for(stream, keys)) }
+}
+
+spec fn has_readings_of(link: Link, stream: Stream) -> Bool {
+  link.id == stream.id
+    and identical(link.flow, flow_reading(stream))
+    and identical(link.grade, grade_reading(stream))
+}
+
+fn link_for(stream: Stream, keys: [PlaceKey]) -> Link {
+  claim has_readings_of(result, stream)
+
+  Link {
+    id: stream.id,
+    name: stream.label(),
+    from: keys.find(source_key(stream)) else panic("every source is a place"),
+    to: keys.find(destination_key(stream)) else panic("every destination is a place"),
+    flow: flow_reading(stream),
+    grade: grade_reading(stream),
+    is_product: stream.is_product,
+  }
+}
+
+pub fn Plant.machines(self) -> List<Size> {
+  var found = List<Size>()
+  for at, place in @places {
+    if place.role == :machine { found.push(at) }
+  }
+
+  found
+}
+
+pub fn Plant.is_feed(self, link: Link) -> Bool { @places[link.from].role == :source }
+
+pub fn Plant.is_outlet(self, link: Link) -> Bool { @places[link.to].role == :outlet }
+
+pub fn Plant.link(self, id: Int) -> Link? { @links.first_where(link => link.id == id) }
+
+// Every reading that takes part in the balance, in the order of the table.
+pub fn Plant.instruments(self) -> List<Instrument> {
+  @links.flat_map(link => {
+    measured = Quantity.all.filter(quantity => link.reading(quantity) is not none)
+    measured.map(quantity => Instrument { stream: link.id, quantity })
+  })
+}
+
+// The same plant, as if this reading had never been taken.
+pub fn Plant.without(self, instrument: Instrument) -> Plant {
+  var rest = copy self
+  for edit link in rest.links {
+    if link.id != instrument.stream { continue }
+    match instrument.quantity {
+      :flow => link.flow = none
+      :grade => link.grade = none
+    }
+  }
+
+  rest
+}
+
+// A row with neither end, or with the same place at both, can't be part of any balance.
+pub fn is_connected(stream: Stream) -> Bool {
+  name_key(stream.typed.from) != name_key(stream.typed.to)
+}
+
+// "Débourbeur" and "debourbeur " are one machine.
+fn name_key(name: Str) -> Text { text_search.fold(unicode.trim(name)) }
+
+// An end that's left blank is outside the plant, at a place that no other stream shares.
+type PlaceKey = named(Text) | outside(stream: Int)
+
+fn place_key(name: Str, stream: Int) -> PlaceKey {
+  folded = name_key(name)
+  if folded.is_empty() { :outside(stream) } else { :named(folded) }
+}
+
+fn source_key(stream: Stream) -> PlaceKey { place_key(stream.typed.from, stream.id) }
+
+fn destination_key(stream: Stream) -> PlaceKey { place_key(stream.typed.to, stream.id) }
+
+// Each place is spelled as it was the first time.
+fn find_places(streams: [Stream]) -> Map<PlaceKey, Place> {
+  var places = Map<PlaceKey, Place>()
+  for stream in streams {
+    note_end(edit places, source_key(stream), stream.typed.from, :source)
+    note_end(edit places, destination_key(stream), stream.typed.to, :outlet)
+  }
+
+  places
+}
+
+fn note_end(edit places: Map<PlaceKey, Place>, place_key: PlaceKey, name: Str, role: Role) {
+  edit place = places.get_or_insert(place_key, Place { name: unicode.trim(name), role })
+  if place.role != role { place.role = :machine }
+}
+
+pub fn flow_reading(stream: Stream) -> Reading? {
+  claim if entry.read_uncertainty(stream.typed.flow_uncertainty) == some(:exact) {
+    is_held_at(result, entry.read_amount(stream.typed.flow))
+  }
+
+  amount = try entry.read_amount(stream.typed.flow)
+  uncertainty = uncertainty_in(stream.typed.flow_uncertainty, entry.usual_flow_uncertainty)
+  reading(amount, uncertainty, stream.is_flow_aside)
+}
+
+pub fn grade_reading(stream: Stream) -> Reading? {
+  claim if entry.read_uncertainty(stream.typed.grade_uncertainty) == some(:exact) {
+    is_held_at(result, entry.read_grade(stream.typed.grade))
+  }
+
+  amount = try entry.read_grade(stream.typed.grade)
+  uncertainty = uncertainty_in(stream.typed.grade_uncertainty, entry.usual_grade_uncertainty)
+  reading(amount, uncertainty, stream.is_grade_aside)
+}
+
+spec fn is_held_at(found: Reading?, typed: Amount?) -> Bool {
+  if found is some(held) { held.is_exact and typed == held.amount } else { typed is none }
+}
+
+fn uncertainty_in(text: Str, usual: Str) -> Uncertainty {
+  entry.read_uncertainty(text) else entry.read_uncertainty(usual) else panic("the usual ones read")
+}
+
+// An exact reading can't be set aside, since the balance would then move it.
+fn reading(amount: Amount, uncertainty: Uncertainty, is_aside: Bool) -> Reading? {
+  deviation = match uncertainty {
+    :exact => return Reading { amount, is_exact: true, deviation: 0.0 }
+    :absolute(size) => entry.to_float(size)
+    :percent(share) => entry.to_float(amount) * entry.to_float(share) / 100.0
+  }
+
+  // Any percentage of nothing is nothing, so such a zero is as good as exact.
+  if is_aside { none } else { Reading { amount, is_exact: deviation == 0.0, deviation } }
+}
