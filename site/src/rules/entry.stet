@@ -1,7 +1,7 @@
 // What may be typed in a cell, and what it means. A cell keeps its text just as it was typed, so
 // each type here is text that's known to read.
 
-type Millionths = Decimal(6)
+pub type Millionths = Decimal(6)
 pub type Amount = Millionths where 0 <= it <= 1_000_000_000
 
 // An Amount counts in millionths.
