@@ -1,0 +1,71 @@
+import ./helpers { plant_of }
+
+fn shown(estimate: Estimate?) -> Text {
+  found = estimate else return "?"
+  "{found.value.to_fixed(2)} ±{found.deviation.to_fixed(2)}"
+}
+
+fn flows_of(lines: [Str]) -> List<Text> {
+  fit = Fit.of(plant_of(lines))
+  List.filled_by(lines.size, link => shown(fit.tons(link, :solids)))
+}
+
+fn grades_of(lines: [Str]) -> List<Text> {
+  fit = Fit.of(plant_of(lines))
+  List.filled_by(lines.size, link => shown(fit.grade(link)))
+}
+
+test "a gap is shared out in proportion to the variances" {
+  // The gap of 9 goes 4 : 4 : 1, and each variance v becomes v - v²/9.
+  lines = ["a | | M | 100 | 2", "b | M | | 60 | 2", "c | M | | 31 | 1"]
+  expect flows_of(lines) == ["96.00 ±1.49", "64.00 ±1.49", "32.00 ±0.94"]
+  fit = Fit.of(plant_of(lines))
+  expect fit.misfit.is_near(9.0, 1e-6) and fit.cross_checks() == 1
+}
+
+test "three assays give a split that has no meter, as the two-product formula does" {
+  // (20 - 5) / (30 - 5) is 0.6. Its deviation is 0.5 × √(1 + 0.6² + 0.4²) / 25.
+  lines = ["a | | M | 100 | exact | 20", "b | M | | | | 30", "c | M | | | | 5"]
+  expect flows_of(lines) == ["100.00 ±0.00", "60.00 ±2.47", "40.00 ±2.47"]
+}
+
+test "a missing assay is deduced from the others" {
+  lines = ["a | | M | 100 | 0 | 20 | 0.4", "b | M | | 60 | 0 | 30 | 0.5", "c | M |"]
+  expect grades_of(lines) == ["20.00 ±0.40", "30.00 ±0.50", "5.00 ±1.25"]
+}
+
+test "two unmeasured outlets stay blank" {
+  lines = ["a | | M | 100 | 2 | 20", "b | M |", "c | M | | | | 5"]
+  expect flows_of(lines) == ["100.00 ±2.00", "?", "?"]
+  expect grades_of(lines) == ["20.00 ±0.50", "?", "5.00 ±0.50"]
+}
+
+test "a circulating load stays blank, even though its two assays are reconciled" {
+  lines = ["a | | M | 100 | 2", "b | M |", "c | M | Mill | | | 20", "d | Mill | M | | | 22"]
+  expect flows_of(lines) == ["100.00 ±2.00", "100.00 ±2.00", "?", "?"]
+  expect grades_of(lines) == ["?", "?", "21.00 ±0.35", "21.00 ±0.35"]
+}
+
+test "recovery can be known with no flow known at all" {
+  fit = Fit.of(plant_of(["a | | M | | | 20", "b | M | | | | 30", "c | M | | | | 5"]))
+  recovery = fit.percentage([term(1, :phosphate)], [term(0, :phosphate)])
+  expect shown(recovery).starts_with("90.00 ") and fit.tons(0, :solids) is none
+}
+
+test "a splitter's equal grades say nothing about its split" {
+  lines = ["a | | M | 100 | 2 | 25", "b | M | | | | 25", "c | M | | | | 25"]
+  expect flows_of(lines) == ["100.00 ±2.00", "?", "?"]
+}
+
+test "equal grades that can't make the feed's have no best split" {
+  lines = ["a | | M | 100 | 2 | 24", "b | M | | | | 25", "c | M | | | | 25"]
+  expect Fit.of(plant_of(lines)) fails NoFit.unsettled([2, 3])
+}
+
+test "a stream whose flow comes out as nothing has no grade, and upsets nothing else" {
+  lines = ["a | | M | 100 | 2 | 25", "b | M | | 100 | 2 | 25", "c | M | | | | 7"]
+  expect flows_of(lines)[2].replace("-", "").starts_with("0.00 ")
+  expect grades_of(lines)[2] == "?"
+}
+
+test "a plant with no streams fits perfectly" { expect Fit.of(plant_of([])).misfit == 0.0 }
