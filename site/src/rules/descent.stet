@@ -1,0 +1,91 @@
+// Gauss-Newton: fits the readings' tangents, steps toward that fit, and repeats until nothing
+// moves.
+import ./estimator { Equation, Estimator }
+import ./plant { Plant }
+import ./problem { Problem }
+import ./unknowns { index_of }
+
+const max_steps = 200
+const max_halvings = 20
+
+// Both of these are in multiples of the largest flow that was read. A flow above `flood` is running
+// away to infinity, and the first guess is then moved by each of the distances in turn.
+const flood = 1e4
+const retry_distances = [3.0, 10.0, 30.0, 100.0]
+
+pub type Descent = settled(Estimator) | lost(point: List<F64>)
+
+// A flow that's read from two close grades passes through infinity as they swap order. So if some
+// flows run away, the answer may be on the far side, and this starts again from there.
+pub fn search(plant: Plant, posed: Problem) -> Descent {
+  flows = problem.typical_flows(plant)
+  var end = descend(posed, posed.point_near(plant, refine(plant, posed, flows)))
+  for distance in retry_distances {
+    :lost(point) = end else break
+    end = descend(posed, posed.point_near(plant, away_from(point, flows, distance)))
+  }
+
+  end
+}
+
+pub fn is_flood(flow: F64) -> Bool { flow.is_nan() or flow.abs() > flood }
+
+// An assay's weight depends on its stream's flow, so a rough answer makes a better first guess.
+fn refine(plant: Plant, posed: Problem, flows: [F64]) -> List<F64> {
+  rough = posed.point_near(plant, flows)
+  List.filled_by(flows.size, at => {
+    solids = rough[index_of(at, :solids)]
+    max(solids.abs(), flows[at] / 30.0).copysign(solids)
+  })
+}
+
+fn descend(posed: Problem, take point: List<F64>) -> Descent {
+  for _ in 0..max_steps {
+    tangents = posed.tangents_at(point)
+    var known = posed.allowed.starting_at(point)
+    known.fit(copy tangents)
+    if has_settled(point, known.point, tangents, posed.misfit_at(point)) {
+      return :settled(known.starting_at(point))
+    }
+
+    point = step_toward(posed, point, known.point)
+    if point.any(is_flood) { break }
+  }
+
+  :lost(point)
+}
+
+// Whether the next step would be lost in rounding, by its effect on the misfit or by its length.
+fn has_settled(point: [F64], next: [F64], tangents: [Equation], misfit: F64) -> Bool {
+  step = List.filled_by(point.size, i => next[i] - point[i])
+  gain = tangents.sum(it => (estimator.sum_at(it.terms, step) / it.deviation).powi(2))
+  gain < 1e-14 + 1e-11 * misfit or step.all(part => part.abs() < 1e-13)
+}
+
+// A tangent can overshoot, so this halves the step until it at most doubles the largest flow, and
+// is no worse than staying or than halving it again.
+fn step_toward(posed: Problem, from: [F64], take target: List<F64>) -> List<F64> {
+  staying = posed.misfit_at(from)
+  for _ in 0..max_halvings {
+    halfway = List.filled_by(from.size, i => (from[i] + target[i]) / 2.0)
+    to_beat = min(staying, posed.misfit_at(halfway))
+    is_better = posed.misfit_at(target) <= to_beat + 1e-13 * (1.0 + to_beat)
+    if is_better and reach(target) <= 2.0 * reach(from) { break }
+    target = halfway
+  }
+
+  target
+}
+
+// Moves each flow against the way that it ran, the one that ran furthest by `distance`.
+fn away_from(runaway: [F64], flows: [F64], distance: F64) -> List<F64> {
+  furthest = reach(runaway)
+  List.filled_by(flows.size, at => flows[at] - distance * runaway[index_of(at, :solids)] / furthest)
+}
+
+// The size of the largest flow, or 1 if that's more.
+fn reach(point: [F64]) -> F64 {
+  var furthest = 1.0
+  for flow in point { furthest = max(furthest, flow.abs()) }
+  furthest
+}

@@ -1,0 +1,118 @@
+// Checks the fit against made-up plants, by ways that share no code with it.
+import ./entry
+import ./fit { Estimate, Fit }
+import ./made_up { TrueStream }
+import ./plant { Plant }
+
+const prime = 2_147_483_647
+
+// The rank of a matrix of whole numbers, by elimination modulo a prime, which never rounds.
+fn rank(take rows: List<List<Int>>) -> Int {
+  var found = 0
+  while rows.pop() is some(pivot) {
+    column = pivot.find_where(cell => cell % prime != 0) else continue
+    found += 1
+    for edit row in rows {
+      factor = row[column]
+      for i, cell in pivot { row[i] = (row[i] * pivot[column] - cell * factor) % prime }
+    }
+  }
+
+  found
+}
+
+// A row says how some figure changes with each stream's solids, and then with each one's phosphate.
+fn row(streams: [TrueStream], at: Int, solids: Int, phosphate: Int) -> List<Int> {
+  var cells = List.filled(2 * streams.size, 0)
+  (cells[at], cells[streams.size + at]) = (solids, phosphate)
+  cells
+}
+
+fn grade_row(streams: [TrueStream], at: Int) -> List<Int> {
+  row(streams, at, -streams[at].phosphate, streams[at].solids)
+}
+
+// What the machines and the readings pin down.
+fn known_rows(streams: [TrueStream], plant: Plant) -> List<List<Int>> {
+  var rows = List<List<Int>>()
+  zeros = List.filled(streams.size, 0)
+  for machine in 0..streams.size {
+    signs =
+      streams.map(it => if it.to == machine { 1 } else if it.from == machine { -1 } else { 0 })
+    rows.extend([signs + zeros, zeros + signs])
+  }
+
+  for at, link in plant.links {
+    if link.flow is not none { rows.push(row(streams, at, 1, 0)) }
+    if link.grade is not none { rows.push(grade_row(streams, at)) }
+  }
+
+  rows
+}
+
+fn follows(known: List<List<Int>>, figure: List<Int>) -> Bool {
+  rank(known + [figure]) == rank(known)
+}
+
+fn is_right(found: Estimate?, truth: F64, known: List<List<Int>>, figure: List<Int>) -> Bool {
+  is_determined = follows(known, figure)
+  estimate = found else return not is_determined
+  is_determined and estimate.value.is_near(truth, 0.01 + estimate.deviation / 10.0)
+}
+
+test "perfect readings give the true figure wherever one follows, and a blank elsewhere" {
+  set_time_limit(120s)
+  for seed in 0..400 {
+    streams = made_up.true_plant(u64(seed))
+    plant = Plant.of(made_up.survey(streams, u64(seed), percent: 0.01, error: 0.0))
+    (fit, known) = (Fit.of(plant), known_rows(streams, plant))
+    for at, stream in streams {
+      (solids, phosphate) = (F64(stream.solids), F64(stream.phosphate) / 100.0)
+      expect is_right(fit.tons(at, :solids), solids, known, row(streams, at, 1, 0))
+      expect is_right(fit.tons(at, :phosphate), phosphate, known, row(streams, at, 0, 1))
+      expect is_right(fit.grade(at), stream.grade(), known, grade_row(streams, at))
+    }
+  }
+}
+
+// The weighted squares between the readings and these flows of solids and phosphate.
+fn squares(plant: Plant, flows: [(F64, F64)]) -> F64 {
+  var sum = 0.0
+  for at, link in plant.links {
+    (solids, phosphate) = flows[at]
+    for (reading, value) in [(link.flow, solids), (link.grade, 100.0 * phosphate / solids)] {
+      if reading is some(it) and not it.is_exact {
+        sum += ((value - entry.to_float(it.amount)) / it.deviation).powi(2)
+      }
+    }
+  }
+
+  sum
+}
+
+fn check_noisy_plant(seed: u64) {
+  streams = made_up.true_plant(seed)
+  plant = Plant.of(made_up.survey(streams, seed, percent: 3.0, error: 2.0))
+  (fit, known) = (Fit.of(plant), known_rows(streams, plant))
+  truth = streams.map(it => (F64(it.solids), F64(it.phosphate) / 100.0))
+  fitted = List.filled_by(
+    streams.size,
+    at => (fit.possible_tons(at, :solids), fit.possible_tons(at, :phosphate)),
+  )
+  expect fit.misfit.is_near(squares(plant, fitted), 1e-6)
+  expect fit.misfit <= squares(plant, truth) + 1e-6
+
+  for at in 0..streams.size {
+    if fit.tons(at, :solids) is not none { expect follows(known, row(streams, at, 1, 0)) }
+    if fit.grade(at) is not none { expect follows(known, grade_row(streams, at)) }
+  }
+}
+
+test "noisy readings move no more than it would take to reach the truth, and fill no open blank" {
+  set_time_limit(120s)
+  for seed in 0..400 { check_noisy_plant(u64(seed)) }
+}
+
+test "plants whose close grades once sent a flow to infinity" {
+  check_noisy_plant(each(889, 1092, 1526, 1821, 1912, 2839, 3355, 3477, 3535, 4040, 4171, 4501))
+}

@@ -1,0 +1,77 @@
+// Plants whose true flows are known, because they're made up from a seed.
+import random
+import ./sheet { Sheet, Typed }
+
+// An end that's none is outside the plant. `phosphate` is in hundredths of a ton.
+pub data TrueStream { from: Int?, to: Int?, solids: Int = 0, phosphate: Int = 0 }
+
+pub fn TrueStream.grade(self) -> F64 { F64(@phosphate) / F64(@solids) }
+
+// Each machine has a feed from earlier in the plant and a drain to later, and then a few streams
+// join any two places, which makes recycles.
+pub fn true_plant(seed: u64, max_machines: Int = 5) -> List<TrueStream> {
+  var rng = random.new(seed), streams = List<TrueStream>()
+  machines = 1 + rng.below(max_machines)
+  place = List.filled_by(machines + 2, at => if 1 <= at <= machines { some(at - 1) } else { none })
+  for machine in 0..machines {
+    streams.push(TrueStream { from: place[rng.below(machine + 1)], to: machine })
+    streams.push(TrueStream {
+      from: machine,
+      to: place[machine + 2 + rng.below(machines - machine)],
+    })
+  }
+
+  for _ in 0..rng.below(4) {
+    (from, to) = (place[rng.below(machines + 1)], place[1 + rng.below(machines + 1)])
+    if from != to { streams.push(TrueStream { from, to }) }
+  }
+
+  for at in 0..streams.size {
+    send_ore(edit streams, at, 10 + rng.below(300), 1 + rng.below(36))
+  }
+
+  streams
+}
+
+// Sends ore through one stream, in by the feeds and out by the drains, so every machine balances.
+fn send_ore(edit streams: List<TrueStream>, through: Int, tons: Int, grade: Int) {
+  var route: List<Int> = [through]
+  while streams[route[0]].from is some(machine) { route.insert(0, 2 * machine) }
+  while streams[route[route.size - 1]].to is some(machine) { route.push(2 * machine + 1) }
+  for at in route {
+    streams[at].solids += tons
+    streams[at].phosphate += tons * grade
+  }
+}
+
+// Reads about two thirds of the cells. A flow's deviation is `percent` of it, and a grade's is a
+// tenth as many points. Each reading is off by up to `error` deviations, and a few flows are exact.
+pub fn survey(streams: [TrueStream], seed: u64, percent: F64, error: F64) -> Sheet {
+  var rng = random.new(seed +% 1), sheet = Sheet()
+  for stream in streams {
+    var typed = Typed { from: name_of(stream.from), to: name_of(stream.to) }
+    if rng.below(12) == 0 {
+      (typed.flow, typed.flow_uncertainty) = ("{stream.solids}", "exact")
+    } else if rng.below(5) < 3 {
+      deviation = F64(stream.solids) * percent / 100.0
+      typed.flow =
+        max(0.0, F64(stream.solids) + deviation * error * (2.0 * rng.float() - 1.0)).to_fixed(3)
+      typed.flow_uncertainty = deviation.to_fixed(6)
+    }
+
+    if rng.below(4) < 3 {
+      deviation = percent / 10.0
+      typed.grade =
+        max(0.0, stream.grade() + deviation * error * (2.0 * rng.float() - 1.0)).to_fixed(6)
+      typed.grade_uncertainty = deviation.to_fixed(6)
+    }
+
+    sheet.add(typed, is_product: stream.to is none and rng.below(2) == 0)
+  }
+
+  sheet
+}
+
+fn name_of(place: Int?) -> Text {
+  if place is some(machine) { "M{machine}" } else { "" }
+}
