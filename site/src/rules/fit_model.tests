@@ -62,7 +62,7 @@ fn is_right(found: Estimate?, truth: F64, known: List<List<Int>>, figure: List<I
 
 test "perfect readings give the true figure wherever one follows, and a blank elsewhere" {
   set_time_limit(120s)
-  for seed in 0..400 {
+  for seed in 0..1500 {
     streams = made_up.true_plant(u64(seed))
     plant = Plant.of(made_up.survey(streams, u64(seed), percent: 0.01, error: 0.0))
     (fit, known) = (Fit.of(plant), known_rows(streams, plant))
@@ -110,7 +110,7 @@ fn check_noisy_plant(seed: u64) {
 
 test "noisy readings move no more than it would take to reach the truth, and fill no open blank" {
   set_time_limit(120s)
-  for seed in 0..400 { check_noisy_plant(u64(seed)) }
+  for seed in 0..1500 { check_noisy_plant(u64(seed)) }
 }
 
 test "plants whose close grades once sent a flow to infinity" {
