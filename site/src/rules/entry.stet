@@ -72,12 +72,12 @@ pub fn read_uncertainty(text: Str) -> Uncertainty? {
 
 pub fn to_float(amount: Amount) -> F64 { F64(amount.units) / F64(units_in_one) }
 
-// How many decimal places it takes to write this amount in full.
-pub fn places_needed(amount: Amount) -> Int {
+// How many decimals it takes to write this amount in full.
+pub fn decimals_needed(amount: Amount) -> Int {
   claim 0 <= result <= 6
 
-  for places in 0..6 {
-    if amount.units % 10.pow(6 - places) == 0 { return places }
+  for decimals in 0..6 {
+    if amount.units % 10.pow(6 - decimals) == 0 { return decimals }
   }
 
   6

@@ -31,6 +31,6 @@ test "a grade's uncertainty can't be a percentage" {
 
 test "any amount reads back" (amount: Amount) { expect read_amount("{amount}") == amount }
 
-expect places_needed(120) == 0
-expect places_needed(0.25) == 2
-expect places_needed(1.000001) == 6
+expect decimals_needed(120) == 0
+expect decimals_needed(0.25) == 2
+expect decimals_needed(1.000001) == 6

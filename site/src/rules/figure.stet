@@ -1,0 +1,36 @@
+// A number exactly as the page shows it.
+import ./entry { Amount }
+
+pub type Decimals = Int where 1 <= it <= 6
+
+// `units` counts in the last digit. `deviation` is one standard deviation of the whole number.
+pub data Figure { units: Int, decimals: Decimals, deviation: F64 = 0.0 }
+
+// How many millionths the last digit is worth.
+table step(decimals: Decimals) -> Int {
+  1    => 100_000
+  2    => 10_000
+  3    => 1000
+  4    => 100
+  5    => 10
+  else => 1
+}
+
+pub fn units_in_one(decimals: Decimals) -> Int { entry.units_in_one / step(decimals) }
+
+// Any digits beyond `decimals` are dropped.
+pub fn Figure.of(amount: Amount, decimals: Decimals, deviation: F64 = 0.0) -> Figure {
+  Figure { units: amount.units / step(decimals), decimals, deviation }
+}
+
+pub fn Figure.equals(self, amount: Amount) -> Bool {
+  i128(@units) * step(@decimals) == amount.units
+}
+
+pub fn Figure.value(self) -> F64 { F64(@units) / F64(units_in_one(@decimals)) }
+
+pub fn Figure.text(self) -> Text {
+  (size, one) = (@units.abs(), units_in_one(@decimals))
+  sign = if @units < 0 { "-" } else { "" }
+  "{sign}{size / one}.{(size % one).zero_pad(@decimals)}"
+}

@@ -1,0 +1,138 @@
+// The only way for adjusted figures to reach the page. The fit and the rounding are clever, and are
+// only tested, so whatever they propose has to pass the plain checks here.
+import ./figure { Figure, Decimals }
+import ./plant { Link, Place, Reading }
+import ./unknowns { Material }
+
+// A flow in units of the last digit. One that isn't determined has no deviation. It still has a
+// value, to show that the blanks could be filled in so as to balance, but no other file can read
+// it.
+pub type Tons { units: Int, deviation: F64? }
+
+pub fn Tons.new(units: Int, deviation: F64?) -> Tons { Tons { units, deviation } }
+
+pub data Line { link: Link, solids: Tons, phosphate: Tons, grade: Figure? }
+
+fn Line.tons(self, material: Material) -> Tons {
+  match material {
+    :solids => @solids
+    :phosphate => @phosphate
+  }
+}
+
+pub type Ledger {
+  pub readonly places: List<Place>,
+  pub readonly lines: List<Line>,
+  pub readonly decimals: Decimals,
+}
+  claim keeps_the_rules(@places, @lines, @decimals)
+
+spec fn keeps_the_rules(places: [Place], lines: [Line], decimals: Decimals) -> Bool {
+  machines_balance = every at, place in places {
+    place.role != :machine or (balances(lines, at, :solids) and balances(lines, at, :phosphate))
+  }
+
+  machines_balance
+    and every line in lines { holds_exact_flow(line, decimals) and holds_exact_grade(line) }
+}
+
+spec fn balances(lines: [Line], machine: Int, material: Material) -> Bool {
+  lines.filter(line => line.link.to == machine).sum(line => line.tons(material).units)
+    == lines.filter(line => line.link.from == machine).sum(line => line.tons(material).units)
+}
+
+pub fn Ledger.check(places: [Place], lines: [Line], decimals: Decimals) -> Ledger? {
+  claim (result is not none) == keeps_the_rules(places, lines, decimals)
+  claim if result is some(ledger) { identical(ledger.lines, lines) and ledger.places == places }
+
+  for at, place in places {
+    if place.role != :machine { continue }
+    if net_inflow(lines, at, :solids) != 0 or net_inflow(lines, at, :phosphate) != 0 { return none }
+  }
+
+  if not lines.all(line => holds_exact_flow(line, decimals) and holds_exact_grade(line)) {
+    return none
+  }
+
+  Ledger { places, lines, decimals }
+}
+
+fn net_inflow(lines: [Line], machine: Int, material: Material) -> Int {
+  claim (result == 0) == balances(lines, machine, material)
+
+  var net = 0
+  for line in lines {
+    if line.link.to == machine { net += line.tons(material).units }
+    if line.link.from == machine { net -= line.tons(material).units }
+  }
+
+  net
+}
+
+fn holds_exact_flow(line: Line, decimals: Decimals) -> Bool {
+  shows_if_exact(shown(line.solids, decimals), line.link.flow)
+}
+
+// It isn't enough to print an exact grade. The phosphate has to be that share of the solids too, to
+// within the two units that rounding both could account for.
+fn holds_exact_grade(line: Line) -> Bool {
+  grade = line.link.grade else return true
+  if not grade.is_exact { return true }
+  if not shows_if_exact(line.grade, grade) { return false }
+  if line.solids.deviation is none or line.phosphate.deviation is none { return true }
+
+  whole = 100_000_000  // This is 100%, in millionths.
+  gap = i128(line.phosphate.units) * whole - i128(line.solids.units) * grade.amount.units
+  -2 * whole <= gap <= 2 * whole
+}
+
+fn shows_if_exact(figure: Figure?, reading: Reading?) -> Bool {
+  typed = reading else return true
+  not typed.is_exact or (figure is some(printed) and printed.equals(typed.amount))
+}
+
+fn shown(tons: Tons, decimals: Decimals) -> Figure? {
+  Figure { units: tons.units, decimals, deviation: try tons.deviation }
+}
+
+// A stream's flow as it's shown, which is blank unless the fit determined it.
+pub fn Ledger.figure(self, line: Line, material: Material) -> Figure? {
+  claim (result is none) == (line.tons(material).deviation is none)
+
+  shown(line.tons(material), @decimals)
+}
+
+pub fn Ledger.line(self, id: Int) -> Line? { @lines.first_where(line => line.link.id == id) }
+
+pub fn Ledger.inflow(self, place: Int, material: Material) -> Figure? {
+  @total(@lines.filter(line => line.link.to == place), material)
+}
+
+pub fn Ledger.outflow(self, place: Int, material: Material) -> Figure? {
+  @total(@lines.filter(line => line.link.from == place), material)
+}
+
+// The sum of the figures that are shown for these lines, unless one of them is blank.
+pub fn Ledger.total(self, lines: [Line], material: Material) -> Figure? {
+  if lines.any(line => line.tons(material).deviation is none) { return none }
+  Figure { units: lines.sum(line => line.tons(material).units), decimals: @decimals }
+}
+
+pub proof fn what_enters_a_machine_leaves_it(ledger: Ledger, machine: Size, material: Material) {
+  require machine < ledger.places.size and ledger.places[machine].role == :machine
+  claim if ledger.inflow(machine, material) is some(entering)
+      and ledger.outflow(machine, material) is some(leaving) {
+    entering.units == leaving.units and entering.decimals == leaving.decimals
+  }
+}
+
+pub proof fn exact_readings_never_move(ledger: Ledger, line: Line) {
+  require any kept in ledger.lines { identical(kept, line) }
+  claim if line.link.flow is some(flow) and flow.is_exact {
+    ledger.figure(line, :solids) is some(figure) and figure.equals(flow.amount)
+  }
+
+  claim if line.link.grade is some(grade) and grade.is_exact {
+    line.grade is some(figure) and figure.equals(grade.amount)
+  }
+}

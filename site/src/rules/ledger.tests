@@ -1,0 +1,32 @@
+import ./helpers { plant_of }
+
+// Proposes these tenths of a ton for one feed and two outlets. The feed is exactly 10 t/h at 20%.
+fn propose(solids: [Int], phosphate: [Int], feed_grade: Int = 200) -> Ledger? {
+  plant = plant_of(["a | | M | 10 | exact | 20 | exact", "b | M |", "c | M |"])
+  lines = List.filled_by(3, at => Line {
+    link: plant.links[at],
+    solids: Tons(solids[at], some(0.0)),
+    phosphate: Tons(phosphate[at], if at == 2 { none } else { some(0.0) }),
+    grade: if at == 0 { Figure { units: feed_grade, decimals: 1 } } else { none },
+  })
+
+  Ledger.check(plant.places, lines, 1)
+}
+
+test "a total is blank if one of its streams is" {
+  ledger = propose([100, 60, 40], [20, 15, 5]) else panic("this balances")
+  expect ledger.outflow(1, :solids)?.text() == "10.0"
+  expect ledger.inflow(1, :phosphate)?.text() == "2.0"
+  expect ledger.outflow(1, :phosphate) is none
+}
+
+test "figures that miss by one digit are refused" {
+  expect propose([100, 60, 41], [20, 15, 5]) is none
+  expect propose([100, 60, 40], [20, 15, 4]) is none
+}
+
+test "figures that balance by moving an exact reading are refused" {
+  expect propose([101, 60, 41], [20, 15, 5]) is none
+  expect propose([100, 60, 40], [20, 15, 5], feed_grade: 201) is none
+  expect propose([100, 60, 40], [23, 15, 8]) is none
+}
