@@ -1,3 +1,4 @@
+import ./balance { Balance, Outcome }
 import ./plant { Plant }
 import ./sheet { Sheet, Typed }
 
@@ -25,3 +26,8 @@ pub fn sheet_of(lines: [Str]) -> Sheet {
 }
 
 pub fn plant_of(lines: [Str]) -> Plant { Plant.of(sheet_of(lines)) }
+
+pub fn balance_of(lines: [Str]) -> Balance {
+  :balanced(balance) = Outcome.of(plant_of(lines)) else panic("these lines should balance")
+  balance
+}

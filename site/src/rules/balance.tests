@@ -1,0 +1,65 @@
+import ./helpers { balance_of, plant_of }
+import ./made_up
+
+fn table_of(lines: [Str]) -> List<Text> {
+  ledger = balance_of(lines).ledger
+  ledger.lines.map(line => {
+    figures = [ledger.figure(line, :solids), line.grade, ledger.figure(line, :phosphate)]
+    figures.map(figure => figure?.text() else "?").join(" ")
+  })
+}
+
+test "thirds are rounded so that they add up" {
+  lines = ["a | | M | 1000 | exact", "b | M | | 300 | 9", "c | M | | 300 | 9", "d | M | | 300 | 9"]
+  expect table_of(lines).sorted() == ["1000.0 ? ?", "333.3 ? ?", "333.3 ? ?", "333.4 ? ?"]
+}
+
+test "an exact reading is shown in full, and the others take the whole gap" {
+  lines = ["a | | M | 500.0625 | exact | 20.124 | exact", "b | M | | 480 | 5 | 21 | 0.5"]
+  expect table_of(lines) == ["500.0625 20.124 100.6326", "500.0625 20.12 100.6326"]
+}
+
+test "a shut stream keeps its assay, and carries no phosphate" {
+  lines = ["a | | M | 300 | 2 | 20", "b | M |", "c | M | | 0 | exact | 7", "d | M | | 0 | exact"]
+  expect table_of(lines) == ["300.0 20.00 60.0", "300.0 20.00 60.0", "0.0 7.00 0.0", "0.0 ? 0.0"]
+}
+
+test "the largest and the smallest flows balance together" {
+  lines = ["a | | M | 1000000000 | exact | 30", "b | M | | 0.001 | exact | 5", "c | M |"]
+  expect table_of(lines)[2] == "999999999.999 30.00 300000000.000"
+}
+
+test "exact readings that disagree are a conflict" {
+  expect Outcome.of(plant_of(["a | | M | 100 | 0", "b | M | | 95 | 0"])) is :conflict(_)
+}
+
+test "made-up plants pass the ledger's checks" {
+  set_time_limit(120s)
+  for seed in 0..1000 {
+    streams = made_up.true_plant(u64(seed), max_machines: 8)
+    sheet = made_up.survey(streams, u64(seed), percent: 2.0, error: 2.0)
+    expect Outcome.of(Plant.of(sheet)) is :balanced(_)
+  }
+}
+
+type End = outside | first | second | third
+data Row { from: End, to: End, flow: Reading?, grade: Reading? }
+
+fn cells(reading: Reading?, most: Int) -> Text {
+  typed = reading else return "|"
+  spread = (typed.deviation.abs() % 50.0).to_fixed(3)
+  amount = entry.Millionths.units(typed.amount.units % (most * entry.units_in_one))
+  "{amount} | {if typed.is_exact or not typed.deviation.is_finite() { "exact" } else { spread }}"
+}
+
+fn end_name(end: End) -> Str {
+  if end == :outside { "" } else { end.name }
+}
+
+test "any readings at all have some outcome" (rows: List<Row>) {
+  lines = rows.map(row => {
+    "| {end_name(row.from)} | {end_name(row.to)} | {cells(row.flow, 1_000_000_000)} | {cells(row.grade, 100)}"
+  })
+
+  _ = Outcome.of(plant_of(lines.map(line => line[..])))
+}
