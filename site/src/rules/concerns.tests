@@ -1,0 +1,26 @@
+import ./helpers { balance_of }
+
+fn concerns_of(lines: [Str]) -> List<Concern> { find(balance_of(lines).ledger) }
+
+test "a sound plant raises no concern, whatever its blanks" {
+  expect concerns_of(["a | | M | 100 | 1 | 20", "b | M | | 60 | 1 | 30", "c | M |", "d | M |"])
+    == []
+}
+
+test "a deduced flow that's negative runs backward" {
+  expect concerns_of(["a | | M | 100", "b | M | | 120", "c | M |"]) == [Concern.runs_backward(3)]
+}
+
+test "a deduced grade can be too low or too high" {
+  for grade in ["30", "1"] {
+    lines = ["a | | M | 100 | 1 | 20", "b | M | | 90 | 1 | {grade}", "c | M |"]
+    expect concerns_of(lines.map(line => line[..])) == [Concern.impossible_grade(3)]
+  }
+}
+
+test "blank streams can't hide a shortfall, on either side of a machine" {
+  expect concerns_of(["a | | M | 100", "b | M | | 120", "c | M |", "d | M |"])
+    == [Concern.overdrawn(1, :solids)]
+  expect concerns_of(["a | | M | 50 | 1 | 30", "b | M | | 100 | 1 | 10", "c | | M", "d | | M"])
+    == [Concern.overdrawn(1, :phosphate)]
+}

@@ -1,0 +1,94 @@
+// Looks for a faulty instrument by balancing the plant without each reading in turn. The likeliest
+// is the one whose absence leaves the others in best agreement.
+import ./balance { Balance, Outcome }
+import ./chance
+import ./concerns
+import ./figure { Figure }
+import ./plant { Plant }
+import ./sheet { Instrument }
+
+// How often each of the two tests may accuse a plant whose instruments are all sound.
+const false_alarms = 0.05
+
+// These are in hundredths of misfit. A reading stands out if it's 1.96 deviations from what the
+// others say. Another is its rival if the evidence favors the first by less than about 3 to 1.
+const least_relief = 384
+const rival_margin = 200
+
+// What the balance would be without one reading.
+pub data Trial {
+  key instrument: Instrument,
+  // What the other readings say that this one should be.
+  implied: Figure?,
+  // By how much the misfit falls, in hundredths.
+  relief: Size,
+  do_others_agree: Bool,
+  is_possible: Bool,
+}
+
+// How many standard deviations the reading is from what the others say.
+pub fn Trial.distance(self) -> F64 { (F64(@relief) / 100.0).sqrt() }
+
+// A reading that no other one bears on could be wrong by any amount, and never show it.
+pub fn Trial.is_checked(self) -> Bool { @implied is not none or @relief > 0 }
+
+pub type Verdict =
+  | unchecked
+  | agree
+  // The readings disagree, but none of them stands out.
+  | widespread
+  // There are several if the readings can't tell them apart.
+  | suspects(List<Trial>)
+
+// There's none if the plant doesn't balance without this reading.
+pub fn try_without(plant: Plant, whole: Balance, instrument: Instrument) -> Trial? {
+  :balanced(rest) = Outcome.of(plant.without(instrument)) else return none
+  line = try rest.ledger.line(instrument.stream)
+  Trial {
+    instrument,
+    implied: match instrument.quantity {
+      :flow => rest.ledger.figure(line, :solids)
+      :grade => line.grade
+    },
+    relief: ((whole.misfit - rest.misfit) * 100.0).round().to_int_clamped(0, 1 << 55),
+    do_others_agree: is_believable(rest),
+    is_possible: concerns.find(rest.ledger).is_empty(),
+  }
+}
+
+fn is_believable(balance: Balance) -> Bool {
+  chance.of_misfit(balance.misfit, balance.cross_checks) >= false_alarms
+}
+
+// The likeliest come first, and a tie stays in the order of the table.
+pub fn ranked(trials: [Trial]) -> List<Trial> {
+  claim is_permutation(result, trials)
+  claim every i in 1..result.size { result[i - 1].relief >= result[i].relief }
+
+  trials.sorted_by(trial => -trial.relief)
+}
+
+// The total misfit is tested, and so is the worst reading, which a large plant's total could hide.
+pub fn judge(whole: Balance, trials: [Trial]) -> Verdict {
+  if whole.cross_checks == 0 { return :unchecked }
+  worst = trials.map(trial => trial.relief).max() else 0
+  chances = F64(trials.count(trial => trial.is_checked()))
+  is_outlier = worst > 0 and chance.of_misfit(F64(worst) / 100.0, 1) * chances < false_alarms
+  if is_believable(whole) and not is_outlier { return :agree }
+  if worst < least_relief { :widespread } else { :suspects(likeliest(trials)) }
+}
+
+// A rival is passed over if its absence would make the plant impossible, and another's wouldn't.
+fn likeliest(trials: [Trial]) -> List<Trial> {
+  claim result.is_empty() == trials.is_empty()
+
+  // No reading is accused while another explains the disagreement clearly better.
+  claim every accused in result {
+    every other in trials { other.relief <= accused.relief + rival_margin }
+  }
+
+  worst = trials.map(trial => trial.relief).max() else return []
+  rivals = ranked(trials).filter(trial => trial.relief + rival_margin >= worst)
+  possible = rivals.filter(trial => trial.is_possible)
+  if possible.is_empty() { rivals } else { possible }
+}

@@ -1,0 +1,89 @@
+import ./helpers { plant_of }
+import ./made_up
+
+fn trials_and_verdict(plant: Plant) -> (List<Trial>, Verdict) {
+  :balanced(whole) = Outcome.of(plant) else panic("this plant should balance")
+  trials = plant.instruments().filter_map(instrument => try_without(plant, whole, instrument))
+  (trials, judge(whole, trials))
+}
+
+fn verdict_on(lines: [Str]) -> Text {
+  match trials_and_verdict(plant_of(lines)).1 {
+    :unchecked => "unchecked"
+    :agree => "agree"
+    :widespread => "widespread"
+    :suspects(accused) => accused.map(describe).join(", ")
+  }
+}
+
+fn describe(trial: Trial) -> Text {
+  "{trial.instrument.quantity.word} {trial.instrument.stream} = {trial.implied?.text() else "?"}"
+}
+
+// Meters in a row, which should all read the same.
+fn chain(flows: [Int]) -> List<Text> {
+  List.filled_by(flows.size, i => "| M{i} | M{i + 1} | {flows[i]} | 2")
+}
+
+fn verdict_on_chain(flows: [Int]) -> Text {
+  lines = chain(flows)
+  verdict_on(lines.map(line => line[..]))
+}
+
+test "the odd one out is accused, and the others say what it should read" {
+  expect verdict_on_chain([300, 302, 320, 301]) == "flow 3 = 301.0"
+
+  // It's 19 from their mean, and the deviation of that difference is √(4 + 4/3).
+  lines = chain([300, 302, 320, 301])
+  worst = ranked(trials_and_verdict(plant_of(lines.map(line => line[..]))).0)[0]
+  expect worst.distance().is_near(8.227, 0.001) and worst.do_others_agree
+}
+
+test "ordinary scatter accuses nobody" { expect verdict_on_chain([300, 302, 298, 301]) == "agree" }
+
+test "two meters that disagree can't be told apart" {
+  expect verdict_on_chain([300, 320]) == "flow 1 = 320.0, flow 2 = 300.0"
+}
+
+test "too much scatter everywhere accuses nobody in particular" {
+  expect verdict_on_chain([297, 303, 297, 303, 297, 303, 297, 303]) == "widespread"
+}
+
+test "one bad meter is found among so many good ones that the total looks fine" {
+  expect verdict_on_chain(List.filled(14, 300) + [308]) == "flow 15 = 300.0"
+}
+
+test "with no reading to spare, there's nothing to judge" {
+  expect verdict_on(["a | | M | 100", "b | M | | 60", "c | M |"]) == "unchecked"
+}
+
+test "a rival that would have to run backward is passed over" {
+  expect verdict_on(["a | | M | 300 | 2", "b | M | | 340 | 2", "c | M | | 10 | 2"])
+    == "flow 1 = 350.0, flow 2 = 290.0"
+}
+
+test "an exact reading can be the suspect" {
+  expect verdict_on(["a | | M | 320 | exact", "b | M | N | 300 | 2", "c | N | | 300 | 2"])
+    == "flow 1 = 300.0"
+}
+
+test "a lone fault among perfect readings is always among the likeliest" {
+  set_time_limit(120s)
+  var caught = 0
+  for seed in 0..300 {
+    sheet = made_up.survey(made_up.true_plant(u64(seed)), u64(seed), percent: 1.0, error: 0.0)
+    var plant = Plant.of(sheet)
+    faulty = plant.instruments().get(seed % 7) else continue
+    edit link = plant.links[faulty.stream - 1]
+    if faulty.quantity == :flow and edit link.flow is some(flow) { flow.amount += 20 }
+    if faulty.quantity == :grade and edit link.grade is some(grade) { grade.amount += 2 }
+    if Outcome.of(plant) is not :balanced(_) { continue }
+
+    if trials_and_verdict(plant).1 is :suspects(accused) {
+      expect accused.any(trial => trial.instrument == faulty)
+      caught += 1
+    }
+  }
+
+  expect caught > 100
+}
