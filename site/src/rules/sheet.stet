@@ -1,4 +1,5 @@
 // The table that the engineer fills in. It holds only what was typed, and never a result.
+import fields { Fields }
 import json { Json }
 import ./entry { FlowText, FlowUncertaintyText, GradeText, GradeUncertaintyText }
 
@@ -23,6 +24,8 @@ pub data Typed {
   grade: GradeText = "",
   grade_uncertainty: GradeUncertaintyText = "",
 }
+
+pub Typed is Fields
 
 // A reading that's set aside stays in its cell, but the balance goes without it.
 pub data Stream {

@@ -1,0 +1,38 @@
+import json
+import test_tabs { BrowserTab, css, open_tab }
+import ./rules/helpers
+
+// The columns of the table of streams, in order.
+pub type Column =
+  | name
+  | from
+  | to
+  | flow
+  | flow_uncertainty
+  | grade
+  | grade_uncertainty
+  | balanced_flow
+  | balanced_grade
+  | phosphate
+
+// Opens the page on a saved sheet, whose lines are as for `sheet_of`.
+pub fn open_sheet(lines: [Str]) -> BrowserTab {
+  tab = open_tab("/")
+  tab.store(:local, "sheet", json.encode(helpers.sheet_of(lines)))
+  tab
+}
+
+// The first stream is row 1.
+pub fn cell(row: Int, column: Column) -> Text {
+  css(".streams tr[aria-rowindex='{row + 1}'] > :nth-child({Int(column) + 1})")
+}
+
+pub fn column_texts(tab: BrowserTab, column: Column) -> List<Text> {
+  tab.texts(css(".streams tbody tr[aria-rowindex] > :nth-child({Int(column) + 1})"))
+}
+
+pub fn enter(tab: BrowserTab, row: Int, column: Column, text: Str) {
+  tab.double_click(cell(row, column))
+  tab.type(css(".streams td input"), text)
+  tab.press("enter")
+}

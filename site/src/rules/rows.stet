@@ -1,0 +1,69 @@
+// The rows of the table of streams, which put each typed reading beside what it became.
+import fields { Fields }
+import ./entry
+import ./figure { Figure }
+import ./ledger { Ledger }
+import ./plant { Reading }
+import ./sheet { Sheet, Stream, Typed }
+
+pub type Origin = blank | deduced | adjusted | exact
+
+// `shift` is the signed difference from the reading, if it was adjusted.
+pub data Balanced {
+  text: Text = "",
+  deviation: Text = "",
+  origin: Origin = :blank,
+  shift: Text = "",
+}
+
+pub data Row {
+  id: Int,
+  label: Text,
+  typed: Typed,
+  flow: Balanced = Balanced {},
+  grade: Balanced = Balanced {},
+  phosphate: Balanced = Balanced {},
+}
+
+pub Row is Fields
+
+// There's no ledger if the plant doesn't balance, and then every result is blank.
+pub fn rows_of(sheet: Sheet, ledger: Ledger?) -> List<Row> {
+  claim result.size == sheet.streams.size
+  claim every i, stream in sheet.streams {
+    result[i].id == stream.id and result[i].typed == stream.typed
+  }
+
+  sheet.streams.map(stream => row_of(stream, ledger))
+}
+
+fn row_of(stream: Stream, found: Ledger?) -> Row {
+  claim result.id == stream.id and result.typed == stream.typed
+
+  var row = Row { id: stream.id, label: stream.label(), typed: stream.typed }
+  if found is some(ledger) and ledger.line(stream.id) is some(line) {
+    row.flow = balanced(ledger.figure(line, :solids), line.link.flow)
+    row.grade = balanced(line.grade, line.link.grade)
+    row.phosphate = balanced(ledger.figure(line, :phosphate), none)
+  }
+
+  row
+}
+
+fn balanced(found: Figure?, reading: Reading?) -> Balanced {
+  claim (result.origin == :blank) == (found is none)
+  claim if found is none { result.text == "" }
+
+  figure = found else return Balanced {}
+  (text, deviation) = (figure.text(), figure.deviation.to_fixed(figure.decimals))
+  typed = reading else return Balanced { text, deviation, origin: :deduced }
+  if typed.is_exact { return Balanced { text, origin: :exact } }
+  shift = signed(figure.value() - entry.to_float(typed.amount), figure.decimals)
+  Balanced { text, deviation, origin: :adjusted, shift }
+}
+
+// Writes a difference with its sign, unless it rounds to nothing.
+pub fn signed(difference: F64, decimals: Int) -> Text {
+  size = difference.abs().to_fixed(decimals)
+  if size.to_float() == 0.0 { size } else if difference > 0.0 { "+{size}" } else { "−{size}" }
+}

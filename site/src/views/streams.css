@@ -1,0 +1,17 @@
+.streams {
+  --wash: color-mix(in srgb, var(--primary) 6%, transparent);
+
+  & :global(:is(td, th)) { padding-inline: 0.6rem; border-inline-end: 1px solid var(--border) }
+  & :global(td.uncertainty) { color: var(--muted-foreground) }
+  & :global(td.result) { background-image: linear-gradient(var(--wash), var(--wash)) }
+}
+
+.sheet { max-height: 80vh; border: 1px solid var(--border); border-radius: var(--radius) }
+
+.hint { color: var(--muted-foreground); font-weight: 400 }
+
+small { font-size: 0.78rem; color: var(--muted-foreground) }
+b { display: inline-block; min-width: 3.2rem; font-weight: 600 }
+
+.origin.deduced { color: var(--primary-text) }
+.deviation { display: inline-block; min-width: 2.4rem; text-align: start }

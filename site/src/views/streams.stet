@@ -1,0 +1,118 @@
+// The table of streams, which is edited like a spreadsheet.
+import icons { Icon }
+import extra/data_table { column }
+import extra/data_table/cells
+import extra/data_table/grid
+import ../rules/entry
+import ../rules/rows { Balanced, Row }
+import ../rules/sheet { Typed }
+import ../workbook
+
+// The typed columns are side by side, so that a block from a spreadsheet can be pasted over them.
+const columns = [
+  column("typed.name", "Stream", sortable: false, width: 140),
+  column("typed.from", "From", sortable: false, width: 116),
+  column("typed.to", "To", sortable: false, width: 116),
+  number_column("typed.flow", "Flow t/h", 92, "reading"),
+  number_column("typed.flow_uncertainty", "Flow ±", 76, "uncertainty"),
+  number_column("typed.grade", "P₂O₅ %", 92, "reading"),
+  number_column("typed.grade_uncertainty", "P₂O₅ ±", 76, "uncertainty"),
+  number_column("flow.text", "Balanced t/h", 190, "result"),
+  number_column("grade.text", "Balanced P₂O₅ %", 190, "result"),
+  number_column("phosphate.text", "P₂O₅ t/h", 120, "result"),
+]
+
+fn number_column(
+  field: Str,
+  label: Str,
+  width: data_table.Width,
+  class: HtmlName,
+) -> data_table.Column {
+  column(field, label, sortable: false, width: width, numeric: true, cell_class: class)
+}
+
+pub view Streams() {
+  live shown_rows = rows.rows_of(workbook.sheet, workbook.balance?.ledger)
+  live table = data_table.table(@shown_rows, row => "{row.id}", columns, is_paged: false)
+  live cursor =
+    grid.cursor(@table, can_edit: (_, field) => field.starts_with("typed."), on.edit: save(value))
+  live current: Row? = @table.row_at(try @cursor.cell?.line)?.record
+
+  fn add_stream() {
+    workbook.change(sheet => sheet.add(Typed {}))
+    @cursor.go_to(cells.Cell { line: workbook.sheet.streams.size - 1, column: 0 })
+    Window.focus(@cursor.id)
+  }
+
+  fn remove_stream() {
+    id = @current?.id else return
+    workbook.change(sheet => sheet.remove(id))
+  }
+
+  <section class="panel streams" aria-labelledby="streams-title">
+    <header>
+      <h2 id="streams-title">"Streams"</h2>
+      <button class="ghost" disabled={@current is none} on.click={remove_stream()}>
+        <Icon name={icons.trash_2}/>"Remove {@current?.label else "stream"}"
+      </button>
+      <button disabled={workbook.sheet.is_full()} on.click={add_stream()}>
+        <Icon name={icons.plus}/>"Add stream"
+      </button>
+    </header>
+    <grid.Grid
+      table={@table}
+      cursor={@cursor}
+      label="Streams"
+      empty="There are no streams yet."
+      class="sheet pin-first"
+    >
+      view cell(row, field) {
+        <Cell row={row} field={field} text={@table.cell_text(row, field)}/>
+      }
+    </grid.Grid>
+  </section>
+}
+
+fn save(edits: [grid.Edit<Row>]) {
+  workbook.change(sheet => for it in edits { sheet.retype(it.after.id, it.after.typed) })
+}
+
+view Cell(row: Row, field: Str, text: Str) {
+  match field {
+    "typed.name" => <OrHint text={text} hint={row.label}/>
+    "typed.flow_uncertainty" if not row.typed.flow.is_blank() => <OrHint
+      text={text}
+      hint={entry.usual_flow_uncertainty}
+    />
+    "typed.grade_uncertainty" if not row.typed.grade.is_blank() => <OrHint
+      text={text}
+      hint={entry.usual_grade_uncertainty}
+    />
+    "flow.text" => <Result balanced={row.flow}/>
+    "grade.text" => <Result balanced={row.grade}/>
+    "phosphate.text" => <Amount balanced={row.phosphate}/>
+    else => "{text}"
+  }
+}
+
+// A blank cell shows what stands in for it.
+view OrHint(text: Str, hint: Str) {
+  if text.is_blank() { <i class="hint">{hint}</i> } else { "{text}" }
+}
+
+view Result(balanced: Balanced) {
+  match balanced.origin {
+    :blank => return
+    :adjusted => <small class="origin">{balanced.shift}</small>
+    :deduced | :exact => <small class="origin {balanced.origin.name}">{balanced.origin.name}</small>
+  }
+  <Amount balanced={balanced}/>
+}
+
+view Amount(balanced: Balanced) {
+  if balanced.origin == :blank { return }
+  " " <b>{balanced.text}</b> " "
+  <small class="deviation">
+    if not balanced.deviation.is_empty() { "±{balanced.deviation}" }
+  </small>
+}

@@ -1,0 +1,89 @@
+import test_tabs { BrowserTab, css, open_tab }
+import ../page_helpers { cell, column_texts, enter, open_sheet }
+
+with test_tabs
+
+// The gap of 9 t/h is shared 4 : 4 : 1.
+fn open_screen() -> BrowserTab {
+  open_sheet([
+    "Feed | Mine | Screen | 300.0 | 2",
+    "Sand | Screen | Stock | 260 | 2",
+    "Rocks | Screen | Dump | 31 | 1",
+  ])
+}
+
+test "typed values stay as they were typed, beside the adjusted ones" {
+  tab = open_screen()
+  expect column_texts(tab, :flow) == ["300.0", "260", "31"]
+  expect column_texts(tab, :balanced_flow)
+    == ["−4.0 296.0 ±1.5", "+4.0 264.0 ±1.5", "+1.0 32.0 ±0.9"]
+  expect column_texts(tab, :balanced_grade) == ["", "", ""]
+}
+
+test "a reading that's marked exact stops moving" {
+  tab = open_screen()
+  enter(tab, 1, :flow_uncertainty, "exact")
+  expect column_texts(tab, :balanced_flow) == ["exact 300.0", "+7.2 267.2 ±0.9", "+1.8 32.8 ±0.9"]
+}
+
+test "a cleared reading is deduced, and with two cleared both stay blank" {
+  tab = open_screen()
+  enter(tab, 3, :flow, "")
+  expect column_texts(tab, :balanced_flow)[2] == "deduced 40.0 ±2.8"
+  tab.click(cell(2, :flow))
+  tab.press("delete")
+  expect column_texts(tab, :balanced_flow) == ["0.0 300.0 ±2.0", "", ""]
+}
+
+test "a missing assay is deduced, with the phosphate in each stream" {
+  tab = open_sheet(["a | | M | 300 | 0 | 20 | 0.4", "b | M | | 180 | 0 | 30", "c | M |"])
+  expect column_texts(tab, :grade_uncertainty) == ["0.4", "0.5", ""]
+  expect column_texts(tab, :balanced_grade)[2] == "deduced 5.00 ±1.25"
+  expect column_texts(tab, :phosphate) == ["60.0 ±1.2", "54.0 ±0.9", "6.0 ±1.5"]
+}
+
+test "an entry that doesn't read is refused with a reason, and Escape leaves the old one" {
+  tab = open_screen()
+  enter(tab, 1, :flow, "1,250")
+  expect tab.has_text(css(".streams"), "with no thousands comma")
+  tab.press("escape")
+  expect column_texts(tab, :flow)[0] == "300.0"
+}
+
+test "a result can't be typed over" {
+  tab = open_screen()
+  tab.double_click(cell(1, :balanced_flow))
+  expect tab.count(css(".streams td input")) == 0
+}
+
+test "a block from a spreadsheet is pasted over the readings" {
+  tab = open_screen()
+  tab.click(cell(2, :flow))
+  tab.paste(css(".streams table"), "250,5\t1%\n49,5\t1%")
+  expect column_texts(tab, :flow) == ["300.0", "250,5", "49,5"]
+  expect column_texts(tab, :balanced_flow)[1].starts_with("0.0 250.5 ")
+}
+
+test "a new stream takes the cursor, and joins the balance once it has an end" {
+  tab = open_screen()
+  tab.click("Add stream")
+  tab.press("S")
+  tab.press("enter")
+  enter(tab, 4, :from, "screen")
+  expect column_texts(tab, :name) == ["Feed", "Sand", "Rocks", "S"]
+  expect column_texts(tab, :balanced_flow)[3] == "deduced 9.0 ±3.0"
+}
+
+test "the stream under the cursor is the one that's removed" {
+  tab = open_screen()
+  tab.click(cell(2, :to))
+  tab.click("Remove Sand")
+  expect column_texts(tab, :name) == ["Feed", "Rocks"]
+}
+
+test "the sheet is still there after a reload" {
+  tab = open_screen()
+  enter(tab, 2, :name, "Washed sand")
+  tab.reload()
+  expect column_texts(tab, :name) == ["Feed", "Washed sand", "Rocks"]
+}

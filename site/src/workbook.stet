@@ -1,0 +1,41 @@
+// The sheet that's open, which is saved in the browser, and what follows from it.
+import storage
+import extra/undo
+import ./examples { Example }
+import ./rules/balance { Balance, Outcome }
+import ./rules/plant { Plant }
+import ./rules/sheet { Sheet }
+
+var history = undo.History<Sheet>.new(max_steps: 200)
+
+// An Undo after another tab's change would erase that tab's work.
+live store = storage.slot("sheet", Example.washery.sheet(), on.outside_change: @history.clear())
+
+pub live sheet = @store.value
+pub live plant = Plant.of(@sheet)
+pub live outcome = Outcome.of(@plant)
+pub live balance: Balance? = if @outcome is :balanced(found) { found } else { none }
+
+pub live can_undo = @history.can_undo()
+pub live can_redo = @history.can_redo()
+
+// Makes a change as one step of Undo, unless it turns out to change nothing.
+pub fn change(make_change: pure fn(edit Sheet)) {
+  before = @store.change(it => {
+    earlier = copy it
+    make_change(edit it)
+    earlier
+  })
+
+  if before != @store.value { @history.record(before) }
+}
+
+pub fn undo() {
+  var shown = copy @sheet
+  if @history.undo(edit shown) { @store.set(shown) }
+}
+
+pub fn redo() {
+  var shown = copy @sheet
+  if @history.redo(edit shown) { @store.set(shown) }
+}
