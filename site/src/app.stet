@@ -1,8 +1,10 @@
 import ./views/streams { Streams }
+import ./views/verdict { Verdict }
 
 view Page() {
   <main>
     <h1>"Washing plant mass balance"</h1>
+    <Verdict/>
     <Streams/>
   </main>
 }

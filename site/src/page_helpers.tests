@@ -36,3 +36,8 @@ pub fn enter(tab: BrowserTab, row: Int, column: Column, text: Str) {
   tab.type(css(".streams td input"), text)
   tab.press("enter")
 }
+
+// The verdict's title and its detail.
+pub fn verdict(tab: BrowserTab) -> List<Text> { tab.texts(css(".verdict :is(h2, p)")) }
+
+pub fn notes(tab: BrowserTab) -> List<Text> { tab.texts(css(".verdict li")) }

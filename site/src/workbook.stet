@@ -4,7 +4,7 @@ import extra/undo
 import ./examples { Example }
 import ./rules/balance { Balance, Outcome }
 import ./rules/plant { Plant }
-import ./rules/sheet { Sheet }
+import ./rules/sheet { Instrument, Sheet }
 
 var history = undo.History<Sheet>.new(max_steps: 200)
 
@@ -15,6 +15,7 @@ pub live sheet = @store.value
 pub live plant = Plant.of(@sheet)
 pub live outcome = Outcome.of(@plant)
 pub live balance: Balance? = if @outcome is :balanced(found) { found } else { none }
+pub live readings_aside = plant.set_aside_in(@sheet)
 
 pub live can_undo = @history.can_undo()
 pub live can_redo = @history.can_redo()
@@ -28,6 +29,10 @@ pub fn change(make_change: pure fn(edit Sheet)) {
   })
 
   if before != @store.value { @history.record(before) }
+}
+
+pub fn set_aside(instrument: Instrument, is_aside: Bool) {
+  change(it => it.set_aside(instrument, is_aside))
 }
 
 pub fn undo() {

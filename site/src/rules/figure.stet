@@ -34,3 +34,5 @@ pub fn Figure.text(self) -> Text {
   sign = if @units < 0 { "-" } else { "" }
   "{sign}{size / one}.{(size % one).zero_pad(@decimals)}"
 }
+
+pub fn Figure.deviation_text(self) -> Text { @deviation.to_fixed(@decimals) }

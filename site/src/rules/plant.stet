@@ -105,6 +105,22 @@ pub fn Plant.without(self, instrument: Instrument) -> Plant {
   rest
 }
 
+// The readings that are in the sheet, but that the balance goes without.
+pub fn set_aside_in(sheet: Sheet) -> List<Instrument> {
+  var found = List<Instrument>()
+  for stream in sheet.streams {
+    if stream.is_flow_aside and flow_reading(stream) is none {
+      found.push(Instrument { stream: stream.id, quantity: :flow })
+    }
+
+    if stream.is_grade_aside and grade_reading(stream) is none {
+      found.push(Instrument { stream: stream.id, quantity: :grade })
+    }
+  }
+
+  found
+}
+
 // A row with neither end, or with the same place at both, can't be part of any balance.
 pub fn is_connected(stream: Stream) -> Bool {
   name_key(stream.typed.from) != name_key(stream.typed.to)

@@ -55,7 +55,7 @@ fn balanced(found: Figure?, reading: Reading?) -> Balanced {
   claim if found is none { result.text == "" }
 
   figure = found else return Balanced {}
-  (text, deviation) = (figure.text(), figure.deviation.to_fixed(figure.decimals))
+  (text, deviation) = (figure.text(), figure.deviation_text())
   typed = reading else return Balanced { text, deviation, origin: :deduced }
   if typed.is_exact { return Balanced { text, origin: :exact } }
   shift = signed(figure.value() - entry.to_float(typed.amount), figure.decimals)

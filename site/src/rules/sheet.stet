@@ -6,9 +6,9 @@ import ./entry { FlowText, FlowUncertaintyText, GradeText, GradeUncertaintyText 
 // The work of testing every reading grows with the fourth power of this.
 pub const max_streams = 100
 
-pub table Quantity | word: Str {
-  flow             | "flow"
-  grade            | "grade"
+pub table Quantity | word: Str | unit: Str {
+  flow             | "flow"    | " t/h"
+  grade            | "grade"   | "%"
 }
 
 // Names one reading, which is one instrument or one assay.
@@ -56,6 +56,21 @@ pub fn Sheet.is_full(self) -> Bool { @streams.size >= max_streams }
 
 pub fn Sheet.stream(self, id: Int) -> Stream? { @streams.first_where(stream => stream.id == id) }
 
+pub fn Sheet.label_of(self, id: Int) -> Text { @stream(id)?.label() else "A removed stream" }
+
+pub fn Sheet.name_of(self, instrument: Instrument) -> Text {
+  "{@label_of(instrument.stream)} {instrument.quantity.word}"
+}
+
+// A reading as it was typed, but for any spaces around it or percent sign after it.
+pub fn Sheet.typed_text(self, instrument: Instrument) -> Text {
+  typed = @stream(instrument.stream)?.typed else return ""
+  match instrument.quantity {
+    :flow => typed.flow.trim()
+    :grade => typed.grade.replace("%", "").trim()
+  }
+}
+
 // Adds a stream at the bottom, unless the sheet is full.
 pub fn Sheet.add(edit self, typed: Typed, is_product: Bool = false) {
   claim @streams.size == min(old @streams.size + 1, max_streams)
@@ -75,7 +90,8 @@ pub fn Sheet.remove(edit self, id: Int) {
   _ = @streams.remove(at)
 }
 
-// A reading that's typed afresh is a new one, so it's no longer set aside.
+// A reading that's retyped, or given another uncertainty, is a new one, so it's no longer set
+// aside.
 pub fn Sheet.retype(edit self, id: Int, typed: Typed) {
   claim @streams.size == old @streams.size
   claim every i, stream in old @streams {
@@ -84,8 +100,15 @@ pub fn Sheet.retype(edit self, id: Int, typed: Typed) {
 
   at = @streams.find_where(stream => stream.id == id) else return
   edit stream = @streams[at]
-  if typed.flow != stream.typed.flow { stream.is_flow_aside = false }
-  if typed.grade != stream.typed.grade { stream.is_grade_aside = false }
+  was = copy stream.typed
+  if (typed.flow, typed.flow_uncertainty) != (was.flow, was.flow_uncertainty) {
+    stream.is_flow_aside = false
+  }
+
+  if (typed.grade, typed.grade_uncertainty) != (was.grade, was.grade_uncertainty) {
+    stream.is_grade_aside = false
+  }
+
   stream.typed = typed
 }
 

@@ -15,3 +15,18 @@ b { display: inline-block; min-width: 3.2rem; font-weight: 600 }
 
 .origin.deduced { color: var(--primary-text) }
 .deviation { display: inline-block; min-width: 2.4rem; text-align: start }
+
+s { color: var(--muted-foreground) }
+
+mark {
+  display: inline-flex;
+  align-items: center;
+  gap: 0.25rem;
+  margin-inline-end: -0.35rem;
+  padding-inline: 0.35rem;
+  border-radius: 0.3rem;
+  background: var(--warning-soft);
+  box-shadow: 0 0 0 1px var(--warning-mark);
+  color: var(--warning);
+  font-weight: 600;
+}

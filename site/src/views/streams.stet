@@ -3,9 +3,10 @@ import icons { Icon }
 import extra/data_table { column }
 import extra/data_table/cells
 import extra/data_table/grid
+import ../diagnosis
 import ../rules/entry
 import ../rules/rows { Balanced, Row }
-import ../rules/sheet { Typed }
+import ../rules/sheet { Instrument, Typed }
 import ../workbook
 
 // The typed columns are side by side, so that a block from a spreadsheet can be pasted over them.
@@ -88,6 +89,14 @@ view Cell(row: Row, field: Str, text: Str) {
       text={text}
       hint={entry.usual_grade_uncertainty}
     />
+    "typed.flow" => <Reading
+      text={text}
+      instrument={Instrument { stream: row.id, quantity: :flow }}
+    />
+    "typed.grade" => <Reading
+      text={text}
+      instrument={Instrument { stream: row.id, quantity: :grade }}
+    />
     "flow.text" => <Result balanced={row.flow}/>
     "grade.text" => <Result balanced={row.grade}/>
     "phosphate.text" => <Amount balanced={row.phosphate}/>
@@ -98,6 +107,16 @@ view Cell(row: Row, field: Str, text: Str) {
 // A blank cell shows what stands in for it.
 view OrHint(text: Str, hint: Str) {
   if text.is_blank() { <i class="hint">{hint}</i> } else { "{text}" }
+}
+
+view Reading(text: Str, instrument: Instrument) {
+  if workbook.readings_aside.has(instrument) {
+    <s title="Set aside">{text}</s>
+  } else if diagnosis.accused.has(instrument) {
+    <mark title="Suspect"><Icon name={icons.triangle_alert}/>{text}</mark>
+  } else {
+    "{text}"
+  }
 }
 
 view Result(balanced: Balanced) {

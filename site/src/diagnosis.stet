@@ -1,0 +1,48 @@
+// The search for a faulty instrument. It balances the plant once for each reading, which takes a
+// while in a large one, so it runs in slices and lets the page draw in between.
+import ./rules/plant { Plant }
+import ./rules/sheet { Instrument }
+import ./rules/suspects { Trial, Verdict }
+import ./workbook
+
+const slice = 40ms
+
+// The plant is kept with its trials, so that they're never shown against a newer one.
+var finished: (Plant, List<Trial>)? = none
+
+pub var readings_tried = 0
+
+// These are none while the search runs, and if the plant doesn't balance.
+pub live trials: List<Trial>? = if @finished is some((tried, found)) and tried == workbook.plant {
+  suspects.ranked(found)
+} else {
+  none
+}
+
+pub live verdict: Verdict? = suspects.judge(try workbook.balance, try @trials)
+
+// The readings to point at, which are either suspect or in conflict.
+pub live accused: List<Instrument> = match (workbook.outcome, @verdict) {
+  (:conflict(conflict), _) => conflict.readings
+  (_, some(:suspects(likeliest))) => likeliest.map(trial => trial.instrument)
+  else => []
+}
+
+task try_each_reading {
+  restart on workbook.plant
+
+  whole = copy workbook.balance else return
+  tried = copy workbook.plant
+  var found = List<Trial>(), slice_start = Clock.monotonic()
+  for count, instrument in tried.instruments() {
+    @readings_tried = count
+    if Clock.monotonic() - slice_start > slice {
+      await sleep(1ms)
+      slice_start = Clock.monotonic()
+    }
+
+    if suspects.try_without(tried, whole, instrument) is some(trial) { found.push(trial) }
+  }
+
+  @finished = (tried, found)
+}

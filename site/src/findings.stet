@@ -1,0 +1,147 @@
+// What the balance found, in words.
+import ./rules/balance { Balance, Outcome }
+import ./rules/chance
+import ./rules/concerns { Concern }
+import ./rules/exact { Conflict }
+import ./rules/ledger { Ledger }
+import ./rules/plant { Plant }
+import ./rules/sheet { Instrument, Sheet }
+import ./rules/suspects { Trial, Verdict }
+
+pub type Tone = neutral | success | warning | danger
+
+pub data Finding { tone: Tone, title: Text, detail: Text }
+
+// The one thing to know about this sheet. It's none while the search for a suspect still runs.
+pub fn headline(sheet: Sheet, plant: Plant, outcome: Outcome, verdict: Verdict?) -> Finding? {
+  if plant.machines().is_empty() {
+    detail = "Give each stream a From and a To. A place is a machine once one stream enters it and another leaves."
+    return Finding { tone: :neutral, title: "There's no machine to balance yet", detail }
+  }
+
+  match outcome {
+    :conflict(conflict) => about_conflict(sheet, plant, conflict)
+    :unsettled(streams) => about_runaways(sheet, streams)
+    :balanced(balance) => about_balance(sheet, balance, try verdict)
+  }
+}
+
+fn about_conflict(sheet: Sheet, plant: Plant, conflict: Conflict) -> Finding {
+  readings = in_words(conflict.readings.map(it => sheet.name_of(it)))
+  machines = in_words(conflict.machines.map(at => plant.places[at].name))
+  gap = "{significant(conflict.tons)} t/h of {conflict.material.word}"
+  detail = "{readings} leave {gap} unaccounted for at {machines}. Correct one of them, or give it an uncertainty."
+  Finding { tone: :danger, title: "The exact readings conflict", detail }
+}
+
+fn about_runaways(sheet: Sheet, streams: [Int]) -> Finding {
+  detail = if streams.is_empty() {
+    "The adjustments didn't settle to the precision shown. Look for a reading or an uncertainty that's far out of scale with the rest."
+  } else {
+    "The grades are too alike to fix the flows of {stream_names(sheet, streams)}. Measure one of those flows, or check their grades."
+  }
+
+  Finding { tone: :danger, title: "No balance was found", detail }
+}
+
+fn about_balance(sheet: Sheet, balance: Balance, verdict: Verdict) -> Finding {
+  match verdict {
+    :suspects([trial]) => about_suspect(sheet, trial)
+    :suspects(rivals) => {
+      names = in_words(rivals.map(trial => sheet.name_of(trial.instrument)))
+      detail = "{names} would each explain the disagreement about as well. Another meter or assay near them could tell which."
+      Finding { tone: :warning, title: "One of {rivals.size} readings is suspect", detail }
+    }
+    :widespread => {
+      detail =
+        "No one reading stands out. The uncertainties may be too small, or a stream may be missing."
+      Finding { tone: :warning, title: "The readings disagree", detail }
+    }
+    _ if not concerns.find(balance.ledger).is_empty() => {
+      detail = "The sums close, but not in a way that a real plant could. Check the readings and the routes named below."
+      Finding { tone: :danger, title: "This balance is impossible", detail }
+    }
+    :unchecked => {
+      detail = "No reading can be compared with the others, so a faulty one wouldn't show. Measure more streams to test them."
+      Finding { tone: :neutral, title: "Nothing is cross-checked", detail }
+    }
+    :agree => {
+      percent = (100.0 * chance.of_misfit(balance.misfit, balance.cross_checks)).to_fixed(0)
+      detail = "Every machine balances. Sound instruments would need adjustments at least this large {percent}% of the time."
+      Finding { tone: :success, title: "The readings agree", detail }
+    }
+  }
+}
+
+fn about_suspect(sheet: Sheet, trial: Trial) -> Finding {
+  unit = trial.instrument.quantity.unit
+  typed = sheet.typed_text(trial.instrument)
+  evidence = if trial.implied is some(implied) {
+    "It reads {typed}{unit}, where the other readings say {implied.text()} ± {implied.deviation_text()}{unit}."
+  } else {
+    "It reads {typed}{unit}."
+  }
+
+  rest = if trial.do_others_agree {
+    "Without it, they agree."
+  } else {
+    "Even without it they disagree, so there may be a second fault."
+  }
+
+  Finding {
+    tone: :warning,
+    title: "{sheet.name_of(trial.instrument)} is suspect",
+    detail: "{evidence} {rest}",
+  }
+}
+
+// What else there is to say about a balance, with the gravest first.
+pub fn notes(sheet: Sheet, ledger: Ledger?) -> List<(Tone, Text)> {
+  var found = List<(Tone, Text)>()
+  if ledger is some(figures) {
+    for concern in concerns.find(figures) {
+      found.push((:danger, about_concern(sheet, figures, concern)))
+    }
+
+    blanks = figures.lines.filter(line => figures.figure(line, :solids) is none)
+    if not blanks.is_empty() {
+      names = stream_names(sheet, blanks.map(line => line.link.id))
+      found.push((:neutral, "The readings don't determine the flow of {names}."))
+    }
+  }
+
+  loose = sheet.streams.filter(stream => not plant.is_connected(stream)).map(stream => stream.id)
+  if not loose.is_empty() {
+    found.push((:neutral, "Left out until From and To differ: {stream_names(sheet, loose)}."))
+  }
+
+  found
+}
+
+fn about_concern(sheet: Sheet, ledger: Ledger, concern: Concern) -> Text {
+  match concern {
+    :runs_backward(stream) => "{sheet.label_of(stream)} would have to run backward."
+    :impossible_grade(stream) =>
+      "{sheet.label_of(stream)} would need a grade below 0% or above 100%."
+    :overdrawn(machine, material) => {
+      "The blank streams at {ledger.places[machine].name} would have to carry negative {material.word}."
+    }
+  }
+}
+
+fn stream_names(sheet: Sheet, ids: [Int]) -> Text { in_words(ids.map(id => sheet.label_of(id))) }
+
+// Lists up to six names, and counts the rest.
+fn in_words(names: [Text]) -> Text {
+  match names.size {
+    0..=1 => names.join("")
+    2..=6 => "{names[..names.size - 1].join(", ")} and {names[names.size - 1]}"
+    else => "{names[..5].join(", ")} and {names.size - 5} more"
+  }
+}
+
+// Keeps three digits of a small number, so that a real gap never shows as 0.
+fn significant(number: F64) -> Text {
+  decimals = (2.0 - number.log10().floor()).to_int_clamped(1, 15)
+  number.round_to(decimals).without_exponent()
+}

@@ -1,0 +1,69 @@
+// The page's main finding, with what can be done about it.
+import icons { Icon }
+import ../diagnosis
+import ../findings { Finding, Tone }
+import ../rules/sheet { Instrument }
+import ../workbook
+
+table icon_for(tone: Tone) -> icons.Drawing {
+  :neutral => icons.info
+  :success => icons.circle_check
+  :warning => icons.triangle_alert
+  :danger  => icons.octagon_x
+}
+
+pub view Verdict() {
+  live finding = findings.headline(
+    workbook.sheet, workbook.plant, workbook.outcome, diagnosis.verdict,
+  )
+    else Finding {
+      tone: :neutral,
+      title: "Looking for a faulty reading…",
+      detail: "{diagnosis.readings_tried} of {workbook.plant.instruments().size} have been tried.",
+    }
+
+  <section class="panel verdict" data-tone={@finding.tone} aria-label="Verdict" tabindex="-1">
+    <Icon class="emblem" name={icon_for(@finding.tone)}/>
+    <div class="words">
+      <div role="status" aria-busy={workbook.balance is not none and diagnosis.verdict is none}>
+        <h2>{@finding.title}</h2>
+        <p>{@finding.detail}</p>
+      </div>
+      <Notes/>
+    </div>
+    if diagnosis.accused is [suspect] and can_set_aside(suspect) {
+      // The second click of a double click would land on the next suspect's button.
+      <button
+        class="primary"
+        on.click={if event.click_count < 2 { workbook.set_aside(suspect, true) }}
+      >
+        "Set it aside"
+      </button>
+    }
+  </section>
+}
+
+pub fn can_set_aside(instrument: Instrument) -> Bool {
+  workbook.plant.link(instrument.stream)?.reading(instrument.quantity)?.is_exact == false
+}
+
+view Notes() {
+  <ul class="notes">
+    for instrument in workbook.readings_aside key instrument {
+      name = workbook.sheet.name_of(instrument)
+      <li>
+        "{name} is set aside. "
+        <button
+          class="link"
+          aria-label="Bring back {name}"
+          on.click={workbook.set_aside(instrument, false)}
+        >
+          "Bring it back"
+        </button>
+      </li>
+    }
+    for i, (tone, note) in findings.notes(workbook.sheet, workbook.balance?.ledger) key i {
+      <li data-tone={tone}>{note}</li>
+    }
+  </ul>
+}

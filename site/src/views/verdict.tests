@@ -1,0 +1,95 @@
+import test_tabs { BrowserTab, css, open_tab }
+import ../page_helpers { column_texts, enter, notes, open_sheet, verdict }
+
+with test_tabs
+
+// Four meters in a row, which should all read the same.
+fn open_chain(third: Str = "320 | 2", fourth: Str = "301 | 2") -> BrowserTab {
+  open_sheet([
+    "A | | M | 300 | 2",
+    "B | M | N | 302 | 2",
+    "C | N | O | {third}",
+    "D | O | | {fourth}",
+  ])
+}
+
+test "the first visit points at the meter that was made faulty" {
+  tab = open_tab("/")
+  expect verdict(tab)[0] == "Washed sand flow is suspect"
+  expect notes(tab) == ["The readings don't determine the flow of East mud and West mud."]
+  tab.click("Set it aside")
+  expect verdict(tab)[0] == "The readings agree"
+}
+
+test "a suspect is named and marked, and can be set aside and brought back" {
+  tab = open_chain()
+  expect verdict(tab) == [
+    "C flow is suspect",
+    "It reads 320 t/h, where the other readings say 301.0 ± 1.2 t/h. Without it, they agree.",
+  ]
+  expect tab.texts(css(".streams mark")) == ["320"]
+
+  // The misfit left is 0.5 on two cross-checks, whose chance is e to the -0.25.
+  tab.click("Set it aside")
+  expect verdict(tab)[1].ends_with("at least this large 78% of the time.")
+  expect tab.texts(css(".streams s")) == ["320"] and tab.count(css(".streams mark")) == 0
+  expect column_texts(tab, :balanced_flow)[2] == "deduced 301.0 ±1.2"
+
+  tab.click("Bring back C flow")
+  expect verdict(tab)[0] == "C flow is suspect" and notes(tab) == []
+}
+
+test "a reading that's set aside and then corrected counts again" {
+  tab = open_chain()
+  tab.click("Set it aside")
+  enter(tab, 3, :flow, "305")
+  expect notes(tab) == [] and column_texts(tab, :balanced_flow)[2] == "−3.0 302.0 ±1.0"
+}
+
+test "a second fault is foretold, and a double click sets aside only the first" {
+  tab = open_chain(third: "360 | 2", fourth: "280 | 2")
+  expect verdict(tab)[1].ends_with("there may be a second fault.")
+  tab.double_click("Set it aside")
+  expect verdict(tab)[0] == "D flow is suspect"
+  expect notes(tab) == ["C flow is set aside. Bring it back"]
+}
+
+test "an exact suspect is named, but can't be set aside" {
+  tab = open_chain(third: "320 | exact")
+  expect verdict(tab)[0] == "C flow is suspect" and not tab.is_visible("Set it aside")
+}
+
+test "readings that can't be told apart are all named" {
+  tab = open_sheet(["A | | M | 300 | 2", "B | M | | 200 | 2", "C | M | | 70 | 2"])
+  expect verdict(tab)[0] == "One of 3 readings is suspect"
+  expect verdict(tab)[1].starts_with("A flow, B flow and C flow would each explain")
+}
+
+test "a conflict is reported with its gap, and no adjusted figure is shown until it's mended" {
+  tab = open_chain(third: "320 | exact", fourth: "319.975 | exact")
+  expect verdict(tab) == [
+    "The exact readings conflict",
+    "C flow and D flow leave 0.025 t/h of solids unaccounted for at O. Correct one of them, or give it an uncertainty.",
+  ]
+  expect tab.texts(css(".streams mark")) == ["320", "319.975"]
+  expect column_texts(tab, :balanced_flow) == ["", "", "", ""]
+
+  enter(tab, 4, :flow_uncertainty, "1%")
+  expect column_texts(tab, :balanced_flow)[2] == "exact 320.000"
+}
+
+test "an impossible balance isn't passed off as a good one" {
+  tab = open_sheet(["A | | M | 300", "B | M | | 320", "C | M |", "D | M | m"])
+  expect verdict(tab)[0] == "This balance is impossible"
+  expect notes(tab) == ["C would have to run backward.", "Left out until From and To differ: D."]
+}
+
+test "grades that can't give a split say which flows to measure" {
+  tab = open_sheet(["A | | M | 100 | 2 | 24", "B | M | | | | 25", "C | M | | | | 25"])
+  expect verdict(tab)[1].starts_with("The grades are too alike to fix the flows of B and C.")
+}
+
+test "a sheet with no machine, or no reading to spare, says so" {
+  expect verdict(open_sheet([]))[0] == "There's no machine to balance yet"
+  expect verdict(open_sheet(["A | | M | 300", "B | M |"]))[0] == "Nothing is cross-checked"
+}
