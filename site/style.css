@@ -28,3 +28,13 @@ main {
   & h2 { margin: 0; font-size: 1.05rem }
   & hgroup p { font-size: 0.85rem }
 }
+
+.pair {
+  --gap: 1rem;
+
+  display: grid;
+  grid-template-columns: repeat(auto-fit, minmax(min(36rem, 100%), 1fr));
+  gap: var(--gap);
+
+  & > * { min-width: 0 }
+}

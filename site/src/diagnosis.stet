@@ -20,6 +20,7 @@ pub live trials: List<Trial>? = if @finished is some((tried, found)) and tried =
 }
 
 pub live verdict: Verdict? = suspects.judge(try workbook.balance, try @trials)
+pub live is_searching = workbook.balance is not none and @trials is none
 
 // The readings to point at, which are either suspect or in conflict.
 pub live accused: List<Instrument> = match (workbook.outcome, @verdict) {

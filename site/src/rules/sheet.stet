@@ -13,6 +13,7 @@ pub table Quantity | word: Str | unit: Str {
 
 // Names one reading, which is one instrument or one assay.
 pub data Instrument { stream: Int, quantity: Quantity }
+pub Instrument is Fields
 
 // The cells of one row.
 pub data Typed {

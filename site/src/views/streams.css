@@ -6,7 +6,7 @@
   & :global(td.result) { background-image: linear-gradient(var(--wash), var(--wash)) }
 }
 
-.sheet { max-height: 80vh; border: 1px solid var(--border); border-radius: var(--radius) }
+.sheet { max-height: 80vh; margin: 0; padding: 0; border: 1px solid var(--border); border-radius: var(--radius) }
 
 .hint { color: var(--muted-foreground); font-weight: 400 }
 

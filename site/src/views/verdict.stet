@@ -2,8 +2,8 @@
 import icons { Icon }
 import ../diagnosis
 import ../findings { Finding, Tone }
-import ../rules/sheet { Instrument }
 import ../workbook
+import ./readings { SetAside }
 
 table icon_for(tone: Tone) -> icons.Drawing {
   :neutral => icons.info
@@ -25,26 +25,16 @@ pub view Verdict() {
   <section class="panel verdict" data-tone={@finding.tone} aria-label="Verdict" tabindex="-1">
     <Icon class="emblem" name={icon_for(@finding.tone)}/>
     <div class="words">
-      <div role="status" aria-busy={workbook.balance is not none and diagnosis.verdict is none}>
+      <div role="status" aria-busy={diagnosis.is_searching}>
         <h2>{@finding.title}</h2>
         <p>{@finding.detail}</p>
       </div>
       <Notes/>
     </div>
-    if diagnosis.accused is [suspect] and can_set_aside(suspect) {
-      // The second click of a double click would land on the next suspect's button.
-      <button
-        class="primary"
-        on.click={if event.click_count < 2 { workbook.set_aside(suspect, true) }}
-      >
-        "Set it aside"
-      </button>
+    if diagnosis.accused is [suspect] and workbook.can_set_aside(suspect) {
+      <SetAside class="primary" instrument={suspect}>"Set it aside"</SetAside>
     }
   </section>
-}
-
-pub fn can_set_aside(instrument: Instrument) -> Bool {
-  workbook.plant.link(instrument.stream)?.reading(instrument.quantity)?.is_exact == false
 }
 
 view Notes() {

@@ -1,0 +1,88 @@
+// Every reading, ranked by how far it is from what the others say.
+import fields { Fields }
+import extra/data_table
+import ../diagnosis
+import ../rules/sheet { Instrument, Sheet }
+import ../rules/suspects { Trial }
+import ../workbook
+import ./parts { Bar, Panel, number_column, text_column }
+
+// A reading this many deviations away fills its bar.
+const full_bar = 6.0
+
+data ReadingRow { instrument: Instrument, name: Text, typed: Text, implied: Text, distance: F64? }
+ReadingRow is Fields
+
+const columns = [
+  text_column("name", "Reading", 150),
+  number_column("typed", "Reads", 68),
+  number_column("implied", "Others say", 112),
+  number_column("distance", "Distance", 150),
+  data_table.actions_column("Actions", width: 88),
+]
+
+// The readings that nothing checks go last.
+fn reading_rows(sheet: Sheet, trials: [Trial]) -> List<ReadingRow> {
+  trials.sorted_by(trial => not trial.is_checked()).map(trial => ReadingRow {
+    instrument: trial.instrument,
+    name: sheet.name_of(trial.instrument),
+    typed: sheet.typed_text(trial.instrument),
+    implied: trial.implied.map(figure => "{figure.text()} ±{figure.deviation_text()}") else "",
+    distance: if trial.is_checked() { trial.distance() } else { none },
+  })
+}
+
+fn row_id(row: ReadingRow) -> Text { "{row.instrument.stream} {row.instrument.quantity.word}" }
+
+pub view Readings() {
+  live rows = reading_rows(workbook.sheet, diagnosis.trials else [])
+  live table = data_table.table(@rows, row_id, columns, is_paged: false)
+  live empty = if diagnosis.is_searching {
+    "Trying each reading…"
+  } else {
+    "There's no balance of readings to test."
+  }
+
+  <Panel
+    class="readings"
+    title="Each reading, dropped in turn"
+    hint="The distance is from what the others say, in standard deviations. Under 2 is ordinary."
+  >
+    <data_table.Table table={@table} label="Readings" class="ranking" empty={@empty} cards={false}>
+      view cell(row, field) {
+        match field {
+          "name" | "typed" | "implied" => "{@table.cell_text(row, field)}"
+          "distance" => <Distance row={row}/>
+          else => if workbook.can_set_aside(row.instrument) {
+            <SetAside
+              class="ghost small"
+              aria-label="Set aside {row.name}"
+              instrument={row.instrument}
+            >
+              "Set aside"
+            </SetAside>
+          }
+        }
+      }
+    </data_table.Table>
+  </Panel>
+}
+
+view Distance(row: ReadingRow) {
+  if row.distance is some(distance) {
+    <Bar
+      share={distance / full_bar}
+      text="{distance.to_fixed(1)} σ"
+      tone={if diagnosis.accused.has(row.instrument) { "warning" } else { "neutral" }}
+    />
+  } else {
+    <span class="muted">"nothing checks it"</span>
+  }
+}
+
+// The second click of a double click is ignored, since another reading's button is there by then.
+pub view SetAside(instrument: Instrument, children: view(), ...button) {
+  <button on.click={if event.click_count < 2 { workbook.set_aside(instrument, true) }} ...>
+    children()
+  </button>
+}
