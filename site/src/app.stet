@@ -1,3 +1,4 @@
+import ./views/flowsheet { Flowsheet }
 import ./views/machines { Machines }
 import ./views/readings { Readings }
 import ./views/recovery { Headlines, Outlets }
@@ -8,6 +9,7 @@ view Page() {
   <main>
     <h1>"Washing plant mass balance"</h1>
     <div class="pair"><Verdict/><Headlines/></div>
+    <Flowsheet/>
     <Streams/>
     <div class="pair">
       <Readings/>

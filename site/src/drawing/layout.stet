@@ -43,13 +43,9 @@ pub fn Layout.of(plant: Plant, widths: [F64]) -> Layout {
   var chains = List<Chain>()
   for at, link in plant.links { chains.push(add_chain(edit slots, link, widths[at])) }
 
-  for sweep in [stacking.Sweep.rightward, :leftward, :rightward, :leftward, :rightward] {
-    stacking.settle(edit slots, ties_of(chains, slots), sweep)
-  }
-
+  stacking.untangle(edit slots, ties_of(chains, slots))
   for place in 0..plant.places.size { share_bar(edit chains, slots, place) }
-  ties = ties_of(chains, slots)
-  for _ in 0..40 { stacking.settle(edit slots, ties, :steadying) }
+  stacking.straighten(edit slots, ties_of(chains, slots))
   height = move_into_frame(edit slots)
 
   Layout {
@@ -83,7 +79,8 @@ fn add_chain(edit slots: List<Slot>, link: Link, width: F64) -> Chain {
     List.filled_by(to - from - 1, i => from + 1 + i)
   }
 
-  label = slots.size + (if is_recycle { 1 } else { 0 })
+  // The label goes in the odd column that's nearest to the middle.
+  label = slots.size + (if is_recycle { 1 } else { 0 }) + (to - from).abs() / 4 * 2
   var passed: List<Size> = [link.from]
   for column in columns {
     passed.push(slots.size)
@@ -108,7 +105,8 @@ fn ties_of(chains: [Chain], slots: [Slot]) -> List<Tie> {
         0.0
       }
 
-      Tie { from, to, drop, weight: chain.width }
+      // A long stream should do its bending at its ends.
+      Tie { from, to, drop, weight: chain.width * (if 0 < i < last { 10.0 } else { 1.0 }) }
     })
   })
 }
