@@ -41,6 +41,13 @@ pub fn Stream.label(self) -> Text {
   if @typed.name.is_blank() { "Stream {@id}" } else { @typed.name.trim() }
 }
 
+pub fn Stream.is_aside(self, quantity: Quantity) -> Bool {
+  match quantity {
+    :flow => @is_flow_aside
+    :grade => @is_grade_aside
+  }
+}
+
 pub type Sheet { pub title: Text = "", pub readonly streams: List<Stream> = [] }
   claim @streams.size <= max_streams
   // The ids rise down the table, so no two streams share one.

@@ -1,0 +1,51 @@
+import ./helpers { balance_of, sheet_of }
+
+test "a written table has the readings as typed, and then the results" {
+  lines = ["Feed | | M | 300,0 | 2 | 20 | exact", "Sand* | M | Stock | 296 | 2", "Lost | M | M"]
+  expect write(sheet_of(lines), balance_of(lines).ledger).lines()[1..] == [
+    `Feed,,M,"300,0",2,20,exact,,,298.0,1.4,20.00,,59.6,0.3`,
+    "Sand,M,Stock,296,2,,,yes,,298.0,1.4,20.00,0.00,59.6,0.3",
+    "Lost,M,M,,,,,,,,,,,,",
+  ]
+}
+
+test "a written table reads back the same, whatever its names" (
+  names: List<(Text, Text)>,
+  is_aside: Bool,
+) {
+  var sheet = sheet_of(["=SUM(A1)* | Mine | Débourbeur | 1 200,5 | ± 2% | 28.4% | exact"])
+  sheet.set_aside(Instrument { stream: 1, quantity: :flow }, is_aside)
+  for (name, from) in names { sheet.add(Typed { name, from, flow: "5" }) }
+  expect read(write(sheet, none), "") == sheet
+}
+
+test "a tab inside a name doesn't become the separator" {
+  sheet = sheet_of(["Run\tof mine | Mine | Screen"])
+  expect read(write(sheet, none), "") == sheet
+}
+
+test "rows copied from a French spreadsheet are read, with or without headings" {
+  expected = sheet_of(["Brut | Mine | Crible | 412,5 | 2% | 24,1 | 0,3", "Refus | Crible | Terril"])
+  for separator in ["\t", ";"] {
+    body = "Brut;Mine;Crible;412,5;2%;24,1;0,3\n;;;\nRefus;Crible;Terril\n".replace(";", separator)
+    top = "Flux;De;Vers;Débit;Écart;Teneur;Écart\n".replace(";", separator)
+    expect read(body, "") == expected and read(top + body, "") == expected
+  }
+}
+
+test "a table that can't be read says where" {
+  expect read("a,x,y,n/a,2%", "") fails Unreadable.bad_cell(1, "Flow t/h", "n/a")
+  expect read("Stream,From,To\na,x,y,5\nb,y,z,5,1,20,2%", "") fails Unreadable.bad_cell(
+    3,
+    "P2O5 ±",
+    "2%",
+  )
+  expect read("a,x,y\n\"b,y,z", "") fails Unreadable.broken_quotes(_)
+  expect read("Dear Salma", "") fails Unreadable.too_few_columns(1)
+  expect read(" \n", "") fails Unreadable.no_streams
+}
+
+test "a table is never cut short" {
+  expect read("a,x,y\n".repeat(100), "").streams.size == 100
+  expect read("a,x,y\n".repeat(101), "") fails Unreadable.too_many_streams
+}
