@@ -24,7 +24,7 @@ main {
   background: var(--background);
 
   & > header { display: flex; flex-wrap: wrap; align-items: center; gap: 0.5rem }
-  & > header > :first-child { flex: 1 }
+  & > header > :first-child { flex: 1 1 18rem }
   & h2 { margin: 0; font-size: 1.05rem }
   & hgroup p { font-size: 0.85rem }
 }

@@ -1,13 +1,36 @@
+import widgets/shortcuts
+import widgets/toasts
+import widgets/tooltips
 import ./views/flowsheet { Flowsheet }
 import ./views/machines { Machines }
 import ./views/readings { Readings }
 import ./views/recovery { Headlines, Outlets }
 import ./views/streams { Streams }
+import ./views/toolbar { Toolbar }
 import ./views/verdict { Verdict }
+import ./workbook
+
+type Shortcut = undo | redo
+
+const commands = [
+  shortcuts.Command { id: Shortcut.undo, label: "Undo", keys: "mod+z" },
+  shortcuts.Command { id: Shortcut.redo, label: "Redo", keys: "mod+shift+z" },
+  shortcuts.Command { id: Shortcut.redo, label: "Redo", keys: "mod+y" },
+]
 
 view Page() {
-  <main>
-    <h1>"Washing plant mass balance"</h1>
+  var listener = shortcuts.Listener()
+
+  fn press(event: KeyEvent) {
+    shortcut = @listener.press(event, commands) else return
+    match shortcut {
+      :undo => workbook.undo()
+      :redo => workbook.redo()
+    }
+  }
+
+  <main on.keydown={press(event)}>
+    <Toolbar/>
     <div class="pair"><Verdict/><Headlines/></div>
     <Flowsheet/>
     <Streams/>
@@ -15,5 +38,7 @@ view Page() {
       <Readings/>
       <div class="stack"><Outlets/><Machines/></div>
     </div>
+    <toasts.ToastList/>
+    <tooltips.Tooltips/>
   </main>
 }

@@ -1,5 +1,6 @@
 // The sheet that's open, which is saved in the browser, and what follows from it.
 import storage
+import widgets/toasts
 import extra/undo
 import ./examples { Example }
 import ./rules/balance { Balance, Outcome }
@@ -30,6 +31,14 @@ pub fn change(make_change: pure fn(edit Sheet)) {
 
   if before != @store.value { @history.record(before) }
 }
+
+pub fn open(opened: Sheet) {
+  if opened == @sheet { return }
+  change(it => it = copy opened)
+  toasts.show("Undo brings back the sheet that was open.")
+}
+
+pub fn rename(title: Str) { change(it => it.title = title) }
 
 pub fn mark_product(id: Int, is_product: Bool) { change(it => it.mark_product(id, is_product)) }
 

@@ -95,7 +95,7 @@ fn add_row(edit table: Sheet, cells: [Text], line: Int) {
 }
 
 fn bad_cell(cells: [Text], column: Size, line: Int) -> Unreadable {
-  :bad_cell(line, headings[column], cells[column])
+  :bad_cell(line, headings[column], cells[column].trim())
 }
 
 pub fn Unreadable.explanation(self) -> Text {

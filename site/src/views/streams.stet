@@ -36,7 +36,7 @@ pub view Streams() {
   live shown_rows = rows.rows_of(workbook.sheet, workbook.balance?.ledger)
   live table = data_table.table(@shown_rows, row => "{row.id}", columns, is_paged: false)
   live cursor =
-    grid.cursor(@table, can_edit: (_, field) => field.starts_with("typed."), on.edit: save(value))
+    grid.cursor(@table, can_edit: (_, field) => is_typed(field), on.edit: save(value))
   live current: Row? = @table.row_at(try @cursor.cell?.line)?.record
 
   fn add_stream() {
@@ -50,9 +50,23 @@ pub view Streams() {
     workbook.change(sheet => sheet.remove(id))
   }
 
+  // The grid leaves Tab to the browser unless a cell is being edited. But blanks are everywhere
+  // here, and tabbing past one shouldn't throw someone out of the table in the middle of a row.
+  fn tab_along_row(event: KeyEvent) {
+    if event.key != "Tab" or event.in_text_field { return }
+    at = @cursor.cell else return
+    next = at.column + (if event.shift { -1 } else { 1 })
+    if next < 0 or not is_typed(columns.get(next)?.field else "") { return }
+    event.prevent_default()
+    @cursor.go_to(cells.Cell { line: at.line, column: next })
+  }
+
   <section class="panel streams" aria-labelledby="streams-title">
     <header>
-      <h2 id="streams-title">"Streams"</h2>
+      <hgroup>
+        <h2 id="streams-title">"Streams"</h2>
+        <p>"Pick a cell and type, or paste a block. Leave blank what wasn't measured, and type exact under ± to pin a reading."</p>
+      </hgroup>
       <button class="ghost" disabled={@current is none} on.click={remove_stream()}>
         <Icon name={icons.trash_2}/>"Remove {@current?.label else "stream"}"
       </button>
@@ -66,6 +80,7 @@ pub view Streams() {
       label="Streams"
       empty="There are no streams yet."
       class="sheet pin-first"
+      on.keydown={tab_along_row(event)}
     >
       view cell(row, field) {
         <Cell row={row} field={field} text={@table.cell_text(row, field)}/>
@@ -73,6 +88,8 @@ pub view Streams() {
     </grid.Grid>
   </section>
 }
+
+fn is_typed(field: Str) -> Bool { field.starts_with("typed.") }
 
 fn save(edits: [grid.Edit<Row>]) {
   workbook.change(sheet => for it in edits { sheet.retype(it.after.id, it.after.typed) })

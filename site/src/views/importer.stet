@@ -1,0 +1,76 @@
+// The dialog that takes a whole table, from a file or from cells that were copied.
+import uploads
+import widgets/dialog
+import ../rules/exchange
+import ../rules/sheet { Sheet }
+import ../workbook
+
+// A full sheet is a few kilobytes, so anything this large is the wrong file.
+const most_bytes = 1_000_000
+
+type Attempt = waiting | ready(Sheet) | refused(Text)
+
+fn attempt_to_read(text: Str, title: Str) -> Attempt {
+  if text.is_blank() { return :waiting }
+  :ready(exchange.read(text, title)) catch problem { :refused(problem.explanation()) }
+}
+
+pub view Importer(on.close) {
+  var text = ""
+  var title = ""
+  var is_file_unreadable = false
+
+  live attempt: Attempt = if @is_file_unreadable {
+    :refused("That file isn't a table in UTF-8 text. Save it as “CSV UTF-8”, or paste its cells here.")
+  } else {
+    attempt_to_read(@text, @title)
+  }
+
+  action load(files: List<File>) {
+    restart if running
+
+    file = files.first() else return
+    contents = if Files.size(file) <= most_bytes { await Files.read_text(file) } else { none }
+    name = Files.name(file)
+    @is_file_unreadable = contents is none
+    @text = contents else ""
+    @title = if contents is none { "" } else { name.strip_suffix(".csv") else name }
+  }
+
+  fn accept() {
+    :ready(imported) = @attempt else return
+    workbook.open(imported)
+    on.close()
+  }
+
+  <dialog.Dialog class="importer" aria-label="Import a table" on.close={on.close()}>
+    <form on.submit={accept()}>
+      <h2>"Import a table"</h2>
+      <p class="muted">
+        "Paste cells from a spreadsheet, or choose a CSV file. The columns are stream, from, to, flow, its uncertainty, P₂O₅ % and its uncertainty. This takes the place of the sheet that's open."
+      </p>
+      <uploads.DropZone on.files={load(value)}>
+        <textarea
+          aria-label="Cells"
+          placeholder="Feed, Mine, Screen, 412.5, 2%, 24.1, 0.3"
+          wrap="off"
+          autofocus
+          value={edit @text}
+          on.input={@is_file_unreadable = false}
+        ></textarea>
+      </uploads.DropZone>
+      <p role="status" class.danger={@attempt is :refused(_)}>
+        match @attempt {
+          :waiting => "A row of headings is optional."
+          :ready(imported) => "Found {imported.streams.size.with_noun("stream", "streams")}."
+          :refused(why) => "{why}"
+        }
+      </p>
+      <footer>
+        <uploads.FileButton accept=".csv,.tsv,.txt" multiple={false} on.files={load(value)}>"Choose a file"</uploads.FileButton>
+        <button type="button" class="ghost end" on.click={on.close()}>"Cancel"</button>
+        <button class="primary" disabled={@attempt is not :ready(_)}>"Use this table"</button>
+      </footer>
+    </form>
+  </dialog.Dialog>
+}
