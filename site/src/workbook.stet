@@ -1,7 +1,7 @@
 // The sheet that's open, which is saved in the browser, and what follows from it.
 import storage
-import widgets/toasts
 import extra/undo
+import widgets/toasts
 import ./examples { Example }
 import ./rules/balance { Balance, Outcome }
 import ./rules/plant { Plant }

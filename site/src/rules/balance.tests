@@ -63,3 +63,11 @@ test "any readings at all have some outcome" (rows: List<Row>) {
 
   _ = Outcome.of(plant_of(lines.map(line => line[..])))
 }
+
+test "a full sheet balances" {
+  set_time_limit(120s)
+  plants = List.filled_by(200, seed => made_up.true_plant(u64(seed), max_machines: 49))
+  streams = plants.filter(it => it.size <= 100).max_by(it => it.size) else panic("one fits")
+  expect streams.size > 95
+  expect Outcome.of(Plant.of(made_up.survey(streams, 1, percent: 2.0, error: 2.0))) is :balanced(_)
+}

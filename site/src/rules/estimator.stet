@@ -9,6 +9,9 @@
 // An equation that leans on the open directions less than this is taken not to lean on them.
 const least_novelty = 1e-9
 
+// One that leans on them this much loses no digits, so there's no need to look for a better one.
+const ample_novelty = 0.2
+
 pub data Term { unknown: Size, factor: F64 }
 
 // The sum of the terms is `value`, give or take `deviation`, which is 0 if it's exact.
@@ -63,6 +66,7 @@ fn Estimator.most_novel(self, equations: [Equation]) -> Size? {
   var best: Size? = none, most = least_novelty
   for at, equation in equations {
     novelty = @novelty(equation.terms)
+    if novelty > ample_novelty { return at }
     if novelty > most { (best, most) = (at, novelty) }
   }
 
@@ -71,8 +75,14 @@ fn Estimator.most_novel(self, equations: [Equation]) -> Size? {
 
 // How much of a sum lies along the open directions, from 0 to 1.
 fn Estimator.novelty(self, terms: [Term]) -> F64 {
-  size = length(terms.map(term => term.factor))
-  if size == 0.0 { 0.0 } else { length(along(@open, terms)) / size }
+  var open_squares = 0.0, all_squares = 0.0
+  for direction in @open {
+    change = sum_at(terms, direction)
+    open_squares += change * change
+  }
+
+  for term in terms { all_squares += term.factor * term.factor }
+  if all_squares == 0.0 { 0.0 } else { (open_squares / all_squares).sqrt() }
 }
 
 fn Estimator.close_direction(edit self, equation: Equation) {
@@ -111,7 +121,7 @@ fn Estimator.cross_check(edit self, equation: Equation) {
 
 // How much the sum changes along each of the directions.
 fn along(directions: [List<F64>], terms: [Term]) -> List<F64> {
-  directions.map(direction => sum_at(terms, direction))
+  List.filled_by(directions.size, i => sum_at(terms, directions[i]))
 }
 
 fn combine(vectors: [List<F64>], weights: [F64], size: Size) -> List<F64> {
@@ -121,11 +131,15 @@ fn combine(vectors: [List<F64>], weights: [F64], size: Size) -> List<F64> {
 }
 
 fn add_scaled(edit target: List<F64>, vector: [F64], factor: F64) {
+  require target.size == vector.size
+
   if factor == 0.0 { return }
   for i, part in vector { target[i] += factor * part }
 }
 
-fn scaled(vector: [F64], factor: F64) -> List<F64> { vector.map(part => part * factor) }
+fn scaled(vector: [F64], factor: F64) -> List<F64> {
+  List.filled_by(vector.size, i => vector[i] * factor)
+}
 
 fn length(vector: [F64]) -> F64 {
   var squares = 0.0

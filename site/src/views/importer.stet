@@ -21,7 +21,9 @@ pub view Importer(on.close) {
   var is_file_unreadable = false
 
   live attempt: Attempt = if @is_file_unreadable {
-    :refused("That file isn't a table in UTF-8 text. Save it as “CSV UTF-8”, or paste its cells here.")
+    :refused(
+      "That file isn't a table in UTF-8 text. Save it as “CSV UTF-8”, or paste its cells here."
+    )
   } else {
     attempt_to_read(@text, @title)
   }
@@ -67,7 +69,9 @@ pub view Importer(on.close) {
         }
       </p>
       <footer>
-        <uploads.FileButton accept=".csv,.tsv,.txt" multiple={false} on.files={load(value)}>"Choose a file"</uploads.FileButton>
+        <uploads.FileButton accept=".csv,.tsv,.txt" multiple={false} on.files={load(value)}>
+          "Choose a file"
+        </uploads.FileButton>
         <button type="button" class="ghost end" on.click={on.close()}>"Cancel"</button>
         <button class="primary" disabled={@attempt is not :ready(_)}>"Use this table"</button>
       </footer>

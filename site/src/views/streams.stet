@@ -35,8 +35,7 @@ fn number_column(
 pub view Streams() {
   live shown_rows = rows.rows_of(workbook.sheet, workbook.balance?.ledger)
   live table = data_table.table(@shown_rows, row => "{row.id}", columns, is_paged: false)
-  live cursor =
-    grid.cursor(@table, can_edit: (_, field) => is_typed(field), on.edit: save(value))
+  live cursor = grid.cursor(@table, can_edit: (_, field) => is_typed(field), on.edit: save(value))
   live current: Row? = @table.row_at(try @cursor.cell?.line)?.record
 
   fn add_stream() {
@@ -65,7 +64,9 @@ pub view Streams() {
     <header>
       <hgroup>
         <h2 id="streams-title">"Streams"</h2>
-        <p>"Pick a cell and type, or paste a block. Leave blank what wasn't measured, and type exact under ± to pin a reading."</p>
+        <p>
+          "Pick a cell and type, or paste a block. Leave blank what wasn't measured, and type exact under ± to pin a reading."
+        </p>
       </hgroup>
       <button class="ghost" disabled={@current is none} on.click={remove_stream()}>
         <Icon name={icons.trash_2}/>"Remove {@current?.label else "stream"}"
