@@ -69,3 +69,11 @@ test "a stream whose flow comes out as nothing has no grade, and upsets nothing 
 }
 
 test "a plant with no streams fits perfectly" { expect Fit.of(plant_of([])).misfit == 0.0 }
+
+test "assays that disagree wildly aren't explained away by saying that nothing flows" {
+  deviation = each("0.5", "0.05", "0.001")
+  loop_lines = ["c | M | Mill | | | 12 | {deviation}", "d | Mill | M | | | 30 | {deviation}"]
+  lines = ["a | | M | 100 | 2", "b | M |", loop_lines[0][..], loop_lines[1][..]]
+  expect flows_of(lines)[2..] == ["?", "?"]
+  expect grades_of(lines)[2].starts_with("21.00 ")
+}

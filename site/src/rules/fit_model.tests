@@ -113,6 +113,22 @@ test "noisy readings move no more than it would take to reach the truth, and fil
   for seed in 0..1500 { check_noisy_plant(u64(seed)) }
 }
 
+test "a wildly wrong assay fills no open blank either" {
+  set_time_limit(120s)
+  for seed in 0..1500 {
+    streams = made_up.true_plant(u64(seed))
+    var plant = Plant.of(made_up.survey(streams, u64(seed), percent: 1.0, error: 1.0))
+    if edit plant.links[seed % streams.size].grade is some(grade) { grade.amount += 15 }
+    fit = Fit.of(plant) catch _ { continue }
+    known = known_rows(streams, plant)
+    for at in 0..streams.size {
+      if fit.tons(at, :solids) is not none { expect follows(known, row(streams, at, 1, 0)) }
+    }
+  }
+}
+
+test "a plant whose unmetered branch once shrank to nothing" { check_noisy_plant(12695) }
+
 test "plants whose close grades once sent a flow to infinity" {
   check_noisy_plant(each(889, 1092, 1526, 1821, 1912, 2839, 3355, 3477, 3535, 4040, 4171, 4501))
 }

@@ -87,7 +87,20 @@ pub fn Problem.point_near(self, plant: Plant, flows: [F64]) -> List<F64> {
 
   var known = copy @allowed
   known.fit(equations)
+  keep_flowing(edit known, plant)
   known.point
+}
+
+// In those equations, assays that disagree can be reconciled by shrinking an unmetered branch to
+// nothing, and a search from there would report a flow of 0 that no reading supports. So such a
+// branch is started with a small flow. If it really has none, the search will take it back down.
+fn keep_flowing(edit known: Estimator, plant: Plant) {
+  for at, link in plant.links {
+    if link.flow is none and known.point[index_of(at, :solids)].abs() < 0.001 {
+      value = 0.01 * (1.0 + scatter(2 * at))
+      known.fit([Equation { terms: [term(at, :solids)], value, deviation: 1e-9 }])
+    }
+  }
 }
 
 // A number from 0 to 1 that has no simple relation to its neighbors.
