@@ -32,8 +32,8 @@ view Page() {
   <main on.keydown={press(event)}>
     <Toolbar/>
     <div class="pair"><Verdict/><Headlines/></div>
-    <Flowsheet/>
-    <Streams/>
+    <Flowsheet key={workbook.sheets_opened}/>
+    <Streams key={workbook.sheets_opened}/>
     <div class="pair">
       <Readings/>
       <div class="stack"><Outlets/><Machines/></div>

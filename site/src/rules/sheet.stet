@@ -28,6 +28,25 @@ pub data Typed {
 
 pub Typed is Fields
 
+// Makes the same changes here that turned `before` into `after`. Another tab may have changed the
+// row's other cells while one was being edited, and those changes are kept.
+pub fn Typed.edited(self, before: Typed, after: Typed) -> Typed {
+  claim if self == before { result == after }
+  claim if before == after { result == self }
+
+  Typed {
+    name: newest(@name, before.name, after.name),
+    from: newest(@from, before.from, after.from),
+    to: newest(@to, before.to, after.to),
+    flow: newest(@flow, before.flow, after.flow),
+    flow_uncertainty: newest(@flow_uncertainty, before.flow_uncertainty, after.flow_uncertainty),
+    grade: newest(@grade, before.grade, after.grade),
+    grade_uncertainty: newest(@grade_uncertainty, before.grade_uncertainty, after.grade_uncertainty),
+  }
+}
+
+fn newest(now: Str, before: Str, after: Str) -> Text { if after == before { now } else { after } }
+
 // A reading that's set aside stays in its cell, but the balance goes without it.
 pub data Stream {
   key id: Int,

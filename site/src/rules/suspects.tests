@@ -87,3 +87,8 @@ test "a lone fault among perfect readings is always among the likeliest" {
 
   expect caught > 100
 }
+
+test "exact grades that only agree if nothing flows are the suspects" {
+  expect verdict_on(["a | | M | 300 | 2 | 20 | exact", "b | M | | 300 | 2 | 25 | exact"])
+    == "grade 1 = 25.00, grade 2 = 20.00"
+}

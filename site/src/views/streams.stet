@@ -44,7 +44,9 @@ pub view Streams() {
     Window.focus(@cursor.id)
   }
 
-  fn remove_stream() {
+  // The second click of a double click would remove the next stream too.
+  fn remove_stream(click_count: Int) {
+    if click_count > 1 { return }
     id = @current?.id else return
     workbook.change(sheet => sheet.remove(id))
   }
@@ -68,7 +70,7 @@ pub view Streams() {
           "Pick a cell and type, or paste a block. Leave blank what wasn't measured, and type exact under ± to pin a reading."
         </p>
       </hgroup>
-      <button class="ghost" disabled={@current is none} on.click={remove_stream()}>
+      <button class="ghost" disabled={@current is none} on.click={remove_stream(event.click_count)}>
         <Icon name={icons.trash_2}/>"Remove {@current?.label else "stream"}"
       </button>
       <button disabled={workbook.sheet.is_full()} on.click={add_stream()}>
@@ -93,7 +95,12 @@ pub view Streams() {
 fn is_typed(field: Str) -> Bool { field.starts_with("typed.") }
 
 fn save(edits: [grid.Edit<Row>]) {
-  workbook.change(sheet => for it in edits { sheet.retype(it.after.id, it.after.typed) })
+  workbook.change(sheet => {
+    for it in edits {
+      stream = sheet.stream(it.after.id) else continue
+      sheet.retype(stream.id, stream.typed.edited(it.before.typed, it.after.typed))
+    }
+  })
 }
 
 view Cell(row: Row, field: Str, text: Str) {

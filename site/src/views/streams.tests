@@ -1,4 +1,4 @@
-import test_tabs { BrowserTab, css, open_tab }
+import test_tabs { BrowserTab, css }
 import ../page_helpers { cell, column_texts, enter, open_sheet }
 
 with test_tabs
@@ -86,4 +86,40 @@ test "the sheet is still there after a reload" {
   enter(tab, 2, :name, "Washed sand")
   tab.reload()
   expect column_texts(tab, :name) == ["Feed", "Washed sand", "Rocks"]
+}
+
+test "a double click removes only one stream" {
+  tab = open_sheet(["A | x | y", "A | y | z", "A | z | w"])
+  tab.double_click("Remove A")
+  expect column_texts(tab, :from) == ["y", "z"]
+}
+
+test "an edit that's under way doesn't undo what another tab does to its row" {
+  tab = open_screen()
+  tab.double_click(cell(1, :flow))
+  tab.type(css(".streams td input"), "299")
+  tab.store(:local, "sheet", (tab.stored(:local, "sheet") else "").replace("Mine", "Quarry"))
+  tab.press("enter")
+  expect column_texts(tab, :flow)[0] == "299" and column_texts(tab, :from)[0] == "Quarry"
+}
+
+test "an edit that's left for a button is kept" {
+  tab = open_screen()
+  tab.double_click(cell(1, :flow))
+  tab.type(css(".streams td input"), "299")
+  tab.click("Add stream")
+  expect column_texts(tab, :flow) == ["299", "260", "31", ""]
+}
+
+test "a refused entry doesn't follow into another sheet" {
+  tab = open_screen()
+  enter(tab, 1, :flow, "lots")
+  tab.click("New")
+  tab.click("Flows deduced from assays")
+  expect column_texts(tab, :flow)[0] == "240" and tab.count(css(".streams td input")) == 0
+}
+
+test "a full sheet takes no more streams" {
+  tab = open_sheet(List.filled(100, "a"))
+  expect tab.is_disabled("Add stream")
 }
