@@ -38,3 +38,9 @@ main {
 
   & > * { min-width: 0 }
 }
+
+@media print {
+  html, body { background: none }
+  main { padding: 0 }
+  .panel { break-inside: avoid }
+}

@@ -5,7 +5,7 @@ import ./rules/concerns { Concern }
 import ./rules/exact { Conflict }
 import ./rules/ledger { Ledger }
 import ./rules/plant { Plant }
-import ./rules/sheet { Instrument, Sheet }
+import ./rules/sheet { Sheet, Typed }
 import ./rules/suspects { Trial, Verdict }
 
 pub type Tone = neutral | success | warning | danger
@@ -110,7 +110,8 @@ pub fn notes(sheet: Sheet, ledger: Ledger?) -> List<(Tone, Text)> {
     }
   }
 
-  loose = sheet.streams.filter(stream => not plant.is_connected(stream)).map(stream => stream.id)
+  begun = sheet.streams.filter(stream => stream.typed != Typed {})
+  loose = begun.filter(stream => not plant.is_connected(stream)).map(stream => stream.id)
   if not loose.is_empty() {
     found.push((:neutral, "Left out until From and To differ: {stream_names(sheet, loose)}."))
   }

@@ -18,7 +18,13 @@ pub var sheets_opened = 0
 pub live sheet = @store.value
 pub live plant = Plant.of(@sheet)
 pub live outcome = Outcome.of(@plant)
-pub live balance: Balance? = if @outcome is :balanced(found) { found } else { none }
+
+pub live balance: Balance? = if @outcome is :balanced(found) and not @plant.machines().is_empty() {
+  found
+} else {
+  none
+}
+
 pub live readings_aside = plant.set_aside_in(@sheet)
 
 pub live can_undo = @history.can_undo()

@@ -8,12 +8,12 @@ import ./sheet { Sheet, Stream, Typed }
 
 pub type Origin = blank | deduced | adjusted | exact
 
-// `shift` is the signed difference from the reading, if it was adjusted.
+// `note` is the signed difference from the reading if it was adjusted, and otherwise says why not.
 pub data Balanced {
   text: Text = "",
   deviation: Text = "",
   origin: Origin = :blank,
-  shift: Text = "",
+  note: Text = "",
 }
 
 pub data Row {
@@ -44,7 +44,9 @@ fn row_of(stream: Stream, found: Ledger?) -> Row {
   if found is some(ledger) and ledger.line(stream.id) is some(line) {
     row.flow = balanced(ledger.figure(line, :solids), line.link.flow)
     row.grade = balanced(line.grade, line.link.grade)
-    row.phosphate = balanced(ledger.figure(line, :phosphate), none)
+
+    // Phosphate is never read directly, so there's no point in noting that it was deduced.
+    row.phosphate = Balanced { ..balanced(ledger.figure(line, :phosphate), none), note: "" }
   }
 
   row
@@ -56,10 +58,10 @@ fn balanced(found: Figure?, reading: Reading?) -> Balanced {
 
   figure = found else return Balanced {}
   (text, deviation) = (figure.text(), figure.deviation_text())
-  typed = reading else return Balanced { text, deviation, origin: :deduced }
-  if typed.is_exact { return Balanced { text, origin: :exact } }
-  shift = signed(figure.value() - entry.to_float(typed.amount), figure.decimals)
-  Balanced { text, deviation, origin: :adjusted, shift }
+  typed = reading else return Balanced { text, deviation, origin: :deduced, note: "deduced" }
+  if typed.is_exact { return Balanced { text, origin: :exact, note: "exact" } }
+  note = signed(figure.value() - entry.to_float(typed.amount), figure.decimals)
+  Balanced { text, deviation, origin: :adjusted, note }
 }
 
 // Writes a difference with its sign, unless it rounds to nothing.

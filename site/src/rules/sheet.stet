@@ -41,11 +41,15 @@ pub fn Typed.edited(self, before: Typed, after: Typed) -> Typed {
     flow: newest(@flow, before.flow, after.flow),
     flow_uncertainty: newest(@flow_uncertainty, before.flow_uncertainty, after.flow_uncertainty),
     grade: newest(@grade, before.grade, after.grade),
-    grade_uncertainty: newest(@grade_uncertainty, before.grade_uncertainty, after.grade_uncertainty),
+    grade_uncertainty: newest(
+      @grade_uncertainty, before.grade_uncertainty, after.grade_uncertainty,
+    ),
   }
 }
 
-fn newest(now: Str, before: Str, after: Str) -> Text { if after == before { now } else { after } }
+fn newest(now: Str, before: Str, after: Str) -> Text {
+  if after == before { now } else { after }
+}
 
 // A reading that's set aside stays in its cell, but the balance goes without it.
 pub data Stream {

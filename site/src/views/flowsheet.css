@@ -12,7 +12,11 @@
   & :global(.zoomable-buttons) { inset: 0.9rem 1rem auto auto }
 }
 
-svg { display: block; width: 100%; height: auto }
+/* A small plant keeps the same height as it's typed, so the table below doesn't jump. */
+.waiting, svg { min-height: 16rem }
+
+.waiting { display: grid; place-items: center; margin: 0 }
+svg { display: block; width: 100%; height: auto; max-height: 70vh; margin-inline: auto }
 
 path { fill: none }
 .band { stroke: var(--ungraded) }
@@ -62,3 +66,8 @@ text {
 }
 
 .dashes { width: 1.6rem; border-top: 2px dashed var(--input) }
+
+@media print {
+  svg { min-height: 0 }
+  .flowsheet :global(.zoomable-buttons) { display: none }
+}

@@ -17,18 +17,18 @@ pub view Flowsheet() {
       </h2>
     </header>
     if @drawn.ribbons.is_empty() {
-      <p class="empty">"The plant is drawn here as you type its streams."</p>
+      <p class="waiting muted">"The plant is drawn here as you type its streams."</p>
     } else {
       <Zoomable label="Flowsheet"><Diagram drawn={@drawn}/></Zoomable>
-      <Legend grades={@drawn.grades}/>
     }
+    <Legend grades={@drawn.grades}/>
   </section>
 }
 
 view Diagram(drawn: Picture) {
   <svg
     viewBox="0 0 {drawn.width} {drawn.height}"
-    style.max-height="min({drawn.height}px, 70vh)"
+    style.max-width="{drawn.width}px"
     role="img"
     aria-label="The streams in the table below, drawn from source to destination"
   >

@@ -5,7 +5,8 @@ import ../rules/entry
 import ../rules/ledger { Ledger }
 import ../rules/rows
 import ../workbook
-import ./parts { Panel, number_column, text_column }
+import ./columns { fitted, number_column, text_column }
+import ./parts { Panel }
 
 data MachineRow {
   name: Text,
@@ -18,13 +19,13 @@ data MachineRow {
 
 MachineRow is Fields
 
-const columns = [
-  text_column("name", "Machine", 110),
-  number_column("gap", "Gap as read", 100),
-  number_column("solids_in", "Solids in", 88),
-  number_column("solids_out", "Solids out", 88),
-  number_column("phosphate_in", "P₂O₅ in", 88),
-  number_column("phosphate_out", "P₂O₅ out", 88),
+const headings = [
+  text_column("name", "Machine"),
+  number_column("gap", "Gap as read", 96),
+  number_column("solids_in", "Solids in", 82),
+  number_column("solids_out", "Solids out", 82),
+  number_column("phosphate_in", "P₂O₅ in", 82),
+  number_column("phosphate_out", "P₂O₅ out", 82),
 ]
 
 fn machine_row(ledger: Ledger, machine: Size) -> MachineRow {
@@ -58,18 +59,14 @@ pub view Machines() {
     []
   }
 
-  live table = data_table.table(@machines, row => row.name, columns, is_paged: false)
+  live table =
+    data_table.table(@machines, row => row.name, fitted(headings, @machines), is_paged: false)
 
   <Panel
     class="machines"
     title="Machines"
     hint="Balanced totals in t/h. A total is blank if one of its streams is."
   >
-    <data_table.Table
-      table={@table}
-      label="Machines"
-      empty="There's no balance to show."
-      cards={false}
-    />
+    <data_table.Table table={@table} label="Machines" empty="There's no balance to show."/>
   </Panel>
 }

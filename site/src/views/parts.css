@@ -2,6 +2,6 @@
 .bar[data-tone="primary"] { --fill: var(--chart-1) }
 .bar[data-tone="warning"] { --fill: var(--warning-mark); color: var(--warning); font-weight: 600 }
 
-.track { display: flex; width: 4.2rem; height: 0.45rem; border-radius: 1rem; background: var(--secondary) }
+.track { display: flex; width: 3.9rem; height: 0.45rem; border-radius: 1rem; background: var(--secondary) }
 .fill { border-radius: inherit; background: var(--fill); transition: width 0.2s; print-color-adjust: exact }
 .figure { min-width: 3rem; text-align: end }

@@ -1,14 +1,4 @@
 // Small pieces that several panels share.
-import extra/data_table
-
-// The tables keep the order in which they're given, which is the plant's own or a ranking.
-pub fn text_column(field: Str, label: Str, width: data_table.Width) -> data_table.Column {
-  data_table.column(field, label, sortable: false, width: width)
-}
-
-pub fn number_column(field: Str, label: Str, width: data_table.Width) -> data_table.Column {
-  data_table.column(field, label, sortable: false, width: width, numeric: true)
-}
 
 pub view Panel(title: Str, hint: Str, children: view(), ...section) {
   <section class="panel" aria-label={title} ...>

@@ -5,7 +5,8 @@ import ../diagnosis
 import ../rules/sheet { Instrument, Sheet }
 import ../rules/suspects { Trial }
 import ../workbook
-import ./parts { Bar, Panel, number_column, text_column }
+import ./columns { fitted, number_column, text_column }
+import ./parts { Bar, Panel }
 
 // A reading this many deviations away fills its bar.
 const full_bar = 6.0
@@ -13,11 +14,11 @@ const full_bar = 6.0
 data ReadingRow { instrument: Instrument, name: Text, typed: Text, implied: Text, distance: F64? }
 ReadingRow is Fields
 
-const columns = [
-  text_column("name", "Reading", 150),
+const headings = [
+  text_column("name", "Reading"),
   number_column("typed", "Reads", 68),
-  number_column("implied", "Others say", 112),
-  number_column("distance", "Distance", 150),
+  number_column("implied", "Others say", 108),
+  number_column("distance", "Distance", 144),
   data_table.actions_column("Actions", width: 88),
 ]
 
@@ -36,11 +37,11 @@ fn row_id(row: ReadingRow) -> Text { "{row.instrument.stream} {row.instrument.qu
 
 pub view Readings() {
   live rows = reading_rows(workbook.sheet, diagnosis.trials else [])
-  live table = data_table.table(@rows, row_id, columns, is_paged: false)
+  live table = data_table.table(@rows, row_id, fitted(headings, @rows), is_paged: false)
   live empty = if diagnosis.is_searching {
     "Trying each reading…"
   } else {
-    "There's no balance of readings to test."
+    "There's nothing to test."
   }
 
   <Panel
@@ -48,7 +49,7 @@ pub view Readings() {
     title="Each reading, dropped in turn"
     hint="The distance is from what the others say, in standard deviations. Under 2 is ordinary."
   >
-    <data_table.Table table={@table} label="Readings" class="ranking" empty={@empty} cards={false}>
+    <data_table.Table table={@table} label="Readings" class="ranking" empty={@empty}>
       view cell(row, field) {
         match field {
           "name" | "typed" | "implied" => "{@table.cell_text(row, field)}"

@@ -3,13 +3,16 @@ import fields { Fields }
 import extra/data_table
 import ../rules/balance { Balance }
 import ../rules/fit { Estimate }
+import ../rules/recovery
 import ../workbook
-import ./parts { Bar, Panel, number_column, text_column }
+import ./columns { fitted, number_column, text_column }
+import ./parts { Bar, Panel }
+
+const no_product = "no product ticked"
 
 pub view Headlines() {
   live found = workbook.balance?.recovery
-  live has_product =
-    workbook.plant.links.any(link => link.is_product and workbook.plant.is_outlet(link))
+  live has_product = workbook.plant.links.any(link => recovery.is_product(workbook.plant, link))
 
   // Why a figure about the product is blank, if it is.
   live excuse = if @found is none {
@@ -17,7 +20,7 @@ pub view Headlines() {
   } else if @has_product {
     "not determined"
   } else {
-    "no product ticked"
+    no_product
   }
 
   <dl class="panel headlines">
@@ -41,7 +44,9 @@ view Headline(label: Str, estimate: Estimate?, decimals: Int, excuse: Str) {
       <dd>"± {percent.deviation.to_fixed(decimals)}"</dd>
     } else {
       <dd class="value">"—"</dd>
-      <dd>{excuse}</dd>
+      <dd>
+        if excuse == no_product { <a href="#outlets">{excuse}</a> } else { "{excuse}" }
+      </dd>
     }
   </div>
 }
@@ -49,8 +54,8 @@ view Headline(label: Str, estimate: Estimate?, decimals: Int, excuse: Str) {
 data OutletRow { id: Int, name: Text, is_product: Bool, solids: Text, grade: Text, share: F64? }
 OutletRow is Fields
 
-const columns = [
-  text_column("name", "Product", 170),
+const headings = [
+  text_column("name", "Product"),
   number_column("solids", "t/h", 90),
   number_column("grade", "P₂O₅ %", 80),
   number_column("share", "Share of P₂O₅", 160),
@@ -73,19 +78,15 @@ fn outlet_rows(found: Balance?) -> List<OutletRow> {
 
 pub view Outlets() {
   live rows = outlet_rows(workbook.balance)
-  live table = data_table.table(@rows, row => "{row.id}", columns, is_paged: false)
+  live table = data_table.table(@rows, row => "{row.id}", fitted(headings, @rows), is_paged: false)
 
   <Panel
+    id="outlets"
     class="outlets"
     title="Where the phosphate goes"
     hint="These streams leave the plant. Tick those that count as product."
   >
-    <data_table.Table
-      table={@table}
-      label="Outlets"
-      empty="There's no balance to show."
-      cards={false}
-    >
+    <data_table.Table table={@table} label="Outlets" empty="There's no balance to show.">
       view cell(row, field) {
         match field {
           "name" => <label>

@@ -6,14 +6,27 @@
   & :global(td.result) { background-image: linear-gradient(var(--wash), var(--wash)) }
 }
 
-.sheet { max-height: 80vh; margin: 0; padding: 0; border: 1px solid var(--border); border-radius: var(--radius) }
+/* A click focuses the whole table, and the browser would then scroll more of it into view, so that a
+   double click's second half hit another row. With this margin it always counts as in view. */
+.streams :global(table) { scroll-margin-block: 100vh }
+
+.sheet { margin: 0; padding: 0; border: 1px solid var(--border); border-radius: var(--radius) }
+
+@media screen {
+  .sheet { max-height: 80vh }
+}
+
+@media print {
+  .streams { zoom: 0.55 }
+  button, header p { display: none }
+}
 
 .hint { color: var(--muted-foreground); font-weight: 400 }
 
 small { font-size: 0.78rem; color: var(--muted-foreground) }
 b { display: inline-block; min-width: 3.2rem; font-weight: 600 }
 
-.origin.deduced { color: var(--primary-text) }
+.note[data-origin="deduced"] { color: var(--primary-text) }
 .deviation { display: inline-block; min-width: 2.4rem; text-align: start }
 
 s { color: var(--muted-foreground) }

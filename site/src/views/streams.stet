@@ -1,40 +1,40 @@
 // The table of streams, which is edited like a spreadsheet.
 import icons { Icon }
-import extra/data_table { column }
+import extra/data_table
 import extra/data_table/cells
 import extra/data_table/grid
 import ../diagnosis
 import ../rules/entry
 import ../rules/rows { Balanced, Row }
-import ../rules/sheet { Instrument, Typed }
+import ../rules/sheet { Instrument, Quantity, Typed }
 import ../workbook
+import ./columns { fitted, number_column, text_column }
 
 // The typed columns are side by side, so that a block from a spreadsheet can be pasted over them.
-const columns = [
-  column("typed.name", "Stream", sortable: false, width: 140),
-  column("typed.from", "From", sortable: false, width: 116),
-  column("typed.to", "To", sortable: false, width: 116),
-  number_column("typed.flow", "Flow t/h", 92, "reading"),
-  number_column("typed.flow_uncertainty", "Flow ±", 76, "uncertainty"),
-  number_column("typed.grade", "P₂O₅ %", 92, "reading"),
-  number_column("typed.grade_uncertainty", "P₂O₅ ±", 76, "uncertainty"),
-  number_column("flow.text", "Balanced t/h", 190, "result"),
-  number_column("grade.text", "Balanced P₂O₅ %", 190, "result"),
-  number_column("phosphate.text", "P₂O₅ t/h", 120, "result"),
+const headings = [
+  text_column("typed.name", "Stream", width: 140),
+  text_column("typed.from", "From", width: 116),
+  text_column("typed.to", "To", width: 116),
+  number_column("typed.flow", "Flow t/h", 92),
+  number_column("typed.flow_uncertainty", "Flow ±", 76, class: "uncertainty"),
+  number_column("typed.grade", "P₂O₅ %", 92),
+  number_column("typed.grade_uncertainty", "P₂O₅ ±", 76, class: "uncertainty"),
+  result_column("flow", "Balanced t/h", 182),
+  result_column("grade", "Balanced P₂O₅ %", 182),
+  result_column("phosphate", "P₂O₅ t/h", 120),
 ]
 
-fn number_column(
-  field: Str,
-  label: Str,
-  width: data_table.Width,
-  class: HtmlName,
-) -> data_table.Column {
-  column(field, label, sortable: false, width: width, numeric: true, cell_class: class)
+fn result_column(result: Str, label: Str, width: data_table.Width) -> data_table.Column {
+  number_column("{result}.text", label, width, class: "result", beside: [
+    "{result}.deviation",
+    "{result}.note",
+  ])
 }
 
 pub view Streams() {
   live shown_rows = rows.rows_of(workbook.sheet, workbook.balance?.ledger)
-  live table = data_table.table(@shown_rows, row => "{row.id}", columns, is_paged: false)
+  live table =
+    data_table.table(@shown_rows, row => "{row.id}", fitted(headings, @shown_rows), is_paged: false)
   live cursor = grid.cursor(@table, can_edit: (_, field) => is_typed(field), on.edit: save(value))
   live current: Row? = @table.row_at(try @cursor.cell?.line)?.record
 
@@ -57,7 +57,7 @@ pub view Streams() {
     if event.key != "Tab" or event.in_text_field { return }
     at = @cursor.cell else return
     next = at.column + (if event.shift { -1 } else { 1 })
-    if next < 0 or not is_typed(columns.get(next)?.field else "") { return }
+    if next < 0 or not is_typed(headings.get(next)?.field else "") { return }
     event.prevent_default()
     @cursor.go_to(cells.Cell { line: at.line, column: next })
   }
@@ -104,27 +104,18 @@ fn save(edits: [grid.Edit<Row>]) {
 }
 
 view Cell(row: Row, field: Str, text: Str) {
+  flow_hint = if row.typed.flow.is_blank() { "" } else { entry.usual_flow_uncertainty }
+  grade_hint = if row.typed.grade.is_blank() { "" } else { entry.usual_grade_uncertainty }
+
   match field {
     "typed.name" => <OrHint text={text} hint={row.label}/>
-    "typed.flow_uncertainty" if not row.typed.flow.is_blank() => <OrHint
-      text={text}
-      hint={entry.usual_flow_uncertainty}
-    />
-    "typed.grade_uncertainty" if not row.typed.grade.is_blank() => <OrHint
-      text={text}
-      hint={entry.usual_grade_uncertainty}
-    />
-    "typed.flow" => <Reading
-      text={text}
-      instrument={Instrument { stream: row.id, quantity: :flow }}
-    />
-    "typed.grade" => <Reading
-      text={text}
-      instrument={Instrument { stream: row.id, quantity: :grade }}
-    />
+    "typed.flow" => <Reading text={text} stream={row.id} quantity={:flow}/>
+    "typed.flow_uncertainty" => <OrHint text={text} hint={flow_hint}/>
+    "typed.grade" => <Reading text={text} stream={row.id} quantity={:grade}/>
+    "typed.grade_uncertainty" => <OrHint text={text} hint={grade_hint}/>
     "flow.text" => <Result balanced={row.flow}/>
     "grade.text" => <Result balanced={row.grade}/>
-    "phosphate.text" => <Amount balanced={row.phosphate}/>
+    "phosphate.text" => <Result balanced={row.phosphate}/>
     else => "{text}"
   }
 }
@@ -134,7 +125,9 @@ view OrHint(text: Str, hint: Str) {
   if text.is_blank() { <i class="hint">{hint}</i> } else { "{text}" }
 }
 
-view Reading(text: Str, instrument: Instrument) {
+view Reading(text: Str, stream: Int, quantity: Quantity) {
+  instrument = Instrument { stream, quantity }
+
   if workbook.readings_aside.has(instrument) {
     <s title="Set aside">{text}</s>
   } else if diagnosis.accused.has(instrument) {
@@ -145,16 +138,8 @@ view Reading(text: Str, instrument: Instrument) {
 }
 
 view Result(balanced: Balanced) {
-  match balanced.origin {
-    :blank => return
-    :adjusted => <small class="origin">{balanced.shift}</small>
-    :deduced | :exact => <small class="origin {balanced.origin.name}">{balanced.origin.name}</small>
-  }
-  <Amount balanced={balanced}/>
-}
-
-view Amount(balanced: Balanced) {
   if balanced.origin == :blank { return }
+  <small class="note" data-origin={balanced.origin}>{balanced.note}</small>
   " " <b>{balanced.text}</b> " "
   <small class="deviation">
     if not balanced.deviation.is_empty() { "±{balanced.deviation}" }

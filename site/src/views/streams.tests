@@ -1,4 +1,4 @@
-import test_tabs { BrowserTab, css }
+import test_tabs { BrowserTab, css, open_tab }
 import ../page_helpers { cell, column_texts, enter, open_sheet }
 
 with test_tabs
@@ -122,4 +122,20 @@ test "a refused entry doesn't follow into another sheet" {
 test "a full sheet takes no more streams" {
   tab = open_sheet(List.filled(100, "a"))
   expect tab.is_disabled("Add stream")
+}
+
+test "a year's tonnage isn't cut off" {
+  tab = open_sheet(["a | | M | 123456789.5 | 2% | 20", "b | M | | 120000000 | 2%", "c | M |"])
+  for row in [1, 3] {
+    for column in [page_helpers.Column.flow, :balanced_flow, :phosphate] {
+      expect not tab.overflows_horizontally(cell(row, column))
+    }
+  }
+}
+
+test "a double click edits the cell under it, even if the table runs off the screen" {
+  tab = open_tab("/")
+  tab.resize(1280, 800)
+  enter(tab, 1, :flow, "1001")
+  expect column_texts(tab, :flow)[..3] == ["1001", "", "80"]
 }

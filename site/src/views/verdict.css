@@ -21,3 +21,7 @@ p { margin: 0.25rem 0 0 }
 .notes li { margin: 0 }
 .notes [data-tone="danger"] { color: var(--destructive); font-weight: 600 }
 .notes button { font-size: inherit }
+
+@media print {
+  .verdict :global(button) { display: none }
+}
