@@ -10,6 +10,18 @@
    double click's second half hit another row. With this margin it always counts as in view. */
 .streams :global(table) { scroll-margin-block: 100vh }
 
+/* This line says why an entry was refused, so it has to show even if the table's foot doesn't. */
+.streams :global(.grid-news:not(:empty)) {
+  position: sticky;
+  bottom: 0.5rem;
+  z-index: 3;
+  align-self: start;
+  padding: 0.15rem 0.75rem;
+  border-radius: var(--radius);
+  background: var(--foreground);
+  color: var(--background);
+}
+
 .sheet { margin: 0; padding: 0; border: 1px solid var(--border); border-radius: var(--radius) }
 
 @media screen {

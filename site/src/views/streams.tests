@@ -44,8 +44,11 @@ test "a missing assay is deduced, with the phosphate in each stream" {
 
 test "an entry that doesn't read is refused with a reason, and Escape leaves the old one" {
   tab = open_screen()
+  tab.resize(1280, 800)
   enter(tab, 1, :flow, "1,250")
   expect tab.has_text(css(".streams"), "with no thousands comma")
+  reason = tab.bounding_box(css(".grid-news"))
+  expect reason.y + reason.height <= 800.0
   tab.press("escape")
   expect column_texts(tab, :flow)[0] == "300.0"
 }
