@@ -103,6 +103,11 @@ pub fn notes(sheet: Sheet, ledger: Ledger?) -> List<(Tone, Text)> {
       found.push((:danger, about_concern(sheet, figures, concern)))
     }
 
+    stopped = concerns.stopped_streams(figures)
+    if not stopped.is_empty() {
+      found.push((:danger, "The exact readings only hold if nothing flows in {stream_names(sheet, stopped)}."))
+    }
+
     blanks = figures.lines.filter(line => figures.figure(line, :solids) is none)
     if not blanks.is_empty() {
       names = stream_names(sheet, blanks.map(line => line.link.id))

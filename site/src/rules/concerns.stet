@@ -21,6 +21,17 @@ pub fn find(ledger: Ledger) -> List<Concern> {
   concerns
 }
 
+// The streams that exact readings leave with no flow, though none was read as 0. That may be true,
+// but it's also the only way for two different exact grades to be the same ore.
+pub fn stopped_streams(ledger: Ledger) -> List<Int> {
+  stopped = ledger.lines.filter(line => {
+    solids = ledger.figure(line, :solids) else return false
+    solids.units == 0 and solids.deviation < 1e-9 and line.link.flow?.amount != some(0)
+  })
+
+  stopped.map(line => line.link.id)
+}
+
 fn concern_about(ledger: Ledger, line: Line) -> Concern? {
   solids = ledger.figure(line, :solids)?.units
   phosphate = ledger.figure(line, :phosphate)?.units else 0

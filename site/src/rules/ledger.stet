@@ -1,5 +1,5 @@
-// The only way for adjusted figures to reach the page. The fit and the rounding are clever, and are
-// only tested, so whatever they propose has to pass the plain checks here.
+// The only way for a stream's adjusted figures to reach the page. The fit and the rounding are only
+// tested, so whatever they propose has to pass the plain checks here.
 import ./figure { Figure, Decimals }
 import ./plant { Link, Place, Reading }
 import ./unknowns { Material }
@@ -113,7 +113,7 @@ pub fn Ledger.outflow(self, place: Int, material: Material) -> Figure? {
 }
 
 // The sum of the figures that are shown for these lines, unless one of them is blank.
-pub fn Ledger.total(self, lines: [Line], material: Material) -> Figure? {
+fn Ledger.total(self, lines: [Line], material: Material) -> Figure? {
   if lines.any(line => line.tons(material).deviation is none) { return none }
   Figure { units: lines.sum(line => line.tons(material).units), decimals: @decimals }
 }

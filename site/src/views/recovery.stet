@@ -40,7 +40,7 @@ view Headline(label: Str, estimate: Estimate?, decimals: Int, excuse: Str) {
   <div>
     <dt>{label}</dt>
     if estimate is some(percent) {
-      <dd class="value">"{percent.value.to_fixed(decimals)}%"</dd>
+      <dd class="value">{percent_text(percent.value, decimals)}</dd>
       <dd>"± {percent.deviation.to_fixed(decimals)}"</dd>
     } else {
       <dd class="value">"—"</dd>
@@ -49,6 +49,11 @@ view Headline(label: Str, estimate: Estimate?, decimals: Int, excuse: Str) {
       </dd>
     }
   </div>
+}
+
+// Adding zero turns -0.0 into 0.0.
+fn percent_text(percent: F64, decimals: Int) -> Text {
+  "{(percent.round_to(decimals) + 0.0).to_fixed(decimals)}%"
 }
 
 data OutletRow { id: Int, name: Text, is_product: Bool, solids: Text, grade: Text, share: F64? }
@@ -100,7 +105,7 @@ pub view Outlets() {
           "share" => if row.share is some(percent) {
             <Bar
               share={percent / 100.0}
-              text="{percent.to_fixed(1)}%"
+              text={percent_text(percent, 1)}
               tone={if row.is_product { "primary" } else { "neutral" }}
             />
           }

@@ -44,3 +44,8 @@ test "a recovery that can't be known says why" {
   enter(tab, 4, :flow, "1")
   expect headlines(tab)[..2] == ["—", "no balance"]
 }
+
+test "a share that rounds to nothing has no sign" {
+  tab = open_sheet(["a | | M | 300 | 2 | 20", "b | M | | 300.01 | 2", "c* | M | | | | 5"])
+  expect headlines(tab)[0] == "0.0%"
+}

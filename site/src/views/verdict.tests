@@ -93,3 +93,8 @@ test "a sheet with no machine, or no reading to spare, says so" {
   expect verdict(open_sheet([]))[0] == "There's no machine to balance yet"
   expect verdict(open_sheet(["A | | M | 300", "B | M |"]))[0] == "Nothing is cross-checked"
 }
+
+test "exact grades that stop an unmetered branch are reported, and a shut valve isn't" {
+  tab = open_sheet(["A | | M | | | 20 | exact", "B | M | | | | 25 | exact", "C | M | | 0 | exact"])
+  expect notes(tab) == ["The exact readings only hold if nothing flows in A and B."]
+}
