@@ -105,7 +105,12 @@ pub fn notes(sheet: Sheet, ledger: Ledger?) -> List<(Tone, Text)> {
 
     stopped = concerns.stopped_streams(figures)
     if not stopped.is_empty() {
-      found.push((:danger, "The exact readings only hold if nothing flows in {stream_names(sheet, stopped)}."))
+      found.push(
+        (
+          :danger,
+          "The exact readings only hold if nothing flows in {stream_names(sheet, stopped)}.",
+        )
+      )
     }
 
     blanks = figures.lines.filter(line => figures.figure(line, :solids) is none)

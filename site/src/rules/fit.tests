@@ -77,3 +77,8 @@ test "assays that disagree wildly aren't explained away by saying that nothing f
   expect flows_of(lines)[2..] == ["?", "?"]
   expect grades_of(lines)[2].starts_with("21.00 ")
 }
+
+test "a split that's known only to a few hundred times the feed stays blank" {
+  lines = ["a | | M | 100 | 2 | 25", "b | M | | | | 25.001", "c | M | | | | 24.999"]
+  expect flows_of(lines) == ["100.00 ±2.00", "?", "?"]
+}

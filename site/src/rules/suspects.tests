@@ -92,3 +92,7 @@ test "exact grades that only agree if nothing flows are the suspects" {
   expect verdict_on(["a | | M | 300 | 2 | 20 | exact", "b | M | | 300 | 2 | 25 | exact"])
     == "grade 1 = 25.00, grade 2 = 20.00"
 }
+
+test "one reading in many may be over two deviations out, by chance" {
+  expect verdict_on_chain(List.filled(14, 300) + [305]) == "agree"
+}
