@@ -22,6 +22,18 @@ pub fn open_sheet(lines: [Str]) -> BrowserTab {
   tab
 }
 
+pub fn import_table(tab: BrowserTab, table: Str) {
+  tab.click("Import")
+  tab.type("Cells", table)
+  tab.click("Use this table")
+}
+
+pub fn open_table(table: Str) -> BrowserTab {
+  tab = open_tab("/")
+  import_table(tab, table)
+  tab
+}
+
 // The first stream is row 1.
 pub fn cell(row: Int, column: Column) -> Text {
   css(".streams tr[aria-rowindex='{row + 1}'] > :nth-child({Int(column) + 1})")
@@ -41,3 +53,7 @@ pub fn enter(tab: BrowserTab, row: Int, column: Column, text: Str) {
 pub fn verdict(tab: BrowserTab) -> List<Text> { tab.texts(css(".verdict :is(h2, p)")) }
 
 pub fn notes(tab: BrowserTab) -> List<Text> { tab.texts(css(".verdict li")) }
+
+pub fn recovery(tab: BrowserTab) -> Text { tab.texts(css(".headlines .value"))[0] }
+
+pub fn mass_yield(tab: BrowserTab) -> Text { tab.texts(css(".headlines .value"))[2] }

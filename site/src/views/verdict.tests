@@ -1,5 +1,7 @@
 import test_tabs { BrowserTab, css, open_tab }
-import ../page_helpers { column_texts, enter, notes, open_sheet, verdict }
+import ../page_helpers {
+  column_texts, enter, mass_yield, notes, open_sheet, open_table, recovery, verdict,
+}
 
 with test_tabs
 
@@ -82,6 +84,89 @@ test "an impossible balance isn't passed off as a good one" {
   tab = open_sheet(["A | | M | 300", "B | M | | 320", "C | M |", "D | M | m"])
   expect verdict(tab)[0] == "This balance is impossible"
   expect notes(tab) == ["C would have to run backward.", "Left out until From and To differ: D."]
+}
+
+fn open_washery(sand: Int, pulp: Int = 1005) -> BrowserTab {
+  open_table("""
+    Feed,Mine,Scrubber,1000,1%,24,0.3
+    Pulp,Scrubber,Screen,{pulp},1%,24.1,0.3
+    Oversize,Screen,Dump
+    Undersize,Screen,Cyclone
+    Sand,Cyclone,Stock,{sand},1%,31,0.2,yes
+    Slimes,Cyclone,Pond
+    """)
+}
+
+const washery_blanks = "The readings don't determine the flow of Oversize, Undersize and Slimes."
+
+const washery_shortfall =
+  "The blank streams at Screen and Cyclone would have to carry negative P₂O₅."
+
+test "more phosphate can't leave than enters, though blank streams lie between" {
+  tab = open_washery(sand: 900)
+  expect verdict(tab)[0] == "This balance is impossible"
+  expect notes(tab) == [washery_shortfall, washery_blanks]
+  expect recovery(tab) == "115.7%"
+  expect [2, 3, 5].all(row => column_texts(tab, :balanced_flow)[row] == "")
+}
+
+test "blank streams that have something to carry aren't short" {
+  tab = open_washery(sand: 630)
+  expect verdict(tab)[0] == "The readings agree" and recovery(tab) == "81.0%"
+  expect notes(tab) == [washery_blanks]
+}
+
+test "a suspect comes before a shortfall, which is noted under it" {
+  tab = open_washery(sand: 900, pulp: 1100)
+  expect verdict(tab)[0] == "One of 2 readings is suspect"
+  expect notes(tab) == [washery_shortfall, washery_blanks]
+}
+
+fn open_with_reclaim(sand: Int) -> BrowserTab {
+  open_table("""
+    Feed,Mine,Screen,100,exact
+    Oversize,Screen,Dump
+    Undersize,Screen,Cyclone
+    Sand,Cyclone,Filter,{sand},exact
+    Slimes,Cyclone,Pond
+    Reclaim,Pile,Filter,200,exact
+    Cake,Filter,Stock,,,,,yes
+    Filtrate,Filter,Pond
+    """)
+}
+
+const reclaim_blanks =
+  "The readings don't determine the flow of Oversize, Undersize, Slimes, Cake and Filtrate."
+
+test "part of a plant can be short while the whole has enough" {
+  tab = open_with_reclaim(sand: 150)
+  expect verdict(tab)[0] == "This balance is impossible"
+  expect notes(tab) == [
+    "The blank streams at Screen and Cyclone would have to carry negative solids.",
+    reclaim_blanks,
+  ]
+}
+
+test "blanks that come to exactly zero are possible" {
+  tab = open_with_reclaim(sand: 100)
+  expect verdict(tab)[0] == "Nothing is cross-checked" and notes(tab) == [reclaim_blanks]
+}
+
+test "assays alone can't give a share below 0% or above 100%" {
+  tab = open_table("""
+    Feed,Mine,Cell,,,32,0.3
+    Concentrate,Cell,Stock,,,30,0.2,yes
+    Tails,Cell,Pond,,,5,0.2
+    """)
+  expect verdict(tab)[0] == "This balance is impossible" and mass_yield(tab) == "108.0%"
+  expect notes(tab) == [
+    "The recovery is above 100%.",
+    "The mass yield is above 100%.",
+    "The share of P₂O₅ in Concentrate is above 100%.",
+    "The share of P₂O₅ in Tails is below 0%.",
+    "The readings don't determine the flow of Feed, Concentrate and Tails.",
+  ]
+  expect column_texts(tab, :balanced_flow) == ["", "", ""]
 }
 
 test "grades that can't give a split say which flows to measure" {
