@@ -72,6 +72,6 @@ pub fn survey(streams: [TrueStream], seed: u64, percent: F64, error: F64) -> She
   sheet
 }
 
-fn name_of(place: Int?) -> Text {
+pub fn name_of(place: Int?) -> Text {
   if place is some(machine) { "M{machine}" } else { "" }
 }

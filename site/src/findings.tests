@@ -1,0 +1,147 @@
+// Checks what the page would say about drawn sheets, by ways that share no code with it.
+import random
+import ./rules/made_up
+import ./rules/suspects
+import ./rules/unknowns { Material }
+
+const impossible = "This balance is impossible"
+
+// The heading is as if no reading stood out, since one about a suspect would come first.
+data Report { balance: Balance, title: Text, notes: List<Text> }
+
+fn report_on(sheet: Sheet) -> Report? {
+  plant = Plant.of(sheet)
+  outcome = Outcome.of(plant)
+  :balanced(balance) = outcome else return none
+  finding = try headline(sheet, plant, outcome, Verdict.agree)
+  Report { balance, title: finding.title, notes: notes(sheet, balance.ledger).map(note => note.1) }
+}
+
+// The machines that each note calls short of this material.
+fn Report.named_short(self, material: Material) -> List<List<Size>> {
+  @notes.filter(note => note.ends_with("negative {material.word}.")).map(note => {
+    words = note.replace(",", "").words().list().map(word => "{word}")
+    places = @balance.ledger.places
+    List.filled_by(places.size, at => Size(at)).filter(at => words.has(places[at].name))
+  })
+}
+
+// About a third of the streams are read, in round figures that have nothing to do with each other.
+fn careless_sheet(seed: u64) -> Sheet {
+  var rng = random.new(seed), sheet = Sheet()
+  for stream in made_up.true_plant(seed, max_machines: 7) {
+    var typed = Typed { from: made_up.name_of(stream.from), to: made_up.name_of(stream.to) }
+    if rng.below(3) == 0 {
+      (typed.flow, typed.flow_uncertainty) = ("{100 * (1 + rng.below(4))}", "exact")
+      typed.grade = "{10 * (1 + rng.below(3))}"
+      typed.grade_uncertainty = "exact"
+    }
+
+    sheet.add(typed)
+  }
+
+  sheet
+}
+
+// How much more the figures show leaving these machines than entering, if no blank stream enters
+// them to make it up. With a side of -1 it's the same for a surplus, which no blank can carry off.
+fn gap_around(ledger: Ledger, group: [Size], material: Material, side: Int) -> Int {
+  var gap = 0
+  for line in ledger.lines {
+    (is_in, is_out) = (group.has(line.link.to), group.has(line.link.from))
+    if is_in == is_out { continue }
+    helps = is_in == (side == 1)
+    match ledger.figure(line, material) {
+      some(figure) => gap += if helps { -figure.units } else { figure.units }
+      none => if helps { return 0 }
+    }
+  }
+
+  gap
+}
+
+fn every_group(machines: [Size]) -> List<List<Size>> {
+  var groups: List<List<Size>> = [[]]
+  for machine in machines { groups.append(groups.map(group => group + [machine])) }
+  groups
+}
+
+// By Gale's theorem, the blanks can be filled with zero or more unless some group has a gap.
+test "a plant is short just if some group of its machines is, and each one named has a part in it" {
+  set_time_limit(120s)
+  var behind_blanks = 0, sound = 0
+  for seed in 0..1500 {
+    sheet = careless_sheet(u64(seed))
+    report = report_on(sheet) else continue
+    (ledger, groups) = (report.balance.ledger, every_group(Plant.of(sheet).machines()))
+    for material in Material.all {
+      short = groups.filter(it => [1, -1].any(side => gap_around(ledger, it, material, side) > 0))
+      named = report.named_short(material)
+      expect named.is_empty() == short.is_empty()
+      expect short.is_empty() or report.title == impossible
+      expect short.all(group => group.any(machine => named.any(it => it.has(machine))))
+      expect named.all(group => [1, -1].any(side => needs_all_of(ledger, group, material, side)))
+      if short.is_empty() { sound += 1 } else if short.all(it => it.size > 1) { behind_blanks += 1 }
+    }
+  }
+
+  expect behind_blanks > 50 and sound > 500
+}
+
+// Whether the group has a gap, and any smaller part of it has less of one.
+fn needs_all_of(ledger: Ledger, group: [Size], material: Material, side: Int) -> Bool {
+  gap = gap_around(ledger, group, material, side)
+  every_group(group).all(part => part == group or gap_around(ledger, part, material, side) < gap)
+}
+
+// Each true stream is read without error, in figures that have to be rounded, and each machine also
+// has two blank drains, or two blank feeds, that carry nothing.
+fn sheet_with_dry_blanks(seed: u64) -> Sheet {
+  var sheet = Sheet(), machines = Set<Text>()
+  for stream in made_up.true_plant(seed) {
+    (from, to) = (made_up.name_of(stream.from), made_up.name_of(stream.to))
+    flow = "{stream.solids}"
+    sheet.add(Typed { from, to, flow, grade: stream.grade().to_fixed(6) }, is_product: true)
+    if stream.to is not none { machines.add(to) }
+  }
+
+  for machine in machines {
+    for _ in 0..2 {
+      sheet.add(if seed % 2 == 0 { Typed { from: machine } } else { Typed { to: machine } })
+    }
+  }
+
+  sheet
+}
+
+test "a plant that's read without error is never called impossible, however it's rounded" {
+  set_time_limit(120s)
+  for seed in 0..500 {
+    surveyed = made_up.survey(made_up.true_plant(u64(seed)), u64(seed), percent: 1.0, error: 0.0)
+    for sheet in [surveyed, sheet_with_dry_blanks(u64(seed))] {
+      expect report_on(sheet)?.title == "The readings agree"
+    }
+  }
+}
+
+test "a share that shows below 0% or above 100% never passes, and some note says why" {
+  set_time_limit(120s)
+  var out_of_range = 0
+  for seed in 0..1000 {
+    streams = made_up.true_plant(u64(seed), max_machines: 2)
+    var sheet = made_up.survey(streams, u64(seed), percent: 10.0, error: 5.0)
+    for stream in copy sheet.streams { sheet.retype(stream.id, Typed { ..stream.typed, flow: "" }) }
+    report = report_on(sheet) else continue
+    found = report.balance.recovery
+    shares = [found.phosphate, found.solids] + found.outlets.map(outlet => outlet.share)
+    if shares
+        .filter_map(share => share?.value)
+        .any(percent => percent < -0.05 or percent > 100.05) {
+      expect report.title == impossible
+      expect report.notes.any(note => note.contains("%") or note.contains("would"))
+      out_of_range += 1
+    }
+  }
+
+  expect out_of_range > 30
+}
