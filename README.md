@@ -32,6 +32,7 @@ The fit works in floats, and is only tested. What it proposes has to pass the ch
 | Readings marked exact never move. | This is checked on every balance too. It's proved that an exact cell reaches the check with its value, even if it was set aside, and that the check passes only a figure equal to it. | Reading a cell's text as a number, and writing a figure as text. |
 | Typed values stay unchanged beside adjusted ones. | Each row of the table has its stream's typed text, whatever the balance. Setting aside, ticking, and adding, removing or retyping another stream don't change that text. | That the page draws those rows, and that saving, Undo and CSV keep them. |
 | A stream that the measurements can't determine stays blank. | A flow that the fit marks as undetermined has no figure, and a missing figure is an empty cell. | Deciding what's determined. It's compared with exact arithmetic on thousands of made-up plants. |
+| An impossible balance never passes as sound, and a possible one is never called short. | Nothing. | All of it. Shortfalls are compared with trying every group of machines in 1,500 made-up plants. |
 | The suspect is the likeliest faulty reading. | The ranking is in order and loses no trial, and no reading is accused while another's trial lowers the misfit by over 2 more. | The trials themselves, and when to accuse at all. |
 
 That the adjustments are the smallest, the ± figures, the recovery and the flowsheet are tested, against
@@ -43,7 +44,9 @@ answers worked out by hand and plants whose true flows are known.
   give a split. Flows are dry solids, and water isn't balanced.
 - **Flows are rounded up or down so that they add up,** and one may not be the nearest digit.
 - **Impossible figures are reported and not corrected,** such as a negative flow or a grade over 100%.
-  Behind blank streams, only a shortfall at a single machine is noticed.
+- **Machines are short** if no way of filling their blank flows with zero or more balances them, however
+  many they are, and that's impossible too. The gap has to be there both before and after rounding, so
+  one of about the last digit or less may pass. Solids and P₂O₅ are each judged alone.
 - **A figure whose deviation is over ten times its scale is left blank.**
 - **A reading is accused** if the total misfit, or the worst reading's share of it, fails a 5% test.
   Readings that can't be told apart are named together. An exact one can be named, but not set aside.
@@ -56,7 +59,7 @@ answers worked out by hand and plants whose true flows are known.
 ## The code
 
 All of it is in site/src. rules/ goes from `sheet` to `plant` to `fit` to `rounding` to `ledger`, which
-`balance` joins up, and then to `suspects`. drawing/ lays out the flowsheet, `workbook` and `diagnosis`
+`balance` joins up with `shortfall`, and then to `concerns` and `suspects`. drawing/ lays out the flowsheet, `workbook` and `diagnosis`
 hold the state, and views/ draws it.
 
 It uses Stet's data table and grid, zoomable, undo, dialog, menus, toasts, tooltips, shortcuts, uploads

@@ -57,7 +57,7 @@ fn about_balance(sheet: Sheet, balance: Balance, verdict: Verdict) -> Finding {
         "No one reading stands out. The uncertainties may be too small, or a stream may be missing."
       Finding { tone: :warning, title: "The readings disagree", detail }
     }
-    _ if not concerns.find(balance.ledger).is_empty() => {
+    _ if not concerns.find(balance).is_empty() => {
       detail = "The sums close, but not in a way that a real plant could. Check the readings and the routes named below."
       Finding { tone: :danger, title: "This balance is impossible", detail }
     }
@@ -96,10 +96,11 @@ fn about_suspect(sheet: Sheet, trial: Trial) -> Finding {
 }
 
 // What else there is to say about a balance, with the gravest first.
-pub fn notes(sheet: Sheet, ledger: Ledger?) -> List<(Tone, Text)> {
+pub fn notes(sheet: Sheet, balanced: Balance?) -> List<(Tone, Text)> {
   var found = List<(Tone, Text)>()
-  if ledger is some(figures) {
-    for concern in concerns.find(figures) {
+  if balanced is some(balance) {
+    figures = balance.ledger
+    for concern in concerns.find(balance) {
       found.push((:danger, about_concern(sheet, figures, concern)))
     }
 
@@ -134,8 +135,9 @@ fn about_concern(sheet: Sheet, ledger: Ledger, concern: Concern) -> Text {
     :runs_backward(stream) => "{sheet.label_of(stream)} would have to run backward."
     :impossible_grade(stream) =>
       "{sheet.label_of(stream)} would need a grade below 0% or above 100%."
-    :overdrawn(machine, material) => {
-      "The blank streams at {ledger.places[machine].name} would have to carry negative {material.word}."
+    :short(shortfall) => {
+      machines = all_in_words(shortfall.machines.map(at => ledger.places[at].name))
+      "The blank streams at {machines} would have to carry negative {shortfall.material.word}."
     }
   }
 }
@@ -144,11 +146,13 @@ fn stream_names(sheet: Sheet, ids: [Int]) -> Text { in_words(ids.map(id => sheet
 
 // Lists up to six names, and counts the rest.
 fn in_words(names: [Text]) -> Text {
-  match names.size {
-    0..=1 => names.join("")
-    2..=6 => "{names[..names.size - 1].join(", ")} and {names[names.size - 1]}"
-    else => "{names[..5].join(", ")} and {names.size - 5} more"
-  }
+  if names.size <= 6 { return all_in_words(names) }
+  "{names[..5].join(", ")} and {names.size - 5} more"
+}
+
+fn all_in_words(names: [Text]) -> Text {
+  if names.size <= 1 { return names.join("") }
+  "{names[..names.size - 1].join(", ")} and {names[names.size - 1]}"
 }
 
 // Keeps three digits of a small number, so that a real gap never shows as 0.

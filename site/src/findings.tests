@@ -14,7 +14,7 @@ fn report_on(sheet: Sheet) -> Report? {
   outcome = Outcome.of(plant)
   :balanced(balance) = outcome else return none
   finding = try headline(sheet, plant, outcome, Verdict.agree)
-  Report { balance, title: finding.title, notes: notes(sheet, balance.ledger).map(note => note.1) }
+  Report { balance, title: finding.title, notes: notes(sheet, balance).map(note => note.1) }
 }
 
 // The machines that each note calls short of this material.
@@ -94,6 +94,17 @@ fn needs_all_of(ledger: Ledger, group: [Size], material: Material, side: Int) ->
   every_group(group).all(part => part == group or gap_around(ledger, part, material, side) < gap)
 }
 
+test "a shortfall in the last digit is found along a full sheet, and every machine is named" {
+  set_time_limit(120s)
+  var sheet = Sheet()
+  sheet.add(Typed { to: "M1", flow: "500" })
+  for at in 1..97 { sheet.add(Typed { from: "M{at}", to: "M{at + 1}" }) }
+  for end in ["M1", "M97"] { sheet.add(Typed { from: end }) }
+  sheet.add(Typed { from: "M97", flow: "500.1" })
+  expect sheet.is_full()
+  expect report_on(sheet)?.named_short(:solids) == [Plant.of(sheet).machines()]
+}
+
 // Each true stream is read without error, in figures that have to be rounded, and each machine also
 // has two blank drains, or two blank feeds, that carry nothing.
 fn sheet_with_dry_blanks(seed: u64) -> Sheet {
@@ -122,6 +133,24 @@ test "a plant that's read without error is never called impossible, however it's
       expect report_on(sheet)?.title == "The readings agree"
     }
   }
+}
+
+test "a fit that stops just short of the tenth digit isn't taken for a shortfall" {
+  seed = u64(each(4053, 4173, 4319))
+  var rng = random.new(seed), sheet = Sheet(), drained = Set<Text>()
+  for stream in made_up.true_plant(seed) {
+    var typed = Typed { from: made_up.name_of(stream.from), to: made_up.name_of(stream.to) }
+    if rng.below(4) > 0 { typed.flow = (F64(stream.solids) * 1000.001).to_fixed(3) }
+    if rng.below(4) > 0 { typed.grade = "24.37" }
+    if stream.to is not none and rng.below(2) == 0 { drained.add(typed.to) }
+    sheet.add(typed)
+  }
+
+  for machine in drained {
+    for _ in 0..2 { sheet.add(Typed { from: machine }) }
+  }
+
+  expect report_on(sheet)?.title == "The readings agree"
 }
 
 test "a share that shows below 0% or above 100% never passes, and some note says why" {

@@ -7,9 +7,16 @@ import ./ledger { Ledger, Line, Tons }
 import ./plant { Plant, Reading }
 import ./recovery { Recovery }
 import ./rounding { Unrounded }
+import ./shortfall { Shortfall }
 import ./unknowns { Material }
 
-pub data Balance { ledger: Ledger, misfit: F64, cross_checks: Int, recovery: Recovery }
+pub data Balance {
+  ledger: Ledger,
+  misfit: F64,
+  cross_checks: Int,
+  recovery: Recovery,
+  shortfalls: List<Shortfall>,
+}
 
 // An unsettled plant gives the ids of the streams that ran away, if any did.
 pub type Outcome = balanced(Balance) | conflict(Conflict) | unsettled(List<Int>)
@@ -27,7 +34,14 @@ pub fn Outcome.of(plant: Plant) -> Outcome {
 
   ledger = ledger_of(plant, fit) else return :unsettled([])
   recovery = Recovery.of(plant, fit)
-  :balanced(Balance { ledger, misfit: fit.misfit, cross_checks: fit.cross_checks(), recovery })
+  shortfalls = shortfall.find(ledger, fit)
+  :balanced(Balance {
+    ledger,
+    misfit: fit.misfit,
+    cross_checks: fit.cross_checks(),
+    recovery,
+    shortfalls,
+  })
 }
 
 // The ledger was checked against this plant's own machines and readings.

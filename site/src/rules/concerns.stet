@@ -1,24 +1,15 @@
 // Least squares knows nothing of physics, so a balance can add up and still be impossible. These
 // are reported and not corrected, since they're the best clue that a reading or a route is wrong.
+import ./balance { Balance }
 import ./ledger { Ledger, Line }
-import ./unknowns { Material }
+import ./shortfall { Shortfall }
 
-pub type Concern =
-  | runs_backward(stream: Int)
-  | impossible_grade(stream: Int)
-  // The machine only balances if its blank streams carry less than nothing.
-  | overdrawn(machine: Size, material: Material)
+pub type Concern = runs_backward(stream: Int) | impossible_grade(stream: Int) | short(Shortfall)
 
-pub fn find(ledger: Ledger) -> List<Concern> {
-  var concerns = ledger.lines.filter_map(line => concern_about(ledger, line))
-  for at, place in ledger.places {
-    if place.role != :machine { continue }
-    if Material.all.first_where(it => is_overdrawn(ledger, at, it)) is some(material) {
-      concerns.push(:overdrawn(at, material))
-    }
-  }
-
-  concerns
+pub fn find(balance: Balance) -> List<Concern> {
+  ledger = balance.ledger
+  ledger.lines.filter_map(line => concern_about(ledger, line))
+    + balance.shortfalls.map(it => Concern.short(it))
 }
 
 // The streams that exact readings leave with no flow, though none was read as 0. That may be true,
@@ -41,18 +32,4 @@ fn concern_about(ledger: Ledger, line: Line) -> Concern? {
   // Rounding can put the phosphate one unit above the solids.
   is_too_rich = grade > 100.0 or (solids is some(most) and phosphate > most + 1)
   if is_too_rich or grade < 0.0 or phosphate < 0 { :impossible_grade(line.link.id) } else { none }
-}
-
-fn is_overdrawn(ledger: Ledger, machine: Size, material: Material) -> Bool {
-  var surplus = 0, blank_sides = Set<Int>()
-  for line in ledger.lines {
-    direction = line.link.direction_at(machine)
-    if direction == 0 { continue }
-    match ledger.figure(line, material) {
-      some(figure) => surplus += direction * figure.units
-      none => _ = blank_sides.add(direction)
-    }
-  }
-
-  (surplus < 0 and not blank_sides.has(1)) or (surplus > 0 and not blank_sides.has(-1))
 }

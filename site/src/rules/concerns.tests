@@ -1,6 +1,6 @@
 import ./helpers { balance_of }
 
-fn concerns_of(lines: [Str]) -> List<Concern> { find(balance_of(lines).ledger) }
+fn concerns_of(lines: [Str]) -> List<Concern> { find(balance_of(lines)) }
 
 test "a sound plant raises no concern, whatever its blanks" {
   expect concerns_of(["a | | M | 100 | 1 | 20", "b | M | | 60 | 1 | 30", "c | M |", "d | M |"])
@@ -20,7 +20,7 @@ test "a deduced grade can be too low or too high" {
 
 test "blank streams can't hide a shortfall, on either side of a machine" {
   expect concerns_of(["a | | M | 100", "b | M | | 120", "c | M |", "d | M |"])
-    == [Concern.overdrawn(1, :solids)]
+    == [Concern.short(Shortfall { machines: [1], material: :solids })]
   expect concerns_of(["a | | M | 50 | 1 | 30", "b | M | | 100 | 1 | 10", "c | | M", "d | | M"])
-    == [Concern.overdrawn(1, :phosphate)]
+    == [Concern.short(Shortfall { machines: [1], material: :phosphate })]
 }

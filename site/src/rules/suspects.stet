@@ -52,7 +52,7 @@ pub fn try_without(plant: Plant, whole: Balance, instrument: Instrument) -> Tria
     },
     relief: ((whole.misfit - rest.misfit) * 100.0).round().to_int_clamped(0, 1 << 55),
     do_others_agree: is_believable(rest),
-    is_possible: concerns.find(rest.ledger).is_empty(),
+    is_possible: concerns.find(rest).is_empty(),
   }
 }
 

@@ -52,7 +52,7 @@ view Notes() {
         </button>
       </li>
     }
-    for i, (tone, note) in findings.notes(workbook.sheet, workbook.balance?.ledger) key i {
+    for i, (tone, note) in findings.notes(workbook.sheet, workbook.balance) key i {
       <li data-tone={tone}>{note}</li>
     }
   </ul>
