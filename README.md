@@ -43,10 +43,15 @@ answers worked out by hand and plants whose true flows are known.
 - **Flows and grades are fitted together.** So an exact grade really stays put, and assays alone can
   give a split. Flows are dry solids, and water isn't balanced.
 - **Flows are rounded up or down so that they add up,** and one may not be the nearest digit.
-- **Impossible figures are reported and not corrected,** such as a negative flow or a grade over 100%.
+- **Impossible figures are reported and not corrected,** such as a negative flow, a grade over 100%, or
+  a recovery, mass yield or outlet's share that shows below 0% or above 100%. A share gets a note only
+  if no other note says why the balance is impossible.
 - **Machines are short** if no way of filling their blank flows with zero or more balances them, however
   many they are, and that's impossible too. The gap has to be there both before and after rounding, so
-  one of about the last digit or less may pass. Solids and P₂O₅ are each judged alone.
+  one of about the last digit or less may pass.
+- **Solids and P₂O₅ are each judged alone.** So a balance can still pass if its blank streams could carry
+  each of them, but not both at the grades that were read there, or at any grade up to 100%. With assays
+  alone, such a stream is noticed only if it puts a share out of range.
 - **A figure whose deviation is over ten times its scale is left blank.**
 - **A reading is accused** if the total misfit, or the worst reading's share of it, fails a 5% test.
   Readings that can't be told apart are named together. An exact one can be named, but not set aside.

@@ -1,7 +1,7 @@
 // What the balance found, in words.
 import ./rules/balance { Balance, Outcome }
 import ./rules/chance
-import ./rules/concerns { Concern }
+import ./rules/concerns { Concern, Share }
 import ./rules/exact { Conflict }
 import ./rules/ledger { Ledger }
 import ./rules/plant { Plant }
@@ -139,6 +139,16 @@ fn about_concern(sheet: Sheet, ledger: Ledger, concern: Concern) -> Text {
       machines = all_in_words(shortfall.machines.map(at => ledger.places[at].name))
       "The blank streams at {machines} would have to carry negative {shortfall.material.word}."
     }
+    :below_none(share) => "{share_name(sheet, share)} is below 0%."
+    :above_all(share) => "{share_name(sheet, share)} is above 100%."
+  }
+}
+
+fn share_name(sheet: Sheet, share: Share) -> Text {
+  match share {
+    :recovery => "The recovery"
+    :mass_yield => "The mass yield"
+    :outlet(stream) => "The share of P₂O₅ in {sheet.label_of(stream)}"
   }
 }
 

@@ -156,7 +156,7 @@ test "a fit that stops just short of the tenth digit isn't taken for a shortfall
 test "a share that shows below 0% or above 100% never passes, and some note says why" {
   set_time_limit(120s)
   var out_of_range = 0
-  for seed in 0..1000 {
+  for seed in 0..2000 {
     streams = made_up.true_plant(u64(seed), max_machines: 2)
     var sheet = made_up.survey(streams, u64(seed), percent: 10.0, error: 5.0)
     for stream in copy sheet.streams { sheet.retype(stream.id, Typed { ..stream.typed, flow: "" }) }

@@ -1,15 +1,28 @@
 // Least squares knows nothing of physics, so a balance can add up and still be impossible. These
 // are reported and not corrected, since they're the best clue that a reading or a route is wrong.
 import ./balance { Balance }
+import ./fit { Estimate }
 import ./ledger { Ledger, Line }
+import ./recovery { Recovery }
 import ./shortfall { Shortfall }
 
-pub type Concern = runs_backward(stream: Int) | impossible_grade(stream: Int) | short(Shortfall)
+// A percentage of the feed.
+pub type Share = recovery | mass_yield | outlet(stream: Int)
+
+pub type Concern =
+  | runs_backward(stream: Int)
+  | impossible_grade(stream: Int)
+  | short(Shortfall)
+  | below_none(Share)
+  | above_all(Share)
 
 pub fn find(balance: Balance) -> List<Concern> {
   ledger = balance.ledger
-  ledger.lines.filter_map(line => concern_about(ledger, line))
+  causes = ledger.lines.filter_map(line => concern_about(ledger, line))
     + balance.shortfalls.map(it => Concern.short(it))
+
+  // A share that's out of range is only a symptom, so it's given when no cause was found.
+  if causes.is_empty() { impossible_shares(balance.recovery) } else { causes }
 }
 
 // The streams that exact readings leave with no flow, though none was read as 0. That may be true,
@@ -32,4 +45,13 @@ fn concern_about(ledger: Ledger, line: Line) -> Concern? {
   // Rounding can put the phosphate one unit above the solids.
   is_too_rich = grade > 100.0 or (solids is some(most) and phosphate > most + 1)
   if is_too_rich or grade < 0.0 or phosphate < 0 { :impossible_grade(line.link.id) } else { none }
+}
+
+fn impossible_shares(found: Recovery) -> List<Concern> {
+  var shares: List<(Share, Estimate?)> = [(:recovery, found.phosphate), (:mass_yield, found.solids)]
+  for outlet in found.outlets { shares.push((:outlet(outlet.id), outlet.share)) }
+  shares.filter_map(((share, estimate)) => {
+    shown = (try estimate).value.round_to(recovery.share_decimals)
+    if shown < 0.0 { :below_none(share) } else if shown > 100.0 { :above_all(share) } else { none }
+  })
 }

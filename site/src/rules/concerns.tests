@@ -24,3 +24,15 @@ test "blank streams can't hide a shortfall, on either side of a machine" {
   expect concerns_of(["a | | M | 50 | 1 | 30", "b | M | | 100 | 1 | 10", "c | | M", "d | | M"])
     == [Concern.short(Shortfall { machines: [1], material: :phosphate })]
 }
+
+// With tails at 20%, the product takes (feed - 20) / 10 of the solids.
+fn split_by_assays(feed: Str) -> List<Concern> {
+  concerns_of(["a | | M | | | {feed}", "b* | M | | | | 30", "c | M | | | | 20"])
+}
+
+test "a share is out of range only if it shows so" {
+  for feed in ["30", "30.004", "20", "19.997"] { expect split_by_assays(feed) == [] }
+  expect split_by_assays("30.006") == [Concern.above_all(:mass_yield)]
+  expect split_by_assays("19.996")
+    == [Concern.below_none(:recovery), :below_none(:outlet(2)), :above_all(:outlet(3))]
+}

@@ -24,9 +24,19 @@ pub view Headlines() {
   }
 
   <dl class="panel headlines">
-    <Headline label="P₂O₅ recovered" estimate={@found?.phosphate} decimals={1} excuse={@excuse}/>
+    <Headline
+      label="P₂O₅ recovered"
+      estimate={@found?.phosphate}
+      decimals={recovery.share_decimals}
+      excuse={@excuse}
+    />
     <Headline label="Product grade" estimate={@found?.product_grade} decimals={2} excuse={@excuse}/>
-    <Headline label="Mass yield" estimate={@found?.solids} decimals={1} excuse={@excuse}/>
+    <Headline
+      label="Mass yield"
+      estimate={@found?.solids}
+      decimals={recovery.share_decimals}
+      excuse={@excuse}
+    />
     <Headline
       label="Feed grade"
       estimate={@found?.feed_grade}
@@ -105,7 +115,7 @@ pub view Outlets() {
           "share" => if row.share is some(percent) {
             <Bar
               share={percent / 100.0}
-              text={percent_text(percent, 1)}
+              text={percent_text(percent, recovery.share_decimals)}
               tone={if row.is_product { "primary" } else { "neutral" }}
             />
           }
