@@ -1,6 +1,6 @@
 import test_tabs { BrowserTab, css, open_tab }
 import ../page_helpers {
-  column_texts, enter, mass_yield, notes, open_sheet, open_table, recovery, verdict,
+  column_texts, enter, import_table, mass_yield, notes, open_sheet, open_table, recovery, verdict,
 }
 
 with test_tabs
@@ -182,4 +182,81 @@ test "a sheet with no machine, or no reading to spare, says so" {
 test "exact grades that stop an unmetered branch are reported, and a shut valve isn't" {
   tab = open_sheet(["A | | M | | | 20 | exact", "B | M | | | | 25 | exact", "C | M | | 0 | exact"])
   expect notes(tab) == ["The exact readings only hold if nothing flows in A and B."]
+}
+
+fn expect_oversize_aside(tab: BrowserTab) {
+  expect verdict(tab)[0] == "The readings agree" and recovery(tab) == "95.0%"
+  expect tab.texts(css(".streams s")) == ["0"]
+  expect column_texts(tab, :balanced_flow)[2] == "deduced 99.6 ±12.4"
+}
+
+test "a dead meter isn't exact, and stays set aside through a reload, an export and an import" {
+  set_time_limit(120s)
+  tab = open_table("""
+    Feed,Mine,Screen,1000,1%,24,0.3
+    Undersize,Screen,Stock,900,1%,25.3,0.3,yes
+    Oversize,Screen,Dump,0,5%,12,0.5
+    """)
+  expect verdict(tab)[0] == "Oversize flow is suspect"
+  expect column_texts(tab, :balanced_flow)[2] == "held 0.0"
+  expect tab.is_visible("Set aside Oversize flow")
+
+  tab.click("Set it aside")
+  expect_oversize_aside(tab)
+  tab.reload()
+  expect_oversize_aside(tab)
+
+  tab.click("Export")
+  exported = tab.downloads()[0].text()
+  tab.click("New")
+  tab.click("Blank sheet")
+  import_table(tab, exported)
+  expect_oversize_aside(tab)
+
+  tab.click("Bring back Oversize flow")
+  expect recovery(tab) == "100.0%"
+}
+
+fn open_screen(oversize: Str) -> BrowserTab {
+  open_table("""
+    Feed,Mine,Screen,1000,exact
+    Undersize,Screen,Stock,900,exact,,,yes
+    Oversize,Screen,Dump,{oversize}
+    """)
+}
+
+fn offers(tab: BrowserTab) -> List<Text> { tab.texts(css(":is(.verdict, .readings) button")) }
+
+test "a conflict with a meter that reads 0 says so, and offers to set just that one aside" {
+  tab = open_screen(oversize: "0")
+  expect verdict(tab) == [
+    "The readings conflict",
+    "Feed flow, Undersize flow and Oversize flow leave 100 t/h of solids unaccounted for at Screen. Oversize flow reads 0. If that's a dead meter, set it aside. Otherwise correct one of the readings.",
+  ]
+  expect offers(tab) == ["Set it aside"]
+
+  tab.click("Set it aside")
+  expect column_texts(tab, :balanced_flow)[2] == "deduced 100.0 ±0.0"
+  expect mass_yield(tab) == "90.0%"
+}
+
+test "a 0 that's marked exact conflicts as any exact reading does" {
+  tab = open_screen(oversize: "0,exact")
+  expect verdict(tab)[0] == "The exact readings conflict" and offers(tab) == []
+}
+
+test "either of two meters that read 0 can be set aside" {
+  tab = open_sheet(["A | | M | 300 | exact", "B | M | | 0", "C | M | | 0 | 2%"])
+  expect verdict(tab)[1].contains("B flow and C flow each read 0.")
+  expect offers(tab) == ["Set aside B flow", "Set aside C flow"]
+  tab.click("Set aside C flow")
+  expect column_texts(tab, :balanced_flow) == ["exact 300.0", "held 0.0", "deduced 300.0 ±0.0"]
+}
+
+test "a stream that a dead meter stops isn't blamed on exact readings" {
+  tab = open_sheet(["A | | M | 0", "B | M |", "C | | N | 0 | exact", "D | N |"])
+  expect notes(tab) == [
+    "The exact readings only hold if nothing flows in D.",
+    "The readings only hold if nothing flows in B.",
+  ]
 }
