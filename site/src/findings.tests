@@ -1,6 +1,7 @@
 // Checks what the page would say about drawn sheets, by ways that share no code with it.
 import random
 import ./rules/made_up
+import ./rules/rows
 import ./rules/suspects
 import ./rules/unknowns { Material }
 
@@ -173,4 +174,59 @@ test "a share that shows below 0% or above 100% never passes, and some note says
   }
 
   expect out_of_range > 30
+}
+
+// Some meters are dead, and the assays are far out. Nothing is marked exact unless `is_marking`.
+fn sheet_with_dead_meters(seed: u64, is_marking: Bool) -> Sheet {
+  var rng = random.new(seed +% 2)
+  var sheet =
+    made_up.survey(made_up.true_plant(seed, max_machines: 3), seed, percent: 2.0, error: 9.0)
+  for stream in copy sheet.streams {
+    var typed = copy stream.typed
+    typed.flow_uncertainty = if is_marking and rng.below(2) == 0 { "exact" } else { "" }
+    if rng.below(4) == 0 {
+      (typed.flow, typed.flow_uncertainty) = ("0", ["", "5%", "3"][rng.below(3)])
+    }
+
+    sheet.retype(stream.id, typed)
+  }
+
+  sheet
+}
+
+fn is_marked(sheet: Sheet, stream: Int) -> Bool {
+  sheet.stream(stream)?.typed.flow_uncertainty == "exact"
+}
+
+test "no label or message calls a reading exact that wasn't marked so" {
+  set_time_limit(120s)
+  var conflicts_with_zeros = 0, stopped_by_zeros = 0
+  for seed in 0..2000 {
+    is_marking = seed % 2 == 0
+    sheet = sheet_with_dead_meters(u64(seed), is_marking)
+    plant = Plant.of(sheet)
+    outcome = Outcome.of(plant)
+    if outcome is :conflict(conflict) {
+      finding = headline(sheet, plant, outcome, none) else panic("a conflict needs no search")
+      unmarked = conflict.readings.filter(it => not is_marked(sheet, it.stream))
+      expect finding.title.contains("exact") == unmarked.is_empty()
+      expect finding.detail.contains("uncertainty") == unmarked.is_empty()
+      expect finding.detail.contains("unaccounted for") and not finding.detail.contains("exact")
+      if not unmarked.is_empty() { conflicts_with_zeros += 1 }
+    }
+
+    report = report_on(sheet) else continue
+    for row in rows.rows_of(sheet, report.balance.ledger) {
+      expect (row.flow.note == "exact") == (is_marked(sheet, row.id) and row.typed.flow != "")
+      if row.typed.flow == "0" and row.typed.flow_uncertainty != "3" {
+        expect row.flow.text.to_float() == 0.0
+      }
+    }
+
+    if is_marking { continue }
+    expect not report.notes.any(note => note.contains("exact"))
+    if report.notes.any(note => note.contains("nothing flows")) { stopped_by_zeros += 1 }
+  }
+
+  expect conflicts_with_zeros > 30 and stopped_by_zeros > 30
 }

@@ -162,6 +162,10 @@ pub fn flow_reading(stream: Stream) -> Reading? {
     is_held_at(result, entry.read_amount(stream.typed.flow))
   }
 
+  claim if entry.read_uncertainty(stream.typed.flow_uncertainty) != some(:exact) {
+    gives_way(result, stream.is_flow_aside)
+  }
+
   amount = try entry.read_amount(stream.typed.flow)
   uncertainty = uncertainty_in(stream.typed.flow_uncertainty, entry.usual_flow_uncertainty)
   reading(amount, uncertainty, stream.is_flow_aside)
@@ -172,6 +176,10 @@ pub fn grade_reading(stream: Stream) -> Reading? {
     is_held_at(result, entry.read_grade(stream.typed.grade))
   }
 
+  claim if entry.read_uncertainty(stream.typed.grade_uncertainty) != some(:exact) {
+    gives_way(result, stream.is_grade_aside)
+  }
+
   amount = try entry.read_grade(stream.typed.grade)
   uncertainty = uncertainty_in(stream.typed.grade_uncertainty, entry.usual_grade_uncertainty)
   reading(amount, uncertainty, stream.is_grade_aside)
@@ -179,6 +187,11 @@ pub fn grade_reading(stream: Stream) -> Reading? {
 
 spec fn is_held_at(found: Reading?, typed: Amount?) -> Bool {
   if found is some(held) { held.is_exact and typed == held.amount } else { typed is none }
+}
+
+// A reading that wasn't marked exact never counts as exact, and is left out once it's set aside.
+spec fn gives_way(found: Reading?, is_aside: Bool) -> Bool {
+  if found is some(kept) { not kept.is_exact and not is_aside }
 }
 
 fn uncertainty_in(text: Str, usual: Str) -> Uncertainty {
