@@ -30,6 +30,7 @@ The fit works in floats, and is only tested. What it proposes has to pass the ch
 |-|-|-|
 | What enters each machine equals what leaves, or the conflict is reported. | This is checked on every balance. It's proved that the check passes only figures whose solids and P₂O₅ add up to the last digit at every machine, and that no balance is returned without it. Where a stream is blank, a hidden value stands in for it. | That sound sheets pass, which places are machines, and which readings a conflict names. |
 | Readings marked exact never move. | This is checked on every balance too. It's proved that an exact cell reaches the check with its value, even if it was set aside, and that the check passes only a figure equal to it. | Reading a cell's text as a number, and writing a figure as text. |
+| Only a reading marked exact is called exact, or can't be set aside. | Any other reading doesn't count as exact, and is left out of the balance once it's set aside. | The labels, the messages and the buttons, and that a flow of 0 is held there. |
 | Typed values stay unchanged beside adjusted ones. | Each row of the table has its stream's typed text, whatever the balance. Setting aside, ticking, and adding, removing or retyping another stream don't change that text. | That the page draws those rows, and that saving, Undo and CSV keep them. |
 | A stream that the measurements can't determine stays blank. | A flow that the fit marks as undetermined has no figure, and a missing figure is an empty cell. | Deciding what's determined. It's compared with exact arithmetic on thousands of made-up plants. |
 | An impossible balance never passes as sound, and a possible one is never called short. | Nothing. | All of it. Shortfalls are compared with trying every group of machines in 1,500 made-up plants. |
@@ -42,6 +43,10 @@ answers worked out by hand and plants whose true flows are known.
 
 - **Flows and grades are fitted together.** So an exact grade really stays put, and assays alone can
   give a split. Flows are dry solids, and water isn't balanced.
+- **A flow of 0 is held at 0 but isn't exact,** if its uncertainty is blank or a percentage above zero. It
+  may be a shut valve or a dead meter, so it's labeled "held" and can be set aside like any other
+  reading. A conflict that it's part of says so, and offers that. With `exact`, `0` or `0%` it's exact,
+  and with an uncertainty in tons it's adjusted.
 - **Flows are rounded up or down so that they add up,** and one may not be the nearest digit.
 - **Impossible figures are reported and not corrected,** such as a negative flow, a grade over 100%, or
   a recovery, mass yield or outlet's share that shows below 0% or above 100%. A share gets a note only

@@ -29,6 +29,13 @@ pub live accused: List<Instrument> = match (workbook.outcome, @verdict) {
   else => []
 }
 
+// The readings that the verdict offers to set aside.
+pub live offered: List<Instrument> = if workbook.outcome is :conflict(_) or @accused.size == 1 {
+  @accused.filter(instrument => workbook.can_set_aside(instrument))
+} else {
+  []
+}
+
 task try_each_reading {
   restart on workbook.plant
 

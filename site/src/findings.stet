@@ -30,8 +30,17 @@ fn about_conflict(sheet: Sheet, plant: Plant, conflict: Conflict) -> Finding {
   readings = in_words(conflict.readings.map(it => sheet.name_of(it)))
   machines = in_words(conflict.machines.map(at => plant.places[at].name))
   gap = "{significant(conflict.tons)} t/h of {conflict.material.word}"
-  detail = "{readings} leave {gap} unaccounted for at {machines}. Correct one of them, or give it an uncertainty."
-  Finding { tone: :danger, title: "The exact readings conflict", detail }
+  problem = "{readings} leave {gap} unaccounted for at {machines}."
+  zeros = plant.held_zeros().filter(it => conflict.readings.has(it)).map(it => sheet.name_of(it))
+  advice = match zeros[..] {
+    [] => "Correct one of them, or give it an uncertainty."
+    [zero] =>
+      "{zero} reads 0. If that's a dead meter, set it aside. Otherwise correct one of the readings."
+    else => "{all_in_words(zeros)} each read 0. If one is a dead meter, set it aside. Otherwise correct one of the readings."
+  }
+
+  title = if zeros.is_empty() { "The exact readings conflict" } else { "The readings conflict" }
+  Finding { tone: :danger, title, detail: "{problem} {advice}" }
 }
 
 fn about_runaways(sheet: Sheet, streams: [Int]) -> Finding {
@@ -104,14 +113,8 @@ pub fn notes(sheet: Sheet, balanced: Balance?) -> List<(Tone, Text)> {
       found.push((:danger, about_concern(sheet, figures, concern)))
     }
 
-    stopped = concerns.stopped_streams(figures)
-    if not stopped.is_empty() {
-      found.push(
-        (
-          :danger,
-          "The exact readings only hold if nothing flows in {stream_names(sheet, stopped)}.",
-        )
-      )
+    for note in about_stopped(sheet, concerns.stopped_streams(figures)) {
+      found.push((:danger, note))
     }
 
     blanks = figures.lines.filter(line => figures.figure(line, :solids) is none)
@@ -128,6 +131,20 @@ pub fn notes(sheet: Sheet, balanced: Balance?) -> List<(Tone, Text)> {
   }
 
   found
+}
+
+// The exact readings are blamed only for the streams that they'd stop with no meter held at 0.
+fn about_stopped(sheet: Sheet, stopped: [Int]) -> List<Text> {
+  if stopped.is_empty() { return [] }
+  open = concerns.open_without_zeros(Plant.of(sheet))
+  causes = [
+    ("The exact readings", stopped.filter(id => not open.has(id))),
+    ("The readings", stopped.filter(id => open.has(id))),
+  ]
+
+  causes
+    .filter(((_, ids)) => not ids.is_empty())
+    .map(((cause, ids)) => "{cause} only hold if nothing flows in {stream_names(sheet, ids)}.")
 }
 
 fn about_concern(sheet: Sheet, ledger: Ledger, concern: Concern) -> Text {

@@ -1,10 +1,13 @@
 // Least squares knows nothing of physics, so a balance can add up and still be impossible. These
 // are reported and not corrected, since they're the best clue that a reading or a route is wrong.
 import ./balance { Balance }
+import ./exact
 import ./fit { Estimate }
 import ./ledger { Ledger, Line }
+import ./plant { Plant }
 import ./recovery { Recovery }
 import ./shortfall { Shortfall }
+import ./unknowns { term }
 
 // A percentage of the feed.
 pub type Share = recovery | mass_yield | outlet(stream: Int)
@@ -25,7 +28,7 @@ pub fn find(balance: Balance) -> List<Concern> {
   if causes.is_empty() { impossible_shares(balance.recovery) } else { causes }
 }
 
-// The streams that exact readings leave with no flow, though none was read as 0. That may be true,
+// The streams that held readings leave with no flow, though none was read as 0. That may be true,
 // but it's also the only way for two different exact grades to be the same ore.
 pub fn stopped_streams(ledger: Ledger) -> List<Int> {
   stopped = ledger.lines.filter(line => {
@@ -34,6 +37,18 @@ pub fn stopped_streams(ledger: Ledger) -> List<Int> {
   })
 
   stopped.map(line => line.link.id)
+}
+
+// The streams that the exact readings would leave open, if no meter were held at 0.
+pub fn open_without_zeros(plant: Plant) -> List<Int> {
+  var rest = copy plant, open = List<Int>()
+  for zero in plant.held_zeros() { rest = rest.without(zero) }
+  known = exact.solutions(rest) else panic("fewer rules can't conflict")
+  for at, link in rest.links {
+    if not known.determines([term(at, :solids)]) { open.push(link.id) }
+  }
+
+  open
 }
 
 fn concern_about(ledger: Ledger, line: Line) -> Concern? {

@@ -1,4 +1,4 @@
-// The rules that no adjustment may bend: each machine balances, and exact readings stay put.
+// The rules that no adjustment may bend: each machine balances, and held readings stay put.
 import ./estimator { Equation, Estimator, Term }
 import ./plant { Plant }
 import ./sheet { Instrument }
@@ -7,7 +7,7 @@ import ./unknowns { Material, term }
 // Anything smaller, as a share of the largest flow, is the rounding of floats.
 const negligible = 1e-12
 
-// Exact readings that can't all hold while these machines balance. None of them is a bystander:
+// Held readings that can't all hold while these machines balance. None of them is a bystander:
 // without any one, the rest agree. They leave `tons` an hour of `material` unaccounted for.
 pub data Conflict {
   readings: List<Instrument>,
@@ -64,7 +64,7 @@ fn reading_rules(plant: Plant) -> List<Rule> {
   scale = unknowns.scale_of(plant)
   var rules = List<Rule>()
   for at, link in plant.links {
-    if link.flow is some(flow) and flow.is_exact {
+    if link.flow is some(flow) and flow.is_held() {
       reason = Reason.reading(Instrument { stream: link.id, quantity: :flow })
       rules.push(Rule {
         reason,
@@ -73,7 +73,7 @@ fn reading_rules(plant: Plant) -> List<Rule> {
       })
     }
 
-    if link.grade is some(grade) and grade.is_exact {
+    if link.grade is some(grade) and grade.is_held() {
       reason = Reason.reading(Instrument { stream: link.id, quantity: :grade })
       equation = zero_sum(unknowns.excess_over(at, unknowns.share_of(grade)))
       rules.push(Rule { reason, material: :phosphate, equation })

@@ -33,7 +33,7 @@ spec fn keeps_the_rules(places: [Place], lines: [Line], decimals: Decimals) -> B
   }
 
   machines_balance
-    and every line in lines { holds_exact_flow(line, decimals) and holds_exact_grade(line) }
+    and every line in lines { holds_flow(line, decimals) and holds_exact_grade(line) }
 }
 
 spec fn balances(lines: [Line], machine: Int, material: Material) -> Bool {
@@ -50,9 +50,7 @@ pub fn Ledger.check(places: [Place], lines: [Line], decimals: Decimals) -> Ledge
     if net_inflow(lines, at, :solids) != 0 or net_inflow(lines, at, :phosphate) != 0 { return none }
   }
 
-  if not lines.all(line => holds_exact_flow(line, decimals) and holds_exact_grade(line)) {
-    return none
-  }
+  if not lines.all(line => holds_flow(line, decimals) and holds_exact_grade(line)) { return none }
 
   Ledger { places, lines, decimals }
 }
@@ -69,8 +67,8 @@ fn net_inflow(lines: [Line], machine: Int, material: Material) -> Int {
   net
 }
 
-fn holds_exact_flow(line: Line, decimals: Decimals) -> Bool {
-  shows_if_exact(shown(line.solids, decimals), line.link.flow)
+fn holds_flow(line: Line, decimals: Decimals) -> Bool {
+  shows_if_held(shown(line.solids, decimals), line.link.flow)
 }
 
 // It isn't enough to print an exact grade. The phosphate has to be that share of the solids too, to
@@ -78,7 +76,7 @@ fn holds_exact_flow(line: Line, decimals: Decimals) -> Bool {
 fn holds_exact_grade(line: Line) -> Bool {
   grade = line.link.grade else return true
   if not grade.is_exact { return true }
-  if not shows_if_exact(line.grade, grade) { return false }
+  if not shows_if_held(line.grade, grade) { return false }
   if line.solids.deviation is none or line.phosphate.deviation is none { return true }
 
   whole = 100_000_000  // This is 100%, in millionths.
@@ -86,9 +84,9 @@ fn holds_exact_grade(line: Line) -> Bool {
   -2 * whole <= gap <= 2 * whole
 }
 
-fn shows_if_exact(figure: Figure?, reading: Reading?) -> Bool {
+fn shows_if_held(figure: Figure?, reading: Reading?) -> Bool {
   typed = reading else return true
-  not typed.is_exact or (figure is some(printed) and printed.equals(typed.amount))
+  not typed.is_held() or (figure is some(printed) and printed.equals(typed.amount))
 }
 
 fn shown(tons: Tons, decimals: Decimals) -> Figure? {

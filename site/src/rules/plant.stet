@@ -7,6 +7,10 @@ import ./sheet { Instrument, Quantity, Sheet, Stream }
 // `deviation` is one standard deviation, in the reading's own unit.
 pub data Reading { amount: Amount, is_exact: Bool, deviation: F64 }
 
+// Whether the balance has to leave it as it is. Any percentage of nothing is nothing, so a flow of
+// 0 can be held without being exact. It may be a shut valve, or it may be a dead meter.
+pub fn Reading.is_held(self) -> Bool { @is_exact or @deviation == 0.0 }
+
 // Only a machine has to balance. Nothing enters a source, and nothing leaves an outlet.
 pub type Role = source | machine | outlet
 
@@ -91,6 +95,12 @@ pub fn Plant.instruments(self) -> List<Instrument> {
   })
 }
 
+// The flows that are held at 0, though they weren't marked exact.
+pub fn Plant.held_zeros(self) -> List<Instrument> {
+  held = @links.filter(link => link.flow is some(flow) and flow.is_held() and not flow.is_exact)
+  held.map(link => Instrument { stream: link.id, quantity: :flow })
+}
+
 // The same plant, as if this reading had never been taken.
 pub fn Plant.without(self, instrument: Instrument) -> Plant {
   var rest = copy self
@@ -167,7 +177,7 @@ pub fn flow_reading(stream: Stream) -> Reading? {
   }
 
   amount = try entry.read_amount(stream.typed.flow)
-  uncertainty = uncertainty_in(stream.typed.flow_uncertainty, entry.usual_flow_uncertainty)
+  uncertainty = entry.read_uncertainty(stream.typed.flow_uncertainty) else usual_for_flow
   reading(amount, uncertainty, stream.is_flow_aside)
 }
 
@@ -181,7 +191,7 @@ pub fn grade_reading(stream: Stream) -> Reading? {
   }
 
   amount = try entry.read_grade(stream.typed.grade)
-  uncertainty = uncertainty_in(stream.typed.grade_uncertainty, entry.usual_grade_uncertainty)
+  uncertainty = entry.read_uncertainty(stream.typed.grade_uncertainty) else usual_for_grade
   reading(amount, uncertainty, stream.is_grade_aside)
 }
 
@@ -194,9 +204,8 @@ spec fn gives_way(found: Reading?, is_aside: Bool) -> Bool {
   if found is some(kept) { not kept.is_exact and not is_aside }
 }
 
-fn uncertainty_in(text: Str, usual: Str) -> Uncertainty {
-  entry.read_uncertainty(text) else entry.read_uncertainty(usual) else panic("the usual ones read")
-}
+const usual_for_flow = entry.read_uncertainty(entry.usual_flow_uncertainty) else panic("it reads")
+const usual_for_grade = entry.read_uncertainty(entry.usual_grade_uncertainty) else panic("it reads")
 
 // An exact reading can't be set aside, since the balance would then move it.
 fn reading(amount: Amount, uncertainty: Uncertainty, is_aside: Bool) -> Reading? {
@@ -206,6 +215,5 @@ fn reading(amount: Amount, uncertainty: Uncertainty, is_aside: Bool) -> Reading?
     :percent(share) => entry.to_float(amount) * entry.to_float(share) / 100.0
   }
 
-  // Any percentage of nothing is nothing, so such a zero is as good as exact.
-  if is_aside { none } else { Reading { amount, is_exact: deviation == 0.0, deviation } }
+  if is_aside { none } else { Reading { amount, is_exact: false, deviation } }
 }

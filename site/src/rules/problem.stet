@@ -20,11 +20,11 @@ pub fn Problem.of(plant: Plant) -> Problem? {
   scale = unknowns.scale_of(plant)
   var meters = List<Equation>(), assays = List<Assay>()
   for at, link in plant.links {
-    if link.flow is some(flow) and not flow.is_exact {
+    if link.flow is some(flow) and not flow.is_held() {
       meters.push(unknowns.flow_equation(at, flow, scale))
     }
 
-    if link.grade is some(grade) and not grade.is_exact and not exact.is_shut(allowed, at) {
+    if link.grade is some(grade) and not grade.is_held() and not exact.is_shut(allowed, at) {
       share = unknowns.share_of(grade)
       assays.push(Assay { link: at, share, deviation: grade.deviation / 100.0 })
     }

@@ -6,7 +6,7 @@ import ./ledger { Ledger }
 import ./plant { Reading }
 import ./sheet { Sheet, Stream, Typed }
 
-pub type Origin = blank | deduced | adjusted | exact
+pub type Origin = blank | deduced | adjusted | held | exact
 
 // `note` is the signed difference from the reading if it was adjusted, and otherwise says why not.
 pub data Balanced {
@@ -60,6 +60,7 @@ fn balanced(found: Figure?, reading: Reading?) -> Balanced {
   (text, deviation) = (figure.text(), figure.deviation_text())
   typed = reading else return Balanced { text, deviation, origin: :deduced, note: "deduced" }
   if typed.is_exact { return Balanced { text, origin: :exact, note: "exact" } }
+  if typed.is_held() { return Balanced { text, origin: :held, note: "held" } }
   note = signed(figure.value() - entry.to_float(typed.amount), figure.decimals)
   Balanced { text, deviation, origin: :adjusted, note }
 }

@@ -12,6 +12,9 @@ pub view Method(on.close) {
       <Topic title="Uncertainty">
         "Give one standard deviation. For a flow, type a percentage such as 2%, or tons an hour. For a grade, type points such as 0.3. Left blank, they're {entry.usual_flow_uncertainty} and {entry.usual_grade_uncertainty}. Type exact for a reading that mustn't move."
       </Topic>
+      <Topic title="A flow of 0">
+        "It may be a shut valve or a dead meter. If its uncertainty is blank or a percentage above zero, it's held at 0 but isn't exact, so you can set it aside like any other reading. With exact, 0 or 0% it's exact, and with an uncertainty in tons it's adjusted."
+      </Topic>
       <Topic title="The balance">
         "Flows and grades are adjusted together, so that both solids and P₂O₅ balance. The adjustments have the least sum of squares, each counted in its reading's standard deviations. So a rough reading gives way to a sure one."
       </Topic>

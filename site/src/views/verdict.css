@@ -17,6 +17,8 @@
 .verdict h2 { font-size: 1.15rem; line-height: 1.5rem }
 p { margin: 0.25rem 0 0 }
 
+.offers { display: flex; flex: 1 1 100%; flex-wrap: wrap; gap: 0.5rem; min-width: 0 }
+
 .notes { margin: 0.4rem 0 0; padding: 0; list-style: none; font-size: 0.85rem; color: var(--muted-foreground) }
 .notes li { margin: 0 }
 .notes [data-tone="danger"] { color: var(--destructive); font-weight: 600 }

@@ -31,8 +31,14 @@ pub view Verdict() {
       </div>
       <Notes/>
     </div>
-    if diagnosis.accused is [suspect] and workbook.can_set_aside(suspect) {
+    if diagnosis.offered is [suspect] {
       <SetAside class="primary" instrument={suspect}>"Set it aside"</SetAside>
+    } else if not diagnosis.offered.is_empty() {
+      <div class="offers">
+        for zero in diagnosis.offered key zero {
+          <SetAside instrument={zero}>"Set aside {workbook.sheet.name_of(zero)}"</SetAside>
+        }
+      </div>
     }
   </section>
 }
