@@ -33,7 +33,7 @@ The fit works in floats, and is only tested. What it proposes has to pass the ch
 | Only a reading marked exact is called exact, or can't be set aside. | Any other reading doesn't count as exact, and is left out of the balance once it's set aside. | The labels, the messages and the buttons, and that a flow of 0 is held there. |
 | Typed values stay unchanged beside adjusted ones. | Each row of the table has its stream's typed text, whatever the balance. Setting aside, ticking, and adding, removing or retyping another stream don't change that text. | That the page draws those rows, and that saving, Undo and CSV keep them. |
 | A stream that the measurements can't determine stays blank. | A flow that the fit marks as undetermined has no figure, and a missing figure is an empty cell. | Deciding what's determined. It's compared with exact arithmetic on thousands of made-up plants. |
-| An impossible balance never passes as sound, and a possible one is never called short. | Nothing. | All of it. Shortfalls are compared with trying every group of machines in 1,500 made-up plants. |
+| Machines that are short are reported, within the limits below, and no others are. So is a share that's out of range. | Nothing. | All of it. Shortfalls are compared with trying every group of machines in 1,500 made-up plants. |
 | The suspect is the likeliest faulty reading. | The ranking is in order and loses no trial, and no reading is accused while another's trial lowers the misfit by over 2 more. | The trials themselves, and when to accuse at all. |
 
 That the adjustments are the smallest, the ± figures, the recovery and the flowsheet are tested, against
@@ -54,9 +54,9 @@ answers worked out by hand and plants whose true flows are known.
 - **Machines are short** if no way of filling their blank flows with zero or more balances them, however
   many they are, and that's impossible too. The gap has to be there both before and after rounding, so
   one of about the last digit or less may pass.
-- **Solids and P₂O₅ are each judged alone.** So a balance can still pass if its blank streams could carry
-  each of them, but not both at the grades that were read there, or at any grade up to 100%. With assays
-  alone, such a stream is noticed only if it puts a share out of range.
+- **Solids and P₂O₅ are each judged alone.** So a balance still passes if its blank streams could carry
+  either one, but not both at the grades read there, or at any grade up to 100%. An example is a feed at
+  32% with three unmetered outlets at 30%, 10% and 5%. That's noticed only if it puts a share out of range.
 - **A figure whose deviation is over ten times its scale is left blank.**
 - **A reading is accused** if the total misfit, or the worst reading's share of it, fails a 5% test.
   Readings that can't be told apart are named together. An exact one can be named, but not set aside.
@@ -69,8 +69,8 @@ answers worked out by hand and plants whose true flows are known.
 ## The code
 
 All of it is in site/src. rules/ goes from `sheet` to `plant` to `fit` to `rounding` to `ledger`, which
-`balance` joins up with `shortfall`, and then to `concerns` and `suspects`. drawing/ lays out the flowsheet, `workbook` and `diagnosis`
-hold the state, and views/ draws it.
+`balance` joins up with `shortfall`, and then to `concerns` and `suspects`. drawing/ lays out the
+flowsheet, `workbook` and `diagnosis` hold the state, and views/ draws it.
 
 It uses Stet's data table and grid, zoomable, undo, dialog, menus, toasts, tooltips, shortcuts, uploads
 and icons. It leaves out extra/panes, since the page is one report that scrolls and prints. The

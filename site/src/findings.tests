@@ -2,7 +2,6 @@
 import random
 import ./rules/made_up
 import ./rules/rows
-import ./rules/suspects
 import ./rules/unknowns { Material }
 
 const impossible = "This balance is impossible"
