@@ -49,7 +49,7 @@ task try_each_reading {
       slice_start = Clock.monotonic()
     }
 
-    if suspects.try_without(tried, whole, instrument) is some(trial) { found.push(trial) }
+    found.push(suspects.try_without(tried, whole, instrument))
   }
 
   @finished = (tried, found)

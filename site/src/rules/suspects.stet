@@ -16,15 +16,18 @@ const least_relief = 384
 const rival_margin = 200
 
 // What the balance would be without one reading.
-pub data Trial {
-  key instrument: Instrument,
+pub type Trial {
+  pub readonly instrument: Instrument,
+  // If no balance is found without it, nothing else is known.
+  pub readonly has_balance: Bool,
   // What the other readings say that this one should be.
-  implied: Figure?,
+  pub readonly implied: Figure? = none,
   // By how much the misfit falls, in hundredths.
-  relief: Size,
-  do_others_agree: Bool,
-  is_possible: Bool,
+  pub readonly relief: Size = 0,
+  pub readonly do_others_agree: Bool = false,
+  pub readonly is_possible: Bool = false,
 }
+  claim @has_balance or (@implied is none and @relief == 0)
 
 // How many standard deviations the reading is from what the others say.
 pub fn Trial.distance(self) -> F64 { (F64(@relief) / 100.0).sqrt() }
@@ -40,12 +43,16 @@ pub type Verdict =
   // There are several if the readings can't tell them apart.
   | suspects(List<Trial>)
 
-// There's none if the plant doesn't balance without this reading.
-pub fn try_without(plant: Plant, whole: Balance, instrument: Instrument) -> Trial? {
-  :balanced(rest) = Outcome.of(plant.without(instrument)) else return none
-  line = try rest.ledger.line(instrument.stream)
+pub fn try_without(plant: Plant, whole: Balance, instrument: Instrument) -> Trial {
+  claim result.instrument == instrument
+
+  :balanced(rest) = Outcome.of(plant.without(instrument))
+    else return Trial { instrument, has_balance: false }
+
+  line = rest.ledger.line(instrument.stream) else panic("the reading is one of this plant's")
   Trial {
     instrument,
+    has_balance: true,
     implied: match instrument.quantity {
       :flow => rest.ledger.figure(line, :solids)
       :grade => line.grade
@@ -70,6 +77,11 @@ pub fn ranked(trials: [Trial]) -> List<Trial> {
 
 // The total misfit is tested, and so is the worst reading, which a large plant's total could hide.
 pub fn judge(whole: Balance, trials: [Trial]) -> Verdict {
+  // Following the advice to set a suspect aside never leaves the plant with no balance.
+  claim if result is :suspects(accused) {
+    not accused.is_empty() and every trial in accused { trial.has_balance }
+  }
+
   if whole.cross_checks == 0 { return :unchecked }
   worst = trials.map(trial => trial.relief).max() else 0
   chances = F64(trials.count(trial => trial.is_checked()))

@@ -3,7 +3,7 @@ import ./made_up
 
 fn trials_and_verdict(plant: Plant) -> (List<Trial>, Verdict) {
   :balanced(whole) = Outcome.of(plant) else panic("this plant should balance")
-  trials = plant.instruments().filter_map(instrument => try_without(plant, whole, instrument))
+  trials = plant.instruments().map(instrument => try_without(plant, whole, instrument))
   (trials, judge(whole, trials))
 }
 

@@ -11,14 +11,23 @@ import ./parts { Bar, Panel }
 // A reading this many deviations away fills its bar.
 const full_bar = 6.0
 
-data ReadingRow { instrument: Instrument, name: Text, typed: Text, implied: Text, distance: F64? }
+// `excuse` says why there's no distance, if there isn't.
+data ReadingRow {
+  instrument: Instrument,
+  name: Text,
+  typed: Text,
+  implied: Text,
+  distance: F64?,
+  excuse: Text,
+}
+
 ReadingRow is Fields
 
 const headings = [
   text_column("name", "Reading"),
   number_column("typed", "Reads", 68),
   number_column("implied", "Others say", 108),
-  number_column("distance", "Distance", 144),
+  number_column("distance", "Distance", 164),
   data_table.actions_column("Actions", width: 88),
 ]
 
@@ -30,6 +39,7 @@ fn reading_rows(sheet: Sheet, trials: [Trial]) -> List<ReadingRow> {
     typed: sheet.typed_text(trial.instrument),
     implied: trial.implied.map(figure => "{figure.text()} ±{figure.deviation_text()}") else "",
     distance: if trial.is_checked() { trial.distance() } else { none },
+    excuse: if trial.has_balance { "nothing checks it" } else { "no balance without it" },
   })
 }
 
@@ -77,7 +87,7 @@ view Distance(row: ReadingRow) {
       tone={if diagnosis.accused.has(row.instrument) { "warning" } else { "neutral" }}
     />
   } else {
-    <span class="muted">"nothing checks it"</span>
+    <span class="muted">{row.excuse}</span>
   }
 }
 

@@ -1,5 +1,5 @@
 import test_tabs { BrowserTab, css }
-import ../page_helpers { notes, open_sheet }
+import ../page_helpers { notes, open_sheet, open_table, verdict }
 
 with test_tabs
 
@@ -27,4 +27,22 @@ test "any reading but an exact one can be set aside" {
   tab.click("Set aside B flow")
   expect notes(tab) == ["B flow is set aside. Bring it back"]
   expect column(tab, 1) == ["A flow", "C flow", "A grade"]
+}
+
+// With Sand's flow unknown, no split of two outlets at 25% makes a feed at 24%.
+test "a reading without which no balance is found has a row, and can be set aside" {
+  tab = open_table("""
+    Feed,Mine,Cell,1000,1%,24,0.3
+    Sand,Cell,Stock,0,5%,25,0.3,yes
+    Tails,Cell,Pond,,,25,0.3
+    """)
+  expect verdict(tab)[1].starts_with("Feed grade and Tails grade would each explain")
+  expect column(tab, 1) == ["Feed grade", "Tails grade", "Feed flow", "Sand flow", "Sand grade"]
+  expect column(tab, 4)[2..] == ["nothing checks it", "no balance without it", "nothing checks it"]
+  expect not tab.overflows_horizontally(css(".readings td:nth-child(4)"))
+
+  tab.click("Set aside Sand flow")
+  expect verdict(tab)[0] == "No balance was found" and tab.texts(css(".streams s")) == ["0"]
+  tab.click("Bring back Sand flow")
+  expect column(tab, 1).size == 5 and notes(tab) == []
 }
