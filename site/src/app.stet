@@ -1,6 +1,7 @@
 import widgets/shortcuts
 import widgets/toasts
 import widgets/tooltips
+import ./diagnosis { Brisk, Pace }
 import ./views/flowsheet { Flowsheet }
 import ./views/machines { Machines }
 import ./views/readings { Readings }
@@ -9,6 +10,8 @@ import ./views/streams { Streams }
 import ./views/toolbar { Toolbar }
 import ./views/verdict { Verdict }
 import ./workbook
+
+with Pace = Brisk {}
 
 type Shortcut = undo | redo
 

@@ -5,7 +5,19 @@ import ./rules/sheet { Instrument }
 import ./rules/suspects { Trial, Verdict }
 import ./workbook
 
-const slice = 40ms
+// How long the search works at a stretch, and how long it then leaves the page alone. No time
+// passes while a page computes under test, so a test slows this down to catch a search halfway.
+pub port Pace {
+  slice() -> Duration
+  pause() -> Duration
+}
+
+pub data Brisk {}
+
+pub Brisk is Pace {
+  fn slice(self) -> Duration { 40ms }
+  fn pause(self) -> Duration { 1ms }
+}
 
 // The plant is kept with its trials, so that they're never shown against a newer one.
 var finished: (Plant, List<Trial>)? = none
@@ -44,8 +56,8 @@ task try_each_reading {
   var found = List<Trial>(), slice_start = Clock.monotonic()
   for count, instrument in tried.instruments() {
     @readings_tried = count
-    if Clock.monotonic() - slice_start > slice {
-      await sleep(1ms)
+    if Clock.monotonic() - slice_start >= Pace.slice() {
+      await sleep(Pace.pause())
       slice_start = Clock.monotonic()
     }
 
