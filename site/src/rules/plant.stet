@@ -45,15 +45,78 @@ pub fn Plant.of(sheet: Sheet) -> Plant {
   spec connected = sheet.streams.filter(is_connected)
   claim result.links.size == connected.size
   claim every i, link in result.links { has_readings_of(link, connected[i]) }
+  claim has_distinct_ids(result.links)
+  claim every link in result.links {
+    link.from != link.to and link.from < result.places.size and link.to < result.places.size
+  }
+
+  // Two ends are at one place just if they have the same name, and it isn't blank.
+  claim every i, link in result.links {
+    every j, other in result.links {
+      (first, second) = (connected[i].typed, connected[j].typed)
+      (link.to == other.from) == is_one_place(first.to, second.from)
+        and (link.to == other.to) == (i == j or is_one_place(first.to, second.to))
+        and (link.from == other.from) == (i == j or is_one_place(first.from, second.from))
+    }
+  }
+
+  claim every at, place in result.places { has_role(place, at, result.links) }
 
   streams = sheet.streams.filter(is_connected)
+  prove every later in 0..streams.size {
+    every earlier in 0..later { streams[earlier].id < streams[later].id }
+  }
+
   places = find_places(streams)
   keys = places.keys()
-  Plant { places: places.values(), links: streams.map(stream => link_for(stream, keys)) }
+  links = streams.map(stream => link_for(stream, keys))
+  prove every i, link in links {
+    keys.get(link.from) == source_key(streams[i])
+      and keys.get(link.to) == destination_key(streams[i])
+  }
+
+  prove every at, place_key in keys {
+    (any link in links { link.to == at })
+      == (any stream in streams { destination_key(stream) == place_key })
+  }
+
+  prove every at, place_key in keys {
+    (any link in links { link.from == at })
+      == (any stream in streams { source_key(stream) == place_key })
+  }
+
+  prove every at, place_key in keys { places.get(place_key) == places.values()[at] }
+  Plant { places: places.values(), links }
+}
+
+pub spec fn has_distinct_ids(links: [Link]) -> Bool {
+  every i, link in links {
+    every j, other in links { i == j or link.id != other.id }
+  }
+}
+
+spec fn is_one_place(name: Str, other: Str) -> Bool {
+  name_key(name) == name_key(other) and not name_key(name).is_empty()
+}
+
+spec fn has_role(place: Place, at: Int, links: [Link]) -> Bool {
+  is_entered = any link in links { link.to == at }
+  is_left = any link in links { link.from == at }
+  role_for(is_entered, is_left) == place.role
+}
+
+spec fn role_for(is_entered: Bool, is_left: Bool) -> Role? {
+  match (is_entered, is_left) {
+    (true, true) => :machine
+    (true, false) => :outlet
+    (false, true) => :source
+    (false, false) => none
+  }
 }
 
 spec fn has_readings_of(link: Link, stream: Stream) -> Bool {
   link.id == stream.id
+    and link.is_product == stream.is_product
     and identical(link.flow, flow_reading(stream))
     and identical(link.grade, grade_reading(stream))
 }
@@ -73,6 +136,10 @@ fn link_for(stream: Stream, keys: [PlaceKey]) -> Link {
 }
 
 pub fn Plant.machines(self) -> List<Size> {
+  claim every at: Size {
+    result.has(at) == (at < @places.size and @places[at].role == :machine)
+  }
+
   var found = List<Size>()
   for at, place in @places {
     if place.role == :machine { found.push(at) }
@@ -153,13 +220,25 @@ fn destination_key(stream: Stream) -> PlaceKey { place_key(stream.typed.to, stre
 
 // Each place is spelled as it was the first time.
 fn find_places(streams: [Stream]) -> Map<PlaceKey, Place> {
+  claim has_places_of(result, streams)
+
   var places = Map<PlaceKey, Place>()
-  for stream in streams {
+  for at, stream in streams {
+    invariant has_places_of(places, streams[..at])
+
     note_end(edit places, source_key(stream), stream.typed.from, :source)
     note_end(edit places, destination_key(stream), stream.typed.to, :outlet)
   }
 
   places
+}
+
+spec fn has_places_of(places: Map<PlaceKey, Place>, streams: [Stream]) -> Bool {
+  every place_key: PlaceKey {
+    is_entered = any stream in streams { destination_key(stream) == place_key }
+    is_left = any stream in streams { source_key(stream) == place_key }
+    places.get(place_key)?.role == role_for(is_entered, is_left)
+  }
 }
 
 fn note_end(edit places: Map<PlaceKey, Place>, place_key: PlaceKey, name: Str, role: Role) {
