@@ -1,5 +1,6 @@
 // The flowsheet as shapes and words, in pixels.
 import ../rules/entry
+import ../rules/figure
 import ../rules/ledger { Ledger }
 import ../rules/plant { Link, Plant, Role }
 import ./layout { Layout, Route }
@@ -86,6 +87,11 @@ pub fn Picture.of(plant: Plant, ledger: Ledger?) -> Picture {
 }
 
 fn load_of(link: Link, found: Ledger?) -> Load {
+  claim if found is some(ledger) and ledger.line(link.id) is some(line) {
+    figure.spells(result.flow?.text else "", ledger.figure(line, :solids))
+      and figure.spells(result.grade?.text else "", line.grade)
+  }
+
   if found is some(ledger) and ledger.line(link.id) is some(line) {
     return Load {
       flow: ledger.figure(line, :solids).map(it => Quoted { value: it.value(), text: it.text() }),

@@ -24,15 +24,24 @@ pub fn Figure.of(amount: Amount, decimals: Decimals, deviation: F64 = 0.0) -> Fi
 }
 
 pub fn Figure.equals(self, amount: Amount) -> Bool {
+  claim result == (@units * pow10(6 - @decimals) == amount.units)
+
   i128(@units) * step(@decimals) == amount.units
 }
 
 pub fn Figure.value(self) -> F64 { F64(@units) / F64(units_in_one(@decimals)) }
 
 pub fn Figure.text(self) -> Text {
+  claim spells(result, self)
+
   (size, one) = (@units.abs(), units_in_one(@decimals))
   sign = if @units < 0 { "-" } else { "" }
   "{sign}{size / one}.{(size % one).zero_pad(@decimals)}"
 }
 
 pub fn Figure.deviation_text(self) -> Text { @deviation.to_fixed(@decimals) }
+
+// Whether a cell has all of this figure's digits and nothing else, or is empty if there's none.
+pub spec fn spells(cell: [u8], found: Figure?) -> Bool {
+  cell == if found is some(figure) { fixed_point_text(figure.units, figure.decimals) } else { [] }
+}

@@ -43,7 +43,9 @@ spec fn balances(lines: [Line], machine: Int, material: Material) -> Bool {
 
 pub fn Ledger.check(places: [Place], lines: [Line], decimals: Decimals) -> Ledger? {
   claim (result is not none) == keeps_the_rules(places, lines, decimals)
-  claim if result is some(ledger) { identical(ledger.lines, lines) and ledger.places == places }
+  claim if result is some(ledger) {
+    identical(ledger.lines, lines) and ledger.places == places and ledger.decimals == decimals
+  }
 
   for at, place in places {
     if place.role != :machine { continue }
@@ -96,6 +98,9 @@ fn shown(tons: Tons, decimals: Decimals) -> Figure? {
 // A stream's flow as it's shown, which is blank unless the fit determined it.
 pub fn Ledger.figure(self, line: Line, material: Material) -> Figure? {
   claim (result is none) == (line.tons(material).deviation is none)
+  claim if result is some(it) {
+    it.units == line.tons(material).units and it.decimals == @decimals
+  }
 
   shown(line.tons(material), @decimals)
 }
@@ -112,6 +117,11 @@ pub fn Ledger.outflow(self, place: Int, material: Material) -> Figure? {
 
 // The sum of the figures that are shown for these lines, unless one of them is blank.
 fn Ledger.total(self, lines: [Line], material: Material) -> Figure? {
+  claim (result is none) == any line in lines { line.tons(material).deviation is none }
+  claim if result is some(it) {
+    it.units == lines.sum(line => line.tons(material).units) and it.decimals == @decimals
+  }
+
   if lines.any(line => line.tons(material).deviation is none) { return none }
   Figure { units: lines.sum(line => line.tons(material).units), decimals: @decimals }
 }

@@ -34,11 +34,31 @@ pub fn rows_of(sheet: Sheet, ledger: Ledger?) -> List<Row> {
     result[i].id == stream.id and result[i].typed == stream.typed
   }
 
+  claim every row in result { has_figures_of(row, ledger) }
+
   sheet.streams.map(stream => row_of(stream, ledger))
+}
+
+pub spec fn has_figures_of(row: Row, found: Ledger?) -> Bool {
+  if found is some(ledger) and ledger.line(row.id) is some(line) {
+    shows(row.flow, ledger.figure(line, :solids), line.link.flow)
+      and shows(row.grade, line.grade, line.link.grade)
+      and shows(row.phosphate, ledger.figure(line, :phosphate), none)
+  } else {
+    row.flow == Balanced {} and row.grade == Balanced {} and row.phosphate == Balanced {}
+  }
+}
+
+spec fn shows(cell: Balanced, found: Figure?, reading: Reading?) -> Bool {
+  figure.spells(cell.text, found)
+    and (cell.origin == :blank) == (found is none)
+    and (cell.origin == :exact) == (found is not none and reading?.is_exact == true)
+    and (cell.note == "exact") == (cell.origin == :exact)
 }
 
 fn row_of(stream: Stream, found: Ledger?) -> Row {
   claim result.id == stream.id and result.typed == stream.typed
+  claim has_figures_of(result, found)
 
   var row = Row { id: stream.id, label: stream.label(), typed: stream.typed }
   if found is some(ledger) and ledger.line(stream.id) is some(line) {
@@ -55,6 +75,7 @@ fn row_of(stream: Stream, found: Ledger?) -> Row {
 fn balanced(found: Figure?, reading: Reading?) -> Balanced {
   claim (result.origin == :blank) == (found is none)
   claim if found is none { result.text == "" }
+  claim shows(result, found, reading)
 
   figure = found else return Balanced {}
   (text, deviation) = (figure.text(), figure.deviation_text())
