@@ -45,7 +45,7 @@ pub fn Outcome.of(plant: Plant) -> Outcome {
 }
 
 // The ledger was checked against this plant's own machines and readings.
-spec fn is_about(ledger: Ledger, plant: Plant) -> Bool {
+pub spec fn is_about(ledger: Ledger, plant: Plant) -> Bool {
   ledger.places == plant.places
     and ledger.lines.size == plant.links.size
     and every at, link in plant.links { identical(ledger.lines[at].link, link) }

@@ -20,6 +20,9 @@ fn Line.tons(self, material: Material) -> Tons {
   }
 }
 
+// A proof may speak of a hidden value, though no other file's code can read it.
+pub spec fn units_in(line: Line, material: Material) -> Int { line.tons(material).units }
+
 pub type Ledger {
   pub readonly places: List<Place>,
   pub readonly lines: List<Line>,
@@ -132,6 +135,17 @@ pub proof fn what_enters_a_machine_leaves_it(ledger: Ledger, machine: Size, mate
       and ledger.outflow(machine, material) is some(leaving) {
     entering.units == leaving.units and entering.decimals == leaving.decimals
   }
+}
+
+// The same, counting the hidden value of each stream that's blank.
+pub proof fn machine_balances(ledger: Ledger, machine: Size, material: Material) {
+  require machine < ledger.places.size and ledger.places[machine].role == :machine
+  claim ledger.lines.sum(line => if line.link.to == machine { units_in(line, material) } else { 0 })
+    == ledger.lines.sum(line => if line.link.from == machine {
+      units_in(line, material)
+    } else {
+      0
+    })
 }
 
 pub proof fn exact_readings_never_move(ledger: Ledger, line: Line) {

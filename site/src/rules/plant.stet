@@ -42,25 +42,7 @@ pub fn Link.direction_at(self, place: Int) -> Int {
 }
 
 pub fn Plant.of(sheet: Sheet) -> Plant {
-  spec connected = sheet.streams.filter(is_connected)
-  claim result.links.size == connected.size
-  claim every i, link in result.links { has_readings_of(link, connected[i]) }
-  claim has_distinct_ids(result.links)
-  claim every link in result.links {
-    link.from != link.to and link.from < result.places.size and link.to < result.places.size
-  }
-
-  // Two ends are at one place just if they have the same name, and it isn't blank.
-  claim every i, link in result.links {
-    every j, other in result.links {
-      (first, second) = (connected[i].typed, connected[j].typed)
-      (link.to == other.from) == is_one_place(first.to, second.from)
-        and (link.to == other.to) == (i == j or is_one_place(first.to, second.to))
-        and (link.from == other.from) == (i == j or is_one_place(first.from, second.from))
-    }
-  }
-
-  claim every at, place in result.places { has_role(place, at, result.links) }
+  claim is_made_of(result, sheet.streams.filter(is_connected))
 
   streams = sheet.streams.filter(is_connected)
   prove every later in 0..streams.size {
@@ -89,13 +71,36 @@ pub fn Plant.of(sheet: Sheet) -> Plant {
   Plant { places: places.values(), links }
 }
 
+pub spec fn is_made_of(plant: Plant, streams: [Stream]) -> Bool {
+  plant.links.size == streams.size
+    and has_distinct_ids(plant.links)
+    and (every i, link in plant.links { has_readings_of(link, streams[i]) })
+    and (every link in plant.links {
+      link.from != link.to and link.from < plant.places.size and link.to < plant.places.size
+    })
+    and meet_by_name(plant.links, streams)
+    and every at, place in plant.places { has_role(place, at, plant.links) }
+}
+
+// Two ends are at one place just if they have the same name, and it isn't blank.
+spec fn meet_by_name(links: [Link], streams: [Stream]) -> Bool {
+  links.size == streams.size and every i, link in links {
+    every j, other in links {
+      (first, second) = (streams[i].typed, streams[j].typed)
+      (link.to == other.from) == is_one_place(first.to, second.from)
+        and (link.to == other.to) == (i == j or is_one_place(first.to, second.to))
+        and (link.from == other.from) == (i == j or is_one_place(first.from, second.from))
+    }
+  }
+}
+
 pub spec fn has_distinct_ids(links: [Link]) -> Bool {
   every i, link in links {
     every j, other in links { i == j or link.id != other.id }
   }
 }
 
-spec fn is_one_place(name: Str, other: Str) -> Bool {
+pub spec fn is_one_place(name: Str, other: Str) -> Bool {
   name_key(name) == name_key(other) and not name_key(name).is_empty()
 }
 

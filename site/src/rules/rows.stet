@@ -29,17 +29,18 @@ pub Row is Fields
 
 // There's no ledger if the plant doesn't balance, and then every result is blank.
 pub fn rows_of(sheet: Sheet, ledger: Ledger?) -> List<Row> {
-  claim result.size == sheet.streams.size
-  claim every i, stream in sheet.streams {
-    result[i].id == stream.id and result[i].typed == stream.typed
-  }
-
-  claim every row in result { has_figures_of(row, ledger) }
+  claim is_table_of(result, sheet, ledger)
 
   sheet.streams.map(stream => row_of(stream, ledger))
 }
 
-pub spec fn has_figures_of(row: Row, found: Ledger?) -> Bool {
+pub spec fn is_table_of(table: [Row], sheet: Sheet, ledger: Ledger?) -> Bool {
+  table.size == sheet.streams.size and every i, stream in sheet.streams {
+    table[i].id == stream.id and table[i].typed == stream.typed and has_figures_of(table[i], ledger)
+  }
+}
+
+spec fn has_figures_of(row: Row, found: Ledger?) -> Bool {
   if found is some(ledger) and ledger.line(row.id) is some(line) {
     shows(row.flow, ledger.figure(line, :solids), line.link.flow)
       and shows(row.grade, line.grade, line.link.grade)
