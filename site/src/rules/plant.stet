@@ -161,6 +161,12 @@ pub fn Plant.link(self, id: Int) -> Link? { @links.first_where(link => link.id =
 
 // Every reading that takes part in the balance, in the order of the table.
 pub fn Plant.instruments(self) -> List<Instrument> {
+  claim every instrument: Instrument {
+    result.has(instrument) == any link in @links {
+      link.id == instrument.stream and link.reading(instrument.quantity) is not none
+    }
+  }
+
   @links.flat_map(link => {
     measured = Quantity.all.filter(quantity => link.reading(quantity) is not none)
     measured.map(quantity => Instrument { stream: link.id, quantity })
@@ -175,6 +181,16 @@ pub fn Plant.held_zeros(self) -> List<Instrument> {
 
 // The same plant, as if this reading had never been taken.
 pub fn Plant.without(self, instrument: Instrument) -> Plant {
+  claim result.places == @places and result.links.size == @links.size
+  claim every at, link in @links {
+    is_its = link.id == instrument.stream
+    identical(result.links[at], Link {
+      ..link,
+      flow: if is_its and instrument.quantity == :flow { none } else { link.flow },
+      grade: if is_its and instrument.quantity == :grade { none } else { link.grade },
+    })
+  }
+
   var rest = copy self
   for edit link in rest.links {
     if link.id != instrument.stream { continue }
@@ -257,7 +273,7 @@ pub fn flow_reading(stream: Stream) -> Reading? {
   }
 
   claim if entry.read_uncertainty(stream.typed.flow_uncertainty) != some(:exact) {
-    gives_way(result, stream.is_flow_aside)
+    gives_way(result, entry.read_amount(stream.typed.flow), stream.is_flow_aside)
   }
 
   amount = try entry.read_amount(stream.typed.flow)
@@ -271,7 +287,7 @@ pub fn grade_reading(stream: Stream) -> Reading? {
   }
 
   claim if entry.read_uncertainty(stream.typed.grade_uncertainty) != some(:exact) {
-    gives_way(result, stream.is_grade_aside)
+    gives_way(result, entry.read_grade(stream.typed.grade), stream.is_grade_aside)
   }
 
   amount = try entry.read_grade(stream.typed.grade)
@@ -283,9 +299,12 @@ spec fn is_held_at(found: Reading?, typed: Amount?) -> Bool {
   if found is some(held) { held.is_exact and typed == held.amount } else { typed is none }
 }
 
-// A reading that wasn't marked exact never counts as exact, and is left out once it's set aside.
-spec fn gives_way(found: Reading?, is_aside: Bool) -> Bool {
-  if found is some(kept) { not kept.is_exact and not is_aside }
+// A reading that wasn't marked exact never counts as exact, and is left out just if it's set aside.
+spec fn gives_way(found: Reading?, typed: Amount?, is_aside: Bool) -> Bool {
+  match found {
+    some(kept) => not kept.is_exact and not is_aside and typed == kept.amount
+    none => is_aside or typed is none
+  }
 }
 
 const usual_for_flow = entry.read_uncertainty(entry.usual_flow_uncertainty) else panic("it reads")

@@ -146,6 +146,12 @@ pub fn Sheet.retype(edit self, id: Int, typed: Typed) {
 pub fn Sheet.set_aside(edit self, instrument: Instrument, is_aside: Bool) {
   claim @streams.size == old @streams.size
   claim every i, stream in old @streams { @streams[i].typed == stream.typed }
+  claim every i, stream in old @streams {
+    @streams[i].is_product == stream.is_product and every quantity: Quantity {
+      is_it = instrument == Instrument { stream: stream.id, quantity }
+      @streams[i].is_aside(quantity) == if is_it { is_aside } else { stream.is_aside(quantity) }
+    }
+  }
 
   at = @streams.find_where(stream => stream.id == instrument.stream) else return
   match instrument.quantity {
@@ -157,6 +163,9 @@ pub fn Sheet.set_aside(edit self, instrument: Instrument, is_aside: Bool) {
 pub fn Sheet.mark_product(edit self, id: Int, is_product: Bool) {
   claim @streams.size == old @streams.size
   claim every i, stream in old @streams { @streams[i].typed == stream.typed }
+  claim every i, stream in old @streams {
+    @streams[i] == if stream.id == id { Stream { ..stream, is_product } } else { stream }
+  }
 
   at = @streams.find_where(stream => stream.id == id) else return
   @streams[at].is_product = is_product
