@@ -1,6 +1,6 @@
 // The search for a faulty instrument. It balances the plant once for each reading, which takes a
 // while in a large one, so it runs in slices and lets the page draw in between.
-import ./rules/plant { Plant }
+import ./rules/search { Search }
 import ./rules/sheet { Instrument }
 import ./rules/suspects { Trial, Verdict }
 import ./workbook
@@ -19,17 +19,12 @@ pub Brisk is Pace {
   fn pause(self) -> Duration { 1ms }
 }
 
-// The plant is kept with its trials, so that they're never shown against a newer one.
-var finished: (Plant, List<Trial>)? = none
+var finished: Search? = none
 
 pub var readings_tried = 0
 
 // These are none while the search runs, and if the plant doesn't balance.
-pub live trials: List<Trial>? = if @finished is some((tried, found)) and tried == workbook.plant {
-  suspects.ranked(found)
-} else {
-  none
-}
+pub live trials: List<Trial>? = (try @finished).trials_for(workbook.plant)
 
 pub live verdict: Verdict? = suspects.judge(try workbook.balance, try @trials)
 pub live is_searching = workbook.balance is not none and @trials is none
@@ -51,18 +46,17 @@ pub live offered: List<Instrument> = if workbook.outcome is :conflict(_) or @acc
 task try_each_reading {
   restart on workbook.plant
 
-  whole = copy workbook.balance else return
-  tried = copy workbook.plant
-  var found = List<Trial>(), slice_start = Clock.monotonic()
-  for count, instrument in tried.instruments() {
-    @readings_tried = count
+  var search = Search(workbook.plant, workbook.balance else return)
+  var slice_start = Clock.monotonic()
+  while not search.is_finished() {
+    @readings_tried = search.readings_tried()
     if Clock.monotonic() - slice_start >= Pace.slice() {
       await sleep(Pace.pause())
       slice_start = Clock.monotonic()
     }
 
-    found.push(suspects.try_without(tried, whole, instrument))
+    search.try_next()
   }
 
-  @finished = (tried, found)
+  @finished = search
 }

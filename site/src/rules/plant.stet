@@ -161,16 +161,18 @@ pub fn Plant.link(self, id: Int) -> Link? { @links.first_where(link => link.id =
 
 // Every reading that takes part in the balance, in the order of the table.
 pub fn Plant.instruments(self) -> List<Instrument> {
-  claim every instrument: Instrument {
-    result.has(instrument) == any link in @links {
-      link.id == instrument.stream and link.reading(instrument.quantity) is not none
-    }
-  }
+  claim every instrument: Instrument { result.has(instrument) == has_reading(self, instrument) }
 
   @links.flat_map(link => {
     measured = Quantity.all.filter(quantity => link.reading(quantity) is not none)
     measured.map(quantity => Instrument { stream: link.id, quantity })
   })
+}
+
+pub spec fn has_reading(plant: Plant, instrument: Instrument) -> Bool {
+  any link in plant.links {
+    link.id == instrument.stream and link.reading(instrument.quantity) is not none
+  }
 }
 
 // The flows that are held at 0, though they weren't marked exact.

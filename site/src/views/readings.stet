@@ -33,7 +33,7 @@ const headings = [
 
 // The readings that nothing checks go last.
 fn reading_rows(sheet: Sheet, trials: [Trial]) -> List<ReadingRow> {
-  trials.sorted_by(trial => not trial.is_checked()).map(trial => ReadingRow {
+  suspects.ranked(trials).sorted_by(trial => not trial.is_checked()).map(trial => ReadingRow {
     instrument: trial.instrument,
     name: sheet.name_of(trial.instrument),
     typed: sheet.typed_text(trial.instrument),
