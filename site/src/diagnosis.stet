@@ -1,5 +1,6 @@
 // The search for a faulty instrument. It balances the plant once for each reading, which takes a
 // while in a large one, so it runs in slices and lets the page draw in between.
+import ./rules/ranking { Entry }
 import ./rules/search { Search }
 import ./rules/sheet { Instrument }
 import ./rules/suspects { Trial, Verdict }
@@ -29,6 +30,14 @@ pub live trials: List<Trial>? = (try @finished).trials_for(workbook.plant)
 pub live verdict: Verdict? = suspects.judge(try workbook.balance, try @trials)
 pub live is_searching = workbook.balance is not none and @trials is none
 
+// If no balance is found there are no trials, but setting a reading aside may be the cure. Only the
+// readings that a conflict names can cure that, and the verdict offers those.
+pub live listed: List<Entry> = match (workbook.outcome, @trials) {
+  (_, some(found)) => ranking.of(workbook.plant, found)
+  (:unsettled(_), none) => ranking.of(workbook.plant, [])
+  else => []
+}
+
 // The readings to point at, which are either suspect or in conflict.
 pub live accused: List<Instrument> = match (workbook.outcome, @verdict) {
   (:conflict(conflict), _) => conflict.readings
@@ -38,7 +47,7 @@ pub live accused: List<Instrument> = match (workbook.outcome, @verdict) {
 
 // The readings that the verdict offers to set aside.
 pub live offered: List<Instrument> = if workbook.outcome is :conflict(_) or @accused.size == 1 {
-  @accused.filter(instrument => workbook.can_set_aside(instrument))
+  @accused.filter(instrument => workbook.plant.can_set_aside(instrument))
 } else {
   []
 }

@@ -52,10 +52,6 @@ pub fn rename(title: Str) { change(it => it.title = title) }
 
 pub fn mark_product(id: Int, is_product: Bool) { change(it => it.mark_product(id, is_product)) }
 
-pub fn can_set_aside(instrument: Instrument) -> Bool {
-  @plant.link(instrument.stream)?.reading(instrument.quantity)?.is_exact == false
-}
-
 pub fn set_aside(instrument: Instrument, is_aside: Bool) {
   change(it => it.set_aside(instrument, is_aside))
 }

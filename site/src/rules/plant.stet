@@ -157,7 +157,11 @@ pub fn Plant.is_feed(self, link: Link) -> Bool { @places[link.from].role == :sou
 
 pub fn Plant.is_outlet(self, link: Link) -> Bool { @places[link.to].role == :outlet }
 
-pub fn Plant.link(self, id: Int) -> Link? { @links.first_where(link => link.id == id) }
+pub fn Plant.can_set_aside(self, instrument: Instrument) -> Bool {
+  @links.any(
+    link => link.id == instrument.stream and link.reading(instrument.quantity)?.is_exact == false
+  )
+}
 
 // Every reading that takes part in the balance, in the order of the table.
 pub fn Plant.instruments(self) -> List<Instrument> {

@@ -2,8 +2,8 @@
 import fields { Fields }
 import extra/data_table
 import ../diagnosis
+import ../rules/ranking { Entry }
 import ../rules/sheet { Instrument, Sheet }
-import ../rules/suspects { Trial }
 import ../workbook
 import ./columns { fitted, number_column, text_column }
 import ./parts { Bar, Panel }
@@ -19,6 +19,7 @@ data ReadingRow {
   implied: Text,
   distance: F64?,
   excuse: Text,
+  can_set_aside: Bool,
 }
 
 ReadingRow is Fields
@@ -31,22 +32,27 @@ const headings = [
   data_table.actions_column("Actions", width: 88),
 ]
 
-// The readings that nothing checks go last.
-fn reading_rows(sheet: Sheet, trials: [Trial]) -> List<ReadingRow> {
-  suspects.ranked(trials).sorted_by(trial => not trial.is_checked()).map(trial => ReadingRow {
-    instrument: trial.instrument,
-    name: sheet.name_of(trial.instrument),
-    typed: sheet.typed_text(trial.instrument),
-    implied: trial.implied.map(figure => "{figure.text()} ±{figure.deviation_text()}") else "",
-    distance: if trial.is_checked() { trial.distance() } else { none },
-    excuse: if trial.has_balance { "nothing checks it" } else { "no balance without it" },
-  })
+fn reading_row(sheet: Sheet, entry: Entry) -> ReadingRow {
+  trial = entry.trial
+  ReadingRow {
+    instrument: entry.instrument,
+    name: sheet.name_of(entry.instrument),
+    typed: sheet.typed_text(entry.instrument),
+    implied: trial?.implied.map(figure => "{figure.text()} ±{figure.deviation_text()}") else "",
+    distance: if trial?.is_checked() == true { trial?.distance() } else { none },
+    excuse: match trial?.has_balance {
+      some(true) => "nothing checks it"
+      some(false) => "no balance without it"
+      none => "not tried"
+    },
+    can_set_aside: entry.can_set_aside,
+  }
 }
 
 fn row_id(row: ReadingRow) -> Text { "{row.instrument.stream} {row.instrument.quantity.word}" }
 
 pub view Readings() {
-  live rows = reading_rows(workbook.sheet, diagnosis.trials else [])
+  live rows = diagnosis.listed.map(entry => reading_row(workbook.sheet, entry))
   live table = data_table.table(@rows, row_id, fitted(headings, @rows), is_paged: false)
   live empty = if diagnosis.is_searching {
     "Trying each reading…"
@@ -64,7 +70,7 @@ pub view Readings() {
         match field {
           "name" | "typed" | "implied" => "{@table.cell_text(row, field)}"
           "distance" => <Distance row={row}/>
-          else => if workbook.can_set_aside(row.instrument) {
+          else => if row.can_set_aside {
             <SetAside
               class="ghost small"
               aria-label="Set aside {row.name}"

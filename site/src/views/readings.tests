@@ -46,3 +46,14 @@ test "a reading without which no balance is found has a row, and can be set asid
   tab.click("Bring back Sand flow")
   expect column(tab, 1).size == 5 and notes(tab) == []
 }
+
+test "a reading can be set aside when no balance is found" {
+  tab = open_sheet(["A | | M | 100 | exact | 24", "B | M | | | | 25", "C | M | | | | 25"])
+  expect verdict(tab)[0] == "No balance was found"
+  expect column(tab, 1) == ["A flow", "A grade", "B grade", "C grade"]
+  expect column(tab, 4).all(distance => distance == "not tried")
+  expect column(tab, 5) == ["", "Set aside", "Set aside", "Set aside"]
+
+  tab.click("Set aside C grade")
+  expect verdict(tab)[0] == "Nothing is cross-checked"
+}
