@@ -161,11 +161,9 @@ test "a share that shows below 0% or above 100% never passes, and some note says
     var sheet = made_up.survey(streams, u64(seed), percent: 10.0, error: 5.0)
     for stream in copy sheet.streams { sheet.retype(stream.id, Typed { ..stream.typed, flow: "" }) }
     report = report_on(sheet) else continue
-    found = report.balance.recovery
-    shares = [found.phosphate, found.solids] + found.outlets.map(outlet => outlet.share)
-    if shares
-        .filter_map(share => share?.value)
-        .any(percent => percent < -0.05 or percent > 100.05) {
+    found = report.balance.headlines
+    shares = [found.recovery, found.mass_yield] + found.outlets.map(outlet => outlet.share)
+    if shares.filter_map(share => share?.value()).any(percent => percent < 0.0 or percent > 100.0) {
       expect report.title == impossible
       expect report.notes.any(note => note.contains("%") or note.contains("would"))
       out_of_range += 1

@@ -3,6 +3,7 @@ import ./entry
 import ./exact { Conflict }
 import ./figure { Decimals, Figure }
 import ./fit { Fit }
+import ./headlines { Headlines }
 import ./ledger { Ledger, Line, Tons }
 import ./plant { Plant, Reading }
 import ./recovery { Recovery }
@@ -10,13 +11,14 @@ import ./rounding { Unrounded }
 import ./shortfall { Shortfall }
 import ./unknowns { Material }
 
-pub data Balance {
-  ledger: Ledger,
-  misfit: F64,
-  cross_checks: Int,
-  recovery: Recovery,
-  shortfalls: List<Shortfall>,
+pub type Balance {
+  pub readonly ledger: Ledger,
+  pub readonly misfit: F64,
+  pub readonly cross_checks: Int,
+  pub readonly headlines: Headlines,
+  pub readonly shortfalls: List<Shortfall>,
 }
+  claim @headlines.agree_with(@ledger)
 
 // An unsettled plant gives the ids of the streams that ran away, if any did.
 pub type Outcome = balanced(Balance) | conflict(Conflict) | unsettled(List<Int>)
@@ -33,13 +35,14 @@ pub fn Outcome.of(plant: Plant) -> Outcome {
   }
 
   ledger = ledger_of(plant, fit) else return :unsettled([])
-  recovery = Recovery.of(plant, fit)
+  headlines = Headlines.of(Recovery.of(plant, fit))
+  if not headlines.agree_with(ledger) { return :unsettled([]) }
   shortfalls = shortfall.find(ledger, fit)
   :balanced(Balance {
     ledger,
     misfit: fit.misfit,
     cross_checks: fit.cross_checks(),
-    recovery,
+    headlines,
     shortfalls,
   })
 }
@@ -81,8 +84,7 @@ fn rounded_tons(plant: Plant, fit: Fit, material: Material, decimals: Decimals) 
 fn grade_figure(fit: Fit, link: Size, reading: Reading?) -> Figure? {
   decimals = decimals_for([reading], least: 2)
   if reading?.is_exact != true and fit.grade(link) is some(estimate) {
-    units = try (estimate.value * F64(figure.units_in_one(decimals))).round().to_int()
-    return Figure { units, decimals, deviation: estimate.deviation }
+    return Figure.nearest(estimate.value, decimals, deviation: estimate.deviation)
   }
 
   // What's left is exact, or blank, or the assay of a stream with no flow, which nothing can check.

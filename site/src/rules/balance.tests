@@ -42,6 +42,20 @@ test "made-up plants pass the ledger's checks" {
   }
 }
 
+test "the check of the headlines costs no plant its balance, however wild its readings" {
+  set_time_limit(120s)
+  var checked = 0
+  for seed in 0..3000 {
+    wild = Plant.of(made_up.wild_sheet(u64(seed)))
+    fit = Fit.of(wild) catch _ { continue }
+    if ledger_of(wild, fit) is none { continue }
+    expect Outcome.of(wild) is :balanced(_)
+    checked += 1
+  }
+
+  expect checked > 2800
+}
+
 type End = outside | first | second | third
 data Row { from: End, to: End, flow: Reading?, grade: Reading? }
 

@@ -2,10 +2,10 @@
 // are reported and not corrected, since they're the best clue that a reading or a route is wrong.
 import ./balance { Balance }
 import ./exact
-import ./fit { Estimate }
+import ./figure { Figure }
+import ./headlines { Headlines }
 import ./ledger { Ledger, Line }
 import ./plant { Plant }
-import ./recovery { Recovery }
 import ./shortfall { Shortfall }
 import ./unknowns { term }
 
@@ -25,7 +25,7 @@ pub fn find(balance: Balance) -> List<Concern> {
     + balance.shortfalls.map(it => Concern.short(it))
 
   // A share that's out of range is only a symptom, so it's given when no cause was found.
-  if causes.is_empty() { impossible_shares(balance.recovery) } else { causes }
+  if causes.is_empty() { impossible_shares(balance.headlines) } else { causes }
 }
 
 // The streams that held readings leave with no flow, though none was read as 0. That may be true,
@@ -62,11 +62,21 @@ fn concern_about(ledger: Ledger, line: Line) -> Concern? {
   if is_too_rich or grade < 0.0 or phosphate < 0 { :impossible_grade(line.link.id) } else { none }
 }
 
-fn impossible_shares(found: Recovery) -> List<Concern> {
-  var shares: List<(Share, Estimate?)> = [(:recovery, found.phosphate), (:mass_yield, found.solids)]
+fn impossible_shares(found: Headlines) -> List<Concern> {
+  var shares: List<(Share, Figure?)> = [
+    (:recovery, found.recovery),
+    (:mass_yield, found.mass_yield),
+  ]
   for outlet in found.outlets { shares.push((:outlet(outlet.id), outlet.share)) }
-  shares.filter_map(((share, estimate)) => {
-    shown = (try estimate).value.round_to(recovery.share_decimals)
-    if shown < 0.0 { :below_none(share) } else if shown > 100.0 { :above_all(share) } else { none }
+  shares.filter_map(((share, percent)) => {
+    shown = try percent
+    all = 100 * figure.units_in_one(shown.decimals)
+    if shown.units < 0 {
+      :below_none(share)
+    } else if shown.units > all {
+      :above_all(share)
+    } else {
+      none
+    }
   })
 }

@@ -23,6 +23,11 @@ pub fn Figure.of(amount: Amount, decimals: Decimals, deviation: F64 = 0.0) -> Fi
   Figure { units: amount.units / step(decimals), decimals, deviation }
 }
 
+// There's none if the number is too large.
+pub fn Figure.nearest(value: F64, decimals: Decimals, deviation: F64 = 0.0) -> Figure? {
+  Figure { units: try (value * F64(units_in_one(decimals))).round().to_int(), decimals, deviation }
+}
+
 pub fn Figure.equals(self, amount: Amount) -> Bool {
   claim result == (@units * pow10(6 - @decimals) == amount.units)
 

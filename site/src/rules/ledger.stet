@@ -129,6 +129,26 @@ fn Ledger.total(self, lines: [Line], material: Material) -> Figure? {
   Figure { units: lines.sum(line => line.tons(material).units), decimals: @decimals }
 }
 
+// The sum of some flows, hidden or not, and the most that rounding can have moved it.
+pub type Tally { units: Int, slack: Int }
+
+// A flow that's shown was rounded up or down. A hidden one may take a spare unit from every stream.
+pub fn Ledger.tally(self, lines: [Line], material: Material) -> Tally {
+  hidden = lines.count(line => line.tons(material).deviation is none)
+  Tally {
+    units: lines.sum(line => line.tons(material).units),
+    slack: lines.size + hidden * @lines.size,
+  }
+}
+
+// Whether a figure is one tally as a percentage of another, to within its last digit and their
+// slack.
+pub fn is_percentage(percent: Figure, part: Tally, whole: Tally) -> Bool {
+  (shown, all) = (i128(percent.units), i128(100 * figure.units_in_one(percent.decimals)))
+  gap = shown * whole.units - all * part.units
+  gap.abs() <= i128(whole.units.abs()) + (shown.abs() + 1) * whole.slack + all * part.slack
+}
+
 pub proof fn what_enters_a_machine_leaves_it(ledger: Ledger, machine: Size, material: Material) {
   require machine < ledger.places.size and ledger.places[machine].role == :machine
   claim if ledger.inflow(machine, material) is some(entering)

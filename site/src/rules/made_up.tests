@@ -72,6 +72,35 @@ pub fn survey(streams: [TrueStream], seed: u64, percent: F64, error: F64) -> She
   sheet
 }
 
+// A plant of any size from grams to a billion tons, with few readings or many. In some, meters are
+// dead or far out of scale, and uncertainties run from a millionth to thousands.
+pub fn wild_sheet(seed: u64) -> Sheet {
+  var rng = random.new(seed +% 7), sheet = Sheet()
+  size = [1e-6, 1e-4, 0.01, 1.0, 1.0, 1.0, 1000.0, 300000.0][rng.below(8)]
+  (meters, assays, wildness) = (rng.below(5), 1 + rng.below(4), rng.below(3))
+  choices = if wildness == 0 { 4 } else { 7 }
+  for stream in true_plant(seed, max_machines: 1 + rng.below(9)) {
+    var typed = Typed { from: name_of(stream.from), to: name_of(stream.to) }
+    if rng.below(4) < meters {
+      var flow = F64(stream.solids) * size * (0.95 + 0.1 * rng.float())
+      if wildness == 2 and rng.below(6) == 0 { flow *= [0.0, 1e-7, 1e-4, 100.0][rng.below(4)] }
+      typed.flow = min(flow, 1e9).to_fixed([0, 1, 3, 6][rng.below(4)])
+      typed.flow_uncertainty = ["", "", "1%", "exact", "5", "0.000001", "1000%"][rng.below(choices)]
+    }
+
+    if rng.below(4) < assays {
+      grade = stream.grade() * (0.95 + 0.1 * rng.float())
+      typed.grade = grade.to_fixed([0, 1, 2, 6][rng.below(4)])
+      typed.grade_uncertainty =
+        ["", "0.2", "0.3", "exact", "30", "0.000001", "5000"][rng.below(choices)]
+    }
+
+    sheet.add(typed, is_product: rng.below(2) == 0)
+  }
+
+  sheet
+}
+
 pub fn name_of(place: Int?) -> Text {
   if place is some(machine) { "M{machine}" } else { "" }
 }

@@ -4,9 +4,6 @@ import ./fit { Estimate, Fit }
 import ./plant { Link, Plant }
 import ./unknowns { Material, term }
 
-// The recovery, the mass yield and each outlet's share are shown to this many decimals.
-pub const share_decimals = 1
-
 // A stream that leaves the plant, and the percentage of the feed's phosphate that it takes.
 pub data Outlet { key id: Int, share: Estimate? }
 

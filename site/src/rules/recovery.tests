@@ -1,17 +1,22 @@
-import ./helpers { balance_of }
+import ./helpers { plant_of }
+
+fn recovery_of(lines: [Str]) -> Recovery {
+  plant = plant_of(lines)
+  Recovery.of(plant, Fit.of(plant))
+}
 
 fn shown(estimate: Estimate?) -> Text { estimate?.value.to_fixed(2) else "?" }
 
 test "recovery adds up every feed and every product, and no stream inside the plant" {
   // The feeds bring 20 + 5 t/h of phosphate, and the products take 15 + 6.
-  recovery = balance_of([
+  recovery = recovery_of([
     "a | Mine | M | 100 | 1 | 20",
     "b | Old dump | M | 50 | 1 | 10",
     "c* | M | Stock | 50 | 1 | 30",
     "d* | M | N",
     "e* | N | Stock | 24 | 1 | 25",
     "f | N | Pond",
-  ]).recovery
+  ])
 
   expect shown(recovery.phosphate) == "84.00" and shown(recovery.solids) == "49.33"
   expect shown(recovery.feed_grade) == "16.67" and shown(recovery.product_grade) == "28.38"
@@ -20,13 +25,12 @@ test "recovery adds up every feed and every product, and no stream inside the pl
 }
 
 test "there's no recovery without a product, or with one that isn't determined" {
-  expect balance_of(["a | | M | 100 | 1 | 20", "b | M |"]).recovery.phosphate is none
-  expect balance_of(["a | | M | 100 | 1 | 20", "b* | M |", "c | M |"]).recovery.phosphate is none
+  expect recovery_of(["a | | M | 100 | 1 | 20", "b | M |"]).phosphate is none
+  expect recovery_of(["a | | M | 100 | 1 | 20", "b* | M |", "c | M |"]).phosphate is none
 }
 
 test "two products can be determined together and not apart" {
-  recovery =
-    balance_of(["a | | M | 100 | 1 | 20", "b* | M |", "c* | M |", "d | M | | 40 | 1 | 5"]).recovery
+  recovery = recovery_of(["a | | M | 100 | 1 | 20", "b* | M |", "c* | M |", "d | M | | 40 | 1 | 5"])
   expect shown(recovery.phosphate) == "90.00"
   expect recovery.outlets.map(it => shown(it.share)) == ["?", "?", "10.00"]
 }

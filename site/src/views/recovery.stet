@@ -1,8 +1,7 @@
 // How much of the phosphate is recovered, and where the rest goes.
-import fields { Fields }
 import extra/data_table
-import ../rules/balance { Balance }
-import ../rules/fit { Estimate }
+import ../rules/figure { Figure }
+import ../rules/outlets
 import ../rules/recovery
 import ../workbook
 import ./columns { fitted, number_column, text_column }
@@ -11,7 +10,7 @@ import ./parts { Bar, Panel }
 const no_product = "no product ticked"
 
 pub view Headlines() {
-  live found = workbook.balance?.recovery
+  live found = workbook.balance?.headlines
   live has_product = workbook.plant.links.any(link => recovery.is_product(workbook.plant, link))
 
   // Why a figure about the product is blank, if it is.
@@ -24,34 +23,23 @@ pub view Headlines() {
   }
 
   <dl class="panel headlines">
-    <Headline
-      label="P₂O₅ recovered"
-      estimate={@found?.phosphate}
-      decimals={recovery.share_decimals}
-      excuse={@excuse}
-    />
-    <Headline label="Product grade" estimate={@found?.product_grade} decimals={2} excuse={@excuse}/>
-    <Headline
-      label="Mass yield"
-      estimate={@found?.solids}
-      decimals={recovery.share_decimals}
-      excuse={@excuse}
-    />
+    <Headline label="P₂O₅ recovered" shown={@found?.recovery} excuse={@excuse}/>
+    <Headline label="Product grade" shown={@found?.product_grade} excuse={@excuse}/>
+    <Headline label="Mass yield" shown={@found?.mass_yield} excuse={@excuse}/>
     <Headline
       label="Feed grade"
-      estimate={@found?.feed_grade}
-      decimals={2}
+      shown={@found?.feed_grade}
       excuse={if @found is none { @excuse } else { "not determined" }}
     />
   </dl>
 }
 
-view Headline(label: Str, estimate: Estimate?, decimals: Int, excuse: Str) {
+view Headline(label: Str, shown: Figure?, excuse: Str) {
   <div>
     <dt>{label}</dt>
-    if estimate is some(percent) {
-      <dd class="value">{percent_text(percent.value, decimals)}</dd>
-      <dd>"± {percent.deviation.to_fixed(decimals)}"</dd>
+    if shown is some(percent) {
+      <dd class="value">"{percent.text()}%"</dd>
+      <dd>"± {percent.deviation_text()}"</dd>
     } else {
       <dd class="value">"—"</dd>
       <dd>
@@ -61,14 +49,6 @@ view Headline(label: Str, estimate: Estimate?, decimals: Int, excuse: Str) {
   </div>
 }
 
-// Adding zero turns -0.0 into 0.0.
-fn percent_text(percent: F64, decimals: Int) -> Text {
-  "{(percent.round_to(decimals) + 0.0).to_fixed(decimals)}%"
-}
-
-data OutletRow { id: Int, name: Text, is_product: Bool, solids: Text, grade: Text, share: F64? }
-OutletRow is Fields
-
 const headings = [
   text_column("name", "Product"),
   number_column("solids", "t/h", 90),
@@ -76,23 +56,8 @@ const headings = [
   number_column("share", "Share of P₂O₅", 160),
 ]
 
-fn outlet_rows(found: Balance?) -> List<OutletRow> {
-  balance = found else return []
-  balance.recovery.outlets.filter_map(outlet => {
-    line = try balance.ledger.line(outlet.id)
-    OutletRow {
-      id: outlet.id,
-      name: line.link.name,
-      is_product: line.link.is_product,
-      solids: balance.ledger.figure(line, :solids)?.text() else "",
-      grade: line.grade?.text() else "",
-      share: outlet.share?.value,
-    }
-  })
-}
-
 pub view Outlets() {
-  live rows = outlet_rows(workbook.balance)
+  live rows = workbook.balance.map(balance => outlets.rows_of(balance)) else []
   live table = data_table.table(@rows, row => "{row.id}", fitted(headings, @rows), is_paged: false)
 
   <Panel
@@ -112,10 +77,10 @@ pub view Outlets() {
             />
             {row.name}
           </label>
-          "share" => if row.share is some(percent) {
+          "share" => if row.percent is some(percent) {
             <Bar
               share={percent / 100.0}
-              text={percent_text(percent, recovery.share_decimals)}
+              text="{row.share}%"
               tone={if row.is_product { "primary" } else { "neutral" }}
             />
           }
