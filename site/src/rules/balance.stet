@@ -5,7 +5,7 @@ import ./figure { Decimals, Figure }
 import ./fit { Fit }
 import ./headlines { Headlines }
 import ./ledger { Ledger, Line, Tons }
-import ./plant { Plant, Reading }
+import ./plant { Link, Plant, Reading }
 import ./recovery { Recovery }
 import ./rounding { Unrounded }
 import ./shortfall { Shortfall }
@@ -60,12 +60,10 @@ fn ledger_of(plant: Plant, fit: Fit) -> Ledger? {
   decimals = flow_decimals(plant)
   solids = rounded_tons(plant, fit, :solids, decimals)
   phosphate = rounded_tons(plant, fit, :phosphate, decimals)
-  lines = List.filled_by(plant.links.size, at => Line {
-    link: plant.links[at],
-    solids: solids[at],
-    phosphate: phosphate[at],
-    grade: grade_figure(fit, at, plant.links[at].grade),
-  })
+  lines = List.filled_by(
+    plant.links.size,
+    at => line_of(fit, at, plant.links[at], solids[at], phosphate[at]),
+  )
 
   Ledger.check(plant.places, lines, decimals)
 }
@@ -81,14 +79,24 @@ fn rounded_tons(plant: Plant, fit: Fit, material: Material, decimals: Decimals) 
   List.filled_by(rounded.size, at => Tons(rounded[at], estimates[at]?.deviation))
 }
 
-fn grade_figure(fit: Fit, link: Size, reading: Reading?) -> Figure? {
-  decimals = decimals_for([reading], least: 2)
-  if reading?.is_exact != true and fit.grade(link) is some(estimate) {
-    return Figure.nearest(estimate.value, decimals, deviation: estimate.deviation)
+fn line_of(fit: Fit, at: Size, link: Link, solids: Tons, phosphate: Tons) -> Line {
+  claim identical(result.link, link)
+
+  decimals = decimals_for([link.grade], least: 2)
+  if link.grade?.is_exact != true and fit.grade(at) is some(estimate) {
+    grade = Figure.nearest(estimate.value, decimals, deviation: estimate.deviation)
+    return Line { link, solids, phosphate, grade }
   }
 
-  // What's left is exact, or blank, or the assay of a stream with no flow, which nothing can check.
-  reading.map(typed => Figure.of(typed.amount, decimals, deviation: typed.deviation))
+  // What's left is exact, or blank, or an assay that the fit can't judge, as of a stream with no
+  // flow. That's shown as it was read, unless the stream's own flows say otherwise.
+  grade = link.grade.map(typed => Figure.of(typed.amount, decimals, deviation: typed.deviation))
+  line = Line { link, solids, phosphate, grade }
+  if link.grade?.is_exact == true or line.has_grade_of_its_flows() {
+    line
+  } else {
+    Line { ..line, grade: none }
+  }
 }
 
 // A smaller plant gets more decimals.

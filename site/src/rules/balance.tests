@@ -24,6 +24,16 @@ test "a shut stream keeps its assay, and carries no phosphate" {
   expect table_of(lines) == ["300.0 20.00 60.0", "300.0 20.00 60.0", "0.0 7.00 0.0", "0.0 ? 0.0"]
 }
 
+test "an assay that's too vague to judge isn't passed off as the balanced grade" {
+  // The others leave it 2 t/h of phosphate in 10 of solids, give or take far more than that.
+  lines = [
+    "a | | M | 1000 | 0 | 20 | 20",
+    "b | M | | 990 | 0 | 20 | 20",
+    "c | M | | | | 35 | 1000000",
+  ]
+  expect table_of(lines)[2] == "10.0 ? 2.0"
+}
+
 test "the largest and the smallest flows balance together" {
   lines = ["a | | M | 1000000000 | exact | 30", "b | M | | 0.001 | exact | 5", "c | M |"]
   expect table_of(lines)[2] == "999999999.999 30.00 300000000.000"

@@ -35,8 +35,9 @@ spec fn keeps_the_rules(places: [Place], lines: [Line], decimals: Decimals) -> B
     place.role != :machine or (balances(lines, at, :solids) and balances(lines, at, :phosphate))
   }
 
-  machines_balance
-    and every line in lines { holds_flow(line, decimals) and holds_exact_grade(line) }
+  machines_balance and every line in lines {
+    holds_flow(line, decimals) and holds_exact_grade(line) and line.has_grade_of_its_flows()
+  }
 }
 
 spec fn balances(lines: [Line], machine: Int, material: Material) -> Bool {
@@ -56,6 +57,7 @@ pub fn Ledger.check(places: [Place], lines: [Line], decimals: Decimals) -> Ledge
   }
 
   if not lines.all(line => holds_flow(line, decimals) and holds_exact_grade(line)) { return none }
+  if not lines.all(line => line.has_grade_of_its_flows()) { return none }
 
   Ledger { places, lines, decimals }
 }
@@ -87,6 +89,19 @@ fn holds_exact_grade(line: Line) -> Bool {
   whole = 100_000_000  // This is 100%, in millionths.
   gap = i128(line.phosphate.units) * whole - i128(line.solids.units) * grade.amount.units
   -2 * whole <= gap <= 2 * whole
+}
+
+// If a row shows all three figures, its grade is its phosphate over its solids.
+pub fn Line.has_grade_of_its_flows(self) -> Bool {
+  claim never panics
+
+  grade = @grade else return true
+  if @solids.deviation is none or @phosphate.deviation is none { return true }
+  is_percentage(
+    grade,
+    Tally { units: @phosphate.units, slack: 1 },
+    Tally { units: @solids.units, slack: 1 },
+  )
 }
 
 fn shows_if_held(figure: Figure?, reading: Reading?) -> Bool {
@@ -146,7 +161,7 @@ pub fn Ledger.tally(self, lines: [Line], material: Material) -> Tally {
 pub fn is_percentage(percent: Figure, part: Tally, whole: Tally) -> Bool {
   (shown, all) = (i128(percent.units), i128(100 * figure.units_in_one(percent.decimals)))
   gap = shown * whole.units - all * part.units
-  gap.abs() <= i128(whole.units.abs()) + (shown.abs() + 1) * whole.slack + all * part.slack
+  gap.abs() <= i128(whole.units).abs() + (shown.abs() + 1) * whole.slack + all * part.slack
 }
 
 pub proof fn what_enters_a_machine_leaves_it(ledger: Ledger, machine: Size, material: Material) {
@@ -176,5 +191,17 @@ pub proof fn exact_readings_never_move(ledger: Ledger, line: Line) {
 
   claim if line.link.grade is some(grade) and grade.is_exact {
     line.grade is some(figure) and figure.equals(grade.amount)
+  }
+}
+
+// The bound allows for one in the last digit of each of the three figures.
+pub proof fn a_grade_is_phosphate_over_solids(ledger: Ledger, line: Line) {
+  require any kept in ledger.lines { identical(kept, line) }
+  claim if line.grade is some(grade)
+      and ledger.figure(line, :solids) is some(solids)
+      and ledger.figure(line, :phosphate) is some(phosphate) {
+    all = 100 * pow10(grade.decimals)
+    (grade.units * solids.units - all * phosphate.units).abs()
+      <= solids.units.abs() + grade.units.abs() + 1 + all
   }
 }

@@ -25,6 +25,21 @@ test "figures that miss by one digit are refused" {
   expect propose([100, 60, 40], [20, 15, 4]) is none
 }
 
+test "a grade that isn't its stream's phosphate over its solids is refused" {
+  plant = plant_of(["a | Mine | Stock"])
+  for (tenths, is_near) in [(200, true), (201, true), (202, false), (198, false)] {
+    grade = Figure { units: tenths, decimals: 1 }
+    line = Line {
+      link: plant.links[0],
+      solids: Tons(10000, some(0.0)),
+      phosphate: Tons(2000, some(0.0)),
+      grade,
+    }
+
+    expect (Ledger.check(plant.places, [line], 1) is not none) == is_near
+  }
+}
+
 test "figures that balance by moving an exact reading are refused" {
   expect propose([101, 60, 41], [20, 15, 5]) is none
   expect propose([100, 60, 40], [20, 15, 5], feed_grade: 201) is none
