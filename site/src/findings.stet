@@ -148,6 +148,8 @@ fn about_stopped(sheet: Sheet, stopped: [Int]) -> List<Text> {
 }
 
 fn about_concern(sheet: Sheet, ledger: Ledger, concern: Concern) -> Text {
+  proved require if concern is :short(it) { it.shows_in(ledger) }
+
   match concern {
     :runs_backward(stream) => "{sheet.label_of(stream)} would have to run backward."
     :impossible_grade(stream) =>

@@ -19,6 +19,7 @@ pub type Balance {
   pub readonly shortfalls: List<Shortfall>,
 }
   claim @headlines.agree_with(@ledger)
+  claim every it in @shortfalls { it.shows_in(@ledger) }
 
 // An unsettled plant gives the ids of the streams that ran away, if any did.
 pub type Outcome = balanced(Balance) | conflict(Conflict) | unsettled(List<Int>)

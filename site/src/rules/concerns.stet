@@ -20,6 +20,11 @@ pub type Concern =
   | above_all(Share)
 
 pub fn find(balance: Balance) -> List<Concern> {
+  claim every it in balance.shortfalls { result.has(:short(it)) }
+  claim every concern in result {
+    if concern is :short(it) { it.shows_in(balance.ledger) }
+  }
+
   ledger = balance.ledger
   causes = ledger.lines.filter_map(line => concern_about(ledger, line))
     + balance.shortfalls.map(it => Concern.short(it))

@@ -3,8 +3,10 @@
 import graph { Graph }
 import ./figure
 import ./fit { Fit }
-import ./ledger { Ledger }
+import ./ledger { Ledger, Line }
 import ./unknowns { Material }
+
+part proofs/shortfall
 
 // Between them, these machines give out more than they take in, and no blank stream enters to make
 // it up. Or they take in more, and none leaves. Without any one of them, the gap would be smaller.
@@ -13,12 +15,14 @@ pub data Shortfall { machines: List<Size>, material: Material }
 // Rounding can open a gap where the blanks come to exactly zero. So the search is made before
 // rounding, and a gap that it finds counts only if it's in the figures that are shown too.
 pub fn find(ledger: Ledger, fit: Fit) -> List<Shortfall> {
+  claim every it in result { it.shows_in(ledger) }
+
   var found = List<Shortfall>()
   for material in Material.all {
     for side in [1, -1] {
       network = Network.of(ledger, fit, material, side)
       for machines in network.short_groups() {
-        if side * shown_inflow(ledger, machines, material) < 0 {
+        if is_short(ledger, machines, material, side) {
           found.push(Shortfall { machines, material })
         }
       }
@@ -28,14 +32,83 @@ pub fn find(ledger: Ledger, fit: Fit) -> List<Shortfall> {
   found
 }
 
-fn shown_inflow(ledger: Ledger, machines: [Size], material: Material) -> Int {
+pub spec fn Shortfall.shows_in(self, ledger: Ledger) -> Bool {
+  has_gap(ledger, @machines, @material, 1) or has_gap(ledger, @machines, @material, -1)
+}
+
+// The figures show more leaving these machines than entering, and no blank stream enters them.
+spec fn has_gap(ledger: Ledger, machines: [Size], material: Material, side: Int) -> Bool {
+  (every at in machines {
+    at < ledger.places.size and ledger.places[at].role == :machine
+  })
+    and (every line in ledger.lines {
+      ledger.figure(line, material) is not none or crossing(line, machines, side) <= 0
+    })
+    and ledger.lines.sum(
+      line => crossing(line, machines, side) * shown_units(ledger, line, material)
+    ) < 0
+}
+
+// 1 if the stream enters this group of machines from outside it, -1 if it leaves, and otherwise 0.
+spec fn crossing(line: Line, machines: [Size], side: Int) -> Int {
+  side * (Int(machines.has(line.link.to)) - Int(machines.has(line.link.from)))
+}
+
+spec fn shown_units(ledger: Ledger, line: Line, material: Material) -> Int {
+  ledger.figure(line, material)?.units else 0
+}
+
+// The search works in floats and is only tested, so each group that it proposes has to pass this.
+fn is_short(ledger: Ledger, machines: [Size], material: Material, side: Int) -> Bool {
+  require side == 1 or side == -1
+  claim result == has_gap(ledger, machines, material, side)
+
+  if machines.any(it => ledger.places.get(it)?.role != some(:machine)) { return false }
   var net = 0
-  for line in ledger.lines {
-    shown = ledger.figure(line, material) else continue
-    net += machines.sum(machine => line.link.direction_at(machine)) * shown.units
+  for at, line in ledger.lines {
+    invariant net == ledger.lines[..at].sum(
+      it => crossing(it, machines, side) * shown_units(ledger, it, material)
+    )
+
+    inward = side * (Int(machines.has(line.link.to)) - Int(machines.has(line.link.from)))
+    match ledger.figure(line, material) {
+      some(shown) => net += inward * shown.units
+      none => if inward > 0 { return false }
+    }
   }
 
-  net
+  net < 0
+}
+
+// A plant that can balance with no negative flow in a blank stream is never called short. However
+// the blanks are filled, even in `parts` of the last digit, some machine that's named is out.
+pub proof fn no_filling_balances(
+  ledger: Ledger,
+  found: Shortfall,
+  flow: fn(Line) -> Int,
+  parts: Int,
+) {
+  require found.shows_in(ledger), parts >= 1
+  require every line in ledger.lines {
+    if ledger.figure(line, found.material) is some(shown) {
+      flow(line) == parts * shown.units
+    } else {
+      flow(line) >= 0
+    }
+  }
+
+  claim any machine in found.machines { not is_even(ledger.lines, machine, flow) }
+
+  side = if has_gap(ledger, found.machines, found.material, 1) { 1 } else { -1 }
+  if every machine in found.machines { is_even(ledger.lines, machine, flow) } {
+    group_is_even(ledger.lines, found.machines, flow)
+    filling_keeps_the_gap(ledger.lines, ledger, found, side, flow, parts)
+  }
+}
+
+spec fn is_even(lines: [Line], machine: Size, flow: fn(Line) -> Int) -> Bool {
+  lines.sum(line => if line.link.to == machine { flow(line) } else { 0 })
+    == lines.sum(line => if line.link.from == machine { flow(line) } else { 0 })
 }
 
 // Each place has what it can spare, in units of the last digit, and the most that it can draw from

@@ -34,3 +34,11 @@ test "a gap is a shortfall only if it's there both before and after rounding" {
   halves: List<Str> = ["| M | | 400 | 1 | 30.015", "| M | | 400 | 1 | 30.015"]
   expect shortfalls_of(["| | M | 1000 | 1 | 24.012"] + halves + drains) == []
 }
+
+test "a group isn't short if a blank stream could make up its gap" {
+  // The places are the feed's source, M, N and then the outlets.
+  lines = ["| | M | 100", "| M | N", "| M |", "| N | | 120", "| N |"]
+  checked = balance_of(lines).ledger
+  expect is_short(checked, [1, 2], :solids, 1)
+  expect not is_short(checked, [2], :solids, 1) and not is_short(checked, [1], :solids, -1)
+}
