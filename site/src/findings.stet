@@ -14,6 +14,18 @@ pub data Finding { tone: Tone, title: Text, detail: Text }
 
 // The one thing to know about this sheet. It's none while the search for a suspect still runs.
 pub fn headline(sheet: Sheet, plant: Plant, outcome: Outcome, verdict: Verdict?) -> Finding? {
+  // A conflict is reported at once, without waiting for the search.
+  claim if outcome is not :balanced(_) and not plant.machines().is_empty() {
+    result?.tone == some(:danger)
+  }
+
+  // Nothing that's plainly impossible gets by without a warning.
+  claim if result?.tone is some(:success | :neutral) and not plant.machines().is_empty() {
+    outcome is :balanced(balance)
+      and concerns.looks_possible(balance)
+      and verdict is some(:agree | :unchecked)
+  }
+
   if plant.machines().is_empty() {
     detail = "Give each stream a From and a To. A place is a machine once one stream enters it and another leaves."
     return Finding { tone: :neutral, title: "There's no machine to balance yet", detail }

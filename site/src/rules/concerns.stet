@@ -7,7 +7,7 @@ import ./headlines { Headlines }
 import ./ledger { Ledger, Line }
 import ./plant { Plant }
 import ./shortfall { Shortfall }
-import ./unknowns { term }
+import ./unknowns { Material, term }
 
 // A percentage of the feed.
 pub type Share = recovery | mass_yield | outlet(stream: Int)
@@ -20,6 +20,7 @@ pub type Concern =
   | above_all(Share)
 
 pub fn find(balance: Balance) -> List<Concern> {
+  claim if result.is_empty() { looks_possible(balance) }
   claim every it in balance.shortfalls { result.has(:short(it)) }
   claim every concern in result {
     if concern is :short(it) { it.shows_in(balance.ledger) }
@@ -31,6 +32,27 @@ pub fn find(balance: Balance) -> List<Concern> {
 
   // A share that's out of range is only a symptom, so it's given when no cause was found.
   if causes.is_empty() { impossible_shares(balance.headlines) } else { causes }
+}
+
+// No machines were found short, no flow is shown below zero, and no share outside 0% to 100%.
+pub spec fn looks_possible(balance: Balance) -> Bool {
+  balance.shortfalls.is_empty()
+    and (every line in balance.ledger.lines { runs_forward(balance.ledger, line) })
+    and are_in_range(balance.headlines)
+}
+
+spec fn runs_forward(ledger: Ledger, line: Line) -> Bool {
+  every material: Material { (ledger.figure(line, material)?.units else 0) >= 0 }
+}
+
+spec fn are_in_range(shares: Headlines) -> Bool {
+  is_in_range(shares.recovery)
+    and is_in_range(shares.mass_yield)
+    and every outlet in shares.outlets { is_in_range(outlet.share) }
+}
+
+spec fn is_in_range(found: Figure?) -> Bool {
+  if found is some(percent) { 0 <= percent.units <= 100 * pow10(percent.decimals) }
 }
 
 // The streams that held readings leave with no flow, though none was read as 0. That may be true,
@@ -57,6 +79,8 @@ pub fn open_without_zeros(plant: Plant) -> List<Int> {
 }
 
 fn concern_about(ledger: Ledger, line: Line) -> Concern? {
+  claim if result is none { runs_forward(ledger, line) }
+
   solids = ledger.figure(line, :solids)?.units
   phosphate = ledger.figure(line, :phosphate)?.units else 0
   grade = line.grade?.value() else 0.0
@@ -68,6 +92,8 @@ fn concern_about(ledger: Ledger, line: Line) -> Concern? {
 }
 
 fn impossible_shares(found: Headlines) -> List<Concern> {
+  claim result.is_empty() == are_in_range(found)
+
   var shares: List<(Share, Figure?)> = [
     (:recovery, found.recovery),
     (:mass_yield, found.mass_yield),
