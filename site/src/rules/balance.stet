@@ -58,6 +58,15 @@ pub spec fn is_about(ledger: Ledger, plant: Plant) -> Bool {
 fn ledger_of(plant: Plant, fit: Fit) -> Ledger? {
   claim if result is some(ledger) { is_about(ledger, plant) }
 
+  // A flow is blank just if the fit leaves it open, and no grade is made up.
+  claim if result is some(ledger) {
+    every at, line in ledger.lines {
+      (ledger.figure(line, :solids) is none) == (fit.tons(at, :solids) is none)
+        and (ledger.figure(line, :phosphate) is none) == (fit.tons(at, :phosphate) is none)
+        and (line.grade is none or line.link.grade is not none or fit.grade(at) is not none)
+    }
+  }
+
   decimals = flow_decimals(plant)
   solids = rounded_tons(plant, fit, :solids, decimals)
   phosphate = rounded_tons(plant, fit, :phosphate, decimals)

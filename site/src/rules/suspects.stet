@@ -82,6 +82,13 @@ pub fn judge(whole: Balance, trials: [Trial]) -> Verdict {
     not accused.is_empty() and every trial in accused { trial.has_balance }
   }
 
+  // No reading is accused while another explains the disagreement clearly better.
+  claim if result is :suspects(accused) {
+    every trial in accused {
+      every other in trials { other.relief <= trial.relief + 200 }
+    }
+  }
+
   if whole.cross_checks == 0 { return :unchecked }
   worst = trials.map(trial => trial.relief).max() else 0
   chances = F64(trials.count(trial => trial.is_checked()))
@@ -93,10 +100,8 @@ pub fn judge(whole: Balance, trials: [Trial]) -> Verdict {
 // A rival is passed over if its absence would make the plant impossible, and another's wouldn't.
 fn likeliest(trials: [Trial]) -> List<Trial> {
   claim result.is_empty() == trials.is_empty()
-
-  // No reading is accused while another explains the disagreement clearly better.
   claim every accused in result {
-    every other in trials { other.relief <= accused.relief + rival_margin }
+    every other in trials { other.relief <= accused.relief + 200 }
   }
 
   worst = trials.map(trial => trial.relief).max() else return []
