@@ -43,6 +43,16 @@ test "exact readings that disagree are a conflict" {
   expect Outcome.of(plant_of(["a | | M | 100 | 0", "b | M | | 95 | 0"])) is :conflict(_)
 }
 
+test "exact readings that differ in their twelfth digit are a conflict too" {
+  lines = ["a | | M | 100000000.001 | 0", "b | M | | 100000000 | 0"]
+  expect Outcome.of(plant_of(lines)) is :conflict(_)
+}
+
+test "a gap too small for floats to see is never shown as a balance" {
+  lines = ["a | | M | 999999999.999999 | 0", "b | M | | 1000000000 | 0"]
+  expect Outcome.of(plant_of(lines)) is not :balanced(_)
+}
+
 test "made-up plants pass the ledger's checks" {
   set_time_limit(120s)
   for seed in 0..1000 {

@@ -34,10 +34,13 @@ pub fn find(balance: Balance) -> List<Concern> {
   if causes.is_empty() { impossible_shares(balance.headlines) } else { causes }
 }
 
-// No machines were found short, no flow is shown below zero, and no share outside 0% to 100%.
+// No machines were found short, no flow is shown below zero, and no grade or share outside 0% to
+// 100%.
 pub spec fn looks_possible(balance: Balance) -> Bool {
   balance.shortfalls.is_empty()
-    and (every line in balance.ledger.lines { runs_forward(balance.ledger, line) })
+    and (every line in balance.ledger.lines {
+      runs_forward(balance.ledger, line) and is_in_range(line.grade)
+    })
     and are_in_range(balance.headlines)
 }
 
@@ -79,16 +82,17 @@ pub fn open_without_zeros(plant: Plant) -> List<Int> {
 }
 
 fn concern_about(ledger: Ledger, line: Line) -> Concern? {
-  claim if result is none { runs_forward(ledger, line) }
+  claim if result is none { runs_forward(ledger, line) and is_in_range(line.grade) }
 
   solids = ledger.figure(line, :solids)?.units
   phosphate = ledger.figure(line, :phosphate)?.units else 0
-  grade = line.grade?.value() else 0.0
+  grade = line.grade?.units else 0
   if (solids else 0) < 0 { return :runs_backward(line.link.id) }
 
   // Rounding can put the phosphate one unit above the solids.
-  is_too_rich = grade > 100.0 or (solids is some(most) and phosphate > most + 1)
-  if is_too_rich or grade < 0.0 or phosphate < 0 { :impossible_grade(line.link.id) } else { none }
+  is_too_rich =
+    line.grade?.is_above_100() == true or (solids is some(most) and phosphate > most + 1)
+  if is_too_rich or grade < 0 or phosphate < 0 { :impossible_grade(line.link.id) } else { none }
 }
 
 fn impossible_shares(found: Headlines) -> List<Concern> {
@@ -101,10 +105,9 @@ fn impossible_shares(found: Headlines) -> List<Concern> {
   for outlet in found.outlets { shares.push((:outlet(outlet.id), outlet.share)) }
   shares.filter_map(((share, percent)) => {
     shown = try percent
-    all = 100 * figure.units_in_one(shown.decimals)
     if shown.units < 0 {
       :below_none(share)
-    } else if shown.units > all {
+    } else if shown.is_above_100() {
       :above_all(share)
     } else {
       none

@@ -18,6 +18,16 @@ test "a deduced grade can be too low or too high" {
   }
 }
 
+test "rounding can put the phosphate one digit above the solids, but not two" {
+  plant = helpers.plant_of(["a | Mine | Stock"])
+  for (phosphate, concern) in [(101, none), (102, some(Concern.impossible_grade(1)))] {
+    (solids, rich) = (ledger.Tons(100, some(0.0)), ledger.Tons(phosphate, some(0.0)))
+    line = Line { link: plant.links[0], solids, phosphate: rich, grade: none }
+    checked = Ledger.check(plant.places, [line], 1) else panic("there's no machine")
+    expect concern_about(checked, line) == concern
+  }
+}
+
 test "blank streams can't hide a shortfall, on either side of a machine" {
   expect concerns_of(["a | | M | 100", "b | M | | 120", "c | M |", "d | M |"])
     == [Concern.short(Shortfall { machines: [1], material: :solids })]

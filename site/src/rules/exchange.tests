@@ -19,6 +19,12 @@ test "a written table reads back the same, whatever its names" (
   expect read(write(sheet, none), "") == sheet
 }
 
+test "a stream whose flow and grade are both set aside reads back so" {
+  var sheet = sheet_of(["a | Mine | Screen | 300 | 2 | 20"])
+  for quantity in Quantity.all { sheet.set_aside(Instrument { stream: 1, quantity }, true) }
+  expect read(write(sheet, none), "") == sheet
+}
+
 test "a tab inside a name doesn't become the separator" {
   sheet = sheet_of(["Run\tof mine | Mine | Screen"])
   expect read(write(sheet, none), "") == sheet

@@ -31,6 +31,7 @@ spec fn has_figures_of(row: Row, outlet: Outlet, ledger: Ledger) -> Bool {
   row.id == outlet.id
     and figure.spells(row.share, outlet.share)
     and ledger.line(outlet.id) is some(line)
+    and row.is_product == line.link.is_product
     and figure.spells(row.solids, ledger.figure(line, :solids))
     and figure.spells(row.grade, line.grade)
 }

@@ -8,11 +8,14 @@ pub data Entry { instrument: Instrument, trial: Trial?, can_set_aside: Bool }
 
 fn Entry.relief(self) -> Size { @trial?.relief else 0 }
 
+pub fn Entry.is_checked(self) -> Bool { @trial?.is_checked() == true }
+
 // The likeliest come first, and those that nothing checks go last. A tie stays in the table's
 // order.
 pub fn of(tried: Plant, trials: [Trial]) -> List<Entry> {
   claim is_permutation(result.map(entry => entry.instrument), tried.instruments())
   claim every i in 1..result.size { result[i - 1].relief() >= result[i].relief() }
+  claim every i in 1..result.size { result[i - 1].is_checked() or not result[i].is_checked() }
   claim every entry in result {
     identical(entry.trial, trials.first_where(trial => trial.instrument == entry.instrument))
       and entry.can_set_aside == tried.can_set_aside(entry.instrument)
@@ -35,7 +38,7 @@ pub fn of(tried: Plant, trials: [Trial]) -> List<Entry> {
     can_set_aside: tried.can_set_aside(instrument),
   })
 
-  ranked = entries.sorted_by(entry => (-entry.relief(), entry.trial?.is_checked() != true))
+  ranked = entries.sorted_by(entry => (-entry.relief(), not entry.is_checked()))
   prove every instrument in tried.instruments() {
     any entry in ranked { entry.instrument == instrument }
   }

@@ -129,6 +129,15 @@ pub fn Sheet.retype(edit self, id: Int, typed: Typed) {
     if stream.id == id { @streams[i].typed == typed } else { @streams[i] == stream }
   }
 
+  claim every i, stream in old @streams {
+    (now, was) = (@streams[i].typed, stream.typed)
+    is_same_flow = now.flow == was.flow and now.flow_uncertainty == was.flow_uncertainty
+    is_same_grade = now.grade == was.grade and now.grade_uncertainty == was.grade_uncertainty
+    @streams[i].is_flow_aside == (stream.is_flow_aside and is_same_flow)
+      and @streams[i].is_grade_aside == (stream.is_grade_aside and is_same_grade)
+      and @streams[i].is_product == stream.is_product
+  }
+
   at = @streams.find_where(stream => stream.id == id) else return
   edit stream = @streams[at]
   was = copy stream.typed

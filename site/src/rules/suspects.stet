@@ -89,6 +89,15 @@ pub fn judge(whole: Balance, trials: [Trial]) -> Verdict {
     }
   }
 
+  // Nor is one let off that explains it about as well, unless that would make the plant impossible.
+  claim if result is :suspects(accused) {
+    every trial in trials {
+      if trial.is_possible and every other in trials { other.relief <= trial.relief + 200 } {
+        any named in accused { identical(named, trial) }
+      }
+    }
+  }
+
   if whole.cross_checks == 0 { return :unchecked }
   worst = trials.map(trial => trial.relief).max() else 0
   chances = F64(trials.count(trial => trial.is_checked()))

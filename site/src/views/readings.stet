@@ -39,7 +39,7 @@ fn reading_row(sheet: Sheet, entry: Entry) -> ReadingRow {
     name: sheet.name_of(entry.instrument),
     typed: sheet.typed_text(entry.instrument),
     implied: trial?.implied.map(figure => "{figure.text()} ±{figure.deviation_text()}") else "",
-    distance: if trial?.is_checked() == true { trial?.distance() } else { none },
+    distance: if entry.is_checked() { trial?.distance() } else { none },
     excuse: match trial?.has_balance {
       some(true) => "nothing checks it"
       some(false) => "no balance without it"
