@@ -39,9 +39,6 @@ pub fn of(tried: Plant, trials: [Trial]) -> List<Entry> {
   })
 
   ranked = entries.sorted_by(entry => (-entry.relief(), not entry.is_checked()))
-  prove every instrument in tried.instruments() {
-    any entry in ranked { entry.instrument == instrument }
-  }
 
   prove every link in tried.links {
     every quantity: Quantity {

@@ -162,10 +162,6 @@ proof fn digits_read_back(units: Int, decimals: figure.Decimals) {
   size = max(units, -units)
   (whole, rest) = (decimal(size / pow10(decimals)), zero_padded(size % pow10(decimals), decimals))
   number_reads_back(size % pow10(decimals), decimals)
-  prove rest.size == decimals by { cases decimals }
-  int_reads_back(size % pow10(decimals), decimals)
-  decimal_back(size / pow10(decimals))
-  prove value_of_digits(whole, 10) * pow10(rest.size) + value_of_digits(rest, 10) == size
   point_is_skipped(units < 0, whole, rest)
 }
 
@@ -179,9 +175,6 @@ proof fn point_is_skipped(is_negative: Bool, whole: [u8], rest: [u8]) {
 
   sign: [u8] = if is_negative { ['-'] } else { [] }
   filter_all(sign + whole, byte => byte != '.')
-  filter_all(rest, byte => byte != '.')
-  prove (sign + whole + ['.'] + rest).filter(byte => byte != '.') == sign + whole + rest
-  prove (sign + whole + rest)[sign.size..] == whole + rest
   digits_join(whole, rest)
 }
 

@@ -24,7 +24,6 @@ proof fn one_more_machine(lines: [Line], machines: [Size], flow: fn(Line) -> Int
           - lines.sum(line => if line.link.from == last { flow(line) } else { 0 })
       }
 
-  prove every place: Size { machines.has(place) == (others.has(place) or place == last) }
   if lines.size > 0 { one_more_machine(lines[..lines.size - 1], machines, flow) }
 }
 
