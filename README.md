@@ -23,21 +23,27 @@ It opens on a made-up washing line with one faulty meter. **New** has a blank sh
 
 ## The rules, and how each is kept
 
-The fit works in floats, and is only tested. What it proposes has to pass the checks in
-`rules/ledger.stet` before any stream's figure is shown.
+The fit, the rounding and the search for short machines work in floats, and are only tested. What they
+propose is **checked on every balance**, in whole numbers. It's proved that no balance is made without
+those checks, and what follows from them. If the figures fail, the page says "No balance was found".
+So the proofs say that what's shown is sound. **That a sound sheet gets a balance is only tested.**
 
 | Rule | What's proved | What's only tested |
 |-|-|-|
-| What enters each machine equals what leaves, or the conflict is reported. | This is checked on every balance. It's proved that the check passes only figures whose solids and P₂O₅ add up to the last digit at every machine, and that no balance is returned without it. Where a stream is blank, a hidden value stands in for it. | That sound sheets pass, which places are machines, and which readings a conflict names. |
-| Readings marked exact never move. | This is checked on every balance too. It's proved that an exact cell reaches the check with its value, even if it was set aside, and that the check passes only a figure equal to it. | Reading a cell's text as a number, and writing a figure as text. |
-| Only a reading marked exact is called exact, or can't be set aside. | Any other reading doesn't count as exact, and is left out of the balance once it's set aside. | The labels, the messages and the buttons, and that a flow of 0 is held there. |
-| Typed values stay unchanged beside adjusted ones. | Each row of the table has its stream's typed text, whatever the balance. Setting aside, ticking, and adding, removing or retyping another stream don't change that text. | That the page draws those rows, and that saving, Undo and CSV keep them. |
-| A stream that the measurements can't determine stays blank. | A flow that the fit marks as undetermined has no figure, and a missing figure is an empty cell. | Deciding what's determined. It's compared with exact arithmetic on thousands of made-up plants. |
-| Machines that are short are reported, within the limits below, and no others are. So is a share that's out of range. | Nothing. | All of it. Shortfalls are compared with trying every group of machines in 1,500 made-up plants. |
-| The suspect is the likeliest faulty reading. | The ranking is in order and loses no trial, and no reading is accused while another's trial lowers the misfit by over 2 more. | The trials themselves, and when to accuse at all. |
+| What enters each machine equals what leaves, or the conflict is reported. | A place is a machine just if one stream enters it and another leaves. If none of a machine's flows is blank, their text in the table of streams adds up to the last digit, for solids and for P₂O₅. A blank one has a hidden value that makes it so. The table of machines has the same total in as out, unless one is blank. A plant that has a machine and no balance gets a red verdict. | Which spellings are one name, that a conflict isn't taken for "No balance was found", and which readings it names. |
+| Readings marked exact never move. | If there's a balance, the text beside an exact flow or grade is the number that was typed, even if it was set aside. A row that's left out of the balance has none. | Reading a cell's text as a number, or as the word exact. |
+| Only a reading marked exact is called exact, or can't be set aside. | Any other reading isn't labeled "exact", and counts unless it's set aside. Setting one aside changes no other. The list of readings has each one, whatever became of its trial, and offers to set aside all that aren't exact. | The messages and the buttons, when the list is shown, and that a flow of 0 is held there. |
+| Typed values stay unchanged beside adjusted ones. | Each row has its stream's typed text, and that stream's checked figures. Setting aside, ticking, and adding, removing or retyping another stream don't change that text. | That saving, Undo and CSV keep them. |
+| A stream that the measurements can't determine stays blank. | In a balance, a flow's cell is empty just if the fit marks it as undetermined. A grade's is empty if it wasn't read and the fit doesn't determine it. | Deciding what's determined. It's compared with exact arithmetic on thousands of made-up plants. |
+| Grades and headlines agree with the flows. | A row's grade, the recovery, the mass yield, the feed and product grades and each outlet's share are what the flows in the table give, but for one in the last digit of each figure. That's only where none of those flows is blank. | That a headline is there when it can be known, and the ± figures. A headline that rests on blank flows is checked against their hidden values, but more loosely. |
+| No machines are called short that aren't. | The machines that a note is written for have a gap in the figures shown, and no way of filling the blanks with zero or more balances them all. | The note's words, and that each machine named has a part in the gap. |
+| A balance that's impossible is reported, within the limits below. | The verdict is a warning if machines were found short, a flow shows below zero, or a stream's grade, the recovery, the mass yield or an outlet's share shows outside 0% to 100%. | Finding every shortfall, which is compared with trying every group of machines in 1,500 made-up plants. That a note gives the cause. |
+| The suspect is the likeliest faulty reading. | The search gives its trials only once every reading has one, and only for the plant that's shown. The list is in their order. No reading is accused while another's trial lowers the misfit by over 2 more, or if there's no balance without it. One that's within 2 of the best is named too, unless its absence makes the plant impossible. | Each trial's figures, when to accuse at all, and edits that are made during the search. |
 
-That the adjustments are the smallest, the ± figures, the recovery and the flowsheet are tested, against
-answers worked out by hand and plants whose true flows are known.
+The first two rules are proved in one piece, from the sheet to the table's text, in `rules/promises.stet`.
+Every proof stops at the text that's handed to a view, and says nothing of a call that panics. That the
+page draws that text in the right place is tested. So are the flowsheet's shapes, and that the
+adjustments are the smallest, against answers worked out by hand and plants whose true flows are known.
 
 ## What was decided
 
@@ -57,9 +63,13 @@ answers worked out by hand and plants whose true flows are known.
 - **Solids and P₂O₅ are each judged alone.** So a balance still passes if its blank streams could carry
   either one, but not both at the grades read there, or at any grade up to 100%. An example is a feed at
   32% with three unmetered outlets at 30%, 10% and 5%. That's noticed only if it puts a share out of range.
-- **A figure whose deviation is over ten times its scale is left blank.**
+- **A figure whose deviation is over ten times its scale is left blank.** But an assay that the fit
+  can't judge, as of a shut stream, is shown as it was read, unless the stream's own flows contradict it.
 - **A reading is accused** if the total misfit, or the worst reading's share of it, fails a 5% test.
   Readings that can't be told apart are named together. An exact one can be named, but not set aside.
+- **Every reading is listed,** once the search ends or if no balance is found. One without which there's
+  no balance says so, and can still be set aside. In a conflict there's no list, and only the meters at 0
+  that are part of it are offered.
 - **The search is local.** When grades are too alike to give a flow, it can find no balance, and says
   which flows to measure.
 - **Ambiguous entries are refused:** `1,250`, and a `%` on a grade's uncertainty. `412,5` is fine.
@@ -69,8 +79,9 @@ answers worked out by hand and plants whose true flows are known.
 ## The code
 
 All of it is in site/src. rules/ goes from `sheet` to `plant` to `fit` to `rounding` to `ledger`, which
-`balance` joins up with `shortfall`, and then to `concerns` and `suspects`. drawing/ lays out the
-flowsheet, `workbook` and `diagnosis` hold the state, and views/ draws it.
+`balance` joins up with `headlines` and `shortfall`, and then to `concerns`, `suspects`, `search` and
+`ranking`. `rows`, `totals` and `outlets` write the tables' text, and rules/proofs/ has the longer
+proofs. drawing/ lays out the flowsheet, `workbook` and `diagnosis` hold the state, and views/ draws it.
 
 It uses Stet's data table and grid, zoomable, undo, dialog, menus, toasts, tooltips, shortcuts, uploads
 and icons. It leaves out extra/panes, since the page is one report that scrolls and prints. The
