@@ -55,3 +55,8 @@ test "a table is never cut short" {
   expect read("a,x,y\n".repeat(100), "").streams.size == 100
   expect read("a,x,y\n".repeat(101), "") fails Unreadable.too_many_streams
 }
+
+test "a first stream with dashes for its flow is reported, and not taken for the headings" {
+  table = "Feed,Mine,Screen,-,-,24,0.3\nSand,Screen,Stock,600,1%,30,0.3"
+  expect read(table, "") fails Unreadable.bad_cell(1, "Flow t/h", "-")
+}
