@@ -1,4 +1,6 @@
+import random
 import ./helpers { balance_of, sheet_of }
+import ./made_up
 
 test "a written table has the readings as typed, and then the results" {
   lines = ["Feed | | M | 300,0 | 2 | 20 | exact", "Sand* | M | Stock | 296 | 2", "Lost | M | M"]
@@ -59,4 +61,31 @@ test "a table is never cut short" {
 test "a first stream with dashes for its flow is reported, and not taken for the headings" {
   table = "Feed,Mine,Screen,-,-,24,0.3\nSand,Screen,Stock,600,1%,30,0.3"
   expect read(table, "") fails Unreadable.bad_cell(1, "Flow t/h", "-")
+}
+
+const heading_rows = [
+  "",
+  "Stream,From,To\n",
+  "Stream,Source,Destination,Flow,Error,P2O5 %,Error\n",
+  "Flux,De,Vers,Débit,Écart,Teneur,Écart\n,,,t/h,%,%,points\n",
+]
+
+test "a table is read whole if its readings are numbers or blank, and is refused otherwise" {
+  for seed in 0..2000 {
+    var rng = random.new(u64(seed)), table = "{heading_rows[seed % 4]}", is_readable = true
+    streams = made_up.true_plant(u64(seed), max_machines: 3)
+    for at, stream in streams {
+      choices: List<Text> = if at < seed % 3 { ["-", "n/a", "12 t", "5"] } else { ["", "5"] }
+      readings = List.filled_by(4, _ => choices[rng.below(choices.size)])
+      is_readable = is_readable and readings.all(cell => cell == "" or cell == "5")
+      from = if stream.from is none { "Source" } else { made_up.name_of(stream.from) }
+      table.add("S{at},{from},{made_up.name_of(stream.to)},{readings.join(",")}\n")
+    }
+
+    if is_readable {
+      expect read(table, "").streams.size == streams.size
+    } else {
+      expect read(table, "") fails Unreadable.bad_cell(_, _, _)
+    }
+  }
 }
