@@ -2,6 +2,7 @@
 import csv
 import ./entry { FlowText, FlowUncertaintyText, GradeText, GradeUncertaintyText }
 import ./ledger { Ledger }
+import ./plant
 import ./rows { Row }
 import ./sheet { Instrument, Quantity, Sheet, Stream, Typed }
 
@@ -46,34 +47,57 @@ fn cells_of(stream: Stream, row: Row) -> List<Text> {
   cells + [row.flow, row.grade, row.phosphate].flat_map(result => [result.text, result.deviation])
 }
 
+// One row of a table, with a cell for every heading.
+data Record { line: Int, cells: List<Text> }
+
 // Reads all of a table or none of it. Its cells may be split by commas, semicolons or tabs.
 pub fn read(text: Str, title: Str) -> Sheet fails Unreadable {
-  var reader = csv.reader(text, separator_in(text))
+  records = records_in(text)
+  machines = machines_in(records)
   var table = Sheet(title: title)
-  while reader.next() catch error { fail Unreadable.broken_quotes(error.line) } {
-    var cells = reader.row.map(cell => csv.unescape_formula(cell))
-    if cells.all(cell => cell.is_blank()) { continue }
-    if cells.size < 3 { fail Unreadable.too_few_columns(reader.line) }
-    cells.grow_by(max(0, headings.size - cells.size), "")
-    if table.streams.is_empty() and is_heading(cells) { continue }
+  for record in records {
+    if table.streams.is_empty() and is_heading(record.cells, machines) { continue }
     if table.is_full() { fail Unreadable.too_many_streams }
-    add_row(edit table, cells, reader.line)
+    add_row(edit table, record.cells, record.line)
   }
 
   if table.streams.is_empty() { fail Unreadable.no_streams }
   table
 }
 
+fn records_in(text: Str) -> List<Record> fails Unreadable {
+  var reader = csv.reader(text, separator_in(text)), records = List<Record>()
+  while reader.next() catch error { fail Unreadable.broken_quotes(error.line) } {
+    var cells = reader.row.map(cell => csv.unescape_formula(cell))
+    if cells.all(cell => cell.is_blank()) { continue }
+    if cells.size < 3 { fail Unreadable.too_few_columns(reader.line) }
+    cells.grow_by(max(0, headings.size - cells.size), "")
+    records.push(Record { line: reader.line, cells })
+  }
+
+  records
+}
+
 fn separator_in(text: Str) -> csv.Separator {
   if text.cut('\n').0.has('\t') { '\t' } else { csv.guess_separator(text) }
 }
 
+// The keys of the names that are under both From and To.
+fn machines_in(records: [Record]) -> Set<Text> {
+  sources = Set.of(records.map(record => plant.name_key(record.cells[1])))
+  destinations = records.map(record => plant.name_key(record.cells[2]))
+  Set.of(destinations.filter(name => name != "" and sources.has(name)))
+}
+
 // Headings may be in any language, so they're known by having words where the flow and its
-// uncertainty go. A stream with one bad cell is then still reported, and not skipped.
-fn is_heading(cells: [Text]) -> Bool {
-  is_wordy = cells[3..5].all(cell => not cell.is_blank() and entry.read_uncertainty(cell) is none)
-  is_wordy
-    or (cells[1].trim().equals_no_case_ascii("from") and cells[2].trim().equals_no_case_ascii("to"))
+// uncertainty go. A stream may have "n/a" there too, but it also has a reading or meets a machine.
+fn is_heading(cells: [Text], machines: Set<Text>) -> Bool {
+  (from, to) = (plant.name_key(cells[1]), plant.name_key(cells[2]))
+  if from == "from" and to == "to" { return true }
+
+  cells[3..5].all(cell => not cell.is_blank())
+    and cells[3..7].all(cell => entry.read_uncertainty(cell) is none)
+    and not (machines.has(from) or machines.has(to))
 }
 
 fn add_row(edit table: Sheet, cells: [Text], line: Int) {

@@ -231,7 +231,7 @@ pub fn is_connected(stream: Stream) -> Bool {
 }
 
 // "Débourbeur" and "debourbeur " are one machine.
-fn name_key(name: Str) -> Text { text_search.fold(unicode.trim(name)) }
+pub fn name_key(name: Str) -> Text { text_search.fold(unicode.trim(name)) }
 
 // An end that's left blank is outside the plant, at a place that no other stream shares.
 type PlaceKey = named(Text) | outside(stream: Int)
