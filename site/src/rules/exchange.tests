@@ -89,3 +89,8 @@ test "a table is read whole if its readings are numbers or blank, and is refused
     }
   }
 }
+
+test "a remark in the ninth column sets nothing aside" {
+  expected = sheet_of(["Fines | Cyclone | Pond | 300 | 2 | 20"])
+  expect read("Fines,Cyclone,Pond,300,2,20,,,low grade overflow", "") == expected
+}
