@@ -94,3 +94,11 @@ test "a remark in the ninth column sets nothing aside" {
   expected = sheet_of(["Fines | Cyclone | Pond | 300 | 2 | 20"])
   expect read("Fines,Cyclone,Pond,300,2,20,,,low grade overflow", "") == expected
 }
+
+test "an import sets a reading aside only if its export would say so in the same words" {
+  words = ["", "flow", "grade", "and", "overflow", "upgraded", "no"]
+  said = "{words[each(0..7)]} {words[each(0..7)]} {words[each(0..7)]}".words().list().join(" ")
+  imported = read("a,x,y,300,2,20,1,,{said}", "")
+  exported = write(imported, none).lines()[1].split(',').list()[8]
+  expect exported == said or exported == ""
+}
