@@ -113,9 +113,17 @@ fn add_row(edit table: Sheet, cells: [Text], line: Int) {
 
   table.add(typed, is_product: cells[7].trim().equals_no_case_ascii("yes"))
   stream = table.streams.last()?.id else panic("a stream was just added")
-  for quantity in Quantity.all {
-    table.set_aside(Instrument { stream, quantity }, cells[8].contains(quantity.word))
+  for quantity in named_aside(cells[8].trim()) {
+    table.set_aside(Instrument { stream, quantity }, true)
   }
+}
+
+// Someone else's table may have remarks in this column, such as "low grade overflow".
+table named_aside(cell: Str) -> List<Quantity> {
+  "flow"           => [:flow]
+  "grade"          => [:grade]
+  "flow and grade" => [:flow, :grade]
+  else             => []
 }
 
 fn bad_cell(cells: [Text], column: Size, line: Int) -> Unreadable {
