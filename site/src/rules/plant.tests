@@ -30,3 +30,8 @@ test "a reading that's set aside is left out, unless it's exact" {
   for quantity in Quantity.all { sheet.set_aside(Instrument { stream: 1, quantity }, true) }
   expect Plant.of(sheet).instruments() == [Instrument { stream: 1, quantity: :grade }]
 }
+
+test "a second space inside a name doesn't make a second place" {
+  plant = plant_of(["a | Mine | Screen 1", "b | Screen  1 | Stock", "c | Screen 1 | Pond"])
+  expect plant.places.map(place => place.name) == ["Mine", "Screen 1", "Stock", "Pond"]
+}
