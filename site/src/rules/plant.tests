@@ -35,3 +35,25 @@ test "a second space inside a name doesn't make a second place" {
   plant = plant_of(["a | Mine | Screen 1", "b | Screen  1 | Stock", "c | Screen 1 | Pond"])
   expect plant.places.map(place => place.name) == ["Mine", "Screen 1", "Stock", "Pond"]
 }
+
+fn is_one_machine(to: Str, from: Str) -> Bool {
+  var typed = Sheet()
+  typed.add(sheet.Typed { to })
+  typed.add(sheet.Typed { from })
+  Plant.of(typed).machines().size == 1
+}
+
+test "no character that can't be seen tells two names apart, but a digit or a letter does" {
+  for code in 1..=0xffff {
+    char = Char.of(code) else continue
+    if char.is_space() or unicode.is_default_ignorable(char) {
+      expect is_one_machine("Cell 1", "{char}Cell{char} {char}1{char}")
+    }
+
+    if char.is_space() { expect is_one_machine("Cell 1", "Cell{char}1") }
+  }
+
+  for other in ["Cell 2", "Cell 11", "Cell 1b", "Cell 1.1", "Cell"] {
+    expect not is_one_machine("Cell 1", other)
+  }
+}
