@@ -230,8 +230,16 @@ pub fn is_connected(stream: Stream) -> Bool {
   name_key(stream.typed.from) != name_key(stream.typed.to)
 }
 
-// "Débourbeur" and "debourbeur " are one machine.
-pub fn name_key(name: Str) -> Text { text_search.fold(unicode.trim(name)) }
+// "Débourbeur" and "debourbeur " are one machine, and so are any two names that look the same but
+// for their spacing, or for a mark that can't be seen.
+pub fn name_key(name: Str) -> Text {
+  var visible = ""
+  for char in name.chars {
+    if not unicode.is_default_ignorable(char) { visible.push_char(char) }
+  }
+
+  unicode.words(text_search.fold(visible)).join(" ")
+}
 
 // An end that's left blank is outside the plant, at a place that no other stream shares.
 type PlaceKey = named(Text) | outside(stream: Int)
