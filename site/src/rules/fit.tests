@@ -82,3 +82,9 @@ test "a split that's known only to a few hundred times the feed stays blank" {
   lines = ["a | | M | 100 | 2 | 25", "b | M | | | | 25.001", "c | M | | | | 24.999"]
   expect flows_of(lines) == ["100.00 ±2.00", "?", "?"]
 }
+
+test "an outlet with no reading gets no grade because two other assays happen to be equal" {
+  // If b takes 99 t/h of the feed, the assays' own scatter moves c's grade by 70 points.
+  lines = ["a | | M | 100 | 2 | 25", "b | M | | | | 25", "c | M |"]
+  expect grades_of(lines) == ["25.00 ±0.50", "25.00 ±0.50", "?"]
+}
