@@ -127,6 +127,29 @@ test "a wildly wrong assay fills no open blank either" {
   }
 }
 
+test "assays that are all alike fill no blank that others would leave open" {
+  set_time_limit(120s)
+  var filled = 0
+  for seed in 0..1500 {
+    grade = [25, 25, 0][seed % 3]
+    streams =
+      made_up.true_plant(u64(seed)).map(it => TrueStream { ..it, phosphate: grade * it.solids })
+    plant = Plant.of(made_up.survey(streams, u64(seed), percent: 1.0, error: 0.0))
+    mixed = made_up.with_mixed_ore(streams, u64(seed))
+    (fit, known) = (Fit.of(plant), known_rows(mixed, plant))
+    for at, link in plant.links {
+      if fit.tons(at, :solids) is not none { expect follows(known, row(mixed, at, 1, 0)) }
+      if fit.tons(at, :phosphate) is not none { expect follows(known, row(mixed, at, 0, 1)) }
+      if fit.grade(at) is some(found) {
+        expect follows(known, grade_row(mixed, at)) and found.value.is_near(F64(grade), 1e-6)
+        if link.grade is none { filled += 1 }
+      }
+    }
+  }
+
+  expect filled > 1000
+}
+
 test "a plant whose unmetered branch once shrank to nothing" { check_noisy_plant(12695) }
 
 test "plants whose close grades once sent a flow to infinity" {

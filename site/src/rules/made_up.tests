@@ -33,6 +33,18 @@ pub fn true_plant(seed: u64, max_machines: Int = 5) -> List<TrueStream> {
   streams
 }
 
+// The same routes, with so many kinds of ore added that no two figures agree by chance.
+pub fn with_mixed_ore(take streams: List<TrueStream>, seed: u64) -> List<TrueStream> {
+  var rng = random.new(seed +% 3)
+  for _ in 0..3 {
+    for at in 0..streams.size {
+      send_ore(edit streams, at, 1 + rng.below(100_000), 1 + rng.below(99))
+    }
+  }
+
+  streams
+}
+
 // Sends ore through one stream, in by the feeds and out by the drains, so every machine balances.
 fn send_ore(edit streams: List<TrueStream>, through: Int, tons: Int, grade: Int) {
   var route: List<Int> = [through]
