@@ -37,6 +37,13 @@ pub fn Estimator.new(unknowns: Size) -> Estimator {
 // equations move the point as little as they can, so what they leave open stays as it is here.
 pub fn Estimator.starting_at(self, point: [F64]) -> Estimator { Estimator { ..self, point } }
 
+// The point, moved along each open direction by the distance that's given for it.
+pub fn Estimator.moved_by(self, distance: fn(Size) -> F64) -> List<F64> {
+  var moved = copy @point
+  for at, direction in @open { add_scaled(edit moved, direction, distance(at)) }
+  moved
+}
+
 pub fn sum_at(terms: [Term], point: [F64]) -> F64 {
   var sum = 0.0
   for term in terms { sum += term.factor * point[term.unknown] }

@@ -21,13 +21,19 @@ pub type Fit {
   pub readonly misfit: F64,
   scale: F64,
   known: Estimator,
+  // Two assays that happen to be equal can make a third grade look determined, whatever the split.
+  // So a figure counts only if it's determined here too, where there's no such coincidence.
+  nearby: Estimator,
 }
 
 pub fn Fit.of(plant: Plant) -> Fit {
   posed = Problem.of(plant) else fail NoFit.conflict
   match descent.search(plant, posed) {
-    :settled(known) => {
-      Fit { misfit: posed.misfit_at(known.point), scale: unknowns.scale_of(plant), known }
+    :settled(known) => Fit {
+      misfit: posed.misfit_at(known.point),
+      scale: unknowns.scale_of(plant),
+      nearby: posed.known_near(known.point),
+      known,
     }
     :lost(point) => fail NoFit.unsettled(flooded_streams(plant, point))
   }
@@ -52,7 +58,9 @@ pub fn Fit.possible_tons(self, link: Size, material: Material) -> F64 {
 
 pub fn Fit.tons(self, link: Size, material: Material) -> Estimate? {
   value = @possible_tons(link, material)
-  deviation = try @deviation_of([term(link, material, factor: @scale)])
+  terms = [term(link, material, factor: @scale)]
+  if not (@known.determines(terms) and @nearby.determines(terms)) { return none }
+  deviation = @known.deviation_of(terms)
   if deviation > hopeless * max(@scale, value.abs()) { return none }
   Estimate { value, deviation }
 }
@@ -63,15 +71,24 @@ pub fn Fit.grade(self, link: Size) -> Estimate? {
 
 // One sum as a percentage of another. That can be determined even when neither sum is.
 pub fn Fit.percentage(self, part: [Term], whole: [Term]) -> Estimate? {
+  if not (determines_share(@known, part, whole) and determines_share(@nearby, part, whole)) {
+    return none
+  }
+
   total = estimator.sum_at(whole, @known.point)
-  if total.abs() < problem.trickle { return none }
   share = estimator.sum_at(part, @known.point) / total
-  excess = part + whole.map(it => Term { ..it, factor: -share * it.factor })
-  deviation = (try @deviation_of(excess)) / total.abs()
+  deviation = @known.deviation_of(excess(part, whole, share)) / total.abs()
   if deviation > hopeless { return none }
   Estimate { value: 100.0 * share, deviation: 100.0 * deviation }
 }
 
-fn Fit.deviation_of(self, terms: [Term]) -> F64? {
-  if @known.determines(terms) { @known.deviation_of(terms) } else { none }
+fn determines_share(known: Estimator, part: [Term], whole: [Term]) -> Bool {
+  total = estimator.sum_at(whole, known.point)
+  total.abs() >= problem.trickle
+    and known.determines(excess(part, whole, estimator.sum_at(part, known.point) / total))
+}
+
+// How much one sum is above this share of another.
+fn excess(part: [Term], whole: [Term], share: F64) -> List<Term> {
+  part + whole.map(it => Term { ..it, factor: -share * it.factor })
 }

@@ -54,8 +54,7 @@ fn follows(known: List<List<Int>>, figure: List<Int>) -> Bool {
   rank(known + [figure]) == rank(known)
 }
 
-fn is_right(found: Estimate?, truth: F64, known: List<List<Int>>, figure: List<Int>) -> Bool {
-  is_determined = follows(known, figure)
+fn is_right(found: Estimate?, truth: F64, is_determined: Bool) -> Bool {
   estimate = found else return not is_determined
   is_determined and estimate.value.is_near(truth, 0.01 + estimate.deviation / 10.0)
 }
@@ -65,12 +64,18 @@ test "perfect readings give the true figure wherever one follows, and a blank el
   for seed in 0..1500 {
     streams = made_up.true_plant(u64(seed))
     plant = Plant.of(made_up.survey(streams, u64(seed), percent: 0.01, error: 0.0))
-    (fit, known) = (Fit.of(plant), known_rows(streams, plant))
+    fit = Fit.of(plant)
+
+    // A figure has to follow with other ore too, or it rests on two grades being equal by chance.
+    ores = [copy streams, made_up.with_mixed_ore(streams, u64(seed))]
+    models = ores.map(ore => (copy ore, known_rows(ore, plant)))
     for at, stream in streams {
-      (solids, phosphate) = (F64(stream.solids), F64(stream.phosphate) / 100.0)
-      expect is_right(fit.tons(at, :solids), solids, known, row(streams, at, 1, 0))
-      expect is_right(fit.tons(at, :phosphate), phosphate, known, row(streams, at, 0, 1))
-      expect is_right(fit.grade(at), stream.grade(), known, grade_row(streams, at))
+      has_solids = models.all(((ore, known)) => follows(known, row(ore, at, 1, 0)))
+      has_phosphate = models.all(((ore, known)) => follows(known, row(ore, at, 0, 1)))
+      has_grade = models.all(((ore, known)) => follows(known, grade_row(ore, at)))
+      expect is_right(fit.tons(at, :solids), F64(stream.solids), has_solids)
+      expect is_right(fit.tons(at, :phosphate), F64(stream.phosphate) / 100.0, has_phosphate)
+      expect is_right(fit.grade(at), stream.grade(), has_grade)
     }
   }
 }

@@ -39,6 +39,15 @@ pub fn Problem.tangents_at(self, point: [F64]) -> List<Equation> {
   @meters + @assays.map(assay => assay.tangent_at(point))
 }
 
+// What readings of the same cells would determine at an allowed point near this one, where no two
+// figures are equal by chance.
+pub fn Problem.known_near(self, point: [F64]) -> Estimator {
+  nearby = @allowed.starting_at(point).moved_by(at => 0.01 + 0.04 * scatter(at))
+  var known = @allowed.starting_at(nearby)
+  known.fit(@tangents_at(nearby))
+  known.starting_at(nearby)
+}
+
 // The sum of the squared adjustments, each in its own standard deviations.
 pub fn Problem.misfit_at(self, point: [F64]) -> F64 {
   @tangents_at(point).sum(tangent => {
