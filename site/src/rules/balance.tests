@@ -105,3 +105,11 @@ test "a full sheet balances" {
   expect streams.size > 95
   expect Outcome.of(Plant.of(made_up.survey(streams, 1, percent: 2.0, error: 2.0))) is :balanced(_)
 }
+
+test "a line whose feed is shut carries nothing, and its assays are left as they were read" {
+  running = ["a | | A | 500 | 1 | 24", "b* | A | | | | 30", "c | A | | | | 10"]
+  shut: List<Str> = ["d | | B | 0 | exact | 24", "e* | B | | | | 30", "f | B | | | | 10"]
+  lines = running[..] + shut
+  expect table_of(lines)[3..] == ["0.0 24.00 0.0", "0.0 30.00 0.0", "0.0 10.00 0.0"]
+  expect balance_of(lines).headlines.recovery?.text() == "87.5"
+}
