@@ -22,9 +22,10 @@ data Rule { reason: Reason, material: Material, equation: Equation }
 
 data Gap { material: Material, size: F64 }
 
-// Every way for the plant to keep its exact rules, or none if there's no way.
-pub fn solutions(plant: Plant) -> Estimator? {
-  impose_all(rules_of(plant), plant.links.size) catch _ { return none }
+// Every way for the plant to keep its exact rules, or none if there's no way. The streams at the
+// positions in `stopped` have to carry nothing too.
+pub fn solutions(plant: Plant, stopped: [Size] = []) -> Estimator? {
+  impose_all(rules_of(plant), plant.links.size, stopped) catch _ { return none }
 }
 
 // Drops each rule for good if the others still conflict, which leaves just the ones to blame.
@@ -96,12 +97,13 @@ fn net_inflow(plant: Plant, place: Size, material: Material) -> List<Term> {
 fn zero_sum(terms: List<Term>) -> Equation { Equation { terms, value: 0.0, deviation: 0.0 } }
 
 fn gap_in(rules: [Rule], links: Size) -> Gap? {
-  _ = impose_all(rules, links) catch gap { return gap }
+  _ = impose_all(rules, links, []) catch gap { return gap }
   none
 }
 
-fn impose_all(rules: [Rule], links: Size) -> Estimator {
+fn impose_all(rules: [Rule], links: Size, stopped: [Size]) -> Estimator {
   var known = Estimator(2 * links)
+  for link in stopped { impose(edit known, zero_sum([term(link, :solids)]), :solids) }
   for rule in rules { impose(edit known, rule.equation, rule.material) }
 
   // A stream that's shut carries no phosphate, whatever its grade. Saying so can shut another.

@@ -1,14 +1,18 @@
 // The flows and grades that keep the exact rules and lie closest to the readings, counting each
 // adjustment in its reading's own standard deviations. Solids and phosphate are fitted together, so
 // that assays can reveal a flow that has no meter.
-import ./descent
+import ./descent { Descent }
 import ./estimator { Estimator, Term }
+import ./idle { Idle }
 import ./plant { Plant }
 import ./problem { Problem }
 import ./unknowns { Material, index_of, term }
 
 // A figure whose deviation is this many times its scale is unknown in all but name.
 const hopeless = 10.0
+
+// Misfits that differ by less than this are the same.
+const tie = 1e-6
 
 pub data Estimate { value: F64, deviation: F64 }
 
@@ -26,17 +30,46 @@ pub type Fit {
   nearby: Estimator,
 }
 
+// A search that starts with ore in an idle stream never gets it down to nothing, since its assay
+// weighs the same at any flow. So the plant is fitted again with those streams stopped.
 pub fn Fit.of(plant: Plant) -> Fit {
   posed = Problem.of(plant) else fail NoFit.conflict
-  match descent.search(plant, posed) {
+  Idle { through, loops } = Idle.of(plant, posed.allowed)
+  var best = Attempt.of(plant, posed)
+
+  // If a meter says that one of them runs, they're stopped only if that fits no worse.
+  is_disputed = through.any(at => (plant.links[at].flow?.amount else 0) > 0)
+  margin = if is_disputed { tie } else { F64.infinity() }
+  if not through.is_empty() { best.try_stopping(plant, through, margin) }
+
+  // A loop may be running, so it's stopped only if that fits better.
+  if not loops.is_empty() { best.try_stopping(plant, through + loops, -tie) }
+
+  match best.end {
     :settled(known) => Fit {
-      misfit: posed.misfit_at(known.point),
+      misfit: best.misfit(),
       scale: unknowns.scale_of(plant),
-      nearby: posed.known_near(known.point),
+      nearby: best.posed.known_near(known.point),
       known,
     }
     :lost(point) => fail NoFit.unsettled(flooded_streams(plant, point))
   }
+}
+
+data Attempt { posed: Problem, end: Descent }
+
+fn Attempt.of(plant: Plant, take posed: Problem) -> Attempt {
+  Attempt { end: descent.search(plant, posed), posed }
+}
+
+fn Attempt.misfit(self) -> F64 {
+  if @end is :settled(known) { @posed.misfit_at(known.point) } else { F64.infinity() }
+}
+
+// Gives way to a fit with these streams stopped, if that adds less than `margin` to the misfit.
+fn Attempt.try_stopping(edit self, plant: Plant, streams: [Size], margin: F64) {
+  other = Attempt.of(plant, Problem.of(plant, stopped: streams) else return)
+  if other.misfit() < @misfit() + margin { self = other }
 }
 
 fn flooded_streams(plant: Plant, point: [F64]) -> List<Int> {

@@ -14,9 +14,9 @@ type Assay { link: Size, share: F64, deviation: F64 }
 
 pub type Problem { pub readonly allowed: Estimator, meters: List<Equation>, assays: List<Assay> }
 
-// There's none if the exact rules conflict.
-pub fn Problem.of(plant: Plant) -> Problem? {
-  allowed = try exact.solutions(plant)
+// There's none if the exact rules conflict, or need a flow in one of the `stopped` streams.
+pub fn Problem.of(plant: Plant, stopped: [Size] = []) -> Problem? {
+  allowed = try exact.solutions(plant, stopped: stopped)
   scale = unknowns.scale_of(plant)
   var meters = List<Equation>(), assays = List<Assay>()
   for at, link in plant.links {
