@@ -260,3 +260,8 @@ test "a stream that a dead meter stops isn't blamed on exact readings" {
     "The readings only hold if nothing flows in B.",
   ]
 }
+
+test "a stream into a loop with no way out is blamed on the routes, and not on exact readings" {
+  tab = open_sheet(["A | | M | 100", "B | M | N | 130", "C | N | M"])
+  expect notes(tab) == ["The routes only balance if nothing flows in A. A stream may be missing."]
+}
