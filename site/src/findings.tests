@@ -227,3 +227,22 @@ test "no label or message calls a reading exact that wasn't marked so" {
 
   expect conflicts_with_zeros > 30 and stopped_by_zeros > 30
 }
+
+test "however its streams are joined, a sheet with nothing exact has no note that says exact" {
+  set_time_limit(120s)
+  var stopped_by_routes = 0
+  for seed in 0..2000 {
+    var rng = random.new(u64(seed)), sheet = Sheet()
+    for _ in 0..2 + rng.below(5) {
+      ends: List<Text> = ["", "M", "N", "O"]
+      flow = ["", "", "100", "0"][rng.below(4)]
+      sheet.add(Typed { from: ends[rng.below(4)], to: ends[rng.below(4)], flow })
+    }
+
+    report = report_on(sheet) else continue
+    expect not report.notes.any(note => note.contains("exact"))
+    if report.notes.any(note => note.contains("routes")) { stopped_by_routes += 1 }
+  }
+
+  expect stopped_by_routes > 30
+}
