@@ -145,18 +145,29 @@ pub fn notes(sheet: Sheet, balanced: Balance?) -> List<(Tone, Text)> {
   found
 }
 
-// The exact readings are blamed only for the streams that they'd stop with no meter held at 0.
+// The routes are blamed for the streams that they'd stop with no readings at all, and the exact
+// readings only for the others that they'd stop with no meter held at 0.
 fn about_stopped(sheet: Sheet, stopped: [Int]) -> List<Text> {
   if stopped.is_empty() { return [] }
-  open = concerns.open_without_zeros(Plant.of(sheet))
+  whole = Plant.of(sheet)
+  open_unread = concerns.open_without(whole, whole.instruments())
+  open_without_zeros = concerns.open_without(whole, whole.held_zeros())
+  by_readings = stopped.filter(id => open_unread.has(id))
   causes = [
-    ("The exact readings", stopped.filter(id => not open.has(id))),
-    ("The readings", stopped.filter(id => open.has(id))),
+    (
+      "The routes only balance",
+      stopped.filter(id => not open_unread.has(id)),
+      " A stream may be missing.",
+    ),
+    ("The exact readings only hold", by_readings.filter(id => not open_without_zeros.has(id)), ""),
+    ("The readings only hold", by_readings.filter(id => open_without_zeros.has(id)), ""),
   ]
 
   causes
-    .filter(((_, ids)) => not ids.is_empty())
-    .map(((cause, ids)) => "{cause} only hold if nothing flows in {stream_names(sheet, ids)}.")
+    .filter(((_, ids, _)) => not ids.is_empty())
+    .map(
+      ((cause, ids, advice)) => "{cause} if nothing flows in {stream_names(sheet, ids)}.{advice}"
+    )
 }
 
 fn about_concern(sheet: Sheet, ledger: Ledger, concern: Concern) -> Text {

@@ -6,6 +6,7 @@ import ./figure { Figure }
 import ./headlines { Headlines }
 import ./ledger { Ledger, Line }
 import ./plant { Plant }
+import ./sheet { Instrument }
 import ./shortfall { Shortfall }
 import ./unknowns { Material, term }
 
@@ -58,7 +59,7 @@ spec fn is_in_range(found: Figure?) -> Bool {
   if found is some(percent) { 0 <= percent.units <= 100 * pow10(percent.decimals) }
 }
 
-// The streams that held readings leave with no flow, though none was read as 0. That may be true,
+// The streams that held readings or the routes leave with no flow, though none was read as 0. That may be true,
 // but it's also the only way for two different exact grades to be the same ore.
 pub fn stopped_streams(ledger: Ledger) -> List<Int> {
   stopped = ledger.lines.filter(line => {
@@ -69,10 +70,10 @@ pub fn stopped_streams(ledger: Ledger) -> List<Int> {
   stopped.map(line => line.link.id)
 }
 
-// The streams that the exact readings would leave open, if no meter were held at 0.
-pub fn open_without_zeros(plant: Plant) -> List<Int> {
+// The streams whose flow the exact rules would leave open, without these readings.
+pub fn open_without(plant: Plant, readings: [Instrument]) -> List<Int> {
   var rest = copy plant, open = List<Int>()
-  for zero in plant.held_zeros() { rest = rest.without(zero) }
+  for reading in readings { rest = rest.without(reading) }
   known = exact.solutions(rest) else panic("fewer rules can't conflict")
   for at, link in rest.links {
     if not known.determines([term(at, :solids)]) { open.push(link.id) }
