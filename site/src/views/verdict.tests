@@ -265,3 +265,8 @@ test "a stream into a loop with no way out is blamed on the routes, and not on e
   tab = open_sheet(["A | | M | 100", "B | M | N | 130", "C | N | M"])
   expect notes(tab) == ["The routes only balance if nothing flows in A. A stream may be missing."]
 }
+
+test "exact readings that add up aren't said to be unchecked" {
+  tab = open_sheet(["A | | M | 100 | exact", "B | M | | 60 | exact", "C | M | | 40 | exact"])
+  expect verdict(tab) == ["The readings agree", "Every machine balances, with no adjustment."]
+}
