@@ -1,3 +1,4 @@
+import random
 import ./helpers { plant_of }
 import ./made_up
 
@@ -95,4 +96,25 @@ test "exact grades that only agree if nothing flows are the suspects" {
 
 test "one reading in many may be over two deviations out, by chance" {
   expect verdict_on_chain(List.filled(14, 300) + [305]) == "agree"
+}
+
+fn shows_a_fault(take plant: Plant, at: Size) -> Bool {
+  if edit plant.links[at].flow is some(flow) { flow.amount += 50 }
+  :balanced(balance) = Outcome.of(plant) else return true
+  balance.misfit > 0.01
+}
+
+test "true flows are called unchecked just if no fault in one would show, and otherwise agree" {
+  set_time_limit(120s)
+  for seed in 0..1000 {
+    var rng = random.new(u64(seed))
+    lines = made_up.true_plant(u64(seed), max_machines: 3).map(stream => {
+      reading = ["", "{stream.solids} | exact", "{stream.solids} | 2"][rng.below(2 + seed % 2)]
+      "| {made_up.name_of(stream.from)} | {made_up.name_of(stream.to)} | {reading}"
+    })
+
+    plant = plant_of(lines.map(line => line[..]))
+    would_show = List.filled_by(lines.size, at => shows_a_fault(plant, at)).has(true)
+    expect verdict_on(lines.map(line => line[..])) == if would_show { "agree" } else { "unchecked" }
+  }
 }
