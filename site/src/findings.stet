@@ -86,6 +86,10 @@ fn about_balance(sheet: Sheet, balance: Balance, verdict: Verdict) -> Finding {
       detail = "No reading can be compared with the others, so a faulty one wouldn't show. Measure more streams to test them."
       Finding { tone: :neutral, title: "Nothing is cross-checked", detail }
     }
+    :agree if balance.cross_checks == 0 => {
+      detail = "Every machine balances, with no adjustment."
+      Finding { tone: :success, title: "The readings agree", detail }
+    }
     :agree => {
       percent = (100.0 * chance.of_misfit(balance.misfit, balance.cross_checks)).to_fixed(0)
       detail = "Every machine balances. Sound instruments would need adjustments at least this large {percent}% of the time."

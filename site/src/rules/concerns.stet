@@ -59,8 +59,8 @@ spec fn is_in_range(found: Figure?) -> Bool {
   if found is some(percent) { 0 <= percent.units <= 100 * pow10(percent.decimals) }
 }
 
-// The streams that held readings or the routes leave with no flow, though none was read as 0. That may be true,
-// but it's also the only way for two different exact grades to be the same ore.
+// The streams that held readings or the routes leave with no flow, though none was read as 0. That
+// may be true, but it's also the only way for two different exact grades to be the same ore.
 pub fn stopped_streams(ledger: Ledger) -> List<Int> {
   stopped = ledger.lines.filter(line => {
     solids = ledger.figure(line, :solids) else return false

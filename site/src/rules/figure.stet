@@ -34,6 +34,11 @@ pub fn Figure.equals(self, amount: Amount) -> Bool {
   i128(@units) * step(@decimals) == amount.units
 }
 
+// Whether it's this amount, rounded up or down.
+pub fn Figure.is_near(self, amount: Amount) -> Bool {
+  (i128(@units) * step(@decimals) - amount.units).abs() < step(@decimals)
+}
+
 pub fn Figure.is_above_100(self) -> Bool { @units > 100 * units_in_one(@decimals) }
 
 pub fn Figure.value(self) -> F64 { F64(@units) / F64(units_in_one(@decimals)) }

@@ -22,6 +22,8 @@ pub type Trial {
   pub readonly has_balance: Bool,
   // What the other readings say that this one should be.
   pub readonly implied: Figure? = none,
+  // Whether that's what it reads, to within the last digit.
+  is_confirmed: Bool = false,
   // By how much the misfit falls, in hundredths.
   pub readonly relief: Size = 0,
   pub readonly do_others_agree: Bool = false,
@@ -50,13 +52,17 @@ pub fn try_without(plant: Plant, whole: Balance, instrument: Instrument) -> Tria
     else return Trial { instrument, has_balance: false }
 
   line = rest.ledger.line(instrument.stream) else panic("the reading is one of this plant's")
+  implied = match instrument.quantity {
+    :flow => rest.ledger.figure(line, :solids)
+    :grade => line.grade
+  }
+
+  reading = whole.ledger.line(instrument.stream)?.link.reading(instrument.quantity)
   Trial {
     instrument,
     has_balance: true,
-    implied: match instrument.quantity {
-      :flow => rest.ledger.figure(line, :solids)
-      :grade => line.grade
-    },
+    implied,
+    is_confirmed: implied is some(it) and reading is some(typed) and it.is_near(typed.amount),
     relief: ((whole.misfit - rest.misfit) * 100.0).round().to_int_clamped(0, 1 << 55),
     do_others_agree: is_believable(rest),
     is_possible: concerns.find(rest).is_empty(),
@@ -98,7 +104,11 @@ pub fn judge(whole: Balance, trials: [Trial]) -> Verdict {
     }
   }
 
-  if whole.cross_checks == 0 { return :unchecked }
+  // That count leaves out held readings, which can still bear each other out.
+  if whole.cross_checks == 0 {
+    return if trials.any(trial => trial.is_confirmed) { :agree } else { :unchecked }
+  }
+
   worst = trials.map(trial => trial.relief).max() else 0
   chances = F64(trials.count(trial => trial.is_checked()))
   is_outlier = worst > 0 and chance.of_misfit(F64(worst) / 100.0, 1) * chances < false_alarms
