@@ -270,3 +270,10 @@ test "exact readings that add up aren't said to be unchecked" {
   tab = open_sheet(["A | | M | 100 | exact", "B | M | | 60 | exact", "C | M | | 40 | exact"])
   expect verdict(tab) == ["The readings agree", "Every machine balances, with no adjustment."]
 }
+
+test "a product grade of 155% is impossible, though no one stream shows it" {
+  tab = open_sheet(["F | | M | 100 | 1 | 20", "A* | M |", "B* | M |", "T | M | | 90 | 1 | 5"])
+  expect tab.texts(css(".headlines .value"))[1] == "155.00%"
+  expect verdict(tab)[0] == "This balance is impossible"
+  expect notes(tab)[0] == "The product grade is above 100%."
+}
