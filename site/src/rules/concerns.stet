@@ -49,10 +49,14 @@ spec fn runs_forward(ledger: Ledger, line: Line) -> Bool {
   every material: Material { (ledger.figure(line, material)?.units else 0) >= 0 }
 }
 
-spec fn are_in_range(shares: Headlines) -> Bool {
-  is_in_range(shares.recovery)
-    and is_in_range(shares.mass_yield)
-    and every outlet in shares.outlets { is_in_range(outlet.share) }
+// This takes the record apart, so that a headline that's added later can't be left out.
+spec fn are_in_range(found: Headlines) -> Bool {
+  Headlines { recovery, mass_yield, product_grade, feed_grade, outlets } = found
+  is_in_range(recovery)
+    and is_in_range(mass_yield)
+    and is_in_range(product_grade)
+    and is_in_range(feed_grade)
+    and every outlet in outlets { is_in_range(outlet.share) }
 }
 
 spec fn is_in_range(found: Figure?) -> Bool {
