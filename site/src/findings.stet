@@ -194,6 +194,8 @@ fn share_name(sheet: Sheet, share: Share) -> Text {
   match share {
     :recovery => "The recovery"
     :mass_yield => "The mass yield"
+    :product_grade => "The product grade"
+    :feed_grade => "The feed grade"
     :outlet(stream) => "The share of P₂O₅ in {sheet.label_of(stream)}"
   }
 }

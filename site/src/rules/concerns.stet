@@ -10,8 +10,8 @@ import ./sheet { Instrument }
 import ./shortfall { Shortfall }
 import ./unknowns { Material, term }
 
-// A percentage of the feed.
-pub type Share = recovery | mass_yield | outlet(stream: Int)
+// A headline, or an outlet's share of the feed's phosphate.
+pub type Share = recovery | mass_yield | product_grade | feed_grade | outlet(stream: Int)
 
 pub type Concern =
   | runs_backward(stream: Int)
@@ -106,6 +106,8 @@ fn impossible_shares(found: Headlines) -> List<Concern> {
   var shares: List<(Share, Figure?)> = [
     (:recovery, found.recovery),
     (:mass_yield, found.mass_yield),
+    (:product_grade, found.product_grade),
+    (:feed_grade, found.feed_grade),
   ]
   for outlet in found.outlets { shares.push((:outlet(outlet.id), outlet.share)) }
   shares.filter_map(((share, percent)) => {
