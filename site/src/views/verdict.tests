@@ -277,3 +277,18 @@ test "a product grade of 155% is impossible, though no one stream shows it" {
   expect verdict(tab)[0] == "This balance is impossible"
   expect notes(tab)[0] == "The product grade is above 100%."
 }
+
+test "a feed that's richer than all of its unmetered outlets isn't said to agree" {
+  tab = open_table("""
+    Feed,Mine,Scrubber,1000,1%,32,0.3
+    Pulp,Scrubber,Cell,1005,1%,32.1,0.3
+    Concentrate,Cell,Stock,,,30,0.2,yes
+    Middlings,Cell,Pond,,,10,0.2
+    Tails,Cell,Pond,,,5,0.2
+    """)
+  expect verdict(tab)[0] == "This balance is impossible"
+  expect notes(tab) == [
+    "The blank streams at Cell can't carry both the solids and the P₂O₅ at any likely grades.",
+    "The readings don't determine the flow of Concentrate, Middlings and Tails.",
+  ]
+}
