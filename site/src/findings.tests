@@ -1,6 +1,6 @@
 // Checks what the page would say about drawn sheets, by ways that share no code with it.
 import random
-import ./rules/made_up
+import ./rules/made_up { TrueStream }
 import ./rules/rows
 import ./rules/unknowns { Material }
 
@@ -245,4 +245,43 @@ test "however its streams are joined, a sheet with nothing exact has no note tha
   }
 
   expect stopped_by_routes > 30
+}
+
+// Only the feeds are metered, or nothing is, and only the feeds and the outlets are assayed.
+fn sheet_read_at_its_ends(streams: [TrueStream], is_metered: Bool, feed_grade: F64?) -> Sheet {
+  var sheet = Sheet()
+  for stream in streams {
+    var typed = Typed { from: made_up.name_of(stream.from), to: made_up.name_of(stream.to) }
+    if stream.to is none { typed.grade = stream.grade().to_fixed(4) }
+    if stream.from is none {
+      typed.grade = (feed_grade else stream.grade()).to_fixed(4)
+      if is_metered { typed.flow = "{stream.solids}" }
+    }
+
+    typed.grade_uncertainty = "0.1"
+    sheet.add(typed)
+  }
+
+  sheet
+}
+
+test "no routes can make outlets that are all richer than the feeds, or all leaner" {
+  set_time_limit(120s)
+  var checked = 0
+  for seed in 0..1500 {
+    streams = made_up.true_plant(u64(seed), max_machines: 8)
+    outlets = streams.filter(it => it.to is none).map(it => it.phosphate / it.solids)
+    is_metered = seed % 3 > 0
+    expect report_on(sheet_read_at_its_ends(streams, is_metered, none))?.title != impossible
+
+    // With few outlets, the assays are adjusted to meet instead.
+    for feed in [(outlets.min() else 0) - 1, (outlets.max() else 0) + 2] {
+      report = report_on(sheet_read_at_its_ends(streams, is_metered, F64(feed))) else continue
+      if report.balance.misfit > 0.01 { continue }
+      expect report.title == impossible
+      checked += 1
+    }
+  }
+
+  expect checked > 1000
 }
