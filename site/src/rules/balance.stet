@@ -1,4 +1,5 @@
 // From a plant's readings to the figures on the page, or the reason why there are none.
+import ./blending
 import ./entry
 import ./exact { Conflict }
 import ./figure { Decimals, Figure }
@@ -17,6 +18,8 @@ pub type Balance {
   pub readonly cross_checks: Int,
   pub readonly headlines: Headlines,
   pub readonly shortfalls: List<Shortfall>,
+  // Groups of machines whose blank streams can't carry the solids and the phosphate together.
+  pub readonly bad_blends: List<List<Size>>,
 }
   claim @headlines.agree_with(@ledger)
   claim every it in @shortfalls { it.shows_in(@ledger) }
@@ -45,6 +48,7 @@ pub fn Outcome.of(plant: Plant) -> Outcome {
     cross_checks: fit.cross_checks(),
     headlines,
     shortfalls,
+    bad_blends: blending.impossible_groups(ledger, fit),
   })
 }
 

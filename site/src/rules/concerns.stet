@@ -19,6 +19,7 @@ pub type Concern =
   | short(Shortfall)
   | below_none(Share)
   | above_all(Share)
+  | bad_blend(machines: List<Size>)
 
 pub fn find(balance: Balance) -> List<Concern> {
   claim if result.is_empty() { looks_possible(balance) }
@@ -31,14 +32,19 @@ pub fn find(balance: Balance) -> List<Concern> {
   causes = ledger.lines.filter_map(line => concern_about(ledger, line))
     + balance.shortfalls.map(it => Concern.short(it))
 
-  // A share that's out of range is only a symptom, so it's given when no cause was found.
-  if causes.is_empty() { impossible_shares(balance.headlines) } else { causes }
+  if not causes.is_empty() { return causes }
+
+  // A share that's out of range is only a symptom, so it's given when no cause was found. Any of
+  // these makes a bad blend too, which is the vaguest clue and so comes last.
+  shares = impossible_shares(balance.headlines)
+  if shares.is_empty() { balance.bad_blends.map(it => Concern.bad_blend(it)) } else { shares }
 }
 
-// No machines were found short, no flow is shown below zero, and no grade or share outside 0% to
-// 100%.
+// No machines were found short or with a bad blend, no flow is shown below zero, and no grade or
+// share outside 0% to 100%.
 pub spec fn looks_possible(balance: Balance) -> Bool {
   balance.shortfalls.is_empty()
+    and balance.bad_blends.is_empty()
     and (every line in balance.ledger.lines {
       runs_forward(balance.ledger, line) and is_in_range(line.grade)
     })
