@@ -142,3 +142,14 @@ test "a double click edits the cell under it, even if the table runs off the scr
   enter(tab, 1, :flow, "1001")
   expect column_texts(tab, :flow)[..3] == ["1001", "", "80"]
 }
+
+test "a half-made edit isn't saved into a sheet that another tab has opened" {
+  tab = open_screen()
+  tab.double_click(cell(1, :flow))
+  tab.type(css(".streams td input"), "299")
+  second = open_tab("/")
+  second.click("New")
+  second.click("Flows deduced from assays")
+  tab.press("enter")
+  expect column_texts(second, :flow)[0] == "240"
+}
