@@ -153,3 +153,25 @@ test "a half-made edit isn't saved into a sheet that another tab has opened" {
   tab.press("enter")
   expect column_texts(second, :flow)[0] == "240"
 }
+
+type Swap = undo | redo | open
+
+test "no edit outlasts its sheet, however and wherever that's swapped for another" {
+  set_time_limit(120s)
+  (swap, is_elsewhere) = (each(Swap.undo, Swap.redo, Swap.open), each(false, true))
+  tab = open_screen()
+  swapper = if is_elsewhere { open_tab("/") } else { tab }
+  page_helpers.import_table(swapper, "Feed,Mine,Screen,500")
+  if swap == :redo { swapper.click("Undo") }
+
+  // An entry that's refused stays in its cell, even when the focus leaves.
+  enter(tab, 1, :flow, "lots")
+  expect tab.count(css(".streams td input")) == 1
+  match swap {
+    :undo => swapper.click("Undo")
+    :redo => swapper.click("Redo")
+    :open => page_helpers.import_table(swapper, "Feed,Mine,Screen,700")
+  }
+
+  expect tab.count(css(".streams td input")) == 0
+}
