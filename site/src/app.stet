@@ -35,8 +35,9 @@ view Page() {
   <main on.keydown={press(event)}>
     <Toolbar/>
     <div class="pair"><Verdict/><Headlines/></div>
-    <Flowsheet key={workbook.sheets_opened}/>
-    <Streams key={workbook.sheets_opened}/>
+    // These start over with each sheet, and so drop a half-made edit.
+    <Flowsheet key={workbook.sheet.edition}/>
+    <Streams key={workbook.sheet.edition}/>
     <div class="pair">
       <Readings/>
       <div class="stack"><Outlets/><Machines/></div>

@@ -98,6 +98,13 @@ test "a saved sheet that's damaged gives way to the example" {
   expect verdict(tab)[0] == "Washed sand flow is suspect"
 }
 
+test "a sheet that was saved with no edition still opens" {
+  tab = open_tab("/")
+  tab.store(:local, "sheet", `{"title":"Old","streams":[{"id":1,"typed":{"flow":"7"}}]}`)
+  tab.reload()
+  expect column_texts(tab, :flow) == ["7"]
+}
+
 test "the page fits a phone" {
   tab = open_blank_tab()
   tab.resize(390, 800)

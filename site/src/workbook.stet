@@ -12,9 +12,6 @@ var history = undo.History<Sheet>.new(max_steps: 200)
 // An Undo after another tab's change would erase that tab's work.
 live store = storage.slot("sheet", Example.washery.sheet(), on.outside_change: @history.clear())
 
-// A view that's keyed by this starts over with each sheet, and so drops a half-made edit.
-pub var sheets_opened = 0
-
 pub live sheet = @store.value
 pub live plant = Plant.of(@sheet)
 pub live outcome = Outcome.of(@plant)
@@ -42,9 +39,13 @@ pub fn change(make_change: pure fn(edit Sheet)) {
 }
 
 pub fn open(opened: Sheet) {
-  if opened == @sheet { return }
-  change(it => it = copy opened)
-  @sheets_opened += 1
+  if opened.reads_as(@sheet) { return }
+  change(it => {
+    edition = it.edition + 1
+    it = copy opened
+    it.edition = edition
+  })
+
   toasts.show("Undo brings back the sheet that was open.")
 }
 

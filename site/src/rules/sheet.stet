@@ -71,7 +71,12 @@ pub fn Stream.is_aside(self, quantity: Quantity) -> Bool {
   }
 }
 
-pub type Sheet { pub title: Text = "", pub readonly streams: List<Stream> = [] }
+pub type Sheet {
+  pub title: Text = "",
+  pub readonly streams: List<Stream> = [],
+  // A sheet has a higher one than the sheet that it replaced. Edits don't change it.
+  pub edition: Int = 0,
+}
   claim @streams.size <= max_streams
   // The ids rise down the table, so no two streams share one.
   // allow(slow-guard): the claim above keeps the list short.
@@ -82,6 +87,10 @@ pub type Sheet { pub title: Text = "", pub readonly streams: List<Stream> = [] }
 pub Sheet is Json
 
 pub fn Sheet.new(title: Str = "") -> Sheet { Sheet { title } }
+
+pub fn Sheet.reads_as(self, other: Sheet) -> Bool {
+  @title == other.title and @streams == other.streams
+}
 
 pub fn Sheet.is_full(self) -> Bool { @streams.size >= max_streams }
 
