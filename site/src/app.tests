@@ -118,3 +118,11 @@ test "no run of clicks and keys breaks the page" {
   set_time_limit(120s)
   open_tab("/").run_random_steps(60)
 }
+
+test "a sheet that was replaced by an example can be brought back after a reload" {
+  tab = open_sheet(["A | | M | 300", "B | M | | 310"])
+  start(tab, "Flows deduced from assays")
+  tab.reload()
+  start(tab, "Unnamed sheet, 2 streams")
+  expect column_texts(tab, :flow) == ["300", "310"]
+}
