@@ -126,3 +126,31 @@ test "a sheet that was replaced by an example can be brought back after a reload
   start(tab, "Unnamed sheet, 2 streams")
   expect column_texts(tab, :flow) == ["300", "310"]
 }
+
+fn replace_sheet(tab: BrowserTab, way: Int) {
+  match way {
+    0 => start(tab, "Blank sheet")
+    1 => start(tab, "Exact readings in conflict")
+    else => page_helpers.import_table(tab, "X,Mine,M,12")
+  }
+}
+
+test "however a sheet is replaced, and whatever follows, it can still be brought back" {
+  set_time_limit(120s)
+  tab = open_sheet(["A | | M | 300", "B | M | | 310"])
+  way = each(0..3)
+  replace_sheet(tab, way)
+
+  // The second sheet is someone's work too, and another tab replaces it.
+  second = open_tab("/")
+  enter(second, 1, :flow, "77")
+  second.type("Name of this balance", "Friday")
+  replace_sheet(second, (way + 1) % 3)
+  second.close()
+  tab.reload()
+
+  start(tab, "Unnamed sheet, 2 streams")
+  expect column_texts(tab, :flow) == ["300", "310"]
+  start(tab, "Friday, {["3 streams", "4 streams", "1 stream"][way]}")
+  expect column_texts(tab, :flow)[0] == "77"
+}
