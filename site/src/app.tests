@@ -125,6 +125,10 @@ test "a sheet that was replaced by an example can be brought back after a reload
   tab.reload()
   start(tab, "Unnamed sheet, 2 streams")
   expect column_texts(tab, :flow) == ["300", "310"]
+
+  // An example that was only looked at isn't kept.
+  tab.click("New")
+  expect tab.texts(css("[role=menuitem]"))[4..] == ["Unnamed sheet, 2 streams"]
 }
 
 fn replace_sheet(tab: BrowserTab, way: Int) {

@@ -49,6 +49,18 @@ pub fn Example.sheet(self) -> Sheet {
   }
 }
 
+// The smallest plant worth balancing has a feed and two outlets.
+pub fn blank_sheet() -> Sheet {
+  var blank = Sheet()
+  for _ in 0..3 { blank.add(Typed {}) }
+  blank
+}
+
+// Whether this is an example or the blank sheet, with none of anyone's work in it.
+pub fn is_untouched(sheet: Sheet) -> Bool {
+  sheet.reads_as(blank_sheet()) or Example.all.any(example => sheet.reads_as(example.sheet()))
+}
+
 fn sheet_of(title: Str, rows: [[Str; 7]]) -> Sheet {
   var sheet = Sheet(title: title)
   for row in rows {

@@ -6,12 +6,16 @@ import ./examples { Example }
 import ./rules/balance { Balance, Outcome }
 import ./rules/plant { Plant }
 import ./rules/sheet { Instrument, Sheet }
+import ./rules/shelf { Shelf }
 
 var history = undo.History<Sheet>.new(max_steps: 200)
 
 // An Undo after another tab's change would erase that tab's work.
 live store = storage.slot("sheet", Example.washery.sheet(), on.outside_change: @history.clear())
 
+live shelf_store = storage.slot("replaced sheets", Shelf())
+
+pub live replaced = @shelf_store.value.sheets
 pub live sheet = @store.value
 pub live plant = Plant.of(@sheet)
 pub live outcome = Outcome.of(@plant)
@@ -40,6 +44,8 @@ pub fn change(make_change: pure fn(edit Sheet)) {
 
 pub fn open(opened: Sheet) {
   if opened.reads_as(@sheet) { return }
+  leaving = copy @sheet
+  if not examples.is_untouched(leaving) { @shelf_store.change(it => it.keep(leaving)) }
   change(it => {
     edition = it.edition + 1
     it = copy opened

@@ -1,6 +1,7 @@
 // How to fill in the sheet, and how its answers are worked out.
 import widgets/dialog
 import ../rules/entry
+import ../rules/shelf
 
 pub view Method(on.close) {
   <dialog.Dialog class="method" aria-label="How it works" on.close={on.close()}>
@@ -25,7 +26,7 @@ pub view Method(on.close) {
         "The plant is balanced again without each reading in turn. If the adjustments are too large for chance, at the 5% level, the suspect is the reading whose absence helps most. That's a lead to check at the instrument, since a leak or a filling bin can look the same."
       </Topic>
       <Topic title="Your data">
-        "The sheet is saved in this browser and sent nowhere. Export it to keep a copy."
+        "The sheet is saved in this browser and sent nowhere. So are the last {shelf.max_sheets} sheets that were replaced, which are listed under New. Export a sheet to keep a copy."
       </Topic>
     </dl>
     <footer><button class="primary" on.click={on.close()}>"Close"</button></footer>

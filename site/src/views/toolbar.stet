@@ -4,7 +4,7 @@ import icons { Icon }
 import widgets/menus
 import ../examples { Example }
 import ../rules/exchange
-import ../rules/sheet { Sheet, Typed }
+import ../rules/sheet { Sheet }
 import ../workbook
 import ./importer { Importer }
 import ./method { Method }
@@ -67,19 +67,21 @@ view Command(label: Str, icon: icons.Drawing, ...button) {
 view NewMenu() {
   <menus.Menu class="ghost">
     view label() { <Icon name={icons.file_plus}/> "New" }
-    <menus.MenuItem on.click={workbook.open(blank_sheet())}>"Blank sheet"</menus.MenuItem>
+    <menus.MenuItem on.click={workbook.open(examples.blank_sheet())}>"Blank sheet"</menus.MenuItem>
     <hr/>
     for example in Example.all {
       <menus.MenuItem on.click={workbook.open(example.sheet())}>{example.label}</menus.MenuItem>
     }
+    if not workbook.replaced.is_empty() { <hr/> }
+    for at, earlier in workbook.replaced key at {
+      <menus.MenuItem on.click={workbook.open(earlier)}>{description(earlier)}</menus.MenuItem>
+    }
   </menus.Menu>
 }
 
-// The smallest plant worth balancing has a feed and two outlets.
-fn blank_sheet() -> Sheet {
-  var blank = Sheet()
-  for _ in 0..3 { blank.add(Typed {}) }
-  blank
+fn description(sheet: Sheet) -> Text {
+  title = if sheet.title.is_blank() { "Unnamed sheet" } else { sheet.title.trim() }
+  "{title}, {sheet.streams.size.with_noun("stream", "streams")}"
 }
 
 fn download() {
