@@ -175,3 +175,9 @@ test "no edit outlasts its sheet, however and wherever that's swapped for anothe
 
   expect tab.count(css(".streams td input")) == 0
 }
+
+test "a flow that's refused for its seventh decimal says so" {
+  tab = open_screen()
+  enter(tab, 1, :flow, "412.3333333")
+  expect tab.has_text(css(".grid-news"), "six decimals")
+}
