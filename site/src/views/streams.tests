@@ -181,3 +181,14 @@ test "a flow that's refused for its seventh decimal says so" {
   enter(tab, 1, :flow, "412.3333333")
   expect tab.has_text(css(".grid-news"), "six decimals")
 }
+
+test "every column of numbers takes six decimals, and says so when it's given more" {
+  tab = open_screen()
+  for column in [page_helpers.Column.flow, :flow_uncertainty, :grade, :grade_uncertainty] {
+    enter(tab, 1, column, "1.333333")
+    enter(tab, 1, column, "1.3333333")
+    expect tab.has_text(css(".grid-news"), "six decimals")
+    tab.press("escape")
+    expect column_texts(tab, column)[0] == "1.333333"
+  }
+}
