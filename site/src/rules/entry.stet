@@ -16,20 +16,20 @@ pub const usual_grade_uncertainty = "0.5"
 
 pub type FlowText = Text
   where it.is_blank() or read_amount(it) is not none,
-    "Type a flow from 0 to a billion, such as 412.5, with no thousands comma."
+    "Type a flow from 0 to a billion, such as 412.5, with no thousands comma and up to six decimals."
 
 pub type GradeText = Text
-  where it.is_blank() or read_grade(it) is not none, "Type a grade from 0 to 100, such as 28.4."
+  where it.is_blank() or read_grade(it) is not none, "Type a grade from 0 to 100, such as 28.4, with a point and up to six decimals."
 
 pub type FlowUncertaintyText = Text
   where it.is_blank() or read_uncertainty(it) is not none,
-    "Type a percentage such as 2%, tons an hour such as 5, or the word exact."
+    "Type a percentage such as 2%, tons an hour such as 5, or the word exact. Use up to six decimals."
 
 // A grade is itself a percentage, so "2%" could mean two points or a fiftieth of the reading. It's
 // refused, since a wrong guess would go unnoticed.
 pub type GradeUncertaintyText = Text
   where it.is_blank() or read_uncertainty(it) is some(:exact | :absolute(_)),
-    "Type points of grade such as 0.3, with no % sign, or the word exact."
+    "Type points of grade such as 0.3, with no % sign and up to six decimals, or the word exact."
 
 // Reads a number with a decimal point or a decimal comma, and perhaps spaces between its thousands.
 pub fn read_amount(text: Str) -> Amount? {
