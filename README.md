@@ -12,7 +12,8 @@ Chromium.
 
 ## Using it
 
-It opens on a made-up washing line with one faulty meter. **New** has a blank sheet and the examples.
+It opens on a made-up washing line with one faulty meter. **New** has a blank sheet, the examples
+and the last ten sheets that were replaced.
 
 1. Type a row for each stream, or paste cells, or **Import** a CSV file. Leave blank what wasn't
    measured. A place that streams both enter and leave is a machine.
@@ -24,20 +25,21 @@ It opens on a made-up washing line with one faulty meter. **New** has a blank sh
 ## The rules, and how each is kept
 
 The fit, the rounding and the search for short machines work in floats, and are only tested. What they
-propose is **checked on every balance**, in whole numbers. It's proved that no balance is made without
-those checks, and what follows from them. If the figures fail, the page says "No balance was found".
-So the proofs say that what's shown is sound. **That a sound sheet gets a balance is only tested.**
+propose is **checked on every balance**, in whole numbers. (A bad blend has no such check.) It's proved
+that no balance is made without those checks, and what follows from them. If the figures fail, the page
+says "No balance was found". So the proofs say that what's shown is sound. **That a sound sheet gets a
+balance is only tested.**
 
 | Rule | What's proved | What's only tested |
 |-|-|-|
 | What enters each machine equals what leaves, or the conflict is reported. | A place is a machine just if one stream enters it and another leaves. If none of a machine's flows is blank, their text in the table of streams adds up to the last digit, for solids and for P₂O₅. A blank one has a hidden value that makes it so. The table of machines has the same total in as out, unless one is blank. A plant that has a machine and no balance gets a red verdict. | Which spellings are one name, that a conflict isn't taken for "No balance was found", and which readings it names. |
 | Readings marked exact never move. | If there's a balance, the text beside an exact flow or grade is the number that was typed, even if it was set aside. A row that's left out of the balance has none. | Reading a cell's text as a number, or as the word exact. |
 | Only a reading marked exact is called exact, or can't be set aside. | Any other reading isn't labeled "exact", and counts unless it's set aside. Setting one aside changes no other. The list of readings has each one, whatever became of its trial, and offers to set aside all that aren't exact. | The messages and the buttons, when the list is shown, and that a flow of 0 is held there. |
-| Typed values stay unchanged beside adjusted ones. | Each row has its stream's typed text, and that stream's checked figures. Setting aside, ticking, and adding, removing or retyping another stream don't change that text. | That saving, Undo and CSV keep them. |
-| A stream that the measurements can't determine stays blank. | In a balance, a flow's cell is empty just if the fit marks it as undetermined. A grade's is empty if it wasn't read and the fit doesn't determine it. | Deciding what's determined. It's compared with exact arithmetic on thousands of made-up plants. |
+| Typed values stay unchanged beside adjusted ones. | Each row has its stream's typed text, and that stream's checked figures. Setting aside, ticking, and adding, removing or retyping another stream don't change that text. | That saving, Undo and CSV keep them, that an import drops no stream, and that a replaced sheet can be brought back. |
+| A stream that the measurements can't determine stays blank. | In a balance, a flow's cell is empty just if the fit marks it as undetermined. A grade's is empty if it wasn't read and the fit doesn't determine it. | Deciding what's determined. It's compared with exact arithmetic on thousands of made-up plants, some with every assay alike. |
 | Grades and headlines agree with the flows. | A row's grade, the recovery, the mass yield, the feed and product grades and each outlet's share are what the flows in the table give, but for one in the last digit of each figure. That's only where none of those flows is blank. | That a headline is there when it can be known, and the ± figures. A headline that rests on blank flows is checked against their hidden values, but more loosely. |
 | No machines are called short that aren't. | The machines that a note is written for have a gap in the figures shown, and no way of filling the blanks with zero or more balances them all. | The note's words, and that each machine named has a part in the gap. |
-| A balance that's impossible is reported, within the limits below. | The verdict is a warning if machines were found short, a flow shows below zero, or a stream's grade, the recovery, the mass yield or an outlet's share shows outside 0% to 100%. | Finding every shortfall, which is compared with trying every group of machines in 1,500 made-up plants. That a note gives the cause. |
+| A balance that's impossible is reported, within the limits below. | The verdict is a warning if machines were found short or with a bad blend, a flow shows below zero, or a stream's grade, any of the four headlines or an outlet's share shows outside 0% to 100%. | Finding every shortfall, which is compared with trying every group of machines in 1,500 made-up plants. Finding a bad blend, and that one that's found is real. That a note gives the cause. |
 | The suspect is the likeliest faulty reading. | The search gives its trials only once every reading has one, and only for the plant that's shown. The list is in their order. No reading is accused while another's trial lowers the misfit by over 2 more, or if there's no balance without it. One that's within 2 of the best is named too, unless its absence makes the plant impossible. | Each trial's figures, when to accuse at all, and edits that are made during the search. |
 
 The first two rules are proved in one piece, from the sheet to the table's text, in `rules/promises.stet`.
@@ -55,14 +57,21 @@ adjustments are the smallest, against answers worked out by hand and plants whos
   and with an uncertainty in tons it's adjusted.
 - **Flows are rounded up or down so that they add up,** and one may not be the nearest digit.
 - **Impossible figures are reported and not corrected,** such as a negative flow, a grade over 100%, or
-  a recovery, mass yield or outlet's share that shows below 0% or above 100%. A share gets a note only
-  if no other note says why the balance is impossible.
+  a headline or an outlet's share that shows below 0% or above 100%. Those last get a note only if no
+  stream or shortfall says why the balance is impossible.
 - **Machines are short** if no way of filling their blank flows with zero or more balances them, however
   many they are, and that's impossible too. The gap has to be there both before and after rounding, so
   one of about the last digit or less may pass.
-- **Solids and P₂O₅ are each judged alone.** So a balance still passes if its blank streams could carry
-  either one, but not both at the grades read there, or at any grade up to 100%. An example is a feed at
-  32% with three unmetered outlets at 30%, 10% and 5%. That's noticed only if it puts a share out of range.
+- **A bad blend is impossible too.** That's when blank streams could carry the solids or the P₂O₅, but not
+  both, as with a feed at 32% and three unmetered outlets at 30%, 10% and 5%. A blank stream may have any
+  grade up to 100%, or one within two deviations of the grade that's shown. So a smaller miss still
+  passes, as it has to for a splitter's assays. The note comes only if there's no other, and names all
+  the machines that those blank streams join.
+- **A line that's shut carries nothing.** If flows of 0 cut streams off from every feed or every outlet,
+  they're deduced as 0, and a note says so. If a meter reads one of them above 0, or it's part of a loop,
+  whichever fits better is kept. A dead meter that nothing else checks looks the same.
+- **Equal assays deduce nothing that unequal ones wouldn't.** So the mix of two unmetered feeds has no
+  grade, even if both read 25%.
 - **A figure whose deviation is over ten times its scale is left blank.** But an assay that the fit
   can't judge, as of a shut stream, is shown as it was read, unless the stream's own flows contradict it.
 - **A reading is accused** if the total misfit, or the worst reading's share of it, fails a 5% test.
@@ -71,17 +80,23 @@ adjustments are the smallest, against answers worked out by hand and plants whos
   no balance says so, and can still be set aside. In a conflict there's no list, and only the meters at 0
   that are part of it are offered.
 - **The search is local.** When grades are too alike to give a flow, it can find no balance, and says
-  which flows to measure.
+  which flows to measure. After a gross fault, such as a meter that reads tenfold, about one made-up
+  plant in 2,500 settled on adjustments that weren't the smallest.
 - **Ambiguous entries are refused:** `1,250`, and a `%` on a grade's uncertainty. `412,5` is fine.
-- **A sheet holds 100 streams.** Trying every reading took about 0.2 s for 30 streams and 12 s for
-  100, and the page can be used meanwhile.
+  A number has up to six decimals.
+- **Names are matched** without their case, accents, extra spaces or invisible marks.
+- **An import goes by the order of its columns,** whatever their headings say. A first row with words for
+  its flow and uncertainty is taken for headings, unless it has a reading or meets a machine.
+- **A sheet holds 100 streams.** Trying every reading took about 0.2 s for 30 streams and 14 s for
+  100, or about a minute if some split is barely determined. The page can be used meanwhile.
 
 ## The code
 
 All of it is in site/src. rules/ goes from `sheet` to `plant` to `fit` to `rounding` to `ledger`, which
-`balance` joins up with `headlines` and `shortfall`, and then to `concerns`, `suspects`, `search` and
-`ranking`. `rows`, `totals` and `outlets` write the tables' text, and rules/proofs/ has the longer
-proofs. drawing/ lays out the flowsheet, `workbook` and `diagnosis` hold the state, and views/ draws it.
+`balance` joins up with `headlines`, `shortfall` and `blending`, and then to `concerns`, `suspects`,
+`search` and `ranking`. `rows`, `totals` and `outlets` write the tables' text, and rules/proofs/ has the
+longer proofs. drawing/ lays out the flowsheet, `workbook` and `diagnosis` hold the state, and views/
+draws it.
 
 It uses Stet's data table and grid, zoomable, undo, dialog, menus, toasts, tooltips, shortcuts, uploads
 and icons. It leaves out extra/panes, since the page is one report that scrolls and prints. The
