@@ -102,3 +102,9 @@ test "an import sets a reading aside only if its export would say so in the same
   exported = write(imported, none).lines()[1].split(',').list()[8]
   expect exported == said or exported == ""
 }
+
+test "a name with semicolons on several lines doesn't change an export's separator" {
+  var sheet = Sheet()
+  sheet.add(Typed { from: ";\n;\n;\n;a", flow: "5" })
+  expect read(write(sheet, none), "") == sheet
+}
