@@ -108,3 +108,17 @@ test "a name with semicolons on several lines doesn't change an export's separat
   sheet.add(Typed { from: ";\n;\n;\n;a", flow: "5" })
   expect read(write(sheet, none), "") == sheet
 }
+
+test "no mix of separators, quotes and line breaks in its names spoils an export" {
+  pieces = [";", ",", "\t", "|", "\"", "\n", "a"]
+  for seed in 0..2000 {
+    var rng = random.new(u64(seed)), sheet = Sheet()
+    for _ in 0..=rng.below(3) {
+      line = List.filled_by(1 + rng.below(4), _ => pieces[rng.below(pieces.size)]).join("")
+      names = List.filled_by(3, _ => "{line}\n".repeat(rng.below(6)))
+      sheet.add(Typed { name: names[0], from: names[1], to: names[2], flow: "5" })
+    }
+
+    expect read(write(sheet, none), "") == sheet
+  }
+}
