@@ -78,8 +78,11 @@ fn records_in(text: Str) -> List<Record> fails Unreadable {
   records
 }
 
+// An export is known by its headings, since the names in it could mislead a guess.
 fn separator_in(text: Str) -> csv.Separator {
-  if text.cut('\n').0.has('\t') { '\t' } else { csv.guess_separator(text) }
+  first_line = text.cut('\n').0
+  if first_line.contains(headings[..3].join(",")) { return ',' }
+  if first_line.has('\t') { '\t' } else { csv.guess_separator(text) }
 }
 
 // The keys of the names that are under both From and To.
