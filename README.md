@@ -81,7 +81,7 @@ adjustments are the smallest, against answers worked out by hand and plants whos
   that are part of it are offered.
 - **The search is local.** When grades are too alike to give a flow, it can find no balance, and says
   which flows to measure. After a gross fault, such as a meter that reads tenfold, about one made-up
-  plant in 2,500 settled on adjustments that weren't the smallest.
+  plant in 2,000 settled on adjustments that weren't the smallest.
 - **Ambiguous entries are refused:** `1,250`, and a `%` on a grade's uncertainty. `412,5` is fine.
   A number has up to six decimals.
 - **Names are matched** without their case, accents, extra spaces or invisible marks.

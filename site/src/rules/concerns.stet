@@ -34,8 +34,8 @@ pub fn find(balance: Balance) -> List<Concern> {
 
   if not causes.is_empty() { return causes }
 
-  // A share that's out of range is only a symptom, so it's given when no cause was found. Any of
-  // these makes a bad blend too, which is the vaguest clue and so comes last.
+  // A share that's out of range is only a symptom, so it's given when no cause was found. Each of
+  // these may make a bad blend too, which is the vaguest clue and so comes last.
   shares = impossible_shares(balance.headlines)
   if shares.is_empty() { balance.bad_blends.map(it => Concern.bad_blend(it)) } else { shares }
 }

@@ -19,7 +19,8 @@ pub type FlowText = Text
     "Type a flow from 0 to a billion, such as 412.5, with no thousands comma and up to six decimals."
 
 pub type GradeText = Text
-  where it.is_blank() or read_grade(it) is not none, "Type a grade from 0 to 100, such as 28.4, with a point and up to six decimals."
+  where it.is_blank() or read_grade(it) is not none,
+    "Type a grade from 0 to 100, such as 28.4, with a point and up to six decimals."
 
 pub type FlowUncertaintyText = Text
   where it.is_blank() or read_uncertainty(it) is not none,
