@@ -292,3 +292,51 @@ test "a feed that's richer than all of its unmetered outlets isn't said to agree
     "The readings don't determine the flow of Concentrate, Middlings and Tails.",
   ]
 }
+
+fn open_splitter(feed_grade: Str) -> BrowserTab {
+  open_table("""
+    Feed,Mine,Box,1000,1%,{feed_grade}
+    A,Box,Line A,,,24,0.15
+    B,Box,Line B,,,24.1,0.15
+    C,Box,Line C,,,23.9,0.15
+    """)
+}
+
+const splitter_blanks = "The readings don't determine the flow of A, B and C."
+
+fn blend_note(machine: Str) -> Text {
+  "The blank streams at {machine} can't carry both the solids and the P₂O₅ at any likely grades."
+}
+
+test "scatter in a metered feed's assay doesn't make a splitter impossible" {
+  tab = open_splitter(each("24.7,0.5", "25.2,0.5"))
+  expect verdict(tab)[0] == "Nothing is cross-checked" and notes(tab) == [splitter_blanks]
+  expect column_texts(tab, :balanced_flow) == ["0.0 1000.0 ±10.0", "", "", ""]
+}
+
+test "a splitter is impossible if its feed's assay is too far off, or is exact" {
+  tab = open_splitter(each("25.7,0.5", "24.7,exact"))
+  expect verdict(tab)[0] == "This balance is impossible"
+  expect notes(tab) == [blend_note("Box"), splitter_blanks]
+}
+
+fn open_washer(meters: Str) -> BrowserTab {
+  open_table("""
+    Feed,Mine,Washer,1000,{meters},23.4,0.3
+    Sand,Washer,Stock,500,{meters},31,0.2,yes
+    Oversize,Washer,Dump,,,12,0.5
+    Slimes,Washer,Pond,,,13,0.3
+    Tails,Washer,Dam,,,7.5,0.3
+    """)
+}
+
+test "a blend allows for scatter in the meters unless they're exact, and no figure moves for it" {
+  blanks = "The readings don't determine the flow of Oversize, Slimes and Tails."
+  rough = open_washer(meters: "5%")
+  expect verdict(rough)[0] == "Nothing is cross-checked"
+  expect notes(rough) == [blanks] and recovery(rough) == "66.2%"
+
+  exact = open_washer(meters: "exact")
+  expect verdict(exact)[0] == "This balance is impossible"
+  expect notes(exact) == [blend_note("Washer"), blanks] and recovery(exact) == "66.2%"
+}
