@@ -1,4 +1,10 @@
+import random
+import ./balance { Outcome }
 import ./helpers { balance_of }
+import ./made_up { TrueStream }
+import ./plant { Plant }
+import ./rows { Balanced, Row }
+import ./sheet { Sheet, Typed }
 
 fn groups_of(lines: [Str]) -> List<Text> {
   balance = balance_of(lines)
@@ -26,4 +32,88 @@ test "a machine that no blank stream joins to the others isn't named" {
 
 test "blanks that come to exactly zero are possible, whatever their grades" {
   expect groups_of(["| | M | 100 | 0 | 32 | 0", "| M | | 100 | 0 | 32 | 0"] + outlets) == []
+}
+
+// A reading and its uncertainty. It's off by up to two deviations, and now and then it's exact.
+fn scattered(edit rng: random.Rng, truth: F64, deviation: F64) -> (Text, Text) {
+  if rng.below(10) == 0 { return (truth.to_fixed(6), "exact") }
+  (max(0.0, truth + deviation * (4.0 * rng.float() - 2.0)).to_fixed(1), deviation.to_fixed(2))
+}
+
+// Few streams are metered and most are assayed, which leaves blank streams with narrow grades.
+fn scattered_sheet(streams: [TrueStream], seed: u64) -> Sheet {
+  var rng = random.new(seed +% 1), sheet = Sheet()
+  for stream in streams {
+    var typed = Typed { from: made_up.name_of(stream.from), to: made_up.name_of(stream.to) }
+    if rng.below(3) == 0 {
+      deviation = F64(stream.solids) * [0.01, 0.05, 0.2][rng.below(3)]
+      (typed.flow, typed.flow_uncertainty) = scattered(edit rng, F64(stream.solids), deviation)
+    }
+
+    if rng.below(8) > 0 {
+      deviation = if typed.flow == "" { 0.15 } else { [0.5, 2.0, 5.0][rng.below(3)] }
+      (typed.grade, typed.grade_uncertainty) = scattered(edit rng, stream.grade(), deviation)
+    }
+
+    sheet.add(typed)
+  }
+
+  sheet
+}
+
+// Whether each true figure is within two deviations of the row's, going by the row's text alone.
+fn allows(row: Row, truth: TrueStream) -> Bool {
+  is_near(row.flow, F64(truth.solids))
+    and is_near(row.grade, truth.grade())
+    and is_near(row.phosphate, F64(truth.phosphate) / 100.0)
+}
+
+fn is_near(cell: Balanced, truth: F64) -> Bool {
+  shown = cell.text.to_float() else return true
+  (shown - truth).abs() <= 2.0 * (cell.deviation.to_float() else 0.0) + 1e-6
+}
+
+test "no blend is bad while the true figures are within two deviations of those shown" {
+  set_time_limit(120s)
+  var checked = 0
+  for seed in 0..4000 {
+    streams = made_up.true_plant(u64(seed))
+    sheet = scattered_sheet(streams, u64(seed))
+    :balanced(balance) = Outcome.of(Plant.of(sheet)) else continue
+    if not rows.rows_of(sheet, balance.ledger).all(it => allows(it, streams[it.id - 1])) {
+      continue
+    }
+
+    expect balance.bad_blends == []
+    checked += 1
+  }
+
+  expect checked > 2000
+}
+
+// A splitter can balance just if its feed's grade can lie among its outlets'. These grades are in
+// twentieths of a point, so any miss is beyond the last digit.
+test "a splitter of any size is bad just if two deviations can't put its feed among its outlets" {
+  set_time_limit(120s)
+  var bad = 0
+  for seed in 0..2000 {
+    var rng = random.new(u64(seed)), lines = List<Text>(), spans = List<(Int, Int)>()
+    flow = ["", "0.5", "8", "150", "1000", "900000000"][rng.below(6)]
+    for at in 0..4 + rng.below(3) {
+      (grade, deviation) =
+        (if at == 0 { 440 + rng.below(80) } else { 475 + rng.below(10) }, rng.below(8))
+      start = if at == 0 { "| | M | {flow} | {rng.below(3)}%" } else { "| M | | |" }
+      lines.push(
+        "{start} | {(F64(grade) / 20.0).to_fixed(2)} | {(F64(deviation) / 20.0).to_fixed(2)}"
+      )
+      spans.push((grade - 2 * deviation, grade + 2 * deviation))
+    }
+
+    (low, high) = spans[0]
+    is_bad = spans[1..].all(span => span.1 < low) or spans[1..].all(span => span.0 > high)
+    expect groups_of(lines.map(line => line[..])).is_empty() != is_bad
+    if is_bad { bad += 1 }
+  }
+
+  expect 500 < bad < 1500
 }
