@@ -39,7 +39,7 @@ balance is only tested.**
 | A stream that the measurements can't determine stays blank. | In a balance, a flow's cell is empty just if the fit marks it as undetermined. A grade's is empty if it wasn't read and the fit doesn't determine it. | Deciding what's determined. It's compared with exact arithmetic on thousands of made-up plants, some with every assay alike. |
 | Grades and headlines agree with the flows. | A row's grade, the recovery, the mass yield, the feed and product grades and each outlet's share are what the flows in the table give, but for one in the last digit of each figure. That's only where none of those flows is blank. | That a headline is there when it can be known, and the ± figures. A headline that rests on blank flows is checked against their hidden values, but more loosely. |
 | No machines are called short that aren't. | The machines that a note is written for have a gap in the figures shown, and no way of filling the blanks with zero or more balances them all. | The note's words, and that each machine named has a part in the gap. |
-| A balance that's impossible is reported, within the limits below. | The verdict is a warning if machines were found short or with a bad blend, a flow shows below zero, or a stream's grade, any of the four headlines or an outlet's share shows outside 0% to 100%. | Finding every shortfall, which is compared with trying every group of machines in 1,500 made-up plants. Finding a bad blend, and that one that's found is real. That a note gives the cause. |
+| A balance that's impossible is reported, within the limits below. | The verdict is a warning if machines were found short or with a bad blend, a flow shows below zero, or a stream's grade, any of the four headlines or an outlet's share shows outside 0% to 100%. | Finding every shortfall, which is compared with trying every group of machines in 1,500 made-up plants. Finding a bad blend, and that none is found where figures within two deviations would balance, in thousands of made-up plants with scatter. That a note gives the cause. |
 | The suspect is the likeliest faulty reading. | The search gives its trials only once every reading has one, and only for the plant that's shown. The list is in their order. No reading is accused while another's trial lowers the misfit by over 2 more, or if there's no balance without it. One that's within 2 of the best is named too, unless its absence makes the plant impossible. | Each trial's figures, when to accuse at all, and edits that are made during the search. |
 
 The first two rules are proved in one piece, from the sheet to the table's text, in `rules/promises.stet`.
@@ -63,10 +63,13 @@ adjustments are the smallest, against answers worked out by hand and plants whos
   many they are, and that's impossible too. The gap has to be there both before and after rounding, so
   one of about the last digit or less may pass.
 - **A bad blend is impossible too.** That's when blank streams could carry the solids or the P₂O₅, but not
-  both, as with a feed at 32% and three unmetered outlets at 30%, 10% and 5%. A blank stream may have any
-  grade up to 100%, or one within two deviations of the grade that's shown. So a smaller miss still
-  passes, as it has to for a splitter's assays. The note comes only if there's no other, and names all
-  the machines that those blank streams join.
+  both, as with a feed at 33% and three unmetered outlets at 30%, 10% and 5%. It's bad only if its
+  machines can't balance even when every flow, of solids or P₂O₅, and every grade that's shown at them
+  may be off by up to two of its shown deviations. Exact and held readings get none. Flows stay zero or
+  more, and grades within 0% to 100%. **So a smaller miss passes,** as may one of about the last digit
+  more for each stream that shows a flow. No figure changes for that leeway. Where no flow shows above 0,
+  some ore has to enter. The note comes only if there's no other, and names all the machines that those
+  blank streams join.
 - **A line that's shut carries nothing.** If flows of 0 cut streams off from every feed or every outlet,
   they're deduced as 0, and a note says so. If a meter reads one of them above 0, or it's part of a loop,
   whichever fits better is kept. A dead meter that nothing else checks looks the same.

@@ -48,7 +48,7 @@ pub fn Outcome.of(plant: Plant) -> Outcome {
     cross_checks: fit.cross_checks(),
     headlines,
     shortfalls,
-    bad_blends: blending.impossible_groups(ledger, fit),
+    bad_blends: blending.impossible_groups(ledger),
   })
 }
 

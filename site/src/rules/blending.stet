@@ -1,24 +1,20 @@
 // Finds the machines whose blank streams can't carry both the solids and the phosphate, though they
-// might carry either. Each such stream is taken as a blend of its leanest likely ore and its
-// richest, and neither part may be less than nothing.
+// might carry either, even if every figure that's shown at them is off by up to its leeway. Each
+// stream is taken as a blend of its leanest likely ore and its richest, and neither part may be
+// less than nothing.
 import graph
 import ./estimator { Equation, Term }
-import ./figure
-import ./fit { Fit }
+import ./figure { Figure }
 import ./ledger { Ledger, Line }
 import ./simplex
 import ./unknowns { Material }
 
-// Scatter alone often puts a splitter's feed a little above or below all of its outlets. So a
-// blank stream's grade may be this many deviations from the one that's shown.
-const leeway = 2.0
-
-// The fit's own error is below this share of the largest flow.
+// The error of floats is below this share of the largest flow.
 const doubt = 1e-7
 
 // Each group is all the machines that its blank streams join.
-pub fn impossible_groups(checked: Ledger, fit: Fit) -> List<List<Size>> {
-  groups_in(checked).filter(machines => is_impossible(checked, fit, machines))
+pub fn impossible_groups(checked: Ledger) -> List<List<Size>> {
+  groups_in(checked).filter(machines => is_impossible(checked, machines))
 }
 
 fn groups_in(checked: Ledger) -> List<List<Size>> {
@@ -38,90 +34,101 @@ fn has_blank(checked: Ledger, line: Line) -> Bool {
   Material.all.any(material => checked.figure(line, material) is none)
 }
 
-// A stream at one of a group's machines. It has the flows that are shown, before their rounding.
-data Stream { line: Line, solids: F64?, phosphate: F64? }
+// The first unknowns are each stream's tons of lean ore and of rich. Any others are spare.
+type Demands { equations: List<Equation> = [], unknowns: Size }
 
-fn is_impossible(checked: Ledger, fit: Fit, machines: [Size]) -> Bool {
-  var streams = List<Stream>()
-  for at, line in checked.lines {
-    if not (machines.has(line.link.from) or machines.has(line.link.to)) { continue }
-    streams.push(Stream {
-      line,
-      solids: fit.tons(at, :solids)?.value,
-      phosphate: fit.tons(at, :phosphate)?.value,
-    })
-  }
-
-  digit = 1.0 / F64(figure.units_in_one(checked.decimals))
-  var equations = balances(streams, machines), largest = 0.0
-  for stream in streams { largest = max(largest, (stream.solids else 0.0).abs()) }
-  if largest < digit / 2.0 { equations.extend(some_feed(streams, machines, 1e6 * digit)) }
-  slack = F64(streams.size) * (digit + doubt * largest)
-  simplex.must_miss(equations, 2 * streams.size, slack)
-}
-
-// Each machine balances, and a stream that shows just one of its flows has that one.
-fn balances(streams: [Stream], machines: [Size]) -> List<Equation> {
-  var equations = List<Equation>()
+fn is_impossible(checked: Ledger, machines: [Size]) -> Bool {
+  lines = checked.lines.filter(line => machines.has(line.link.from) or machines.has(line.link.to))
+  var demands = Demands { unknowns: 2 * lines.size }
   for material in Material.all {
-    for machine in machines {
-      var balance = Equation { terms: [], value: 0.0, deviation: 0.0 }
-      for at, stream in streams {
-        direction = F64(stream.line.link.direction_at(machine))
-        if stream.solids is not none and stream.phosphate is not none {
-          balance.value -= direction * (stream.tons(material) else panic("both are shown"))
-        } else if direction != 0.0 {
-          balance.terms.extend(stream.blend(at, material, direction))
-        }
-      }
+    for machine in machines { demands.equate(net_inflow(lines, machine, material), 0.0) }
+  }
 
-      equations.push(balance)
-    }
+  // With assays alone, no flow at all would always balance, so some ore has to enter. Any amount
+  // stands for a trickle, beside which a flow that may be above 0 at all has no limit.
+  digit = 1.0 / F64(figure.units_in_one(checked.decimals))
+  flows = lines.map(line => Material.all.filter_map(material => checked.figure(line, material)))
+  is_unscaled = flows.all(shown => shown.all(flow => flow.units == 0))
+  if is_unscaled and blank_feed(checked, lines, machines) is some(feed) {
+    demands.equate(feed, 1e6 * digit)
+  }
 
-    for at, stream in streams {
-      if (stream.solids is none) != (stream.phosphate is none)
-          and stream.tons(material) is some(value) {
-        equations.push(Equation { terms: stream.blend(at, material, 1.0), value, deviation: 0.0 })
-      }
+  for at, line in lines {
+    if is_unscaled and flows[at].any(flow => flow.leeway() > 0.0) { continue }
+    for material in Material.all {
+      (least, most) = likely_range(checked.figure(line, material) else continue)
+      demands.limit(carried(line, at, material), least, most)
     }
   }
 
-  equations
+  // Rounding may have put each stream that shows a flow out by the last digit.
+  var largest = 0.0
+  for equation in demands.equations { largest = max(largest, equation.value.abs()) }
+  slack =
+    F64(flows.count(shown => not shown.is_empty())) * digit + F64(lines.size) * doubt * largest
+  simplex.must_miss(demands.equations, demands.unknowns, slack)
 }
 
-// With assays alone, no flow at all would always balance. So some ore has to enter, if the blank
-// streams give it a way in and a way out.
-fn some_feed(streams: [Stream], machines: [Size], tons: F64) -> List<Equation> {
+fn Demands.equate(edit self, terms: [Term], value: F64) {
+  @equations.push(Equation { terms, value, deviation: 0.0 })
+}
+
+// Two spare unknowns are how far the sum is above its least, and below its most.
+fn Demands.limit(edit self, terms: [Term], least: F64, most: F64) {
+  above = Term { unknown: @unknowns, factor: 1.0 }
+  below = Term { unknown: @unknowns + 1, factor: 1.0 }
+  @unknowns += 2
+  @equate(terms + [below], most)
+  @equate([above, below], most - least)
+}
+
+fn net_inflow(lines: [Line], machine: Size, material: Material) -> List<Term> {
+  var terms = List<Term>()
+  for at, line in lines {
+    direction = line.link.direction_at(machine)
+    if direction != 0 {
+      terms.extend(carried(line, at, material, factor: F64(direction)))
+    }
+  }
+
+  terms
+}
+
+// The solids that enter by blank streams, if those give them a way in and a way out.
+fn blank_feed(checked: Ledger, lines: [Line], machines: [Size]) -> List<Term>? {
   var terms = List<Term>(), can_leave = false
-  for at, stream in streams {
-    if stream.solids is not none { continue }
-    if not machines.has(stream.line.link.from) { terms.extend(stream.blend(at, :solids, 1.0)) }
-    if not machines.has(stream.line.link.to) { can_leave = true }
+  for at, line in lines {
+    if checked.figure(line, :solids) is not none { continue }
+    if not machines.has(line.link.from) { terms.extend(carried(line, at, :solids)) }
+    if not machines.has(line.link.to) { can_leave = true }
   }
 
-  if terms.is_empty() or not can_leave { return [] }
-  [Equation { terms, value: tons, deviation: 0.0 }]
+  if terms.is_empty() or not can_leave { none } else { terms }
 }
 
-fn Stream.tons(self, material: Material) -> F64? {
-  match material {
-    :solids => @solids
-    :phosphate => @phosphate
-  }
-}
-
-// What the stream carries, where its two unknowns are its tons of lean ore and of rich.
-fn Stream.blend(self, at: Size, material: Material, factor: F64) -> List<Term> {
-  (lean, rich) = if material == :solids { (1.0, 1.0) } else { @likely_shares() }
+fn carried(line: Line, at: Size, material: Material, factor: F64 = 1.0) -> List<Term> {
+  (lean, rich) = if material == :solids { (1.0, 1.0) } else { likely_shares(line) }
   [
     Term { unknown: 2 * at, factor: factor * lean },
     Term { unknown: 2 * at + 1, factor: factor * rich },
   ]
 }
 
-// The least and the most of its solids that could be phosphate. A grade may have been rounded too.
-fn Stream.likely_shares(self) -> (F64, F64) {
-  grade = @line.grade else return (0.0, 1.0)
-  spread = leeway * grade.deviation + 0.01
-  (max(0.0, grade.value() - spread) / 100.0, min(100.0, grade.value() + spread) / 100.0)
+// The least and the most of a stream's solids that could be phosphate.
+fn likely_shares(line: Line) -> (F64, F64) {
+  grade = line.grade else return (0.0, 1.0)
+
+  // Any grade but an exact one may have been rounded too.
+  digit = if line.link.grade?.is_exact == true {
+    0.0
+  } else {
+    1.0 / F64(figure.units_in_one(grade.decimals))
+  }
+
+  (least, most) = likely_range(grade)
+  (max(0.0, least - digit) / 100.0, min(100.0, most + digit) / 100.0)
+}
+
+fn likely_range(shown: Figure) -> (F64, F64) {
+  (shown.value() - shown.leeway(), shown.value() + shown.leeway())
 }

@@ -13,8 +13,8 @@ fn groups_of(lines: [Str]) -> List<Text> {
 
 const outlets: List<Str> = ["| M | | | | 30 | 0.5", "| M | | | | 10 | 0.5", "| M | | | | 5 | 0.5"]
 
-test "a feed may be up to two deviations beyond its richest outlet or its leanest" {
-  for (grade, is_bad) in [("30.9", false), ("31.2", true), ("4.1", false), ("3.8", true)] {
+test "a feed and its richest outlet, or its leanest, may each be two deviations off" {
+  for (grade, is_bad) in [("32", false), ("32.1", true), ("3", false), ("2.9", true)] {
     feed = "| | M | 1000 | 1 | {grade}"
     expect groups_of([feed[..]] + outlets).is_empty() != is_bad
   }
@@ -26,12 +26,38 @@ test "blank streams can't carry more phosphate than solids" {
 }
 
 test "a machine that no blank stream joins to the others isn't named" {
-  others: List<Str> = ["| | L | 1200 | 1 | 30", "| L |", "| L |", "| L | K | 1000 | 1 | 32"]
+  others: List<Str> = ["| | L | 1200 | 1 | 30", "| L |", "| L |", "| L | K | 1000 | 1 | 33"]
   expect groups_of(others + ["| K | M", "| K | M"] + outlets) == ["K M"]
 }
 
 test "blanks that come to exactly zero are possible, whatever their grades" {
   expect groups_of(["| | M | 100 | 0 | 32 | 0", "| M | | 100 | 0 | 32 | 0"] + outlets) == []
+}
+
+test "a meter may be two deviations off, and no more" {
+  // The blanks carry 5% at the least, so 20% of 1,000 t/h can give only 500 t/h at 35%.
+  for (flow, is_bad) in [("520 | 10", false), ("522 | 10", true), ("502 | exact", true)] {
+    metered: List<Str> = ["| | M | 1000 | 0 | 20 | 0", "| M | | {flow} | 35 | 0"]
+    blanks: List<Str> = ["| M | | | | 5 | 0", "| M | | | | 8 | 0", "| M | | | | 9 | 0"]
+    expect groups_of(metered + blanks).is_empty() != is_bad
+  }
+}
+
+test "a meter at 0 may hide a trickle unless it's held, but never runs backward" {
+  // Ore at 40% would have to leave, to make up for outlets that are all leaner than the feed.
+  for (stream, is_bad) in [
+    ("| M | | 0 | 3", false), ("| M | | 0 | 5%", true), ("| | M | 0 | 30", true),
+  ] {
+    for flow in ["", "10"] {
+      lines: List<Text> = ["| | M | {flow} | 0 | 34", "{stream} | 40 | 0"]
+      expect groups_of(lines.map(line => line[..]) + outlets).is_empty() != is_bad
+    }
+  }
+}
+
+test "a vague assay doesn't let a stream carry less than no phosphate" {
+  lines: List<Str> = ["| | M | 100 | 0 | 2 | 0", "| M | | 50 | 0 | 1 | 30"]
+  expect groups_of(lines + ["| M | | | | 6 | 0", "| M | | | | 8 | 0", "| M | | | | 9 | 0"]) == ["M"]
 }
 
 // A reading and its uncertainty. It's off by up to two deviations, and now and then it's exact.
@@ -107,6 +133,12 @@ test "a splitter of any size is bad just if two deviations can't put its feed am
         "{start} | {(F64(grade) / 20.0).to_fixed(2)} | {(F64(deviation) / 20.0).to_fixed(2)}"
       )
       spans.push((grade - 2 * deviation, grade + 2 * deviation))
+    }
+
+    // If every outlet has the same assay, the search may find no balance to judge.
+    if Outcome.of(helpers.plant_of(lines.map(line => line[..]))) is :unsettled(_) {
+      expect Set.of(spans[1..].map(span => span.0 + span.1)).size == 1
+      continue
     }
 
     (low, high) = spans[0]

@@ -53,6 +53,11 @@ pub fn Figure.text(self) -> Text {
 
 pub fn Figure.deviation_text(self) -> Text { @deviation.to_fixed(@decimals) }
 
+// How far scatter alone may have put it from the truth, which is two deviations as they're shown.
+pub fn Figure.leeway(self) -> F64 {
+  2.0 * (@deviation_text().to_float() else panic("a deviation is written as a number"))
+}
+
 // Whether a cell has all of this figure's digits and nothing else, or is empty if there's none.
 pub spec fn spells(cell: [u8], found: Figure?) -> Bool {
   cell == if found is some(figure) { fixed_point_text(figure.units, figure.decimals) } else { [] }
