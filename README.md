@@ -58,7 +58,9 @@ adjustments are the smallest, against answers worked out by hand and plants whos
 - **Flows are rounded up or down so that they add up,** and one may not be the nearest digit.
 - **Impossible figures are reported and not corrected,** such as a negative flow, a grade over 100%, or
   a headline or an outlet's share that shows below 0% or above 100%. Those last get a note only if no
-  stream or shortfall says why the balance is impossible.
+  stream or shortfall says why the balance is impossible. If a stream's solids are below zero by no more
+  than two of their shown deviations, its note adds that scatter alone may explain it, and that measuring
+  that flow well would settle it.
 - **Machines are short** if no way of filling their blank flows with zero or more balances them, however
   many they are, and that's impossible too. The gap has to be there both before and after rounding, so
   one of about the last digit or less may pass.

@@ -178,7 +178,8 @@ fn about_concern(sheet: Sheet, ledger: Ledger, concern: Concern) -> Text {
   proved require if concern is :short(it) { it.shows_in(ledger) }
 
   match concern {
-    :runs_backward(stream) => "{sheet.label_of(stream)} would have to run backward."
+    :runs_backward(stream, false) => "{sheet.label_of(stream)} would have to run backward."
+    :runs_backward(stream, true) => "{sheet.label_of(stream)} would have to run backward. But scatter alone may explain it, and measuring its flow well would settle it."
     :impossible_grade(stream) =>
       "{sheet.label_of(stream)} would need a grade below 0% or above 100%."
     :short(shortfall) => {

@@ -14,7 +14,7 @@ import ./unknowns { Material, term }
 pub type Share = recovery | mass_yield | product_grade | feed_grade | outlet(stream: Int)
 
 pub type Concern =
-  | runs_backward(stream: Int)
+  | runs_backward(stream: Int, may_be_scatter: Bool)
   | impossible_grade(stream: Int)
   | short(Shortfall)
   | below_none(Share)
@@ -95,14 +95,16 @@ pub fn open_without(plant: Plant, readings: [Instrument]) -> List<Int> {
 fn concern_about(ledger: Ledger, line: Line) -> Concern? {
   claim if result is none { runs_forward(ledger, line) and is_in_range(line.grade) }
 
-  solids = ledger.figure(line, :solids)?.units
+  solids = ledger.figure(line, :solids)
   phosphate = ledger.figure(line, :phosphate)?.units else 0
   grade = line.grade?.units else 0
-  if (solids else 0) < 0 { return :runs_backward(line.link.id) }
+  if solids is some(flow) and flow.units < 0 {
+    return :runs_backward(line.link.id, -flow.value() <= flow.leeway())
+  }
 
   // Rounding can put the phosphate one unit above the solids.
   is_too_rich =
-    line.grade?.is_above_100() == true or (solids is some(most) and phosphate > most + 1)
+    line.grade?.is_above_100() == true or (solids is some(most) and phosphate > most.units + 1)
   if is_too_rich or grade < 0 or phosphate < 0 { :impossible_grade(line.link.id) } else { none }
 }
 

@@ -8,7 +8,20 @@ test "a sound plant raises no concern, whatever its blanks" {
 }
 
 test "a deduced flow that's negative runs backward" {
-  expect concerns_of(["a | | M | 100", "b | M | | 120", "c | M |"]) == [Concern.runs_backward(3)]
+  expect concerns_of(["a | | M | 100", "b | M | | 120", "c | M |"])
+    == [Concern.runs_backward(3, false)]
+}
+
+test "scatter may explain a flow that's below zero by up to two deviations, as they're shown" {
+  for (outlet, may_be_scatter) in [
+    ("100.6 | 0.3", true),
+    ("100.7 | 0.3", false),
+    ("100.6 | 0.26", true),
+    ("100.1 | exact", false),
+  ] {
+    lines = ["a | | M | 1000 | exact", "b | M | | {outlet}", "c | M |", "d | M | | 900 | exact"]
+    expect concerns_of(lines.map(line => line[..])) == [Concern.runs_backward(3, may_be_scatter)]
+  }
 }
 
 test "a deduced grade can be too low or too high" {

@@ -80,10 +80,14 @@ test "a conflict is reported with its gap, and no adjusted figure is shown until
   expect column_texts(tab, :balanced_flow)[2] == "exact 320.000"
 }
 
+fn scatter_note(stream: Str) -> Text {
+  "{stream} would have to run backward. But scatter alone may explain it, and measuring its flow well would settle it."
+}
+
 test "an impossible balance isn't passed off as a good one" {
   tab = open_sheet(["A | | M | 300", "B | M | | 320", "C | M |", "D | M | m"])
   expect verdict(tab)[0] == "This balance is impossible"
-  expect notes(tab) == ["C would have to run backward.", "Left out until From and To differ: D."]
+  expect notes(tab) == [scatter_note("C"), "Left out until From and To differ: D."]
 }
 
 fn open_washery(sand: Int, pulp: Int = 1005) -> BrowserTab {
@@ -339,4 +343,27 @@ test "a blend allows for scatter in the meters unless they're exact, and no figu
   exact = open_washer(meters: "exact")
   expect verdict(exact)[0] == "This balance is impossible"
   expect notes(exact) == [blend_note("Washer"), blanks] and recovery(exact) == "66.2%"
+}
+
+fn open_close_grades(sand_flow: Int, slimes_grade: Int) -> BrowserTab {
+  open_table("""
+    Feed,Mine,Washer,1000,2%,24,0.3
+    Sand,Washer,Stock,{sand_flow},2%,31,0.2,yes
+    Oversize,Washer,Dump,,,12,0.5
+    Slimes,Washer,Pond,,,{slimes_grade},0.3
+    """)
+}
+
+test "a stream that runs backward within its scatter is still impossible, but its note says so" {
+  tab = open_close_grades(sand_flow: 580, slimes_grade: 13)
+  expect verdict(tab)[0] == "This balance is impossible" and recovery(tab) == "74.9%"
+  expect column_texts(tab, :balanced_flow)[2] == "deduced -560.0 ±600.2"
+  expect notes(tab) == [scatter_note("Oversize")]
+}
+
+test "a stream that runs backward beyond its scatter gets no such excuse" {
+  tab = open_close_grades(sand_flow: 300, slimes_grade: 18)
+  expect verdict(tab)[0] == "This balance is impossible"
+  expect column_texts(tab, :balanced_flow)[2] == "deduced -350.0 ±82.3"
+  expect notes(tab) == ["Oversize would have to run backward."]
 }
