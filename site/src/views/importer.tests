@@ -1,0 +1,63 @@
+import test_tabs { BrowserTab, css }
+import ../page_helpers { Column, column_texts, open_sheet, open_table, verdict }
+
+with test_tabs
+
+fn typed_row(tab: BrowserTab, row: Size) -> List<Text> {
+  Column.all[..7].map(column => column_texts(tab, column)[row])
+}
+
+// Types a table into the dialog, over a sheet whose one stream is A.
+fn offer(table: Str) -> BrowserTab {
+  tab = open_sheet(["A | | M | 300"])
+  tab.click("Import")
+  tab.type("Cells", table)
+  tab
+}
+
+fn status(tab: BrowserTab) -> Text { tab.texts(css("dialog p[role=status]"))[0] }
+
+const reordered = """
+  Stream,To,From,Flow t/h,P₂O₅ %,Flow ±,P2O5 ±,product
+  Feed,Screen,Mine,1000,24,2%,0.3
+  Undersize,Stock,Screen,600,32,2%,0.3,yes
+  Oversize,Dump,Screen,400,12,2%,0.3
+  """
+
+test "the page's own headings are read in any order" {
+  tab = open_table(reordered)
+  expect typed_row(tab, 0) == ["Feed", "Mine", "Screen", "1000", "2%", "24", "0.3"]
+  expect verdict(tab)[0] == "The readings agree"
+  expect tab.texts(css(".headlines .value")) == ["80.0%", "32.00%", "60.0%", "24.00%"]
+}
+
+test "a heading that's given twice is refused by name" {
+  tab = offer(reordered.replace("Flow ±", "Flow t/h"))
+  expect status(tab) == "The heading “Flow t/h” is given twice."
+  expect tab.is_disabled("Use this table")
+}
+
+const without_uncertainties = """
+  Feed,Mine,Screen,1000,24
+  Undersize,Screen,Stock,600,32
+  Oversize,Screen,Dump
+  """
+
+test "a column that's missing is left blank" {
+  tab = open_table("Stream,From,To,Flow t/h,P2O5 %\n{without_uncertainties}")
+  expect column_texts(tab, :grade) == ["24", "32", ""]
+  expect column_texts(tab, :balanced_flow)[2] == "deduced 400.0 ±58.3"
+  expect column_texts(tab, :balanced_grade)[2].starts_with("deduced 12.00 ")
+
+  // The table shows the usual uncertainty in a blank cell, but an export has it as it's typed.
+  tab.click("Export")
+  exported = tab.downloads()[0].text()
+  expect exported.contains("Screen,1000,,24,,") and exported.contains("Stock,600,,32,,")
+}
+
+test "a known heading in the wrong column is refused, among others that aren't known" {
+  tab = offer("Stream,Source,Destination,Tons,P2O5 %\n{without_uncertainties}")
+  expect status(tab).contains("“P2O5 %” belongs in column 6") and tab.is_disabled("Use this table")
+  tab.click("Cancel")
+  expect column_texts(tab, :name) == ["A"]
+}
