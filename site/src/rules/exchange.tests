@@ -122,3 +122,78 @@ test "no mix of separators, quotes and line breaks in its names spoils an export
     expect read(write(sheet, none), "") == sheet
   }
 }
+
+// Each number could be read in any column of numbers, so nothing but its heading can place it.
+const columns = [
+  ("Stream", "Sand"),
+  ("From", "Screen"),
+  ("To", "Stock"),
+  ("Flow t/h", "60"),
+  ("Flow ±", "2"),
+  ("P2O5 %", "31"),
+  ("P2O5 ±", "0.3"),
+  ("Product", "yes"),
+  ("Set aside", "grade"),
+  ("Balanced t/h", "61"),
+  ("Balanced t/h ±", "1"),
+  ("Balanced P2O5 %", "32"),
+  ("Balanced P2O5 % ±", "0.2"),
+  ("P2O5 t/h", "19"),
+  ("P2O5 t/h ±", "0.4"),
+  ("", "7"),
+  ("", "8"),
+]
+
+fn respelled(heading: Str, way: Int) -> Text {
+  match way {
+    0 => heading.upper_ascii()
+    1 => " {heading.replace(" ", " \u{a0}")}\u{200b}"
+    2 => heading.replace("P2O5", "P₂O₅").replace("e", "é")
+    else => heading
+  }
+}
+
+// The first nine cells that Export writes for a table's one stream.
+fn imported_cells(table: Str) -> List<Text> {
+  lines = write(read(table, ""), none).lines().map(line => "{line}")
+  expect lines.size == 2
+  lines[1].split(',').list()[..9].map(cell => "{cell}")
+}
+
+test "known headings are read as what they say, in any order and spelling, whichever are missing" {
+  for seed in 0..2000 {
+    var rng = random.new(u64(seed))
+    var order =
+      List.filled_by(columns.size, at => at).filter(at => at is 1 | 2 or rng.below(4) < seed % 5)
+    rng.shuffle(edit order)
+    separator = [",", ";", "\t"][rng.below(3)]
+    top = order.map(at => respelled(columns[at].0, rng.below(4))).join(separator)
+    row = order.map(at => columns[at].1).join(separator)
+    expect imported_cells("{top}\n{row}")
+      == List.filled_by(9, at => if order.has(at) { "{columns[at].1}" } else { "" })
+  }
+}
+
+test "among unknown headings, one of the first nine is read as what it says or else refused" {
+  var refused = 0
+  for seed in 0..3000 {
+    var rng = random.new(u64(seed)), order = List.filled_by(3 + rng.below(9), at => at)
+    order.swap(rng.below(order.size), rng.below(order.size))
+    known = rng.below(min(9, order.size))
+    unknown = (known + 1) % order.size
+    named = order.filter(at => at == known or (at != unknown and rng.below(2) == 0))
+    top = order.map(
+      at => respelled(if named.has(at) { columns[at].0 } else { "Other {at}" }, rng.below(4))
+    )
+    table = "{top.join(",")}\n{columns[..order.size].map(it => it.1).join(",")}"
+    if named.all(at => at >= 9 or order[at] == at) {
+      cells = imported_cells(table)
+      expect named.all(at => at >= 9 or cells[at] == columns[at].1)
+    } else {
+      expect read(table, "") fails _
+      refused += 1
+    }
+  }
+
+  expect 500 < refused < 2500
+}
