@@ -1,17 +1,11 @@
 // A sheet as a table for a spreadsheet, and back.
 import csv
 import ./entry { FlowText, FlowUncertaintyText, GradeText, GradeUncertaintyText }
+import ./headings
 import ./ledger { Ledger }
 import ./plant
 import ./rows { Row }
 import ./sheet { Instrument, Quantity, Sheet, Stream, Typed }
-
-// A table is read by position, and only up to "Set aside". The results are worked out afresh.
-const headings: List<Text> = [
-  "Stream", "From", "To", "Flow t/h", "Flow ±", "P2O5 %", "P2O5 ±", "Product", "Set aside",
-  "Balanced t/h", "Balanced t/h ±", "Balanced P2O5 %", "Balanced P2O5 % ±", "P2O5 t/h",
-  "P2O5 t/h ±",
-]
 
 pub type Unreadable =
   | no_streams
@@ -19,10 +13,13 @@ pub type Unreadable =
   | too_few_columns(line: Int)
   | broken_quotes(line: Int)
   | bad_cell(line: Int, heading: Text, text: Text)
+  | repeated_heading(Text)
+  // These columns count from 1.
+  | misplaced_heading(heading: Text, found_in: Int, belongs_in: Int)
 
 pub fn write(sheet: Sheet, ledger: Ledger?) -> Text {
   var writer = csv.Writer.for_people(',')
-  writer.write_row(headings)
+  writer.write_row(headings.all)
   for at, row in rows.rows_of(sheet, ledger) { writer.write_row(cells_of(sheet.streams[at], row)) }
 
   // Excel needs this mark to read the file as UTF-8.
@@ -47,16 +44,23 @@ fn cells_of(stream: Stream, row: Row) -> List<Text> {
   cells + [row.flow, row.grade, row.phosphate].flat_map(result => [result.text, result.deviation])
 }
 
-// One row of a table, with a cell for every heading.
 data Record { line: Int, cells: List<Text> }
+
+// A row may leave off its last cells.
+fn Record.cell(self, column: Size) -> Text { @cells.get(column) else "" }
+
+// The cells in these columns, with a blank for each column that's missing.
+fn Record.picking(self, columns: [Int?]) -> Record {
+  Record { line: @line, cells: columns.map(column => column.map(at => @cell(at)) else "") }
+}
 
 // Reads all of a table or none of it. Its cells may be split by commas, semicolons or tabs.
 pub fn read(text: Str, title: Str) -> Sheet fails Unreadable {
   records = records_in(text)
-  machines = machines_in(records)
+  first = records.first() else fail Unreadable.no_streams
+  streams = if headings.are_enough(first.cells) { by_heading(records) } else { by_order(records) }
   var table = Sheet(title: title)
-  for record in records {
-    if table.streams.is_empty() and is_heading(record.cells, machines) { continue }
+  for record in streams {
     if table.is_full() { fail Unreadable.too_many_streams }
     add_row(edit table, record.cells, record.line)
   }
@@ -67,40 +71,113 @@ pub fn read(text: Str, title: Str) -> Sheet fails Unreadable {
 
 fn records_in(text: Str) -> List<Record> fails Unreadable {
   var reader = csv.reader(text, separator_in(text)), records = List<Record>()
-  while reader.next() catch error { fail Unreadable.broken_quotes(error.line) } {
-    var cells = reader.row.map(cell => csv.unescape_formula(cell))
-    if cells.all(cell => cell.is_blank()) { continue }
-    if cells.size < 3 { fail Unreadable.too_few_columns(reader.line) }
-    cells.grow_by(max(0, headings.size - cells.size), "")
-    records.push(Record { line: reader.line, cells })
-  }
-
+  while next_record(edit reader) is some(record) { records.push(record) }
   records
 }
 
-// An export is known by its headings, since the names in it could mislead a guess.
+fn next_record(edit reader: csv.Reader) -> Record? fails Unreadable {
+  while reader.next() catch error { fail Unreadable.broken_quotes(error.line) } {
+    cells = reader.row.map(cell => csv.unescape_formula(cell))
+    if not cells.all(cell => cell.is_blank()) { return Record { line: reader.line, cells } }
+  }
+
+  none
+}
+
+const separators: List<csv.Separator> = [',', ';', '\t']
+
+// Known headings settle it, since the names under them could mislead a guess.
 fn separator_in(text: Str) -> csv.Separator {
-  first_line = text.cut('\n').0
-  if first_line.contains(headings[..3].join(",")) { return ',' }
-  if first_line.has('\t') { '\t' } else { csv.guess_separator(text) }
+  for separator in separators {
+    var reader = csv.reader(text, separator)
+    first = next_record(edit reader) catch _ { continue }
+    if first is some(record) and headings.have_from_and_to(record.cells) { return separator }
+  }
+
+  if text.cut('\n').0.has('\t') { '\t' } else { csv.guess_separator(text) }
+}
+
+// The rows that are streams, with their cells put in Export's order.
+fn by_heading(records: [Record]) -> List<Record> fails Unreadable {
+  named = records[0].cells.map(cell => headings.column_of(cell))
+  for column, heading in headings.all {
+    if named.count(it => it == column) > 1 { fail Unreadable.repeated_heading(heading) }
+  }
+
+  // If From and To come first, a row needs no third cell.
+  need_cells(records, if headings.have_from_and_to(records[0].cells[..2]) { 2 } else { 3 })
+  columns = List.filled_by(headings.columns_read, column => named.find_where(it => it == column))
+  body = records[1..].map(record => record.picking(columns))
+
+  // There may be a row of units under the headings.
+  machines = machines_in(body)
+  body[(body.find_where(record => not has_only_words(record, machines)) else body.size)..]
+}
+
+// The rows that are streams, so long as no heading says that they're in another order.
+fn by_order(records: [Record]) -> List<Record> fails Unreadable {
+  need_cells(records, 3)
+  top = count_heading_rows(records)
+  for at, record in records {
+    // A title passes for a stream, so the headings may come after one.
+    if at < top or headings.have_from_and_to(record.cells) { check_order(record) }
+  }
+
+  columns = List.filled_by(headings.columns_read, column => some(column))
+  records[top..].map(record => record.picking(columns))
+}
+
+fn count_heading_rows(records: [Record]) -> Size {
+  machines = machines_in(records)
+  for at, record in records {
+    is_heading = headings.have_from_and_to(record.cells)
+      or has_only_words(record, machines)
+      or (at == 0 and has_known_heading(record, machines))
+    if not is_heading { return at }
+  }
+
+  records.size
+}
+
+fn need_cells(records: [Record], least: Int) fails Unreadable {
+  for record in records {
+    if record.cells.size < least { fail Unreadable.too_few_columns(record.line) }
+  }
+}
+
+fn check_order(record: Record) fails Unreadable {
+  for at, cell in record.cells {
+    if headings.column_of(cell) is some(column)
+        and column < headings.columns_read
+        and column != at {
+      fail Unreadable.misplaced_heading(headings.all[column], at + 1, column + 1)
+    }
+  }
 }
 
 // The keys of the names that are under both From and To.
 fn machines_in(records: [Record]) -> Set<Text> {
-  sources = Set.of(records.map(record => plant.name_key(record.cells[1])))
-  destinations = records.map(record => plant.name_key(record.cells[2]))
+  sources = Set.of(records.map(record => plant.name_key(record.cell(1))))
+  destinations = records.map(record => plant.name_key(record.cell(2)))
   Set.of(destinations.filter(name => name != "" and sources.has(name)))
 }
 
 // Headings may be in any language, so they're known by having words where the flow and its
-// uncertainty go. A stream may have "n/a" there too, but it also has a reading or meets a machine.
-fn is_heading(cells: [Text], machines: Set<Text>) -> Bool {
-  (from, to) = (plant.name_key(cells[1]), plant.name_key(cells[2]))
-  if from == "from" and to == "to" { return true }
+// uncertainty go. A stream may have "n/a" there too.
+fn has_only_words(record: Record, machines: Set<Text>) -> Bool {
+  [3, 4].all(at => not record.cell(at).is_blank()) and not is_plainly_a_stream(record, machines)
+}
 
-  cells[3..5].all(cell => not cell.is_blank())
-    and cells[3..7].all(cell => entry.read_uncertainty(cell) is none)
-    and not (machines.has(from) or machines.has(to))
+// A stream or its outlet may be called "Product" too.
+fn has_known_heading(record: Record, machines: Set<Text>) -> Bool {
+  record.cells.any(cell => headings.column_of(cell) is not none)
+    and not is_plainly_a_stream(record, machines)
+}
+
+// It has a reading, or meets a machine.
+fn is_plainly_a_stream(record: Record, machines: Set<Text>) -> Bool {
+  [3, 4, 5, 6].any(at => entry.read_uncertainty(record.cell(at)) is not none)
+    or [1, 2].any(at => machines.has(plant.name_key(record.cell(at))))
 }
 
 fn add_row(edit table: Sheet, cells: [Text], line: Int) {
@@ -130,7 +207,7 @@ table named_aside(cell: Str) -> List<Quantity> {
 }
 
 fn bad_cell(cells: [Text], column: Size, line: Int) -> Unreadable {
-  :bad_cell(line, headings[column], cells[column].trim())
+  :bad_cell(line, headings.all[column], cells[column].trim())
 }
 
 pub fn Unreadable.explanation(self) -> Text {
@@ -141,5 +218,7 @@ pub fn Unreadable.explanation(self) -> Text {
     :broken_quotes(line) => "Line {line} has a quotation mark out of place."
     :bad_cell(line, heading, text) =>
       "Line {line} has “{text}” under {heading}, which can't be read there."
+    :repeated_heading(heading) => "The heading “{heading}” is given twice."
+    :misplaced_heading(heading, found_in, belongs_in) => "“{heading}” belongs in column {belongs_in}, but it's in column {found_in}. Move it there, or start with a row of only this page's headings, with From and To among them."
   }
 }

@@ -43,11 +43,8 @@ test "rows copied from a French spreadsheet are read, with or without headings" 
 
 test "a table that can't be read says where" {
   expect read("a,x,y,n/a,2%", "") fails Unreadable.bad_cell(1, "Flow t/h", "n/a")
-  expect read("Stream,From,To\na,x,y,5\nb,y,z,5,1,20,2%", "") fails Unreadable.bad_cell(
-    3,
-    "P2O5 ±",
-    "2%",
-  )
+  table = "Stream,From,To,Flow t/h,Flow ±,P2O5 %,P2O5 ±\na,x,y,5\nb,y,z,5,1,20,2%"
+  expect read(table, "") fails Unreadable.bad_cell(3, "P2O5 ±", "2%")
   expect read("a,x,y\n\"b,y,z", "") fails Unreadable.broken_quotes(_)
   expect read("Dear Salma", "") fails Unreadable.too_few_columns(1)
   expect read(" \n", "") fails Unreadable.no_streams
@@ -65,14 +62,15 @@ test "a first stream with dashes for its flow is reported, and not taken for the
 
 const heading_rows = [
   "",
-  "Stream,From,To\n",
+  "Stream,From,To,Flow t/h,Flow ±,P2O5 %,P2O5 ±\n",
+  "Name,From,To\n",
   "Stream,Source,Destination,Flow,Error,P2O5 %,Error\n",
   "Flux,De,Vers,Débit,Écart,Teneur,Écart\n,,,t/h,%,%,points\n",
 ]
 
 test "a table is read whole if its readings are numbers or blank, and is refused otherwise" {
   for seed in 0..2000 {
-    var rng = random.new(u64(seed)), table = "{heading_rows[seed % 4]}", is_readable = true
+    var rng = random.new(u64(seed)), table = "{heading_rows[seed % 5]}", is_readable = true
     streams = made_up.true_plant(u64(seed), max_machines: 3)
     for at, stream in streams {
       choices: List<Text> = if at < seed % 3 { ["-", "n/a", "12 t", "5"] } else { ["", "5"] }
@@ -196,4 +194,37 @@ test "among unknown headings, one of the first nine is read as what it says or e
   }
 
   expect 500 < refused < 2500
+}
+
+test "a refusal names the heading, however it's spelled, and the column where it belongs" {
+  expect read("From,To,p₂o₅ t/h,P2O5 T/H\nx,y", "") fails Unreadable.repeated_heading("P2O5 t/h")
+  expect read("Name,to,from\na,x,y", "") fails Unreadable.misplaced_heading("To", 2, 3)
+  expect read("Stream,From,Flow t/h\na,x,5", "") fails Unreadable.misplaced_heading(
+    "Flow t/h",
+    3,
+    4,
+  )
+}
+
+test "a misplaced heading is refused under a title, or under other headings" {
+  top = each("Night shift,,", "Flux,Vers,De,Débit,Écart")
+  expect read("{top}\nStream,To,From\na,x,y", "") fails Unreadable.misplaced_heading("To", 2, 3)
+}
+
+test "a first stream isn't taken for headings because it or its outlet is called Product" {
+  for first in ["Product,Cell,Stock", "Sand,Cell,Product", "Product,Pile,Product,60"] {
+    expect read("{first}\nFeed,Mine,Cell", "").streams.size == 2
+  }
+
+  for top in ["Stream,From,To", "Stream,Source,Destination"] {
+    expect read("{top}\nProduct,Pile,Stock", "") == sheet_of(["Product | Pile | Stock"])
+  }
+}
+
+test "under known headings, a row of units is passed over, and a bad row is reported" {
+  top = "Flow ±;Flow t/h;To;From\n%;t/h;;\n"
+  expect read(top + "2%;412,5;y;x;a, b, c, d, e, f", "") == sheet_of(["| x | y | 412,5 | 2%"])
+  expect read(top + "2%;lots;y;x", "") fails Unreadable.bad_cell(3, "Flow t/h", "lots")
+  expect read(top + "Signed by Salma", "") fails Unreadable.too_few_columns(3)
+  expect read(top, "") fails Unreadable.no_streams
 }

@@ -2,6 +2,7 @@
 import uploads
 import widgets/dialog
 import ../rules/exchange
+import ../rules/headings
 import ../rules/sheet { Sheet }
 import ../workbook
 
@@ -49,7 +50,10 @@ pub view Importer(on.close) {
     <form on.submit={accept()}>
       <h2>"Import a table"</h2>
       <p class="muted">
-        "Paste cells from a spreadsheet, or choose a CSV file. The columns are stream, from, to, flow, its uncertainty, P₂O₅ % and its uncertainty. This takes the place of the sheet that's open."
+        "Paste cells from a spreadsheet, or choose a CSV file. This takes the place of the sheet that's open."
+      </p>
+      <p class="muted">
+        "The columns are {headings.all[..headings.columns_read].join(", ")}. If the first row has From and To, and only headings that Export writes, they may come in any order, once each. Any other table is read in the order above, and is refused if one of those headings is in the wrong column."
       </p>
       <uploads.DropZone on.files={load(value)}>
         <textarea

@@ -1,0 +1,27 @@
+// The headings that Export writes, which are the only ones that Import knows.
+import ./plant
+
+pub const all: List<Text> = [
+  "Stream", "From", "To", "Flow t/h", "Flow ±", "P2O5 %", "P2O5 ±", "Product", "Set aside",
+  "Balanced t/h", "Balanced t/h ±", "Balanced P2O5 %", "Balanced P2O5 % ±", "P2O5 t/h",
+  "P2O5 t/h ±",
+]
+
+// A table is read only up to "Set aside". The results are worked out afresh.
+pub const columns_read = 9
+
+// Headings match as places' names do.
+pub fn key_of(cell: Str) -> Text { plant.name_key(cell).replace("₂", "2").replace("₅", "5") }
+
+// Where Export has this heading, if it's a known one.
+pub fn column_of(cell: Str) -> Size? { all.map(heading => key_of(heading)).find(key_of(cell)) }
+
+pub fn have_from_and_to(cells: [Text]) -> Bool {
+  keys = cells.map(cell => key_of(cell))
+  keys.has("from") and keys.has("to")
+}
+
+// Whether this row says what every column is, so that their order doesn't matter.
+pub fn are_enough(cells: [Text]) -> Bool {
+  have_from_and_to(cells) and cells.all(cell => key_of(cell) == "" or column_of(cell) is not none)
+}
