@@ -95,9 +95,10 @@ adjustments are the smallest, against answers worked out by hand and plants whos
   in any order, and a missing one is blank. Columns of results and those with no heading are ignored. A
   heading that's given twice is refused.
 - **Any other table is read by order:** Stream, From, To, Flow t/h, Flow ±, P2O5 %, P2O5 ±, Product, Set
-  aside. It's refused if one of those nine headings is in the wrong column. No other word is guessed at.
-  A first row is taken for headings if it has From and To. So is one with a known heading, or with words
-  for its flow and uncertainty, unless it has a reading or meets a machine.
+  aside. It's refused if one of those nine headings is in the wrong column. No other word is guessed at,
+  so the dialog shows what each heading's column is taken for. A first row is taken for headings if it
+  has From and To. So is one with a known heading, or with words for its flow and uncertainty, unless it
+  has a reading or meets a machine.
 - **A sheet holds 100 streams.** Trying every reading took about 0.2 s for 30 streams and 14 s for
   100, or about a minute if some split is barely determined. The page can be used meanwhile.
 

@@ -69,6 +69,24 @@ pub fn read(text: Str, title: Str) -> Sheet fails Unreadable {
   table
 }
 
+// What each heading's column is taken for, if the table is read by order.
+pub fn assumptions(text: Str) -> List<Text> fails Unreadable {
+  records = records_in(text)
+  if records.first() is some(first) and headings.are_enough(first.cells) { return [] }
+  top = records[..count_heading_rows(records)]
+  var found = List<Text>()
+  for column in 0..(top.map(record => record.cells.size).max() else 0) {
+    words = top.map(record => record.cell(column)).filter(cell => headings.key_of(cell) != "")
+    heading = words.first() else continue
+    found.push(match headings.meanings.get(column) {
+      some(meaning) => "“{heading.trim()}” is taken for {meaning}."
+      none => "“{heading.trim()}” is ignored."
+    })
+  }
+
+  found
+}
+
 fn records_in(text: Str) -> List<Record> fails Unreadable {
   var reader = csv.reader(text, separator_in(text)), records = List<Record>()
   while next_record(edit reader) is some(record) { records.push(record) }

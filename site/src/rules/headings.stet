@@ -8,7 +8,13 @@ pub const all: List<Text> = [
 ]
 
 // A table is read only up to "Set aside". The results are worked out afresh.
-pub const columns_read = 9
+pub const meanings: List<Text> = [
+  "the stream's name", "where it comes from", "where it goes to", "the flow",
+  "the flow's uncertainty", "the grade", "the grade's uncertainty", "whether it's a product",
+  "the readings that are set aside",
+]
+
+pub const columns_read = meanings.size
 
 // Headings match as places' names do.
 pub fn key_of(cell: Str) -> Text { plant.name_key(cell).replace("₂", "2").replace("₅", "5") }

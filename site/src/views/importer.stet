@@ -9,11 +9,13 @@ import ../workbook
 // A full sheet is a few kilobytes, so anything this large is the wrong file.
 const most_bytes = 1_000_000
 
-type Attempt = waiting | ready(Sheet) | refused(Text)
+type Attempt = waiting | ready(Sheet, assumptions: List<Text>) | refused(Text)
 
 fn attempt_to_read(text: Str, title: Str) -> Attempt {
   if text.is_blank() { return :waiting }
-  :ready(exchange.read(text, title)) catch problem { :refused(problem.explanation()) }
+  :ready(exchange.read(text, title), exchange.assumptions(text)) catch problem {
+    :refused(problem.explanation())
+  }
 }
 
 pub view Importer(on.close) {
@@ -41,7 +43,7 @@ pub view Importer(on.close) {
   }
 
   fn accept() {
-    :ready(imported) = @attempt else return
+    :ready(imported, _) = @attempt else return
     workbook.open(imported)
     on.close()
   }
@@ -68,16 +70,21 @@ pub view Importer(on.close) {
       <p role="status" class.danger={@attempt is :refused(_)}>
         match @attempt {
           :waiting => "A row of headings is optional."
-          :ready(imported) => "Found {imported.streams.size.with_noun("stream", "streams")}."
+          :ready(imported, _) => "Found {imported.streams.size.with_noun("stream", "streams")}."
           :refused(why) => "{why}"
         }
       </p>
+      if @attempt is :ready(_, assumptions) and not assumptions.is_empty() {
+        <ul aria-label="What each column is taken for">
+          for column, assumption in assumptions key column { <li>{assumption}</li> }
+        </ul>
+      }
       <footer>
         <uploads.FileButton accept=".csv,.tsv,.txt" multiple={false} on.files={load(value)}>
           "Choose a file"
         </uploads.FileButton>
         <button type="button" class="ghost end" on.click={on.close()}>"Cancel"</button>
-        <button class="primary" disabled={@attempt is not :ready(_)}>"Use this table"</button>
+        <button class="primary" disabled={@attempt is not :ready(_, _)}>"Use this table"</button>
       </footer>
     </form>
   </dialog.Dialog>

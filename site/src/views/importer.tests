@@ -61,3 +61,39 @@ test "a known heading in the wrong column is refused, among others that aren't k
   tab.click("Cancel")
   expect column_texts(tab, :name) == ["A"]
 }
+
+test "a table that's read by order shows what each heading is taken for, before it's used" {
+  tab = offer("""
+    Flux;De;Vers;Débit;Erreur;Teneur
+    Brut;Mine;Crible;1000;2%;24
+    Passant;Crible;Stock;600;2%;32
+    Refus;Crible;Terril
+    """)
+  expect tab.texts(css("dialog li")) == [
+    "“Flux” is taken for the stream's name.",
+    "“De” is taken for where it comes from.",
+    "“Vers” is taken for where it goes to.",
+    "“Débit” is taken for the flow.",
+    "“Erreur” is taken for the flow's uncertainty.",
+    "“Teneur” is taken for the grade.",
+  ]
+
+  tab.click("Use this table")
+  expect column_texts(tab, :balanced_flow)[2] == "deduced 400.0 ±23.3"
+  expect column_texts(tab, :balanced_grade)[2].starts_with("deduced 12.00 ")
+}
+
+test "only headings are listed, and none if there are none or the table is read by them" {
+  tab = offer(",,,,,,Error,Product,Remarks,Shift\na,x,y")
+  expect tab.texts(css("dialog li")) == [
+    "“Error” is taken for the grade's uncertainty.",
+    "“Product” is taken for whether it's a product.",
+    "“Remarks” is taken for the readings that are set aside.",
+    "“Shift” is ignored.",
+  ]
+
+  for table in ["a,x,y", "To,From,Stream\ny,x,a"] {
+    tab.type("Cells", table)
+    expect status(tab) == "Found 1 stream." and tab.count(css("dialog li")) == 0
+  }
+}
