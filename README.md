@@ -35,7 +35,7 @@ balance is only tested.**
 | What enters each machine equals what leaves, or the conflict is reported. | A place is a machine just if one stream enters it and another leaves. If none of a machine's flows is blank, their text in the table of streams adds up to the last digit, for solids and for P₂O₅. A blank one has a hidden value that makes it so. The table of machines has the same total in as out, unless one is blank. A plant that has a machine and no balance gets a red verdict. | Which spellings are one name, that a conflict isn't taken for "No balance was found", and which readings it names. |
 | Readings marked exact never move. | If there's a balance, the text beside an exact flow or grade is the number that was typed, even if it was set aside. A row that's left out of the balance has none. | Reading a cell's text as a number, or as the word exact. |
 | Only a reading marked exact is called exact, or can't be set aside. | Any other reading isn't labeled "exact", and counts unless it's set aside. Setting one aside changes no other. The list of readings has each one, whatever became of its trial, and offers to set aside all that aren't exact. | The messages and the buttons, when the list is shown, and that a flow of 0 is held there. |
-| Typed values stay unchanged beside adjusted ones. | Each row has its stream's typed text, and that stream's checked figures. Setting aside, ticking, and adding, removing or retyping another stream don't change that text. | That saving, Undo and CSV keep them, that an import drops no stream and reads no known heading's column as another, and that a replaced sheet can be brought back. |
+| Typed values stay unchanged beside adjusted ones. | Each row has its stream's typed text, and that stream's checked figures. Setting aside, ticking, and adding, removing or retyping another stream don't change that text. | That saving, Undo and CSV keep them, that an import drops no stream and reads no known heading's column as another, that a replaced sheet can be brought back, and that a damaged one is kept until its notice is dismissed. |
 | A stream that the measurements can't determine stays blank. | In a balance, a flow's cell is empty just if the fit marks it as undetermined. A grade's is empty if it wasn't read and the fit doesn't determine it. | Deciding what's determined. It's compared with exact arithmetic on thousands of made-up plants, some with every assay alike. |
 | Grades and headlines agree with the flows. | A row's grade, the recovery, the mass yield, the feed and product grades and each outlet's share are what the flows in the table give, but for one in the last digit of each figure. That's only where none of those flows is blank. | That a headline is there when it can be known, and the ± figures. A headline that rests on blank flows is checked against their hidden values, but more loosely. |
 | No machines are called short that aren't. | The machines that a note is written for have a gap in the figures shown, and no way of filling the blanks with zero or more balances them all. | The note's words, and that each machine named has a part in the gap. |
@@ -99,6 +99,9 @@ adjustments are the smallest, against answers worked out by hand and plants whos
   so the dialog shows what each heading's column is taken for. A first row is taken for headings if it
   has From and To. So is one with a known heading, or with words for its flow and uncertainty, unless it
   has a reading or meets a machine.
+- **A saved sheet that can't be read** gives way to the example, with a notice that offers the damaged
+  text as a download, unchanged. Both outlast edits and reloads until the notice is dismissed, which
+  deletes the text. If it happens again meanwhile, each text has its own download.
 - **A sheet holds 100 streams.** Trying every reading took about 0.2 s for 30 streams and 14 s for
   100, or about a minute if some split is barely determined. The page can be used meanwhile.
 
@@ -107,8 +110,8 @@ adjustments are the smallest, against answers worked out by hand and plants whos
 All of it is in site/src. rules/ goes from `sheet` to `plant` to `fit` to `rounding` to `ledger`, which
 `balance` joins up with `headlines`, `shortfall` and `blending`, and then to `concerns`, `suspects`,
 `search` and `ranking`. `rows`, `totals` and `outlets` write the tables' text, and rules/proofs/ has the
-longer proofs. drawing/ lays out the flowsheet, `workbook` and `diagnosis` hold the state, and views/
-draws it.
+longer proofs. drawing/ lays out the flowsheet, `workbook` and `diagnosis` hold the state, `salvage` keeps
+a damaged sheet's text, and views/ draws it all.
 
 It uses Stet's data table and grid, zoomable, undo, dialog, menus, toasts, tooltips, shortcuts, uploads
 and icons. It leaves out extra/panes, since the page is one report that scrolls and prints. The

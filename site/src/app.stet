@@ -2,6 +2,7 @@ import widgets/shortcuts
 import widgets/toasts
 import widgets/tooltips
 import ./diagnosis { Brisk, Pace }
+import ./views/damaged { DamagedNotice }
 import ./views/flowsheet { Flowsheet }
 import ./views/machines { Machines }
 import ./views/readings { Readings }
@@ -34,6 +35,7 @@ view Page() {
 
   <main on.keydown={press(event)}>
     <Toolbar/>
+    <DamagedNotice/>
     <div class="pair"><Verdict/><Headlines/></div>
     // These start over with each sheet, and so drop a half-made edit.
     <Flowsheet key={workbook.sheet.edition}/>

@@ -7,6 +7,7 @@ import ./rules/balance { Balance, Outcome }
 import ./rules/plant { Plant }
 import ./rules/sheet { Instrument, Sheet }
 import ./rules/shelf { Shelf }
+import ./salvage
 
 var history = undo.History<Sheet>.new(max_steps: 200)
 
@@ -14,6 +15,11 @@ var history = undo.History<Sheet>.new(max_steps: 200)
 live store = storage.slot("sheet", Example.washery.sheet(), on.outside_change: @history.clear())
 
 live shelf_store = storage.slot("replaced sheets", Shelf())
+
+// The saved texts that couldn't be read as a sheet, and haven't been discarded.
+pub var damaged = salvage.rescue()
+
+live other_tabs = storage.watch("sheet", on.outside_change: @damaged = salvage.rescue())
 
 pub live replaced = @shelf_store.value.sheets
 pub live sheet = @store.value
@@ -71,4 +77,9 @@ pub fn undo() {
 pub fn redo() {
   var shown = copy @sheet
   if @history.redo(edit shown) { @store.set(shown) }
+}
+
+pub fn discard_damaged() {
+  salvage.discard(@damaged)
+  @damaged = salvage.rescue()
 }

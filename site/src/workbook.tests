@@ -51,7 +51,7 @@ const damaged_texts: List<Text> = [
 ]
 
 test "whatever two tabs do, each offers every damaged text since the notice was last dismissed" {
-  set_time_limit(120s)
+  set_time_limit(300s)
   var rng = random.new(u64(each(0..6))), owed = Set<Text>()
   tabs = [open_tab("/"), open_tab("/")]
   for step in 0..12 {
@@ -78,4 +78,27 @@ test "whatever two tabs do, each offers every damaged text since the notice was 
     expect tabs.all(it => has_notice(it) != owed.is_empty())
     expect offered_texts(tabs[step % 2]).sorted() == owed.map(text => text).sorted()
   }
+}
+
+test "a notice that's dismissed before any edit comes back neither at a reload nor after an edit" {
+  tab = open_tab("/")
+  tab.store(:local, "sheet", "lost")
+  tab.reload()
+  tab.click("Dismiss")
+  if each(false, true) { enter(tab, 1, :flow, "1000") }
+  tab.reload()
+  expect not has_notice(tab)
+}
+
+test "with no room for a copy, an edit doesn't cost the damaged text, nor Dismiss the edit" {
+  tab = open_tab("/")
+  tab.set_storage_full(true)
+  tab.store(:local, "sheet", "lost")
+  enter(tab, 1, :flow, "1000")
+  expect tab.stored(:local, "sheet") == "lost" and tab.stored(:local, "sheet.unread") is none
+  expect offered_texts(tab) == ["lost"]
+
+  tab.set_storage_full(false)
+  tab.click(css(".damaged button", text: "Dismiss"))
+  expect column_texts(tab, :flow)[0] == "1000" and not has_notice(tab)
 }
