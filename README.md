@@ -62,8 +62,7 @@ adjustments are the smallest, against answers worked out by hand and plants whos
   than two of their shown deviations, its note adds that scatter alone may explain it, and that measuring
   that flow well would settle it.
 - **Machines are short** if no way of filling their blank flows with zero or more balances them, however
-  many they are, and that's impossible too. The gap has to be there both before and after rounding, so
-  one of about the last digit or less may pass.
+  many they are, and that's impossible too. The gap has to be there both before and after rounding.
 - **A bad blend is impossible too.** That's when blank streams could carry the solids or the P₂O₅, but not
   both, as with a feed at 33% and three unmetered outlets at 30%, 10% and 5%. It's bad only if its
   machines can't balance even when every flow, of solids or P₂O₅, and every grade that's shown at them
@@ -74,7 +73,7 @@ adjustments are the smallest, against answers worked out by hand and plants whos
   blank streams join.
 - **A line that's shut carries nothing.** If flows of 0 cut streams off from every feed or every outlet,
   they're deduced as 0, and a note says so. If a meter reads one of them above 0, or it's part of a loop,
-  whichever fits better is kept. A dead meter that nothing else checks looks the same.
+  whichever fits better is kept.
 - **Equal assays deduce nothing that unequal ones wouldn't.** So the mix of two unmetered feeds has no
   grade, even if both read 25%.
 - **A figure whose deviation is over ten times its scale is left blank.** But an assay that the fit
@@ -82,13 +81,8 @@ adjustments are the smallest, against answers worked out by hand and plants whos
 - **A reading is accused** if the total misfit, or the worst reading's share of it, fails a 5% test.
   Readings that can't be told apart are named together. An exact one can be named, but not set aside.
 - **Every reading is listed,** once the search ends or if no balance is found. One without which there's
-  no balance says so, and can still be set aside. In a conflict there's no list, and only the meters at 0
-  that are part of it are offered.
-- **The search is local.** When grades are too alike to give a flow, it can find no balance, and says
-  which flows to measure. After a gross fault, such as a meter that reads tenfold, about one made-up
-  plant in 2,000 settled on adjustments that weren't the smallest.
+  no balance says so, and can still be set aside.
 - **Ambiguous entries are refused:** `1,250`, and a `%` on a grade's uncertainty. `412,5` is fine.
-  A number has up to six decimals.
 - **Names are matched** without their case, accents, extra spaces or invisible marks.
 - **An import goes by its headings** if its first row has From and To, and every filled cell in it is a
   heading that Export writes. They match as names do, and P₂O₅ matches P2O5. The columns may then come
@@ -102,8 +96,21 @@ adjustments are the smallest, against answers worked out by hand and plants whos
 - **A saved sheet that can't be read** gives way to the example, with a notice that offers the damaged
   text as a download, unchanged. Both outlast edits and reloads until the notice is dismissed, which
   deletes the text. If it happens again meanwhile, each text has its own download.
-- **A sheet holds 100 streams.** Trying every reading took about 0.2 s for 30 streams and 14 s for
-  100, or about a minute if some split is barely determined. The page can be used meanwhile.
+
+## Limits
+
+- **A number has up to six decimals.** A seventh is refused, and so is a paste that doesn't fit the sheet.
+- **In a conflict, only meters at 0 can be set aside,** if they're part of it. There's no list of readings.
+- **The search is local.** When grades are too alike to give a flow, as when every outlet of a splitter
+  has the very same assay, it can find no balance, and says which flows to measure. After a gross fault,
+  such as a meter that reads tenfold, about one made-up plant in 2,000 settled on adjustments that
+  weren't the smallest.
+- **A shortfall of about the last digit, or less, may pass.**
+- **A dead meter that nothing else checks looks like a shut line.**
+- **A reload loses what's still being typed,** and a browser that's killed can lose a minute of work.
+- **A sheet holds 100 streams, and the search is sometimes slow.** Trying every reading took about 0.2 s
+  for 30 streams and 14 s for 100, or about a minute if some split is barely determined. The page can be
+  used meanwhile.
 
 ## The code
 
