@@ -19,8 +19,10 @@ pub const columns_read = meanings.size
 // Headings match as places' names do.
 pub fn key_of(cell: Str) -> Text { plant.name_key(cell).replace("₂", "2").replace("₅", "5") }
 
+const known_keys = all.map(heading => key_of(heading))
+
 // Where Export has this heading, if it's a known one.
-pub fn column_of(cell: Str) -> Size? { all.map(heading => key_of(heading)).find(key_of(cell)) }
+pub fn column_of(cell: Str) -> Size? { known_keys.find(key_of(cell)) }
 
 pub fn have_from_and_to(cells: [Text]) -> Bool {
   keys = cells.map(cell => key_of(cell))
