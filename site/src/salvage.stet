@@ -21,11 +21,15 @@ pub fn rescue() -> List<Text> {
 // The slot's own goes first, or another tab could copy it again.
 pub fn discard(texts: [Text]) {
   for key in ["sheet"] + copy_keys() {
-    if Storage.get(:local, key) is some(text) and texts.has(text) { _ = Storage.set(:local, key, none) }
+    if Storage.get(:local, key) is some(text) and texts.has(text) {
+      _ = Storage.set(:local, key, none)
+    }
   }
 }
 
-fn copy_keys() -> List<Text> { Storage.keys(:local).filter(key => key.starts_with(first_copy)) }
+fn copy_keys() -> List<Text> {
+  Storage.keys(:local).filter(key => key.starts_with(first_copy))
+}
 
 fn free_key(taken: [Text]) -> Text {
   var key = "{first_copy}", number = 1
