@@ -334,15 +334,22 @@ fn open_washer(meters: Str) -> BrowserTab {
     """)
 }
 
+const washer_blanks = "The readings don't determine the flow of Oversize, Slimes and Tails."
+
 test "a blend allows for scatter in the meters unless they're exact, and no figure moves for it" {
-  blanks = "The readings don't determine the flow of Oversize, Slimes and Tails."
   rough = open_washer(meters: "5%")
   expect verdict(rough)[0] == "Nothing is cross-checked"
-  expect notes(rough) == [blanks] and recovery(rough) == "66.2%"
+  expect notes(rough) == [washer_blanks] and recovery(rough) == "66.2%"
 
   exact = open_washer(meters: "exact")
   expect verdict(exact)[0] == "This balance is impossible"
-  expect notes(exact) == [blend_note("Washer"), blanks] and recovery(exact) == "66.2%"
+  expect notes(exact) == [blend_note("Washer"), washer_blanks] and recovery(exact) == "66.2%"
+}
+
+test "a stream's flow and its grade may both be two deviations off at once" {
+  // 980 t/h at 22.8%, less 510 at 31.4%, leaves 470 at 13.47%, which Slimes could carry.
+  tab = open_washer(meters: "1%")
+  expect verdict(tab)[0] == "Nothing is cross-checked" and notes(tab) == [washer_blanks]
 }
 
 fn open_close_grades(sand_flow: Int, slimes_grade: Int) -> BrowserTab {
