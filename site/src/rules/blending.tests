@@ -89,9 +89,10 @@ fn scattered_sheet(streams: [TrueStream], seed: u64) -> Sheet {
 
 // Whether each true figure is within two deviations of the row's, going by the row's text alone.
 fn allows(row: Row, truth: TrueStream) -> Bool {
+  is_phosphate_implied = row.flow.text != "" and row.grade.text != ""
   is_near(row.flow, F64(truth.solids))
     and is_near(row.grade, truth.grade())
-    and is_near(row.phosphate, F64(truth.phosphate) / 100.0)
+    and (is_phosphate_implied or is_near(row.phosphate, F64(truth.phosphate) / 100.0))
 }
 
 fn is_near(cell: Balanced, truth: F64) -> Bool {
@@ -148,4 +149,46 @@ test "a splitter of any size is bad just if two deviations can't put its feed am
   }
 
   expect 500 < bad < 1500
+}
+
+// A stream's cells from its flow on, and each way to put its flow and grade two deviations off.
+fn metered(edit rng: random.Rng, flow: Int, grade: F64) -> (Text, List<(F64, F64)>) {
+  (tons, points) = (rng.below(20), F64(rng.below(6)) / 10.0)
+  extremes = [(-2, -2.0), (-2, 2.0), (2, -2.0), (2, 2.0)].map(
+    ((flow_off, grade_off)) => (F64(flow + flow_off * tons), grade + grade_off * points)
+  )
+
+  ("{flow} | {tons} | {grade.to_fixed(1)} | {points.to_fixed(1)}", extremes)
+}
+
+// What the metered streams leave over is at its leanest and its richest at those extremes.
+test "a washer is bad just if two deviations can't put what's left over among its blank outlets" {
+  set_time_limit(120s)
+  var bad = 0, sound = 0
+  for seed in 0..2000 {
+    var rng = random.new(u64(seed))
+    (feed, feeds) = metered(edit rng, 1000, F64(150 + rng.below(100)) / 10.0)
+    (sand, sands) = metered(edit rng, 400 + rng.below(100), 31.0)
+    left_over = feeds.flat_map(
+      ((tons_in, grade_in)) => sands.map(
+        ((tons_out, grade_out)) => (tons_in * grade_in - tons_out * grade_out)
+          / (tons_in - tons_out)
+      )
+    )
+
+    blanks: List<Text> = [8, 10, 12].map(grade => "| M | | | | {grade} | 0.5")
+    lines = blanks + ["| | M | {feed}", "| M | | {sand}"]
+    groups = groups_of(lines.map(line => line[..]))
+
+    // The blanks carry from 7% to 13%, and the last digits are worth under a tenth of a point.
+    if left_over.any(grade => grade >= 7.0) and left_over.any(grade => grade <= 13.0) {
+      expect groups == []
+      sound += 1
+    } else if left_over.all(grade => grade < 6.9) or left_over.all(grade => grade > 13.1) {
+      expect groups == ["M"]
+      bad += 1
+    }
+  }
+
+  expect bad > 500 and sound > 500 and bad + sound > 1950
 }
