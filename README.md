@@ -65,12 +65,13 @@ adjustments are the smallest, against answers worked out by hand and plants whos
   many they are, and that's impossible too. The gap has to be there both before and after rounding.
 - **A bad blend is impossible too.** That's when blank streams could carry the solids or the P₂O₅, but not
   both, as with a feed at 33% and three unmetered outlets at 30%, 10% and 5%. It's bad only if its
-  machines can't balance even when every flow, of solids or P₂O₅, and every grade that's shown at them
-  may be off by up to two of its shown deviations. Exact and held readings get none. Flows stay zero or
-  more, and grades within 0% to 100%. **So a smaller miss passes,** as may one of about the last digit
-  more for each stream that shows a flow. No figure changes for that leeway. Where no flow shows above 0,
-  some ore has to enter. The note comes only if there's no other, and names all the machines that those
-  blank streams join.
+  machines can't balance even when every flow and grade that's shown at them may be off by up to two of
+  its shown deviations. Exact and held readings get none. Flows stay zero or more, and grades within 0%
+  to 100%. A stream's P₂O₅ is whatever its flow and grade then multiply to, or if either is blank, within
+  two deviations of the P₂O₅ shown. **So a smaller miss passes,** as may one of about the last digit more
+  for each stream that shows a flow. No figure changes for that leeway. Where no flow shows above 0, some
+  ore has to enter. The note comes only if there's no other, and names all the machines that those blank
+  streams join.
 - **A line that's shut carries nothing.** If flows of 0 cut streams off from every feed or every outlet,
   they're deduced as 0, and a note says so. If a meter reads one of them above 0, or it's part of a loop,
   whichever fits better is kept.

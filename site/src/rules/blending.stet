@@ -55,7 +55,11 @@ fn is_impossible(checked: Ledger, machines: [Size]) -> Bool {
 
   for at, line in lines {
     if is_unscaled and flows[at].any(flow => flow.leeway() > 0.0) { continue }
+
+    // If both the solids and the grade are shown, the phosphate is whatever they multiply to.
+    has_both = checked.figure(line, :solids) is not none and line.grade is not none
     for material in Material.all {
+      if material == :phosphate and has_both { continue }
       (least, most) = likely_range(checked.figure(line, material) else continue)
       demands.limit(carried(line, at, material), least, most)
     }
