@@ -19,8 +19,11 @@ and the last ten sheets that were replaced.
    measured. A place that streams both enter and leave is a machine.
 2. Give each reading one standard deviation: `2%` or `5` t/h for a flow, `0.3` points for a grade, or
    `exact`. Left blank, they're 5% and 0.5.
-3. Tick the outlets that count as product, to see the recovery.
-4. If a reading is suspect, correct it or set it aside. It stays in its cell either way.
+3. If a flow isn't dry, give its **Basis** in the second table: `wet` t/h, `m3` an hour of pulp, or
+   `water`. **Solids %** is typed as a grade is, with a ± of 1 if that's blank. **Ore density** is above
+   1 and up to 10 t/m³, and 2.8 if blank.
+4. Tick the outlets that count as product, to see the recovery.
+5. If a reading is suspect, correct it or set it aside. It stays in its cell either way.
 
 ## The rules, and how each is kept
 
@@ -50,7 +53,7 @@ adjustments are the smallest, against answers worked out by hand and plants whos
 ## What was decided
 
 - **Flows and grades are fitted together.** So an exact grade really stays put, and assays alone can
-  give a split. Flows are dry solids, and water isn't balanced.
+  give a split.
 - **A flow of 0 is held at 0 but isn't exact,** if its uncertainty is blank or a percentage above zero. It
   may be a shut valve or a dead meter, so it's labeled "held" and can be set aside like any other
   reading. A conflict that it's part of says so, and offers that. With `exact`, `0` or `0%` it's exact,
@@ -98,6 +101,34 @@ adjustments are the smallest, against answers worked out by hand and plants whos
   text as a download, unchanged. Both outlast edits and reloads until the notice is dismissed, which
   deletes the text. If it happens again meanwhile, each text has its own download.
 
+### Wet readings and water
+
+- **Solids, P₂O₅ and water are fitted together,** each reading in its own unit. Pulp's volume is its
+  solids over the ore's density, which is never adjusted, plus its water. Balanced t/h, grades, the four
+  headlines and the outlets' shares are on dry solids. No moisture is ever assumed.
+- **A water line** carries no solids or P₂O₅, and is no feed or product. A grade or Solids % on it stays
+  typed but is left out, with a note.
+- **Water is balanced at every machine, but only on a sheet with a water line.** One that's left out,
+  since its From and To don't differ, doesn't count. Otherwise a stream's water follows from its own
+  solids and readings.
+- **Ore decides what a place is,** so a pond that returns water is still an outlet. A place that no ore
+  meets is a machine if water both enters and leaves it.
+- **A flow of 0 that's exact or held means no solids and no water,** on any basis. A line that's shut
+  to ore may still carry water. If such a stream has a Solids % above 0, it's taken to be empty where
+  that fits better.
+- **Negative water, machines short of water and a Solids % outside 0 to 100 are impossible.** So is a wet
+  flow or a volume below zero, or Water taken in. Blends are judged on solids and P₂O₅ alone.
+- **Solids % is a reading** like any other, named like "Pulp solids". A flow, and what the others say of
+  it, are in its meter's unit. A flow that's set aside comes back if its Basis is retyped.
+- **Water taken in** is the water lines that don't come from a machine, in m³ per dry ton of product.
+- **A machine's gap as read is in dry solids,** by each stream's own flow and Solids %. It's blank if one
+  of those is missing, or if only water meets the machine.
+- **A sheet with every flow dry and no Solids % shows no water figures.** Its second table stays folded
+  away until it's asked for, or one of its cells is filled.
+- **Export has the four cells and the water figures after its other columns,** on every sheet. Set aside
+  may say `solids`. Those cells are imported only by their headings, so a table that's read by order is
+  refused if it has one of them.
+
 ## Limits
 
 - **A number has up to six decimals.** A seventh is refused, and so is a paste that doesn't fit the sheet.
@@ -109,6 +140,7 @@ adjustments are the smallest, against answers worked out by hand and plants whos
 - **A shortfall of about the last digit, or less, may pass.**
 - **A dead meter that nothing else checks looks like a shut line.**
 - **A reload loses what's still being typed,** and a browser that's killed can lose a minute of work.
+- **A damaged list of replaced sheets gets no notice.**
 - **A sheet holds 100 streams, and the search is sometimes slow.** Trying every reading took about 0.2 s
   for 30 streams and 14 s for 100, or about a minute if some split is barely determined. The page can be
   used meanwhile.
