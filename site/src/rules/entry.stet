@@ -10,9 +10,24 @@ pub const units_in_one = 1_000_000
 // One standard deviation of a reading, in the reading's own unit or as a percentage of it.
 pub type Uncertainty = exact | absolute(Amount) | percent(Amount)
 
+// What a flow and its uncertainty measure: solids, solids and water together, the volume of both,
+// or a line of water alone.
+pub table Basis | unit: Str {
+  dry           | "t/h"
+  wet           | "wet t/h"
+  m3            | "m³/h"
+  water         | "m³/h"
+}
+
+// An ore's density in t/m³. Water's is 1.
+pub type Density = Millionths where 1 < it <= 10
+
+pub const usual_density: Density = 2.8
+
 // These stand in when a reading has been typed and its uncertainty hasn't.
 pub const usual_flow_uncertainty = "5%"
 pub const usual_grade_uncertainty = "0.5"
+pub const usual_solids_uncertainty = "1"
 
 pub type FlowText = Text
   where it.is_blank() or read_amount(it) is not none,
@@ -31,6 +46,30 @@ pub type FlowUncertaintyText = Text
 pub type GradeUncertaintyText = Text
   where it.is_blank() or read_uncertainty(it) is some(:exact | :absolute(_)),
     "Type points of grade such as 0.3, with no % sign and up to six decimals, or the word exact."
+
+pub type BasisText = Text where read_basis(it) is not none, "Type dry, wet, m3 or water."
+
+pub type SolidsText = Text
+  where it.is_blank() or read_grade(it) is not none,
+    "Type the solids' share of the wet weight from 0 to 100, such as 28.5, with up to six decimals."
+
+pub type SolidsUncertaintyText = Text
+  where it.is_blank() or read_uncertainty(it) is some(:exact | :absolute(_)),
+    "Type points of solids such as 0.5, with no % sign and up to six decimals, or the word exact."
+
+pub type DensityText = Text
+  where read_density(it) is not none,
+    "Type a density above 1 and up to 10 t/m³, such as 2.8, with a point and up to six decimals."
+
+pub fn read_basis(text: Str) -> Basis? {
+  if text.is_blank() { return :dry }
+  Basis.from_name(text.trim().lower_ascii().replace("³", "3"))
+}
+
+pub fn read_density(text: Str) -> Density? {
+  if text.is_blank() { return usual_density }
+  Density.of(try read_amount(text))
+}
 
 // Reads a number with a decimal point or a decimal comma, and perhaps spaces between its thousands.
 pub fn read_amount(text: Str) -> Amount? {

@@ -2,13 +2,13 @@ import ./balance { Balance, Outcome }
 import ./plant { Plant }
 import ./sheet { Sheet, Typed }
 
-// Reads lines of "name | from | to | flow | ± | grade | ±", whose last cells may be left off. A
-// name that ends in * is a product.
+// Reads lines of "name | from | to | flow | ± | grade | ± | basis | solids % | ± | density", whose
+// last cells may be left off. A name that ends in * is a product.
 pub fn sheet_of(lines: [Str]) -> Sheet {
   var sheet = Sheet()
   for line in lines {
     var cells: List<Text> = line.split('|').list().map(cell => "{cell.trim()}")
-    cells.grow_by(7 - cells.size, "")
+    cells.grow_by(11 - cells.size, "")
     typed = Typed {
       name: cells[0].replace("*", ""),
       from: cells[1],
@@ -17,6 +17,10 @@ pub fn sheet_of(lines: [Str]) -> Sheet {
       flow_uncertainty: cells[4],
       grade: cells[5],
       grade_uncertainty: cells[6],
+      basis: cells[7],
+      solids_percent: cells[8],
+      solids_uncertainty: cells[9],
+      density: cells[10],
     }
 
     sheet.add(typed, is_product: cells[0].ends_with("*"))

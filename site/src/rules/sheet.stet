@@ -1,7 +1,7 @@
 // The table that the engineer fills in. It holds only what was typed, and never a result.
 import fields { Fields }
 import json { Json }
-import ./entry { FlowText, FlowUncertaintyText, GradeText, GradeUncertaintyText }
+import ./entry { Basis, FlowText, FlowUncertaintyText, GradeText, GradeUncertaintyText }
 
 // The work of testing every reading grows with the fourth power of this.
 pub const max_streams = 100
@@ -24,9 +24,17 @@ pub data Typed {
   flow_uncertainty: FlowUncertaintyText = "",
   grade: GradeText = "",
   grade_uncertainty: GradeUncertaintyText = "",
+  basis: entry.BasisText = "",
+  solids_percent: entry.SolidsText = "",
+  solids_uncertainty: entry.SolidsUncertaintyText = "",
+  density: entry.DensityText = "",
 }
 
 pub Typed is Fields
+
+pub fn Typed.flow_basis(self) -> Basis {
+  entry.read_basis(@basis) else panic("the cell takes only a basis")
+}
 
 // Makes the same changes here that turned `before` into `after`. Another tab may have changed the
 // row's other cells while one was being edited, and those changes are kept.
@@ -44,6 +52,12 @@ pub fn Typed.edited(self, before: Typed, after: Typed) -> Typed {
     grade_uncertainty: newest(
       @grade_uncertainty, before.grade_uncertainty, after.grade_uncertainty,
     ),
+    basis: newest(@basis, before.basis, after.basis),
+    solids_percent: newest(@solids_percent, before.solids_percent, after.solids_percent),
+    solids_uncertainty: newest(
+      @solids_uncertainty, before.solids_uncertainty, after.solids_uncertainty,
+    ),
+    density: newest(@density, before.density, after.density),
   }
 }
 
@@ -58,6 +72,7 @@ pub data Stream {
   is_product: Bool = false,
   is_flow_aside: Bool = false,
   is_grade_aside: Bool = false,
+  is_solids_aside: Bool = false,
 }
 
 pub fn Stream.label(self) -> Text {
@@ -130,8 +145,8 @@ pub fn Sheet.remove(edit self, id: Int) {
   _ = @streams.remove(at)
 }
 
-// A reading that's retyped, or given another uncertainty, is a new one, so it's no longer set
-// aside.
+// A reading that's retyped, or given another uncertainty or basis, is a new one, so it's no
+// longer set aside.
 pub fn Sheet.retype(edit self, id: Int, typed: Typed) {
   claim @streams.size == old @streams.size
   claim every i, stream in old @streams {
@@ -140,22 +155,33 @@ pub fn Sheet.retype(edit self, id: Int, typed: Typed) {
 
   claim every i, stream in old @streams {
     (now, was) = (@streams[i].typed, stream.typed)
-    is_same_flow = now.flow == was.flow and now.flow_uncertainty == was.flow_uncertainty
+    is_same_flow = now.flow == was.flow
+      and now.flow_uncertainty == was.flow_uncertainty
+      and now.basis == was.basis
     is_same_grade = now.grade == was.grade and now.grade_uncertainty == was.grade_uncertainty
+    is_same_solids =
+      now.solids_percent == was.solids_percent and now.solids_uncertainty == was.solids_uncertainty
     @streams[i].is_flow_aside == (stream.is_flow_aside and is_same_flow)
       and @streams[i].is_grade_aside == (stream.is_grade_aside and is_same_grade)
+      and @streams[i].is_solids_aside == (stream.is_solids_aside and is_same_solids)
       and @streams[i].is_product == stream.is_product
   }
 
   at = @streams.find_where(stream => stream.id == id) else return
   edit stream = @streams[at]
   was = copy stream.typed
-  if (typed.flow, typed.flow_uncertainty) != (was.flow, was.flow_uncertainty) {
+  if (typed.flow, typed.flow_uncertainty, typed.basis)
+      != (was.flow, was.flow_uncertainty, was.basis) {
     stream.is_flow_aside = false
   }
 
   if (typed.grade, typed.grade_uncertainty) != (was.grade, was.grade_uncertainty) {
     stream.is_grade_aside = false
+  }
+
+  if typed.solids_percent != was.solids_percent
+      or typed.solids_uncertainty != was.solids_uncertainty {
+    stream.is_solids_aside = false
   }
 
   stream.typed = typed

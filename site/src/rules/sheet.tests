@@ -32,3 +32,18 @@ test "a full sheet takes no more" {
   for _ in 0..=max_streams { sheet.add(Typed {}) }
   expect sheet.streams.size == 100
 }
+
+test "a flow comes back if it's given another basis, but not another density" {
+  var sheet = three_streams()
+  sheet.set_aside(Instrument { stream: 1, quantity: :flow }, true)
+  sheet.retype(1, Typed { ..sheet.streams[0].typed, density: "2.6" })
+  expect sheet.streams[0].is_flow_aside
+  sheet.retype(1, Typed { ..sheet.streams[0].typed, basis: "wet" })
+  expect not sheet.streams[0].is_flow_aside
+}
+
+test "a sheet that was saved before there were wet cells has them blank" {
+  saved = `{"streams":[{"id":1,"typed":{"flow":"7"},"is_flow_aside":true}]}`
+  expect json.decode<Sheet>(saved).streams
+    == [Stream { id: 1, typed: Typed { flow: "7" }, is_flow_aside: true }]
+}
