@@ -99,7 +99,7 @@ fn about_balance(sheet: Sheet, balance: Balance, verdict: Verdict) -> Finding {
 }
 
 fn about_suspect(sheet: Sheet, trial: Trial) -> Finding {
-  unit = trial.instrument.quantity.unit
+  unit = sheet.unit_of(trial.instrument)
   typed = sheet.typed_text(trial.instrument)
   evidence = if trial.implied is some(implied) {
     "It reads {typed}{unit}, where the other readings say {implied.text()} ± {implied.deviation_text()}{unit}."

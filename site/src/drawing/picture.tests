@@ -16,3 +16,24 @@ test "each ribbon runs from its source's bar, under its label, to its destinatio
     expect points.any(stop => stop.ends_with(",{ribbon.y.to_fixed(1)}"))
   }
 }
+
+test "water that's led back to a mine or from a pond is drawn, and the ore still runs forward" {
+  plant = plant_of([
+    "Fresh | Dam | Pond ||||| water",
+    "Return | Pond | Mine ||||| water",
+    "Feed | Mine | A",
+    "Mud | A | Pond",
+  ])
+
+  expect Picture.of(plant, none).ribbons.map(it => it.is_recycle) == [false, true, false, false]
+}
+
+test "any routes of ore and water can be drawn" (routes: List<(u8, u8, Bool)>) {
+  lines = routes[..min(routes.size, 12)].map(((from, to, is_water)) => {
+    "| P{from % 5} | P{to % 5} ||||| {if is_water { "water" } else { "" }}"
+  })
+
+  plant = plant_of(lines.map(line => line[..]))
+  drawn = Picture.of(plant, none)
+  expect plant.links.all(link => drawn.posts[link.from].x != drawn.posts[link.to].x)
+}

@@ -13,9 +13,10 @@ pub fn of(plant: Plant) -> List<Int> {
     }
   }
 
-  // A feed that joins halfway along starts just before the place where it joins.
-  for at, place in plant.places {
-    if place.role != :source { continue }
+  // A feed that joins halfway along starts just before the place where it joins, unless a water
+  // line leads to its source.
+  for at in 0..plant.places.size {
+    if plant.links.any(link => link.to == at) { continue }
     fed = plant.links.filter(link => link.from == at).map(link => stages[link.to])
     stages[at] = (fed.min() else 1) - 1
   }
@@ -27,7 +28,10 @@ pub fn of(plant: Plant) -> List<Int> {
 fn downstream_order(plant: Plant) -> List<Size> {
   var is_seen = List.filled(plant.places.size, false), finished = List<Size>()
   starts = List.filled_by(plant.places.size, at => at)
-  for start in starts.sorted_by(at => plant.places[at].role != :source) {
+
+  // Starting where the ore does leaves it to the water to run backward.
+  is_mine = starts.map(at => plant.links.any(link => link.from == at and plant.is_feed(link)))
+  for start in starts.sorted_by(at => (not is_mine[at], plant.places[at].role != :source)) {
     visit(plant, start, edit is_seen, edit finished)
   }
 

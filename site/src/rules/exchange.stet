@@ -218,10 +218,14 @@ fn add_row(edit table: Sheet, cells: [Text], line: Int) {
 
 // Someone else's table may have remarks in this column, such as "low grade overflow".
 table named_aside(cell: Str) -> List<Quantity> {
-  "flow"           => [:flow]
-  "grade"          => [:grade]
-  "flow and grade" => [:flow, :grade]
-  else             => []
+  "flow"                      => [:flow]
+  "grade"                     => [:grade]
+  "solids"                    => [:solids]
+  "flow and grade"            => [:flow, :grade]
+  "flow and solids"           => [:flow, :solids]
+  "grade and solids"          => [:grade, :solids]
+  "flow and grade and solids" => [:flow, :grade, :solids]
+  else                        => []
 }
 
 fn bad_cell(cells: [Text], column: Size, line: Int) -> Unreadable {

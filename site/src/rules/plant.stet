@@ -1,7 +1,7 @@
 // The plant that a sheet describes: its places, the streams between them and their readings.
 import text_search
 import unicode
-import ./entry { Amount, Uncertainty }
+import ./entry { Amount, Basis, Density, Uncertainty }
 import ./sheet { Instrument, Quantity, Sheet, Stream }
 
 // `deviation` is one standard deviation, in the reading's own unit.
@@ -11,7 +11,7 @@ pub data Reading { amount: Amount, is_exact: Bool, deviation: F64 }
 // 0 can be held without being exact. It may be a shut valve, or it may be a dead meter.
 pub fn Reading.is_held(self) -> Bool { @is_exact or @deviation == 0.0 }
 
-// Only a machine has to balance. Nothing enters a source, and nothing leaves an outlet.
+// Only a machine has to balance. No ore enters a source, and none leaves an outlet.
 pub type Role = source | machine | outlet
 
 pub data Place { name: Text, role: Role }
@@ -24,6 +24,9 @@ pub data Link {
   to: Size,
   flow: Reading?,
   grade: Reading?,
+  solids_percent: Reading?,
+  basis: Basis,
+  density: Density,
   is_product: Bool,
 }
 
@@ -33,8 +36,11 @@ pub fn Link.reading(self, quantity: Quantity) -> Reading? {
   match quantity {
     :flow => @flow
     :grade => @grade
+    :solids => @solids_percent
   }
 }
+
+pub fn Link.is_water_line(self) -> Bool { @basis == :water }
 
 // 1 if the stream enters the place, -1 if it leaves, and otherwise 0.
 pub fn Link.direction_at(self, place: Int) -> Int {
@@ -49,8 +55,8 @@ pub fn Plant.of(sheet: Sheet) -> Plant {
     every earlier in 0..later { streams[earlier].id < streams[later].id }
   }
 
-  places = find_places(streams)
-  keys = places.keys()
+  names = find_places(streams)
+  (keys, spellings) = (names.keys(), names.values())
   links = streams.map(stream => link_for(stream, keys))
   prove every i, link in links {
     keys.get(link.from) == source_key(streams[i])
@@ -67,8 +73,8 @@ pub fn Plant.of(sheet: Sheet) -> Plant {
       == (any stream in streams { source_key(stream) == place_key })
   }
 
-  prove every at, place_key in keys { places.get(place_key) == places.values()[at] }
-  Plant { places: places.values(), links }
+  places = List.filled_by(keys.size, at => Place { name: spellings[at], role: role_at(at, links) })
+  Plant { places, links }
 }
 
 pub spec fn is_made_of(plant: Plant, streams: [Stream]) -> Bool {
@@ -104,10 +110,21 @@ pub spec fn is_one_place(name: Str, other: Str) -> Bool {
   name_key(name) == name_key(other) and not name_key(name).is_empty()
 }
 
+// Water lines have a say only in a place that no ore meets.
 spec fn has_role(place: Place, at: Int, links: [Link]) -> Bool {
-  is_entered = any link in links { link.to == at }
-  is_left = any link in links { link.from == at }
-  role_for(is_entered, is_left) == place.role
+  by_ore = role_for(
+    any link in links { link.to == at and link.basis != :water },
+    any link in links { link.from == at and link.basis != :water },
+  )
+  by_any = role_for(any link in links { link.to == at }, any link in links { link.from == at })
+  place.role == if by_ore is none { by_any } else { by_ore }
+}
+
+fn role_at(place: Size, links: [Link]) -> Role {
+  meets_ore = links.any(link => not link.is_water_line() and link.direction_at(place) != 0)
+  is_entered = links.any(link => link.to == place and not (meets_ore and link.is_water_line()))
+  is_left = links.any(link => link.from == place and not (meets_ore and link.is_water_line()))
+  if not is_entered { :source } else if is_left { :machine } else { :outlet }
 }
 
 spec fn role_for(is_entered: Bool, is_left: Bool) -> Role? {
@@ -123,19 +140,29 @@ spec fn has_readings_of(link: Link, stream: Stream) -> Bool {
   link.id == stream.id
     and link.is_product == stream.is_product
     and identical(link.flow, flow_reading(stream))
-    and identical(link.grade, grade_reading(stream))
+    and link.basis == stream.typed.flow_basis()
+    and link.density == entry.read_density(stream.typed.density)
+    and identical(link.grade, if link.basis == :water { none } else { grade_reading(stream) })
+    and identical(
+      link.solids_percent,
+      if link.basis == :water { none } else { solids_reading(stream) },
+    )
 }
 
 fn link_for(stream: Stream, keys: [PlaceKey]) -> Link {
   claim has_readings_of(result, stream)
 
+  basis = stream.typed.flow_basis()
   Link {
     id: stream.id,
     name: stream.label(),
     from: keys.find(source_key(stream)) else panic("every source is a place"),
     to: keys.find(destination_key(stream)) else panic("every destination is a place"),
     flow: flow_reading(stream),
-    grade: grade_reading(stream),
+    grade: if basis == :water { none } else { grade_reading(stream) },
+    solids_percent: if basis == :water { none } else { solids_reading(stream) },
+    basis,
+    density: entry.read_density(stream.typed.density) else panic("the cell takes only a density"),
     is_product: stream.is_product,
   }
 }
@@ -153,9 +180,21 @@ pub fn Plant.machines(self) -> List<Size> {
   found
 }
 
-pub fn Plant.is_feed(self, link: Link) -> Bool { @places[link.from].role == :source }
+pub fn Plant.is_feed(self, link: Link) -> Bool {
+  not link.is_water_line() and @places[link.from].role == :source
+}
 
-pub fn Plant.is_outlet(self, link: Link) -> Bool { @places[link.to].role == :outlet }
+pub fn Plant.is_outlet(self, link: Link) -> Bool {
+  not link.is_water_line() and @places[link.to].role == :outlet
+}
+
+// Whether anything is said of water. If not, the plant is balanced with no thought of it.
+pub fn Plant.is_wet(self) -> Bool {
+  @links.any(link => link.basis != :dry or link.solids_percent is not none)
+}
+
+// With none, water must come and go by ways that aren't on the sheet, so it can't be balanced.
+pub fn Plant.has_water_line(self) -> Bool { @links.any(link => link.is_water_line()) }
 
 pub fn Plant.can_set_aside(self, instrument: Instrument) -> Bool {
   @links.any(
@@ -194,6 +233,11 @@ pub fn Plant.without(self, instrument: Instrument) -> Plant {
       ..link,
       flow: if is_its and instrument.quantity == :flow { none } else { link.flow },
       grade: if is_its and instrument.quantity == :grade { none } else { link.grade },
+      solids_percent: if is_its and instrument.quantity == :solids {
+        none
+      } else {
+        link.solids_percent
+      },
     })
   }
 
@@ -203,6 +247,7 @@ pub fn Plant.without(self, instrument: Instrument) -> Plant {
     match instrument.quantity {
       :flow => link.flow = none
       :grade => link.grade = none
+      :solids => link.solids_percent = none
     }
   }
 
@@ -217,8 +262,15 @@ pub fn set_aside_in(sheet: Sheet) -> List<Instrument> {
       found.push(Instrument { stream: stream.id, quantity: :flow })
     }
 
+    if stream.typed.flow_basis() == :water { continue }
     if stream.is_grade_aside and grade_reading(stream) is none {
       found.push(Instrument { stream: stream.id, quantity: :grade })
+    }
+
+    // An imported table with no Solids % may have the remark "solids" in its ninth column.
+    is_typed = not stream.typed.solids_percent.is_blank()
+    if stream.is_solids_aside and is_typed and solids_reading(stream) is none {
+      found.push(Instrument { stream: stream.id, quantity: :solids })
     }
   }
 
@@ -254,31 +306,26 @@ fn source_key(stream: Stream) -> PlaceKey { place_key(stream.typed.from, stream.
 fn destination_key(stream: Stream) -> PlaceKey { place_key(stream.typed.to, stream.id) }
 
 // Each place is spelled as it was the first time.
-fn find_places(streams: [Stream]) -> Map<PlaceKey, Place> {
+fn find_places(streams: [Stream]) -> Map<PlaceKey, Text> {
   claim has_places_of(result, streams)
 
-  var places = Map<PlaceKey, Place>()
+  var names = Map<PlaceKey, Text>()
   for at, stream in streams {
-    invariant has_places_of(places, streams[..at])
+    invariant has_places_of(names, streams[..at])
 
-    note_end(edit places, source_key(stream), stream.typed.from, :source)
-    note_end(edit places, destination_key(stream), stream.typed.to, :outlet)
+    _ = names.get_or_insert(source_key(stream), unicode.trim(stream.typed.from))
+    _ = names.get_or_insert(destination_key(stream), unicode.trim(stream.typed.to))
   }
 
-  places
+  names
 }
 
-spec fn has_places_of(places: Map<PlaceKey, Place>, streams: [Stream]) -> Bool {
+spec fn has_places_of(names: Map<PlaceKey, Text>, streams: [Stream]) -> Bool {
   every place_key: PlaceKey {
-    is_entered = any stream in streams { destination_key(stream) == place_key }
-    is_left = any stream in streams { source_key(stream) == place_key }
-    places.get(place_key)?.role == role_for(is_entered, is_left)
+    names.has(place_key) == any stream in streams {
+      destination_key(stream) == place_key or source_key(stream) == place_key
+    }
   }
-}
-
-fn note_end(edit places: Map<PlaceKey, Place>, place_key: PlaceKey, name: Str, role: Role) {
-  edit place = places.get_or_insert(place_key, Place { name: unicode.trim(name), role })
-  if place.role != role { place.role = :machine }
 }
 
 pub fn flow_reading(stream: Stream) -> Reading? {
@@ -309,6 +356,20 @@ pub fn grade_reading(stream: Stream) -> Reading? {
   reading(amount, uncertainty, stream.is_grade_aside)
 }
 
+pub fn solids_reading(stream: Stream) -> Reading? {
+  claim if entry.read_uncertainty(stream.typed.solids_uncertainty) == some(:exact) {
+    is_held_at(result, entry.read_grade(stream.typed.solids_percent))
+  }
+
+  claim if entry.read_uncertainty(stream.typed.solids_uncertainty) != some(:exact) {
+    gives_way(result, entry.read_grade(stream.typed.solids_percent), stream.is_solids_aside)
+  }
+
+  amount = try entry.read_grade(stream.typed.solids_percent)
+  uncertainty = entry.read_uncertainty(stream.typed.solids_uncertainty) else usual_for_solids
+  reading(amount, uncertainty, stream.is_solids_aside)
+}
+
 spec fn is_held_at(found: Reading?, typed: Amount?) -> Bool {
   if found is some(held) { held.is_exact and typed == held.amount } else { typed is none }
 }
@@ -323,6 +384,9 @@ spec fn gives_way(found: Reading?, typed: Amount?, is_aside: Bool) -> Bool {
 
 const usual_for_flow = entry.read_uncertainty(entry.usual_flow_uncertainty) else panic("it reads")
 const usual_for_grade = entry.read_uncertainty(entry.usual_grade_uncertainty) else panic("it reads")
+
+const usual_for_solids =
+  entry.read_uncertainty(entry.usual_solids_uncertainty) else panic("it reads")
 
 // An exact reading can't be set aside, since the balance would then move it.
 fn reading(amount: Amount, uncertainty: Uncertainty, is_aside: Bool) -> Reading? {

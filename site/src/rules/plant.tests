@@ -57,3 +57,46 @@ test "no character that can't be seen tells two names apart, but a digit or a le
     expect not is_one_machine("Cell 1", other)
   }
 }
+
+test "ore decides what a place is, and water does only where there's no ore" {
+  plant = plant_of([
+    "Feed | Mine | Washer",
+    "Mud | Washer | Pond",
+    "Return | Pond | Tank ||||| water",
+    "Fresh | Dam | Tank ||||| water",
+    "Wash | Tank | Washer ||||| water",
+    "Spray | Tank | Mine ||||| water",
+    "Spill | Tank | River ||||| water",
+  ])
+
+  expect plant.places.map(place => "{place.name}: {place.role.name}") == [
+    "Mine: source", "Washer: machine", "Pond: outlet", "Tank: machine", "Dam: source",
+    "River: outlet",
+  ]
+  expect plant.links.filter(link => plant.is_feed(link)).map(link => link.name) == ["Feed"]
+  expect plant.links.filter(link => plant.is_outlet(link)).map(link => link.name) == ["Mud"]
+}
+
+test "Solids % is a reading, good to a point unless it says otherwise, but not on a water line" {
+  plant = plant_of([
+    "a | x | y ||||| wet | 90",
+    "b | x | y |||||| 30 | 0.5 | 2.6",
+    "c | x | y | 5 || 20 || water | 30",
+  ])
+
+  expect plant.links.map(link => link.solids_percent?.deviation else 0.0) == [1.0, 0.5, 0.0]
+  expect plant.links.map(link => entry.to_float(link.density)) == [2.8, 2.6, 2.8]
+  expect plant.instruments().map(it => "{it.stream} {it.quantity.word}")
+    == ["1 solids", "2 solids", "3 flow"]
+}
+
+test "a Solids % can be set aside unless it's exact, and comes back when it's retyped" {
+  var sheet = sheet_of(["a | x | y |||||| 30", "b | x | y |||||| 30 | exact", "c | x | y"])
+  readings = [1, 2, 3].map(stream => Instrument { stream, quantity: :solids })
+  for reading in readings { sheet.set_aside(reading, true) }
+  expect set_aside_in(sheet) == [readings[0]] and Plant.of(sheet).instruments() == [readings[1]]
+  var typed = copy sheet.streams[0].typed
+  typed.solids_uncertainty = "2"
+  sheet.retype(1, typed)
+  expect set_aside_in(sheet) == []
+}

@@ -6,9 +6,10 @@ import ./entry { Basis, FlowText, FlowUncertaintyText, GradeText, GradeUncertain
 // The work of testing every reading grows with the fourth power of this.
 pub const max_streams = 100
 
-pub table Quantity | word: Str | unit: Str {
-  flow             | "flow"    | " t/h"
-  grade            | "grade"   | "%"
+pub table Quantity | word: Str {
+  flow             | "flow"
+  grade            | "grade"
+  solids           | "solids"
 }
 
 // Names one reading, which is one instrument or one assay.
@@ -83,6 +84,7 @@ pub fn Stream.is_aside(self, quantity: Quantity) -> Bool {
   match quantity {
     :flow => @is_flow_aside
     :grade => @is_grade_aside
+    :solids => @is_solids_aside
   }
 }
 
@@ -123,7 +125,15 @@ pub fn Sheet.typed_text(self, instrument: Instrument) -> Text {
   match instrument.quantity {
     :flow => typed.flow.trim()
     :grade => typed.grade.replace("%", "").trim()
+    :solids => typed.solids_percent.replace("%", "").trim()
   }
+}
+
+// A reading's unit, as it's written after a number.
+pub fn Sheet.unit_of(self, instrument: Instrument) -> Text {
+  if instrument.quantity != :flow { return "%" }
+  typed = @stream(instrument.stream)?.typed else return ""
+  " {typed.flow_basis().unit}"
 }
 
 // Adds a stream at the bottom, unless the sheet is full.
@@ -201,6 +211,7 @@ pub fn Sheet.set_aside(edit self, instrument: Instrument, is_aside: Bool) {
   match instrument.quantity {
     :flow => @streams[at].is_flow_aside = is_aside
     :grade => @streams[at].is_grade_aside = is_aside
+    :solids => @streams[at].is_solids_aside = is_aside
   }
 }
 

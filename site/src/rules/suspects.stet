@@ -55,6 +55,7 @@ pub fn try_without(plant: Plant, whole: Balance, instrument: Instrument) -> Tria
   implied = match instrument.quantity {
     :flow => rest.ledger.figure(line, :solids)
     :grade => line.grade
+    :solids => none
   }
 
   reading = whole.ledger.line(instrument.stream)?.link.reading(instrument.quantity)
