@@ -74,7 +74,7 @@ test "a plant is short just if some group of its machines is, and each one named
     sheet = careless_sheet(u64(seed))
     report = report_on(sheet) else continue
     (ledger, groups) = (report.balance.ledger, every_group(Plant.of(sheet).machines()))
-    for material in Material.all {
+    for material in unknowns.of_ore {
       short = groups.filter(it => [1, -1].any(side => gap_around(ledger, it, material, side) > 0))
       named = report.named_short(material)
       expect named.is_empty() == short.is_empty()

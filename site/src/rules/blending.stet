@@ -31,7 +31,7 @@ fn groups_in(checked: Ledger) -> List<List<Size>> {
 }
 
 fn has_blank(checked: Ledger, line: Line) -> Bool {
-  Material.all.any(material => checked.figure(line, material) is none)
+  unknowns.of_ore.any(material => checked.figure(line, material) is none)
 }
 
 // The first unknowns are each stream's tons of lean ore and of rich. Any others are spare.
@@ -40,14 +40,14 @@ type Demands { equations: List<Equation> = [], unknowns: Size }
 fn is_impossible(checked: Ledger, machines: [Size]) -> Bool {
   lines = checked.lines.filter(line => machines.has(line.link.from) or machines.has(line.link.to))
   var demands = Demands { unknowns: 2 * lines.size }
-  for material in Material.all {
+  for material in unknowns.of_ore {
     for machine in machines { demands.equate(net_inflow(lines, machine, material), 0.0) }
   }
 
   // With assays alone, no flow at all would always balance, so some ore has to enter. Any amount
   // stands for a trickle, beside which a flow that may be above 0 at all has no limit.
   digit = 1.0 / F64(figure.units_in_one(checked.decimals))
-  flows = lines.map(line => Material.all.filter_map(material => checked.figure(line, material)))
+  flows = lines.map(line => unknowns.of_ore.filter_map(material => checked.figure(line, material)))
   is_unscaled = flows.all(shown => shown.all(flow => flow.units == 0))
   if is_unscaled and blank_feed(checked, lines, machines) is some(feed) {
     demands.equate(feed, 1e6 * digit)
@@ -58,7 +58,7 @@ fn is_impossible(checked: Ledger, machines: [Size]) -> Bool {
 
     // If both the solids and the grade are shown, the phosphate is whatever they multiply to.
     has_both = checked.figure(line, :solids) is not none and line.grade is not none
-    for material in Material.all {
+    for material in unknowns.of_ore {
       if material == :phosphate and has_both { continue }
       (least, most) = likely_range(checked.figure(line, material) else continue)
       demands.limit(carried(line, at, material), least, most)

@@ -8,7 +8,7 @@ import ./ledger { Ledger, Line }
 import ./plant { Plant }
 import ./sheet { Instrument }
 import ./shortfall { Shortfall }
-import ./unknowns { Material, term }
+import ./unknowns { Material, Unknowns }
 
 // A headline, or an outlet's share of the feed's phosphate.
 pub type Share = recovery | mass_yield | product_grade | feed_grade | outlet(stream: Int)
@@ -85,8 +85,9 @@ pub fn open_without(plant: Plant, readings: [Instrument]) -> List<Int> {
   var rest = copy plant, open = List<Int>()
   for reading in readings { rest = rest.without(reading) }
   known = exact.solutions(rest) else panic("fewer rules can't conflict")
+  layout = Unknowns.of(rest)
   for at, link in rest.links {
-    if not known.determines([term(at, :solids)]) { open.push(link.id) }
+    if not known.determines([layout.term(at, unknowns.load_of(link))]) { open.push(link.id) }
   }
 
   open

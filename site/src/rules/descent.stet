@@ -3,7 +3,6 @@
 import ./estimator { Equation, Estimator }
 import ./plant { Plant }
 import ./problem { Problem }
-import ./unknowns { index_of }
 
 const max_steps = 200
 const max_halvings = 20
@@ -33,10 +32,7 @@ pub fn is_flood(flow: F64) -> Bool { flow.is_nan() or flow.abs() > flood }
 // An assay's weight depends on its stream's flow, so a rough answer makes a better first guess.
 fn refine(plant: Plant, posed: Problem, flows: [F64]) -> List<F64> {
   rough = posed.point_near(plant, flows)
-  List.filled_by(flows.size, at => {
-    solids = rough[index_of(at, :solids)]
-    max(solids.abs(), flows[at] / 30.0).copysign(solids)
-  })
+  List.filled_by(flows.size, at => max(rough[at].abs(), flows[at] / 30.0).copysign(rough[at]))
 }
 
 fn descend(posed: Problem, take point: List<F64>) -> Descent {
@@ -80,7 +76,7 @@ fn step_toward(posed: Problem, from: [F64], take target: List<F64>) -> List<F64>
 // Moves each flow against the way that it ran, the one that ran furthest by `distance`.
 fn away_from(runaway: [F64], flows: [F64], distance: F64) -> List<F64> {
   furthest = reach(runaway)
-  List.filled_by(flows.size, at => flows[at] - distance * runaway[index_of(at, :solids)] / furthest)
+  List.filled_by(flows.size, at => flows[at] - distance * runaway[at] / furthest)
 }
 
 // The size of the largest flow, or 1 if that's more.

@@ -41,3 +41,24 @@ test "a conflict in the last digit is still one" {
   expect describe_conflict(["a | | M | 5000.001 | 0", "b | M | | 5000 | 0"])
     == "flow 1, flow 2 at M: 0.001 of solids"
 }
+
+test "exact wet flows conflict by their water, whatever their solids" {
+  lines = [
+    "a | | M | 1000 | 0 ||| wet | 90 | 0",
+    "b | | M | 500 | 0 ||| water",
+    "c | M | | 1600 | 0 ||| wet",
+  ]
+  expect describe_conflict(lines) == "flow 1, flow 2, flow 3 at M: 100.000 of water"
+}
+
+test "an exact Solids % can conflict at a machine, or with its own stream's flow" {
+  expect describe_conflict(["a | | M | 1000 | 0 ||| wet | 90 | 0", "b | M | | 950 | 0"])
+    == "flow 1, solids 1, flow 2 at M: 50.000 of solids"
+  expect describe_conflict(["a | | M | 100 | 0 |||| 0 | 0", "b | M |"])
+    == "flow 1, solids 1 at : 100.000 of solids"
+}
+
+test "a flow of 0 is named once, though it holds both the solids and the water" {
+  lines = ["a | | M | 0 |||| wet", "b | M | | 100 | 0 ||| wet", "c | | M | 40 | 0 ||| water"]
+  expect describe_conflict(lines) == "flow 1, flow 2, flow 3 at M: 60.000 of water"
+}

@@ -1,12 +1,12 @@
 // The flows and grades that keep the exact rules and lie closest to the readings, counting each
-// adjustment in its reading's own standard deviations. Solids and phosphate are fitted together, so
-// that assays can reveal a flow that has no meter.
+// adjustment in its reading's own standard deviations. Solids, phosphate and water are fitted
+// together, so that assays can reveal a flow that has no meter.
 import ./descent { Descent }
 import ./estimator { Estimator, Term }
 import ./idle { Idle }
 import ./plant { Plant }
 import ./problem { Problem }
-import ./unknowns { Material, index_of, term }
+import ./unknowns { Material, Unknowns, excess }
 
 // A figure whose deviation is this many times its scale is unknown in all but name.
 const hopeless = 10.0
@@ -23,6 +23,7 @@ pub type NoFit = conflict | unsettled(List<Int>)
 pub type Fit {
   // The sum of the squared adjustments, each in its own standard deviations.
   pub readonly misfit: F64,
+  pub readonly layout: Unknowns,
   scale: F64,
   known: Estimator,
   // Two assays that happen to be equal can make a third grade look determined, whatever the split.
@@ -35,10 +36,10 @@ pub type Fit {
 pub fn Fit.of(plant: Plant) -> Fit {
   posed = Problem.of(plant) else fail NoFit.conflict
   Idle { through, loops } = Idle.of(plant, posed.allowed)
-  var best = Attempt.of(plant, posed)
+  var best = Attempt.of(plant, posed, [])
 
   // If a meter says that one of them runs, they're stopped only if that fits no worse.
-  is_disputed = through.any(at => (plant.links[at].flow?.amount else 0) > 0)
+  is_disputed = read_as_running(plant).any(term => through.has(term.unknown))
   margin = if is_disputed { tie } else { F64.infinity() }
   if not through.is_empty() { best.try_stopping(plant, through, margin) }
 
@@ -48,6 +49,7 @@ pub fn Fit.of(plant: Plant) -> Fit {
   match best.end {
     :settled(known) => Fit {
       misfit: best.misfit(),
+      layout: Unknowns.of(plant),
       scale: unknowns.scale_of(plant),
       nearby: best.posed.known_near(known.point),
       known,
@@ -56,26 +58,57 @@ pub fn Fit.of(plant: Plant) -> Fit {
   }
 }
 
+// The unknowns that some meter reads above 0.
+fn read_as_running(plant: Plant) -> List<Term> {
+  layout = Unknowns.of(plant)
+  var terms = List<Term>()
+  for at, link in plant.links {
+    if (link.flow?.amount else 0) > 0 { terms.append(layout.metered(at, link)) }
+  }
+
+  terms
+}
+
 data Attempt { posed: Problem, end: Descent }
 
-fn Attempt.of(plant: Plant, take posed: Problem) -> Attempt {
-  Attempt { end: descent.search(plant, posed), posed }
+// Nor does a search get doubtful water down to nothing. So that's stopped if it fits better: first
+// where the fit doesn't show it running, and then everywhere.
+fn Attempt.of(plant: Plant, take posed: Problem, stopped: [Size]) -> Attempt {
+  doubtful = copy posed.doubtful_water
+  var best = Attempt { end: descent.search(plant, posed), posed }
+  unseen = doubtful.filter(water => not best.shows_running(water))
+  for emptied in Set.of([unseen, doubtful]) {
+    if emptied.is_empty() { continue }
+    drier = Problem.of(plant, stopped: stopped + emptied) else continue
+    other = Attempt { end: descent.search(plant, drier), posed: drier }
+    if other.misfit() < best.misfit() + tie { best = other }
+  }
+
+  best
+}
+
+fn Attempt.shows_running(self, unknown: Size) -> Bool {
+  :settled(known) = @end else return false
+  flow = [Term { unknown, factor: 1.0 }]
+  known.determines(flow) and known.point[unknown] > 2.0 * known.deviation_of(flow) + problem.trickle
 }
 
 fn Attempt.misfit(self) -> F64 {
   if @end is :settled(known) { @posed.misfit_at(known.point) } else { F64.infinity() }
 }
 
-// Gives way to a fit with these streams stopped, if that adds less than `margin` to the misfit.
-fn Attempt.try_stopping(edit self, plant: Plant, streams: [Size], margin: F64) {
-  other = Attempt.of(plant, Problem.of(plant, stopped: streams) else return)
+// Gives way to a fit with these unknowns stopped, if that adds less than `margin` to the misfit.
+fn Attempt.try_stopping(edit self, plant: Plant, stopped: [Size], margin: F64) {
+  other = Attempt.of(plant, Problem.of(plant, stopped: stopped) else return, stopped)
   if other.misfit() < @misfit() + margin { self = other }
 }
 
 fn flooded_streams(plant: Plant, point: [F64]) -> List<Int> {
+  layout = Unknowns.of(plant)
   var ids = List<Int>()
   for at, link in plant.links {
-    if descent.is_flood(point[index_of(at, :solids)]) { ids.push(link.id) }
+    flows = if layout.has_water { layout.wet_weight(at) } else { [layout.term(at, :solids)] }
+    if flows.any(flow => descent.is_flood(point[flow.unknown])) { ids.push(link.id) }
   }
 
   ids
@@ -86,12 +119,21 @@ pub fn Fit.cross_checks(self) -> Int { @known.cross_checks }
 
 // A flow at which everything balances. If it isn't determined, this is just one of many.
 pub fn Fit.possible_tons(self, link: Size, material: Material) -> F64 {
-  @known.point[index_of(link, material)] * @scale
+  if not @has(material) { return 0.0 }
+  @known.point[@layout.index_of(link, material)] * @scale
 }
 
+// A plant that says nothing of water has no unknowns for it.
+fn Fit.has(self, material: Material) -> Bool { material != :water or @layout.has_water }
+
 pub fn Fit.tons(self, link: Size, material: Material) -> Estimate? {
-  value = @possible_tons(link, material)
-  terms = [term(link, material, factor: @scale)]
+  if @has(material) { @total([@layout.term(link, material)]) } else { none }
+}
+
+// A sum of flows, which can be determined even when none of them is.
+pub fn Fit.total(self, flows: [Term]) -> Estimate? {
+  terms = flows.map(flow => Term { ..flow, factor: flow.factor * @scale })
+  value = estimator.sum_at(terms, @known.point)
   if not (@known.determines(terms) and @nearby.determines(terms)) { return none }
   deviation = @known.deviation_of(terms)
   if deviation > hopeless * max(@scale, value.abs()) { return none }
@@ -99,7 +141,12 @@ pub fn Fit.tons(self, link: Size, material: Material) -> Estimate? {
 }
 
 pub fn Fit.grade(self, link: Size) -> Estimate? {
-  @percentage([term(link, :phosphate)], [term(link, :solids)])
+  @percentage([@layout.term(link, :phosphate)], [@layout.term(link, :solids)])
+}
+
+pub fn Fit.solids_percent(self, link: Size) -> Estimate? {
+  if not @layout.has_water { return none }
+  @percentage([@layout.term(link, :solids)], @layout.wet_weight(link))
 }
 
 // One sum as a percentage of another. That can be determined even when neither sum is.
@@ -119,9 +166,4 @@ fn determines_share(known: Estimator, part: [Term], whole: [Term]) -> Bool {
   total = estimator.sum_at(whole, known.point)
   total.abs() >= problem.trickle
     and known.determines(excess(part, whole, estimator.sum_at(part, known.point) / total))
-}
-
-// How much one sum is above this share of another.
-fn excess(part: [Term], whole: [Term], share: F64) -> List<Term> {
-  part + whole.map(it => Term { ..it, factor: -share * it.factor })
 }

@@ -48,7 +48,7 @@ test "a circulating load stays blank, even though its two assays are reconciled"
 
 test "recovery can be known with no flow known at all" {
   fit = Fit.of(plant_of(["a | | M | | | 20", "b | M | | | | 30", "c | M | | | | 5"]))
-  recovery = fit.percentage([term(1, :phosphate)], [term(0, :phosphate)])
+  recovery = fit.percentage([fit.layout.term(1, :phosphate)], [fit.layout.term(0, :phosphate)])
   expect shown(recovery).starts_with("90.00 ") and fit.tons(0, :solids) is none
 }
 
@@ -87,4 +87,61 @@ test "an outlet with no reading gets no grade because two other assays happen to
   // If b takes 99 t/h of the feed, the assays' own scatter moves c's grade by 70 points.
   lines = ["a | | M | 100 | 2 | 25", "b | M | | | | 25", "c | M |"]
   expect grades_of(lines) == ["25.00 ±0.50", "25.00 ±0.50", "?"]
+}
+
+// Each stream's solids and then its water.
+fn loads_of(lines: [Str]) -> List<Text> {
+  fit = Fit.of(plant_of(lines))
+  List.filled_by(lines.size, link => {
+    [Material.solids, :water]
+      .map(it => fit.tons(link, it)?.value.to_fixed(1) else "?")
+      .join(" ")
+      .replace("-0.0", "0.0")
+  })
+}
+
+test "each basis measures its own sum of solids and water" {
+  // 500 t/h of solids at 2.5 t/m³ take up 200 m³/h.
+  meter = each("500 | 1 ||| dry", "2000 | 1 ||| wet", "1700 | 1 ||| m3")
+  expect loads_of(["a | | M | {meter} | 25 | 1 | 2.5"[..], "b | M |"])
+    == ["500.0 1500.0", "500.0 ?"]
+}
+
+test "water is balanced only if there's a water line" {
+  ore: List<Str> = ["a | | M | 1000 | 1 ||| wet | 90", "b | M | |||||| 60"]
+  expect loads_of(ore) == ["900.0 100.0", "900.0 600.0"]
+  expect loads_of(ore + ["c | | M ||||| water"]) == ["900.0 100.0", "900.0 600.0", "0.0 500.0"]
+  expect loads_of([ore[0], "b | M |", "c | | N ||||| water"])
+    == ["900.0 100.0", "900.0 100.0", "0.0 ?"]
+}
+
+test "no moisture is assumed" {
+  expect loads_of(["a | | M | 1000 | 1 ||| wet", "b | M |"]) == ["? ?", "? ?"]
+}
+
+test "a flow that's held at 0 has no solids and no water, on any basis" {
+  meter = "0 | {each("", "exact")} ||| {each("dry", "wet", "m3", "water")}"
+  expect loads_of(["a | | M | {meter}"[..], "b | | M |||||| 30", "c | M |"])[0] == "0.0 0.0"
+}
+
+test "a line that's shut to ore and to water carries neither, whatever its Solids % read" {
+  lines: List<Str> = ["a | | M | 0", "b | M | |||||| 30", "c | M | |||||| 70"]
+  with_wash = lines + ["d | | M | 0 |||| water"]
+  expect loads_of(lines) == List.filled(3, "0.0 0.0")
+    and loads_of(with_wash) == List.filled(4, "0.0 0.0")
+  expect Fit.of(plant_of(lines)).misfit == 0.0 and Fit.of(plant_of(with_wash)).misfit == 0.0
+  expect loads_of(["a | | M | 0", "b | M |", "c | M |", with_wash[3]]) == List.filled(4, "0.0 0.0")
+}
+
+test "water can flush a line that's shut to ore, and then a Solids % there is wrong" {
+  lines = [
+    "a | | M | 0", "b | | M | 500 | 1 ||| water", "c | M | |||||| 30",
+    "d | | N | 0", "e | | N ||||| water", "f | N | |||||| 40",
+  ]
+  expect loads_of(lines) == ["0.0 0.0", "0.0 500.0", "0.0 500.0", "0.0 0.0", "0.0 0.0", "0.0 0.0"]
+  expect Fit.of(plant_of(lines)).misfit.is_near(900.0, 1e-6)
+}
+
+test "no amount of water brings a ton of solids down to 0%" {
+  expect Fit.of(plant_of(["a | | M | 100", "b | M | |||||| 0"])) fails NoFit.unsettled([2])
 }

@@ -53,7 +53,7 @@ test "perfect readings give the true headlines" {
     feeds = streams.filter(it => it.from is none)
     products = sheet.streams.filter(it => it.is_product).map(it => streams[it.id - 1])
     is_full =
-      checked.lines.all(line => Material.all.all(it => checked.figure(line, it) is not none))
+      checked.lines.all(line => unknowns.of_ore.all(it => checked.figure(line, it) is not none))
     is_due = is_full and not products.is_empty()
 
     expect is_true(found.recovery, phosphate(products), phosphate(feeds), is_due)

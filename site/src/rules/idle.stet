@@ -4,24 +4,37 @@ import graph { Graph }
 import ./estimator { Estimator }
 import ./exact
 import ./plant { Link, Plant }
+import ./unknowns { Material, Unknowns }
 
-// Both are lists of positions in the plant. Ore could still go round the `loops`, but can't pass
-// `through` the others unless one runs backward.
+// Both are lists of unknowns, each a stream's solids or its water. That could still go round the
+// `loops`, but can't pass `through` the others unless one runs backward.
 pub data Idle { through: List<Size>, loops: List<Size> }
 
 // `allowed` is what the plant's exact rules allow.
 pub fn Idle.of(plant: Plant, allowed: Estimator) -> Idle {
-  positions = List.filled_by(plant.links.size, at => Size(at))
-  open = positions.filter(at => not exact.is_shut(allowed, at))
+  ore = idle_in(plant, allowed, :solids)
+  if not plant.has_water_line() { return ore }
+  water = idle_in(plant, allowed, :water)
+  Idle { through: ore.through + water.through, loops: ore.loops + water.loops }
+}
+
+fn idle_in(plant: Plant, allowed: Estimator, material: Material) -> Idle {
+  layout = Unknowns.of(plant)
+  positions = List
+    .filled_by(plant.links.size, at => Size(at))
+    .filter(at => material == :water or not plant.links[at].is_water_line())
+  open = positions.filter(at => not exact.is_shut(allowed, layout.index_of(at, material)))
   routes = routes_along(plant, open)
   (could_run, can_run) =
     (on_the_way(plant, routes_along(plant, positions)), on_the_way(plant, routes))
-  cut_off = open.filter(at => could_run[at] and not can_run[at])
 
-  Idle {
-    through: cut_off.filter(at => not is_in_loop(plant.links[at], routes)),
-    loops: cut_off.filter(at => is_in_loop(plant.links[at], routes)),
+  var idle = Idle { through: [], loops: [] }
+  for at in open.filter(at => could_run[at] and not can_run[at]) {
+    edit kind = if is_in_loop(plant.links[at], routes) { idle.loops } else { idle.through }
+    kind.push(layout.index_of(at, material))
   }
+
+  idle
 }
 
 fn routes_along(plant: Plant, links: [Size]) -> Graph {
@@ -29,10 +42,10 @@ fn routes_along(plant: Plant, links: [Size]) -> Graph {
   Graph.from_edges(plant.places.size, edges) else panic("every stream joins two places")
 }
 
-// For each stream, whether these routes lead to it from a source, and on from it to an outlet.
+// For each stream, whether these routes lead to it from outside the machines, and on out of them.
 fn on_the_way(plant: Plant, routes: Graph) -> List<Bool> {
-  is_fed = routes.descendants(plant.places.map(place => place.role == :source))
-  is_drained = routes.ancestors(plant.places.map(place => place.role == :outlet))
+  is_outside = plant.places.map(place => place.role != :machine)
+  (is_fed, is_drained) = (routes.descendants(is_outside), routes.ancestors(is_outside))
   plant.links.map(link => is_fed[link.from] and is_drained[link.to])
 }
 

@@ -17,6 +17,7 @@ fn Line.tons(self, material: Material) -> Tons {
   match material {
     :solids => @solids
     :phosphate => @phosphate
+    :water => Tons(0, none)
   }
 }
 

@@ -42,6 +42,16 @@ pub fn Link.reading(self, quantity: Quantity) -> Reading? {
 
 pub fn Link.is_water_line(self) -> Bool { @basis == :water }
 
+// What its meter would read of these tons.
+pub fn Link.metered(self, solids: F64, water: F64) -> F64 {
+  match @basis {
+    :dry => solids
+    :wet => solids + water
+    :m3 => solids / entry.to_float(@density) + water
+    :water => water
+  }
+}
+
 // 1 if the stream enters the place, -1 if it leaves, and otherwise 0.
 pub fn Link.direction_at(self, place: Int) -> Int {
   if @to == place { 1 } else if @from == place { -1 } else { 0 }

@@ -1,42 +1,53 @@
 // What least squares has to do for a plant: the points that its exact rules allow, and the readings
 // to come near. A point has a value for each unknown.
 import ./entry
-import ./estimator { Equation, Estimator }
+import ./estimator { Equation, Estimator, Term }
 import ./exact
-import ./plant { Plant }
-import ./unknowns { index_of, term }
+import ./plant { Link, Plant }
+import ./unknowns { Assay, Unknowns }
 
 // A stream under this share of the largest flow is too small to have a grade.
 pub const trickle = 1e-7
 
-// A grade that may be adjusted, with both numbers as shares of 1.
-type Assay { link: Size, share: F64, deviation: F64 }
+pub type Problem {
+  pub readonly allowed: Estimator,
+  meters: List<Equation>,
+  assays: List<Assay>,
+  // The water of each stream that's shut to solids, though its Solids % reads some. That reading is
+  // wrong by all that it says, unless the stream has no water either.
+  pub readonly doubtful_water: List<Size>,
+}
 
-pub type Problem { pub readonly allowed: Estimator, meters: List<Equation>, assays: List<Assay> }
-
-// There's none if the exact rules conflict, or need a flow in one of the `stopped` streams.
+// There's none if the exact rules conflict, or need one of the `stopped` unknowns to flow.
 pub fn Problem.of(plant: Plant, stopped: [Size] = []) -> Problem? {
   allowed = try exact.solutions(plant, stopped: stopped)
-  scale = unknowns.scale_of(plant)
-  var meters = List<Equation>(), assays = List<Assay>()
+  (layout, scale) = (Unknowns.of(plant), unknowns.scale_of(plant))
+  var meters = List<Equation>(), assays = List<Assay>(), doubtful_water = List<Size>()
   for at, link in plant.links {
     if link.flow is some(flow) and not flow.is_held() {
-      meters.push(unknowns.flow_equation(at, flow, scale))
+      meters.push(unknowns.flow_equation(layout.metered(at, link), flow, scale))
     }
 
-    if link.grade is some(grade) and not grade.is_held() and not exact.is_shut(allowed, at) {
-      share = unknowns.share_of(grade)
-      assays.push(Assay { link: at, share, deviation: grade.deviation / 100.0 })
+    has_solids = not exact.is_shut(allowed, layout.index_of(at, :solids))
+    if link.grade is some(grade) and not grade.is_held() and has_solids {
+      assays.push(layout.grade_assay(at, grade))
+    }
+
+    if link.solids_percent is some(percent) and not percent.is_held() {
+      water = layout.index_of(at, :water)
+      if not has_solids and exact.is_shut(allowed, water) { continue }
+      assays.push(layout.solids_assay(at, percent))
+      if not has_solids and percent.amount > 0 { doubtful_water.push(water) }
     }
   }
 
-  Problem { allowed, meters, assays }
+  Problem { allowed, meters, assays, doubtful_water }
 }
 
-// A grade is phosphate over solids, so its reading isn't linear in the unknowns. These equations
+// An assay is one sum over another, so its reading isn't linear in the unknowns. These equations
 // are linear, and agree with the readings at this point and close to it.
 pub fn Problem.tangents_at(self, point: [F64]) -> List<Equation> {
-  @meters + @assays.map(assay => assay.tangent_at(point))
+  @meters + @assays.map(assay => tangent_at(assay, point))
 }
 
 // What readings of the same cells would determine at an allowed point near this one, where no two
@@ -55,42 +66,73 @@ pub fn Problem.misfit_at(self, point: [F64]) -> F64 {
   })
 }
 
-fn Assay.tangent_at(self, point: [F64]) -> Equation {
-  solids = point[index_of(@link, :solids)]
-  share = if solids.abs() < trickle { @share } else { point[index_of(@link, :phosphate)] / solids }
-  @equation_near(solids, share)
+fn tangent_at(assay: Assay, point: [F64]) -> Equation {
+  whole = estimator.sum_at(assay.whole, point)
+  share = if whole.abs() < trickle {
+    assay.share
+  } else {
+    estimator.sum_at(assay.part, point) / whole
+  }
+
+  equation_near(assay, point, share)
 }
 
-// The assay as a linear equation, if the stream's flow is near `solids` and its grade near `share`.
-fn Assay.equation_near(self, solids: F64, share: F64) -> Equation {
+// The assay as a linear equation, if the flows are near these and its share is near `share`.
+fn equation_near(assay: Assay, flows: [F64], share: F64) -> Equation {
+  whole = estimator.sum_at(assay.whole, flows)
   Equation {
-    terms: unknowns.excess_over(@link, share),
-    value: solids * (@share - share),
-    deviation: max(solids.abs(), trickle) * @deviation,
+    terms: unknowns.excess(assay.part, assay.whole, share),
+    value: whole * (assay.share - share),
+    deviation: max(whole.abs(), trickle) * assay.deviation,
   }
 }
 
-// Each stream's reading, or else a guess. No two guesses are alike, so that no coincidence between
-// them can make an open flow look determined.
+// A point with each stream's solids and water as they were read, or else a guess. No two guesses
+// are alike, so that no coincidence between them can make an open flow look determined.
 pub fn typical_flows(plant: Plant) -> List<F64> {
-  scale = unknowns.scale_of(plant)
-  List.filled_by(plant.links.size, at => {
-    reading = plant.links[at].flow else return 0.2 + 0.3 * scatter(2 * at)
-    max(entry.to_float(reading.amount), reading.deviation) / scale
-  })
+  (layout, scale) = (Unknowns.of(plant), unknowns.scale_of(plant))
+  var flows = List.filled(layout.count(), 0.0)
+  for at, link in plant.links {
+    size = link.flow.map(flow => max(entry.to_float(flow.amount), flow.deviation) / scale)
+      else (0.2 + 0.3 * scatter(2 * at))
+    if layout.has_water {
+      (solids, water) = typical_split(at, link)
+      flows[layout.index_of(at, :solids)] = size * solids
+      flows[layout.index_of(at, :water)] = size * water
+    } else {
+      flows[layout.index_of(at, :solids)] = size
+    }
+  }
+
+  flows
+}
+
+// About how much solids and water there are in one unit of a stream's flow. It's only where the
+// search starts, so a Solids % that's guessed here determines nothing.
+fn typical_split(at: Size, link: Link) -> (F64, F64) {
+  if link.is_water_line() { return (0.0, 1.0) }
+  share = link.solids_percent.map(percent => max(0.01, unknowns.share_of(percent)))
+    else (0.4 + 0.3 * scatter(1000 + at))
+  per_wet_ton = if link.flow is none { 1.0 } else { link.metered(share, 1.0 - share) }
+  (share / per_wet_ton, (1.0 - share) / per_wet_ton)
 }
 
 // An allowed point to start from, which is found by giving each blank a vague reading.
 pub fn Problem.point_near(self, plant: Plant, flows: [F64]) -> List<F64> {
-  var equations = @meters + @assays.map(it => it.equation_near(flows[it.link], it.share))
+  layout = Unknowns.of(plant)
+  var equations = @meters + @assays.map(assay => equation_near(assay, flows, assay.share))
   for at, link in plant.links {
-    if link.flow is none {
-      equations.push(Equation { terms: [term(at, :solids)], value: flows[at], deviation: 1.0 })
-    }
+    if lacks_dry_meter(link) { equations.push(vaguely(layout.term(at, :solids), flows)) }
+    if layout.has_water { equations.push(vaguely(layout.term(at, :water), flows)) }
+    if link.grade is none and not link.is_water_line() {
+      vague = Assay {
+        part: [layout.term(at, :phosphate)],
+        whole: [layout.term(at, :solids)],
+        share: 0.1 + 0.2 * scatter(2 * at + 1),
+        deviation: 0.3,
+      }
 
-    if link.grade is none {
-      vague = Assay { link: at, share: 0.1 + 0.2 * scatter(2 * at + 1), deviation: 0.3 }
-      equations.push(vague.equation_near(flows[at], vague.share))
+      equations.push(equation_near(vague, flows, vague.share))
     }
   }
 
@@ -100,14 +142,24 @@ pub fn Problem.point_near(self, plant: Plant, flows: [F64]) -> List<F64> {
   known.point
 }
 
+fn lacks_dry_meter(link: Link) -> Bool {
+  not link.is_water_line() and (link.flow is none or link.basis != :dry)
+}
+
+fn vaguely(flow: Term, flows: [F64]) -> Equation {
+  Equation { terms: [flow], value: flows[flow.unknown], deviation: 1.0 }
+}
+
 // In those equations, assays that disagree can be reconciled by shrinking an unmetered branch to
 // nothing, and a search from there would report a flow of 0 that no reading supports. So such a
 // branch is started with a small flow. If it really has none, the search will take it back down.
 fn keep_flowing(edit known: Estimator, plant: Plant) {
+  layout = Unknowns.of(plant)
   for at, link in plant.links {
-    if link.flow is none and known.point[index_of(at, :solids)].abs() < 0.001 {
+    solids = layout.term(at, :solids)
+    if lacks_dry_meter(link) and known.point[solids.unknown].abs() < 0.001 {
       value = 0.01 * (1.0 + scatter(2 * at))
-      known.fit([Equation { terms: [term(at, :solids)], value, deviation: 1e-9 }])
+      known.fit([Equation { terms: [solids], value, deviation: 1e-9 }])
     }
   }
 }

@@ -80,6 +80,7 @@ spec fn tons_text(row: Row, material: Material) -> Str {
   match material {
     :solids => row.flow.text
     :phosphate => row.phosphate.text
+    :water => ""
   }
 }
 

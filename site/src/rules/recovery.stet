@@ -2,7 +2,7 @@
 import ./estimator { Term }
 import ./fit { Estimate, Fit }
 import ./plant { Link, Plant }
-import ./unknowns { Material, term }
+import ./unknowns { Material }
 
 // A stream that leaves the plant, and the percentage of the feed's phosphate that it takes.
 pub data Outlet { key id: Int, share: Estimate? }
@@ -45,11 +45,13 @@ fn positions(plant: Plant, is_wanted: fn(Link) -> Bool) -> List<Size> {
 
 fn share_of(fit: Fit, links: [Size], feeds: [Size], material: Material) -> Estimate? {
   if links.is_empty() { return none }
-  fit.percentage(total(links, material), total(feeds, material))
+  fit.percentage(total(fit, links, material), total(fit, feeds, material))
 }
 
 fn grade_of(fit: Fit, links: [Size]) -> Estimate? {
-  fit.percentage(total(links, :phosphate), total(links, :solids))
+  fit.percentage(total(fit, links, :phosphate), total(fit, links, :solids))
 }
 
-fn total(links: [Size], material: Material) -> List<Term> { links.map(at => term(at, material)) }
+fn total(fit: Fit, links: [Size], material: Material) -> List<Term> {
+  links.map(at => fit.layout.term(at, material))
+}

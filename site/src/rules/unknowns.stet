@@ -1,19 +1,60 @@
-// Each stream has two unknowns: its flow of solids and its flow of phosphate. In those terms every
-// exact rule is linear, even an exact grade, which fixes one as a share of the other.
+// Each stream's unknowns are its flow of solids, its flow of phosphate and, in a wet plant, its
+// flow of water. In those terms every meter is linear, and so is every exact rule, even an exact
+// grade or Solids %, which fixes one as a share of others.
 import ./entry
 import ./estimator { Equation, Term }
-import ./plant { Plant, Reading }
+import ./plant { Link, Plant, Reading }
 
 pub table Material | word: Str {
   solids           | "solids"
   phosphate        | "P₂O₅"
+  water            | "water"
 }
 
-// `link` is a stream's position in the plant.
-pub fn index_of(link: Size, material: Material) -> Size { 2 * link + Int(material) }
+pub const of_ore: List<Material> = [:solids, :phosphate]
 
-pub fn term(link: Size, material: Material, factor: F64 = 1.0) -> Term {
-  Term { unknown: index_of(link, material), factor }
+// What each of this plant's machines has to balance.
+pub fn balanced_in(plant: Plant) -> List<Material> {
+  if plant.has_water_line() { Material.all } else { of_ore }
+}
+
+// What a stream is there to carry.
+pub fn load_of(link: Link) -> Material {
+  if link.is_water_line() { :water } else { :solids }
+}
+
+// Where each unknown is in a point. `link` is always a stream's position in the plant.
+pub type Unknowns { streams: Size, pub readonly has_water: Bool }
+
+pub fn Unknowns.of(plant: Plant) -> Unknowns {
+  Unknowns { streams: plant.links.size, has_water: plant.is_wet() }
+}
+
+pub fn Unknowns.count(self) -> Size {
+  @streams * (if @has_water { 3 } else { 2 })
+}
+
+pub fn Unknowns.index_of(self, link: Size, material: Material) -> Size {
+  if material == :water { 2 * @streams + link } else { 2 * link + Int(material) }
+}
+
+pub fn Unknowns.term(self, link: Size, material: Material, factor: F64 = 1.0) -> Term {
+  Term { unknown: @index_of(link, material), factor }
+}
+
+// A stream's solids and water together.
+pub fn Unknowns.wet_weight(self, link: Size) -> List<Term> {
+  [@term(link, :solids), @term(link, :water)]
+}
+
+// What a meter on this stream measures, on the stream's own basis.
+pub fn Unknowns.metered(self, at: Size, link: Link) -> List<Term> {
+  match link.basis {
+    :dry => [@term(at, :solids)]
+    :wet => @wet_weight(at)
+    :m3 => [@term(at, :solids, factor: 1.0 / entry.to_float(link.density)), @term(at, :water)]
+    :water => [@term(at, :water)]
+  }
 }
 
 // The unknowns count in multiples of the largest flow that was read, so that they're near 1.
@@ -22,14 +63,29 @@ pub fn scale_of(plant: Plant) -> F64 {
   if largest > 0 { entry.to_float(largest) } else { 1.0 }
 }
 
-pub fn flow_equation(link: Size, flow: Reading, scale: F64) -> Equation {
+pub fn flow_equation(metered: [Term], flow: Reading, scale: F64) -> Equation {
   value = entry.to_float(flow.amount) / scale
-  Equation { terms: [term(link, :solids)], value, deviation: flow.deviation / scale }
+  Equation { terms: metered, value, deviation: flow.deviation / scale }
 }
 
-// The phosphate that a stream carries beyond this share of its solids.
-pub fn excess_over(link: Size, share: F64) -> List<Term> {
-  [term(link, :phosphate), term(link, :solids, factor: -share)]
+// How much one sum is above this share of another.
+pub fn excess(part: [Term], whole: [Term], share: F64) -> List<Term> {
+  part + whole.map(it => Term { ..it, factor: -share * it.factor })
 }
 
-pub fn share_of(grade: Reading) -> F64 { entry.to_float(grade.amount) / 100.0 }
+// A grade or a Solids %, which reads one sum as a share of another. Its numbers are shares of 1.
+pub data Assay { part: List<Term>, whole: List<Term>, share: F64, deviation: F64 }
+
+pub fn Unknowns.grade_assay(self, link: Size, grade: Reading) -> Assay {
+  assay_of([@term(link, :phosphate)], [@term(link, :solids)], grade)
+}
+
+pub fn Unknowns.solids_assay(self, link: Size, solids_percent: Reading) -> Assay {
+  assay_of([@term(link, :solids)], @wet_weight(link), solids_percent)
+}
+
+fn assay_of(part: [Term], whole: [Term], percent: Reading) -> Assay {
+  Assay { part, whole, share: share_of(percent), deviation: percent.deviation / 100.0 }
+}
+
+pub fn share_of(percent: Reading) -> F64 { entry.to_float(percent.amount) / 100.0 }
