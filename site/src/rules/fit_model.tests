@@ -52,11 +52,11 @@ fn known_rows(streams: [TrueStream], plant: Plant) -> List<List<Int>> {
   rows
 }
 
-fn follows(known: List<List<Int>>, figure: List<Int>) -> Bool {
+pub fn follows(known: List<List<Int>>, figure: List<Int>) -> Bool {
   rank(known + [figure]) == rank(known)
 }
 
-fn is_right(found: Estimate?, truth: F64, is_determined: Bool) -> Bool {
+pub fn is_right(found: Estimate?, truth: F64, is_determined: Bool) -> Bool {
   estimate = found else return not is_determined
   is_determined and estimate.value.is_near(truth, 0.01 + estimate.deviation / 10.0)
 }

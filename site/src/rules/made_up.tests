@@ -3,7 +3,7 @@ import random
 import ./sheet { Sheet, Typed }
 
 // An end that's none is outside the plant. `phosphate` is in hundredths of a ton.
-pub data TrueStream { from: Int?, to: Int?, solids: Int = 0, phosphate: Int = 0 }
+pub data TrueStream { from: Int?, to: Int?, solids: Int = 0, phosphate: Int = 0, water: Int = 0 }
 
 pub fn TrueStream.grade(self) -> F64 { F64(@phosphate) / F64(@solids) }
 
@@ -38,6 +38,7 @@ pub fn with_mixed_ore(take streams: List<TrueStream>, seed: u64) -> List<TrueStr
   var rng = random.new(seed +% 3)
   for _ in 0..3 {
     for at in 0..streams.size {
+      if streams[at].solids == 0 { continue }
       send_ore(edit streams, at, 1 + rng.below(100_000), 1 + rng.below(99))
     }
   }
@@ -45,15 +46,103 @@ pub fn with_mixed_ore(take streams: List<TrueStream>, seed: u64) -> List<TrueStr
   streams
 }
 
-// Sends ore through one stream, in by the feeds and out by the drains, so every machine balances.
 fn send_ore(edit streams: List<TrueStream>, through: Int, tons: Int, grade: Int) {
-  var route: List<Int> = [through]
-  while streams[route[0]].from is some(machine) { route.insert(0, 2 * machine) }
-  while streams[route[route.size - 1]].to is some(machine) { route.push(2 * machine + 1) }
-  for at in route {
+  for at in route_through(streams, through) {
     streams[at].solids += tons
     streams[at].phosphate += tons * grade
   }
+}
+
+// A way through one stream, in by the feeds and out by the drains, so every machine balances.
+fn route_through(streams: [TrueStream], through: Int) -> List<Int> {
+  var route: List<Int> = [through]
+  while streams[route[0]].from is some(machine) { route.insert(0, 2 * machine) }
+  while streams[route[route.size - 1]].to is some(machine) { route.push(2 * machine + 1) }
+  route
+}
+
+// Two plants in three get water lines, which are the streams with no solids, and their water
+// balances. In the rest, each stream has any amount of water.
+pub fn wet_plant(seed: u64, max_machines: Int = 4) -> List<TrueStream> {
+  var rng = random.new(seed +% 11), streams = true_plant(seed, max_machines: max_machines)
+  machines = (streams.filter_map(stream => stream.to).max() else 0) + 1
+  place = List.filled_by(machines + 1, at => if at < machines { some(at) } else { none })
+  for _ in 0..if seed % 3 == 0 { 0 } else { 1 + rng.below(machines + 1) } {
+    (from, to) = (place[rng.below(machines + 1)], place[rng.below(machines + 1)])
+    streams.push(
+      if from == to { TrueStream { from: none, to: 0 } } else { TrueStream { from, to } }
+    )
+  }
+
+  with_more_water(streams, seed, most: 400)
+}
+
+pub fn with_more_water(
+  take streams: List<TrueStream>,
+  seed: u64,
+  most: Int = 100_000,
+) -> List<TrueStream> {
+  var rng = random.new(seed +% 13)
+  is_balanced = streams.any(stream => stream.solids == 0)
+  for through in 0..streams.size {
+    tons = 5 + rng.below(most)
+    route: List<Int> = if is_balanced { route_through(streams, through) } else { [through] }
+    for at in route { streams[at].water += tons }
+  }
+
+  streams
+}
+
+pub fn TrueStream.solids_percent(self) -> F64 { 100.0 * F64(@solids) / F64(@solids + @water) }
+
+// What a meter reads of these flows, going by the cells alone.
+pub fn meter_reading(typed: Typed, solids: F64, water: F64) -> F64 {
+  match typed.basis[..] {
+    "wet" => solids + water
+    "m3" => solids / (typed.density.to_float() else 2.8) + water
+    "water" => water
+    else => solids
+  }
+}
+
+// As `survey` does, with a flow on any basis, and a Solids % that's half as sure as a grade.
+pub fn wet_survey(streams: [TrueStream], seed: u64, percent: F64, error: F64) -> Sheet {
+  var rng = random.new(seed +% 17), sheet = Sheet()
+  for stream in streams {
+    var typed = Typed {
+      from: name_of(stream.from),
+      to: name_of(stream.to),
+      basis: if stream.solids == 0 { "water" } else { ["", "wet", "m3"][rng.below(3)] },
+      density: ["", "2.5", "4"][rng.below(3)],
+    }
+
+    flow = meter_reading(typed, F64(stream.solids), F64(stream.water))
+    if rng.below(10) == 0 and (typed.basis != "m3" or typed.density != "") {
+      (typed.flow, typed.flow_uncertainty) = (flow.to_fixed(2), "exact")
+    } else if rng.below(3) < 2 {
+      (typed.flow, typed.flow_uncertainty) = read_off(edit rng, flow, flow * percent / 100.0, error)
+    }
+
+    if stream.solids > 0 and rng.below(3) < 2 {
+      (typed.grade, typed.grade_uncertainty) =
+        read_off(edit rng, stream.grade(), percent / 10.0, error)
+    }
+
+    if stream.solids > 0 and rng.below(3) < 2 {
+      (text, deviation) = read_off(edit rng, stream.solids_percent(), percent / 5.0, error)
+      typed.solids_percent = if (text.to_float() else 0.0) > 100.0 { "100" } else { text }
+      typed.solids_uncertainty = deviation
+    }
+
+    sheet.add(typed, is_product: stream.to is none and rng.below(2) == 0)
+  }
+
+  sheet
+}
+
+fn read_off(edit rng: random.Rng, truth: F64, deviation: F64, error: F64) -> (Text, Text) {
+  reading = truth + deviation * error * (2.0 * rng.float() - 1.0)
+  (max(0.0, reading).to_fixed(6), deviation.to_fixed(6))
 }
 
 // Reads about two thirds of the cells. A flow's deviation is `percent` of it, and a grade's is a
