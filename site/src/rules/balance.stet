@@ -3,7 +3,7 @@ import ./blending
 import ./entry
 import ./exact { Conflict }
 import ./figure { Decimals, Figure }
-import ./fit { Fit }
+import ./fit { Estimate, Fit }
 import ./headlines { Headlines }
 import ./ledger { Ledger, Line, Tons }
 import ./plant { Link, Plant, Reading }
@@ -62,11 +62,15 @@ pub spec fn is_about(ledger: Ledger, plant: Plant) -> Bool {
 fn ledger_of(plant: Plant, fit: Fit) -> Ledger? {
   claim if result is some(ledger) { is_about(ledger, plant) }
 
-  // A flow is blank just if the fit leaves it open, and no grade is made up.
+  // A flow is blank just if the fit leaves it open, and no grade or Solids % is made up.
   claim if result is some(ledger) {
     every at, line in ledger.lines {
       (ledger.figure(line, :solids) is none) == (fit.tons(at, :solids) is none)
         and (ledger.figure(line, :phosphate) is none) == (fit.tons(at, :phosphate) is none)
+        and (ledger.figure(line, :water) is none) == (fit.tons(at, :water) is none)
+        and (line.solids_percent is none
+          or line.link.solids_percent is not none
+          or fit.solids_percent(at) is not none)
         and (line.grade is none or line.link.grade is not none or fit.grade(at) is not none)
     }
   }
@@ -74,10 +78,19 @@ fn ledger_of(plant: Plant, fit: Fit) -> Ledger? {
   decimals = flow_decimals(plant)
   solids = rounded_tons(plant, fit, :solids, decimals)
   phosphate = rounded_tons(plant, fit, :phosphate, decimals)
-  lines = List.filled_by(
-    plant.links.size,
-    at => line_of(fit, at, plant.links[at], solids[at], phosphate[at]),
-  )
+  water = rounded_tons(plant, fit, :water, decimals)
+  lines = List.filled_by(plant.links.size, at => {
+    link = plant.links[at]
+    pulp = pulp_of(fit, at, link, decimals)
+    with_assays(fit, at, Line {
+      link,
+      solids: solids[at],
+      phosphate: phosphate[at],
+      grade: none,
+      water: water[at],
+      pulp,
+    })
+  })
 
   Ledger.check(plant.places, lines, decimals)
 }
@@ -89,28 +102,53 @@ fn rounded_tons(plant: Plant, fit: Fit, material: Material, decimals: Decimals) 
     is_shown: estimates[at] is not none,
   })
 
-  rounded = rounding.round_together(plant, flows)
+  rounded = if unknowns.balanced_in(plant).has(material) {
+    rounding.round_together(plant, flows)
+  } else {
+    rounding.round_each(flows)
+  }
+
   List.filled_by(rounded.size, at => Tons(rounded[at], estimates[at]?.deviation))
 }
 
-fn line_of(fit: Fit, at: Size, link: Link, solids: Tons, phosphate: Tons) -> Line {
-  claim identical(result.link, link)
+fn pulp_of(fit: Fit, at: Size, link: Link, decimals: Decimals) -> Figure? {
+  if link.basis is :dry | :water { return none }
+  if link.flow is some(flow) and flow.is_held() { return Figure.of(flow.amount, decimals) }
+  estimate = try fit.total(fit.layout.metered(at, link))
+  Figure.nearest(estimate.value, decimals, deviation: estimate.deviation)
+}
 
-  decimals = decimals_for([link.grade], least: 2)
-  if link.grade?.is_exact != true and fit.grade(at) is some(estimate) {
-    grade = Figure.nearest(estimate.value, decimals, deviation: estimate.deviation)
-    return Line { link, solids, phosphate, grade }
+// An assay that's shown as it was read, and isn't exact, gives way if the stream's own flows say
+// otherwise.
+fn with_assays(fit: Fit, at: Size, take line: Line) -> Line {
+  claim identical(result.link, old line.link)
+
+  if line.link.is_water_line() { return line }
+  (grade, solids_percent) = (fit.grade(at), fit.solids_percent(at))
+  line.grade = assay_of(grade, line.link.grade)
+  if grade is none and line.link.grade?.is_exact != true and not line.has_grade_of_its_flows() {
+    line.grade = none
+  }
+
+  line.solids_percent = assay_of(solids_percent, line.link.solids_percent)
+  if solids_percent is none
+      and line.link.solids_percent?.is_exact != true
+      and not line.has_solids_percent_of_its_flows() {
+    line.solids_percent = none
+  }
+
+  line
+}
+
+fn assay_of(fitted: Estimate?, reading: Reading?) -> Figure? {
+  decimals = decimals_for([reading], least: 2)
+  if reading?.is_exact != true and fitted is some(estimate) {
+    return Figure.nearest(estimate.value, decimals, deviation: estimate.deviation)
   }
 
   // What's left is exact, or blank, or an assay that the fit can't judge, as of a stream with no
-  // flow. That's shown as it was read, unless the stream's own flows say otherwise.
-  grade = link.grade.map(typed => Figure.of(typed.amount, decimals, deviation: typed.deviation))
-  line = Line { link, solids, phosphate, grade }
-  if link.grade?.is_exact == true or line.has_grade_of_its_flows() {
-    line
-  } else {
-    Line { ..line, grade: none }
-  }
+  // flow. That's shown as it was read.
+  reading.map(typed => Figure.of(typed.amount, decimals, deviation: typed.deviation))
 }
 
 // A smaller plant gets more decimals.

@@ -113,3 +113,66 @@ test "a line whose feed is shut carries nothing, and its assays are left as they
   expect table_of(lines)[3..] == ["0.0 24.00 0.0", "0.0 30.00 0.0", "0.0 10.00 0.0"]
   expect balance_of(lines).headlines.recovery?.text() == "87.5"
 }
+
+// Each stream's solids, water, Solids % and flow on its own basis.
+fn wet_table_of(lines: [Str]) -> List<Text> {
+  ledger = balance_of(lines).ledger
+  ledger.lines.map(line => {
+    figures = [
+      ledger.figure(line, :solids),
+      ledger.figure(line, :water),
+      line.solids_percent,
+      ledger.balanced(line, :flow),
+    ]
+    figures.map(figure => figure?.text() else "?").join(" ")
+  })
+}
+
+test "water is rounded so that it adds up" {
+  lines = ["a | | M | 1000 | exact ||| water"] + List.filled(3, "| M | | 300 | 9 ||| water")
+  expect wet_table_of(lines).sorted()
+    == ["0.0 1000.0 ? 1000.0", "0.0 333.3 ? 333.3", "0.0 333.3 ? 333.3", "0.0 333.4 ? 333.4"]
+}
+
+test "an exact volume and an exact Solids % are shown in full" {
+  lines = ["a | | M | 1000.0625 | exact ||| m3 | 50.125 | exact | 2.5", "b | M |"]
+
+  // A wet ton takes up 0.50125 / 2.5 + 0.49875 m³, so there are 1430.1931 of them.
+  expect wet_table_of(lines)[0] == "716.8843 713.3088 50.125 1000.0625"
+}
+
+test "a shut stream keeps its Solids %, unless water runs through it" {
+  lines: List<Str> = ["a | | M | 0 |||| wet | 90", "b | M | |||||| 30", "| | N | 300"]
+  expect wet_table_of(lines)[..2] == ["0.0 0.0 90.00 0.0", "0.0 0.0 30.00 0.0"]
+  expect wet_table_of(lines + ["c | | M | 500 | 1 ||| water"])[1] == "0.0 500.0 0.00 0.0"
+}
+
+test "a plant that says nothing of water has no water figures, even where nothing flows" {
+  expect wet_table_of(["a | | M | 300", "b | M | | 0 |||| dry ||| 2.6", "c | M |"])
+    == ["300.0 ? ? 300.0", "0.0 ? ? 0.0", "300.0 ? ? 300.0"]
+}
+
+test "made-up wet plants pass the ledger's checks" {
+  set_time_limit(120s)
+  for seed in 0..1000 {
+    streams = made_up.wet_plant(u64(seed), max_machines: 6)
+    sheet = made_up.wet_survey(streams, u64(seed), percent: 2.0, error: 2.0)
+    expect Outcome.of(Plant.of(sheet)) is :balanced(_)
+  }
+}
+
+// Floats run out of digits in a larger plant, with six decimals and a hundred tons of water a ton.
+test "wild wet readings have some outcome, and the checks cost no plant of ordinary size its balance" {
+  set_time_limit(120s)
+  var checked = 0
+  for seed in 0..1500 {
+    wild = Plant.of(made_up.wild_wet_sheet(u64(seed)))
+    outcome = Outcome.of(wild)
+    _ = Fit.of(wild) catch _ { continue }
+    if unknowns.scale_of(wild) > 100_000.0 { continue }
+    expect outcome is :balanced(_)
+    checked += 1
+  }
+
+  expect checked > 1000
+}

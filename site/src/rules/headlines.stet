@@ -42,8 +42,9 @@ fn rounded(found: Estimate?, decimals: Decimals) -> Figure? {
 pub fn Headlines.agree_with(self, checked: Ledger) -> Bool {
   claim if result { follow_from_the_table(self, checked) }
 
-  feeds = checked.lines.filter(line => has_role(checked, line.link.from, :source))
-  outlets = checked.lines.filter(line => has_role(checked, line.link.to, :outlet))
+  ore = checked.lines.filter(line => line.link.basis != :water)
+  feeds = ore.filter(line => has_role(checked, line.link.from, :source))
+  outlets = ore.filter(line => has_role(checked, line.link.to, :outlet))
   products = outlets.filter(line => line.link.is_product)
 
   for outlet in @outlets {
@@ -85,8 +86,9 @@ fn is_grade(found: Figure?, checked: Ledger, lines: [Line]) -> Bool {
 // Someone who works a percentage out from the flows in the table gets the same answer, but for one
 // in its last digit and one in each flow's.
 spec fn follow_from_the_table(found: Headlines, checked: Ledger) -> Bool {
-  feeds = checked.lines.filter(line => has_role(checked, line.link.from, :source))
-  outlets = checked.lines.filter(line => has_role(checked, line.link.to, :outlet))
+  ore = checked.lines.filter(line => line.link.basis != :water)
+  feeds = ore.filter(line => has_role(checked, line.link.from, :source))
+  outlets = ore.filter(line => has_role(checked, line.link.to, :outlet))
   products = outlets.filter(line => line.link.is_product)
 
   follows(found.recovery, checked, products, :phosphate, feeds, :phosphate)

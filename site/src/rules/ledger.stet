@@ -1,7 +1,9 @@
 // The only way for a stream's adjusted figures to reach the page. The fit and the rounding are only
 // tested, so whatever they propose has to pass the plain checks here.
+import ./entry
 import ./figure { Figure, Decimals }
 import ./plant { Link, Place, Reading }
+import ./sheet { Quantity }
 import ./unknowns { Material }
 
 // A flow in units of the last digit. One that isn't determined has no deviation. It still has a
@@ -11,13 +13,23 @@ pub type Tons { units: Int, deviation: F64? }
 
 pub fn Tons.new(units: Int, deviation: F64?) -> Tons { Tons { units, deviation } }
 
-pub data Line { link: Link, solids: Tons, phosphate: Tons, grade: Figure? }
+// `pulp` is the solids and the water together, as a wet weight or a volume, if that's the stream's
+// basis. It can be known when neither of them is.
+pub data Line {
+  link: Link,
+  solids: Tons,
+  phosphate: Tons,
+  grade: Figure?,
+  water: Tons = Tons(0, none),
+  solids_percent: Figure? = none,
+  pulp: Figure? = none,
+}
 
 fn Line.tons(self, material: Material) -> Tons {
   match material {
     :solids => @solids
     :phosphate => @phosphate
-    :water => Tons(0, none)
+    :water => @water
   }
 }
 
@@ -33,12 +45,20 @@ pub type Ledger {
 
 spec fn keeps_the_rules(places: [Place], lines: [Line], decimals: Decimals) -> Bool {
   machines_balance = every at, place in places {
-    place.role != :machine or (balances(lines, at, :solids) and balances(lines, at, :phosphate))
+    place.role != :machine
+      or (balances(lines, at, :solids)
+        and balances(lines, at, :phosphate)
+        and (balances(lines, at, :water) or not has_water_line(lines)))
   }
 
-  machines_balance and every line in lines {
-    holds_flow(line, decimals) and holds_exact_grade(line) and line.has_grade_of_its_flows()
-  }
+  machines_balance and every line in lines { is_sound(line, decimals) }
+}
+
+fn has_water_line(lines: [Line]) -> Bool { lines.any(line => line.link.is_water_line()) }
+
+// Whether every machine has to balance this.
+pub fn Ledger.balances(self, material: Material) -> Bool {
+  material != :water or has_water_line(@lines)
 }
 
 spec fn balances(lines: [Line], machine: Int, material: Material) -> Bool {
@@ -52,13 +72,14 @@ pub fn Ledger.check(places: [Place], lines: [Line], decimals: Decimals) -> Ledge
     identical(ledger.lines, lines) and ledger.places == places and ledger.decimals == decimals
   }
 
+  has_water = has_water_line(lines)
   for at, place in places {
     if place.role != :machine { continue }
+    if has_water and net_inflow(lines, at, :water) != 0 { return none }
     if net_inflow(lines, at, :solids) != 0 or net_inflow(lines, at, :phosphate) != 0 { return none }
   }
 
-  if not lines.all(line => holds_flow(line, decimals) and holds_exact_grade(line)) { return none }
-  if not lines.all(line => line.has_grade_of_its_flows()) { return none }
+  if not lines.all(line => is_sound(line, decimals)) { return none }
 
   Ledger { places, lines, decimals }
 }
@@ -75,8 +96,28 @@ fn net_inflow(lines: [Line], machine: Int, material: Material) -> Int {
   net
 }
 
+fn is_sound(line: Line, decimals: Decimals) -> Bool {
+  holds_flow(line, decimals)
+    and holds_exact_grade(line)
+    and shows_if_held(line.solids_percent, line.link.solids_percent)
+    and line.has_grade_of_its_flows()
+    and line.has_solids_percent_of_its_flows()
+    and has_pulp_of_its_flows(line, decimals)
+    and (not line.link.is_water_line() or (line.solids.units == 0 and line.phosphate.units == 0))
+}
+
 fn holds_flow(line: Line, decimals: Decimals) -> Bool {
-  shows_if_held(shown(line.solids, decimals), line.link.flow)
+  is_shut = line.link.flow is some(flow) and flow.is_held() and flow.amount == 0
+  shows_if_held(metered(line, decimals), line.link.flow)
+    and (not is_shut or (line.solids.units == 0 and line.water.units == 0))
+}
+
+fn metered(line: Line, decimals: Decimals) -> Figure? {
+  match line.link.basis {
+    :dry => shown(line.solids, decimals)
+    :wet | :m3 => line.pulp
+    :water => shown(line.water, decimals)
+  }
 }
 
 // It isn't enough to print an exact grade. The phosphate has to be that share of the solids too, to
@@ -105,6 +146,33 @@ pub fn Line.has_grade_of_its_flows(self) -> Bool {
   )
 }
 
+// If a row shows all three figures, its Solids % is its solids over its solids and water.
+pub fn Line.has_solids_percent_of_its_flows(self) -> Bool {
+  claim never panics
+
+  percent = @solids_percent else return true
+  if @solids.deviation is none or @water.deviation is none { return true }
+  wet_weight = @solids.units.checked_add(@water.units) else return false
+  is_percentage(
+    percent,
+    Tally { units: @solids.units, slack: 1 },
+    Tally { units: wet_weight, slack: 2 },
+  )
+}
+
+// And its pulp is what they come to, within the three units that rounding all three can't reach.
+fn has_pulp_of_its_flows(line: Line, decimals: Decimals) -> Bool {
+  claim never panics
+
+  pulp = line.pulp else return true
+  if pulp.decimals != decimals { return false }
+  if line.solids.deviation is none or line.water.deviation is none { return true }
+  density = i128(if line.link.basis == :m3 { line.link.density.units } else { entry.units_in_one })
+  gap = (i128(pulp.units) - line.water.units) * density
+    - i128(line.solids.units) * entry.units_in_one
+  -3 * density < gap < 3 * density
+}
+
 fn shows_if_held(figure: Figure?, reading: Reading?) -> Bool {
   typed = reading else return true
   not typed.is_held() or (figure is some(printed) and printed.equals(typed.amount))
@@ -122,6 +190,15 @@ pub fn Ledger.figure(self, line: Line, material: Material) -> Figure? {
   }
 
   shown(line.tons(material), @decimals)
+}
+
+// What a reading of this stream comes to once it's balanced, in that reading's own unit.
+pub fn Ledger.balanced(self, line: Line, quantity: Quantity) -> Figure? {
+  match quantity {
+    :flow => metered(line, @decimals)
+    :grade => line.grade
+    :solids => line.solids_percent
+  }
 }
 
 pub fn Ledger.line(self, id: Int) -> Line? { @lines.first_where(line => line.link.id == id) }
@@ -167,6 +244,7 @@ pub fn is_percentage(percent: Figure, part: Tally, whole: Tally) -> Bool {
 
 pub proof fn what_enters_a_machine_leaves_it(ledger: Ledger, machine: Size, material: Material) {
   require machine < ledger.places.size and ledger.places[machine].role == :machine
+  require ledger.balances(material)
   claim if ledger.inflow(machine, material) is some(entering)
       and ledger.outflow(machine, material) is some(leaving) {
     entering.units == leaving.units and entering.decimals == leaving.decimals
@@ -176,6 +254,7 @@ pub proof fn what_enters_a_machine_leaves_it(ledger: Ledger, machine: Size, mate
 // The same, counting the hidden value of each stream that's blank.
 pub proof fn machine_balances(ledger: Ledger, machine: Size, material: Material) {
   require machine < ledger.places.size and ledger.places[machine].role == :machine
+  require ledger.balances(material)
   claim ledger.lines.sum(line => if line.link.to == machine { units_in(line, material) } else { 0 })
     == ledger.lines.sum(line => if line.link.from == machine {
       units_in(line, material)
@@ -186,12 +265,48 @@ pub proof fn machine_balances(ledger: Ledger, machine: Size, material: Material)
 
 pub proof fn exact_readings_never_move(ledger: Ledger, line: Line) {
   require any kept in ledger.lines { identical(kept, line) }
-  claim if line.link.flow is some(flow) and flow.is_exact {
-    ledger.figure(line, :solids) is some(figure) and figure.equals(flow.amount)
+  claim every quantity: Quantity {
+    if line.link.reading(quantity) is some(typed) and typed.is_exact {
+      ledger.balanced(line, quantity) is some(figure) and figure.equals(typed.amount)
+    }
+  }
+}
+
+pub proof fn a_water_line_carries_no_ore(ledger: Ledger, line: Line) {
+  require any kept in ledger.lines { identical(kept, line) }
+  claim if line.link.basis == :water {
+    units_in(line, :solids) == 0 and units_in(line, :phosphate) == 0
+  }
+}
+
+pub proof fn a_held_flow_of_0_carries_nothing(ledger: Ledger, line: Line) {
+  require any kept in ledger.lines { identical(kept, line) }
+  claim if line.link.flow is some(flow) and flow.is_held() and flow.amount == 0 {
+    units_in(line, :solids) == 0 and units_in(line, :water) == 0
+  }
+}
+
+// The bounds allow for one in the last digit of each figure.
+pub proof fn a_wet_row_agrees_with_itself(ledger: Ledger, line: Line) {
+  require any kept in ledger.lines { identical(kept, line) }
+  claim if ledger.figure(line, :solids) is some(solids)
+      and ledger.figure(line, :water) is some(water)
+      and line.solids_percent is some(percent) {
+    (all, wet_weight) = (100 * pow10(percent.decimals), solids.units + water.units)
+    (percent.units * wet_weight - all * solids.units).abs()
+      <= wet_weight.abs() + 2 * (percent.units.abs() + 1) + all
   }
 
-  claim if line.link.grade is some(grade) and grade.is_exact {
-    line.grade is some(figure) and figure.equals(grade.amount)
+  claim if ledger.figure(line, :solids) is some(solids)
+      and ledger.figure(line, :water) is some(water)
+      and ledger.balanced(line, :flow) is some(flow) {
+    density = line.link.density.units
+    flow.decimals == ledger.decimals and match line.link.basis {
+      :dry => flow.units == solids.units
+      :wet => (flow.units - solids.units - water.units).abs() < 3
+      :m3 => ((flow.units - water.units) * density - solids.units * 1_000_000).abs() < 3 * density
+      :water => flow.units == water.units
+    }
   }
 }
 

@@ -45,3 +45,49 @@ test "figures that balance by moving an exact reading are refused" {
   expect propose([100, 60, 40], [20, 15, 5], feed_grade: 201) is none
   expect propose([100, 60, 40], [23, 15, 8]) is none
 }
+
+// Proposes tenths of a ton of water for a feed, a wash and a pulp, which has 100 t/h of solids.
+fn propose_wet(
+  pulp_cells: Str,
+  water: [Int],
+  pulp: Int,
+  solids_percent: Int = 2500,
+  wash_solids: Int = 0,
+) -> Ledger? {
+  plant = plant_of(["a | | M", "b | | M ||||| water", "c | M | | {pulp_cells}"[..]])
+  solids = [1000 - wash_solids, wash_solids, 1000]
+  lines = List.filled_by(3, at => Line {
+    link: plant.links[at],
+    solids: Tons(solids[at], some(0.0)),
+    phosphate: Tons(0, none),
+    grade: none,
+    water: Tons(water[at], some(0.0)),
+    solids_percent: if at == 2 { Figure { units: solids_percent, decimals: 2 } } else { none },
+    pulp: if at == 2 { Figure { units: pulp, decimals: 1 } } else { none },
+  })
+
+  Ledger.check(plant.places, lines, 1)
+}
+
+test "water that misses by one digit is refused, and so is a water line with solids" {
+  expect propose_wet("|||| wet", [100, 2900, 3000], 4000) is not none
+  expect propose_wet("|||| wet", [100, 2901, 3000], 4000) is none
+  expect propose_wet("|||| wet", [100, 2900, 3000], 4000, wash_solids: 1) is none
+}
+
+test "a meter's value or a Solids % that isn't what the solids and water come to is refused" {
+  water = [100, 2900, 3000]
+  for (pulp, is_near) in [(3397, false), (3398, true), (3402, true), (3403, false)] {
+    expect (propose_wet("|||| m3 ||| 2.5", water, pulp) is not none) == is_near
+    expect (propose_wet("|||| wet ||| 2.5", water, pulp + 600) is not none) == is_near
+  }
+
+  expect propose_wet("|||| wet", water, 4000, solids_percent: each(2490, 2510)) is none
+}
+
+test "an exact wet flow or Solids % that moves by one digit is refused" {
+  (cells, water) = ("400 | exact ||| wet | 25 | exact", [100, 2900, 3000])
+  expect propose_wet(cells, water, 4000) is not none
+  expect propose_wet(cells, water, 4001) is none
+  expect propose_wet(cells, water, 4000, solids_percent: 2501) is none
+}

@@ -202,6 +202,24 @@ pub fn wild_sheet(seed: u64) -> Sheet {
   sheet
 }
 
+// The same, with any basis and Solids % in any row, and no regard for what's true.
+pub fn wild_wet_sheet(seed: u64) -> Sheet {
+  var rng = random.new(seed +% 19), sheet = wild_sheet(seed)
+  for stream in copy sheet.streams {
+    sheet.retype(stream.id, Typed {
+      ..stream.typed,
+      basis: ["", "wet", "wet", "m3", "m3", "water"][rng.below(5 + Int(seed % 2))],
+      solids_percent: ["", "", "", "", "30", "28.125", "70", "92", "100", "0.5", "0"][rng.below(
+        11
+      )],
+      solids_uncertainty: ["", "", "0.5", "exact", "0.000001", "5000"][rng.below(6)],
+      density: ["", "1.000001", "10"][rng.below(3)],
+    })
+  }
+
+  sheet
+}
+
 pub fn name_of(place: Int?) -> Text {
   if place is some(machine) { "M{machine}" } else { "" }
 }

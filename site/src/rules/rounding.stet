@@ -18,7 +18,7 @@ data Route { cost: F64, last_move: Move? }
 
 // The flows are in the order of the plant's streams. If they didn't balance, nor will the result.
 pub fn round_together(plant: Plant, flows: [Unrounded]) -> List<Int> {
-  var rounded = flows.map(flow => flow.value.round().to_int_clamped(-(1 << 53), 1 << 53))
+  var rounded = round_each(flows)
   for machine in plant.machines() {
     for _ in 0..plant.links.size {
       if spare_at(plant, rounded, machine) == 0 { break }
@@ -29,6 +29,10 @@ pub fn round_together(plant: Plant, flows: [Unrounded]) -> List<Int> {
   }
 
   rounded
+}
+
+pub fn round_each(flows: [Unrounded]) -> List<Int> {
+  flows.map(flow => flow.value.round().to_int_clamped(-(1 << 53), 1 << 53))
 }
 
 fn spare_at(plant: Plant, rounded: [Int], place: Size) -> Int {

@@ -52,12 +52,7 @@ pub fn try_without(plant: Plant, whole: Balance, instrument: Instrument) -> Tria
     else return Trial { instrument, has_balance: false }
 
   line = rest.ledger.line(instrument.stream) else panic("the reading is one of this plant's")
-  implied = match instrument.quantity {
-    :flow => rest.ledger.figure(line, :solids)
-    :grade => line.grade
-    :solids => none
-  }
-
+  implied = rest.ledger.balanced(line, instrument.quantity)
   reading = whole.ledger.line(instrument.stream)?.link.reading(instrument.quantity)
   Trial {
     instrument,
