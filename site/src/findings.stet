@@ -5,8 +5,9 @@ import ./rules/concerns { Concern, Share }
 import ./rules/exact { Conflict }
 import ./rules/ledger { Ledger }
 import ./rules/plant { Plant }
-import ./rules/sheet { Sheet, Typed }
+import ./rules/sheet { Sheet, Stream, Typed }
 import ./rules/suspects { Trial, Verdict }
+import ./rules/unknowns
 
 pub type Tone = neutral | success | warning | danger
 
@@ -33,7 +34,7 @@ pub fn headline(sheet: Sheet, plant: Plant, outcome: Outcome, verdict: Verdict?)
 
   match outcome {
     :conflict(conflict) => about_conflict(sheet, plant, conflict)
-    :unsettled(streams) => about_runaways(sheet, streams)
+    :unsettled(streams) => about_runaways(sheet, plant, streams)
     :balanced(balance) => about_balance(sheet, balance, try verdict)
   }
 }
@@ -42,7 +43,10 @@ fn about_conflict(sheet: Sheet, plant: Plant, conflict: Conflict) -> Finding {
   readings = in_words(conflict.readings.map(it => sheet.name_of(it)))
   machines = in_words(conflict.machines.map(at => plant.places[at].name))
   gap = "{significant(conflict.tons)} t/h of {conflict.material.word}"
-  problem = "{readings} leave {gap} unaccounted for at {machines}."
+
+  // A stream's own readings can conflict, at no machine.
+  place = if machines.is_empty() { "" } else { " at {machines}" }
+  problem = "{readings} leave {gap} unaccounted for{place}."
   zeros = plant.held_zeros().filter(it => conflict.readings.has(it)).map(it => sheet.name_of(it))
   advice = match zeros[..] {
     [] => "Correct one of them, or give it an uncertainty."
@@ -55,9 +59,11 @@ fn about_conflict(sheet: Sheet, plant: Plant, conflict: Conflict) -> Finding {
   Finding { tone: :danger, title, detail: "{problem} {advice}" }
 }
 
-fn about_runaways(sheet: Sheet, streams: [Int]) -> Finding {
+fn about_runaways(sheet: Sheet, plant: Plant, streams: [Int]) -> Finding {
   detail = if streams.is_empty() {
     "The adjustments didn't settle to the precision shown. Look for a reading or an uncertainty that's far out of scale with the rest."
+  } else if plant.is_wet() {
+    "The readings come nearest with endless flows in {stream_names(sheet, streams)}. Measure one of those flows, or check their grades and their Solids %."
   } else {
     "The grades are too alike to fix the flows of {stream_names(sheet, streams)}. Measure one of those flows, or check their grades."
   }
@@ -129,15 +135,12 @@ pub fn notes(sheet: Sheet, balanced: Balance?) -> List<(Tone, Text)> {
       found.push((:danger, about_concern(sheet, figures, concern)))
     }
 
-    for note in about_stopped(sheet, concerns.stopped_streams(figures)) {
-      found.push((:danger, note))
-    }
+    for note in about_stopped(sheet, figures) { found.push((:danger, note)) }
+    for note in about_blanks(sheet, figures) { found.push((:neutral, note)) }
+  }
 
-    blanks = figures.lines.filter(line => figures.figure(line, :solids) is none)
-    if not blanks.is_empty() {
-      names = stream_names(sheet, blanks.map(line => line.link.id))
-      found.push((:neutral, "The readings don't determine the flow of {names}."))
-    }
+  for stream in sheet.streams {
+    if about_unused_cells(stream) is some(note) { found.push((:neutral, note)) }
   }
 
   begun = sheet.streams.filter(stream => stream.typed != Typed {})
@@ -149,9 +152,34 @@ pub fn notes(sheet: Sheet, balanced: Balance?) -> List<(Tone, Text)> {
   found
 }
 
+// A wet flow can be known when the solids in it aren't.
+fn about_blanks(sheet: Sheet, figures: Ledger) -> List<Text> {
+  blanks = figures.lines.filter(line => figures.figure(line, unknowns.load_of(line.link)) is none)
+  [
+    ("flow of", blanks.filter(line => line.pulp is none)),
+    ("solids in", blanks.filter(line => line.pulp is not none)),
+  ].filter_map(((what, lines)) => {
+    if lines.is_empty() { return none }
+    "The readings don't determine the {what} {stream_names(sheet, lines.map(line => line.link.id))}."
+  })
+}
+
+fn about_unused_cells(stream: Stream) -> Text? {
+  if stream.typed.flow_basis() != :water { return none }
+  cells = match (stream.typed.grade.is_blank(), stream.typed.solids_percent.is_blank()) {
+    (true, true) => return none
+    (false, true) => "grade is"
+    (true, false) => "Solids % is"
+    (false, false) => "grade and Solids % are"
+  }
+
+  "{stream.label()} is a water line, so its {cells} left out."
+}
+
 // The routes are blamed for the streams that they'd stop with no readings at all, and the exact
 // readings only for the others that they'd stop with no meter held at 0.
-fn about_stopped(sheet: Sheet, stopped: [Int]) -> List<Text> {
+fn about_stopped(sheet: Sheet, figures: Ledger) -> List<Text> {
+  stopped = concerns.stopped_streams(figures)
   if stopped.is_empty() { return [] }
   whole = Plant.of(sheet)
   open_unread = concerns.open_without(whole, whole.instruments())
@@ -167,11 +195,16 @@ fn about_stopped(sheet: Sheet, stopped: [Int]) -> List<Text> {
     ("The readings only hold", by_readings.filter(id => open_without_zeros.has(id)), ""),
   ]
 
-  causes
-    .filter(((_, ids, _)) => not ids.is_empty())
-    .map(
-      ((cause, ids, advice)) => "{cause} if nothing flows in {stream_names(sheet, ids)}.{advice}"
-    )
+  causes.filter(((_, ids, _)) => not ids.is_empty()).map(((cause, ids, advice)) => {
+    what = if ids.all(id => is_empty(figures, id)) { "nothing" } else { "no ore" }
+    "{cause} if {what} flows in {stream_names(sheet, ids)}.{advice}"
+  })
+}
+
+// Whether a stream with no solids shows no water either.
+fn is_empty(figures: Ledger, id: Int) -> Bool {
+  line = figures.line(id) else panic("the stream is one of this ledger's")
+  (figures.figure(line, :water)?.units else 0) == 0
 }
 
 fn about_concern(sheet: Sheet, ledger: Ledger, concern: Concern) -> Text {
@@ -182,6 +215,10 @@ fn about_concern(sheet: Sheet, ledger: Ledger, concern: Concern) -> Text {
     :runs_backward(stream, true) => "{sheet.label_of(stream)} would have to run backward. But scatter alone may explain it, and measuring its flow well would settle it."
     :impossible_grade(stream) =>
       "{sheet.label_of(stream)} would need a grade below 0% or above 100%."
+    :negative_water(stream, false) => "{sheet.label_of(stream)} would have to carry negative water."
+    :negative_water(stream, true) => "{sheet.label_of(stream)} would have to carry negative water. But scatter alone may explain it, and measuring its Solids % well would settle it."
+    :impossible_solids_percent(stream) =>
+      "{sheet.label_of(stream)} would need a Solids % below 0 or above 100."
     :short(shortfall) => {
       machines = all_in_words(shortfall.machines.map(at => ledger.places[at].name))
       "The blank streams at {machines} would have to carry negative {shortfall.material.word}."

@@ -1,5 +1,6 @@
 // Checks what the page would say about drawn sheets, by ways that share no code with it.
 import random
+import ./rules/helpers
 import ./rules/made_up { TrueStream }
 import ./rules/rows
 import ./rules/unknowns { Material }
@@ -19,11 +20,15 @@ fn report_on(sheet: Sheet) -> Report? {
 
 // The machines that each note calls short of this material.
 fn Report.named_short(self, material: Material) -> List<List<Size>> {
-  @notes.filter(note => note.ends_with("negative {material.word}.")).map(note => {
-    words = note.replace(",", "").words().list().map(word => "{word}")
-    places = @balance.ledger.places
-    List.filled_by(places.size, at => Size(at)).filter(at => words.has(places[at].name))
-  })
+  @notes
+    .filter(
+      note => note.starts_with("The blank streams") and note.ends_with("negative {material.word}.")
+    )
+    .map(note => {
+      words = note.replace(",", "").words().list().map(word => "{word}")
+      places = @balance.ledger.places
+      List.filled_by(places.size, at => Size(at)).filter(at => words.has(places[at].name))
+    })
 }
 
 // About a third of the streams are read, in round figures that have nothing to do with each other.
@@ -284,4 +289,103 @@ test "no routes can make outlets that are all richer than the feeds, or all lean
   }
 
   expect checked > 1000
+}
+
+fn notes_on(lines: [Str]) -> List<Text> {
+  report_on(helpers.sheet_of(lines))?.notes else panic("these lines should balance")
+}
+
+test "each way for water to be impossible has its note" {
+  feed = "Feed | | M | 1000 | 1 ||| wet | 90 | exact"
+  expect notes_on([feed, "Drain | M | | 150 | 1 ||| water", "Cake | M |"])
+    == ["Cake would have to carry negative water."]
+  expect notes_on([feed, "Drain | M | | 150 | 1 ||| water", "| M |", "| M |"])[0]
+    == "The blank streams at M would have to carry negative water."
+  expect notes_on([
+    "| | M ||| 20 ||| 50",
+    "| M | ||| 30 ||| 35",
+    "Cake | M | ||| 5",
+    "| | N ||||| water",
+  ])[0] == "Cake would need a Solids % below 0 or above 100."
+}
+
+test "a water line isn't said to be stopped or undetermined for having no solids" {
+  ore: List<Str> = ["Feed | | M | 1000 | 1 ||| wet | 90", "Pulp | M |"]
+  expect notes_on(ore + ["Wash | | M | 500 | 1 ||| water"]) == []
+  expect notes_on(ore + ["Wash | | M ||||| water"])
+    == ["The readings don't determine the flow of Wash."]
+  expect notes_on(ore + ["Fresh | | Tank | 0 |||| water", "Wash | Tank | M ||||| water"])
+    == ["The readings only hold if nothing flows in Wash."]
+}
+
+test "a line that's flushed is said to have no ore, and one that's typed at 0% solids has no note" {
+  wash = "Wash | | M | 500 | 1 ||| water"
+  expect notes_on(["Feed | | M | 0", wash, "Pulp | M |"])
+    == ["The readings only hold if no ore flows in Pulp."]
+  expect notes_on(["Feed | | M | 9", wash, "Mud | M |", "Clear | M | |||||| 0 | exact"]) == []
+}
+
+test "a grade or a Solids % on a water line is said to be left out" {
+  expect notes_on([
+    "A | | M | 5 || 5 || water",
+    "B | M | ||||| water | 2",
+    "C | M | | 1 || 5 || water | 2",
+  ])
+    == [
+      "A is a water line, so its grade is left out.",
+      "B is a water line, so its Solids % is left out.",
+      "C is a water line, so its grade and Solids % are left out.",
+    ]
+}
+
+test "a stream whose own readings can't be met is named" {
+  for (uncertainty, detail) in [
+    ("exact", "A flow and A solids leave 100 t/h of solids unaccounted for. Correct one"),
+    ("1", "The readings come nearest with endless flows in A. Measure one"),
+  ] {
+    sheet = helpers.sheet_of(["A | | M | 100 | exact |||| 0 | {uncertainty}"[..], "B | M |"])
+    plant = Plant.of(sheet)
+    expect headline(sheet, plant, Outcome.of(plant), none)?.detail.starts_with(detail) == true
+  }
+}
+
+test "a wet plant that's read without error is never called impossible, or said to be stopped" {
+  set_time_limit(120s)
+  for seed in 0..700 {
+    sheet = made_up.wet_survey(made_up.wet_plant(u64(seed)), u64(seed), percent: 1.0, error: 0.0)
+    report = report_on(sheet) else panic("perfect readings balance")
+    expect report.title == "The readings agree"
+    expect report.notes.all(note => note.starts_with("The readings don't determine"))
+  }
+}
+
+// Each stream that's read has a Solids % too, and there's one water line.
+fn careless_wet_sheet(seed: u64) -> Sheet {
+  var rng = random.new(seed +% 1), sheet = careless_sheet(seed)
+  for stream in copy sheet.streams {
+    sheet.retype(stream.id, Typed {
+      ..stream.typed,
+      solids_percent: if stream.typed.flow == "" { "" } else { ["50", "20"][rng.below(2)] },
+      solids_uncertainty: "exact",
+    })
+  }
+
+  sheet.add(Typed { to: "M0", flow: "100", flow_uncertainty: "exact", basis: "water" })
+  sheet
+}
+
+test "a plant is short of water just if some group of its machines is" {
+  set_time_limit(120s)
+  var short_plants = 0, sound = 0
+  for seed in 0..700 {
+    sheet = careless_wet_sheet(u64(seed))
+    report = report_on(sheet) else continue
+    (ledger, groups) = (report.balance.ledger, every_group(Plant.of(sheet).machines()))
+    is_short = groups.any(it => [1, -1].any(side => gap_around(ledger, it, :water, side) > 0))
+    expect report.named_short(:water).is_empty() != is_short
+    expect not is_short or report.title == impossible
+    if is_short { short_plants += 1 } else { sound += 1 }
+  }
+
+  expect short_plants > 30 and sound > 100
 }

@@ -38,7 +38,8 @@ fn has_blank(checked: Ledger, line: Line) -> Bool {
 type Demands { equations: List<Equation> = [], unknowns: Size }
 
 fn is_impossible(checked: Ledger, machines: [Size]) -> Bool {
-  lines = checked.lines.filter(line => machines.has(line.link.from) or machines.has(line.link.to))
+  ore = checked.lines.filter(line => not line.link.is_water_line())
+  lines = ore.filter(line => machines.has(line.link.from) or machines.has(line.link.to))
   var demands = Demands { unknowns: 2 * lines.size }
   for material in unknowns.of_ore {
     for machine in machines { demands.equate(net_inflow(lines, machine, material), 0.0) }

@@ -16,6 +16,8 @@ pub type Share = recovery | mass_yield | product_grade | feed_grade | outlet(str
 pub type Concern =
   | runs_backward(stream: Int, may_be_scatter: Bool)
   | impossible_grade(stream: Int)
+  | negative_water(stream: Int, may_be_scatter: Bool)
+  | impossible_solids_percent(stream: Int)
   | short(Shortfall)
   | below_none(Share)
   | above_all(Share)
@@ -30,6 +32,7 @@ pub fn find(balance: Balance) -> List<Concern> {
 
   ledger = balance.ledger
   causes = ledger.lines.filter_map(line => concern_about(ledger, line))
+    + ledger.lines.filter_map(line => concern_about_water(ledger, line))
     + balance.shortfalls.map(it => Concern.short(it))
 
   if not causes.is_empty() { return causes }
@@ -40,19 +43,22 @@ pub fn find(balance: Balance) -> List<Concern> {
   if shares.is_empty() { balance.bad_blends.map(it => Concern.bad_blend(it)) } else { shares }
 }
 
-// No machines were found short or with a bad blend, no flow is shown below zero, and no grade or
-// share outside 0% to 100%.
+// No machines were found short or with a bad blend, no flow is shown below zero, and no grade,
+// Solids % or share outside 0% to 100%.
 pub spec fn looks_possible(balance: Balance) -> Bool {
   balance.shortfalls.is_empty()
     and balance.bad_blends.is_empty()
     and (every line in balance.ledger.lines {
-      runs_forward(balance.ledger, line) and is_in_range(line.grade)
+      runs_forward(balance.ledger, line)
+        and is_in_range(line.grade)
+        and is_in_range(line.solids_percent)
     })
     and are_in_range(balance.headlines)
 }
 
 spec fn runs_forward(ledger: Ledger, line: Line) -> Bool {
-  every material: Material { (ledger.figure(line, material)?.units else 0) >= 0 }
+  (ledger.balanced(line, :flow)?.units else 0) >= 0
+    and every material: Material { (ledger.figure(line, material)?.units else 0) >= 0 }
 }
 
 // This takes the record apart, so that a headline that's added later can't be left out.
@@ -73,8 +79,9 @@ spec fn is_in_range(found: Figure?) -> Bool {
 // may be true, but it's also the only way for two different exact grades to be the same ore.
 pub fn stopped_streams(ledger: Ledger) -> List<Int> {
   stopped = ledger.lines.filter(line => {
-    solids = ledger.figure(line, :solids) else return false
-    solids.units == 0 and solids.deviation < 1e-9 and line.link.flow?.amount != some(0)
+    load = ledger.figure(line, unknowns.load_of(line.link)) else return false
+    is_read_as_0 = [line.link.flow, line.link.solids_percent].any(it => it?.amount == some(0))
+    load.units == 0 and load.deviation < 1e-9 and not is_read_as_0
   })
 
   stopped.map(line => line.link.id)
@@ -93,20 +100,52 @@ pub fn open_without(plant: Plant, readings: [Instrument]) -> List<Int> {
   open
 }
 
+// The stream's solids, or else its flow on its own basis, if that's below zero.
+fn backward_flow(ledger: Ledger, line: Line) -> Figure? {
+  if ledger.figure(line, :solids) is some(solids) and solids.units < 0 { return solids }
+  flow = try ledger.balanced(line, :flow)
+  if flow.units < 0 { flow } else { none }
+}
+
+fn may_be_scatter(negative: Figure) -> Bool { -negative.value() <= negative.leeway() }
+
 fn concern_about(ledger: Ledger, line: Line) -> Concern? {
-  claim if result is none { runs_forward(ledger, line) and is_in_range(line.grade) }
+  claim if result is none {
+    backward_flow(ledger, line) is none
+      and (ledger.figure(line, :phosphate)?.units else 0) >= 0
+      and is_in_range(line.grade)
+  }
 
   solids = ledger.figure(line, :solids)
   phosphate = ledger.figure(line, :phosphate)?.units else 0
   grade = line.grade?.units else 0
-  if solids is some(flow) and flow.units < 0 {
-    return :runs_backward(line.link.id, -flow.value() <= flow.leeway())
+  if backward_flow(ledger, line) is some(flow) {
+    return :runs_backward(line.link.id, may_be_scatter(flow))
   }
 
   // Rounding can put the phosphate one unit above the solids.
   is_too_rich =
     line.grade?.is_above_100() == true or (solids is some(most) and phosphate > most.units + 1)
   if is_too_rich or grade < 0 or phosphate < 0 { :impossible_grade(line.link.id) } else { none }
+}
+
+// A stream that runs backward takes its water with it, so that needs no second note.
+fn concern_about_water(ledger: Ledger, line: Line) -> Concern? {
+  claim if result is none and backward_flow(ledger, line) is none {
+    (ledger.figure(line, :water)?.units else 0) >= 0 and is_in_range(line.solids_percent)
+  }
+
+  if backward_flow(ledger, line) is not none { return none }
+  if ledger.figure(line, :water) is some(water) and water.units < 0 {
+    return :negative_water(line.link.id, may_be_scatter(water))
+  }
+
+  percent = try line.solids_percent
+  if percent.units < 0 or percent.is_above_100() {
+    :impossible_solids_percent(line.link.id)
+  } else {
+    none
+  }
 }
 
 fn impossible_shares(found: Headlines) -> List<Concern> {

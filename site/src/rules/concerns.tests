@@ -59,3 +59,49 @@ test "a share is out of range only if it shows so" {
   expect split_by_assays("19.996")
     == [Concern.below_none(:recovery), :below_none(:outlet(2)), :above_all(:outlet(3))]
 }
+
+test "a water line that's negative runs backward, and any other stream has negative water" {
+  feed = "a | | M | 1000 | 1 ||| wet | 90 | exact"
+  expect concerns_of([feed, "b | | M ||||| water", "c | M | |||||| 97 | exact"])
+    == [Concern.runs_backward(2, false)]
+  for (drain, may_be_scatter) in [("102", true), ("103", false)] {
+    expect concerns_of([feed, "b | M | | {drain} | 1 ||| water"[..], "c | M |"])
+      == [Concern.negative_water(3, may_be_scatter)]
+  }
+}
+
+test "a stream that runs backward gets one note, and not another for its water" {
+  expect concerns_of(["a | | M | 100", "b | M | | 120", "c | M | |||||| 30"])
+    == [Concern.runs_backward(3, false)]
+}
+
+test "a wet flow below zero is impossible, though its solids and water are blank" {
+  lines = [
+    "a | | M | 100 | 1 ||| wet",
+    "b | | M | 10 | 1 ||| water",
+    "c | M | | 150 | 1 ||| wet",
+    "d | M | ||||| wet",
+  ]
+  expect concerns_of(lines) == [Concern.runs_backward(4, false)]
+}
+
+test "a Solids % can be impossible where no flow is known" {
+  // The assays give b 60% of the solids, and at 35% solids that takes more water than there is.
+  lines = ["a | | M ||| 20 ||| 50", "b | M | ||| 30 ||| 35", "c | M | ||| 5", "d | | N ||||| water"]
+  expect concerns_of(lines) == [Concern.impossible_solids_percent(3)]
+}
+
+test "machines are short of water only on a sheet with a water line" {
+  ore: List<Str> = ["a | | M | 1000 | 1 |||| 90", "b | M | | 500 | 1 |||| 50", "c | M |", "d | M |"]
+  expect concerns_of(ore) == []
+  expect concerns_of(ore + ["e | | M | 388 | 1 ||| water"])
+    == [Concern.short(Shortfall { machines: [1], material: :water })]
+  expect concerns_of(ore + ["e | | M | 389 | 1 ||| water"]) == []
+}
+
+test "water lines neither make a blend bad nor excuse one" {
+  outlets: List<Str> = ["| M | ||| 30 | 0.1", "| M | ||| 10 | 0.1", "| M | ||| 5 | 0.1"]
+  washed = outlets + List.filled(3, "| | M ||||| water")
+  expect concerns_of(washed + ["| | M | 1000 | 1 | 20 | 0.1"]) == []
+  expect concerns_of(washed + ["| | M | 1000 | 1 | 33 | 0.1"]) == [Concern.bad_blend([0])]
+}

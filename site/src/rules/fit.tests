@@ -144,4 +144,5 @@ test "water can flush a line that's shut to ore, and then a Solids % there is wr
 
 test "no amount of water brings a ton of solids down to 0%" {
   expect Fit.of(plant_of(["a | | M | 100", "b | M | |||||| 0"])) fails NoFit.unsettled([2])
+  expect Fit.of(plant_of(["a | | M | 100 | exact |||| 0", "b | M |"])) fails NoFit.unsettled([1])
 }

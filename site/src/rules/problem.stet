@@ -111,7 +111,10 @@ pub fn typical_flows(plant: Plant) -> List<F64> {
 // search starts, so a Solids % that's guessed here determines nothing.
 fn typical_split(at: Size, link: Link) -> (F64, F64) {
   if link.is_water_line() { return (0.0, 1.0) }
-  share = link.solids_percent.map(percent => max(0.01, unknowns.share_of(percent)))
+
+  // With a round share, a retry could land just where the solids and the water cancel, and stay.
+  least = 0.01 * (1.0 + scatter(1000 + at))
+  share = link.solids_percent.map(percent => max(least, unknowns.share_of(percent)))
     else (0.4 + 0.3 * scatter(1000 + at))
   per_wet_ton = if link.flow is none { 1.0 } else { link.metered(share, 1.0 - share) }
   (share / per_wet_ton, (1.0 - share) / per_wet_ton)

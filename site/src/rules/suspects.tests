@@ -118,3 +118,54 @@ test "true flows are called unchecked just if no fault in one would show, and ot
     expect verdict_on(lines.map(line => line[..])) == if would_show { "agree" } else { "unchecked" }
   }
 }
+
+test "a Solids % can be accused, and the others say what it should read" {
+  // All 1000 t/h of water comes by the two water meters.
+  expect verdict_on([
+    "| | M | 1000 | 1 |||| 100 | exact",
+    "| | T | 1000 | 1 ||| water",
+    "| T | M | 1000 | 1 ||| water",
+    "| M | | 2000 | 1 ||| wet | 60",
+  ]) == "solids 4 = 50.00"
+}
+
+test "what the others say of a flow is in its meter's unit" {
+  // 500 t/h of solids at 25% are 2000 wet, and take up 1700 m³/h.
+  for (basis, implied) in [("dry", "500.0"), ("wet", "2000.0"), ("m3", "1700.0")] {
+    odd = "| N | | 3000 | 1 ||| {basis} | 25 | exact | 2.5"
+    plant = plant_of(["| | M | 500 | 1", "| M | N | 500 | 1", odd[..]])
+    expect describe(
+      ranked(trials_and_verdict(plant).0).first_where(it => it.instrument.quantity == :flow)
+        else panic("there's one")
+    ) == "flow 3 = {implied}"
+  }
+}
+
+test "a lone faulty Solids % or wet flow among perfect readings is always among the likeliest" {
+  set_time_limit(120s)
+  var caught = 0
+  for seed in 0..300 {
+    sheet = made_up.wet_survey(
+      made_up.wet_plant(u64(seed), max_machines: 3),
+      u64(seed),
+      percent: 1.0,
+      error: 0.0,
+    )
+    var plant = Plant.of(sheet)
+    faulty = plant.instruments().filter(it => it.quantity != :grade).get(seed % 5) else continue
+    edit link = plant.links[faulty.stream - 1]
+    if faulty.quantity == :flow and edit link.flow is some(flow) { flow.amount += 60 }
+    if faulty.quantity == :solids and edit link.solids_percent is some(percent) {
+      percent.amount += 5
+    }
+
+    if Outcome.of(plant) is not :balanced(_) { continue }
+
+    if trials_and_verdict(plant).1 is :suspects(accused) {
+      expect accused.any(trial => trial.instrument == faulty)
+      caught += 1
+    }
+  }
+
+  expect caught > 80
+}
