@@ -21,6 +21,7 @@ pub type Concern =
   | short(Shortfall)
   | below_none(Share)
   | above_all(Share)
+  | negative_intake
   | bad_blend(machines: List<Size>)
 
 pub fn find(balance: Balance) -> List<Concern> {
@@ -63,11 +64,12 @@ spec fn runs_forward(ledger: Ledger, line: Line) -> Bool {
 
 // This takes the record apart, so that a headline that's added later can't be left out.
 spec fn are_in_range(found: Headlines) -> Bool {
-  Headlines { recovery, mass_yield, product_grade, feed_grade, outlets } = found
+  Headlines { recovery, mass_yield, product_grade, feed_grade, outlets, water_taken_in } = found
   is_in_range(recovery)
     and is_in_range(mass_yield)
     and is_in_range(product_grade)
     and is_in_range(feed_grade)
+    and (water_taken_in?.units else 0) >= 0
     and every outlet in outlets { is_in_range(outlet.share) }
 }
 
@@ -158,7 +160,7 @@ fn impossible_shares(found: Headlines) -> List<Concern> {
     (:feed_grade, found.feed_grade),
   ]
   for outlet in found.outlets { shares.push((:outlet(outlet.id), outlet.share)) }
-  shares.filter_map(((share, percent)) => {
+  var concerns: List<Concern> = shares.filter_map(((share, percent)) => {
     shown = try percent
     if shown.units < 0 {
       :below_none(share)
@@ -168,4 +170,7 @@ fn impossible_shares(found: Headlines) -> List<Concern> {
       none
     }
   })
+
+  if (found.water_taken_in?.units else 0) < 0 { concerns.push(:negative_intake) }
+  concerns
 }

@@ -105,3 +105,8 @@ test "water lines neither make a blend bad nor excuse one" {
   expect concerns_of(washed + ["| | M | 1000 | 1 | 20 | 0.1"]) == []
   expect concerns_of(washed + ["| | M | 1000 | 1 | 33 | 0.1"]) == [Concern.bad_blend([0])]
 }
+
+test "water taken in can be below zero where no flow is known" {
+  expect concerns_of(["a | | M |||||| 50", "b | | M ||||| water", "c* | M | |||||| 80"])
+    == [Concern.negative_intake]
+}

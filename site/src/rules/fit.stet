@@ -149,17 +149,28 @@ pub fn Fit.solids_percent(self, link: Size) -> Estimate? {
   @percentage([@layout.term(link, :solids)], @layout.wet_weight(link))
 }
 
-// One sum as a percentage of another. That can be determined even when neither sum is.
+// One sum as a percentage of another.
 pub fn Fit.percentage(self, part: [Term], whole: [Term]) -> Estimate? {
+  Estimate { value, deviation } = try @quotient(part, whole)
+  if deviation > hopeless { return none }
+  Estimate { value: 100.0 * value, deviation: 100.0 * deviation }
+}
+
+// How much of one sum there is to each ton of another, which may well be more than a ton.
+pub fn Fit.per_ton(self, part: [Term], whole: [Term]) -> Estimate? {
+  found = try @quotient(part, whole)
+  if found.deviation > hopeless * max(1.0, found.value.abs()) { none } else { found }
+}
+
+// This can be determined even when neither sum is.
+fn Fit.quotient(self, part: [Term], whole: [Term]) -> Estimate? {
   if not (determines_share(@known, part, whole) and determines_share(@nearby, part, whole)) {
     return none
   }
 
   total = estimator.sum_at(whole, @known.point)
-  share = estimator.sum_at(part, @known.point) / total
-  deviation = @known.deviation_of(excess(part, whole, share)) / total.abs()
-  if deviation > hopeless { return none }
-  Estimate { value: 100.0 * share, deviation: 100.0 * deviation }
+  value = estimator.sum_at(part, @known.point) / total
+  Estimate { value, deviation: @known.deviation_of(excess(part, whole, value)) / total.abs() }
 }
 
 fn determines_share(known: Estimator, part: [Term], whole: [Term]) -> Bool {

@@ -74,3 +74,35 @@ test "perfect readings give the true headlines" {
 fn solids(streams: [TrueStream]) -> Int { 100 * streams.sum(it => it.solids) }
 
 fn phosphate(streams: [TrueStream]) -> Int { streams.sum(it => it.phosphate) }
+
+test "water taken in is refused if it's a few digits out" {
+  balance = balance_of(["a | | M | 3000", "b* | M |", "c | | M | 4500 |||| water"])
+  right = balance.headlines
+  expect right.water_taken_in?.text() == "1.50"
+  wrong = Headlines { ..right, water_taken_in: nudged(right.water_taken_in, each(-2, 2)) }
+  expect not wrong.agree_with(balance.ledger)
+}
+
+test "perfect wet readings give the true headlines, on dry solids" {
+  set_time_limit(120s)
+  var with_water = 0
+  for seed in 0..700 {
+    streams = made_up.wet_plant(u64(seed))
+    sheet = made_up.wet_survey(streams, u64(seed), percent: 0.01, error: 0.0)
+    :balanced(balance) = Outcome.of(Plant.of(sheet)) else panic("perfect readings balance")
+    found = balance.headlines
+    feeds = streams.filter(it => it.from is none)
+    products = sheet.streams.filter(it => it.is_product).map(it => streams[it.id - 1])
+    expect is_true(found.recovery, phosphate(products), phosphate(feeds), false)
+    expect is_true(found.mass_yield, solids(products), solids(feeds), false)
+
+    shown = found.water_taken_in else continue
+    taken = feeds.filter(it => it.solids == 0).sum(it => it.water)
+    expect streams.any(it => it.solids == 0)
+    expect shown.value()
+      .is_near(100.0 * F64(taken) / F64(solids(products)), 0.0051 + shown.deviation / 10.0)
+    with_water += 1
+  }
+
+  expect with_water > 100
+}

@@ -234,10 +234,14 @@ pub fn Ledger.tally(self, lines: [Line], material: Material) -> Tally {
   }
 }
 
-// Whether a figure is one tally as a percentage of another, to within its last digit and their
-// slack.
 pub fn is_percentage(percent: Figure, part: Tally, whole: Tally) -> Bool {
-  (shown, all) = (i128(percent.units), i128(100 * figure.units_in_one(percent.decimals)))
+  is_quotient(percent, part, whole, 100)
+}
+
+// Whether a figure is so many times one tally over another, to within its last digit and their
+// slack.
+pub fn is_quotient(found: Figure, part: Tally, whole: Tally, times: u8) -> Bool {
+  (shown, all) = (i128(found.units), i128(Int(times) * figure.units_in_one(found.decimals)))
   gap = shown * whole.units - all * part.units
   gap.abs() <= i128(whole.units).abs() + (shown.abs() + 1) * whole.slack + all * part.slack
 }

@@ -1,4 +1,4 @@
-// Where the phosphate that's fed to the plant ends up.
+// Where the phosphate that's fed to the plant ends up, and how much water that takes.
 import ./estimator { Term }
 import ./fit { Estimate, Fit }
 import ./plant { Link, Plant }
@@ -7,13 +7,15 @@ import ./unknowns { Material }
 // A stream that leaves the plant, and the percentage of the feed's phosphate that it takes.
 pub data Outlet { key id: Int, share: Estimate? }
 
-// All of these are percentages. The first three are none until some outlet is marked as product.
+// All of these are percentages but the water, which is in m³ to a dry ton of product. That and the
+// first three are none until some outlet is marked as product.
 pub data Recovery {
   phosphate: Estimate?,
   solids: Estimate?,
   product_grade: Estimate?,
   feed_grade: Estimate?,
   outlets: List<Outlet>,
+  water_taken_in: Estimate?,
 }
 
 // A stream that was ticked, and has since been led into a machine, isn't product.
@@ -31,7 +33,15 @@ pub fn Recovery.of(plant: Plant, fit: Fit) -> Recovery {
     product_grade: grade_of(fit, products),
     feed_grade: grade_of(fit, feeds),
     outlets,
+    water_taken_in: water_taken_in(plant, fit, products),
   }
+}
+
+fn water_taken_in(plant: Plant, fit: Fit, products: [Size]) -> Estimate? {
+  if not plant.has_water_line() { return none }
+  intakes =
+    positions(plant, link => link.is_water_line() and plant.places[link.from].role != :machine)
+  fit.per_ton(total(fit, intakes, :water), total(fit, products, :solids))
 }
 
 fn positions(plant: Plant, is_wanted: fn(Link) -> Bool) -> List<Size> {

@@ -34,3 +34,25 @@ test "two products can be determined together and not apart" {
   expect shown(recovery.phosphate) == "90.00"
   expect recovery.outlets.map(it => shown(it.share)) == ["?", "?", "10.00"]
 }
+
+test "water taken in is the water lines that come from no machine, to a dry ton of product" {
+  ore: List<Str> = [
+    "a | Mine | M | 1000 | 1 |||| 90",
+    "b* | M | Stock | 500 | 1 ||| wet | 80",
+    "c | M | Pond",
+  ]
+  recovery = recovery_of(
+    ore + [
+      "d* | Dam | Tank | 600 | 1 ||| water",
+      "e | Pond | Tank | 200 | 1 ||| water",
+      "f | Tank | M ||||| water",
+      "g* | M | River | 50 | 1 ||| water",
+    ]
+  )
+
+  expect shown(recovery.water_taken_in) == "2.00" and shown(recovery.solids) == "40.00"
+  expect recovery.outlets.map(it => it.id) == [2, 3]
+  expect recovery_of(ore).water_taken_in is none
+  expect shown(recovery_of(ore + ["| M | River ||||| water"]).water_taken_in) == "0.00"
+  expect recovery_of(ore + ["| Dam | M ||||| water"]).water_taken_in is none
+}
