@@ -10,6 +10,7 @@ import ./views/recovery { Headlines, Outlets }
 import ./views/streams { Streams }
 import ./views/toolbar { Toolbar }
 import ./views/verdict { Verdict }
+import ./views/water { Water }
 import ./workbook
 
 with Pace = Brisk {}
@@ -40,6 +41,7 @@ view Page() {
     // These start over with each sheet, and so drop a half-made edit.
     <Flowsheet key={workbook.sheet.edition}/>
     <Streams key={workbook.sheet.edition}/>
+    <Water key={workbook.sheet.edition}/>
     <div class="pair">
       <Readings/>
       <div class="stack"><Outlets/><Machines/></div>

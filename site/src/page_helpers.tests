@@ -15,6 +15,18 @@ pub type Column =
   | balanced_grade
   | phosphate
 
+// The columns of the table of wet readings, in order.
+pub type WetColumn =
+  | name
+  | flow
+  | basis
+  | solids_percent
+  | solids_uncertainty
+  | density
+  | metered
+  | balanced_solids
+  | water
+
 // Opens the page on a saved sheet, whose lines are as for `sheet_of`.
 pub fn open_sheet(lines: [Str]) -> BrowserTab {
   tab = open_tab("/")
@@ -46,6 +58,20 @@ pub fn column_texts(tab: BrowserTab, column: Column) -> List<Text> {
 pub fn enter(tab: BrowserTab, row: Int, column: Column, text: Str) {
   tab.double_click(cell(row, column))
   tab.type(css(".streams td input"), text)
+  tab.press("enter")
+}
+
+pub fn wet_cell(row: Int, column: WetColumn) -> Text {
+  css(".water tr[aria-rowindex='{row + 1}'] > :nth-child({Int(column) + 1})")
+}
+
+pub fn wet_texts(tab: BrowserTab, column: WetColumn) -> List<Text> {
+  tab.texts(css(".water tbody tr[aria-rowindex] > :nth-child({Int(column) + 1})"))
+}
+
+pub fn enter_wet(tab: BrowserTab, row: Int, column: WetColumn, text: Str) {
+  tab.double_click(wet_cell(row, column))
+  tab.type(css(".water td input"), text)
   tab.press("enter")
 }
 

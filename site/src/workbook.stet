@@ -5,6 +5,7 @@ import widgets/toasts
 import ./examples { Example }
 import ./rules/balance { Balance, Outcome }
 import ./rules/plant { Plant }
+import ./rules/rows
 import ./rules/sheet { Instrument, Sheet }
 import ./rules/shelf { Shelf }
 import ./salvage
@@ -32,6 +33,7 @@ pub live balance: Balance? = if @outcome is :balanced(found) and not @plant.mach
   none
 }
 
+pub live stream_rows = rows.rows_of(@sheet, @balance?.ledger)
 pub live readings_aside = plant.set_aside_in(@sheet)
 
 pub live can_undo = @history.can_undo()

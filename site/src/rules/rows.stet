@@ -2,7 +2,7 @@
 import fields { Fields }
 import ./entry
 import ./figure { Figure }
-import ./ledger { Ledger }
+import ./ledger { Ledger, Line }
 import ./plant { Reading }
 import ./sheet { Sheet, Stream, Typed }
 
@@ -16,13 +16,19 @@ pub data Balanced {
   note: Text = "",
 }
 
+// `flow` is always dry. `metered` is the flow on the stream's own basis, if that's another, and
+// `unit` is that basis's.
 pub data Row {
   id: Int,
   label: Text,
   typed: Typed,
+  unit: Text,
   flow: Balanced = Balanced {},
   grade: Balanced = Balanced {},
   phosphate: Balanced = Balanced {},
+  metered: Balanced = Balanced {},
+  water: Balanced = Balanced {},
+  solids_percent: Balanced = Balanced {},
 }
 
 pub Row is Fields
@@ -42,11 +48,19 @@ pub spec fn is_table_of(table: [Row], sheet: Sheet, ledger: Ledger?) -> Bool {
 
 spec fn has_figures_of(row: Row, found: Ledger?) -> Bool {
   if found is some(ledger) and ledger.line(row.id) is some(line) {
-    shows(row.flow, ledger.figure(line, :solids), line.link.flow)
+    is_dry = line.link.basis == :dry
+    shows(row.flow, ledger.figure(line, :solids), if is_dry { line.link.flow } else { none })
       and shows(row.grade, line.grade, line.link.grade)
       and shows(row.phosphate, ledger.figure(line, :phosphate), none)
+      and shows(
+        row.metered,
+        if is_dry { none } else { ledger.balanced(line, :flow) },
+        line.link.flow,
+      )
+      and shows(row.water, ledger.figure(line, :water), none)
+      and shows(row.solids_percent, line.solids_percent, line.link.solids_percent)
   } else {
-    row.flow == Balanced {} and row.grade == Balanced {} and row.phosphate == Balanced {}
+    row == Row { id: row.id, label: row.label, typed: row.typed, unit: row.unit }
   }
 }
 
@@ -61,16 +75,35 @@ fn row_of(stream: Stream, found: Ledger?) -> Row {
   claim result.id == stream.id and result.typed == stream.typed
   claim has_figures_of(result, found)
 
-  var row = Row { id: stream.id, label: stream.label(), typed: stream.typed }
+  basis = stream.typed.flow_basis()
+  unit = if basis == :dry { "" } else { basis.unit }
+  var row = Row { id: stream.id, label: stream.label(), typed: stream.typed, unit }
   if found is some(ledger) and ledger.line(stream.id) is some(line) {
-    row.flow = balanced(ledger.figure(line, :solids), line.link.flow)
-    row.grade = balanced(line.grade, line.link.grade)
+    flow = balanced(ledger.balanced(line, :flow), line.link.flow)
+    if line.link.basis == :dry {
+      row.flow = flow
+    } else {
+      (row.flow, row.metered) = (dry_flow(ledger, line), flow)
+    }
 
-    // Phosphate is never read directly, so there's no point in noting that it was deduced.
+    row.grade = balanced(line.grade, line.link.grade)
+    row.solids_percent = balanced(line.solids_percent, line.link.solids_percent)
+
+    // These have no cell of their own to be read in, so there's no point in noting that they were
+    // deduced.
     row.phosphate = Balanced { ..balanced(ledger.figure(line, :phosphate), none), note: "" }
+    row.water = Balanced { ..balanced(ledger.figure(line, :water), none), note: "" }
   }
 
   row
+}
+
+// The solids of a stream that's metered on another basis, which are no adjustment of its reading.
+fn dry_flow(ledger: Ledger, line: Line) -> Balanced {
+  claim shows(result, ledger.figure(line, :solids), none)
+
+  solids = balanced(ledger.figure(line, :solids), none)
+  if solids.origin == :blank { solids } else { Balanced { ..solids, note: "dry" } }
 }
 
 fn balanced(found: Figure?, reading: Reading?) -> Balanced {

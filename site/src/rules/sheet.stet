@@ -37,6 +37,13 @@ pub fn Typed.flow_basis(self) -> Basis {
   entry.read_basis(@basis) else panic("the cell takes only a basis")
 }
 
+pub fn Typed.has_wet_cell(self) -> Bool {
+  not (@basis.is_blank()
+    and @solids_percent.is_blank()
+    and @solids_uncertainty.is_blank()
+    and @density.is_blank())
+}
+
 // Makes the same changes here that turned `before` into `after`. Another tab may have changed the
 // row's other cells while one was being edited, and those changes are kept.
 pub fn Typed.edited(self, before: Typed, after: Typed) -> Typed {
