@@ -4,7 +4,7 @@ import ./entry { FlowText, FlowUncertaintyText, GradeText, GradeUncertaintyText 
 import ./headings
 import ./ledger { Ledger }
 import ./plant
-import ./rows { Row }
+import ./rows { Balanced, Row }
 import ./sheet { Instrument, Quantity, Sheet, Stream, Typed }
 
 pub type Unreadable =
@@ -16,6 +16,7 @@ pub type Unreadable =
   | repeated_heading(Text)
   // These columns count from 1.
   | misplaced_heading(heading: Text, found_in: Int, belongs_in: Int)
+  | wet_heading_by_order(Text)
 
 pub fn write(sheet: Sheet, ledger: Ledger?) -> Text {
   var writer = csv.Writer.for_people(',')
@@ -41,7 +42,20 @@ fn cells_of(stream: Stream, row: Row) -> List<Text> {
     aside.join(" and "),
   ]
 
-  cells + [row.flow, row.grade, row.phosphate].flat_map(result => [result.text, result.deviation])
+  wet_cells: List<Text> = [
+    typed.basis,
+    typed.solids_percent,
+    typed.solids_uncertainty,
+    typed.density,
+  ]
+  cells
+    + result_cells([row.flow, row.grade, row.phosphate])
+    + wet_cells
+    + result_cells([row.metered, row.solids_percent, row.water])
+}
+
+fn result_cells(results: [Balanced]) -> List<Text> {
+  results.flat_map(result => [result.text, result.deviation])
 }
 
 data Record { line: Int, cells: List<Text> }
@@ -124,12 +138,18 @@ fn by_heading(records: [Record]) -> List<Record> fails Unreadable {
 
   // If From and To come first, a row needs no third cell.
   need_cells(records, if headings.have_from_and_to(records[0].cells[..2]) { 2 } else { 3 })
-  columns = List.filled_by(headings.columns_read, column => named.find_where(it => it == column))
+  columns = List.filled_by(headings.all.size, column => named.find_where(it => it == column))
   body = records[1..].map(record => record.picking(columns))
 
   // There may be a row of units under the headings.
   machines = machines_in(body)
-  body[(body.find_where(record => not has_only_words(record, machines)) else body.size)..]
+  first = body.find_where(record => has_wet_reading(record) or not has_only_words(record, machines))
+  body[(first else body.size)..]
+}
+
+// The record's cells have to be in Export's order. A row of units may have "m3" under Basis.
+fn has_wet_reading(record: Record) -> Bool {
+  [1, 2, 3].any(at => entry.read_uncertainty(record.cell(headings.basis_column + at)) is not none)
 }
 
 // The rows that are streams, so long as no heading says that they're in another order.
@@ -141,7 +161,12 @@ fn by_order(records: [Record]) -> List<Record> fails Unreadable {
     if at < top or headings.have_from_and_to(record.cells) { check_order(record) }
   }
 
-  columns = List.filled_by(headings.columns_read, column => some(column))
+  columns = List.filled_by(headings.all.size, column => if column < headings.columns_by_order {
+    some(column)
+  } else {
+    none
+  })
+
   records[top..].map(record => record.picking(columns))
 }
 
@@ -164,9 +189,14 @@ fn need_cells(records: [Record], least: Int) fails Unreadable {
 }
 
 fn check_order(record: Record) fails Unreadable {
+  for cell in record.cells {
+    heading = headings.all[headings.column_of(cell) else continue]
+    if headings.of_wet_cells.has(heading) { fail Unreadable.wet_heading_by_order(heading) }
+  }
+
   for at, cell in record.cells {
     if headings.column_of(cell) is some(column)
-        and column < headings.columns_read
+        and column < headings.columns_by_order
         and column != at {
       fail Unreadable.misplaced_heading(headings.all[column], at + 1, column + 1)
     }
@@ -199,6 +229,7 @@ fn is_plainly_a_stream(record: Record, machines: Set<Text>) -> Bool {
 }
 
 fn add_row(edit table: Sheet, cells: [Text], line: Int) {
+  wet = headings.basis_column
   typed = Typed {
     name: cells[0],
     from: cells[1],
@@ -207,6 +238,11 @@ fn add_row(edit table: Sheet, cells: [Text], line: Int) {
     flow_uncertainty: FlowUncertaintyText.of(cells[4]) else fail bad_cell(cells, 4, line),
     grade: GradeText.of(cells[5]) else fail bad_cell(cells, 5, line),
     grade_uncertainty: GradeUncertaintyText.of(cells[6]) else fail bad_cell(cells, 6, line),
+    basis: entry.BasisText.of(cells[wet]) else fail bad_cell(cells, wet, line),
+    solids_percent: entry.SolidsText.of(cells[wet + 1]) else fail bad_cell(cells, wet + 1, line),
+    solids_uncertainty: entry.SolidsUncertaintyText.of(cells[wet + 2])
+      else fail bad_cell(cells, wet + 2, line),
+    density: entry.DensityText.of(cells[wet + 3]) else fail bad_cell(cells, wet + 3, line),
   }
 
   table.add(typed, is_product: cells[7].trim().equals_no_case_ascii("yes"))
@@ -242,5 +278,6 @@ pub fn Unreadable.explanation(self) -> Text {
       "Line {line} has “{text}” under {heading}, which can't be read there."
     :repeated_heading(heading) => "The heading “{heading}” is given twice."
     :misplaced_heading(heading, found_in, belongs_in) => "“{heading}” belongs in column {belongs_in}, but it's in column {found_in}. Move it there, or start with a row of only this page's headings, with From and To among them."
+    :wet_heading_by_order(heading) => "This table would be read by order, which has no column for “{heading}”. Start with a row of only this page's headings, with From and To among them."
   }
 }

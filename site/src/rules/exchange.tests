@@ -5,9 +5,9 @@ import ./made_up
 test "a written table has the readings as typed, and then the results" {
   lines = ["Feed | | M | 300,0 | 2 | 20 | exact", "Sand* | M | Stock | 296 | 2", "Lost | M | M"]
   expect write(sheet_of(lines), balance_of(lines).ledger).lines()[1..] == [
-    `Feed,,M,"300,0",2,20,exact,,,298.0,1.4,20.00,,59.6,0.3`,
-    "Sand,M,Stock,296,2,,,yes,,298.0,1.4,20.00,0.00,59.6,0.3",
-    "Lost,M,M,,,,,,,,,,,,",
+    `Feed,,M,"300,0",2,20,exact,,,298.0,1.4,20.00,,59.6,0.3,,,,,,,,,,`,
+    "Sand,M,Stock,296,2,,,yes,,298.0,1.4,20.00,0.00,59.6,0.3,,,,,,,,,,",
+    "Lost,M,M,,,,,,,,,,,,,,,,,,,,,,",
   ]
 }
 
@@ -21,9 +21,12 @@ test "a written table reads back the same, whatever its names" (
   expect read(write(sheet, none), "") == sheet
 }
 
-test "a stream whose flow and grade are both set aside reads back so" {
-  var sheet = sheet_of(["a | Mine | Screen | 300 | 2 | 20"])
-  for quantity in Quantity.all { sheet.set_aside(Instrument { stream: 1, quantity }, true) }
+test "a stream reads back with its wet cells, whichever of its readings are set aside" {
+  var sheet = sheet_of(["a | Mine | Screen | 300 | 2 | 20 || M³ | 28,5 % | ± 0.5 | 2,65"])
+  for quantity in Quantity.all {
+    sheet.set_aside(Instrument { stream: 1, quantity }, each(false, true))
+  }
+
   expect read(write(sheet, none), "") == sheet
 }
 
@@ -227,4 +230,69 @@ test "under known headings, a row of units is passed over, and a bad row is repo
   expect read(top + "2%;lots;y;x", "") fails Unreadable.bad_cell(3, "Flow t/h", "lots")
   expect read(top + "Signed by Salma", "") fails Unreadable.too_few_columns(3)
   expect read(top, "") fails Unreadable.no_streams
+}
+
+test "the wet cells and the water figures are written after the others" {
+  lines = ["Feed | | M | 500 | exact", "Pulp | M | | 1710 | 10 ||| m3 | 25 | exact | 2.5"]
+  written = write(sheet_of(lines), balance_of(lines).ledger).lines()
+  expect written[0].contains("P2O5 t/h,P2O5 t/h ±,Basis,Solids %,Solids ±,Ore density,Balanced")
+  expect written[2]
+    == "Pulp,M,,1710,10,,,,,500.0,0.0,,,,,m3,25,exact,2.5,1700.0,0.0,25.00,,1500.0,0.0"
+}
+
+test "an export from before there were wet cells reads as it did" {
+  top = "\u{feff}Stream,From,To,Flow t/h,Flow ±,P2O5 %,P2O5 ±,Product,Set aside,Balanced t/h,Balanced t/h ±,Balanced P2O5 %,Balanced P2O5 % ±,P2O5 t/h,P2O5 t/h ±"
+  var expected = sheet_of(["Sand* | M | Stock | 296 | 2 | 20"])
+  expected.set_aside(Instrument { stream: 1, quantity: :grade }, true)
+  expect read("{top}\r\nSand,M,Stock,296,2,20,,yes,grade,298.0,1.4,20.00,0.00,59.6,0.3\r\n", "")
+    == expected
+}
+
+test "the wet cells are read by their headings, in any order and spelling" {
+  cells = [
+    ("From", "x"), ("To", "y"), ("Basis", "wet"), ("Solids %", "9"), ("Solids ±", "2"),
+    ("Ore density", "3"), ("Balanced solids %", "8"),
+  ]
+  for seed in 0..200 {
+    var rng = random.new(u64(seed)), order = cells[..] + []
+    rng.shuffle(edit order)
+    top = order.map(it => respelled(it.0, rng.below(4))).join(",")
+    expect read("{top}\n{order.map(it => it.1).join(",")}", "")
+      == sheet_of(["| x | y ||||| wet | 9 | 2 | 3"])
+  }
+}
+
+test "a wet cell that can't be read is refused by its line and heading" {
+  (heading, text) =
+    each(("Basis", "humid"), ("Solids %", "101"), ("Solids ±", "1%"), ("Ore density", "1"))
+  expect read("Stream,From,To,{heading}\na,x,y\nb,y,z,{text}", "") fails Unreadable.bad_cell(
+    3,
+    heading,
+    text,
+  )
+  expect read("From,To,{heading},{heading}\nx,y", "") fails Unreadable.repeated_heading(heading)
+}
+
+test "a table that's read by order is refused if it has a wet cell's heading, in any column" {
+  heading = headings.of_wet_cells[each(0..4)]
+  for top in ["Flux,From,To", "Flux,De,Vers", "Flux,To,From"] {
+    for gap in 1..20 {
+      table = "{top}{",".repeat(gap)}{respelled(heading, gap % 4)}\na,x,y"
+      expect read(table, "") fails Unreadable.wet_heading_by_order(heading)
+    }
+  }
+}
+
+test "by order, nothing is read as a wet cell" {
+  expect read("a,x,y,5,,,,,,,,,,,,wet,90,1,3", "") == sheet_of(["a | x | y | 5"])
+}
+
+test "a first stream with words for its flow isn't taken for units, if it has a Solids %" {
+  top = "Stream,From,To,Flow t/h,Flow ±,Basis,Solids %"
+  expect read("{top}\n,,,t/h,%,m3,%\nb,y,z", "").streams.size == 1
+  expect read("{top}\na,v,w,n/a,n/a,wet,90\nb,y,z", "") fails Unreadable.bad_cell(
+    2,
+    "Flow t/h",
+    "n/a",
+  )
 }
