@@ -44,8 +44,13 @@ view Page() {
     <Water key={workbook.sheet.edition}/>
     <div class="pair">
       <Readings/>
-      <div class="stack"><Outlets/><Machines/></div>
+      <div class="stack">
+        <Outlets/>
+        if not workbook.plant.has_water_line() { <Machines/> }
+      </div>
     </div>
+    // With its water, that table needs the whole width.
+    if workbook.plant.has_water_line() { <Machines/> }
     <toasts.ToastList/>
     <tooltips.Tooltips/>
   </main>

@@ -57,6 +57,15 @@ pub fn Link.direction_at(self, place: Int) -> Int {
   if @to == place { 1 } else if @from == place { -1 } else { 0 }
 }
 
+// The dry tons that a stream's own flow and Solids % come to, before any adjustment.
+pub fn Link.solids_as_read(self) -> F64? {
+  if @is_water_line() { return 0.0 }
+  flow = entry.to_float(try @flow?.amount)
+  if @basis == :dry or flow == 0.0 { return flow }
+  share = entry.to_float(try @solids_percent?.amount) / 100.0
+  flow * share / @metered(share, 1.0 - share)
+}
+
 pub fn Plant.of(sheet: Sheet) -> Plant {
   claim is_made_of(result, sheet.streams.filter(is_connected))
 

@@ -1,10 +1,10 @@
 // The rows of the table of machines.
 import fields { Fields }
-import ./entry
 import ./figure
 import ./ledger { Ledger }
 import ./rows
 
+// The water is blank unless it's balanced.
 pub data Totals {
   name: Text,
   gap: Text,
@@ -12,6 +12,8 @@ pub data Totals {
   solids_out: Text,
   phosphate_in: Text,
   phosphate_out: Text,
+  water_in: Text,
+  water_out: Text,
 }
 
 pub Totals is Fields
@@ -30,7 +32,9 @@ pub fn of_machines(ledger: Ledger) -> List<Totals> {
 }
 
 spec fn is_even(row: Totals) -> Bool {
-  agree(row.solids_in, row.solids_out) and agree(row.phosphate_in, row.phosphate_out)
+  agree(row.solids_in, row.solids_out)
+    and agree(row.phosphate_in, row.phosphate_out)
+    and agree(row.water_in, row.water_out)
 }
 
 spec fn agree(entering: Str, leaving: Str) -> Bool {
@@ -44,7 +48,12 @@ fn of_machine(ledger: Ledger, machine: Size) -> Totals {
     and figure.spells(result.solids_out, ledger.outflow(machine, :solids))
     and figure.spells(result.phosphate_in, ledger.inflow(machine, :phosphate))
     and figure.spells(result.phosphate_out, ledger.outflow(machine, :phosphate))
+  claim if ledger.balances(:water) {
+    figure.spells(result.water_in, ledger.inflow(machine, :water))
+      and figure.spells(result.water_out, ledger.outflow(machine, :water))
+  }
 
+  has_water = ledger.balances(:water)
   Totals {
     name: ledger.places[machine].name,
     gap: gap_as_read(ledger, machine) else "",
@@ -52,18 +61,21 @@ fn of_machine(ledger: Ledger, machine: Size) -> Totals {
     solids_out: ledger.outflow(machine, :solids)?.text() else "",
     phosphate_in: ledger.inflow(machine, :phosphate)?.text() else "",
     phosphate_out: ledger.outflow(machine, :phosphate)?.text() else "",
+    water_in: if has_water { ledger.inflow(machine, :water)?.text() else "" } else { "" },
+    water_out: if has_water { ledger.outflow(machine, :water)?.text() else "" } else { "" },
   }
 }
 
-// The solids read going in less those read coming out, if all of its streams were read.
+// The solids read going in less those read coming out, if it has ore and all of that was read.
 fn gap_as_read(ledger: Ledger, machine: Size) -> Text? {
-  var gap = 0.0
+  var gap = 0.0, has_ore = false
   for line in ledger.lines {
     direction = line.link.direction_at(machine)
-    if direction != 0 {
-      gap += F64(direction) * entry.to_float(try line.link.flow?.amount)
+    if direction != 0 and not line.link.is_water_line() {
+      gap += F64(direction) * (try line.link.solids_as_read())
+      has_ore = true
     }
   }
 
-  rows.signed(gap, ledger.decimals)
+  if has_ore { rows.signed(gap, ledger.decimals) } else { none }
 }

@@ -14,13 +14,24 @@ const headings = [
   number_column("phosphate_out", "P₂O₅ out", 82),
 ]
 
+const water_headings = [
+  number_column("water_in", "Water in", 82),
+  number_column("water_out", "Water out", 82),
+]
+
 pub view Machines() {
+  live shown_headings = headings + water_headings.filter(_ => workbook.plant.has_water_line())
   live machines = workbook.balance.map(balance => totals.of_machines(balance.ledger)) else []
-  live table =
-    data_table.table(@machines, row => row.name, fitted(headings, @machines), is_paged: false)
+  live table = data_table.table(
+    @machines,
+    row => row.name,
+    fitted(@shown_headings, @machines),
+    is_paged: false,
+  )
 
   <Panel
     class="machines"
+    class.wide={workbook.plant.has_water_line()}
     title="Machines"
     hint="Balanced totals in t/h. A total is blank if one of its streams is."
   >

@@ -34,10 +34,14 @@ const headings = [
 
 fn reading_row(sheet: Sheet, entry: Entry) -> ReadingRow {
   trial = entry.trial
+
+  // Dry tons and percentages go without saying.
+  unit = sheet.unit_of(entry.instrument)
+  suffix = if unit is "%" | " t/h" { "" } else { unit }
   ReadingRow {
     instrument: entry.instrument,
     name: sheet.name_of(entry.instrument),
-    typed: sheet.typed_text(entry.instrument),
+    typed: sheet.typed_text(entry.instrument) + suffix,
     implied: trial?.implied.map(figure => "{figure.text()} ±{figure.deviation_text()}") else "",
     distance: if entry.is_checked() { trial?.distance() } else { none },
     excuse: match trial?.has_balance {

@@ -57,3 +57,17 @@ test "a reading can be set aside when no balance is found" {
   tab.click("Set aside C grade")
   expect verdict(tab)[0] == "Nothing is cross-checked"
 }
+
+test "a flow and what the others say of it are in its meter's unit" {
+  tab = open_sheet([
+    "A | | M | 500 | 1",
+    "B | M | N | 500 | 1",
+    "C | N | | 1800 | 9 ||| m3 | 25 | exact | 2.5",
+  ])
+
+  at = column(tab, 1).find("C flow") else panic("it's listed")
+  expect column(tab, 2)[at] == "1800 m³/h" and column(tab, 3)[at] == "1700.0 ±2.4"
+  page_helpers.enter_wet(tab, 3, :solids_uncertainty, "0.000001")
+  tab.click("Set aside C solids")
+  expect notes(tab)[0] == "C solids is set aside. Bring it back"
+}

@@ -5,6 +5,8 @@
   margin: 0;
 }
 
+.headlines:has(> :nth-child(5)) { grid-template-columns: repeat(auto-fit, minmax(6.4rem, 1fr)) }
+
 dt, dd { margin: 0; font-size: 0.85rem; font-weight: 400; color: var(--muted-foreground) }
 
 .value {

@@ -31,15 +31,27 @@ pub view Headlines() {
       shown={@found?.feed_grade}
       excuse={if @found is none { @excuse } else { "not determined" }}
     />
+    if workbook.plant.has_water_line() {
+      <Headline
+        label="Water taken in"
+        shown={@found?.water_taken_in}
+        excuse={@excuse}
+        sign=""
+        unit="m³/t"
+      />
+    }
   </dl>
 }
 
-view Headline(label: Str, shown: Figure?, excuse: Str) {
+// `sign` follows the figure, and `unit` its deviation.
+view Headline(label: Str, shown: Figure?, excuse: Str, sign: Str = "%", unit: Str = "") {
   <div>
     <dt>{label}</dt>
-    if shown is some(percent) {
-      <dd class="value">"{percent.text()}%"</dd>
-      <dd>"± {percent.deviation_text()}"</dd>
+    if shown is some(found) {
+      <dd class="value">"{found.text()}{sign}"</dd>
+      <dd>
+        "± {found.deviation_text()}" if not unit.is_empty() { " {unit}" }
+      </dd>
     } else {
       <dd class="value">"—"</dd>
       <dd>

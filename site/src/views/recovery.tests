@@ -49,3 +49,13 @@ test "a share that rounds to nothing has no sign" {
   tab = open_sheet(["a | | M | 300 | 2 | 20", "b | M | | 300.01 | 2", "c* | M | | | | 5"])
   expect headlines(tab)[0] == "0.0%"
 }
+
+test "water taken in is a fifth headline, on a sheet with a water line" {
+  ore: List<Str> = ["Feed | Mine | Washer | 300 | exact |||| 90", "Sand* | Washer | Stock"]
+  expect open_sheet(ore).count(css(".headlines dt")) == 4
+  tab = open_sheet(ore + ["Wash | Dam | Washer | 450 | 6 ||| water"])
+  expect tab.texts(css(".headlines dt"))[4] == "Water taken in"
+  expect headlines(tab)[8..] == ["1.50", "± 0.02 m³/t"]
+  tab.click("Sand")
+  expect headlines(tab)[8..] == ["—", "no product ticked"]
+}

@@ -1,0 +1,3 @@
+@media print {
+  .wide { zoom: 0.8 }
+}
