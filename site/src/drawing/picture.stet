@@ -1,12 +1,16 @@
 // The flowsheet as shapes and words, in pixels.
-import ../rules/entry
+import ../rules/entry { Basis }
 import ../rules/figure
 import ../rules/ledger { Ledger }
 import ../rules/plant { Link, Plant, Role }
+import ../rules/unknowns
 import ./layout { Layout, Route }
 
 const widest_stream = 54.0
 const thinnest_stream = 2.5
+
+// There's often several times as much water as ore, so it isn't drawn to scale.
+const water_line_width = 4.0
 const side_margin = 56.0
 pub const bar_width = 10.0
 
@@ -27,6 +31,7 @@ pub data Ribbon {
   width: F64,
   is_blank: Bool,
   is_recycle: Bool,
+  is_water: Bool,
   richness: Int?,
   x: F64,
   y: F64,
@@ -44,7 +49,8 @@ pub data Picture {
 // A number, and how it's written.
 data Quoted { value: F64, text: Text }
 
-data Load { flow: Quoted?, grade: Quoted? }
+// `basis` is what the flow's text measures. Its value is in dry tons, or 0 if those aren't known.
+data Load { flow: Quoted?, grade: Quoted?, basis: Basis }
 
 // With no ledger, it's drawn from the readings.
 pub fn Picture.of(plant: Plant, ledger: Ledger?) -> Picture {
@@ -77,6 +83,7 @@ pub fn Picture.of(plant: Plant, ledger: Ledger?) -> Picture {
       width: widths[at],
       is_blank: load.flow is none,
       is_recycle: route.is_recycle,
+      is_water: load.basis == :water,
       richness: richness_of(load, grades),
       x: x_of(route.label.column, pitch) + label_nudge(route),
       y: route.label.y,
@@ -88,20 +95,24 @@ pub fn Picture.of(plant: Plant, ledger: Ledger?) -> Picture {
 
 fn load_of(link: Link, found: Ledger?) -> Load {
   claim if found is some(ledger) and ledger.line(link.id) is some(line) {
-    figure.spells(result.flow?.text else "", ledger.figure(line, :solids))
+    figure.spells(result.flow?.text else "", ledger.figure(line, unknowns.load_of(link)))
       and figure.spells(result.grade?.text else "", line.grade)
   }
 
   if found is some(ledger) and ledger.line(link.id) is some(line) {
+    solids = ledger.figure(line, :solids)?.value() else 0.0
     return Load {
-      flow: ledger.figure(line, :solids).map(it => Quoted { value: it.value(), text: it.text() }),
+      flow: ledger.figure(line, unknowns.load_of(link))
+        .map(it => Quoted { value: solids, text: it.text() }),
       grade: line.grade.map(it => Quoted { value: it.value(), text: it.text() }),
+      basis: if link.is_water_line() { :water } else { :dry },
     }
   }
 
   Load {
-    flow: link.flow.map(it => quote(it.amount)),
+    flow: link.flow.map(it => Quoted { ..quote(it.amount), value: link.solids_as_read() else 0.0 }),
     grade: link.grade.map(it => quote(it.amount)),
+    basis: link.basis,
   }
 }
 
@@ -113,8 +124,10 @@ fn quote(amount: entry.Amount) -> Quoted {
 fn widths_of(loads: [Load]) -> List<F64> {
   flows = loads.map(load => (load.flow?.value else 0.0).abs())
   largest = range_of(flows)?.1 else 0.0
-  flows.map(flow => if flow > 0.0 {
-    max(thinnest_stream, widest_stream * flow / largest)
+  List.filled_by(loads.size, at => if loads[at].basis == :water {
+    water_line_width
+  } else if flows[at] > 0.0 {
+    max(thinnest_stream, widest_stream * flows[at] / largest)
   } else {
     thinnest_stream
   })
@@ -136,7 +149,8 @@ fn richness_of(load: Load, grades: (F64, F64)?) -> Int? {
 }
 
 fn caption_of(load: Load) -> Text {
-  parts = [load.flow.map(flow => flow.text), load.grade.map(grade => "{grade.text}%")]
+  unit = if load.basis == :dry { "" } else { " {load.basis.unit}" }
+  parts = [load.flow.map(flow => "{flow.text}{unit}"), load.grade.map(grade => "{grade.text}%")]
   parts.filter_map(part => part).join(" · ")
 }
 

@@ -1,6 +1,7 @@
 .flowsheet {
   --lean: light-dark(#e2c08d, #9a7440);
   --rich: light-dark(#17958a, #35c4b5);
+  --water: light-dark(#2563eb, #6ea8ff);
   --ungraded: light-dark(#c9c5bd, #57534d);
 
   position: relative;
@@ -23,6 +24,7 @@ path { fill: none }
 .band.graded { stroke: color-mix(in oklab, var(--rich) var(--richness), var(--lean)) }
 .band.blank { stroke-dasharray: 5 5 }
 .band.blank:not(.graded) { stroke: var(--input) }
+.band.water-line:not(.graded) { stroke: var(--water) }
 .halo { stroke: var(--warning-mark) }
 
 /* The outline keeps words readable where a ribbon passes behind them. */
@@ -65,6 +67,7 @@ text {
   print-color-adjust: exact;
 }
 
+.pipe { width: 1.6rem; border-top: 4px solid var(--water) }
 .dashes { width: 1.6rem; border-top: 2px dashed var(--input) }
 
 @media print {

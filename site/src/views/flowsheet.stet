@@ -47,6 +47,7 @@ view Band(ribbon: Ribbon) {
   <path
     class="band"
     class.blank={ribbon.is_blank}
+    class.water-line={ribbon.is_water}
     class.graded={ribbon.richness is not none}
     style.--richness="{ribbon.richness else 0}%"
     d={ribbon.path}
@@ -89,9 +90,12 @@ fn shortened(name: Str) -> Text {
 
 view Legend(grades: (F64, F64)?) {
   <ul class="legend">
-    <li>"Labels give t/h · P₂O₅ %"</li>
+    <li>"Labels give {if workbook.plant.is_wet() { "dry " } else { "" }}t/h · P₂O₅ %"</li>
     if grades is some((low, high)) {
       <li>"{low.to_fixed(1)}%" <span class="ramp"></span> "{high.to_fixed(1)}%"</li>
+    }
+    if workbook.plant.has_water_line() {
+      <li><span class="pipe"></span>"Water line, not to scale"</li>
     }
     <li><span class="dashes"></span>"Flow unknown"</li>
   </ul>

@@ -39,3 +39,20 @@ test "in a conflict it's drawn from the readings, with those to blame marked" {
 test "an empty sheet says what will appear" {
   expect open_sheet([]).is_visible("The plant is drawn here as you type its streams.")
 }
+
+test "water lines are drawn apart from the ore, and a flow that isn't dry has its unit" {
+  tab = open_sheet([
+    "Feed | Mine | Scrubber | 1000 | exact ||| wet | 90 | exact",
+    "Wash | Dam | Scrubber | 5000 | exact ||| water",
+    "Pulp | Scrubber | Stock | 6000 | exact ||| wet",
+  ])
+
+  expect tab.texts(css(".flowsheet .caption")) == ["900.0", "5000.0 m³/h", "900.0"]
+  expect [1, 2, 3].map(number => band(tab, number, "stroke-width")) == ["54", "4", "54"]
+  expect [1, 2, 3].map(number => band(tab, number, "class").contains("water-line"))
+    == [false, true, false]
+  expect tab.is_visible("Water line, not to scale")
+
+  enter(tab, 3, :flow, "6100")
+  expect tab.texts(css(".flowsheet .caption")) == ["1000 wet t/h", "5000 m³/h", "6100 wet t/h"]
+}
