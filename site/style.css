@@ -39,6 +39,10 @@ main {
   & > * { min-width: 0 }
 }
 
+@media screen and (min-width: 80rem) {
+  .uneven { grid-template-columns: 3fr 2fr }
+}
+
 @media print {
   html, body { background: none }
   main { padding: 0 }

@@ -42,15 +42,15 @@ view Page() {
     <Flowsheet key={workbook.sheet.edition}/>
     <Streams key={workbook.sheet.edition}/>
     <Water key={workbook.sheet.edition}/>
-    <div class="pair">
+    // A wet plant's tables are wider, with their units and their water, so they take another row.
+    <div class="pair" class.uneven={workbook.plant.is_wet()}>
       <Readings/>
       <div class="stack">
         <Outlets/>
-        if not workbook.plant.has_water_line() { <Machines/> }
+        if not workbook.plant.is_wet() { <Machines/> }
       </div>
     </div>
-    // With its water, that table needs the whole width.
-    if workbook.plant.has_water_line() { <Machines/> }
+    if workbook.plant.is_wet() { <Machines/> }
     <toasts.ToastList/>
     <tooltips.Tooltips/>
   </main>

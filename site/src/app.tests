@@ -34,6 +34,9 @@ test "each example shows what its name says" {
   expect tab.texts(css(".streams td:nth-child(8) b")) == ["240.0", "96.0", "192.0", "48.0", "144.0"]
   start(tab, "Exact readings in conflict")
   expect verdict(tab)[1].contains("leave 15 t/h of solids unaccounted for at Scrubber and Cyclones")
+  start(tab, "Wet readings and a water circuit")
+  expect verdict(tab)[0] == "The readings agree" and notes(tab) == []
+  expect tab.texts(css(".headlines .value"))[4] == "1.38"
 }
 
 test "Undo and Redo step through edits, and through a sheet that was replaced" {
@@ -110,6 +113,8 @@ test "the page fits a phone" {
   tab.resize(390, 800)
   tab.visit("/")
   expect not tab.overflows_horizontally(css("html"))
+  start(tab, "Wet readings and a water circuit")
+  expect not tab.overflows_horizontally(css("html"))
   tab.click("How it works")
   expect not tab.overflows_horizontally(css("dialog"))
 }
@@ -128,7 +133,7 @@ test "a sheet that was replaced by an example can be brought back after a reload
 
   // An example that was only looked at isn't kept.
   tab.click("New")
-  expect tab.texts(css("[role=menuitem]"))[4..] == ["Unnamed sheet, 2 streams"]
+  expect tab.texts(css("[role=menuitem]"))[5..] == ["Unnamed sheet, 2 streams"]
 }
 
 fn replace_sheet(tab: BrowserTab, way: Int) {

@@ -5,6 +5,7 @@ pub table Example | label: Str {
   washery         | "Washing line with a faulty meter"
   flotation       | "Flows deduced from assays"
   conflict        | "Exact readings in conflict"
+  wet             | "Wet readings and a water circuit"
 }
 
 // Each row is a stream's name, its two ends, and then its flow and grade, each with its
@@ -41,11 +42,25 @@ const conflict = [
   ["Slimes", "Cyclones", "Pond", "145", "exact", "10.4", "0.4"],
 ]
 
+// These rows go on to a basis, a Solids % with its uncertainty, and a density.
+const wet = [
+  ["Run of mine", "Mine", "Scrubber", "1090", "1%", "24.0", "0.3", "wet", "92", "0.5", ""],
+  ["Wash water", "Tank", "Scrubber", "2430", "2%", "", "", "water", "", "", ""],
+  ["Pulp", "Scrubber", "Cyclone", "2850", "2%", "", "", "m3", "28.5", "", ""],
+  ["Concentrate", "Cyclone", "Stockpile", "905", "1%", "31.0", "0.2", "wet", "70", "", ""],
+  ["Slimes", "Cyclone", "Thickener", "2370", "2%", "12.2", "0.3", "m3", "14.3", "0.5", "2.6"],
+  ["Mud", "Thickener", "Pond", "", "", "", "", "", "35", "", ""],
+  ["Overflow", "Thickener", "Tank", "1540", "2%", "", "", "water", "", "", ""],
+  ["Fresh water", "Dam", "Tank", "570", "1%", "", "", "water", "", "", ""],
+  ["Pond return", "Pond", "Tank", "300", "2%", "", "", "water", "", "", ""],
+]
+
 pub fn Example.sheet(self) -> Sheet {
   match self {
-    :washery => sheet_of("Washing line 2, night shift", washery)
-    :flotation => sheet_of("Reverse flotation, one meter", flotation)
-    :conflict => sheet_of("Monthly tonnage account", conflict)
+    :washery => sheet_of("Washing line 2, night shift", washery.map(row => row[..]))
+    :flotation => sheet_of("Reverse flotation, one meter", flotation.map(row => row[..]))
+    :conflict => sheet_of("Monthly tonnage account", conflict.map(row => row[..]))
+    :wet => sheet_of("Scrubbing line with its water", wet.map(row => row[..]))
   }
 }
 
@@ -61,11 +76,16 @@ pub fn is_untouched(sheet: Sheet) -> Bool {
   sheet.reads_as(blank_sheet()) or Example.all.any(example => sheet.reads_as(example.sheet()))
 }
 
-fn sheet_of(title: Str, rows: [[Str; 7]]) -> Sheet {
+fn sheet_of(title: Str, rows: [[Str]]) -> Sheet {
   var sheet = Sheet(title: title)
   for row in rows {
-    [name, from, to, flow, flow_uncertainty, grade, grade_uncertainty] = row
-    typed = Typed { name, from, to, flow, flow_uncertainty, grade, grade_uncertainty }
+    [name, from, to, flow, flow_uncertainty, grade, grade_uncertainty, ..] =
+      row else panic("each has seven cells")
+    var typed = Typed { name, from, to, flow, flow_uncertainty, grade, grade_uncertainty }
+    if row[7..] is [basis, solids_percent, solids_uncertainty, density] {
+      typed = Typed { ..typed, basis, solids_percent, solids_uncertainty, density }
+    }
+
     sheet.add(typed, is_product: name == "Concentrate")
   }
 

@@ -103,7 +103,8 @@ fn dry_flow(ledger: Ledger, line: Line) -> Balanced {
   claim shows(result, ledger.figure(line, :solids), none)
 
   solids = balanced(ledger.figure(line, :solids), none)
-  if solids.origin == :blank { solids } else { Balanced { ..solids, note: "dry" } }
+  if solids.origin == :blank { return solids }
+  Balanced { ..solids, note: if line.link.is_water_line() { "water" } else { "dry" } }
 }
 
 fn balanced(found: Figure?, reading: Reading?) -> Balanced {

@@ -8,16 +8,22 @@ pub view Method(on.close) {
     <h2 tabindex="-1" autofocus>"How it works"</h2>
     <dl>
       <Topic title="Streams and machines">
-        "Each row is a stream of dry solids. A place that streams both enter and leave is a machine, and has to balance. Any other is a source or an outlet, as is an end that's left blank."
+        "Each row is a stream of ore or of water. A place that ore both enters and leaves is a machine, and has to balance. So is a tank that only water enters and leaves. Any other is a source or an outlet, as is an end that's left blank."
       </Topic>
       <Topic title="Uncertainty">
-        "Give one standard deviation. For a flow, type a percentage such as 2%, or tons an hour. For a grade, type points such as 0.3. Left blank, they're {entry.usual_flow_uncertainty} and {entry.usual_grade_uncertainty}. Type exact for a reading that mustn't move."
+        "Give one standard deviation. For a flow, type a percentage such as 2%, or an amount in the flow's own unit. For a grade or a Solids %, type points such as 0.3. Left blank, they're {entry.usual_flow_uncertainty} for a flow, {entry.usual_grade_uncertainty} for a grade and {entry.usual_solids_uncertainty} for a Solids %. Type exact for a reading that mustn't move."
+      </Topic>
+      <Topic title="Wet readings">
+        "Basis says what a flow measures: dry solids in t/h, wet t/h of solids and water together, m3 an hour of pulp, or water. Solids % is the solids' share of the wet weight, and is a reading like any other. Pulp's volume is its water plus its solids divided by the Ore density, which is {entry.to_float(entry.usual_density)} t/m³ if blank and is never adjusted. No moisture is ever assumed. Balanced t/h, the grades and the recovery are on dry solids."
+      </Topic>
+      <Topic title="Water">
+        "A stream whose Basis is water is a water line, in m³/h. It carries no solids, and is no feed or product. Once a sheet has one, water has to balance at every machine too, so give them all. A pond that ore only enters can return water and still be an outlet. Water taken in is the water lines that don't come from a machine, in m³ per dry ton of product."
       </Topic>
       <Topic title="A flow of 0">
-        "It may be a shut valve or a dead meter. If its uncertainty is blank or a percentage above zero, it's held at 0 but isn't exact, so you can set it aside like any other reading. With exact, 0 or 0% it's exact, and with an uncertainty in tons it's adjusted."
+        "It may be a shut valve or a dead meter. If its uncertainty is blank or a percentage above zero, it's held at 0 but isn't exact, so you can set it aside like any other reading. With exact, 0 or 0% it's exact, and with an uncertainty in tons it's adjusted. Held or exact, it means no solids and no water."
       </Topic>
       <Topic title="The balance">
-        "Flows and grades are adjusted together, so that both solids and P₂O₅ balance. The adjustments have the least sum of squares, each counted in its reading's standard deviations. So a rough reading gives way to a sure one."
+        "Flows, grades and Solids % are adjusted together, each in its own unit, so that solids and P₂O₅ balance, and water too if there's a water line. The adjustments have the least sum of squares, each counted in its reading's standard deviations. So a rough reading gives way to a sure one."
       </Topic>
       <Topic title="Blanks">
         "An unmeasured figure is filled in if the others determine it, even if that takes assays alone. Otherwise it stays blank. Flows are rounded up or down so that they add up to the last digit."

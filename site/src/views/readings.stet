@@ -29,7 +29,7 @@ const headings = [
   number_column("typed", "Reads", 68),
   number_column("implied", "Others say", 108),
   number_column("distance", "Distance", 164),
-  data_table.actions_column("Actions", width: 88),
+  data_table.actions_column("Actions", width: 100),
 ]
 
 fn reading_row(sheet: Sheet, entry: Entry) -> ReadingRow {

@@ -53,3 +53,5 @@ mark {
   color: var(--warning);
   font-weight: 600;
 }
+
+mark:has(+ .unit) { margin-inline-end: 0 }

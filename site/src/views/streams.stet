@@ -10,24 +10,27 @@ import ./columns { fitted, number_column, text_column }
 import ./stream_grid { StreamGrid, is_typed, result_column, save }
 
 // The typed columns are side by side, so that a block from a spreadsheet can be pasted over them.
-const headings = [
-  text_column("typed.name", "Stream", width: 140),
-  text_column("typed.from", "From", width: 116),
-  text_column("typed.to", "To", width: 116),
-  number_column("typed.flow", "Flow t/h", 92, beside: ["unit"]),
-  number_column("typed.flow_uncertainty", "Flow ±", 76, class: "uncertainty"),
-  number_column("typed.grade", "P₂O₅ %", 92),
-  number_column("typed.grade_uncertainty", "P₂O₅ ±", 76, class: "uncertainty"),
-  result_column("flow", "Balanced t/h", 182),
-  result_column("grade", "Balanced P₂O₅ %", 182),
-  result_column("phosphate", "P₂O₅ t/h", 120),
-]
+// A wet flow needs room for its unit.
+fn headings(is_wet: Bool) -> List<data_table.Column> {
+  [
+    text_column("typed.name", "Stream", width: 140),
+    text_column("typed.from", "From", width: 116),
+    text_column("typed.to", "To", width: 116),
+    number_column("typed.flow", "Flow t/h", if is_wet { 136 } else { 92 }, beside: ["unit"]),
+    number_column("typed.flow_uncertainty", "Flow ±", 76, class: "uncertainty"),
+    number_column("typed.grade", "P₂O₅ %", 92),
+    number_column("typed.grade_uncertainty", "P₂O₅ ±", 76, class: "uncertainty"),
+    result_column("flow", "Balanced t/h", 182),
+    result_column("grade", "Balanced P₂O₅ %", 182),
+    result_column("phosphate", "P₂O₅ t/h", 120),
+  ]
+}
 
 pub view Streams() {
   live table = data_table.table(
     workbook.stream_rows,
     row => "{row.id}",
-    fitted(headings, workbook.stream_rows),
+    fitted(headings(workbook.plant.is_wet()), workbook.stream_rows),
     is_paged: false,
   )
   live cursor = grid.cursor(@table, can_edit: (_, field) => is_typed(field), on.edit: save(value))

@@ -10,7 +10,7 @@ import ./stream_grid { StreamGrid, is_typed, result_column, save }
 // The name and the flow are the same cells as in the first table.
 const typed_headings = [
   text_column("typed.name", "Stream", width: 140),
-  number_column("typed.flow", "Flow", 116, beside: ["unit"]),
+  number_column("typed.flow", "Flow", 136, beside: ["unit"]),
   text_column("typed.basis", "Basis", width: 80),
   number_column("typed.solids_percent", "Solids %", 92),
   number_column("typed.solids_uncertainty", "Solids ±", 84, class: "uncertainty"),
