@@ -149,6 +149,12 @@ pub fn Line.has_grade_of_its_flows(self) -> Bool {
 // If a row shows all three figures, its Solids % is its solids over its solids and water.
 pub fn Line.has_solids_percent_of_its_flows(self) -> Bool {
   claim never panics
+  claim if result
+      and @solids.deviation is not none
+      and @water.deviation is not none
+      and @solids_percent is some(shown) {
+    is_solids_percent(shown, @solids.units, @water.units)
+  }
 
   percent = @solids_percent else return true
   if @solids.deviation is none or @water.deviation is none { return true }
@@ -158,6 +164,15 @@ pub fn Line.has_solids_percent_of_its_flows(self) -> Bool {
     Tally { units: @solids.units, slack: 1 },
     Tally { units: wet_weight, slack: 2 },
   )
+}
+
+// The bound allows for one in the last digit of each of the three figures.
+spec fn is_solids_percent(percent: Figure, solids: Int, water: Int) -> Bool {
+  opaque
+
+  (all, wet_weight) = (100 * pow10(percent.decimals), solids + water)
+  (percent.units * wet_weight - all * solids).abs()
+    <= wet_weight.abs() + 2 * (percent.units.abs() + 1) + all
 }
 
 // And its pulp is what they come to, within the three units that rounding all three can't reach.
@@ -241,7 +256,10 @@ pub fn is_percentage(percent: Figure, part: Tally, whole: Tally) -> Bool {
 // Whether a figure is so many times one tally over another, to within its last digit and their
 // slack.
 pub fn is_quotient(found: Figure, part: Tally, whole: Tally, times: u8) -> Bool {
+  claim never panics
+
   (shown, all) = (i128(found.units), i128(Int(times) * figure.units_in_one(found.decimals)))
+  prove 0 <= all <= 255_000_000
   gap = shown * whole.units - all * part.units
   gap.abs() <= i128(whole.units).abs() + (shown.abs() + 1) * whole.slack + all * part.slack
 }
@@ -290,15 +308,12 @@ pub proof fn a_held_flow_of_0_carries_nothing(ledger: Ledger, line: Line) {
   }
 }
 
-// The bounds allow for one in the last digit of each figure.
 pub proof fn a_wet_row_agrees_with_itself(ledger: Ledger, line: Line) {
   require any kept in ledger.lines { identical(kept, line) }
   claim if ledger.figure(line, :solids) is some(solids)
       and ledger.figure(line, :water) is some(water)
       and line.solids_percent is some(percent) {
-    (all, wet_weight) = (100 * pow10(percent.decimals), solids.units + water.units)
-    (percent.units * wet_weight - all * solids.units).abs()
-      <= wet_weight.abs() + 2 * (percent.units.abs() + 1) + all
+    is_solids_percent(percent, solids.units, water.units)
   }
 
   claim if ledger.figure(line, :solids) is some(solids)

@@ -159,7 +159,7 @@ spec fn has_readings_of(link: Link, stream: Stream) -> Bool {
   link.id == stream.id
     and link.is_product == stream.is_product
     and identical(link.flow, flow_reading(stream))
-    and link.basis == stream.typed.flow_basis()
+    and link.basis == entry.read_basis(stream.typed.basis)
     and link.density == entry.read_density(stream.typed.density)
     and identical(link.grade, if link.basis == :water { none } else { grade_reading(stream) })
     and identical(

@@ -1,5 +1,6 @@
 // Two of the spec's rules, proved all the way from the cells that are typed to the text in the
-// table of streams. They speak only of that table, so a slip anywhere in between would break them.
+// tables of streams. They speak only of those tables, so a slip anywhere in between would break
+// them.
 import ./balance { Outcome }
 import ./entry { Amount }
 import ./figure { Figure }
@@ -39,10 +40,24 @@ spec fn keeps_exact_cells(sheet: Sheet, table: [Row]) -> Bool {
 spec fn keeps_exact_cell(stream: Stream, row: Row) -> Bool {
   typed = stream.typed
   if plant.is_connected(stream) {
-    is_kept(entry.read_amount(typed.flow), typed.flow_uncertainty, row.flow.text)
-      and is_kept(entry.read_grade(typed.grade), typed.grade_uncertainty, row.grade.text)
+    is_kept(entry.read_amount(typed.flow), typed.flow_uncertainty, flow_text(row))
+      and if not is_water_line(typed) {
+        is_kept(entry.read_grade(typed.grade), typed.grade_uncertainty, row.grade.text)
+          and is_kept(
+            entry.read_grade(typed.solids_percent),
+            typed.solids_uncertainty,
+            row.solids_percent.text,
+          )
+      }
   }
 }
+
+// The balanced flow in its meter's own unit.
+spec fn flow_text(row: Row) -> Str {
+  if entry.read_basis(row.typed.basis) == some(:dry) { row.flow.text } else { row.metered.text }
+}
+
+spec fn is_water_line(typed: sheet.Typed) -> Bool { entry.read_basis(typed.basis) == some(:water) }
 
 spec fn is_kept(typed: Amount?, uncertainty: Str, cell: Str) -> Bool {
   if typed is some(amount) and entry.read_uncertainty(uncertainty) == some(:exact) {
@@ -53,10 +68,30 @@ spec fn is_kept(typed: Amount?, uncertainty: Str, cell: Str) -> Bool {
 type End = to | from
 
 // If some rows go to this name and others come from it, and none of them is blank, their sums
-// agree.
+// agree. That leaves out a place that ore only enters or only leaves, and water on a sheet with no
+// water line.
 spec fn adds_up_at(name: Str, table: [Row], material: Material) -> Bool {
-  if is_filled(table, :to, name, material) and is_filled(table, :from, name, material) {
+  if has_to_add_up(name, table, material) {
     total(table, :to, name, material) == total(table, :from, name, material)
+  }
+}
+
+spec fn has_to_add_up(name: Str, table: [Row], material: Material) -> Bool {
+  is_filled(table, :to, name, material)
+    and is_filled(table, :from, name, material)
+    and has_ore(table, :to, name) == has_ore(table, :from, name)
+    and (material != :water or has_water_line(table))
+}
+
+spec fn has_water_line(table: [Row]) -> Bool {
+  any row in table {
+    is_water_line(row.typed) and plant.name_key(row.typed.from) != plant.name_key(row.typed.to)
+  }
+}
+
+spec fn has_ore(table: [Row], end: End, name: Str) -> Bool {
+  any row in table {
+    ends_at(row.typed, end, name) and not is_water_line(row.typed)
   }
 }
 
@@ -80,7 +115,7 @@ spec fn tons_text(row: Row, material: Material) -> Str {
   match material {
     :solids => row.flow.text
     :phosphate => row.phosphate.text
-    :water => ""
+    :water => row.water.text
   }
 }
 

@@ -21,7 +21,24 @@ proof fn exact_cell_is_kept(sheet: Sheet, planned: Plant, checked: Ledger, table
   connected = sheet.streams.filter(plant.is_connected)
   if connected.find_where(it => it == sheet.streams[at]) is some(position) {
     line_is_found(sheet, planned, checked, table, position)
-    ledger.exact_readings_never_move(checked, checked.lines[position])
+    line = checked.lines[position]
+    ledger.exact_readings_never_move(checked, line)
+    (typed, row) = (sheet.streams[at].typed, table[at])
+    prove is_kept(entry.read_amount(typed.flow), typed.flow_uncertainty, flow_text(row)) by {
+      prove figure.spells(flow_text(row), checked.balanced(line, :flow))
+      prove identical(line.link.reading(:flow), plant.flow_reading(sheet.streams[at]))
+    }
+
+    if not is_water_line(typed) {
+      prove identical(line.link.reading(:grade), plant.grade_reading(sheet.streams[at]))
+      prove is_kept(entry.read_grade(typed.grade), typed.grade_uncertainty, row.grade.text)
+      prove identical(line.link.reading(:solids), plant.solids_reading(sheet.streams[at]))
+      prove is_kept(
+        entry.read_grade(typed.solids_percent),
+        typed.solids_uncertainty,
+        row.solids_percent.text,
+      )
+    }
   }
 }
 
@@ -49,16 +66,60 @@ proof fn place_adds_up(
   claim adds_up_at(name, table, material)
 
   connected = sheet.streams.filter(plant.is_connected)
-  if is_filled(table, :to, name, material) and is_filled(table, :from, name, material) {
+  if has_to_add_up(name, table, material) {
     prove any stream in connected { ends_at(stream.typed, :to, name) }
     prove any stream in connected { ends_at(stream.typed, :from, name) }
     if connected.find_where(it => ends_at(it.typed, :to, name)) is some(first) {
       place = checked.lines[first].link.to
       prove is_named(place, name, connected, checked.lines)
+      ore_is_the_plants(sheet, planned, checked, table, name, place, :to)
+      ore_is_the_plants(sheet, planned, checked, table, name, place, :from)
+      prove any link in planned.links { link.to == place }
+      prove any link in planned.links { link.from == place }
       prove checked.places[place].role == :machine
+      water_line_is_found(sheet, planned, checked, table)
       total_is_the_ledgers(sheet, planned, checked, table, name, place, :to, material)
       total_is_the_ledgers(sheet, planned, checked, table, name, place, :from, material)
       both_ends_agree(checked, place, material)
+    }
+  }
+}
+
+proof fn ore_is_the_plants(
+  sheet: Sheet,
+  planned: Plant,
+  checked: Ledger,
+  table: [Row],
+  name: Str,
+  place: Size,
+  end: End,
+) {
+  require is_drawn(sheet, planned, checked, table)
+  require is_named(place, name, sheet.streams.filter(plant.is_connected), checked.lines)
+  claim has_ore(table, end, name) == any link in planned.links {
+    (if end == :to { link.to } else { link.from }) == place and link.basis != :water
+  }
+
+  connected = sheet.streams.filter(plant.is_connected)
+  prove has_ore(table, end, name) == any stream in sheet.streams {
+    ends_at(stream.typed, end, name) and not is_water_line(stream.typed)
+  }
+
+  prove has_ore(table, end, name) == any stream in connected {
+    ends_at(stream.typed, end, name) and not is_water_line(stream.typed)
+  }
+}
+
+proof fn water_line_is_found(sheet: Sheet, planned: Plant, checked: Ledger, table: [Row]) {
+  require is_drawn(sheet, planned, checked, table)
+  claim if has_water_line(table) { checked.balances(:water) }
+
+  connected = sheet.streams.filter(plant.is_connected)
+  if has_water_line(table) {
+    prove any stream in sheet.streams { is_water_line(stream.typed) and plant.is_connected(stream) }
+    prove any stream in connected { is_water_line(stream.typed) }
+    if connected.find_where(it => is_water_line(it.typed)) is some(at) {
+      prove checked.lines[at].link.basis == :water
     }
   }
 }
@@ -137,6 +198,7 @@ spec fn ledger_total(checked: Ledger, end: End, place: Size, material: Material)
 
 proof fn both_ends_agree(checked: Ledger, place: Size, material: Material) {
   require place < checked.places.size and checked.places[place].role == :machine
+  require checked.balances(material)
   claim ledger_total(checked, :to, place, material) == ledger_total(checked, :from, place, material)
 
   ledger.machine_balances(checked, place, material)
