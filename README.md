@@ -118,6 +118,9 @@ adjustments are the smallest, against answers worked out by hand and plants whos
   that fits better.
 - **Negative water, machines short of water and a Solids % outside 0 to 100 are impossible.** So is a wet
   flow or a volume below zero, or Water taken in. Blends are judged on solids and P₂O₅ alone.
+- **A wet flow or a volume limits the blank solids and water in it,** so a belt that weighs 1090 wet can't
+  give 1200 dry. That's impossible if the machines can't balance even with each flow that's shown at them
+  off by two of its deviations. The note comes only if no stream or shortfall has one.
 - **Solids % is a reading** like any other, named like "Pulp solids". A flow, and what the others say of
   it, are in its meter's unit. A flow that's set aside comes back if its Basis is retyped.
 - **Water taken in** is the water lines that don't come from a machine, in m³ per dry ton of product.

@@ -226,6 +226,10 @@ fn about_concern(sheet: Sheet, ledger: Ledger, concern: Concern) -> Text {
     :below_none(share) => "{share_name(sheet, share)} is below 0%."
     :above_all(share) => "{share_name(sheet, share)} is above 100%."
     :negative_intake => "The water taken in is below 0."
+    :overloaded(machines) => {
+      names = in_words(machines.map(at => ledger.places[at].name))
+      "The blank streams at {names} would have to carry negative solids or water, to match the wet flows there."
+    }
     :bad_blend(machines) => {
       names = in_words(machines.map(at => ledger.places[at].name))
       "The blank streams at {names} can't carry both the solids and the P₂O₅ at any likely grades."

@@ -309,6 +309,13 @@ test "each way for water to be impossible has its note" {
   ])[0] == "Cake would need a Solids % below 0 or above 100."
 }
 
+test "a wet feed that weighs less than its product's solids is impossible" {
+  sheet = helpers.sheet_of(["Feed | | M | 1090 | 1% ||| wet", "Cake | M | | 1200 | 1%", "| M |"])
+  expect report_on(sheet)?.title == impossible
+  expect report_on(sheet)?.notes[0]
+    == "The blank streams at M would have to carry negative solids or water, to match the wet flows there."
+}
+
 test "a water line isn't said to be stopped or undetermined for having no solids" {
   ore: List<Str> = ["Feed | | M | 1000 | 1 ||| wet | 90", "Pulp | M |"]
   expect notes_on(ore + ["Wash | | M | 500 | 1 ||| water"]) == []

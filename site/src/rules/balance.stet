@@ -1,5 +1,6 @@
 // From a plant's readings to the figures on the page, or the reason why there are none.
 import ./blending
+import ./capacity
 import ./entry
 import ./exact { Conflict }
 import ./figure { Decimals, Figure }
@@ -20,6 +21,8 @@ pub type Balance {
   pub readonly shortfalls: List<Shortfall>,
   // Groups of machines whose blank streams can't carry the solids and the phosphate together.
   pub readonly bad_blends: List<List<Size>>,
+  // Groups of machines whose wet flows or volumes leave some blank solids or water below zero.
+  pub readonly overloads: List<List<Size>>,
 }
   claim @headlines.agree_with(@ledger)
   claim every it in @shortfalls { it.shows_in(@ledger) }
@@ -49,6 +52,7 @@ pub fn Outcome.of(plant: Plant) -> Outcome {
     headlines,
     shortfalls,
     bad_blends: blending.impossible_groups(ledger),
+    overloads: capacity.overloaded_groups(ledger),
   })
 }
 

@@ -3,23 +3,23 @@
 // stream is taken as a blend of its leanest likely ore and its richest, and neither part may be
 // less than nothing.
 import graph
-import ./estimator { Equation, Term }
+import ./estimator { Term }
 import ./figure { Figure }
 import ./ledger { Ledger, Line }
-import ./simplex
+import ./simplex { Demands }
 import ./unknowns { Material }
 
 // The error of floats is below this share of the largest flow.
-const doubt = 1e-7
+pub const doubt = 1e-7
 
-// Each group is all the machines that its blank streams join.
 pub fn impossible_groups(checked: Ledger) -> List<List<Size>> {
-  groups_in(checked).filter(machines => is_impossible(checked, machines))
+  groups_in(checked, unknowns.of_ore).filter(machines => is_impossible(checked, machines))
 }
 
-fn groups_in(checked: Ledger) -> List<List<Size>> {
+// Each group is all the machines that are joined by streams with a blank for one of these.
+pub fn groups_in(checked: Ledger, materials: [Material]) -> List<List<Size>> {
   var joined = graph.UnionFind(), machines = Set<Size>()
-  for line in checked.lines.filter(line => has_blank(checked, line)) {
+  for line in checked.lines.filter(line => materials.any(it => checked.figure(line, it) is none)) {
     ends = [line.link.from, line.link.to].filter(at => checked.places[at].role == :machine)
     for end in ends { machines.add(end) }
     if ends is [from, to] { _ = joined.union(from, to) }
@@ -30,17 +30,11 @@ fn groups_in(checked: Ledger) -> List<List<Size>> {
   Set.of(sorted.map(at => labels[at])).map(label => sorted.filter(at => labels[at] == label))
 }
 
-fn has_blank(checked: Ledger, line: Line) -> Bool {
-  unknowns.of_ore.any(material => checked.figure(line, material) is none)
-}
-
-// The first unknowns are each stream's tons of lean ore and of rich. Any others are spare.
-type Demands { equations: List<Equation> = [], unknowns: Size }
-
+// The first unknowns are each stream's tons of lean ore and of rich.
 fn is_impossible(checked: Ledger, machines: [Size]) -> Bool {
   ore = checked.lines.filter(line => not line.link.is_water_line())
   lines = ore.filter(line => machines.has(line.link.from) or machines.has(line.link.to))
-  var demands = Demands { unknowns: 2 * lines.size }
+  var demands = Demands(2 * lines.size)
   for material in unknowns.of_ore {
     for machine in machines { demands.equate(net_inflow(lines, machine, material), 0.0) }
   }
@@ -67,24 +61,10 @@ fn is_impossible(checked: Ledger, machines: [Size]) -> Bool {
   }
 
   // Rounding may have put each stream that shows a flow out by the last digit.
-  var largest = 0.0
-  for equation in demands.equations { largest = max(largest, equation.value.abs()) }
-  slack =
-    F64(flows.count(shown => not shown.is_empty())) * digit + F64(lines.size) * doubt * largest
-  simplex.must_miss(demands.equations, demands.unknowns, slack)
-}
-
-fn Demands.equate(edit self, terms: [Term], value: F64) {
-  @equations.push(Equation { terms, value, deviation: 0.0 })
-}
-
-// Two spare unknowns are how far the sum is above its least, and below its most.
-fn Demands.limit(edit self, terms: [Term], least: F64, most: F64) {
-  above = Term { unknown: @unknowns, factor: 1.0 }
-  below = Term { unknown: @unknowns + 1, factor: 1.0 }
-  @unknowns += 2
-  @equate(terms + [below], most)
-  @equate([above, below], most - least)
+  demands.must_miss(
+    F64(flows.count(shown => not shown.is_empty())) * digit,
+    F64(lines.size) * doubt,
+  )
 }
 
 fn net_inflow(lines: [Line], machine: Size, material: Material) -> List<Term> {
@@ -134,6 +114,6 @@ fn likely_shares(line: Line) -> (F64, F64) {
   (max(0.0, least - digit) / 100.0, min(100.0, most + digit) / 100.0)
 }
 
-fn likely_range(shown: Figure) -> (F64, F64) {
+pub fn likely_range(shown: Figure) -> (F64, F64) {
   (shown.value() - shown.leeway(), shown.value() + shown.leeway())
 }

@@ -22,6 +22,7 @@ pub type Concern =
   | below_none(Share)
   | above_all(Share)
   | negative_intake
+  | overloaded(machines: List<Size>)
   | bad_blend(machines: List<Size>)
 
 pub fn find(balance: Balance) -> List<Concern> {
@@ -38,16 +39,20 @@ pub fn find(balance: Balance) -> List<Concern> {
 
   if not causes.is_empty() { return causes }
 
+  // Any of those causes may overload its machines too.
+  if not balance.overloads.is_empty() { return balance.overloads.map(it => Concern.overloaded(it)) }
+
   // A share that's out of range is only a symptom, so it's given when no cause was found. Each of
   // these may make a bad blend too, which is the vaguest clue and so comes last.
   shares = impossible_shares(balance.headlines)
   if shares.is_empty() { balance.bad_blends.map(it => Concern.bad_blend(it)) } else { shares }
 }
 
-// No machines were found short or with a bad blend, no flow is shown below zero, and no grade,
-// Solids % or share outside 0% to 100%.
+// No machines were found short, overloaded or with a bad blend, no flow is shown below zero, and no
+// grade, Solids % or share outside 0% to 100%.
 pub spec fn looks_possible(balance: Balance) -> Bool {
   balance.shortfalls.is_empty()
+    and balance.overloads.is_empty()
     and balance.bad_blends.is_empty()
     and (every line in balance.ledger.lines {
       runs_forward(balance.ledger, line)

@@ -1,5 +1,5 @@
 // Whether linear equations can be met with no unknown below zero, by the simplex method.
-import ./estimator { Equation }
+import ./estimator { Equation, Term }
 
 // A factor smaller than this is the rounding of floats.
 const negligible = 1e-9
@@ -11,8 +11,33 @@ const max_pivots = 20_000
 // unknowns for each row, which make up its shortage or its excess at a cost of 1.
 type Tableau { rows: List<List<F64>>, basis: List<Size>, costs: List<F64> }
 
+// Equations and limits on some unknowns. Each limit adds two spare ones.
+pub type Demands { equations: List<Equation> = [], unknowns: Size }
+
+pub fn Demands.new(unknowns: Size) -> Demands { Demands { unknowns } }
+
+pub fn Demands.equate(edit self, terms: [Term], value: F64) {
+  @equations.push(Equation { terms, value, deviation: 0.0 })
+}
+
+// Two spare unknowns are how far the sum is above its least, and below its most.
+pub fn Demands.limit(edit self, terms: [Term], least: F64, most: F64) {
+  above = Term { unknown: @unknowns, factor: 1.0 }
+  below = Term { unknown: @unknowns + 1, factor: 1.0 }
+  @unknowns += 2
+  @equate(terms + [below], most)
+  @equate([above, below], most - least)
+}
+
+// Whether they're sure to miss by more than `slack`, plus this share of their largest value.
+pub fn Demands.must_miss(self, slack: F64, share: F64) -> Bool {
+  var largest = 0.0
+  for equation in @equations { largest = max(largest, equation.value.abs()) }
+  must_miss(@equations, @unknowns, slack + share * largest)
+}
+
 // Whether the equations are sure to miss by more than `slack` in all. Their deviations are ignored.
-pub fn must_miss(equations: [Equation], unknowns: Size, slack: F64) -> Bool {
+fn must_miss(equations: [Equation], unknowns: Size, slack: F64) -> Bool {
   var tableau = Tableau.of(equations, unknowns)
   for _ in 0..max_pivots {
     if tableau.miss() <= slack { return false }
