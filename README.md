@@ -1,7 +1,7 @@
 # Washing Plant Mass Balance
 
-A web page that makes a phosphate washing plant's measured flows and grades balance, with the
-smallest believable adjustments, and points to a suspect instrument. It has no server, and saves the
+A web page that makes a phosphate washing plant's measured flows, grades and water balance, with
+the smallest believable adjustments, and points to a suspect instrument. It has no server, and saves the
 sheet in the browser. It's written in Stet, whose pages are experimental, and has only been tried in
 Chromium.
 
@@ -16,7 +16,7 @@ It opens on a made-up washing line with one faulty meter. **New** has a blank sh
 and the last ten sheets that were replaced.
 
 1. Type a row for each stream, or paste cells, or **Import** a CSV file. Leave blank what wasn't
-   measured. A place that streams both enter and leave is a machine.
+   measured. A place that ore both enters and leaves is a machine, and so is a tank of water.
 2. Give each reading one standard deviation: `2%` or `5` t/h for a flow, `0.3` points for a grade, or
    `exact`. Left blank, they're 5% and 0.5.
 3. If a flow isn't dry, give its **Basis** in the second table: `wet` t/h, `m3` an hour of pulp, or
@@ -28,21 +28,22 @@ and the last ten sheets that were replaced.
 ## The rules, and how each is kept
 
 The fit, the rounding and the search for short machines work in floats, and are only tested. What they
-propose is **checked on every balance**, in whole numbers. (A bad blend has no such check.) It's proved
-that no balance is made without those checks, and what follows from them. If the figures fail, the page
-says "No balance was found". So the proofs say that what's shown is sound. **That a sound sheet gets a
-balance is only tested.**
+propose is **checked on every balance**, in whole numbers. (A bad blend, or a wet flow that's too small,
+has no such check.) It's proved that no balance is made without those checks, and what follows from them.
+If the figures fail, the page says "No balance was found". So the proofs say that what's shown is sound.
+**That a sound sheet gets a balance is only tested.**
 
 | Rule | What's proved | What's only tested |
 |-|-|-|
-| What enters each machine equals what leaves, or the conflict is reported. | A place is a machine just if one stream enters it and another leaves. If none of a machine's flows is blank, their text in the table of streams adds up to the last digit, for solids and for P₂O₅. A blank one has a hidden value that makes it so. The table of machines has the same total in as out, unless one is blank. A plant that has a machine and no balance gets a red verdict. | Which spellings are one name, that a conflict isn't taken for "No balance was found", and which readings it names. |
-| Readings marked exact never move. | If there's a balance, the text beside an exact flow or grade is the number that was typed, even if it was set aside. A row that's left out of the balance has none. | Reading a cell's text as a number, or as the word exact. |
+| What enters each machine equals what leaves, or the conflict is reported. | A place is a machine just if ore both enters and leaves it, or if water does and no ore meets it. If none of a machine's flows is blank, their text in the tables of streams adds up to the last digit, for solids, for P₂O₅ and, on a sheet with a water line, for water. A blank one has a hidden value that makes it so. The table of machines has the same total in as out, unless one is blank. A plant that has a machine and no balance gets a red verdict. | Which spellings are one name, that a conflict isn't taken for "No balance was found", and which readings it names. |
+| Readings marked exact never move. | If there's a balance, the balanced text of an exact flow, grade or Solids % is the number that was typed, even if it was set aside. A flow's is on its own basis. A row that's left out of the balance has none, and a water line's grade and Solids % aren't covered. | Reading a cell's text as a number, a basis or the word exact. |
+| A row's solids, water, Solids % and meter value agree. | Where a row shows its solids and its water, its Solids % is what they give, but for one in the last digit of each figure. Its wet flow or volume is within three in the last digit of what they come to. A water line has no solids or P₂O₅, and an exact or held flow of 0 has no solids or water. | A row whose solids or water is blank, and that a sheet with nothing wet shows no water. |
 | Only a reading marked exact is called exact, or can't be set aside. | Any other reading isn't labeled "exact", and counts unless it's set aside. Setting one aside changes no other. The list of readings has each one, whatever became of its trial, and offers to set aside all that aren't exact. | The messages and the buttons, when the list is shown, and that a flow of 0 is held there. |
 | Typed values stay unchanged beside adjusted ones. | Each row has its stream's typed text, and that stream's checked figures. Setting aside, ticking, and adding, removing or retyping another stream don't change that text. | That saving, Undo and CSV keep them, that an import drops no stream and reads no known heading's column as another, that a replaced sheet can be brought back, and that a damaged one is kept until its notice is dismissed. |
-| A stream that the measurements can't determine stays blank. | In a balance, a flow's cell is empty just if the fit marks it as undetermined. A grade's is empty if it wasn't read and the fit doesn't determine it. | Deciding what's determined. It's compared with exact arithmetic on thousands of made-up plants, some with every assay alike. |
-| Grades and headlines agree with the flows. | A row's grade, the recovery, the mass yield, the feed and product grades and each outlet's share are what the flows in the table give, but for one in the last digit of each figure. That's only where none of those flows is blank. | That a headline is there when it can be known, and the ± figures. A headline that rests on blank flows is checked against their hidden values, but more loosely. |
+| A stream that the measurements can't determine stays blank. | In a balance, a cell of solids, P₂O₅ or water is empty just if the fit marks it as undetermined. A grade's or a Solids %'s is empty if it wasn't read and the fit doesn't determine it. | Deciding what's determined. It's compared with exact arithmetic on thousands of made-up plants, some with every assay alike and some wet. When a wet flow or a volume is blank. |
+| Grades and headlines agree with the flows. | A row's grade, the recovery, the mass yield, the feed and product grades, Water taken in and each outlet's share are what the flows in the table give, but for one in the last digit of each figure. That's only where none of those flows is blank. | That a headline is there when it can be known, and the ± figures. A headline that rests on blank flows is checked against their hidden values, but more loosely. |
 | No machines are called short that aren't. | The machines that a note is written for have a gap in the figures shown, and no way of filling the blanks with zero or more balances them all. | The note's words, and that each machine named has a part in the gap. |
-| A balance that's impossible is reported, within the limits below. | The verdict is a warning if machines were found short or with a bad blend, a flow shows below zero, or a stream's grade, any of the four headlines or an outlet's share shows outside 0% to 100%. | Finding every shortfall, which is compared with trying every group of machines in 1,500 made-up plants. Finding a bad blend, and that none is found where figures within two deviations would balance, in thousands of made-up plants with scatter. That a note gives the cause. |
+| A balance that's impossible is reported, within the limits below. | The verdict is a warning if machines were found short, with a bad blend or with a wet flow that's too small, if a flow on any basis, a stream's water or Water taken in shows below zero, or if a stream's grade or Solids %, any of the four headlines or an outlet's share shows outside 0% to 100%. | Finding every shortfall, which is compared with trying every group of machines in 1,500 made-up plants, and 700 with water. Finding a bad blend or a wet flow that's too small, and that none is found where figures within two deviations would balance, in thousands of made-up plants with scatter. That a note gives the cause. |
 | The suspect is the likeliest faulty reading. | The search gives its trials only once every reading has one, and only for the plant that's shown. The list is in their order. No reading is accused while another's trial lowers the misfit by over 2 more, or if there's no balance without it. One that's within 2 of the best is named too, unless its absence makes the plant impossible. | Each trial's figures, when to accuse at all, and edits that are made during the search. |
 
 The first two rules are proved in one piece, from the sheet to the table's text, in `rules/promises.stet`.
@@ -106,8 +107,8 @@ adjustments are the smallest, against answers worked out by hand and plants whos
 - **Solids, P₂O₅ and water are fitted together,** each reading in its own unit. Pulp's volume is its
   solids over the ore's density, which is never adjusted, plus its water. Balanced t/h, grades, the four
   headlines and the outlets' shares are on dry solids. No moisture is ever assumed.
-- **A water line** carries no solids or P₂O₅, and is no feed or product. A grade or Solids % on it stays
-  typed but is left out, with a note.
+- **A water line** carries no solids or P₂O₅, and is no feed or product. It shows 0 for both, and no
+  grade or Solids %. One that's typed on it stays typed but is left out, with a note.
 - **Water is balanced at every machine, but only on a sheet with a water line.** One that's left out,
   since its From and To don't differ, doesn't count. Otherwise a stream's water follows from its own
   solids and readings.
@@ -140,21 +141,24 @@ adjustments are the smallest, against answers worked out by hand and plants whos
   has the very same assay, it can find no balance, and says which flows to measure. After a gross fault,
   such as a meter that reads tenfold, about one made-up plant in 2,000 settled on adjustments that
   weren't the smallest.
+- **A Solids % of 0 on a stream that must carry solids** would take endless water. If nothing else limits
+  its water, no balance is found, and the stream is named.
 - **A shortfall of about the last digit, or less, may pass.**
 - **A dead meter that nothing else checks looks like a shut line.**
 - **A reload loses what's still being typed,** and a browser that's killed can lose a minute of work.
 - **A damaged list of replaced sheets gets no notice.**
 - **A sheet holds 100 streams, and the search is sometimes slow.** Trying every reading took about 0.2 s
-  for 30 streams and 14 s for 100, or about a minute if some split is barely determined. The page can be
-  used meanwhile.
+  for 30 streams and 14 s for 100, or about a minute if some split is barely determined. A wet sheet takes
+  about four times as long. The page can be used meanwhile.
+- **Cells with many digits widen their columns.** With six decimals throughout, a table may scroll sideways.
 
 ## The code
 
 All of it is in site/src. rules/ goes from `sheet` to `plant` to `fit` to `rounding` to `ledger`, which
-`balance` joins up with `headlines`, `shortfall` and `blending`, and then to `concerns`, `suspects`,
-`search` and `ranking`. `rows`, `totals` and `outlets` write the tables' text, and rules/proofs/ has the
-longer proofs. drawing/ lays out the flowsheet, `workbook` and `diagnosis` hold the state, `salvage` keeps
-a damaged sheet's text, and views/ draws it all.
+`balance` joins up with `headlines`, `shortfall`, `blending` and `capacity`, and then to `concerns`,
+`suspects`, `search` and `ranking`. `rows`, `totals` and `outlets` write the tables' text, and
+rules/proofs/ has the longer proofs. drawing/ lays out the flowsheet, `workbook` and `diagnosis` hold the
+state, `salvage` keeps a damaged sheet's text, and views/ draws it all.
 
 It uses Stet's data table and grid, zoomable, undo, dialog, menus, toasts, tooltips, shortcuts, uploads
 and icons. It leaves out extra/panes, since the page is one report that scrolls and prints. The
