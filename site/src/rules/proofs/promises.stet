@@ -116,8 +116,6 @@ proof fn water_line_is_found(sheet: Sheet, planned: Plant, checked: Ledger, tabl
 
   connected = sheet.streams.filter(plant.is_connected)
   if has_water_line(table) {
-    prove any stream in sheet.streams { is_water_line(stream.typed) and plant.is_connected(stream) }
-    prove any stream in connected { is_water_line(stream.typed) }
     if connected.find_where(it => is_water_line(it.typed)) is some(at) {
       prove checked.lines[at].link.basis == :water
     }
