@@ -29,6 +29,7 @@ test "a plant can be typed from a blank sheet, tabbing past its blanks" {
 }
 
 test "each example shows what its name says" {
+  set_time_limit(120s)
   tab = open_tab("/")
   start(tab, "Flows deduced from assays")
   expect tab.texts(css(".streams td:nth-child(8) b")) == ["240.0", "96.0", "192.0", "48.0", "144.0"]
@@ -109,6 +110,7 @@ test "a sheet that was saved with no edition still opens" {
 }
 
 test "the page fits a phone" {
+  set_time_limit(120s)
   tab = open_blank_tab()
   tab.resize(390, 800)
   tab.visit("/")

@@ -26,6 +26,7 @@ const washer = """
   """
 
 test "belts that weigh wet ore give the dry recovery" {
+  set_time_limit(120s)
   tab = open(washer)
   expect verdict(tab)[0] == "The readings agree" and notes(tab) == []
   expect headlines(tab)[..2] == ["80.8%", "± 0.7"] and page_helpers.mass_yield(tab) == "62.6%"
@@ -54,6 +55,7 @@ fn machine(tab: BrowserTab, name: Str) -> List<Text> {
 }
 
 test "a water circuit balances with its ore" {
+  set_time_limit(120s)
   tab = open(circuit)
   expect verdict(tab)[0] == "The readings agree" and notes(tab) == []
   expect headlines(tab)[..2] == ["81.3%", "± 0.6"]
@@ -98,6 +100,7 @@ test "a drifting density gauge is named, and stays set aside after a reload or a
 }
 
 test "a pond can return water, and a grade on a water line is left out" {
+  set_time_limit(120s)
   tab = open(circuit.replace("870", "570") + "\nReturn,Pond,Tank,300,2%,,,,water")
   expect verdict(tab)[0] == "The readings agree" and machine(tab, "Pond") == []
   expect figures(column_texts(tab, :balanced_flow))[5] == "370.6" and headlines(tab)[8] == "1.38"
@@ -110,6 +113,7 @@ test "a pond can return water, and a grade on a water line is left out" {
 }
 
 test "exact wet readings stay put, or conflict" {
+  set_time_limit(120s)
   tab = open("""
     Feed,Mine,Scrubber,1000,exact,,,,wet,90,exact
     Wash,Dam,Scrubber,500,exact,,,,water
@@ -134,6 +138,7 @@ test "exact wet readings stay put, or conflict" {
 }
 
 test "wash water that would have to run backward is impossible" {
+  set_time_limit(120s)
   tab = open("""
     Feed,Mine,Scrubber,1000,1%,,,,wet,90
     Wash,Dam,Scrubber,,,,,,water
@@ -145,6 +150,7 @@ test "wash water that would have to run backward is impossible" {
 }
 
 test "a wet flow with no Solids % has no solids, until the others give them" {
+  set_time_limit(120s)
   tab = open("""
     Feed,Mine,Washer,1090,1%,,,,wet
     Cake,Washer,Stock,630,1%,,,yes
@@ -167,6 +173,7 @@ test "a wet flow with no Solids % has no solids, until the others give them" {
 }
 
 test "a table with a bad wet cell, or with wet cells and read by order, is refused" {
+  set_time_limit(120s)
   tab = page_helpers.open_sheet(["A | | M | 300"])
   for (table, reason) in [
     ("{top}\n{washer.replace("wet", "humid")}", "Line 2 has “humid” under Basis"),

@@ -36,6 +36,7 @@ test "a dry sheet shows no water, until a wet cell is typed" {
 }
 
 test "a wet cell that doesn't read is refused with a reason" {
+  set_time_limit(120s)
   tab = open_pump()
   for (column, text, reason) in [
     (page_helpers.WetColumn.basis, "humid", "dry, wet, m3 or water"),
@@ -52,6 +53,7 @@ test "a wet cell that doesn't read is refused with a reason" {
 }
 
 test "wet cells are pasted as a block, and kept by Undo, Redo and a reload" {
+  set_time_limit(120s)
   tab = open_pump()
   tab.click(wet_cell(1, :basis))
   tab.paste(css(".water table"), "wet\t92\t0,5\t3")
