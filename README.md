@@ -24,6 +24,7 @@ and the last ten sheets that were replaced.
    1 and up to 10 t/m³, and 2.8 if blank.
 4. Tick the outlets that count as product, to see the recovery.
 5. If a reading is suspect, correct it or set it aside. It stays in its cell either way.
+6. Tick **Whole tons**, by the table of streams, to show, print and export the flows without decimals.
 
 ## The rules, and how each is kept
 
@@ -132,6 +133,28 @@ adjustments are the smallest, against answers worked out by hand and plants whos
 - **Export has the four cells and the water figures after its other columns,** on every sheet. Set aside
   may say `solids`. Those cells are imported only by their headings, so a table that's read by order is
   refused if it has one of them.
+
+### Whole tons
+
+- **Whole tons changes only how balanced flows are shown:** solids, P₂O₅, water, and a wet flow or a
+  volume in its meter's unit. That's in both tables of streams, the flowsheet's labels, the machines, the
+  outlets, print and Export. Typed cells, grades, Solids %, shares, the headlines, the verdict, its notes
+  and the list of readings are the same either way. So is a flowsheet that has no balance, and is drawn as read.
+- **Whole tons still add up at every machine.** Each flow is its usual figure rounded up or down, so 100
+  split three ways is 33, 33 and 34.
+- **An exact flow is never rounded.** If it's dry or a water line, and isn't a whole number, the machines
+  have to add up with it, so every flow on the sheet keeps its usual decimals. An exact wet flow or volume
+  is in no sum, so only its own figure keeps them. Either way, a line beside the checkbox names the
+  reading, and is printed too. Whole figures have to pass the same checks as any others, and if they
+  didn't, the decimals would stay and that line would say so.
+- **A flow's ± is rounded up** from its full value, so 0.02 is 1, and 8.03 is 9 though it usually shows as
+  8.0. It's 0 only where there's none, as for a flow that's deduced from exact ones.
+- **An adjustment is the whole figure less the reading.** That and a gap as read go to the nearest whole
+  number, but a reading of 412.5 that shows as 413 is adjusted by 0. A zero has no sign.
+- **The balance is judged on its usual digits.** So a note may be about a gap, or a flow below zero, that's
+  too small to show in whole tons.
+- **The choice belongs to the browser,** and is off at first. Its tabs share it, and it outlasts a reload,
+  New and Import. Undo doesn't change it, and Export doesn't record it.
 
 ## Limits
 
