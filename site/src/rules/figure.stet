@@ -1,13 +1,17 @@
 // A number exactly as the page shows it.
 import ./entry { Amount }
 
-pub type Decimals = Int where 1 <= it <= 6
+pub type Decimals = Int where 0 <= it <= 6
+
+// The fit's floats may leave a deviation of just 5, or of none, too high by this much.
+const float_noise = 1e-9
 
 // `units` counts in the last digit. `deviation` is one standard deviation of the whole number.
 pub data Figure { units: Int, decimals: Decimals, deviation: F64 = 0.0 }
 
 // How many millionths the last digit is worth.
 table step(decimals: Decimals) -> Int {
+  0    => 1_000_000
   1    => 100_000
   2    => 10_000
   3    => 1000
@@ -48,10 +52,16 @@ pub fn Figure.text(self) -> Text {
 
   (size, one) = (@units.abs(), units_in_one(@decimals))
   sign = if @units < 0 { "-" } else { "" }
+  if @decimals == 0 { return "{sign}{size}" }
   "{sign}{size / one}.{(size % one).zero_pad(@decimals)}"
 }
 
-pub fn Figure.deviation_text(self) -> Text { @deviation.to_fixed(@decimals) }
+// A whole number's is rounded up, so that a small uncertainty doesn't read as none.
+pub fn Figure.deviation_text(self) -> Text {
+  if @decimals > 0 { return @deviation.to_fixed(@decimals) }
+  is_whole = @deviation - @deviation.floor() < float_noise * max(1.0, @deviation)
+  (if is_whole { @deviation.floor() } else { @deviation.ceil() }).to_fixed(0)
+}
 
 // How far scatter alone may have put it from the truth, which is two deviations as they're shown.
 pub fn Figure.leeway(self) -> F64 {

@@ -117,8 +117,14 @@ fn balanced(found: Figure?, reading: Reading?) -> Balanced {
   typed = reading else return Balanced { text, deviation, origin: :deduced, note: "deduced" }
   if typed.is_exact { return Balanced { text, origin: :exact, note: "exact" } }
   if typed.is_held() { return Balanced { text, origin: :held, note: "held" } }
-  note = signed(figure.value() - entry.to_float(typed.amount), figure.decimals)
-  Balanced { text, deviation, origin: :adjusted, note }
+  Balanced { text, deviation, origin: :adjusted, note: adjustment(figure, typed) }
+}
+
+// A reading of 412.5 that shows as 413 was only rounded.
+fn adjustment(shown: Figure, typed: Reading) -> Text {
+  difference = shown.value() - entry.to_float(typed.amount)
+  is_rounding = shown.decimals == 0 and difference.abs() <= 0.5
+  signed(if is_rounding { 0.0 } else { difference }, shown.decimals)
 }
 
 // Writes a difference with its sign, unless it rounds to nothing.
