@@ -32,6 +32,13 @@ pub fn Figure.nearest(value: F64, decimals: Decimals, deviation: F64 = 0.0) -> F
   Figure { units: try (value * F64(units_in_one(decimals))).round().to_int(), decimals, deviation }
 }
 
+// The nearest whole number. A half goes away from zero.
+pub fn Figure.whole(self) -> Figure {
+  one = units_in_one(@decimals)
+  size = (@units.abs() + one / 2) / one
+  Figure { ..self, units: if @units < 0 { -size } else { size }, decimals: 0 }
+}
+
 pub fn Figure.equals(self, amount: Amount) -> Bool {
   claim result == (@units * pow10(6 - @decimals) == amount.units)
 

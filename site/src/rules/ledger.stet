@@ -2,7 +2,8 @@
 // tested, so whatever they propose has to pass the plain checks here.
 import ./entry
 import ./figure { Figure, Decimals }
-import ./plant { Link, Place, Reading }
+import ./plant { Link, Place, Plant, Reading }
+import ./rounding { Unrounded }
 import ./sheet { Quantity }
 import ./unknowns { Material }
 
@@ -176,16 +177,19 @@ spec fn is_solids_percent(percent: Figure, solids: Int, water: Int) -> Bool {
 }
 
 // And its pulp is what they come to, within the three units that rounding all three can't reach.
+// Only an exact one may have decimals beside whole tons.
 fn has_pulp_of_its_flows(line: Line, decimals: Decimals) -> Bool {
   claim never panics
 
   pulp = line.pulp else return true
-  if pulp.decimals != decimals { return false }
+  is_finer = pulp.decimals != decimals
+  if is_finer and not (decimals == 0 and line.link.has_exact_fraction()) { return false }
   if line.solids.deviation is none or line.water.deviation is none { return true }
   density = i128(if line.link.basis == :m3 { line.link.density.units } else { entry.units_in_one })
-  gap = (i128(pulp.units) - line.water.units) * density
-    - i128(line.solids.units) * entry.units_in_one
-  -3 * density < gap < 3 * density
+  parts = i128(if is_finer { figure.units_in_one(pulp.decimals) } else { 1 })
+  gap = (pulp.units - parts * line.water.units) * density
+    - parts * line.solids.units * entry.units_in_one
+  -3 * parts * density < gap < 3 * parts * density
 }
 
 fn shows_if_held(figure: Figure?, reading: Reading?) -> Bool {
@@ -235,6 +239,39 @@ fn Ledger.total(self, lines: [Line], material: Material) -> Figure? {
 
   if lines.any(line => line.tons(material).deviation is none) { return none }
   Figure { units: lines.sum(line => line.tons(material).units), decimals: @decimals }
+}
+
+// The same balance with its flows rounded up or down to whole numbers, if those pass the checks.
+pub fn Ledger.in_whole_tons(self) -> Ledger? {
+  solids = @whole_units(:solids)
+  phosphate = @whole_units(:phosphate)
+  water = @whole_units(:water)
+  lines = List.filled_by(@lines.size, at => {
+    line = @lines[at]
+    Line {
+      ..line,
+      solids: Tons(solids[at], line.solids.deviation),
+      phosphate: Tons(phosphate[at], line.phosphate.deviation),
+      water: Tons(water[at], line.water.deviation),
+      pulp: whole_pulp(line),
+    }
+  })
+
+  Ledger.check(@places, lines, 0)
+}
+
+fn Ledger.whole_units(self, material: Material) -> List<Int> {
+  flows = @lines.map(line => Unrounded {
+    value: F64(line.tons(material).units) / F64(figure.units_in_one(@decimals)),
+    is_shown: line.tons(material).deviation is not none,
+  })
+
+  if not @balances(material) { return rounding.round_each(flows) }
+  rounding.round_together(Plant { places: @places, links: @lines.map(line => line.link) }, flows)
+}
+
+fn whole_pulp(line: Line) -> Figure? {
+  if line.link.has_exact_fraction() { line.pulp } else { line.pulp?.whole() }
 }
 
 // The sum of some flows, hidden or not, and the most that rounding can have moved it.
@@ -320,12 +357,18 @@ pub proof fn a_wet_row_agrees_with_itself(ledger: Ledger, line: Line) {
       and ledger.figure(line, :water) is some(water)
       and ledger.balanced(line, :flow) is some(flow) {
     density = line.link.density.units
-    flow.decimals == ledger.decimals and match line.link.basis {
-      :dry => flow.units == solids.units
-      :wet => (flow.units - solids.units - water.units).abs() < 3
-      :m3 => ((flow.units - water.units) * density - solids.units * 1_000_000).abs() < 3 * density
-      :water => flow.units == water.units
-    }
+    is_alike = flow.decimals == ledger.decimals
+
+    // The flow's last digit goes this many times into the others'.
+    parts = if is_alike { 1 } else { pow10(flow.decimals) }
+    (dry, rest) = (parts * solids.units, flow.units - parts * water.units)
+    (is_alike or (ledger.decimals == 0 and line.link.has_exact_fraction()))
+      and match line.link.basis {
+        :dry => is_alike and flow.units == solids.units
+        :wet => (rest - dry).abs() < 3 * parts
+        :m3 => (rest * density - dry * 1_000_000).abs() < 3 * parts * density
+        :water => is_alike and flow.units == water.units
+      }
   }
 }
 

@@ -91,3 +91,27 @@ test "an exact wet flow or Solids % that moves by one digit is refused" {
   expect propose_wet(cells, water, 4001) is none
   expect propose_wet(cells, water, 4000, solids_percent: 2501) is none
 }
+
+test "only an exact meter's value may have decimals beside whole tons, and it still has to agree" {
+  for (cells, water, is_sound) in [
+    ("400.5 | exact ||| wet", 297, false),
+    ("400.5 | exact ||| wet", 298, true),
+    ("400.5 | exact ||| wet", 303, true),
+    ("400.5 | exact ||| wet", 304, false),
+    ("400.5 | exact ||| m3 ||| 2.5", 363, true),
+    ("400.5 | exact ||| m3 ||| 2.5", 364, false),
+    ("400.5 | 1% ||| wet", 300, false),
+  ] {
+    plant = plant_of(["a | Mine | Stock | {cells}"[..]])
+    line = Line {
+      link: plant.links[0],
+      solids: Tons(100, some(0.0)),
+      phosphate: Tons(0, none),
+      grade: none,
+      water: Tons(water, some(0.0)),
+      pulp: Figure { units: 4005, decimals: 1 },
+    }
+
+    expect (Ledger.check(plant.places, [line], 0) is not none) == is_sound
+  }
+}

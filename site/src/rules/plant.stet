@@ -42,6 +42,11 @@ pub fn Link.reading(self, quantity: Quantity) -> Reading? {
 
 pub fn Link.is_water_line(self) -> Bool { @basis == :water }
 
+// Whether its flow is exact, and would move if it were shown as a whole number.
+pub fn Link.has_exact_fraction(self) -> Bool {
+  @flow is some(flow) and flow.is_exact and flow.amount.units % entry.units_in_one != 0
+}
+
 // What its meter would read of these tons.
 pub fn Link.metered(self, solids: F64, water: F64) -> F64 {
   match @basis {
