@@ -4,10 +4,12 @@ import extra/undo
 import widgets/toasts
 import ./examples { Example }
 import ./rules/balance { Balance, Outcome }
+import ./rules/ledger { Ledger }
 import ./rules/plant { Plant }
 import ./rules/rows
 import ./rules/sheet { Instrument, Sheet }
 import ./rules/shelf { Shelf }
+import ./rules/whole_tons
 import ./salvage
 
 var history = undo.History<Sheet>.new(max_steps: 200)
@@ -16,6 +18,9 @@ var history = undo.History<Sheet>.new(max_steps: 200)
 live store = storage.slot("sheet", Example.washery.sheet(), on.outside_change: @history.clear())
 
 live shelf_store = storage.slot("replaced sheets", Shelf())
+
+// This belongs to the browser and not to the sheet, so Undo and Export know nothing of it.
+live whole_tons_store = storage.slot("whole tons", false)
 
 // The saved texts that couldn't be read as a sheet, and haven't been discarded.
 pub var damaged = salvage.rescue()
@@ -33,7 +38,12 @@ pub live balance: Balance? = if @outcome is :balanced(found) and not @plant.mach
   none
 }
 
-pub live stream_rows = rows.rows_of(@sheet, @balance?.ledger)
+pub live wants_whole_tons = @whole_tons_store.value
+
+// The flows to show and export. The verdict and the headlines come from `balance` instead.
+pub live flows: Ledger? = whole_tons.shown(try @balance, @wants_whole_tons)
+
+pub live stream_rows = rows.rows_of(@sheet, @flows)
 pub live readings_aside = plant.set_aside_in(@sheet)
 
 pub live can_undo = @history.can_undo()
@@ -70,6 +80,8 @@ pub fn mark_product(id: Int, is_product: Bool) { change(it => it.mark_product(id
 pub fn set_aside(instrument: Instrument, is_aside: Bool) {
   change(it => it.set_aside(instrument, is_aside))
 }
+
+pub fn set_whole_tons(is_on: Bool) { @whole_tons_store.set(is_on) }
 
 pub fn undo() {
   var shown = copy @sheet

@@ -52,8 +52,9 @@ data Quoted { value: F64, text: Text }
 // `basis` is what the flow's text measures. Its value is in dry tons, or 0 if those aren't known.
 data Load { flow: Quoted?, grade: Quoted?, basis: Basis }
 
-// With no ledger, it's drawn from the readings.
-pub fn Picture.of(plant: Plant, ledger: Ledger?) -> Picture {
+// With no ledger, it's drawn from the readings. The labels come from `shown`, which may be in whole
+// tons. Those are too coarse for a small plant's widths.
+pub fn Picture.of(plant: Plant, ledger: Ledger?, shown: Ledger?) -> Picture {
   loads = plant.links.map(link => load_of(link, ledger))
   widths = widths_of(loads)
   placed = Layout.of(plant, widths)
@@ -78,7 +79,7 @@ pub fn Picture.of(plant: Plant, ledger: Ledger?) -> Picture {
     Ribbon {
       id: plant.links[at].id,
       name: plant.links[at].name,
-      caption: caption_of(load),
+      caption: caption_of(load_of(plant.links[at], shown)),
       path: path_of(route, pitch, widths[at]),
       width: widths[at],
       is_blank: load.flow is none,

@@ -8,7 +8,7 @@ fn stops(path: Str) -> List<Text> {
 
 test "each ribbon runs from its source's bar, under its label, to its destination's bar" {
   plant = plant_of(["a | Mine | A | 10", "b | A | B | 14", "c | B | A | 4", "d | B | Stock | 10"])
-  drawn = Picture.of(plant, none)
+  drawn = Picture.of(plant, none, none)
   for at, ribbon in drawn.ribbons {
     (link, points) = (plant.links[at], stops(ribbon.path))
     expect points[0].starts_with("{drawn.posts[link.from].x.to_fixed(1)},")
@@ -25,7 +25,8 @@ test "water that's led back to a mine or from a pond is drawn, and the ore still
     "Mud | A | Pond",
   ])
 
-  expect Picture.of(plant, none).ribbons.map(it => it.is_recycle) == [false, true, false, false]
+  expect Picture.of(plant, none, none).ribbons.map(it => it.is_recycle)
+    == [false, true, false, false]
 }
 
 test "any routes of ore and water can be drawn" (routes: List<(u8, u8, Bool)>) {
@@ -34,6 +35,6 @@ test "any routes of ore and water can be drawn" (routes: List<(u8, u8, Bool)>) {
   })
 
   plant = plant_of(lines.map(line => line[..]))
-  drawn = Picture.of(plant, none)
+  drawn = Picture.of(plant, none, none)
   expect plant.links.all(link => drawn.posts[link.from].x != drawn.posts[link.to].x)
 }

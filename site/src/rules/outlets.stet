@@ -1,8 +1,7 @@
 // The rows of the table of outlets.
 import fields { Fields }
-import ./balance { Balance }
 import ./figure
-import ./headlines { Outlet }
+import ./headlines { Headlines, Outlet }
 import ./ledger { Ledger }
 
 // `percent` is the share as a number, for the length of its bar.
@@ -18,13 +17,11 @@ pub data Row {
 
 pub Row is Fields
 
-pub fn rows_of(found: Balance) -> List<Row> {
-  claim result.size == found.headlines.outlets.size
-  claim every at, outlet in found.headlines.outlets {
-    has_figures_of(result[at], outlet, found.ledger)
-  }
+pub fn rows_of(found: Headlines, ledger: Ledger) -> List<Row> {
+  claim result.size == found.outlets.size
+  claim every at, outlet in found.outlets { has_figures_of(result[at], outlet, ledger) }
 
-  found.headlines.outlets.map(outlet => row_of(outlet, found.ledger))
+  found.outlets.map(outlet => row_of(outlet, ledger))
 }
 
 spec fn has_figures_of(row: Row, outlet: Outlet, ledger: Ledger) -> Bool {

@@ -8,7 +8,7 @@ import ../workbook
 const longest_name = 15
 
 pub view Flowsheet() {
-  live drawn = Picture.of(workbook.plant, workbook.balance?.ledger)
+  live drawn = Picture.of(workbook.plant, workbook.balance?.ledger, workbook.flows)
 
   <section class="panel flowsheet" aria-label="Flowsheet">
     <header>

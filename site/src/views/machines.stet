@@ -21,7 +21,7 @@ const water_headings = [
 
 pub view Machines() {
   live shown_headings = headings + water_headings.filter(_ => workbook.plant.has_water_line())
-  live machines = workbook.balance.map(balance => totals.of_machines(balance.ledger)) else []
+  live machines = workbook.flows.map(ledger => totals.of_machines(ledger)) else []
   live table = data_table.table(
     @machines,
     row => row.name,

@@ -69,7 +69,12 @@ const headings = [
 ]
 
 pub view Outlets() {
-  live rows = workbook.balance.map(balance => outlets.rows_of(balance)) else []
+  live rows = if workbook.balance is some(balance) and workbook.flows is some(ledger) {
+    outlets.rows_of(balance.headlines, ledger)
+  } else {
+    []
+  }
+
   live table = data_table.table(@rows, row => "{row.id}", fitted(headings, @rows), is_paged: false)
 
   <Panel

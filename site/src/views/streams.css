@@ -1,4 +1,4 @@
 @media print {
   .streams { zoom: 0.55 }
-  button, header p { display: none }
+  button, label, header p { display: none }
 }

@@ -57,6 +57,14 @@ pub view Streams() {
           "Pick a cell and type, or paste a block. Leave blank what wasn't measured, and type exact under ± to pin a reading."
         </p>
       </hgroup>
+      <label>
+        <input
+          type="checkbox"
+          checked={workbook.wants_whole_tons}
+          on.change={workbook.set_whole_tons(checked)}
+        />
+        "Whole tons"
+      </label>
       <button class="ghost" disabled={@current is none} on.click={remove_stream(event.click_count)}>
         <Icon name={icons.trash_2}/>"Remove {@current?.label else "stream"}"
       </button>

@@ -87,5 +87,5 @@ fn description(sheet: Sheet) -> Text {
 fn download() {
   title = workbook.sheet.title.trim()
   name = if title.is_empty() { "Mass balance" } else { title }
-  Files.download(File([exchange.write(workbook.sheet, workbook.balance?.ledger)], "{name}.csv"))
+  Files.download(File([exchange.write(workbook.sheet, workbook.flows)], "{name}.csv"))
 }
