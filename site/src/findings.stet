@@ -5,7 +5,7 @@ import ./rules/concerns { Concern, Share }
 import ./rules/exact { Conflict }
 import ./rules/ledger { Ledger }
 import ./rules/plant { Plant }
-import ./rules/sheet { Sheet, Stream, Typed }
+import ./rules/sheet { Instrument, Sheet, Stream, Typed }
 import ./rules/suspects { Trial, Verdict }
 import ./rules/unknowns
 
@@ -150,6 +150,28 @@ pub fn notes(sheet: Sheet, balanced: Balance?) -> List<(Tone, Text)> {
   }
 
   found
+}
+
+// Why these flows have decimals, if any does, though whole tons were asked for.
+pub fn about_kept_decimals(sheet: Sheet, flows: Ledger) -> Text? {
+  fractions = flows.lines.map(line => line.link).filter(link => link.has_exact_fraction())
+  is_whole = flows.decimals == 0
+  causes = fractions.filter(link => is_whole or link.basis is :dry | :water)
+  if causes.is_empty() {
+    if is_whole { return none }
+    return "The flows keep their decimals, since in whole tons the figures wouldn't agree with each other."
+  }
+
+  names =
+    in_words(causes.map(link => sheet.name_of(Instrument { stream: link.id, quantity: :flow })))
+  match (is_whole, causes.size) {
+    (true, 1) =>
+      "{names} keeps its decimals as metered, since it's exact and rounding would move it."
+    (true, _) =>
+      "{names} keep their decimals as metered, since they're exact and rounding would move them."
+    (false, 1) => "{names} is exact and isn't a whole number. All flows keep their decimals, so that it doesn't move and the machines still add up."
+    (false, _) => "{names} are exact and aren't whole numbers. All flows keep their decimals, so that those don't move and the machines still add up."
+  }
 }
 
 // A wet flow can be known when the solids in it aren't.

@@ -1,9 +1,10 @@
 // Checks what the page would say about drawn sheets, by ways that share no code with it.
 import random
-import ./rules/helpers
+import ./rules/helpers { sheet_of }
 import ./rules/made_up { TrueStream }
 import ./rules/rows
 import ./rules/unknowns { Material }
+import ./rules/whole_tons
 
 const impossible = "This balance is impossible"
 
@@ -395,4 +396,26 @@ test "a plant is short of water just if some group of its machines is" {
   }
 
   expect short_plants > 30 and sound > 100
+}
+
+fn why_decimals(lines: [Str]) -> Text? {
+  about_kept_decimals(sheet_of(lines), whole_tons.shown(helpers.balance_of(lines), true))
+}
+
+test "the exact flows that keep decimals in whole tons are named, and no others" {
+  (belt, pump) = ("Belt | | M | 300.4 | 0 ||| wet | 90", "Pump | | M | 80.5 | 0 ||| m3 | 30")
+  (feed, wash) = ("Feed | | M | 20.5 | 0", "Wash | | M | 12.5 | 0 ||| water")
+  out = "Out | M |"
+  expect why_decimals(["Feed | | M | 20.0 | 0 | 24.5 | 0", out]) is none
+  expect why_decimals([belt, out])
+    == "Belt flow keeps its decimals as metered, since it's exact and rounding would move it."
+  expect why_decimals([belt, pump, out])?.starts_with("Belt flow and Pump flow keep their") == true
+  expect why_decimals([belt, wash, out])?.starts_with("Wash flow is exact and") == true
+  expect why_decimals([feed, wash, out])?.starts_with("Feed flow and Wash flow are exact") == true
+}
+
+test "decimals that no exact flow accounts for still get a reason" {
+  lines = ["a | | M | 300", "b | M |"]
+  expect about_kept_decimals(sheet_of(lines), helpers.balance_of(lines).ledger)
+    == "The flows keep their decimals, since in whole tons the figures wouldn't agree with each other."
 }

@@ -167,3 +167,24 @@ test "a browser's tabs share the choice, and another browser doesn't" {
   expect not first.is_checked("Whole tons") and feed(first) == "−2.3 1004.7 ±7.8"
   expect first.is_enabled("Undo")
 }
+
+const why_decimals = ".streams header [role=status]"
+
+test "decimals that an exact flow keeps are explained beside the checkbox, and in print" {
+  set_time_limit(120s)
+  tab = open_whole("Feed,Mine,Screen,300.4,exact\nFines,Screen,Stock,180,2\nOversize,Screen,Dump")
+  reason = "Feed flow is exact and isn't a whole number. All flows keep their decimals, so that it doesn't move and the machines still add up."
+  expect column_texts(tab, :balanced_flow)
+    == ["exact 300.4", "0.0 180.0 ±2.0", "deduced 120.4 ±2.0"]
+  expect tab.is_checked("Whole tons") and tab.texts(css(why_decimals)) == [reason]
+
+  tab.set_printing(true)
+  expect tab.is_visible(reason)
+  tab.set_printing(false)
+
+  tab.click("Whole tons")
+  expect tab.texts(css(why_decimals)).join("") == ""
+  tab.click("Whole tons")
+  page_helpers.enter(tab, 1, :flow, "300")
+  expect feed(tab) == "exact 300" and tab.texts(css(why_decimals)).join("") == ""
+}

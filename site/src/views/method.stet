@@ -28,6 +28,9 @@ pub view Method(on.close) {
       <Topic title="Blanks">
         "An unmeasured figure is filled in if the others determine it, even if that takes assays alone. Otherwise it stays blank. Flows are rounded up or down so that they add up to the last digit."
       </Topic>
+      <Topic title="Whole tons">
+        "This shows, prints and exports the balanced flows in whole units, which still add up, with each ± rounded up. Nothing else changes. An exact flow is never rounded, so if one has decimals, a line beside the checkbox says which flows keep theirs."
+      </Topic>
       <Topic title="The suspect">
         "The plant is balanced again without each reading in turn. If the adjustments are too large for chance, at the 5% level, the suspect is the reading whose absence helps most. That's a lead to check at the instrument, since a leak or a filling bin can look the same."
       </Topic>

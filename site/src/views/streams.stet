@@ -3,6 +3,7 @@ import icons { Icon }
 import extra/data_table
 import extra/data_table/cells
 import extra/data_table/grid
+import ../findings
 import ../rules/rows { Row }
 import ../rules/sheet { Typed }
 import ../workbook
@@ -35,6 +36,11 @@ pub view Streams() {
   )
   live cursor = grid.cursor(@table, can_edit: (_, field) => is_typed(field), on.edit: save(value))
   live current: Row? = @table.row_at(try @cursor.cell?.line)?.record
+  live why_decimals: Text? = if workbook.wants_whole_tons {
+    findings.about_kept_decimals(workbook.sheet, try workbook.flows)
+  } else {
+    none
+  }
 
   fn add_stream() {
     workbook.change(sheet => sheet.add(Typed {}))
@@ -57,6 +63,10 @@ pub view Streams() {
           "Pick a cell and type, or paste a block. Leave blank what wasn't measured, and type exact under ± to pin a reading."
         </p>
       </hgroup>
+      // This comes first, so that it doesn't push the checkbox aside as that's ticked.
+      <span class="why-decimals" role="status">
+        if @why_decimals is some(reason) { "{reason}" }
+      </span>
       <label>
         <input
           type="checkbox"
