@@ -62,7 +62,7 @@ pub spec fn looks_possible(balance: Balance) -> Bool {
     and are_in_range(balance.headlines)
 }
 
-spec fn runs_forward(ledger: Ledger, line: Line) -> Bool {
+pub spec fn runs_forward(ledger: Ledger, line: Line) -> Bool {
   (ledger.balanced(line, :flow)?.units else 0) >= 0
     and every material: Material { (ledger.figure(line, material)?.units else 0) >= 0 }
 }

@@ -20,7 +20,11 @@ table step(decimals: Decimals) -> Int {
   else => 1
 }
 
-pub fn units_in_one(decimals: Decimals) -> Int { entry.units_in_one / step(decimals) }
+pub fn units_in_one(decimals: Decimals) -> Int {
+  claim result == pow10(decimals)
+
+  entry.units_in_one / step(decimals)
+}
 
 // Any digits beyond `decimals` are dropped.
 pub fn Figure.of(amount: Amount, decimals: Decimals, deviation: F64 = 0.0) -> Figure {

@@ -243,6 +243,8 @@ fn Ledger.total(self, lines: [Line], material: Material) -> Figure? {
 
 // The same balance with its flows rounded up or down to whole numbers, if those pass the checks.
 pub fn Ledger.in_whole_tons(self) -> Ledger? {
+  claim if result is some(whole) { whole.decimals == 0 and differs_only_in_flows(whole, self) }
+
   solids = @whole_units(:solids)
   phosphate = @whole_units(:phosphate)
   water = @whole_units(:water)
@@ -258,6 +260,22 @@ pub fn Ledger.in_whole_tons(self) -> Ledger? {
   })
 
   Ledger.check(@places, lines, 0)
+}
+
+// They have the same places, streams, grades and Solids %, and the same flows are blank.
+pub spec fn differs_only_in_flows(one: Ledger, other: Ledger) -> Bool {
+  one.places == other.places
+    and one.lines.size == other.lines.size
+    and every at, line in one.lines {
+      twin = other.lines[at]
+      identical(line.link, twin.link)
+        and identical(line.grade, twin.grade)
+        and identical(line.solids_percent, twin.solids_percent)
+        and (line.pulp is none) == (twin.pulp is none)
+        and every material: Material {
+          (one.figure(line, material) is none) == (other.figure(twin, material) is none)
+        }
+    }
 }
 
 fn Ledger.whole_units(self, material: Material) -> List<Int> {

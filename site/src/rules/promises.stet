@@ -1,6 +1,6 @@
 // Two of the spec's rules, proved all the way from the cells that are typed to the text in the
 // tables of streams. They speak only of those tables, so a slip anywhere in between would break
-// them.
+// them. They hold with Whole tons on or off.
 import ./balance { Outcome }
 import ./entry { Amount }
 import ./figure { Figure }
@@ -9,26 +9,34 @@ import ./plant { Plant }
 import ./rows { Row }
 import ./sheet { Sheet, Stream }
 import ./unknowns { Material }
+import ./whole_tons
 
 part proofs/promises
 
-pub proof fn the_table_keeps_the_rules(sheet: Sheet, name: Str, material: Material) {
+pub proof fn the_table_keeps_the_rules(
+  sheet: Sheet,
+  is_whole: Bool,
+  name: Str,
+  material: Material,
+) {
   // A sheet that fails this has no table, since `Plant.of` makes the same calls.
   require every stream in sheet.streams { plant.is_connected(stream) returns _ }
   claim if Plant.of(sheet) returns planned
       and Outcome.of(planned) returns :balanced(found)
-      and rows.rows_of(sheet, found.ledger) returns table {
+      and whole_tons.shown(found, is_whole) returns flows
+      and rows.rows_of(sheet, flows) returns table {
     keeps_exact_cells(sheet, table) and adds_up_at(name, table, material)
   }
 
   if Plant.of(sheet) returns planned
       and Outcome.of(planned) returns :balanced(found)
-      and rows.rows_of(sheet, found.ledger) returns table {
+      and whole_tons.shown(found, is_whole) returns flows
+      and rows.rows_of(sheet, flows) returns table {
     prove every at in 0..sheet.streams.size { keeps_exact_cell(sheet.streams[at], table[at]) } by {
-      exact_cell_is_kept(sheet, planned, found.ledger, table, at)
+      exact_cell_is_kept(sheet, planned, flows, table, at)
     }
 
-    place_adds_up(sheet, planned, found.ledger, table, name, material)
+    place_adds_up(sheet, planned, flows, table, name, material)
   }
 }
 

@@ -116,3 +116,11 @@ test "nothing but an exact fraction keeps a made-up plant from whole tons" {
     :wild_wet => made_up.wild_wet_sheet(seed)
   }))
 }
+
+test "a whole figure that's a ton or more from the usual one is refused" {
+  whole = shown(balance_of(["a | | M | 300", "b | M |"]), true)
+  for (flow, is_rounded) in [("299", false), ("299.1", true), ("300.9", true), ("301", false)] {
+    usual = balance_of(["a | | M | {flow}"[..], "b | M |"]).ledger
+    expect is_rounded_from(whole, usual) == is_rounded
+  }
+}
