@@ -38,16 +38,18 @@ If the figures fail, the page says "No balance was found". So the proofs say tha
 |-|-|-|
 | What enters each machine equals what leaves, or the conflict is reported. | A place is a machine just if ore both enters and leaves it, or if water does and no ore meets it. If none of a machine's flows is blank, their text in the tables of streams adds up to the last digit, for solids, for P₂O₅ and, on a sheet with a water line, for water. A blank one has a hidden value that makes it so. The table of machines has the same total in as out, unless one is blank. A plant that has a machine and no balance gets a red verdict. | Which spellings are one name, that a conflict isn't taken for "No balance was found", and which readings it names. |
 | Readings marked exact never move. | If there's a balance, the balanced text of an exact flow, grade or Solids % is the number that was typed, even if it was set aside. A flow's is on its own basis. A row that's left out of the balance has none, and a water line's grade and Solids % aren't covered. | Reading a cell's text as a number, a basis or the word exact. |
-| A row's solids, water, Solids % and meter value agree. | Where a row shows its solids and its water, its Solids % is what they give, but for one in the last digit of each figure. Its wet flow or volume is within three in the last digit of what they come to. A water line has no solids or P₂O₅, and an exact or held flow of 0 has no solids or water. | A row whose solids or water is blank, and that a sheet with nothing wet shows no water. |
+| A row's solids, water, Solids % and meter value agree. | Where a row shows its solids and its water, its Solids % is what they give, but for one in the last digit of each figure. Its wet flow or volume is what they come to, within three in their last digit. A water line has no solids or P₂O₅, and an exact or held flow of 0 has no solids or water. | A row whose solids or water is blank, and that a sheet with nothing wet shows no water. |
 | Only a reading marked exact is called exact, or can't be set aside. | Any other reading isn't labeled "exact", and counts unless it's set aside. Setting one aside changes no other. The list of readings has each one, whatever became of its trial, and offers to set aside all that aren't exact. | The messages and the buttons, when the list is shown, and that a flow of 0 is held there. |
 | Typed values stay unchanged beside adjusted ones. | Each row has its stream's typed text, and that stream's checked figures. Setting aside, ticking, and adding, removing or retyping another stream don't change that text. | That saving, Undo and CSV keep them, that an import drops no stream and reads no known heading's column as another, that a replaced sheet can be brought back, and that a damaged one is kept until its notice is dismissed. |
 | A stream that the measurements can't determine stays blank. | In a balance, a cell of solids, P₂O₅ or water is empty just if the fit marks it as undetermined. A grade's or a Solids %'s is empty if it wasn't read and the fit doesn't determine it. | Deciding what's determined. It's compared with exact arithmetic on thousands of made-up plants, some with every assay alike and some wet. When a wet flow or a volume is blank. |
 | Grades and headlines agree with the flows. | A row's grade, the recovery, the mass yield, the feed and product grades, Water taken in and each outlet's share are what the flows in the table give, but for one in the last digit of each figure. That's only where none of those flows is blank. | That a headline is there when it can be known, and the ± figures. A headline that rests on blank flows is checked against their hidden values, but more loosely. |
-| No machines are called short that aren't. | The machines that a note is written for have a gap in the figures shown, and no way of filling the blanks with zero or more balances them all. | The note's words, and that each machine named has a part in the gap. |
+| No machines are called short that aren't. | The machines that a note is written for have a gap in the figures shown with Whole tons off, and no way of filling the blanks with zero or more balances them all. | The note's words, and that each machine named has a part in the gap. |
 | A balance that's impossible is reported, within the limits below. | The verdict is a warning if machines were found short, with a bad blend or with a wet flow that's too small, if a flow on any basis, a stream's water or Water taken in shows below zero, or if a stream's grade or Solids %, any of the four headlines or an outlet's share shows outside 0% to 100%. | Finding every shortfall, which is compared with trying every group of machines in 1,500 made-up plants, and 700 with water. Finding a bad blend or a wet flow that's too small, and that none is found where figures within two deviations would balance, in thousands of made-up plants with scatter. That a note gives the cause. |
 | The suspect is the likeliest faulty reading. | The search gives its trials only once every reading has one, and only for the plant that's shown. The list is in their order. No reading is accused while another's trial lowers the misfit by over 2 more, or if there's no balance without it. One that's within 2 of the best is named too, unless its absence makes the plant impossible. | Each trial's figures, when to accuse at all, and edits that are made during the search. |
+| Whole tons changes only how flows are shown. | With it off, the figures are the balance's own. With it on, the grades and Solids % are the same, the same flows are blank, and the headlines still agree with the flows. Each stream's flow is checked to be less than one unit from its usual figure, so none shows below zero without a warning. | That flows do become whole unless an exact one prevents it, in thousands of made-up plants, and the reason that's given if not. The ± figures, adjustments and gaps. That the verdict, the suspects and the headlines don't follow the switch, and that the browser keeps the choice. |
 
-The first two rules are proved in one piece, from the sheet to the table's text, in `rules/promises.stet`.
+The first two rules are proved in one piece, from the sheet to the table's text, with Whole tons on or
+off, in `rules/promises.stet`.
 Every proof stops at the text that's handed to a view, and says nothing of a call that panics. That the
 page draws that text in the right place is tested. So are the flowsheet's shapes, and that the
 adjustments are the smallest, against answers worked out by hand and plants whose true flows are known.
@@ -139,7 +141,7 @@ adjustments are the smallest, against answers worked out by hand and plants whos
 - **Whole tons changes only how balanced flows are shown:** solids, P₂O₅, water, and a wet flow or a
   volume in its meter's unit. That's in both tables of streams, the flowsheet's labels, the machines, the
   outlets, print and Export. Typed cells, grades, Solids %, shares, the headlines, the verdict, its notes
-  and the list of readings are the same either way. So is a flowsheet that has no balance, and is drawn as read.
+  and the list of readings are the same either way. So is a flowsheet that's drawn as read.
 - **Whole tons still add up at every machine.** Each flow is its usual figure rounded up or down, so 100
   split three ways is 33, 33 and 34.
 - **An exact flow is never rounded.** If it's dry or a water line, and isn't a whole number, the machines
@@ -179,9 +181,9 @@ adjustments are the smallest, against answers worked out by hand and plants whos
 
 All of it is in site/src. rules/ goes from `sheet` to `plant` to `fit` to `rounding` to `ledger`, which
 `balance` joins up with `headlines`, `shortfall`, `blending` and `capacity`, and then to `concerns`,
-`suspects`, `search` and `ranking`. `rows`, `totals` and `outlets` write the tables' text, and
-rules/proofs/ has the longer proofs. drawing/ lays out the flowsheet, `workbook` and `diagnosis` hold the
-state, `salvage` keeps a damaged sheet's text, and views/ draws it all.
+`suspects`, `search` and `ranking`. `whole_tons` picks the flows to show, `rows`, `totals` and `outlets`
+write the tables' text, and rules/proofs/ has the longer proofs. drawing/ lays out the flowsheet,
+`workbook` and `diagnosis` hold the state, `salvage` keeps a damaged sheet's text, and views/ draws it all.
 
 It uses Stet's data table and grid, zoomable, undo, dialog, menus, toasts, tooltips, shortcuts, uploads
 and icons. It leaves out extra/panes, since the page is one report that scrolls and prints. The
