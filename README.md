@@ -28,31 +28,35 @@ and the last ten sheets that were replaced.
 
 ## The rules, and how each is kept
 
-The fit, the rounding and the search for short machines work in floats, and are only tested. What they
-propose is **checked on every balance**, in whole numbers. (A bad blend, or a wet flow that's too small,
-has no such check.) It's proved that no balance is made without those checks, and what follows from them.
-If the figures fail, the page says "No balance was found". So the proofs say that what's shown is sound.
-**That a sound sheet gets a balance is only tested.**
+The least-squares fit and the rounding are only tested. The figures that they give are **checked on every
+balance**, and if they fail, the page says "No balance was found". It's proved that no balance skips those
+checks. So the proofs say that the figures add up and agree with each other, and not that they're the
+right ones. **It's only tested that a sound sheet gets a balance, that each reading is weighed by its ±,
+that the adjustments are the smallest, and that each balanced ± is right.** The tests use answers worked out
+by hand, and plants whose true flows are known. REVIEWS.md has a sheet that passes every check with wrong
+figures.
+
+Below, "the last digit" is the last one shown, so with Whole tons on, a flow's is a whole ton. "Held",
+"short" and "a bad blend" are explained under "What was decided".
 
 | Rule | What's proved | What's only tested |
 |-|-|-|
-| What enters each machine equals what leaves, or the conflict is reported. | A place is a machine just if ore both enters and leaves it, or if water does and no ore meets it. If none of a machine's flows is blank, their text in the tables of streams adds up to the last digit, for solids, for P₂O₅ and, on a sheet with a water line, for water. A blank one has a hidden value that makes it so. The table of machines has the same total in as out, unless one is blank. A plant that has a machine and no balance gets a red verdict. | Which spellings are one name, that a conflict isn't taken for "No balance was found", and which readings it names. |
+| What enters each machine equals what leaves, or the conflict is reported. | A place is a machine just if ore both enters and leaves it, or if water does and no ore meets it. If none of a machine's flows is blank, their text in the tables of streams adds up to the last digit, for solids, for P₂O₅ and, on a sheet with a water line, for water. If some are blank, there are values for them that would add up, though perhaps below zero. The table of machines has the same total in as out, unless one is blank. A plant that has a machine and no balance gets a red verdict. | Which spellings are one name, that a conflict isn't taken for "No balance was found", and which readings it names. |
 | Readings marked exact never move. | If there's a balance, the balanced text of an exact flow, grade or Solids % is the number that was typed, even if it was set aside. A flow's is on its own basis. A row that's left out of the balance has none, and a water line's grade and Solids % aren't covered. | Reading a cell's text as a number, a basis or the word exact. |
 | A row's solids, water, Solids % and meter value agree. | Where a row shows its solids and its water, its Solids % is what they give, but for one in the last digit of each figure. Its wet flow or volume is what they come to, within three in their last digit. A water line has no solids or P₂O₅, and an exact or held flow of 0 has no solids or water. | A row whose solids or water is blank, and that a sheet with nothing wet shows no water. |
-| Only a reading marked exact is called exact, or can't be set aside. | Any other reading isn't labeled "exact", and counts unless it's set aside. Setting one aside changes no other. The list of readings has each one, whatever became of its trial, and offers to set aside all that aren't exact. | The messages and the buttons, when the list is shown, and that a flow of 0 is held there. |
+| Only a reading marked exact is called exact, or can't be set aside. | No other reading is labeled "exact". Each is handed to the fit unless it's set aside, its row is left out, or it's a water line's grade or Solids %. Setting one aside changes no other. The list of readings has all that were handed to the fit, and offers to set aside any that isn't exact. | The messages and the buttons, when the list is shown, and that a flow of 0 is held at 0. |
 | Typed values stay unchanged beside adjusted ones. | Each row has its stream's typed text, and that stream's checked figures. Setting aside, ticking, and adding, removing or retyping another stream don't change that text. | That saving, Undo and CSV keep them, that an import drops no stream and reads no known heading's column as another, that a replaced sheet can be brought back, and that a damaged one is kept until its notice is dismissed. |
 | A stream that the measurements can't determine stays blank. | In a balance, a cell of solids, P₂O₅ or water is empty just if the fit marks it as undetermined. A grade's or a Solids %'s is empty if it wasn't read and the fit doesn't determine it. | Deciding what's determined. It's compared with exact arithmetic on thousands of made-up plants, some with every assay alike and some wet. When a wet flow or a volume is blank. |
-| Grades and headlines agree with the flows. | A row's grade, the recovery, the mass yield, the feed and product grades, Water taken in and each outlet's share are what the flows in the table give, but for one in the last digit of each figure. That's only where none of those flows is blank. | That a headline is there when it can be known, and the ± figures. A headline that rests on blank flows is checked against their hidden values, but more loosely. |
-| No machines are called short that aren't. | The machines that a note is written for have a gap in the figures shown with Whole tons off, and no way of filling the blanks with zero or more balances them all. | The note's words, and that each machine named has a part in the gap. |
-| A balance that's impossible is reported, within the limits below. | The verdict is a warning if machines were found short, with a bad blend or with a wet flow that's too small, if a flow on any basis, a stream's water or Water taken in shows below zero, or if a stream's grade or Solids %, any of the four headlines or an outlet's share shows outside 0% to 100%. | Finding every shortfall, which is compared with trying every group of machines in 1,500 made-up plants, and 700 with water. Finding a bad blend or a wet flow that's too small, and that none is found where figures within two deviations would balance, in thousands of made-up plants with scatter. That a note gives the cause. |
-| The suspect is the likeliest faulty reading. | The search gives its trials only once every reading has one, and only for the plant that's shown. The list is in their order. No reading is accused while another's trial lowers the misfit by over 2 more, or if there's no balance without it. One that's within 2 of the best is named too, unless its absence makes the plant impossible. | Each trial's figures, when to accuse at all, and edits that are made during the search. |
-| Whole tons changes only how flows are shown. | With it off, the figures are the balance's own. With it on, the grades and Solids % are the same, the same flows are blank, and the headlines still agree with the flows. Each stream's flow is checked to be less than one unit from its usual figure, so none shows below zero without a warning. | That flows do become whole unless an exact one prevents it, in thousands of made-up plants, and the reason that's given if not. The ± figures, adjustments and gaps. That the verdict, the suspects and the headlines don't follow the switch, and that the browser keeps the choice. |
+| Grades and headlines agree with the flows. | A row's grade, the recovery, the mass yield, the feed and product grades, Water taken in and each outlet's share are what the flows in the table give, but for one in the last digit of each figure. That's only where none of those flows is blank. | That a headline is there when it can be known. One that rests on blank flows gets only a looser check. |
+| No machines are called short that aren't. | If machines are called short, no way of filling their blank flows with zero or more balances the figures shown with Whole tons off. That allows nothing for scatter, so a sound plant can be called short. | The note's words, and that each machine named has a part in the gap. Notes of a bad blend, or of a wet flow that's too small, have no such proof. |
+| A balance that's impossible is reported, within the limits below. | Once the search for a suspect ends, the verdict is a warning if any flow or Water taken in shows below zero, or if a grade, a Solids %, another headline or an outlet's share shows outside 0% to 100%. So it is if the page finds short machines, a bad blend or a wet flow that's too small. The warning may name a suspect, and not say "impossible". | Finding every shortfall, which is compared with trying every group of machines in 1,500 made-up plants, and 700 with water. Finding a bad blend or a wet flow that's too small, and that none is found where figures within two deviations would balance, in thousands of made-up plants with scatter. That a note gives the cause. |
+| The suspect is the likeliest faulty reading. | The search has no result until it has dropped each reading in turn, from the plant that's shown. The list puts first the reading whose absence most lowers the misfit, which is the sum of the squared adjustments, in deviations. A suspect lowers it to within 2 of the best, and leaves a balance. If there's a suspect, so is every reading within 2 of the best, unless the plant would be impossible without it. | The misfit without each reading, when to accuse at all, and edits that are made during the search. The verdict's words, which name only five suspects if there are over six. |
+| Whole tons changes only how flows are shown. | With it off, the figures are the balance's own. With it on, the grades and Solids % are the same, the same flows are blank, and the headlines still agree with the flows. Each stream's flow is less than one unit from its usual figure, and none shows below zero without a warning. A machine's total is the sum of those flows, and can be further off. | That flows do become whole unless an exact one prevents it, in thousands of made-up plants, and the reason that's given if not. The ± figures, adjustments and gaps. That the verdict, the suspects and the headlines don't follow the switch, and that the browser keeps the choice. |
 
-The first two rules are proved in one piece, from the sheet to the table's text, with Whole tons on or
-off, in `rules/promises.stet`.
-Every proof stops at the text that's handed to a view, and says nothing of a call that panics. That the
-page draws that text in the right place is tested. So are the flowsheet's shapes, and that the
-adjustments are the smallest, against answers worked out by hand and plants whose true flows are known.
+The first two rules are proved all the way from the typed cells to the table's text, with Whole tons on or
+off, in `rules/promises.stet`. Every proof stops at the text that the page is given to draw, and says
+nothing of a calculation that crashes. That the page draws that text in the right place is tested, and so
+are the flowsheet's shapes.
 
 ## What was decided
 
