@@ -77,3 +77,103 @@ with its last assays still typed, and the product is split between two belts tha
 Two limits that you've already kept still hold. A feed of 1000 ± 1%, with one outlet of 1005 ± 1% and two
 blank ones, is called impossible, though that's only scatter. And a dead product meter that nothing
 checks gives a recovery of 0.0% ± 0.0, under "Nothing is cross-checked".
+
+## 2027-01-09, a second look
+
+The last review's two bugs and six questions still stand. This time I ran the rules on over 70,000 plants
+made of separators, splitters, thickeners and recycles, dry and wet, with readings rounded as a lab rounds
+them, so that some are equal by chance. Some had a dead meter or a slipped zero. I compared the flows, the
+± and the suspects with the truth.
+
+In Chromium I tried Undo, Remove and Export in the middle of an edit, pastes with blank or uneven rows,
+French numbers, long and Arabic names, a phone's width, dark mode, and printing 91 streams. I also timed
+100 streams with a conflict or equal assays, and the page never froze for over 3 s. None of that lost data.
+
+I found three bugs, and saw each in the built page. The tables go under the same first row as above.
+
+### Bugs
+
+**1. Two readings that are equal by chance can empty a running line, with a ± of 0.0 and a green verdict.**
+Here a box splits the feed between two unmetered lines, and all four assays are within scatter.
+
+    Feed,Mine,Box,1000,1%,24.3,0.3
+    East,Box,Stock,,,24.3,0.3,yes
+    West,Box,Mill,,,23.9,0.3
+    Ground,Mill,Silo,,,24.1,0.3
+
+- **Right:** the split is blank, or has a ± of over 1,000 t/h. With all four grades at 24.15, none has moved
+  by a whole deviation, and any split balances. With East at 24.2, the page itself gives West ± 2755.7.
+  README.md says that equal assays deduce nothing that unequal ones wouldn't.
+- **Seen:** "The readings agree", with no note. West and Ground are deduced as 0.0 ± 0.0, East is
+  1000.0 ± 10.0, and the recovery is **100.0% ± 0.0**. West and Ground keep two grades, though they're one
+  ore. With fresh scatter on the four assays, West was 0.0 ± 0.0 in 106 of 3,000 sheets.
+
+Two equal meters do it too, and can hide a faulty assay:
+
+    Feed,Mine,Screen,1000,2%
+    Sand,Screen,Stock,1000,2%,,,yes
+    Oversize,Screen,Crusher,,,12,0.3
+    Crushed,Crusher,Dump,,,22.3,0.3
+
+- **Right:** Oversize is 0 ± 28, and its grade and Crushed's are suspect. The page says so with Feed at 1001.
+- **Seen:** "The readings agree". Oversize is 0.0 ± 0.0, and the mass yield is 100.0% ± 0.0.
+
+**2. A dead meter can be let off, and the one sound meter accused alone.** Here Feed's meter reads 0. With
+1000 in its place, the readings agree.
+
+    Feed,Mine,Washer,0,1%,24,0.3
+    Sand,Washer,Filter,,,31,0.2
+    Slimes,Washer,Pond,,,12.3,0.3
+    Cake,Filter,Stock,627,1%,30.5,0.2,yes
+
+- **Right:** Feed flow is named, alone or with Cake flow. README.md says that a 0 may be a dead meter, and
+  that readings that can't be told apart are named together. The page names both if Feed reads 0.1, or if
+  Cake's grade is 30.7. With Feed flow set aside, the readings agree, and the recovery is 81.2%.
+- **Seen:** "Cake flow is suspect. It reads 627 t/h, where the other readings say 0.000 ± 0.000 t/h.
+  Without it, they agree." The verdict never mentions Feed, and its button leaves every flow at 0. With
+  fresh scatter on the four assays, Cake was accused alone in 92 of 1,000 sheets.
+
+**3. Equal assays can get the wrong advice.** This is rare: 2 of 8,000 sound plants.
+
+    S0,Mine,M0,420,2%,22.1,0.5
+    S1,M0,M1,374,3%,24.6,0.5
+    S2,M0,M1,45.3,5%,9.2,0.5
+    S3,M1,M4,317,5%,23.8,0.2
+    S4,M1,M2,93.5,2%,17.4,0.5
+    S5,M2,M3,,,16.9,0.3
+    S6,M2,M4,,,17.8,0.2
+    S7,M3,Out0,29.2,2%,17.2,0.2
+    S8,M4,Out1,,,22.7,0.5,yes
+    S9,M4,Out2,,,22.7,0.3,yes
+
+- **Right:** README.md says that where equal assays leave no balance, the page says which flows to measure.
+  Those are S8 and S9. With S9's grade at 22.9, the readings agree.
+- **Seen:** "No balance was found", with no stream named. It says to "Look for a reading or an uncertainty
+  that's far out of scale with the rest", and there's none.
+
+### For the owner to decide
+
+1. **Should a reading be accused alone if the others say that it's below zero?** Here East was typed as
+   2500 for 250. The page says "West flow is suspect. It reads 124 t/h, where the other readings say
+   -2125.5 ± 50.1 t/h. Without it, they agree." Its button then gives "This balance is impossible". Both
+   flows are listed at 44.9 σ, but East is over 2 behind in a misfit of 2,015. So this keeps README.md's
+   rule, but I'd change the rule.
+
+       Feed,Mine,Washer,1007,1%,24,0.3
+       Sand,Washer,Stock,627,1%,31,0.2,yes
+       Slimes,Washer,Box,374,1%,12.3,0.3
+       East,Box,Pond,2500,2%,12.8,0.2
+       West,Box,Dam,124,1%,12.8,0.2
+
+2. **Should Import say that it skips a row of units?** With `,,,t/h,%,%,points` under the headings, a Flow ±
+   of `1` is taken as 1 t/h and not 1%, and the dialog says only "Found 3 streams." Flows of 1012, 627 and
+   370, with a ± of 1, 1 and 3, then have all three meters accused. As percentages, they agree.
+3. **Should the arrow keys end an edit, as in a spreadsheet?** Typing `1010`, Down, `630` and Enter leaves
+   1010630 in the first cell.
+4. **Should long names be shown in full?** On a screen 1,400 pixels wide, Primary cyclone feed, underflow
+   and overflow look alike in the table of streams and the flowsheet. The list of readings cuts off "flow"
+   and "grade", beside Set aside. The flowsheet keeps about seven letters of a long Arabic name.
+
+README.md's limit on a meter that reads tenfold holds even for one machine. Take a feed of 1209 ± 5% at
+21.1 ± 0.2, a product of 9430 ± 5% at 23.5 ± 0.3, and unmetered slimes at 9.7 ± 0.5. The page gives slimes of
+−7873.9 and a misfit of 542, where moving the product alone would give 320. It does name both meters.
