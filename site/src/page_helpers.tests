@@ -46,6 +46,11 @@ pub fn open_table(table: Str) -> BrowserTab {
   tab
 }
 
+pub const every_heading =
+  "Stream,From,To,Flow t/h,Flow ±,P2O5 %,P2O5 ±,Product,Basis,Solids %,Solids ±,Ore density"
+
+pub fn open_rows(rows: Str) -> BrowserTab { open_table("{every_heading}\n{rows}") }
+
 // The first stream is row 1.
 pub fn cell(row: Int, column: Column) -> Text {
   css(".streams tr[aria-rowindex='{row + 1}'] > :nth-child({Int(column) + 1})")

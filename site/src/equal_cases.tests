@@ -1,0 +1,51 @@
+// Sheets with equal readings whose answers the engineer worked out, as the page shows them.
+import test_tabs { BrowserTab, css }
+import ./page_helpers { column_texts, notes, open_rows, verdict }
+
+with test_tabs
+
+fn headlines(tab: BrowserTab) -> List<Text> { tab.texts(css(".headlines dd")) }
+
+fn two_belts(grade: Str) -> Text {
+  """
+    Feed,Mine,Washer,1000,1%,24,0.3
+    Sand,Washer,Box,627,1%,31,0.2
+    Slimes,Washer,Pond,374,3%,12.3,0.3
+    East,Box,Stock,,,{grade},0.2,yes
+    West,Box,Stock,,,{grade},0.2,yes
+    """
+}
+
+const blank_belts = "The readings don't determine the flow of East and West."
+
+test "one assay for two belts leaves only their split unknown" {
+  tab = open_rows(two_belts("30.8"))
+  expect verdict(tab)[0] == "The readings agree" and notes(tab) == [blank_belts]
+  expect column_texts(tab, :balanced_flow)[3..] == ["", ""]
+  expect column_texts(tab, :balanced_grade)[3..] == ["0.00 30.80 ±0.20", "0.00 30.80 ±0.20"]
+  expect headlines(tab)[..2] == ["80.9%", "± 0.6"]
+}
+
+test "one assay for two belts is still checked against the ore that they share" {
+  tab = open_rows(two_belts("25"))
+  expect verdict(tab)[0] == "This balance is impossible"
+  expect notes(tab) == [
+    "The blank streams at Box can't carry both the solids and the P₂O₅ at any likely grades.",
+    blank_belts,
+  ]
+}
+
+const spare_washer = """
+  Spare feed,Washer,Spare,0
+  Spare sand,Spare,Box,,,31
+  Spare slimes,Spare,Pond,,,12
+  """
+
+test "a spare washer that's down carries nothing and keeps its assays, beside two such belts" {
+  tab = open_rows("{two_belts("30.8")}\n{spare_washer}")
+  expect verdict(tab)[0] == "The readings agree" and headlines(tab)[..2] == ["80.9%", "± 0.6"]
+  expect notes(tab)
+    == ["The readings only hold if nothing flows in Spare sand and Spare slimes.", blank_belts]
+  expect column_texts(tab, :balanced_flow)[6..] == ["deduced 0.0 ±0.0", "deduced 0.0 ±0.0"]
+  expect column_texts(tab, :balanced_grade)[6..] == ["0.00 31.00 ±0.50", "0.00 12.00 ±0.50"]
+}
