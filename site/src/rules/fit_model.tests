@@ -165,7 +165,7 @@ test "plants whose close grades once sent a flow to infinity" {
 
 // Adds a second line, with no meters but those at one end, which read 0. Most of its streams have
 // an assay, and those at its other end may join the first line's first machine.
-fn add_shut_line(edit sheet: Sheet, seed: u64) {
+pub fn add_shut_line(edit sheet: Sheet, seed: u64) {
   var rng = random.new(seed)
   is_feed_shut = seed % 2 == 0
   for stream in made_up.true_plant(seed +% 5000, max_machines: 3) {
@@ -197,7 +197,7 @@ test "a line that's shut at either end changes no figure of the line that runs" 
   }
 }
 
-fn are_alike(found: Estimate?, expected: Estimate?) -> Bool {
+pub fn are_alike(found: Estimate?, expected: Estimate?) -> Bool {
   (some(first), some(second)) = (found, expected) else return found is none and expected is none
   first.value.is_near(second.value, 0.001 * (1.0 + second.deviation))
 }
