@@ -97,10 +97,11 @@ fn Attempt.misfit(self) -> F64 {
   if @end is :settled(known) { @posed.misfit_at(known.point) } else { F64.infinity() }
 }
 
-// Gives way to a fit with these unknowns stopped, if that adds less than `margin` to the misfit.
+// Gives way to a fit with these unknowns stopped, if that adds no more than `margin` to the misfit.
+// With an endless margin, it does so even if that fit is lost.
 fn Attempt.try_stopping(edit self, plant: Plant, stopped: [Size], margin: F64) {
   other = Attempt.of(plant, Problem.of(plant, stopped: stopped) else return, stopped)
-  if other.misfit() < @misfit() + margin { self = other }
+  if other.misfit() <= @misfit() + margin { self = other }
 }
 
 fn flooded_streams(plant: Plant, point: [F64]) -> List<Int> {
