@@ -88,6 +88,9 @@ are the flowsheet's shapes.
   whichever fits better is kept.
 - **Equal assays deduce nothing that unequal ones wouldn't.** So the mix of two unmetered feeds has no
   grade, even if both read 25%.
+- **One sample for two belts leaves their split blank,** and the rest is balanced as if they had no
+  assay. Their grades stay as they were read, and are a bad blend if they're too far from the ore that
+  the belts share.
 - **A figure whose deviation is over ten times its scale is left blank.** But an assay that the fit
   can't judge, as of a shut stream, is shown as it was read, unless the stream's own flows contradict it.
 - **A reading is accused** if the total misfit, or the worst reading's share of it, fails a 5% test.
@@ -166,10 +169,11 @@ are the flowsheet's shapes.
 
 - **A number has up to six decimals.** A seventh is refused, and so is a paste that doesn't fit the sheet.
 - **In a conflict, only meters at 0 can be set aside,** if they're part of it. There's no list of readings.
-- **The search is local.** When grades are too alike to give a flow, as when every outlet of a splitter
-  has the very same assay, it can find no balance, and says which flows to measure. After a gross fault,
-  such as a meter that reads tenfold, about one made-up plant in 2,000 settled on adjustments that
-  weren't the smallest.
+- **The search is local.** It can still find no balance where only close grades could give a split, and
+  then says which flows to measure. That happened to one or two in 1,000 made-up plants that were full of
+  splitters, with equal assays or without. It finds none either if unmetered belts share a Solids % that
+  their pulp's is far from, on a sheet with a water line. After a gross fault, such as a meter that reads
+  tenfold, about one made-up plant in 2,000 settled on adjustments that weren't the smallest.
 - **A Solids % of 0 on a stream that must carry solids** would take endless water. If nothing else limits
   its water, no balance is found, and the stream is named.
 - **A shortfall of about the last digit, or less, may pass.**

@@ -136,12 +136,6 @@ test "a splitter of any size is bad just if two deviations can't put its feed am
       spans.push((grade - 2 * deviation, grade + 2 * deviation))
     }
 
-    // If every outlet has the same assay, the search may find no balance to judge.
-    if Outcome.of(helpers.plant_of(lines.map(line => line[..]))) is :unsettled(_) {
-      expect Set.of(spans[1..].map(span => span.0 + span.1)).size == 1
-      continue
-    }
-
     (low, high) = spans[0]
     is_bad = spans[1..].all(span => span.1 < low) or spans[1..].all(span => span.0 > high)
     expect groups_of(lines.map(line => line[..])).is_empty() != is_bad

@@ -1,8 +1,10 @@
 // Gauss-Newton: fits the readings' tangents, steps toward that fit, and repeats until nothing
 // moves.
-import ./estimator { Equation, Estimator }
+import ./estimator { Estimator }
 import ./plant { Plant }
 import ./problem { Problem }
+import ./ties
+import ./unknowns { Assay, Unknowns }
 
 const max_steps = 200
 const max_halvings = 20
@@ -12,19 +14,51 @@ const max_halvings = 20
 const flood = 1e4
 const retry_distances = [3.0, 10.0, 30.0, 100.0]
 
-pub type Descent = settled(Estimator) | lost(point: List<F64>)
+// A flow this large takes part in a flood, if there is one.
+const swollen = 30.0
+
+// A flood that promises to lower the misfit by less than this is at its best only when it's
+// endless.
+const spent = 1e-3
+
+// `posed` is the problem that was solved, which may have spared some assays.
+pub data Best { posed: Problem, known: Estimator, misfit: F64 }
+
+// `gain` is how much the last step promised to lower the misfit.
+pub type Descent = settled(Best) | lost(point: List<F64>, gain: F64)
+
+pub fn Descent.misfit(self) -> F64 {
+  if self is :settled(best) { best.misfit } else { F64.infinity() }
+}
 
 // A flow that's read from two close grades passes through infinity as they swap order. So if some
-// flows run away, the answer may be on the far side, and this starts again from there.
+// flows run away, the answer may be on the far side, and this starts again from there. Equal grades
+// have no far side, and one flood can hide another, so ties are looked for either first or last.
 pub fn search(plant: Plant, posed: Problem) -> Descent {
   flows = problem.typical_flows(plant)
   var end = descend(posed, posed.point_near(plant, refine(plant, posed, flows)))
+  evident = match end {
+    :settled(best) => ties.dwarfing(best)
+    :lost(point, gain) => if gain < spent { ties.among(flooded(plant, posed, point)) } else { [] }
+  }
+
+  if ties.search(plant, posed, evident) is some(best) { return :settled(best) }
   for distance in retry_distances {
-    :lost(point) = end else break
+    :lost(point, _) = end else break
     end = descend(posed, posed.point_near(plant, away_from(point, flows, distance)))
   }
 
-  end
+  :lost(point, gain) = end else return end
+  if not evident.is_empty() { return end }
+  stuck = flooded(plant, posed, point)
+  var found = ties.among(stuck)
+  if found.is_empty() and gain < spent { found = ties.unmatched(stuck, point) }
+  :settled(ties.search(plant, posed, found) else return end)
+}
+
+fn flooded(plant: Plant, posed: Problem, point: [F64]) -> List<Assay> {
+  layout = Unknowns.of(plant)
+  posed.assays.filter(it => point[layout.index_of(it.link, :solids)].abs() > swollen)
 }
 
 pub fn is_flood(flow: F64) -> Bool { flow.is_nan() or flow.abs() > flood }
@@ -36,26 +70,24 @@ fn refine(plant: Plant, posed: Problem, flows: [F64]) -> List<F64> {
 }
 
 fn descend(posed: Problem, take point: List<F64>) -> Descent {
+  var gain = 0.0
   for _ in 0..max_steps {
-    tangents = posed.tangents_at(point)
+    (tangents, misfit) = (posed.tangents_at(point), posed.misfit_at(point))
     var known = posed.allowed.starting_at(point)
     known.fit(copy tangents)
-    if has_settled(point, known.point, tangents, posed.misfit_at(point)) {
-      return :settled(known.starting_at(point))
+    step = List.filled_by(point.size, i => known.point[i] - point[i])
+    gain = tangents.sum(it => (estimator.sum_at(it.terms, step) / it.deviation).powi(2))
+
+    // The next step would be lost in rounding, by its effect on the misfit or by its length.
+    if gain < 1e-14 + 1e-11 * misfit or step.all(part => part.abs() < 1e-13) {
+      return :settled(Best { posed, known: known.starting_at(point), misfit })
     }
 
     point = step_toward(posed, point, known.point)
     if point.any(is_flood) { break }
   }
 
-  :lost(point)
-}
-
-// Whether the next step would be lost in rounding, by its effect on the misfit or by its length.
-fn has_settled(point: [F64], next: [F64], tangents: [Equation], misfit: F64) -> Bool {
-  step = List.filled_by(point.size, i => next[i] - point[i])
-  gain = tangents.sum(it => (estimator.sum_at(it.terms, step) / it.deviation).powi(2))
-  gain < 1e-14 + 1e-11 * misfit or step.all(part => part.abs() < 1e-13)
+  :lost(point, gain)
 }
 
 // A tangent can overshoot, so this halves the step until it at most doubles the largest flow, and

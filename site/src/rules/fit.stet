@@ -1,12 +1,12 @@
 // The flows and grades that keep the exact rules and lie closest to the readings, counting each
 // adjustment in its reading's own standard deviations. Solids, phosphate and water are fitted
 // together, so that assays can reveal a flow that has no meter.
-import ./descent { Descent }
+import ./descent { Best, Descent }
 import ./estimator { Estimator, Term }
 import ./idle { Idle }
 import ./plant { Plant }
 import ./problem { Problem }
-import ./unknowns { Material, Unknowns, excess }
+import ./unknowns { Assay, Material, Unknowns }
 
 // A figure whose deviation is this many times its scale is unknown in all but name.
 const hopeless = 10.0
@@ -16,7 +16,7 @@ const tie = 1e-6
 
 pub data Estimate { value: F64, deviation: F64 }
 
-// A fit is unsettled if no finite flows are best, as when a split is to be read from equal grades.
+// A fit is unsettled if no finite flows are best, as when water is to be read from a Solids % of 0.
 // It gives the ids of the streams that ran away, if any did.
 pub type NoFit = conflict | unsettled(List<Int>)
 
@@ -29,6 +29,7 @@ pub type Fit {
   // Two assays that happen to be equal can make a third grade look determined, whatever the split.
   // So a figure counts only if it's determined here too, where there's no such coincidence.
   nearby: Estimator,
+  spared: List<Assay>,
 }
 
 // A search that starts with ore in an idle stream never gets it down to nothing, since its assay
@@ -36,25 +37,26 @@ pub type Fit {
 pub fn Fit.of(plant: Plant) -> Fit {
   posed = Problem.of(plant) else fail NoFit.conflict
   Idle { through, loops } = Idle.of(plant, posed.allowed)
-  var best = Attempt.of(plant, posed, [])
+  var best = attempt(plant, posed, [])
 
   // If a meter says that one of them runs, they're stopped only if that fits no worse.
   is_disputed = read_as_running(plant).any(term => through.has(term.unknown))
   margin = if is_disputed { tie } else { F64.infinity() }
-  if not through.is_empty() { best.try_stopping(plant, through, margin) }
+  if not through.is_empty() { try_stopping(edit best, plant, through, margin) }
 
   // A loop may be running, so it's stopped only if that fits better.
-  if not loops.is_empty() { best.try_stopping(plant, through + loops, -tie) }
+  if not loops.is_empty() { try_stopping(edit best, plant, through + loops, -tie) }
 
-  match best.end {
-    :settled(known) => Fit {
-      misfit: best.misfit(),
+  match best {
+    :settled(found) => Fit {
+      misfit: found.misfit,
       layout: Unknowns.of(plant),
       scale: unknowns.scale_of(plant),
-      nearby: best.posed.known_near(known.point),
-      known,
+      nearby: found.posed.known_near(found.known.point),
+      known: found.known,
+      spared: found.posed.spared,
     }
-    :lost(point) => fail NoFit.unsettled(flooded_streams(plant, point))
+    :lost(point, _) => fail NoFit.unsettled(flooded_streams(plant, point))
   }
 }
 
@@ -69,39 +71,33 @@ fn read_as_running(plant: Plant) -> List<Term> {
   terms
 }
 
-data Attempt { posed: Problem, end: Descent }
-
 // Nor does a search get doubtful water down to nothing. So that's stopped if it fits better: first
 // where the fit doesn't show it running, and then everywhere.
-fn Attempt.of(plant: Plant, take posed: Problem, stopped: [Size]) -> Attempt {
-  doubtful = copy posed.doubtful_water
-  var best = Attempt { end: descent.search(plant, posed), posed }
-  unseen = doubtful.filter(water => not best.shows_running(water))
+fn attempt(plant: Plant, posed: Problem, stopped: [Size]) -> Descent {
+  doubtful = posed.doubtful_water
+  var best = descent.search(plant, posed)
+  unseen = doubtful.filter(water => not shows_running(best, water))
   for emptied in Set.of([unseen, doubtful]) {
     if emptied.is_empty() { continue }
     drier = Problem.of(plant, stopped: stopped + emptied) else continue
-    other = Attempt { end: descent.search(plant, drier), posed: drier }
+    other = descent.search(plant, drier)
     if other.misfit() < best.misfit() + tie { best = other }
   }
 
   best
 }
 
-fn Attempt.shows_running(self, unknown: Size) -> Bool {
-  :settled(known) = @end else return false
+fn shows_running(end: Descent, unknown: Size) -> Bool {
+  :settled(Best { known, .. }) = end else return false
   flow = [Term { unknown, factor: 1.0 }]
   known.determines(flow) and known.point[unknown] > 2.0 * known.deviation_of(flow) + problem.trickle
 }
 
-fn Attempt.misfit(self) -> F64 {
-  if @end is :settled(known) { @posed.misfit_at(known.point) } else { F64.infinity() }
-}
-
 // Gives way to a fit with these unknowns stopped, if that adds no more than `margin` to the misfit.
 // With an endless margin, it does so even if that fit is lost.
-fn Attempt.try_stopping(edit self, plant: Plant, stopped: [Size], margin: F64) {
-  other = Attempt.of(plant, Problem.of(plant, stopped: stopped) else return, stopped)
-  if other.misfit() <= @misfit() + margin { self = other }
+fn try_stopping(edit best: Descent, plant: Plant, stopped: [Size], margin: F64) {
+  other = attempt(plant, Problem.of(plant, stopped: stopped) else return, stopped)
+  if other.misfit() <= best.misfit() + margin { best = other }
 }
 
 fn flooded_streams(plant: Plant, point: [F64]) -> List<Int> {
@@ -142,12 +138,22 @@ pub fn Fit.total(self, flows: [Term]) -> Estimate? {
 }
 
 pub fn Fit.grade(self, link: Size) -> Estimate? {
-  @percentage([@layout.term(link, :phosphate)], [@layout.term(link, :solids)])
+  @assay(link, [@layout.term(link, :phosphate)], [@layout.term(link, :solids)])
 }
 
 pub fn Fit.solids_percent(self, link: Size) -> Estimate? {
   if not @layout.has_water { return none }
-  @percentage([@layout.term(link, :solids)], @layout.wet_weight(link))
+  @assay(link, [@layout.term(link, :solids)], @layout.wet_weight(link))
+}
+
+// An assay that was spared still holds for every stream of that same ore, whatever their flow.
+fn Fit.assay(self, link: Size, part: [Term], whole: [Term]) -> Estimate? {
+  if @percentage(part, whole) is some(fitted) { return fitted }
+  anywhere = @nearby.point
+  share = unknowns.share_at(part, whole, anywhere)
+  same = try @spared.first_where(it => it.share_at(anywhere).is_near(share, 1e-10))
+  if @tons(link, :solids) is not none { return none }
+  Estimate { value: 100.0 * same.share, deviation: 100.0 * same.deviation }
 }
 
 // One sum as a percentage of another.
@@ -165,17 +171,7 @@ pub fn Fit.per_ton(self, part: [Term], whole: [Term]) -> Estimate? {
 
 // This can be determined even when neither sum is.
 fn Fit.quotient(self, part: [Term], whole: [Term]) -> Estimate? {
-  if not (determines_share(@known, part, whole) and determines_share(@nearby, part, whole)) {
-    return none
-  }
-
-  total = estimator.sum_at(whole, @known.point)
-  value = estimator.sum_at(part, @known.point) / total
-  Estimate { value, deviation: @known.deviation_of(excess(part, whole, value)) / total.abs() }
-}
-
-fn determines_share(known: Estimator, part: [Term], whole: [Term]) -> Bool {
-  total = estimator.sum_at(whole, known.point)
-  total.abs() >= problem.trickle
-    and known.determines(excess(part, whole, estimator.sum_at(part, known.point) / total))
+  deviation = try problem.deviation_of_share(@known, part, whole)
+  if problem.deviation_of_share(@nearby, part, whole) is none { return none }
+  Estimate { value: unknowns.share_at(part, whole, @known.point), deviation }
 }

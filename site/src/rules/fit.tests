@@ -57,9 +57,10 @@ test "a splitter's equal grades say nothing about its split" {
   expect flows_of(lines) == ["100.00 ±2.00", "?", "?"]
 }
 
-test "equal grades that can't make the feed's have no best split" {
-  lines = ["a | | M | 100 | 2 | 24", "b | M | | | | 25", "c | M | | | | 25"]
-  expect Fit.of(plant_of(lines)) fails NoFit.unsettled([2, 3])
+test "nor do equal grades that aren't the feed's, and one of them may be exact" {
+  lines = ["a | | M | 100 | 2 | 24", "b | M | | | | 25", "c | M | | | | 25 | {each("", "exact")}"]
+  expect flows_of(lines) == ["100.00 ±2.00", "?", "?"]
+  expect grades_of(lines)[..2] == ["24.00 ±0.50", "25.00 ±0.50"]
 }
 
 test "a stream whose flow comes out as nothing has no grade, and upsets nothing else" {

@@ -12,7 +12,9 @@ pub const trickle = 1e-7
 pub type Problem {
   pub readonly allowed: Estimator,
   meters: List<Equation>,
-  assays: List<Assay>,
+  pub readonly assays: List<Assay>,
+  // Those that the fit goes without, since each ties with another.
+  pub readonly spared: List<Assay> = [],
   // The water of each stream that's shut to solids, though its Solids % reads some. That reading is
   // wrong by all that it says, unless the stream has no water either.
   pub readonly doubtful_water: List<Size>,
@@ -44,6 +46,10 @@ pub fn Problem.of(plant: Plant, stopped: [Size] = []) -> Problem? {
   Problem { allowed, meters, assays, doubtful_water }
 }
 
+pub fn Problem.sparing(self, assays: [Assay]) -> Problem {
+  Problem { ..self, assays: @assays.filter(it => not assays.has(it)), spared: @spared + assays }
+}
+
 // An assay is one sum over another, so its reading isn't linear in the unknowns. These equations
 // are linear, and agree with the readings at this point and close to it.
 pub fn Problem.tangents_at(self, point: [F64]) -> List<Equation> {
@@ -66,14 +72,17 @@ pub fn Problem.misfit_at(self, point: [F64]) -> F64 {
   })
 }
 
+// The standard deviation of one sum over another, if that's determined.
+pub fn deviation_of_share(known: Estimator, part: [Term], whole: [Term]) -> F64? {
+  total = estimator.sum_at(whole, known.point).abs()
+  if total < trickle { return none }
+  excess = unknowns.excess(part, whole, unknowns.share_at(part, whole, known.point))
+  if known.determines(excess) { known.deviation_of(excess) / total } else { none }
+}
+
 fn tangent_at(assay: Assay, point: [F64]) -> Equation {
   whole = estimator.sum_at(assay.whole, point)
-  share = if whole.abs() < trickle {
-    assay.share
-  } else {
-    estimator.sum_at(assay.part, point) / whole
-  }
-
+  share = if whole.abs() < trickle { assay.share } else { assay.share_at(point) }
   equation_near(assay, point, share)
 }
 
@@ -129,6 +138,7 @@ pub fn Problem.point_near(self, plant: Plant, flows: [F64]) -> List<F64> {
     if layout.has_water { equations.push(vaguely(layout.term(at, :water), flows)) }
     if link.grade is none and not link.is_water_line() {
       vague = Assay {
+        link: at,
         part: [layout.term(at, :phosphate)],
         whole: [layout.term(at, :solids)],
         share: 0.1 + 0.2 * scatter(2 * at + 1),

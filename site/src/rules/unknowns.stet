@@ -73,19 +73,29 @@ pub fn excess(part: [Term], whole: [Term], share: F64) -> List<Term> {
   part + whole.map(it => Term { ..it, factor: -share * it.factor })
 }
 
+pub fn share_at(part: [Term], whole: [Term], point: [F64]) -> F64 {
+  estimator.sum_at(part, point) / estimator.sum_at(whole, point)
+}
+
 // A grade or a Solids %, which reads one sum as a share of another. Its numbers are shares of 1.
-pub data Assay { part: List<Term>, whole: List<Term>, share: F64, deviation: F64 }
+pub data Assay { link: Size, part: List<Term>, whole: List<Term>, share: F64, deviation: F64 }
+
+pub fn Assay.whole_at(self, point: [F64]) -> F64 { estimator.sum_at(@whole, point) }
+
+pub fn Assay.share_at(self, point: [F64]) -> F64 { share_at(@part, @whole, point) }
+
+pub fn Assay.is_grade(self) -> Bool { @whole.size == 1 }
 
 pub fn Unknowns.grade_assay(self, link: Size, grade: Reading) -> Assay {
-  assay_of([@term(link, :phosphate)], [@term(link, :solids)], grade)
+  assay_of(link, [@term(link, :phosphate)], [@term(link, :solids)], grade)
 }
 
 pub fn Unknowns.solids_assay(self, link: Size, solids_percent: Reading) -> Assay {
-  assay_of([@term(link, :solids)], @wet_weight(link), solids_percent)
+  assay_of(link, [@term(link, :solids)], @wet_weight(link), solids_percent)
 }
 
-fn assay_of(part: [Term], whole: [Term], percent: Reading) -> Assay {
-  Assay { part, whole, share: share_of(percent), deviation: percent.deviation / 100.0 }
+fn assay_of(link: Size, part: [Term], whole: [Term], percent: Reading) -> Assay {
+  Assay { link, part, whole, share: share_of(percent), deviation: percent.deviation / 100.0 }
 }
 
 pub fn share_of(percent: Reading) -> F64 { entry.to_float(percent.amount) / 100.0 }

@@ -1,5 +1,5 @@
 import test_tabs { BrowserTab, css }
-import ../page_helpers { notes, open_sheet, open_table, verdict }
+import ../page_helpers { notes, open_rows, open_sheet, verdict }
 
 with test_tabs
 
@@ -29,32 +29,32 @@ test "any reading but an exact one can be set aside" {
   expect column(tab, 1) == ["A flow", "C flow", "A grade"]
 }
 
-// With Sand's flow unknown, no split of two outlets at 25% makes a feed at 24%.
+// With Sand's flow unknown, it takes some of the feed, and no amount of water brings that to 0%.
 test "a reading without which no balance is found has a row, and can be set aside" {
-  tab = open_table("""
-    Feed,Mine,Cell,1000,1%,24,0.3
-    Sand,Cell,Stock,0,5%,25,0.3,yes
-    Tails,Cell,Pond,,,25,0.3
+  tab = open_rows("""
+    Feed,Mine,Cell,1000,1%
+    Sand,Cell,Stock,0,5%,,,yes,,0
+    Tails,Cell,Pond,900,1%
     """)
-  expect verdict(tab)[1].starts_with("Feed grade and Tails grade would each explain")
-  expect column(tab, 1) == ["Feed grade", "Tails grade", "Feed flow", "Sand flow", "Sand grade"]
-  expect column(tab, 4)[2..] == ["nothing checks it", "no balance without it", "nothing checks it"]
+  expect verdict(tab)[1].starts_with("Feed flow and Tails flow would each explain")
+  expect column(tab, 1) == ["Feed flow", "Tails flow", "Sand flow", "Sand solids"]
+  expect column(tab, 4)[2..] == ["no balance without it", "nothing checks it"]
   expect not tab.overflows_horizontally(css(".readings td:nth-child(4)"))
 
   tab.click("Set aside Sand flow")
   expect verdict(tab)[0] == "No balance was found" and tab.texts(css(".streams s")) == ["0"]
   tab.click("Bring back Sand flow")
-  expect column(tab, 1).size == 5 and notes(tab) == []
+  expect column(tab, 1).size == 4 and notes(tab) == []
 }
 
 test "a reading can be set aside when no balance is found" {
-  tab = open_sheet(["A | | M | 100 | exact | 24", "B | M | | | | 25", "C | M | | | | 25"])
+  tab = open_sheet(["A | | M | 100 | exact | 24", "B | M | |||||| 0"])
   expect verdict(tab)[0] == "No balance was found"
-  expect column(tab, 1) == ["A flow", "A grade", "B grade", "C grade"]
+  expect column(tab, 1) == ["A flow", "A grade", "B solids"]
   expect column(tab, 4).all(distance => distance == "not tried")
-  expect column(tab, 5) == ["", "Set aside", "Set aside", "Set aside"]
+  expect column(tab, 5) == ["", "Set aside", "Set aside"]
 
-  tab.click("Set aside C grade")
+  tab.click("Set aside B solids")
   expect verdict(tab)[0] == "Nothing is cross-checked"
 }
 

@@ -174,7 +174,12 @@ test "assays alone can't give a share below 0% or above 100%" {
 }
 
 test "grades that can't give a split say which flows to measure" {
-  tab = open_sheet(["A | | M | 100 | 2 | 24", "B | M | | | | 25", "C | M | | | | 25"])
+  tab = open_sheet([
+    "Feed | | L | 1000 | 3% | 24.7",
+    "A | L | M | | | 26.5",
+    "B | M | | | | 25.4",
+    "C | M | | | | 25.9 | 0.3",
+  ])
   expect verdict(tab)[1].starts_with("The grades are too alike to fix the flows of B and C.")
 }
 
