@@ -49,3 +49,33 @@ test "a spare washer that's down carries nothing and keeps its assays, beside tw
   expect column_texts(tab, :balanced_flow)[6..] == ["deduced 0.0 ±0.0", "deduced 0.0 ±0.0"]
   expect column_texts(tab, :balanced_grade)[6..] == ["0.00 31.00 ±0.50", "0.00 12.00 ±0.50"]
 }
+
+test "two assays that are equal by chance don't empty a line that they say nothing of" {
+  tab = open_rows("""
+    Feed,Mine,Box,1000,1%,24.3,0.3
+    East,Box,Stock,,,24.3,0.3,yes
+    West,Box,Mill,,,23.9,0.3
+    Ground,Mill,Silo,,,24.1,0.3
+    """)
+
+  // The split's deviation is √2 × 0.3 over the 0.3 between East and the mean of the other two.
+  flows = column_texts(tab, :balanced_flow)
+  expect flows[1].starts_with("deduced 1000.0 ±1414.")
+  expect flows[2..].all(cell => cell.starts_with("deduced 0.0 ±1414."))
+  expect headlines(tab)[..2] == ["100.0%", "± 139.7"]
+  expect column_texts(tab, :balanced_grade)[2..] == ["+0.10 24.00 ±0.21", "−0.10 24.00 ±0.21"]
+  expect verdict(tab)[0] == "The readings agree" and notes(tab) == []
+}
+
+test "two meters that read the same don't hide a faulty assay between them" {
+  tab = open_rows("""
+    Feed,Mine,Screen,1000,2%
+    Sand,Screen,Stock,1000,2%,,,yes
+    Oversize,Screen,Crusher,,,12,0.3
+    Crushed,Crusher,Dump,,,22.3,0.3
+    """)
+  expect column_texts(tab, :balanced_flow)[2] == "deduced 0.0 ±28.3"
+  expect headlines(tab)[4..6] == ["100.0%", "± 2.8"]
+  expect verdict(tab)[0] == "One of 2 readings is suspect"
+  expect verdict(tab)[1].starts_with("Oversize grade and Crushed grade would each explain")
+}
