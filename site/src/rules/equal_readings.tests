@@ -72,3 +72,53 @@ test "a line that's shut never carries ore, even where the rest has no balance w
   shut: List<Str> = ["c | M | N | 0 | {each("", "exact")}", "d | N | M", "e | N |"]
   expect Outcome.of(plant_of(["a | | M | 100", "b | M | |||||| 0"] + shut)) is :unsettled([2])
 }
+
+// The readings take so few values that many are equal. None is exact, and the routes let every
+// stream run. A quarter of the sheets have water.
+fn coarse_sheet(seed: u64) -> Sheet {
+  var rng = random.new(seed +% 23), sheet = Sheet()
+  for stream in made_up.true_plant(seed, max_machines: 4) {
+    sheet.add(Typed {
+      from: made_up.name_of(stream.from),
+      to: made_up.name_of(stream.to),
+      flow: ["", "", "", "", "1000", "1000", "500", "0"][rng.below(8)],
+      flow_uncertainty: "20",
+      grade: ["", "24", "24", "24.3", "23.5", "12"][rng.below(6)],
+      solids_percent: if seed % 4 == 0 { ["", "30", "31"][rng.below(3)] } else { "" },
+    })
+  }
+
+  if seed % 4 == 0 { sheet.add(Typed { to: "M0", basis: "water" }) }
+  sheet
+}
+
+test "no flow is certain by chance, unless every meter reads 0, and one ore has one grade" {
+  set_time_limit(240s)
+  var emptied = 0, unbalanced = 0, two_grades = 0
+  for seed in 0..3000 {
+    plant = Plant.of(coarse_sheet(u64(seed)))
+    :balanced(balance) = Outcome.of(plant) else {
+      unbalanced += 1
+      continue
+    }
+
+    ledger = balance.ledger
+    ore = ledger.lines.filter(line => not line.link.is_water_line())
+    flows = ore.filter_map(line => ledger.figure(line, :solids))
+    is_stopped = plant.links.filter_map(link => link.flow?.amount).max() == some(0)
+    expect is_stopped or flows.all(flow => flow.deviation > 0.05)
+    if flows.any(flow => flow.units == 0) { emptied += 1 }
+
+    // These are the machines that one stream enters and one leaves.
+    for machine in plant.machines() {
+      if ore.filter(line => line.link.direction_at(machine) != 0) is [one, other]
+          and (one.grade, other.grade) is (some(first), some(second))
+          and not first.value().is_near(second.value(), 0.011) {
+        two_grades += 1
+      }
+    }
+  }
+
+  // Several coincidences on one sheet can still defeat the search, as README.md says.
+  expect emptied > 200 and unbalanced < 30 and two_grades < 5
+}
