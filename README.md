@@ -46,7 +46,7 @@ Below, "the last digit" is the last one shown, so with Whole tons on, a flow's i
 | A row's solids, water, Solids % and meter value agree. | Where a row shows its solids and its water, its Solids % is what they give, but for one in the last digit of each figure. Its wet flow or volume is what they come to, within three in their last digit. A water line has no solids or P₂O₅, and an exact or held flow of 0 has no solids or water. | A row whose solids or water is blank, and that a sheet with nothing wet shows no water. |
 | Only a reading marked exact is called exact, or can't be set aside. | No other reading is labeled "exact". Each is handed to the fit unless it's set aside, its row is left out, or it's a water line's grade or Solids %. Setting one aside changes no other. The list of readings has all that were handed to the fit, and offers to set aside any that isn't exact. | The messages and the buttons, when the list is shown, and that a flow of 0 is held at 0. |
 | Typed values stay unchanged beside adjusted ones. | Each row has its stream's typed text, and that stream's checked figures. Setting aside, ticking, and adding, removing or retyping another stream don't change that text. | That saving, Undo and CSV keep them, that an import drops no stream and reads no known heading's column as another, that a replaced sheet can be brought back, and that a damaged one is kept until its notice is dismissed. |
-| A stream that the measurements can't determine stays blank. | In a balance, a cell of solids, P₂O₅ or water is empty just if the fit marks it as undetermined. A grade's or a Solids %'s is empty if it wasn't read and the fit doesn't determine it. | Deciding what's determined. It's compared with exact arithmetic on thousands of made-up plants, some with every assay alike and some wet. When a wet flow or a volume is blank. |
+| A stream that the measurements can't determine stays blank. | In a balance, a cell of solids, P₂O₅ or water is empty just if the fit marks it as undetermined. A grade's or a Solids %'s is empty if it wasn't read and the fit doesn't determine it. | Deciding what's determined. It's compared with exact arithmetic on thousands of made-up plants, some with every assay alike and some wet. That a flow has no ± only if exact readings, meters at 0 or the routes fix it. When a wet flow or a volume is blank. |
 | Grades and headlines agree with the flows. | A row's grade, the recovery, the mass yield, the feed and product grades, Water taken in and each outlet's share are what the flows in the table give, but for one in the last digit of each figure. That's only where none of those flows is blank. | That a headline is there when it can be known. One that rests on blank flows gets only a looser check. |
 | No machines are called short that aren't. | If machines are called short, no way of filling their blank flows with zero or more balances the figures shown with Whole tons off. That allows nothing for scatter, so a sound plant can be called short. | The note's words, and that each machine named has a part in the gap. Notes of a bad blend, or of a wet flow that's too small, have no such proof. |
 | A balance that's impossible is reported, within the limits below. | Once the search for a suspect ends, the verdict is a warning if any flow or Water taken in shows below zero, or if a grade, a Solids %, another headline or an outlet's share shows outside 0% to 100%. So it is if the page finds short machines, a bad blend or a wet flow that's too small. The warning may name a suspect, and not say "impossible". | Finding every shortfall, which is compared with trying every group of machines in 1,500 made-up plants, and 700 with water. Finding a bad blend or a wet flow that's too small, and that none is found where figures within two deviations would balance, in thousands of made-up plants with scatter. That a note gives the cause. |
@@ -88,6 +88,8 @@ are the flowsheet's shapes.
   whichever fits better is kept.
 - **Equal assays deduce nothing that unequal ones wouldn't.** So the mix of two unmetered feeds has no
   grade, even if both read 25%.
+- **Readings that are equal by chance give what they'd give a last digit apart.** If they leave no flow
+  for a line that isn't shut, it shows 0 with its usual ±, or a blank, and its assays are still compared.
 - **One sample for two belts leaves their split blank,** and the rest is balanced as if they had no
   assay. Their grades stay as they were read, and are a bad blend if they're too far from the ore that
   the belts share.
@@ -174,6 +176,8 @@ are the flowsheet's shapes.
   splitters, with equal assays or without. It finds none either if unmetered belts share a Solids % that
   their pulp's is far from, on a sheet with a water line. After a gross fault, such as a meter that reads
   tenfold, about one made-up plant in 2,000 settled on adjustments that weren't the smallest.
+- **Several coincidences on one sheet can still defeat it.** Of made-up sheets whose readings took only a
+  few values, one in 200 found no balance. One in 2,000 left two assays of one ore as they were read.
 - **A Solids % of 0 on a stream that must carry solids** would take endless water. If nothing else limits
   its water, no balance is found, and the stream is named.
 - **A shortfall of about the last digit, or less, may pass.**
@@ -189,7 +193,8 @@ are the flowsheet's shapes.
 
 All of it is in site/src. rules/ goes from `sheet` to `plant` to `fit` to `rounding` to `ledger`, which
 `balance` joins up with `headlines`, `shortfall`, `blending` and `capacity`, and then to `concerns`,
-`suspects`, `search` and `ranking`. `whole_tons` picks the flows to show, `rows`, `totals` and `outlets`
+`suspects`, `search` and `ranking`. The fit's search is in `descent`, which leaves equal readings to `ties`
+and `emptied`. `whole_tons` picks the flows to show, `rows`, `totals` and `outlets`
 write the tables' text, and rules/proofs/ has the longer proofs. drawing/ lays out the flowsheet,
 `workbook` and `diagnosis` hold the state, `salvage` keeps a damaged sheet's text, and views/ draws it all.
 

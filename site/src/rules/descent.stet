@@ -1,5 +1,6 @@
 // Gauss-Newton: fits the readings' tangents, steps toward that fit, and repeats until nothing
 // moves.
+import ./emptied
 import ./estimator { Estimator }
 import ./plant { Plant }
 import ./problem { Problem }
@@ -21,8 +22,9 @@ const swollen = 30.0
 // endless.
 const spent = 1e-3
 
-// `posed` is the problem that was solved, which may have spared some assays.
-pub data Best { posed: Problem, known: Estimator, misfit: F64 }
+// `posed` is the problem that was solved, which may have spared some assays. `known` is taken at
+// `flows`, or just beside them if they leave some assayed line empty.
+pub data Best { posed: Problem, flows: List<F64>, known: Estimator, misfit: F64 }
 
 // `gain` is how much the last step promised to lower the misfit.
 pub type Descent = settled(Best) | lost(point: List<F64>, gain: F64)
@@ -36,7 +38,7 @@ pub fn Descent.misfit(self) -> F64 {
 // have no far side, and one flood can hide another, so ties are looked for either first or last.
 pub fn search(plant: Plant, posed: Problem) -> Descent {
   flows = problem.typical_flows(plant)
-  var end = descend(posed, posed.point_near(plant, refine(plant, posed, flows)))
+  var end = descend_from(plant, posed, refine(plant, posed, flows))
   evident = match end {
     :settled(best) => ties.dwarfing(best)
     :lost(point, gain) => if gain < spent { ties.among(flooded(plant, posed, point)) } else { [] }
@@ -45,7 +47,7 @@ pub fn search(plant: Plant, posed: Problem) -> Descent {
   if ties.search(plant, posed, evident) is some(best) { return :settled(best) }
   for distance in retry_distances {
     :lost(point, _) = end else break
-    end = descend(posed, posed.point_near(plant, away_from(point, flows, distance)))
+    end = descend_from(plant, posed, away_from(point, flows, distance))
   }
 
   :lost(point, gain) = end else return end
@@ -54,6 +56,12 @@ pub fn search(plant: Plant, posed: Problem) -> Descent {
   var found = ties.among(stuck)
   if found.is_empty() and gain < spent { found = ties.unmatched(stuck, point) }
   :settled(ties.search(plant, posed, found) else return end)
+}
+
+fn descend_from(plant: Plant, posed: Problem, guess: [F64]) -> Descent {
+  end = descend(posed, posed.point_near(plant, guess))
+  :settled(best) = end else return end
+  emptied.rejudge(plant, best)
 }
 
 fn flooded(plant: Plant, posed: Problem, point: [F64]) -> List<Assay> {
@@ -69,7 +77,7 @@ fn refine(plant: Plant, posed: Problem, flows: [F64]) -> List<F64> {
   List.filled_by(flows.size, at => max(rough[at].abs(), flows[at] / 30.0).copysign(rough[at]))
 }
 
-fn descend(posed: Problem, take point: List<F64>) -> Descent {
+pub fn descend(posed: Problem, take point: List<F64>) -> Descent {
   var gain = 0.0
   for _ in 0..max_steps {
     (tangents, misfit) = (posed.tangents_at(point), posed.misfit_at(point))
@@ -80,7 +88,7 @@ fn descend(posed: Problem, take point: List<F64>) -> Descent {
 
     // The next step would be lost in rounding, by its effect on the misfit or by its length.
     if gain < 1e-14 + 1e-11 * misfit or step.all(part => part.abs() < 1e-13) {
-      return :settled(Best { posed, known: known.starting_at(point), misfit })
+      return :settled(Best { posed, flows: point, known: known.starting_at(point), misfit })
     }
 
     point = step_toward(posed, point, known.point)

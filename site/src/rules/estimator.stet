@@ -50,6 +50,11 @@ pub fn sum_at(terms: [Term], point: [F64]) -> F64 {
   sum
 }
 
+// The sum of the squared gaps in these equations, each in its own standard deviations.
+pub fn misfit_of(equations: [Equation], point: [F64]) -> F64 {
+  equations.sum(it => ((sum_at(it.terms, point) - it.value) / it.deviation).powi(2))
+}
+
 pub fn Estimator.determines(self, terms: [Term]) -> Bool { @novelty(terms) <= least_novelty }
 
 // The standard deviation of a sum that's determined.

@@ -25,6 +25,7 @@ pub type Fit {
   pub readonly misfit: F64,
   pub readonly layout: Unknowns,
   scale: F64,
+  flows: List<F64>,
   known: Estimator,
   // Two assays that happen to be equal can make a third grade look determined, whatever the split.
   // So a figure counts only if it's determined here too, where there's no such coincidence.
@@ -53,6 +54,7 @@ pub fn Fit.of(plant: Plant) -> Fit {
       layout: Unknowns.of(plant),
       scale: unknowns.scale_of(plant),
       nearby: found.posed.known_near(found.known.point),
+      flows: found.flows,
       known: found.known,
       spared: found.posed.spared,
     }
@@ -117,7 +119,7 @@ pub fn Fit.cross_checks(self) -> Int { @known.cross_checks }
 // A flow at which everything balances. If it isn't determined, this is just one of many.
 pub fn Fit.possible_tons(self, link: Size, material: Material) -> F64 {
   if not @has(material) { return 0.0 }
-  @known.point[@layout.index_of(link, material)] * @scale
+  @flows[@layout.index_of(link, material)] * @scale
 }
 
 // A plant that says nothing of water has no unknowns for it.
@@ -130,7 +132,7 @@ pub fn Fit.tons(self, link: Size, material: Material) -> Estimate? {
 // A sum of flows, which can be determined even when none of them is.
 pub fn Fit.total(self, flows: [Term]) -> Estimate? {
   terms = flows.map(flow => Term { ..flow, factor: flow.factor * @scale })
-  value = estimator.sum_at(terms, @known.point)
+  value = estimator.sum_at(terms, @flows)
   if not (@known.determines(terms) and @nearby.determines(terms)) { return none }
   deviation = @known.deviation_of(terms)
   if deviation > hopeless * max(@scale, value.abs()) { return none }
@@ -173,5 +175,9 @@ pub fn Fit.per_ton(self, part: [Term], whole: [Term]) -> Estimate? {
 fn Fit.quotient(self, part: [Term], whole: [Term]) -> Estimate? {
   deviation = try problem.deviation_of_share(@known, part, whole)
   if problem.deviation_of_share(@nearby, part, whole) is none { return none }
-  Estimate { value: unknowns.share_at(part, whole, @known.point), deviation }
+
+  // An empty line has a grade only at the point just beside it, where it was judged.
+  is_empty = estimator.sum_at(whole, @flows).abs() < problem.trickle
+  point = if is_empty { @known.point[..] } else { @flows[..] }
+  Estimate { value: unknowns.share_at(part, whole, point), deviation }
 }

@@ -13,7 +13,7 @@ pub type Problem {
   pub readonly allowed: Estimator,
   meters: List<Equation>,
   pub readonly assays: List<Assay>,
-  // Those that the fit goes without, since each ties with another.
+  // Those that the fit goes without, since some coincidence would give each too much say.
   pub readonly spared: List<Assay> = [],
   // The water of each stream that's shut to solids, though its Solids % reads some. That reading is
   // wrong by all that it says, unless the stream has no water either.
@@ -59,17 +59,47 @@ pub fn Problem.tangents_at(self, point: [F64]) -> List<Equation> {
 // What readings of the same cells would determine at an allowed point near this one, where no two
 // figures are equal by chance.
 pub fn Problem.known_near(self, point: [F64]) -> Estimator {
-  nearby = @allowed.starting_at(point).moved_by(at => 0.01 + 0.04 * scatter(at))
-  var known = @allowed.starting_at(nearby)
-  known.fit(@tangents_at(nearby))
-  known.starting_at(nearby)
+  @known_at(@allowed.starting_at(point).moved_by(at => 0.01 + 0.04 * scatter(at)))
+}
+
+pub fn Problem.known_at(self, point: [F64]) -> Estimator {
+  var known = @allowed.starting_at(point)
+  known.fit(@tangents_at(point))
+  known.starting_at(point)
 }
 
 // The sum of the squared adjustments, each in its own standard deviations.
 pub fn Problem.misfit_at(self, point: [F64]) -> F64 {
-  @tangents_at(point).sum(tangent => {
-    ((estimator.sum_at(tangent.terms, point) - tangent.value) / tangent.deviation).powi(2)
-  })
+  estimator.misfit_of(@tangents_at(point), point)
+}
+
+// An allowed point beside this one, where these assays' streams carry about `flow`, of ore that's
+// roughly as they read.
+pub fn Problem.refilled(self, assays: [Assay], point: [F64], flow: F64) -> List<F64> {
+  var known = @allowed.starting_at(point), equations = List<Equation>()
+  for at, assay in assays {
+    excess = unknowns.excess(assay.part, assay.whole, assay.share)
+    equations.push(Equation { terms: assay.whole, value: flow * (1.0 + scatter(at)), deviation: flow })
+    equations.push(Equation { terms: excess, value: 0.0, deviation: flow / 10.0 })
+  }
+
+  known.fit(equations)
+  known.point
+}
+
+// The same problem, with these assays' streams held at their flows here. One whose flow follows
+// from those before it, by way of the assays, is left free to follow.
+pub fn Problem.holding(self, assays: [Assay], point: [F64]) -> Problem {
+  var implied = @allowed.starting_at(point), allowed = @allowed.starting_at(point)
+  implied.fit(assays.map(assay => tangent_at(assay, point)))
+  for assay in assays {
+    if implied.determines(assay.whole) { continue }
+    held = Equation { terms: assay.whole, value: assay.whole_at(point), deviation: 0.0 }
+    _ = implied.impose(held)
+    _ = allowed.impose(held)
+  }
+
+  Problem { ..self, allowed }
 }
 
 // The standard deviation of one sum over another, if that's determined.
