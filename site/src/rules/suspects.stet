@@ -20,6 +20,7 @@ pub type Trial {
   pub readonly instrument: Instrument,
   // If no balance is found without it, nothing else is known.
   pub readonly has_balance: Bool,
+  is_meter_at_0: Bool = false,
   // What the other readings say that this one should be.
   pub readonly implied: Figure? = none,
   // Whether that's what it reads, to within the last digit.
@@ -57,6 +58,7 @@ pub fn try_without(plant: Plant, whole: Balance, instrument: Instrument) -> Tria
   Trial {
     instrument,
     has_balance: true,
+    is_meter_at_0: instrument.quantity == :flow and reading?.amount == some(0),
     implied,
     is_confirmed: implied is some(it) and reading is some(typed) and it.is_near(typed.amount),
     relief: ((whole.misfit - rest.misfit) * 100.0).round().to_int_clamped(0, 1 << 55),
@@ -77,6 +79,11 @@ pub fn ranked(trials: [Trial]) -> List<Trial> {
   trials.sorted_by(trial => -trial.relief)
 }
 
+// What it means for a reading to explain the disagreement. Two deviations are a misfit of 4.
+spec fn clears_it_up(trial: Trial) -> Bool {
+  trial.relief >= 400 and trial.do_others_agree and trial.is_possible
+}
+
 // The total misfit is tested, and so is the worst reading, which a large plant's total could hide.
 pub fn judge(whole: Balance, trials: [Trial]) -> Verdict {
   // Following the advice to set a suspect aside never leaves the plant with no balance.
@@ -95,6 +102,20 @@ pub fn judge(whole: Balance, trials: [Trial]) -> Verdict {
   claim if result is :suspects(accused) {
     every trial in trials {
       if trial.is_possible and every other in trials { other.relief <= trial.relief + 200 } {
+        any named in accused { identical(named, trial) }
+      }
+    }
+  }
+
+  // If some reading explains the disagreement, no suspect leaves an impossible plant.
+  claim if result is :suspects(accused) and (any trial in trials { clears_it_up(trial) }) {
+    every trial in accused { trial.is_possible }
+  }
+
+  // Nor is a meter at 0 that explains it ever let off.
+  claim if result is :suspects(accused) {
+    every trial in trials {
+      if trial.is_meter_at_0 and clears_it_up(trial) {
         any named in accused { identical(named, trial) }
       }
     }

@@ -169,3 +169,54 @@ test "a lone faulty Solids % or wet flow among perfect readings is always among 
 
   expect caught > 80
 }
+
+// Whether the others agree without this reading, on a plant that has nothing wrong with it.
+fn is_sound_without(plant: Plant, trial: Trial) -> Bool {
+  :balanced(rest) = Outcome.of(plant.without(trial.instrument)) else return false
+  trial.do_others_agree and concerns.find(rest).is_empty()
+}
+
+fn runs_far_backward_without(plant: Plant, trial: Trial) -> Bool {
+  :balanced(rest) = Outcome.of(plant.without(trial.instrument)) else return true
+  flows = rest.ledger.lines.filter_map(line => rest.ledger.figure(line, :solids))
+  flows.any(flow => flow.value() < -2.0 * flow.deviation - 0.2)
+}
+
+// A survey with few meters, of which one is dead or reads tenfold.
+fn with_gross_fault(seed: u64, is_dead: Bool) -> (Plant, Instrument) {
+  streams = made_up.true_plant(seed, max_machines: 3)
+  var drawn = made_up.survey(streams, seed, percent: 1.0, error: 1.7), rng = random.new(seed)
+  faulty = 1 + rng.below(streams.size)
+  for stream in copy drawn.streams {
+    var typed = copy stream.typed
+    if stream.id == faulty {
+      typed.flow = if is_dead { "0" } else { "{10 * streams[faulty - 1].solids}" }
+      typed.flow_uncertainty = "1%"
+    } else if rng.below(2) == 0 {
+      typed.flow = ""
+    }
+
+    drawn.retype(stream.id, typed)
+  }
+
+  (Plant.of(drawn), Instrument { stream: faulty, quantity: :flow })
+}
+
+test "if a gross fault explains it all, no suspect runs far backward, and a dead meter is named" {
+  set_time_limit(240s)
+  var explained = 0
+  for seed in 0..1500 {
+    is_dead = seed % 2 == 0
+    (plant, faulty) = with_gross_fault(u64(seed), is_dead)
+    if Outcome.of(plant) is not :balanced(_) { continue }
+    (trials, :suspects(accused)) = trials_and_verdict(plant) else continue
+    own = trials.first_where(it => it.instrument == faulty) else panic("it was tried")
+    if own.distance() < 2.0 or not is_sound_without(plant, own) { continue }
+
+    expect not accused.any(trial => runs_far_backward_without(plant, trial))
+    expect not is_dead or accused.any(trial => trial.instrument == faulty)
+    explained += 1
+  }
+
+  expect explained > 400
+}
