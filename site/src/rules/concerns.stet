@@ -48,6 +48,38 @@ pub fn find(balance: Balance) -> List<Concern> {
   if shares.is_empty() { balance.bad_blends.map(it => Concern.bad_blend(it)) } else { shares }
 }
 
+// Whether a real plant could give these readings, allowing for solids or water that scatter alone
+// may have put below zero. Such a stream's note hides any about its machines, so those are looked
+// at too. It hides a share that's out of range as well, but that's its own symptom.
+pub fn could_be_real(balance: Balance) -> Bool {
+  claim if find(balance).is_empty() { result }
+  claim if result {
+    balance.shortfalls.is_empty() and balance.overloads.is_empty() and balance.bad_blends.is_empty()
+  }
+
+  claim every line in balance.ledger.lines {
+    if result and balance.ledger.figure(line, :solids) is some(solids) and solids.units < 0 {
+      may_be_scatter(solids)
+    }
+  }
+
+  find(balance).all(it => it is :runs_backward(_, true) | :negative_water(_, true))
+    and balance.ledger.lines.all(line => hides_nothing(balance.ledger, line))
+    and balance.overloads.is_empty()
+    and balance.bad_blends.is_empty()
+}
+
+// A stream that runs backward gets just that note, however far out its water or its P₂O₅ is.
+fn hides_nothing(ledger: Ledger, line: Line) -> Bool {
+  if backward_flow(ledger, line) is none { return true }
+  if ledger.figure(line, :water) is some(water) and not may_be_scatter(water) { return false }
+  if line.grade is some(grade) and grade.units >= 0 and not grade.is_above_100() { return true }
+  phosphate = ledger.figure(line, :phosphate) else return true
+  solids = ledger.figure(line, :solids) else return may_be_scatter(phosphate)
+  may_be_scatter(phosphate)
+    and phosphate.value() - phosphate.leeway() <= solids.value() + solids.leeway()
+}
+
 // No machines were found short, overloaded or with a bad blend, no flow is shown below zero, and no
 // grade, Solids % or share outside 0% to 100%.
 pub spec fn looks_possible(balance: Balance) -> Bool {

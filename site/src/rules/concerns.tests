@@ -110,3 +110,18 @@ test "water taken in can be below zero where no flow is known" {
   expect concerns_of(["a | | M |||||| 50", "b | | M ||||| water", "c* | M | |||||| 80"])
     == [Concern.negative_intake]
 }
+
+test "a plant could be real if scatter may explain all that's below zero, and not otherwise" {
+  // What's left for c has a deviation of 2.8.
+  (flow, is_real) = each((290, true), (305, true), (306, false))
+  expect could_be_real(balance_of(["a | | M | 300 | 2", "b | M | | {flow} | 2", "c | M |"]))
+    == is_real
+}
+
+test "a stream that's just below zero doesn't excuse the P₂O₅ that it would have to bring in" {
+  expect not could_be_real(balance_of([
+    "a | | M | 300 | 2 | 20",
+    "b | M | | 301 | 2 | 30",
+    "c | M |",
+  ]))
+}

@@ -15,6 +15,9 @@ const false_alarms = 0.05
 const least_relief = 384
 const rival_margin = 200
 
+// A reading explains the disagreement only if it's two deviations or more from what the others say.
+const telling_relief = 400
+
 // What the balance would be without one reading.
 pub type Trial {
   pub readonly instrument: Instrument,
@@ -28,6 +31,7 @@ pub type Trial {
   // By how much the misfit falls, in hundredths.
   pub readonly relief: Size = 0,
   pub readonly do_others_agree: Bool = false,
+  // This overlooks solids or water below zero that scatter may explain.
   pub readonly is_possible: Bool = false,
 }
   claim @has_balance or (@implied is none and @relief == 0)
@@ -37,6 +41,10 @@ pub fn Trial.distance(self) -> F64 { (F64(@relief) / 100.0).sqrt() }
 
 // A reading that no other one bears on could be wrong by any amount, and never show it.
 pub fn Trial.is_checked(self) -> Bool { @implied is not none or @relief > 0 }
+
+fn Trial.explains(self) -> Bool {
+  @relief >= telling_relief and @do_others_agree and @is_possible
+}
 
 pub type Verdict =
   | unchecked
@@ -63,7 +71,7 @@ pub fn try_without(plant: Plant, whole: Balance, instrument: Instrument) -> Tria
     is_confirmed: implied is some(it) and reading is some(typed) and it.is_near(typed.amount),
     relief: ((whole.misfit - rest.misfit) * 100.0).round().to_int_clamped(0, 1 << 55),
     do_others_agree: is_believable(rest),
-    is_possible: concerns.find(rest).is_empty(),
+    is_possible: concerns.could_be_real(rest),
   }
 }
 
@@ -84,6 +92,14 @@ spec fn clears_it_up(trial: Trial) -> Bool {
   trial.relief >= 400 and trial.do_others_agree and trial.is_possible
 }
 
+// If some reading explains it, those that leave an impossible plant don't count.
+spec fn is_near_best(trial: Trial, trials: [Trial]) -> Bool {
+  every other in trials {
+    other.relief <= trial.relief + 200
+      or (not other.is_possible and any one in trials { clears_it_up(one) })
+  }
+}
+
 // The total misfit is tested, and so is the worst reading, which a large plant's total could hide.
 pub fn judge(whole: Balance, trials: [Trial]) -> Verdict {
   // Following the advice to set a suspect aside never leaves the plant with no balance.
@@ -91,17 +107,18 @@ pub fn judge(whole: Balance, trials: [Trial]) -> Verdict {
     not accused.is_empty() and every trial in accused { trial.has_balance }
   }
 
-  // No reading is accused while another explains the disagreement clearly better.
+  // No reading is accused while another that's in the running fits clearly better, unless it's a
+  // meter at 0 that explains the disagreement.
   claim if result is :suspects(accused) {
     every trial in accused {
-      every other in trials { other.relief <= trial.relief + 200 }
+      is_near_best(trial, trials) or (trial.is_meter_at_0 and clears_it_up(trial))
     }
   }
 
-  // Nor is one let off that explains it about as well, unless that would make the plant impossible.
+  // Nor is one let off that fits about as well, unless that would make the plant impossible.
   claim if result is :suspects(accused) {
     every trial in trials {
-      if trial.is_possible and every other in trials { other.relief <= trial.relief + 200 } {
+      if trial.is_possible and is_near_best(trial, trials) {
         any named in accused { identical(named, trial) }
       }
     }
@@ -137,11 +154,43 @@ pub fn judge(whole: Balance, trials: [Trial]) -> Verdict {
 fn likeliest(trials: [Trial]) -> List<Trial> {
   claim result.is_empty() == trials.is_empty()
   claim every accused in result {
-    every other in trials { other.relief <= accused.relief + 200 }
+    (is_near_best(accused, trials) or (accused.is_meter_at_0 and clears_it_up(accused)))
+      and (accused.is_possible or not any one in trials { clears_it_up(one) })
   }
 
-  worst = trials.map(trial => trial.relief).max() else return []
-  rivals = ranked(trials).filter(trial => trial.relief + rival_margin >= worst)
+  claim every trial in trials {
+    if (trial.is_possible and is_near_best(trial, trials))
+        or (trial.is_meter_at_0 and clears_it_up(trial)) {
+      any named in result { identical(named, trial) }
+    }
+  }
+
+  best = best_relief(trials) else return []
+
+  // A dead meter upsets every assay on its line, so its absence can't be expected to fit best.
+  rivals = ranked(trials).filter(trial => {
+    trial.relief + rival_margin >= best or (trial.is_meter_at_0 and trial.explains())
+  })
+
   possible = rivals.filter(trial => trial.is_possible)
+  prove if any one in trials { clears_it_up(one) } {
+    any trial in rivals { trial.is_possible }
+  }
+
   if possible.is_empty() { rivals } else { possible }
+}
+
+// If some reading explains the disagreement, those that leave an impossible plant don't count.
+fn best_relief(trials: [Trial]) -> Size? {
+  claim if any one in trials { clears_it_up(one) } {
+    any trial in trials { trial.is_possible and result == some(trial.relief) }
+  }
+
+  claim (result is none) == trials.is_empty()
+  claim if result is some(best) {
+    every trial in trials { is_near_best(trial, trials) == (trial.relief + 200 >= best) }
+  }
+
+  is_explained = trials.any(trial => trial.explains())
+  trials.filter(trial => trial.is_possible or not is_explained).map(trial => trial.relief).max()
 }

@@ -32,7 +32,7 @@ pub view Method(on.close) {
         "This shows, prints and exports the balanced flows in whole units, which still add up, with each ± rounded up. Nothing else changes. An exact flow is never rounded, so if one has decimals, a line beside the checkbox says which flows keep theirs."
       </Topic>
       <Topic title="The suspect">
-        "The plant is balanced again without each reading in turn. If the adjustments are too large for chance, at the 5% level, the suspect is the reading whose absence helps most. That's a lead to check at the instrument, since a leak or a filling bin can look the same."
+        "The plant is balanced again without each reading in turn. If the adjustments are too large for chance, at the 5% level, the suspect is the reading whose absence helps most. If the others agree on a possible plant without some reading, none is named that would leave an impossible one, and a meter at 0 that explains it is always named. That's a lead to check at the instrument, since a leak or a filling bin can look the same."
       </Topic>
       <Topic title="Your data">
         "The sheet is saved in this browser and sent nowhere. So are the last {shelf.max_sheets} sheets that were replaced, which are listed under New. Export a sheet to keep a copy."
