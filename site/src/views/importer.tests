@@ -1,5 +1,7 @@
 import test_tabs { BrowserTab, css }
-import ../page_helpers { Column, column_texts, open_sheet, open_table, verdict }
+import ../page_helpers {
+  Column, column_texts, every_heading, import_table, open_sheet, open_table, verdict,
+}
 
 with test_tabs
 
@@ -96,4 +98,21 @@ test "only headings are listed, and none if there are none or the table is read 
     tab.type("Cells", table)
     expect status(tab) == "Found 1 stream." and tab.count(css("dialog li")) == 0
   }
+}
+
+const wet_rows = """
+  Feed,Mine,Washer,1090,1%,24,0.3,,wet,92,0.5
+  Cake,Washer,Stock,765,1%,31,0.2,yes,wet,82,0.5
+  Slimes,Washer,Pond,,,12.3,0.3
+  """
+
+test "wet readings are refused without Export's headings, and are never taken for dry" {
+  tab = offer(wet_rows)
+  expect status(tab).starts_with("Line 1 has “wet”") and tab.is_disabled("Use this table")
+  expect status(tab).contains("a Basis needs Export's headings")
+  tab.click("Cancel")
+  expect column_texts(tab, :name) == ["A"]
+
+  import_table(tab, "{every_heading}\n{wet_rows}")
+  expect tab.texts(css(".headlines dd"))[..2] == ["80.8%", "± 0.7"]
 }
