@@ -296,3 +296,13 @@ test "a first stream with words for its flow isn't taken for units, if it has a 
     "n/a",
   )
 }
+
+test "by order, a wet stream is never imported as dry, wherever its Basis is" {
+  for seed in 0..2000 {
+    var rng = random.new(u64(seed))
+    basis = ["wet", "m3", "water", " Wet ", "M³"][rng.below(5)]
+    above = heading_rows[[0, 2, 3, 4][seed % 4]] + "a,x,y,5\n".repeat(rng.below(3))
+    table = "{above}b,x,y,5,1,20,1{",".repeat(1 + rng.below(12))}{basis},90\nc,x,y"
+    expect read(table, "") fails _
+  }
+}
