@@ -147,7 +147,7 @@ are the flowsheet's shapes.
   away until it's asked for, or one of its cells is filled.
 - **Export has the four cells and the water figures after its other columns,** on every sheet. Set aside
   may say `solids`. Those cells are imported only by their headings, so a table that's read by order is
-  refused if it has one of them.
+  refused if it has one of those headings, or if a stream has `wet`, `m3` or `water` after its seventh column.
 
 ### Whole tons
 

@@ -17,6 +17,7 @@ pub type Unreadable =
   // These columns count from 1.
   | misplaced_heading(heading: Text, found_in: Int, belongs_in: Int)
   | wet_heading_by_order(Text)
+  | basis_by_order(line: Int, text: Text)
 
 pub fn write(sheet: Sheet, ledger: Ledger?) -> Text {
   var writer = csv.Writer.for_people(',')
@@ -161,6 +162,7 @@ fn by_order(records: [Record]) -> List<Record> fails Unreadable {
     if at < top or headings.have_from_and_to(record.cells) { check_order(record) }
   }
 
+  for record in records[top..] { check_dry(record) }
   columns = List.filled_by(headings.all.size, column => if column < headings.columns_by_order {
     some(column)
   } else {
@@ -199,6 +201,16 @@ fn check_order(record: Record) fails Unreadable {
         and column < headings.columns_by_order
         and column != at {
       fail Unreadable.misplaced_heading(headings.all[column], at + 1, column + 1)
+    }
+  }
+}
+
+// A Basis would be dropped, and its flow then taken for dry. Up to the seventh column, such a word
+// is either a name or a reading that's refused anyway.
+fn check_dry(record: Record) fails Unreadable {
+  for at, cell in record.cells {
+    if at >= 7 and entry.read_basis(cell) is some(basis) and basis != :dry {
+      fail Unreadable.basis_by_order(record.line, cell.trim())
     }
   }
 }
@@ -279,5 +291,6 @@ pub fn Unreadable.explanation(self) -> Text {
     :repeated_heading(heading) => "The heading “{heading}” is given twice."
     :misplaced_heading(heading, found_in, belongs_in) => "“{heading}” belongs in column {belongs_in}, but it's in column {found_in}. Move it there, or start with a row of only this page's headings, with From and To among them."
     :wet_heading_by_order(heading) => "This table would be read by order, which has no column for “{heading}”. Start with a row of only this page's headings, with From and To among them."
+    :basis_by_order(line, text) => "Line {line} has “{text}”, but a Basis needs Export's headings. Start with a row of only those, with From, To and Basis among them."
   }
 }

@@ -284,7 +284,13 @@ test "a table that's read by order is refused if it has a wet cell's heading, in
 }
 
 test "by order, nothing is read as a wet cell" {
-  expect read("a,x,y,5,,,,,,,,,,,,wet,90,1,3", "") == sheet_of(["a | x | y | 5"])
+  expect read("a,x,y,5,,,,,,,,,,,,dry,90,1,3", "") == sheet_of(["a | x | y | 5"])
+  expect read("a,x,y,5,,,,,,,,,,,,wet,90,1,3", "") fails Unreadable.basis_by_order(1, "wet")
+}
+
+test "a name, a remark or a unit isn't taken for a Basis" {
+  table = "Flux,De,Vers,Débit,Écart,,,,m3\nWater,wet,m3,5,,,,,wet ore"
+  expect read(table, "") == sheet_of(["Water | wet | m3 | 5"])
 }
 
 test "a first stream with words for its flow isn't taken for units, if it has a Solids %" {
@@ -303,6 +309,7 @@ test "by order, a wet stream is never imported as dry, wherever its Basis is" {
     basis = ["wet", "m3", "water", " Wet ", "M³"][rng.below(5)]
     above = heading_rows[[0, 2, 3, 4][seed % 4]] + "a,x,y,5\n".repeat(rng.below(3))
     table = "{above}b,x,y,5,1,20,1{",".repeat(1 + rng.below(12))}{basis},90\nc,x,y"
-    expect read(table, "") fails _
+    line = 1 + above.lines().size
+    expect read(table, "") fails Unreadable.basis_by_order(line, basis.trim())
   }
 }

@@ -55,7 +55,7 @@ pub view Importer(on.close) {
         "Paste cells from a spreadsheet, or choose a CSV file. This takes the place of the sheet that's open."
       </p>
       <p class="muted">
-        "The columns are {headings.all[..headings.columns_by_order].join(", ")}. If the first row has From and To, and only headings that Export writes, they may come in any order, once each, and may include {headings.of_wet_cells.join(", ")}. Any other table is read in the order above, and is refused if it has one of those last four, or a heading in the wrong column."
+        "The columns are {headings.all[..headings.columns_by_order].join(", ")}. If the first row has From and To, and only headings that Export writes, they may come in any order, once each, and may include {headings.of_wet_cells.join(", ")}. Any other table is read in the order above, and is refused if it has one of those last four, a stream's Basis, or a heading in the wrong column."
       </p>
       <uploads.DropZone on.files={load(value)}>
         <textarea
