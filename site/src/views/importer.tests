@@ -116,3 +116,21 @@ test "wet readings are refused without Export's headings, and are never taken fo
   import_table(tab, "{every_heading}\n{wet_rows}")
   expect tab.texts(css(".headlines dd"))[..2] == ["80.8%", "± 0.7"]
 }
+
+test "a table with semicolons isn't cut at its decimal commas" {
+  tab = open_table("""
+    Feed;Mine;Washer;1007,5;1%;24,1
+    Sand;Washer;Stock;627,5;1%;31,2;;yes
+    Slimes;Washer;Pond;374,2;3%;12,3
+    """)
+  expect column_texts(tab, :name) == ["Feed", "Sand", "Slimes"]
+  expect column_texts(tab, :balanced_flow)[0].ends_with(" 1005.3 ±7.9")
+  expect tab.texts(css(".headlines dd"))[..2] == ["80.9%", "± 0.8"]
+
+  import_table(tab, """
+    Feed;Mine;Washer;1007,5;1%;24,1;0,3
+    Sand;Washer;Stock;627,5;1%;31,2;0,2;yes
+    Slimes;Washer;Pond;374,2;3%;12,3;0,3
+    """)
+  expect typed_row(tab, 1) == ["Sand", "Washer", "Stock", "627,5", "1%", "31,2", "0,2"]
+}
