@@ -313,3 +313,32 @@ test "by order, a wet stream is never imported as dry, wherever its Basis is" {
     expect read(table, "") fails Unreadable.basis_by_order(line, basis.trim())
   }
 }
+
+// Rows that end anywhere from To to well past Set aside, with a point in each number. A name or a
+// remark may have the `other` separator in it.
+fn ragged_rows(edit rng: random.Rng, other: Str) -> List<List<Text>> {
+  List.filled_by(1 + rng.below(4), at => {
+    name = ["S{at}", "S{at}", "Sand{other} fine"][rng.below(3)]
+    var cells: List<Text> = [name, "Mine", "Washer"]
+    for number in ["1007.5", "1.5%", "24.1", "0.3"] {
+      cells.push([number, number, ""][rng.below(3)])
+    }
+
+    cells.append(["", ["", "belts 1{other} 2{other} 3{other} 4"][rng.below(2)]])
+    cells.append(List.filled(6, "12.5"))
+    cells[..3 + rng.below(13)].list()
+  })
+}
+
+test "a table is split at its own separator, whatever its decimals, headings and lengths of row" {
+  (separator, other, mark) =
+    each((";", ",", ","), (";", ",", "."), ("\t", ",", ","), ("|", ",", ","), (",", ";", "."))
+  for seed in 0..1000 {
+    var rng = random.new(u64(seed))
+    drawn = ragged_rows(edit rng, other).map(row => row.map(cell => cell.replace(".", mark)))
+    top = heading_rows[seed % 5].replace(",", separator)
+    lines = drawn.map(row => row[..min(7, row.size)].join("|"))
+    expect read(top + drawn.map(row => row.join(separator)).join("\n"), "")
+      == sheet_of(lines.map(line => line[..]))
+  }
+}
