@@ -105,6 +105,10 @@ are the flowsheet's shapes.
   no balance says so, and can still be set aside.
 - **Ambiguous entries are refused:** `1,250`, and a `%` on a grade's uncertainty. `412,5` is fine.
 - **Names are matched** without their case, accents, extra spaces or invisible marks.
+- **An import's separator** is the one that gives its first row a From and a To, or else a tab if its first
+  line has one. Otherwise it's whichever of tab, `;`, `|` and `,` leaves the fewest of the others in the
+  first seven columns of the first 20 rows, not counting commas among the readings. A tie goes to the
+  earlier, so `a;b;c,d,e` is split at its semicolons.
 - **An import goes by its headings** if its first row has From and To, and every filled cell in it is a
   heading that Export writes. They match as names do, and P₂O₅ matches P2O5. The columns may then come
   in any order, and a missing one is blank. Columns of results and those with no heading are ignored. A

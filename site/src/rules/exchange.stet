@@ -69,7 +69,7 @@ fn Record.picking(self, columns: [Int?]) -> Record {
   Record { line: @line, cells: columns.map(column => column.map(at => @cell(at)) else "") }
 }
 
-// Reads all of a table or none of it. Its cells may be split by commas, semicolons or tabs.
+// Reads all of a table or none of it. Its cells may be split by commas, semicolons, bars or tabs.
 pub fn read(text: Str, title: Str) -> Sheet fails Unreadable {
   records = records_in(text)
   first = records.first() else fail Unreadable.no_streams
@@ -117,7 +117,8 @@ fn next_record(edit reader: csv.Reader) -> Record? fails Unreadable {
   none
 }
 
-const separators: List<csv.Separator> = [',', ';', '\t']
+// A tie goes to the earlier, since a name is likeliest to have a comma in it.
+const separators: List<csv.Separator> = ['\t', ';', '|', ',']
 
 // Known headings settle it, since the names under them could mislead a guess.
 fn separator_in(text: Str) -> csv.Separator {
@@ -127,7 +128,25 @@ fn separator_in(text: Str) -> csv.Separator {
     if first is some(record) and headings.have_from_and_to(record.cells) { return separator }
   }
 
-  if text.cut('\n').0.has('\t') { '\t' } else { csv.guess_separator(text) }
+  if text.cut('\n').0.has('\t') { return '\t' }
+  separators.min_by(separator => untidiness(text, separator)) else ','
+}
+
+// The wrong separator leaves the right one inside the first cells, so this counts the others there,
+// in the first 20 rows. Commas among the readings may be decimal, so they aren't counted. A broken
+// quote is worse than any count, and the worse the earlier it comes.
+fn untidiness(text: Str, separator: csv.Separator) -> (Bool, Int) {
+  var reader = csv.reader(text, separator), strays = 0
+  for _ in 0..20 {
+    is_row = reader.next() catch error { return (true, -error.line) }
+    if not is_row { break }
+    for at, cell in reader.row[..min(7, reader.row.size)] {
+      others = separators.filter(it => it != separator and (at < 3 or it != ','))
+      strays += others.sum(other => cell.bytes.count(byte => byte == other))
+    }
+  }
+
+  (false, strays)
 }
 
 // The rows that are streams, with their cells put in Export's order.

@@ -342,3 +342,15 @@ test "a table is split at its own separator, whatever its decimals, headings and
       == sheet_of(lines.map(line => line[..]))
   }
 }
+
+test "commas in names don't outvote semicolons, which also win where it can't be told" {
+  expect read("Feed, wet;Mine, north;Washer, A;1007,5", "")
+    == sheet_of(["Feed, wet | Mine, north | Washer, A | 1007,5"])
+  expect read("a;b;c,d,e", "") == sheet_of(["a | b | c,d,e"])
+}
+
+test "a table with semicolons is refused for what's wrong with it, and isn't cut at its commas" {
+  expect read("a;x;y;1,250;1%;24,1", "") fails Unreadable.bad_cell(1, "Flow t/h", "1,250")
+  expect read("Shifts A, B, C\na;x;y;1,5;1%;24,1", "") fails Unreadable.too_few_columns(1)
+  expect read("\"a\";x;y;1,5\n12\" belt;y;z", "") fails Unreadable.broken_quotes(2)
+}
