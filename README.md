@@ -33,8 +33,8 @@ balance**, and if they fail, the page says "No balance was found". It's proved t
 checks. So the proofs say that the figures add up and agree with each other, and not that they're the
 right ones. **It's only tested that a sound sheet gets a balance, that each reading is weighed by its ±,
 that the adjustments are the smallest, and that each balanced ± is right.** The tests use answers worked out
-by hand, and plants whose true flows are known. REVIEWS.md has a sheet that passes every check with wrong
-figures.
+by hand, and plants whose true flows are known. REVIEWS.md ends with a sheet that passes every check with
+wrong figures.
 
 Below, "the last digit" is the last one shown, so with Whole tons on, a flow's is a whole ton. "Held",
 "short" and "a bad blend" are explained under "What was decided".
@@ -190,6 +190,12 @@ are the flowsheet's shapes.
   its water, no balance is found, and the stream is named.
 - **A shortfall of about the last digit, or less, may pass.**
 - **A dead meter that nothing else checks looks like a shut line.**
+- **Import skips a row of units,** so a Flow ± of `1` is 1 t/h even under a `%`.
+- **Import ignores `oui` under Product.** Only `yes` ticks it.
+- **Import refuses a stray quotation mark,** as in `Oversize +1/4"`.
+- **The arrow keys don't end an edit.** Enter does.
+- **Long names are cut short,** in the tables and the flowsheet.
+- **In whole tons, a wet flow may miss its solids plus its water by a ton.**
 - **A reload loses what's still being typed,** and a browser that's killed can lose a minute of work.
 - **A damaged list of replaced sheets gets no notice.**
 - **A sheet holds 100 streams, and the search is sometimes slow.** Trying every reading took about 0.2 s
