@@ -79,7 +79,12 @@ pub fn Problem.refilled(self, assays: [Assay], point: [F64], flow: F64) -> List<
   var known = @allowed.starting_at(point), equations = List<Equation>()
   for at, assay in assays {
     excess = unknowns.excess(assay.part, assay.whole, assay.share)
-    equations.push(Equation { terms: assay.whole, value: flow * (1.0 + scatter(at)), deviation: flow })
+    equations.push(Equation {
+      terms: assay.whole,
+      value: flow * (1.0 + scatter(at)),
+      deviation: flow,
+    })
+
     equations.push(Equation { terms: excess, value: 0.0, deviation: flow / 10.0 })
   }
 
