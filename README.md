@@ -50,7 +50,7 @@ Below, "the last digit" is the last one shown, so with Whole tons on, a flow's i
 | Grades and headlines agree with the flows. | A row's grade, the recovery, the mass yield, the feed and product grades, Water taken in and each outlet's share are what the flows in the table give, but for one in the last digit of each figure. That's only where none of those flows is blank. | That a headline is there when it can be known. One that rests on blank flows gets only a looser check. |
 | No machines are called short that aren't. | If machines are called short, no way of filling their blank flows with zero or more balances the figures shown with Whole tons off. That allows nothing for scatter, so a sound plant can be called short. | The note's words, and that each machine named has a part in the gap. Notes of a bad blend, or of a wet flow that's too small, have no such proof. |
 | A balance that's impossible is reported, within the limits below. | Once the search for a suspect ends, the verdict is a warning if any flow or Water taken in shows below zero, or if a grade, a Solids %, another headline or an outlet's share shows outside 0% to 100%. So it is if the page finds short machines, a bad blend or a wet flow that's too small. The warning may name a suspect, and not say "impossible". | Finding every shortfall, which is compared with trying every group of machines in 1,500 made-up plants, and 700 with water. Finding a bad blend or a wet flow that's too small, and that none is found where figures within two deviations would balance, in thousands of made-up plants with scatter. That a note gives the cause. |
-| The suspect is the likeliest faulty reading. | The search has no result until it has dropped each reading in turn, from the plant that's shown. The list puts first the reading whose absence most lowers the misfit, which is the sum of the squared adjustments, in deviations. A suspect leaves a balance. If some reading explains the disagreement, no suspect leaves a plant that's judged impossible, and every meter at 0 that explains it is a suspect, if there's any. Every other suspect lowers the misfit to within 2 of the best that's in the running. If there's a suspect, so is every reading within 2 of that, unless the plant would be impossible without it. | The misfit without each reading, whether the others then agree, most of judging whether their plant is possible, which readings are meters at 0, when to accuse at all, and edits that are made during the search. The verdict's words, which name only five suspects if there are over six. |
+| The suspect is the likeliest faulty reading. | The search has no result until it has dropped each reading in turn, from the plant that's shown. The list puts first the reading whose absence most lowers the misfit, which is the sum of the squared adjustments, in deviations. A suspect leaves a balance. If some reading explains the disagreement, no suspect leaves a plant that's judged impossible, and every meter at 0 that explains it is among the suspects, whenever any are named. Every other suspect lowers the misfit to within 2 of the best that's in the running. If there's a suspect, so is every reading within 2 of that, unless the plant would be impossible without it. | The misfit without each reading, whether the others then agree, most of judging whether their plant is possible, which readings are meters at 0, when to accuse at all, and edits that are made during the search. The verdict's words, which name only five suspects if there are over six. |
 | Whole tons changes only how flows are shown. | With it off, the figures are the balance's own. With it on, the grades and Solids % are the same, the same flows are blank, and the headlines still agree with the flows. Each stream's flow is less than one unit from its usual figure, and none shows below zero without a warning. A machine's total is the sum of those flows, and can be further off. | That flows do become whole unless an exact one prevents it, in thousands of made-up plants, and the reason that's given if not. The ± figures, adjustments and gaps. That the verdict, the suspects and the headlines don't follow the switch, and that the browser keeps the choice. |
 
 The first two rules are proved all the way from the typed cells to the table's text, with Whole tons on or
@@ -90,6 +90,7 @@ are the flowsheet's shapes.
   grade, even if both read 25%.
 - **Readings that are equal by chance give what they'd give a last digit apart.** If they leave no flow
   for a line that isn't shut, it shows 0 with its usual ±, or a blank, and its assays are still compared.
+  A grade that wasn't read may be blank there.
 - **One sample for two belts leaves their split blank,** and the rest is balanced as if they had no
   assay. Their grades stay as they were read, and are a bad blend if they're too far from the ore that
   the belts share.
@@ -200,7 +201,7 @@ are the flowsheet's shapes.
 - **A damaged list of replaced sheets gets no notice.**
 - **A sheet holds 100 streams, and the search is sometimes slow.** Trying every reading took about 0.2 s
   for 30 streams and 14 s for 100, or about a minute if some split is barely determined. A wet sheet takes
-  about four times as long. The page can be used meanwhile.
+  about four times as long, and one where several pairs of belts share an assay about six. The page can be used meanwhile.
 - **Cells with many digits widen their columns.** With six decimals throughout, a table may scroll sideways.
 
 ## The code
