@@ -1,5 +1,5 @@
 import test_tabs { BrowserTab, css, open_blank_tab, open_tab }
-import ./page_helpers { cell, column_texts, enter, notes, open_sheet, verdict }
+import ./page_helpers { cell, column_texts, enter, headlines, notes, open_sheet, verdict }
 
 with test_tabs
 
@@ -66,7 +66,7 @@ test "an exported file comes back as the same sheet" {
   tab = open_tab("/")
   tab.type("Name of this balance", "Friday")
   tab.click("Set it aside")
-  before = (column_texts(tab, :balanced_flow), notes(tab), tab.texts(css(".headlines dd")))
+  before = (column_texts(tab, :balanced_flow), notes(tab), headlines(tab))
   tab.click("Export")
   file = tab.downloads()[0]
   expect file.name == "Friday.csv"
@@ -78,7 +78,7 @@ test "an exported file comes back as the same sheet" {
   tab.drop_files("Cells", [file.name])
   expect tab.is_visible("Found 14 streams.")
   tab.click("Use this table")
-  expect (column_texts(tab, :balanced_flow), notes(tab), tab.texts(css(".headlines dd"))) == before
+  expect (column_texts(tab, :balanced_flow), notes(tab), headlines(tab)) == before
   expect tab.value("Name of this balance") == "Friday"
 }
 

@@ -1,10 +1,10 @@
 // Sheets at the edge of a rule or a limit, from the import to what the page shows.
 import test_tabs { BrowserTab, css }
-import ./page_helpers { column_texts, enter, notes, open_rows, open_table, verdict, wet_texts }
+import ./page_helpers {
+  column_texts, distances, enter, notes, open_rows, open_table, verdict, wet_texts,
+}
 
 with test_tabs
-
-fn distances(tab: BrowserTab) -> List<Text> { tab.texts(css(".readings td:nth-child(4)")) }
 
 test "of seven suspects, five are named and the rest are counted" {
   outlets = ["A", "B", "C", "D", "E", "F"].map(name => "{name},Box,Stock,100,2")

@@ -1,10 +1,8 @@
 // Sheets with equal readings whose answers the engineer worked out, as the page shows them.
 import test_tabs { BrowserTab, css }
-import ./page_helpers { column_texts, notes, open_rows, verdict }
+import ./page_helpers { column_texts, headlines, notes, open_rows, verdict }
 
 with test_tabs
-
-fn headlines(tab: BrowserTab) -> List<Text> { tab.texts(css(".headlines dd")) }
 
 fn two_belts(grade: Str) -> Text {
   """

@@ -49,6 +49,8 @@ pub fn open_table(table: Str) -> BrowserTab {
 pub const every_heading =
   "Stream,From,To,Flow t/h,Flow ±,P2O5 %,P2O5 ±,Product,Basis,Solids %,Solids ±,Ore density"
 
+pub fn import_rows(tab: BrowserTab, rows: Str) { import_table(tab, "{every_heading}\n{rows}") }
+
 pub fn open_rows(rows: Str) -> BrowserTab { open_table("{every_heading}\n{rows}") }
 
 // The first stream is row 1.
@@ -84,6 +86,12 @@ pub fn enter_wet(tab: BrowserTab, row: Int, column: WetColumn, text: Str) {
 pub fn verdict(tab: BrowserTab) -> List<Text> { tab.texts(css(".verdict :is(h2, p)")) }
 
 pub fn notes(tab: BrowserTab) -> List<Text> { tab.texts(css(".verdict li")) }
+
+// The Distance column of the list of readings.
+pub fn distances(tab: BrowserTab) -> List<Text> { tab.texts(css(".readings td:nth-child(4)")) }
+
+// Each headline's figure, and after it its ± or the reason why it's blank. The recovery is first.
+pub fn headlines(tab: BrowserTab) -> List<Text> { tab.texts(css(".headlines dd")) }
 
 pub fn recovery(tab: BrowserTab) -> Text { tab.texts(css(".headlines .value"))[0] }
 

@@ -1,10 +1,8 @@
 // Sheets with one faulty meter whose suspects the engineer worked out, as the page shows them.
 import test_tabs { BrowserTab, css }
-import ./page_helpers { column_texts, open_rows, verdict }
+import ./page_helpers { column_texts, distances, headlines, open_rows, verdict }
 
 with test_tabs
-
-fn recovery(tab: BrowserTab) -> List<Text> { tab.texts(css(".headlines dd"))[..2].list() }
 
 test "a dead meter is named beside the sound one that it contradicts" {
   tab = open_rows("""
@@ -16,7 +14,7 @@ test "a dead meter is named beside the sound one that it contradicts" {
   expect verdict(tab)[0] == "One of 2 readings is suspect"
   expect verdict(tab)[1].starts_with("Cake flow and Feed flow would each explain")
   tab.click("Set aside Feed flow")
-  expect verdict(tab)[0] == "The readings agree" and recovery(tab) == ["81.2%", "± 1.3"]
+  expect verdict(tab)[0] == "The readings agree" and headlines(tab)[..2] == ["81.2%", "± 1.3"]
   expect column_texts(tab, :balanced_flow)[0].ends_with(" 988.7 ±29.7")
 }
 
@@ -34,7 +32,7 @@ test "a slipped zero is named, and not the meter that would have to run backward
   ]
 
   tab.click("Set it aside")
-  expect verdict(tab)[0] == "The readings agree" and recovery(tab) == ["80.4%", "± 0.3"]
+  expect verdict(tab)[0] == "The readings agree" and headlines(tab)[..2] == ["80.4%", "± 0.3"]
 }
 
 test "a suspect isn't let off for water below zero that scatter may explain" {
@@ -45,5 +43,5 @@ test "a suspect isn't let off for water below zero that scatter may explain" {
     """)
   expect verdict(tab)[0] == "One of 2 readings is suspect"
   expect verdict(tab)[1].starts_with("Wash flow and Pulp flow would each explain")
-  expect tab.texts(css(".readings td:nth-child(4)")) == ["6.4 σ", "6.4 σ", "6.4 σ", "6.4 σ"]
+  expect distances(tab) == ["6.4 σ", "6.4 σ", "6.4 σ", "6.4 σ"]
 }

@@ -1,15 +1,10 @@
 // Wet plants whose answers the engineer worked out, from the import to what the page shows.
 import test_tabs { BrowserTab, css }
-import ./page_helpers { column_texts, enter, notes, verdict, wet_texts }
+import ./page_helpers {
+  column_texts, enter, every_heading, headlines, notes, open_rows, verdict, wet_texts,
+}
 
 with test_tabs
-
-const top =
-  "Stream,From,To,Flow t/h,Flow ±,P2O5 %,P2O5 ±,Product,Basis,Solids %,Solids ±,Ore density"
-
-fn open(rows: Str) -> BrowserTab { page_helpers.open_table("{top}\n{rows}") }
-
-fn headlines(tab: BrowserTab) -> List<Text> { tab.texts(css(".headlines dd")) }
 
 // The figures alone in a column of one of the two tables, with a blank where there's none.
 fn figures(cells: [Text]) -> List<Text> {
@@ -27,7 +22,7 @@ const washer = """
 
 test "belts that weigh wet ore give the dry recovery" {
   set_time_limit(120s)
-  tab = open(washer)
+  tab = open_rows(washer)
   expect verdict(tab)[0] == "The readings agree" and notes(tab) == []
   expect headlines(tab)[..2] == ["80.8%", "± 0.7"] and page_helpers.mass_yield(tab) == "62.6%"
   expect headlines(tab).size == 8
@@ -56,7 +51,7 @@ fn machine(tab: BrowserTab, name: Str) -> List<Text> {
 
 test "a water circuit balances with its ore" {
   set_time_limit(120s)
-  tab = open(circuit)
+  tab = open_rows(circuit)
   expect verdict(tab)[0] == "The readings agree" and notes(tab) == []
   expect headlines(tab)[..2] == ["81.3%", "± 0.6"]
     and headlines(tab)[8..] == ["1.38", "± 0.02 m³/t"]
@@ -79,7 +74,7 @@ fn both_tables(tab: BrowserTab) -> List<Text> {
 
 test "a drifting density gauge is named, and stays set aside after a reload or an export" {
   set_time_limit(120s)
-  tab = open(circuit.replace("28.5", "35"))
+  tab = open_rows(circuit.replace("28.5", "35"))
   expect verdict(tab)[0] == "Pulp solids is suspect"
   expect verdict(tab)[1].starts_with("It reads 35%, where the other readings say 28.64 ± 0.26%.")
   expect tab.texts(css(".water mark")) == ["35"]
@@ -101,7 +96,7 @@ test "a drifting density gauge is named, and stays set aside after a reload or a
 
 test "a pond can return water, and a grade on a water line is left out" {
   set_time_limit(120s)
-  tab = open(circuit.replace("870", "570") + "\nReturn,Pond,Tank,300,2%,,,,water")
+  tab = open_rows(circuit.replace("870", "570") + "\nReturn,Pond,Tank,300,2%,,,,water")
   expect verdict(tab)[0] == "The readings agree" and machine(tab, "Pond") == []
   expect figures(column_texts(tab, :balanced_flow))[5] == "370.6" and headlines(tab)[8] == "1.38"
 
@@ -114,7 +109,7 @@ test "a pond can return water, and a grade on a water line is left out" {
 
 test "exact wet readings stay put, or conflict" {
   set_time_limit(120s)
-  tab = open("""
+  tab = open_rows("""
     Feed,Mine,Scrubber,1000,exact,,,,wet,90,exact
     Wash,Dam,Scrubber,500,exact,,,,water
     Pulp,Scrubber,Stock,1500,exact,,,yes,wet
@@ -139,7 +134,7 @@ test "exact wet readings stay put, or conflict" {
 
 test "wash water that would have to run backward is impossible" {
   set_time_limit(120s)
-  tab = open("""
+  tab = open_rows("""
     Feed,Mine,Scrubber,1000,1%,,,,wet,90
     Wash,Dam,Scrubber,,,,,,water
     Pulp,Scrubber,Stock,,,,,yes,,97
@@ -151,7 +146,7 @@ test "wash water that would have to run backward is impossible" {
 
 test "a wet flow with no Solids % has no solids, until the others give them" {
   set_time_limit(120s)
-  tab = open("""
+  tab = open_rows("""
     Feed,Mine,Washer,1090,1%,,,,wet
     Cake,Washer,Stock,630,1%,,,yes
     Slimes,Washer,Pond
@@ -176,9 +171,9 @@ test "a table with a bad wet cell, or with wet cells and read by order, is refus
   set_time_limit(120s)
   tab = page_helpers.open_sheet(["A | | M | 300"])
   for (table, reason) in [
-    ("{top}\n{washer.replace("wet", "humid")}", "Line 2 has “humid” under Basis"),
-    ("{top}\n{washer.replace("92,0.5", "92,0.5,1")}", "Line 2 has “1” under Ore density"),
-    ("{top.replace("Stream", "Flux")}\n{washer}", "has no column for “Basis”"),
+    ("{every_heading}\n{washer.replace("wet", "humid")}", "Line 2 has “humid” under Basis"),
+    ("{every_heading}\n{washer.replace("92,0.5", "92,0.5,1")}", "Line 2 has “1” under Ore density"),
+    ("{every_heading.replace("Stream", "Flux")}\n{washer}", "has no column for “Basis”"),
   ] {
     tab.click("Import")
     tab.type("Cells", table)
@@ -190,7 +185,7 @@ test "a table with a bad wet cell, or with wet cells and read by order, is refus
 
 test "nothing scrolls sideways at 1440 pixels, or is cut off in print" {
   set_time_limit(120s)
-  tab = open(circuit.replace("2850", "3850").replace("Sand,", "Concentrate,"))
+  tab = open_rows(circuit.replace("2850", "3850").replace("Sand,", "Concentrate,"))
   is_printing = each(false, true)
 
   // That's an A4 page within its margins.

@@ -1,13 +1,8 @@
 // The engineer's cases for Whole tons, from the import to what the page shows and exports.
 import test_tabs { BrowserTab, css, open_tab }
-import ./page_helpers { column_texts, notes, verdict, wet_texts }
+import ./page_helpers { column_texts, headlines, import_rows, notes, verdict, wet_texts }
 
 with test_tabs
-
-const top =
-  "Stream,From,To,Flow t/h,Flow ±,P2O5 %,P2O5 ±,Product,Basis,Solids %,Solids ±,Ore density"
-
-fn import_rows(tab: BrowserTab, rows: Str) { page_helpers.import_table(tab, "{top}\n{rows}") }
 
 fn open_whole(rows: Str) -> BrowserTab {
   tab = open_tab("/")
@@ -16,8 +11,6 @@ fn open_whole(rows: Str) -> BrowserTab {
   import_rows(tab, rows)
   tab
 }
-
-fn headlines(tab: BrowserTab) -> List<Text> { tab.texts(css(".headlines dd")) }
 
 fn feed(tab: BrowserTab) -> Text { column_texts(tab, :balanced_flow)[0] }
 

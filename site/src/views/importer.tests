@@ -1,6 +1,6 @@
 import test_tabs { BrowserTab, css }
 import ../page_helpers {
-  Column, column_texts, every_heading, import_table, open_sheet, open_table, verdict,
+  Column, column_texts, import_rows, headlines, import_table, open_sheet, open_table, verdict,
 }
 
 with test_tabs
@@ -113,8 +113,8 @@ test "wet readings are refused without Export's headings, and are never taken fo
   tab.click("Cancel")
   expect column_texts(tab, :name) == ["A"]
 
-  import_table(tab, "{every_heading}\n{wet_rows}")
-  expect tab.texts(css(".headlines dd"))[..2] == ["80.8%", "± 0.7"]
+  import_rows(tab, wet_rows)
+  expect headlines(tab)[..2] == ["80.8%", "± 0.7"]
 }
 
 test "a table with semicolons isn't cut at its decimal commas" {
@@ -125,7 +125,7 @@ test "a table with semicolons isn't cut at its decimal commas" {
     """)
   expect column_texts(tab, :name) == ["Feed", "Sand", "Slimes"]
   expect column_texts(tab, :balanced_flow)[0].ends_with(" 1005.3 ±7.9")
-  expect tab.texts(css(".headlines dd"))[..2] == ["80.9%", "± 0.8"]
+  expect headlines(tab)[..2] == ["80.9%", "± 0.8"]
 
   import_table(tab, """
     Feed;Mine;Washer;1007,5;1%;24,1;0,3

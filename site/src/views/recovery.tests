@@ -1,5 +1,5 @@
 import test_tabs { BrowserTab, css }
-import ../page_helpers { enter, open_sheet }
+import ../page_helpers { enter, headlines, open_sheet }
 
 with test_tabs
 
@@ -12,8 +12,6 @@ fn open_washer() -> BrowserTab {
     "Slimes | Washer | Pond",
   ])
 }
-
-fn headlines(tab: BrowserTab) -> List<Text> { tab.texts(css(".headlines dd")) }
 
 test "recovery follows the outlets that are ticked" {
   tab = open_washer()
