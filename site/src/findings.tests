@@ -351,7 +351,7 @@ test "a stream whose own readings can't be met is named" {
     ("exact", "A flow and A solids leave 100 t/h of solids unaccounted for. Correct one"),
     ("1", "The readings come nearest with endless flows in A. Measure one"),
   ] {
-    sheet = helpers.sheet_of(["A | | M | 100 | exact |||| 0 | {uncertainty}"[..], "B | M |"])
+    sheet = helpers.sheet_of(["A | | M | 100 | exact |||| 0 | {uncertainty}", "B | M |"])
     plant = Plant.of(sheet)
     expect headline(sheet, plant, Outcome.of(plant), none)?.detail.starts_with(detail) == true
   }

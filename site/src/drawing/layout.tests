@@ -11,7 +11,7 @@ test "places run from left to right, and only a recycle runs back" {
 
 test "a closed loop with no source can be drawn, and so can nothing" {
   expect Layout.of(plant_of(["a | A | B", "b | B | A"]), [5.0, 5.0]).columns == 3
-  expect Layout.of(plant_of([]), []).bars.is_empty()
+  expect Layout.of(plant_of<Str>([]), []).bars.is_empty()
 }
 
 fn is_on(bar: Bar, spot: Spot, width: F64) -> Bool {

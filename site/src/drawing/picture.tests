@@ -34,7 +34,7 @@ test "any routes of ore and water can be drawn" (routes: List<(u8, u8, Bool)>) {
     "| P{from % 5} | P{to % 5} ||||| {if is_water { "water" } else { "" }}"
   })
 
-  plant = plant_of(lines.map(line => line[..]))
+  plant = plant_of(lines)
   drawn = Picture.of(plant, none, none)
   expect plant.links.all(link => drawn.posts[link.from].x != drawn.posts[link.to].x)
 }

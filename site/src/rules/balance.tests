@@ -95,7 +95,7 @@ test "any readings at all have some outcome" (rows: List<Row>) {
     "| {end_name(row.from)} | {end_name(row.to)} | {cells(row.flow, 1_000_000_000)} | {cells(row.grade, 100)}"
   })
 
-  _ = Outcome.of(plant_of(lines.map(line => line[..])))
+  _ = Outcome.of(plant_of(lines))
 }
 
 test "a full sheet balances" {

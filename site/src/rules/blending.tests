@@ -6,17 +6,17 @@ import ./plant { Plant }
 import ./rows { Balanced, Row }
 import ./sheet { Sheet, Typed }
 
-fn groups_of(lines: [Str]) -> List<Text> {
+fn groups_of<S: Shown>(lines: [S]) -> List<Text> {
   balance = balance_of(lines)
   balance.bad_blends.map(group => group.map(at => balance.ledger.places[at].name).join(" "))
 }
 
-const outlets: List<Str> = ["| M | | | | 30 | 0.5", "| M | | | | 10 | 0.5", "| M | | | | 5 | 0.5"]
+const outlets: List<Text> = ["| M | | | | 30 | 0.5", "| M | | | | 10 | 0.5", "| M | | | | 5 | 0.5"]
 
 test "a feed and its richest outlet, or its leanest, may each be two deviations off" {
   for (grade, is_bad) in [("32", false), ("32.1", true), ("3", false), ("2.9", true)] {
     feed = "| | M | 1000 | 1 | {grade}"
-    expect groups_of([feed[..]] + outlets).is_empty() != is_bad
+    expect groups_of([feed] + outlets).is_empty() != is_bad
   }
 }
 
@@ -50,7 +50,7 @@ test "a meter at 0 may hide a trickle unless it's held, but never runs backward"
   ] {
     for flow in ["", "10"] {
       lines: List<Text> = ["| | M | {flow} | 0 | 34", "{stream} | 40 | 0"]
-      expect groups_of(lines.map(line => line[..]) + outlets).is_empty() != is_bad
+      expect groups_of(lines + outlets).is_empty() != is_bad
     }
   }
 }
@@ -138,7 +138,7 @@ test "a splitter of any size is bad just if two deviations can't put its feed am
 
     (low, high) = spans[0]
     is_bad = spans[1..].all(span => span.1 < low) or spans[1..].all(span => span.0 > high)
-    expect groups_of(lines.map(line => line[..])).is_empty() != is_bad
+    expect groups_of(lines).is_empty() != is_bad
     if is_bad { bad += 1 }
   }
 
@@ -172,7 +172,7 @@ test "a washer is bad just if two deviations can't put what's left over among it
 
     blanks: List<Text> = [8, 10, 12].map(grade => "| M | | | | {grade} | 0.5")
     lines = blanks + ["| | M | {feed}", "| M | | {sand}"]
-    groups = groups_of(lines.map(line => line[..]))
+    groups = groups_of(lines)
 
     // The blanks carry from 7% to 13%, and the last digits are worth under a tenth of a point.
     if left_over.any(grade => grade >= 7.0) and left_over.any(grade => grade <= 13.0) {

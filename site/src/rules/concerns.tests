@@ -1,6 +1,6 @@
 import ./helpers { balance_of }
 
-fn concerns_of(lines: [Str]) -> List<Concern> { find(balance_of(lines)) }
+fn concerns_of<S: Shown>(lines: [S]) -> List<Concern> { find(balance_of(lines)) }
 
 test "a sound plant raises no concern, whatever its blanks" {
   expect concerns_of(["a | | M | 100 | 1 | 20", "b | M | | 60 | 1 | 30", "c | M |", "d | M |"])
@@ -20,14 +20,14 @@ test "scatter may explain a flow that's below zero by up to two deviations, as t
     ("100.1 | exact", false),
   ] {
     lines = ["a | | M | 1000 | exact", "b | M | | {outlet}", "c | M |", "d | M | | 900 | exact"]
-    expect concerns_of(lines.map(line => line[..])) == [Concern.runs_backward(3, may_be_scatter)]
+    expect concerns_of(lines) == [Concern.runs_backward(3, may_be_scatter)]
   }
 }
 
 test "a deduced grade can be too low or too high" {
   for grade in ["30", "1"] {
     lines = ["a | | M | 100 | 1 | 20", "b | M | | 90 | 1 | {grade}", "c | M |"]
-    expect concerns_of(lines.map(line => line[..])) == [Concern.impossible_grade(3)]
+    expect concerns_of(lines) == [Concern.impossible_grade(3)]
   }
 }
 
@@ -65,7 +65,7 @@ test "a water line that's negative runs backward, and any other stream has negat
   expect concerns_of([feed, "b | | M ||||| water", "c | M | |||||| 97 | exact"])
     == [Concern.runs_backward(2, false)]
   for (drain, may_be_scatter) in [("102", true), ("103", false)] {
-    expect concerns_of([feed, "b | M | | {drain} | 1 ||| water"[..], "c | M |"])
+    expect concerns_of([feed, "b | M | | {drain} | 1 ||| water", "c | M |"])
       == [Concern.negative_water(3, may_be_scatter)]
   }
 }

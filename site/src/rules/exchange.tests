@@ -338,8 +338,7 @@ test "a table is split at its own separator, whatever its decimals, headings and
     drawn = ragged_rows(edit rng, other).map(row => row.map(cell => cell.replace(".", mark)))
     top = heading_rows[seed % 5].replace(",", separator)
     lines = drawn.map(row => row[..min(7, row.size)].join("|"))
-    expect read(top + drawn.map(row => row.join(separator)).join("\n"), "")
-      == sheet_of(lines.map(line => line[..]))
+    expect read(top + drawn.map(row => row.join(separator)).join("\n"), "") == sheet_of(lines)
   }
 }
 

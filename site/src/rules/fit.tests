@@ -69,7 +69,7 @@ test "a stream whose flow comes out as nothing has no grade, and upsets nothing 
   expect grades_of(lines)[2] == "?"
 }
 
-test "a plant with no streams fits perfectly" { expect Fit.of(plant_of([])).misfit == 0.0 }
+test "a plant with no streams fits perfectly" { expect Fit.of(plant_of<Str>([])).misfit == 0.0 }
 
 test "assays that disagree wildly aren't explained away by saying that nothing flows" {
   deviation = each("0.5", "0.05", "0.001")

@@ -3,11 +3,12 @@ import ./plant { Plant }
 import ./sheet { Sheet, Typed }
 
 // Reads lines of "name | from | to | flow | ± | grade | ± | basis | solids % | ± | density", whose
-// last cells may be left off. A name that ends in * is a product.
-pub fn sheet_of(lines: [Str]) -> Sheet {
+// last cells may be left off. A name that ends in * is a product. The lines may be literals, or
+// text that a test has built.
+pub fn sheet_of<S: Shown>(lines: [S]) -> Sheet {
   var sheet = Sheet()
   for line in lines {
-    var cells: List<Text> = line.split('|').list().map(cell => "{cell.trim()}")
+    var cells: List<Text> = "{line}".split('|').list().map(cell => "{cell.trim()}")
     cells.grow_by(11 - cells.size, "")
     typed = Typed {
       name: cells[0].replace("*", ""),
@@ -29,9 +30,9 @@ pub fn sheet_of(lines: [Str]) -> Sheet {
   sheet
 }
 
-pub fn plant_of(lines: [Str]) -> Plant { Plant.of(sheet_of(lines)) }
+pub fn plant_of<S: Shown>(lines: [S]) -> Plant { Plant.of(sheet_of(lines)) }
 
-pub fn balance_of(lines: [Str]) -> Balance {
+pub fn balance_of<S: Shown>(lines: [S]) -> Balance {
   :balanced(balance) = Outcome.of(plant_of(lines)) else panic("these lines should balance")
   balance
 }

@@ -54,7 +54,7 @@ fn propose_wet(
   solids_percent: Int = 2500,
   wash_solids: Int = 0,
 ) -> Ledger? {
-  plant = plant_of(["a | | M", "b | | M ||||| water", "c | M | | {pulp_cells}"[..]])
+  plant = plant_of(["a | | M", "b | | M ||||| water", "c | M | | {pulp_cells}"])
   solids = [1000 - wash_solids, wash_solids, 1000]
   lines = List.filled_by(3, at => Line {
     link: plant.links[at],
@@ -102,7 +102,7 @@ test "only an exact meter's value may have decimals beside whole tons, and it st
     ("400.5 | exact ||| m3 ||| 2.5", 364, false),
     ("400.5 | 1% ||| wet", 300, false),
   ] {
-    plant = plant_of(["a | Mine | Stock | {cells}"[..]])
+    plant = plant_of(["a | Mine | Stock | {cells}"])
     line = Line {
       link: plant.links[0],
       solids: Tons(100, some(0.0)),

@@ -8,7 +8,7 @@ fn trials_and_verdict(plant: Plant) -> (List<Trial>, Verdict) {
   (trials, judge(whole, trials))
 }
 
-fn verdict_on(lines: [Str]) -> Text {
+fn verdict_on<S: Shown>(lines: [S]) -> Text {
   match trials_and_verdict(plant_of(lines)).1 {
     :unchecked => "unchecked"
     :agree => "agree"
@@ -26,17 +26,14 @@ fn chain(flows: [Int]) -> List<Text> {
   List.filled_by(flows.size, i => "| M{i} | M{i + 1} | {flows[i]} | 2")
 }
 
-fn verdict_on_chain(flows: [Int]) -> Text {
-  lines = chain(flows)
-  verdict_on(lines.map(line => line[..]))
-}
+fn verdict_on_chain(flows: [Int]) -> Text { verdict_on(chain(flows)) }
 
 test "the odd one out is accused, and the others say what it should read" {
   expect verdict_on_chain([300, 302, 320, 301]) == "flow 3 = 301.0"
 
   // It's 19 from their mean, and the deviation of that difference is √(4 + 4/3).
   lines = chain([300, 302, 320, 301])
-  worst = ranked(trials_and_verdict(plant_of(lines.map(line => line[..]))).0)[0]
+  worst = ranked(trials_and_verdict(plant_of(lines)).0)[0]
   expect worst.distance().is_near(8.227, 0.001) and worst.do_others_agree
 }
 
@@ -113,9 +110,9 @@ test "true flows are called unchecked just if no fault in one would show, and ot
       "| {made_up.name_of(stream.from)} | {made_up.name_of(stream.to)} | {reading}"
     })
 
-    plant = plant_of(lines.map(line => line[..]))
+    plant = plant_of(lines)
     would_show = List.filled_by(lines.size, at => shows_a_fault(plant, at)).has(true)
-    expect verdict_on(lines.map(line => line[..])) == if would_show { "agree" } else { "unchecked" }
+    expect verdict_on(lines) == if would_show { "agree" } else { "unchecked" }
   }
 }
 
@@ -133,7 +130,7 @@ test "what the others say of a flow is in its meter's unit" {
   // 500 t/h of solids at 25% are 2000 wet, and take up 1700 m³/h.
   for (basis, implied) in [("dry", "500.0"), ("wet", "2000.0"), ("m3", "1700.0")] {
     odd = "| N | | 3000 | 1 ||| {basis} | 25 | exact | 2.5"
-    plant = plant_of(["| | M | 500 | 1", "| M | N | 500 | 1", odd[..]])
+    plant = plant_of(["| | M | 500 | 1", "| M | N | 500 | 1", odd])
     expect describe(
       ranked(trials_and_verdict(plant).0).first_where(it => it.instrument.quantity == :flow)
         else panic("there's one")
