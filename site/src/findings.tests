@@ -36,7 +36,7 @@ fn Report.named_short(self, material: Material) -> List<List<Size>> {
 fn careless_sheet(seed: u64) -> Sheet {
   var rng = random.new(seed), sheet = Sheet()
   for stream in made_up.true_plant(seed, max_machines: 7) {
-    var typed = Typed { from: made_up.name_of(stream.from), to: made_up.name_of(stream.to) }
+    var typed = stream.ends()
     if rng.below(3) == 0 {
       (typed.flow, typed.flow_uncertainty) = ("{100 * (1 + rng.below(4))}", "exact")
       typed.grade = "{10 * (1 + rng.below(3))}"
@@ -116,10 +116,9 @@ test "a shortfall in the last digit is found along a full sheet, and every machi
 fn sheet_with_dry_blanks(seed: u64) -> Sheet {
   var sheet = Sheet(), machines = Set<Text>()
   for stream in made_up.true_plant(seed) {
-    (from, to) = (made_up.name_of(stream.from), made_up.name_of(stream.to))
-    flow = "{stream.solids}"
-    sheet.add(Typed { from, to, flow, grade: stream.grade().to_fixed(6) }, is_product: true)
-    if stream.to is not none { machines.add(to) }
+    typed = Typed { ..stream.ends(), flow: "{stream.solids}", grade: stream.grade().to_fixed(6) }
+    sheet.add(typed, is_product: true)
+    if stream.to is not none { machines.add(typed.to) }
   }
 
   for machine in machines {
@@ -145,7 +144,7 @@ test "a fit that stops just short of the tenth digit isn't taken for a shortfall
   seed = u64(each(4053, 4173, 4319))
   var rng = random.new(seed), sheet = Sheet(), drained = Set<Text>()
   for stream in made_up.true_plant(seed) {
-    var typed = Typed { from: made_up.name_of(stream.from), to: made_up.name_of(stream.to) }
+    var typed = stream.ends()
     if rng.below(4) > 0 { typed.flow = (F64(stream.solids) * 1000.001).to_fixed(3) }
     if rng.below(4) > 0 { typed.grade = "24.37" }
     if stream.to is not none and rng.below(2) == 0 { drained.add(typed.to) }
@@ -257,7 +256,7 @@ test "however its streams are joined, a sheet with nothing exact has no note tha
 fn sheet_read_at_its_ends(streams: [TrueStream], is_metered: Bool, feed_grade: F64?) -> Sheet {
   var sheet = Sheet()
   for stream in streams {
-    var typed = Typed { from: made_up.name_of(stream.from), to: made_up.name_of(stream.to) }
+    var typed = stream.ends()
     if stream.to is none { typed.grade = stream.grade().to_fixed(4) }
     if stream.from is none {
       typed.grade = (feed_grade else stream.grade()).to_fixed(4)

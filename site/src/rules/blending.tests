@@ -70,7 +70,7 @@ fn scattered(edit rng: random.Rng, truth: F64, deviation: F64) -> (Text, Text) {
 fn scattered_sheet(streams: [TrueStream], seed: u64) -> Sheet {
   var rng = random.new(seed +% 1), sheet = Sheet()
   for stream in streams {
-    var typed = Typed { from: made_up.name_of(stream.from), to: made_up.name_of(stream.to) }
+    var typed = stream.ends()
     if rng.below(3) == 0 {
       deviation = F64(stream.solids) * [0.01, 0.05, 0.2][rng.below(3)]
       (typed.flow, typed.flow_uncertainty) = scattered(edit rng, F64(stream.solids), deviation)

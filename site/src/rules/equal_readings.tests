@@ -2,9 +2,9 @@
 import random
 import ./balance { Outcome }
 import ./fit { Fit }
-import ./fit_model { add_shut_line, are_alike }
 import ./helpers { plant_of }
 import ./made_up { TrueStream }
+import ./model_helpers { are_alike }
 import ./plant { Plant }
 import ./recovery { Recovery }
 import ./sheet { Sheet, Typed }
@@ -52,7 +52,7 @@ test "one sample for several unmetered belts changes no other figure, and gives 
     (surveyed, streams) = drawn_survey(u64(seed))
     [bare, sampled] = [false, true].map(is_sampled => {
       var sheet = with_belts(surveyed, streams, seed, is_sampled)
-      if seed % 4 < 2 and seed % 3 > 0 { add_shut_line(edit sheet, u64(seed)) }
+      if seed % 4 < 2 and seed % 3 > 0 { made_up.add_shut_line(edit sheet, u64(seed)) }
       Plant.of(sheet)
     }) else panic("there are two")
 
@@ -79,8 +79,7 @@ fn coarse_sheet(seed: u64) -> Sheet {
   var rng = random.new(seed +% 23), sheet = Sheet()
   for stream in made_up.true_plant(seed, max_machines: 4) {
     sheet.add(Typed {
-      from: made_up.name_of(stream.from),
-      to: made_up.name_of(stream.to),
+      ..stream.ends(),
       flow: ["", "", "", "", "1000", "1000", "500", "0"][rng.below(8)],
       flow_uncertainty: "20",
       grade: ["", "24", "24", "24.3", "23.5", "12"][rng.below(6)],

@@ -1,27 +1,9 @@
 // Checks the fit against made-up plants, by ways that share no code with it.
-import random
 import ./entry
-import ./fit { Estimate, Fit }
+import ./fit { Fit }
 import ./made_up { TrueStream }
+import ./model_helpers { are_alike, follows, is_right }
 import ./plant { Plant }
-import ./sheet { Sheet, Typed }
-
-const prime = 2_147_483_647
-
-// The rank of a matrix of whole numbers, by elimination modulo a prime, which never rounds.
-fn rank(take rows: List<List<Int>>) -> Int {
-  var found = 0
-  while rows.pop() is some(pivot) {
-    column = pivot.find_where(cell => cell % prime != 0) else continue
-    found += 1
-    for edit row in rows {
-      factor = row[column]
-      for i, cell in pivot { row[i] = (row[i] * pivot[column] - cell * factor) % prime }
-    }
-  }
-
-  found
-}
 
 // A row says how some figure changes with each stream's solids, and then with each one's phosphate.
 fn row(streams: [TrueStream], at: Int, solids: Int, phosphate: Int) -> List<Int> {
@@ -50,15 +32,6 @@ fn known_rows(streams: [TrueStream], plant: Plant) -> List<List<Int>> {
   }
 
   rows
-}
-
-pub fn follows(known: List<List<Int>>, figure: List<Int>) -> Bool {
-  rank(known + [figure]) == rank(known)
-}
-
-pub fn is_right(found: Estimate?, truth: F64, is_determined: Bool) -> Bool {
-  estimate = found else return not is_determined
-  is_determined and estimate.value.is_near(truth, 0.01 + estimate.deviation / 10.0)
 }
 
 test "perfect readings give the true figure wherever one follows, and a blank elsewhere" {
@@ -163,31 +136,13 @@ test "plants whose close grades once sent a flow to infinity" {
   check_noisy_plant(each(889, 1092, 1526, 1821, 1912, 2839, 3355, 3477, 3535, 4040, 4171, 4501))
 }
 
-// Adds a second line, with no meters but those at one end, which read 0. Most of its streams have
-// an assay, and those at its other end may join the first line's first machine.
-pub fn add_shut_line(edit sheet: Sheet, seed: u64) {
-  var rng = random.new(seed)
-  is_feed_shut = seed % 2 == 0
-  for stream in made_up.true_plant(seed +% 5000, max_machines: 3) {
-    is_shut = (if is_feed_shut { stream.from } else { stream.to }) is none
-    outside = if rng.below(2) == 0 { "M0" } else { "" }
-    sheet.add(Typed {
-      from: stream.from.map(machine => "Idle {machine}") else outside,
-      to: stream.to.map(machine => "Idle {machine}") else outside,
-      flow: if is_shut { "0" } else { "" },
-      flow_uncertainty: if rng.below(2) == 0 { "exact" } else { "" },
-      grade: if rng.below(4) > 0 { stream.grade().to_fixed(2) } else { "" },
-    })
-  }
-}
-
 test "a line that's shut at either end changes no figure of the line that runs" {
   set_time_limit(120s)
   for seed in 0..1000 {
     streams = made_up.true_plant(u64(seed))
     var sheet = made_up.survey(streams, u64(seed), percent: 1.0, error: 1.0)
     alone = Fit.of(Plant.of(sheet))
-    add_shut_line(edit sheet, u64(seed))
+    made_up.add_shut_line(edit sheet, u64(seed))
     beside = Fit.of(Plant.of(sheet))
     expect beside.misfit.is_near(alone.misfit, 1e-5)
     for at in 0..streams.size {
@@ -195,9 +150,4 @@ test "a line that's shut at either end changes no figure of the line that runs" 
       expect are_alike(beside.grade(at), alone.grade(at))
     }
   }
-}
-
-pub fn are_alike(found: Estimate?, expected: Estimate?) -> Bool {
-  (some(first), some(second)) = (found, expected) else return found is none and expected is none
-  first.value.is_near(second.value, 0.001 * (1.0 + second.deviation))
 }

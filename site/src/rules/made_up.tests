@@ -7,6 +7,9 @@ pub data TrueStream { from: Int?, to: Int?, solids: Int = 0, phosphate: Int = 0,
 
 pub fn TrueStream.grade(self) -> F64 { F64(@phosphate) / F64(@solids) }
 
+// Its row, with only From and To filled in.
+pub fn TrueStream.ends(self) -> Typed { Typed { from: name_of(@from), to: name_of(@to) } }
+
 // Each machine has a feed from earlier in the plant and a drain to later, and then a few streams
 // join any two places, which makes recycles.
 pub fn true_plant(seed: u64, max_machines: Int = 5) -> List<TrueStream> {
@@ -110,8 +113,7 @@ pub fn wet_survey(streams: [TrueStream], seed: u64, percent: F64, error: F64) ->
   var rng = random.new(seed +% 17), sheet = Sheet()
   for stream in streams {
     var typed = Typed {
-      from: name_of(stream.from),
-      to: name_of(stream.to),
+      ..stream.ends(),
       basis: if stream.solids == 0 { "water" } else { ["", "wet", "m3"][rng.below(3)] },
       density: ["", "2.5", "4"][rng.below(3)],
     }
@@ -150,7 +152,7 @@ fn read_off(edit rng: random.Rng, truth: F64, deviation: F64, error: F64) -> (Te
 pub fn survey(streams: [TrueStream], seed: u64, percent: F64, error: F64) -> Sheet {
   var rng = random.new(seed +% 1), sheet = Sheet()
   for stream in streams {
-    var typed = Typed { from: name_of(stream.from), to: name_of(stream.to) }
+    var typed = stream.ends()
     if rng.below(12) == 0 {
       (typed.flow, typed.flow_uncertainty) = ("{stream.solids}", "exact")
     } else if rng.below(5) < 3 {
@@ -173,6 +175,24 @@ pub fn survey(streams: [TrueStream], seed: u64, percent: F64, error: F64) -> She
   sheet
 }
 
+// Adds a second line, with no meters but those at one end, which read 0. Most of its streams have
+// an assay, and those at its other end may join the first line's first machine.
+pub fn add_shut_line(edit sheet: Sheet, seed: u64) {
+  var rng = random.new(seed)
+  is_feed_shut = seed % 2 == 0
+  for stream in true_plant(seed +% 5000, max_machines: 3) {
+    is_shut = (if is_feed_shut { stream.from } else { stream.to }) is none
+    outside = if rng.below(2) == 0 { "M0" } else { "" }
+    sheet.add(Typed {
+      from: stream.from.map(machine => "Idle {machine}") else outside,
+      to: stream.to.map(machine => "Idle {machine}") else outside,
+      flow: if is_shut { "0" } else { "" },
+      flow_uncertainty: if rng.below(2) == 0 { "exact" } else { "" },
+      grade: if rng.below(4) > 0 { stream.grade().to_fixed(2) } else { "" },
+    })
+  }
+}
+
 // A plant of any size from grams to a billion tons, with few readings or many. In some, meters are
 // dead or far out of scale, and uncertainties run from a millionth to thousands.
 pub fn wild_sheet(seed: u64) -> Sheet {
@@ -181,7 +201,7 @@ pub fn wild_sheet(seed: u64) -> Sheet {
   (meters, assays, wildness) = (rng.below(5), 1 + rng.below(4), rng.below(3))
   choices = if wildness == 0 { 4 } else { 7 }
   for stream in true_plant(seed, max_machines: 1 + rng.below(9)) {
-    var typed = Typed { from: name_of(stream.from), to: name_of(stream.to) }
+    var typed = stream.ends()
     if rng.below(4) < meters {
       var flow = F64(stream.solids) * size * (0.95 + 0.1 * rng.float())
       if wildness == 2 and rng.below(6) == 0 { flow *= [0.0, 1e-7, 1e-4, 100.0][rng.below(4)] }

@@ -1,7 +1,7 @@
 // Checks the fit against made-up plants with water, by ways that share no code with it.
 import ./fit { Fit }
-import ./fit_model { follows, is_right }
 import ./made_up { TrueStream }
+import ./model_helpers { follows, is_right }
 import ./plant { Plant }
 import ./sheet { Sheet, Typed }
 
