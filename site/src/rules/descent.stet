@@ -1,19 +1,16 @@
 // Gauss-Newton: fits the readings' tangents, steps toward that fit, and repeats until nothing
-// moves.
-import ./emptied
+// moves. This is one attempt from one start, and `solver` decides which attempts to make.
 import ./estimator { Estimator }
 import ./plant { Plant }
 import ./problem { Problem }
-import ./ties
 import ./unknowns { Assay, Unknowns }
 
 const max_steps = 200
 const max_halvings = 20
 
 // Both of these are in multiples of the largest flow that was read. A flow above `flood` is running
-// away to infinity, and the first guess is then moved by each of the distances in turn.
+// away to infinity.
 const flood = 1e4
-const retry_distances = [3.0, 10.0, 30.0, 100.0]
 
 // A flow this large takes part in a flood, if there is one.
 const swollen = 30.0
@@ -26,59 +23,38 @@ const spent = 1e-3
 // `flows`, or just beside them if they leave some assayed line empty.
 pub data Best { posed: Problem, flows: List<F64>, known: Estimator, misfit: F64 }
 
-// `gain` is how much the last step promised to lower the misfit.
-pub type Descent = settled(Best) | lost(point: List<F64>, gain: F64)
+// Where a descent gave up. If it's endless, no finite flows in that direction would fit better.
+pub data Runaway { point: List<F64>, is_endless: Bool }
+
+pub type Descent = settled(Best) | lost(Runaway)
 
 pub fn Descent.misfit(self) -> F64 {
   if self is :settled(best) { best.misfit } else { F64.infinity() }
 }
 
-// A flow that's read from two close grades passes through infinity as they swap order. So if some
-// flows run away, the answer may be on the far side, and this starts again from there. Equal grades
-// have no far side, and one flood can hide another, so ties are looked for either first or last.
-pub fn search(plant: Plant, posed: Problem) -> Descent {
-  flows = problem.typical_flows(plant)
-  var end = descend_from(plant, posed, refine(plant, posed, flows))
-  evident = match end {
-    :settled(best) => ties.dwarfing(best)
-    :lost(point, gain) => if gain < spent { ties.among(flooded(plant, posed, point)) } else { [] }
-  }
-
-  if ties.search(plant, posed, evident) is some(best) { return :settled(best) }
-  for distance in retry_distances {
-    :lost(point, _) = end else break
-    end = descend_from(plant, posed, away_from(point, flows, distance))
-  }
-
-  :lost(point, gain) = end else return end
-  if not evident.is_empty() { return end }
-  stuck = flooded(plant, posed, point)
-  var found = ties.among(stuck)
-  if found.is_empty() and gain < spent { found = ties.unmatched(stuck, point) }
-  :settled(ties.search(plant, posed, found) else return end)
-}
-
-fn descend_from(plant: Plant, posed: Problem, guess: [F64]) -> Descent {
-  end = descend(posed, posed.point_near(plant, guess))
-  :settled(best) = end else return end
-  emptied.rejudge(plant, best)
-}
-
-fn flooded(plant: Plant, posed: Problem, point: [F64]) -> List<Assay> {
+// The assays of the streams that take part in the flood.
+pub fn Runaway.flooded(self, plant: Plant, posed: Problem) -> List<Assay> {
   layout = Unknowns.of(plant)
-  posed.assays.filter(it => point[layout.index_of(it.link, :solids)].abs() > swollen)
+  posed.assays.filter(it => @point[layout.index_of(it.link, :solids)].abs() > swollen)
+}
+
+// Moves each of these flows against the way that it ran, the one that ran furthest by `distance`.
+pub fn Runaway.far_side(self, flows: [F64], distance: F64) -> List<F64> {
+  furthest = reach(@point)
+  List.filled_by(flows.size, at => flows[at] - distance * @point[at] / furthest)
 }
 
 pub fn is_flood(flow: F64) -> Bool { flow.is_nan() or flow.abs() > flood }
 
 // An assay's weight depends on its stream's flow, so a rough answer makes a better first guess.
-fn refine(plant: Plant, posed: Problem, flows: [F64]) -> List<F64> {
+pub fn first_guess(plant: Plant, posed: Problem) -> List<F64> {
+  flows = problem.typical_flows(plant)
   rough = posed.point_near(plant, flows)
   List.filled_by(flows.size, at => max(rough[at].abs(), flows[at] / 30.0).copysign(rough[at]))
 }
 
 pub fn descend(posed: Problem, take point: List<F64>) -> Descent {
-  var gain = 0.0
+  var gain = 0.0  // By how much the last step promised to lower the misfit.
   for _ in 0..max_steps {
     (tangents, misfit) = (posed.tangents_at(point), posed.misfit_at(point))
     var known = posed.allowed.starting_at(point)
@@ -95,7 +71,7 @@ pub fn descend(posed: Problem, take point: List<F64>) -> Descent {
     if point.any(is_flood) { break }
   }
 
-  :lost(point, gain)
+  :lost(Runaway { point, is_endless: gain < spent })
 }
 
 // A tangent can overshoot, so this halves the step until it at most doubles the largest flow, and
@@ -111,12 +87,6 @@ fn step_toward(posed: Problem, from: [F64], take target: List<F64>) -> List<F64>
   }
 
   target
-}
-
-// Moves each flow against the way that it ran, the one that ran furthest by `distance`.
-fn away_from(runaway: [F64], flows: [F64], distance: F64) -> List<F64> {
-  furthest = reach(runaway)
-  List.filled_by(flows.size, at => flows[at] - distance * runaway[at] / furthest)
 }
 
 // The size of the largest flow, or 1 if that's more.

@@ -118,6 +118,6 @@ test "no flow is certain by chance, unless every meter reads 0, and one ore has 
     }
   }
 
-  // Several coincidences on one sheet can still defeat the search, as README.md says.
+  // Several coincidences on one sheet can still defeat the fit, as README.md says.
   expect emptied > 200 and unbalanced < 30 and two_grades < 5
 }

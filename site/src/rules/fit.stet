@@ -6,6 +6,7 @@ import ./estimator { Estimator, Term }
 import ./idle { Idle }
 import ./plant { Plant }
 import ./problem { Problem }
+import ./solver
 import ./unknowns { Assay, Material, Unknowns }
 
 // A figure whose deviation is this many times its scale is unknown in all but name.
@@ -58,7 +59,7 @@ pub fn Fit.of(plant: Plant) -> Fit {
       known: found.known,
       spared: found.posed.spared,
     }
-    :lost(point, _) => fail NoFit.unsettled(flooded_streams(plant, point))
+    :lost(runaway) => fail NoFit.unsettled(flooded_streams(plant, runaway.point))
   }
 }
 
@@ -77,12 +78,12 @@ fn read_as_running(plant: Plant) -> List<Term> {
 // where the fit doesn't show it running, and then everywhere.
 fn attempt(plant: Plant, posed: Problem, stopped: [Size]) -> Descent {
   doubtful = posed.doubtful_water
-  var best = descent.search(plant, posed)
+  var best = solver.settle(plant, posed)
   unseen = doubtful.filter(water => not shows_running(best, water))
   for emptied in Set.of([unseen, doubtful]) {
     if emptied.is_empty() { continue }
     drier = Problem.of(plant, stopped: stopped + emptied) else continue
-    other = descent.search(plant, drier)
+    other = solver.settle(plant, drier)
     if other.misfit() < best.misfit() + tie { best = other }
   }
 

@@ -152,7 +152,7 @@ pub fn typical_flows(plant: Plant) -> List<F64> {
 }
 
 // About how much solids and water there are in one unit of a stream's flow. It's only where the
-// search starts, so a Solids % that's guessed here determines nothing.
+// descent starts, so a Solids % that's guessed here determines nothing.
 fn typical_split(at: Size, link: Link) -> (F64, F64) {
   if link.is_water_line() { return (0.0, 1.0) }
 
@@ -199,8 +199,8 @@ fn vaguely(flow: Term, flows: [F64]) -> Equation {
 }
 
 // In those equations, assays that disagree can be reconciled by shrinking an unmetered branch to
-// nothing, and a search from there would report a flow of 0 that no reading supports. So such a
-// branch is started with a small flow. If it really has none, the search will take it back down.
+// nothing, and a descent from there would report a flow of 0 that no reading supports. So such a
+// branch is started with a small flow. If it really has none, the descent will take it back down.
 fn keep_flowing(edit known: Estimator, plant: Plant) {
   layout = Unknowns.of(plant)
   for at, link in plant.links {

@@ -1,39 +1,29 @@
-// Readings that are equal by chance can leave a line with no flow at all. A search can't tell the
+// Readings that are equal by chance can leave a line with no flow at all. A descent can't tell the
 // grade of nothing, so there it takes each assay at its word. Two that differ then seem to prove
 // that nothing flows, and are never compared. So such a line is judged with a little ore in it.
-import ./descent { Best, Descent }
+import ./descent { Best }
 import ./estimator { Estimator }
-import ./plant { Plant }
 import ./problem
-import ./ties
 import ./unknowns { Assay }
 
-// These are in multiples of the largest flow that was read. The line is given a `dribble`, which is
-// too little to change a deviation, and enough for floats to tell its grade.
+// What the line is given, as a share of the largest flow that was read. It's too little to change a
+// deviation, and enough for floats to tell its grade.
 const dribble = 1e-4
-const slight = 1e-2
 
 // If a dribble adds more than this to the misfit, the line really is down to a trickle.
 const most_cost = 1e6
 
-pub fn rejudge(plant: Plant, best: Best) -> Descent {
+// A fit can't stand if some assays make it sure that a line is empty, even with ore in that line.
+pub type Judgment = stands(Best) | sure_by_chance(List<Assay>)
+
+pub fn judge(best: Best) -> Judgment {
   posed = best.posed
   empty = posed.assays.filter(it => it.whole_at(best.flows).abs() < problem.trickle)
-  if not empty.any(it => is_sure(best.known, it)) { return :settled(best) }
+  if not empty.any(it => is_sure(best.known, it)) { return :stands(best) }
   judged = with_dribble(best, empty) else best
   unassayed = posed.sparing(empty).known_at(best.flows)
   by_chance = empty.filter(it => is_sure(judged.known, it) and not is_sure(unassayed, it))
-  if by_chance.is_empty() { return :settled(judged) }
-
-  // Assays may tie as well, in the line or in an unknown split beside it. One coincidence then
-  // multiplies another, and no dribble shows how unsure that leaves it. Failing all else, the fit
-  // goes without the assays that made it sure.
-  tied = ties.among(posed.assays.filter(it => {
-    it.whole_at(best.flows).abs() < slight or not best.known.determines(it.whole)
-  }))
-
-  if ties.search(plant, posed, tied) is some(untied) { return :settled(untied) }
-  descent.search(plant, posed.sparing(by_chance))
+  if by_chance.is_empty() { :stands(judged) } else { :sure_by_chance(by_chance) }
 }
 
 // Whether the flow of this assay's stream is known to within a dribble.
