@@ -1,19 +1,16 @@
 // The flows and grades that keep the exact rules and lie closest to the readings, counting each
 // adjustment in its reading's own standard deviations. Solids, phosphate and water are fitted
-// together, so that assays can reveal a flow that has no meter.
-import ./descent { Best, Descent }
+// together, so that assays can reveal a flow that has no meter. `stopping` and `solver` find them,
+// and this reads off the figures that they determine.
+import ./descent
 import ./estimator { Estimator, Term }
-import ./idle { Idle }
 import ./plant { Plant }
 import ./problem { Problem }
-import ./solver
+import ./stopping
 import ./unknowns { Assay, Material, Unknowns }
 
 // A figure whose deviation is this many times its scale is unknown in all but name.
 const hopeless = 10.0
-
-// Misfits that differ by less than this are the same.
-const tie = 1e-6
 
 pub data Estimate { value: F64, deviation: F64 }
 
@@ -34,22 +31,9 @@ pub type Fit {
   spared: List<Assay>,
 }
 
-// A search that starts with ore in an idle stream never gets it down to nothing, since its assay
-// weighs the same at any flow. So the plant is fitted again with those streams stopped.
 pub fn Fit.of(plant: Plant) -> Fit {
   posed = Problem.of(plant) else fail NoFit.conflict
-  Idle { through, loops } = Idle.of(plant, posed.allowed)
-  var best = attempt(plant, posed, [])
-
-  // If a meter says that one of them runs, they're stopped only if that fits no worse.
-  is_disputed = read_as_running(plant).any(term => through.has(term.unknown))
-  margin = if is_disputed { tie } else { F64.infinity() }
-  if not through.is_empty() { try_stopping(edit best, plant, through, margin) }
-
-  // A loop may be running, so it's stopped only if that fits better.
-  if not loops.is_empty() { try_stopping(edit best, plant, through + loops, -tie) }
-
-  match best {
+  match stopping.best_fit(plant, posed) {
     :settled(found) => Fit {
       misfit: found.misfit,
       layout: Unknowns.of(plant),
@@ -61,46 +45,6 @@ pub fn Fit.of(plant: Plant) -> Fit {
     }
     :lost(runaway) => fail NoFit.unsettled(flooded_streams(plant, runaway.point))
   }
-}
-
-// The unknowns that some meter reads above 0.
-fn read_as_running(plant: Plant) -> List<Term> {
-  layout = Unknowns.of(plant)
-  var terms = List<Term>()
-  for at, link in plant.links {
-    if (link.flow?.amount else 0) > 0 { terms.append(layout.metered(at, link)) }
-  }
-
-  terms
-}
-
-// Nor does a search get doubtful water down to nothing. So that's stopped if it fits better: first
-// where the fit doesn't show it running, and then everywhere.
-fn attempt(plant: Plant, posed: Problem, stopped: [Size]) -> Descent {
-  doubtful = posed.doubtful_water
-  var best = solver.settle(plant, posed)
-  unseen = doubtful.filter(water => not shows_running(best, water))
-  for emptied in Set.of([unseen, doubtful]) {
-    if emptied.is_empty() { continue }
-    drier = Problem.of(plant, stopped: stopped + emptied) else continue
-    other = solver.settle(plant, drier)
-    if other.misfit() < best.misfit() + tie { best = other }
-  }
-
-  best
-}
-
-fn shows_running(end: Descent, unknown: Size) -> Bool {
-  :settled(Best { known, .. }) = end else return false
-  flow = [Term { unknown, factor: 1.0 }]
-  known.determines(flow) and known.point[unknown] > 2.0 * known.deviation_of(flow) + problem.trickle
-}
-
-// Gives way to a fit with these unknowns stopped, if that adds no more than `margin` to the misfit.
-// With an endless margin, it does so even if that fit is lost.
-fn try_stopping(edit best: Descent, plant: Plant, stopped: [Size], margin: F64) {
-  other = attempt(plant, Problem.of(plant, stopped: stopped) else return, stopped)
-  if other.misfit() <= best.misfit() + margin { best = other }
 }
 
 fn flooded_streams(plant: Plant, point: [F64]) -> List<Int> {

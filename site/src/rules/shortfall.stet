@@ -12,8 +12,8 @@ part proofs/shortfall
 // it up. Or they take in more, and none leaves. Without any one of them, the gap would be smaller.
 pub data Shortfall { machines: List<Size>, material: Material }
 
-// Rounding can open a gap where the blanks come to exactly zero. So the search is made before
-// rounding, and a gap that it finds counts only if it's in the figures that are shown too.
+// Rounding can open a gap where the blanks come to exactly zero. So gaps are looked for before
+// rounding, and one counts only if it's in the figures that are shown too.
 pub fn find(ledger: Ledger, fit: Fit) -> List<Shortfall> {
   claim every it in result { it.shows_in(ledger) }
 
@@ -58,7 +58,7 @@ spec fn shown_units(ledger: Ledger, line: Line, material: Material) -> Int {
   ledger.figure(line, material)?.units else 0
 }
 
-// The search works in floats and is only tested, so each group that it proposes has to pass this.
+// The network works in floats and is only tested, so each group that it proposes has to pass this.
 fn is_short(ledger: Ledger, machines: [Size], material: Material, side: Int) -> Bool {
   require side == 1 or side == -1
   claim result == has_gap(ledger, machines, material, side)
