@@ -1,11 +1,11 @@
 // A sheet as a table for a spreadsheet, and back.
 import csv
 import ./entry { FlowText, FlowUncertaintyText, GradeText, GradeUncertaintyText }
-import ./headings
 import ./ledger { Ledger }
 import ./plant
-import ./rows { Balanced, Row }
+import ./rows { Row }
 import ./sheet { Instrument, Quantity, Sheet, Stream, Typed }
+import ./table_columns { Column }
 
 pub type Unreadable =
   | no_streams
@@ -21,63 +21,83 @@ pub type Unreadable =
 
 pub fn write(sheet: Sheet, ledger: Ledger?) -> Text {
   var writer = csv.Writer.for_people(',')
-  writer.write_row(headings.all)
-  for at, row in rows.rows_of(sheet, ledger) { writer.write_row(cells_of(sheet.streams[at], row)) }
+  writer.write_row(Column.all.map(column => "{column.heading}"))
+  for at, row in rows.rows_of(sheet, ledger) {
+    writer.write_row(Column.all.map(column => cell_of(sheet.streams[at], row, column)))
+  }
 
   // Excel needs this mark to read the file as UTF-8.
   "\u{feff}{writer.take_text()}"
 }
 
-fn cells_of(stream: Stream, row: Row) -> List<Text> {
-  typed = stream.typed
-  aside = Quantity.all.filter(quantity => stream.is_aside(quantity)).map(quantity => quantity.word)
-  cells: List<Text> = [
-    typed.name,
-    typed.from,
-    typed.to,
-    typed.flow,
-    typed.flow_uncertainty,
-    typed.grade,
-    typed.grade_uncertainty,
-    if stream.is_product { "yes" } else { "" },
-    aside.join(" and "),
-  ]
-
-  wet_cells: List<Text> = [
-    typed.basis,
-    typed.solids_percent,
-    typed.solids_uncertainty,
-    typed.density,
-  ]
-  cells
-    + result_cells([row.flow, row.grade, row.phosphate])
-    + wet_cells
-    + result_cells([row.metered, row.solids_percent, row.water])
+fn cell_of(stream: Stream, row: Row, column: Column) -> Text {
+  match column {
+    :stream => stream.typed.name
+    :from => stream.typed.from
+    :to => stream.typed.to
+    :flow => stream.typed.flow
+    :flow_uncertainty => stream.typed.flow_uncertainty
+    :grade => stream.typed.grade
+    :grade_uncertainty => stream.typed.grade_uncertainty
+    :product => if stream.is_product { "yes" } else { "" }
+    :set_aside => aside_text(Quantity.all.filter(quantity => stream.is_aside(quantity)))
+    :balanced_flow => row.flow.text
+    :flow_deviation => row.flow.deviation
+    :balanced_grade => row.grade.text
+    :grade_deviation => row.grade.deviation
+    :phosphate => row.phosphate.text
+    :phosphate_deviation => row.phosphate.deviation
+    :basis => stream.typed.basis
+    :solids_percent => stream.typed.solids_percent
+    :solids_uncertainty => stream.typed.solids_uncertainty
+    :density => stream.typed.density
+    :metered => row.metered.text
+    :metered_deviation => row.metered.deviation
+    :balanced_solids => row.solids_percent.text
+    :solids_deviation => row.solids_percent.deviation
+    :water => row.water.text
+    :water_deviation => row.water.deviation
+  }
 }
 
-fn result_cells(results: [Balanced]) -> List<Text> {
-  results.flat_map(result => [result.text, result.deviation])
-}
+// The cell under Set aside, such as "flow and grade".
+fn aside_text(aside: [Quantity]) -> Text { aside.map(quantity => quantity.word).join(" and ") }
 
 data Record { line: Int, cells: List<Text> }
 
 // A row may leave off its last cells.
-fn Record.cell(self, column: Size) -> Text { @cells.get(column) else "" }
+fn Record.cell_at(self, position: Size) -> Text { @cells.get(position) else "" }
 
-// The cells in these columns, with a blank for each column that's missing.
-fn Record.picking(self, columns: [Int?]) -> Record {
-  Record { line: @line, cells: columns.map(column => column.map(at => @cell(at)) else "") }
+// The cell that's where Export has this column.
+fn Record.cell(self, column: Column) -> Text { @cell_at(column.position()) }
+
+// The same row in Export's order, given where each of Export's columns is in it, if anywhere.
+fn Record.rearranged(self, positions: [Int?]) -> Record {
+  Record { line: @line, cells: positions.map(position => position.map(at => @cell_at(at)) else "") }
+}
+
+fn have_from_and_to(cells: [Text]) -> Bool {
+  columns = cells.filter_map(cell => Column.headed(cell))
+  columns.has(:from) and columns.has(:to)
+}
+
+// Whether this row says what every column is, so that their order doesn't matter.
+fn names_every_column(record: Record) -> Bool {
+  have_from_and_to(record.cells)
+    and record.cells.all(
+      cell => table_columns.key_of(cell) == "" or Column.headed(cell) is not none
+    )
 }
 
 // Reads all of a table or none of it. Its cells may be split by commas, semicolons, bars or tabs.
 pub fn read(text: Str, title: Str) -> Sheet fails Unreadable {
   records = records_in(text)
   first = records.first() else fail Unreadable.no_streams
-  streams = if headings.are_enough(first.cells) { by_heading(records) } else { by_order(records) }
+  streams = if names_every_column(first) { by_heading(records) } else { by_order(records) }
   var table = Sheet(title: title)
   for record in streams {
     if table.is_full() { fail Unreadable.too_many_streams }
-    add_row(edit table, record.cells, record.line)
+    add_row(edit table, record)
   }
 
   if table.streams.is_empty() { fail Unreadable.no_streams }
@@ -87,13 +107,14 @@ pub fn read(text: Str, title: Str) -> Sheet fails Unreadable {
 // What each heading's column is taken for, if the table is read by order.
 pub fn assumptions(text: Str) -> List<Text> fails Unreadable {
   records = records_in(text)
-  if records.first() is some(first) and headings.are_enough(first.cells) { return [] }
+  if records.first() is some(first) and names_every_column(first) { return [] }
   top = records[..count_heading_rows(records)]
   var found = List<Text>()
-  for column in 0..(top.map(record => record.cells.size).max() else 0) {
-    words = top.map(record => record.cell(column)).filter(cell => headings.key_of(cell) != "")
+  for position in 0..(top.map(record => record.cells.size).max() else 0) {
+    words =
+      top.map(record => record.cell_at(position)).filter(cell => table_columns.key_of(cell) != "")
     heading = words.first() else continue
-    found.push(match headings.meanings.get(column) {
+    found.push(match Column.at(position)?.meaning {
       some(meaning) => "“{heading.trim()}” is taken for {meaning}."
       none => "“{heading.trim()}” is ignored."
     })
@@ -125,23 +146,25 @@ fn separator_in(text: Str) -> csv.Separator {
   for separator in separators {
     var reader = csv.reader(text, separator)
     first = next_record(edit reader) catch _ { continue }
-    if first is some(record) and headings.have_from_and_to(record.cells) { return separator }
+    if first is some(record) and have_from_and_to(record.cells) { return separator }
   }
 
   if text.cut('\n').0.has('\t') { return '\t' }
   separators.min_by(separator => untidiness(text, separator)) else ','
 }
 
-// The wrong separator leaves the right one inside the first cells, so this counts the others there,
-// in the first 20 rows. Commas among the readings may be decimal, so they aren't counted. A broken
-// quote is worse than any count, and the worse the earlier it comes.
+// The wrong separator leaves the right one inside the names and the readings, so this counts the
+// others there, in the first 20 rows. Commas among the readings may be decimal, so they aren't
+// counted. A broken quote is worse than any count, and the worse the earlier it comes.
 fn untidiness(text: Str, separator: csv.Separator) -> (Bool, Int) {
   var reader = csv.reader(text, separator), strays = 0
   for _ in 0..20 {
     is_row = reader.next() catch error { return (true, -error.line) }
     if not is_row { break }
-    for at, cell in reader.row[..min(7, reader.row.size)] {
-      others = separators.filter(it => it != separator and (at < 3 or it != ','))
+    for at, cell in reader.row {
+      kind = Column.at(at)?.kind
+      if kind is not some(:name | :reading) { break }
+      others = separators.filter(it => it != separator and (kind == some(:name) or it != ','))
       strays += others.sum(other => cell.bytes.count(byte => byte == other))
     }
   }
@@ -149,17 +172,25 @@ fn untidiness(text: Str, separator: csv.Separator) -> (Bool, Int) {
   (false, strays)
 }
 
+const ends: List<Column> = [:from, :to]
+
 // The rows that are streams, with their cells put in Export's order.
 fn by_heading(records: [Record]) -> List<Record> fails Unreadable {
-  named = records[0].cells.map(cell => headings.column_of(cell))
-  for column, heading in headings.all {
-    if named.count(it => it == column) > 1 { fail Unreadable.repeated_heading(heading) }
+  headed = records[0].cells.map(cell => Column.headed(cell))
+  for column in Column.all {
+    if headed.count(it => it == column) > 1 { fail Unreadable.repeated_heading(column.heading) }
   }
 
   // If From and To come first, a row needs no third cell.
-  need_cells(records, if headings.have_from_and_to(records[0].cells[..2]) { 2 } else { 3 })
-  columns = List.filled_by(headings.all.size, column => named.find_where(it => it == column))
-  body = records[1..].map(record => record.picking(columns))
+  least = if have_from_and_to(records[0].cells[..ends.size]) {
+    ends.size
+  } else {
+    table_columns.names.size
+  }
+
+  need_cells(records, least)
+  positions = Column.all.map(column => headed.find_where(it => it == column))
+  body = records[1..].map(record => record.rearranged(positions))
 
   // There may be a row of units under the headings.
   machines = machines_in(body)
@@ -169,32 +200,32 @@ fn by_heading(records: [Record]) -> List<Record> fails Unreadable {
 
 // The record's cells have to be in Export's order. A row of units may have "m3" under Basis.
 fn has_wet_reading(record: Record) -> Bool {
-  [1, 2, 3].any(at => entry.read_uncertainty(record.cell(headings.basis_column + at)) is not none)
+  table_columns.wet.any(column => column != :basis and has_number(record, column))
 }
 
 // The rows that are streams, so long as no heading says that they're in another order.
 fn by_order(records: [Record]) -> List<Record> fails Unreadable {
-  need_cells(records, 3)
+  need_cells(records, table_columns.names.size)
   top = count_heading_rows(records)
   for at, record in records {
     // A title passes for a stream, so the headings may come after one.
-    if at < top or headings.have_from_and_to(record.cells) { check_order(record) }
+    if at < top or have_from_and_to(record.cells) { check_order(record) }
   }
 
   for record in records[top..] { check_dry(record) }
-  columns = List.filled_by(headings.all.size, column => if column < headings.columns_by_order {
-    some(column)
+  positions: List<Int?> = Column.all.map(column => if table_columns.read_by_order.has(column) {
+    column.position()
   } else {
     none
   })
 
-  records[top..].map(record => record.picking(columns))
+  records[top..].map(record => record.rearranged(positions))
 }
 
 fn count_heading_rows(records: [Record]) -> Size {
   machines = machines_in(records)
   for at, record in records {
-    is_heading = headings.have_from_and_to(record.cells)
+    is_heading = have_from_and_to(record.cells)
       or has_only_words(record, machines)
       or (at == 0 and has_known_heading(record, machines))
     if not is_heading { return at }
@@ -211,24 +242,24 @@ fn need_cells(records: [Record], least: Int) fails Unreadable {
 
 fn check_order(record: Record) fails Unreadable {
   for cell in record.cells {
-    heading = headings.all[headings.column_of(cell) else continue]
-    if headings.of_wet_cells.has(heading) { fail Unreadable.wet_heading_by_order(heading) }
+    column = Column.headed(cell) else continue
+    if column.kind == :wet { fail Unreadable.wet_heading_by_order(column.heading) }
   }
 
   for at, cell in record.cells {
-    if headings.column_of(cell) is some(column)
-        and column < headings.columns_by_order
-        and column != at {
-      fail Unreadable.misplaced_heading(headings.all[column], at + 1, column + 1)
+    column = Column.headed(cell) else continue
+    if table_columns.read_by_order.has(column) and at != column.position() {
+      fail Unreadable.misplaced_heading(column.heading, at + 1, column.position() + 1)
     }
   }
 }
 
-// A Basis would be dropped, and its flow then taken for dry. Up to the seventh column, such a word
-// is either a name or a reading that's refused anyway.
+// A Basis would be dropped, and its flow then taken for dry. In a name's column such a word is a
+// name, and in a reading's it's refused anyway.
 fn check_dry(record: Record) fails Unreadable {
   for at, cell in record.cells {
-    if at >= 7 and entry.read_basis(cell) is some(basis) and basis != :dry {
+    if Column.at(at)?.kind is some(:name | :reading) { continue }
+    if entry.read_basis(cell) is some(basis) and basis != :dry {
       fail Unreadable.basis_by_order(record.line, cell.trim())
     }
   }
@@ -236,67 +267,70 @@ fn check_dry(record: Record) fails Unreadable {
 
 // The keys of the names that are under both From and To.
 fn machines_in(records: [Record]) -> Set<Text> {
-  sources = Set.of(records.map(record => plant.name_key(record.cell(1))))
-  destinations = records.map(record => plant.name_key(record.cell(2)))
+  sources = Set.of(records.map(record => plant.name_key(record.cell(:from))))
+  destinations = records.map(record => plant.name_key(record.cell(:to)))
   Set.of(destinations.filter(name => name != "" and sources.has(name)))
 }
 
 // Headings may be in any language, so they're known by having words where the flow and its
 // uncertainty go. A stream may have "n/a" there too.
 fn has_only_words(record: Record, machines: Set<Text>) -> Bool {
-  [3, 4].all(at => not record.cell(at).is_blank()) and not is_plainly_a_stream(record, machines)
+  [Column.flow, :flow_uncertainty].all(column => not record.cell(column).is_blank())
+    and not is_plainly_a_stream(record, machines)
 }
 
 // A stream or its outlet may be called "Product" too.
 fn has_known_heading(record: Record, machines: Set<Text>) -> Bool {
-  record.cells.any(cell => headings.column_of(cell) is not none)
+  record.cells.any(cell => Column.headed(cell) is not none)
     and not is_plainly_a_stream(record, machines)
 }
 
 // It has a reading, or meets a machine.
 fn is_plainly_a_stream(record: Record, machines: Set<Text>) -> Bool {
-  [3, 4, 5, 6].any(at => entry.read_uncertainty(record.cell(at)) is not none)
-    or [1, 2].any(at => machines.has(plant.name_key(record.cell(at))))
+  table_columns.readings.any(column => has_number(record, column))
+    or ends.any(column => machines.has(plant.name_key(record.cell(column))))
 }
 
-fn add_row(edit table: Sheet, cells: [Text], line: Int) {
-  wet = headings.basis_column
+// A percentage counts, and so does the word exact.
+fn has_number(record: Record, column: Column) -> Bool {
+  entry.read_uncertainty(record.cell(column)) is not none
+}
+
+fn add_row(edit table: Sheet, record: Record) {
   typed = Typed {
-    name: cells[0],
-    from: cells[1],
-    to: cells[2],
-    flow: FlowText.of(cells[3]) else fail bad_cell(cells, 3, line),
-    flow_uncertainty: FlowUncertaintyText.of(cells[4]) else fail bad_cell(cells, 4, line),
-    grade: GradeText.of(cells[5]) else fail bad_cell(cells, 5, line),
-    grade_uncertainty: GradeUncertaintyText.of(cells[6]) else fail bad_cell(cells, 6, line),
-    basis: entry.BasisText.of(cells[wet]) else fail bad_cell(cells, wet, line),
-    solids_percent: entry.SolidsText.of(cells[wet + 1]) else fail bad_cell(cells, wet + 1, line),
-    solids_uncertainty: entry.SolidsUncertaintyText.of(cells[wet + 2])
-      else fail bad_cell(cells, wet + 2, line),
-    density: entry.DensityText.of(cells[wet + 3]) else fail bad_cell(cells, wet + 3, line),
+    name: record.cell(:stream),
+    from: record.cell(:from),
+    to: record.cell(:to),
+    flow: FlowText.of(record.cell(:flow)) else fail bad_cell(record, :flow),
+    flow_uncertainty: FlowUncertaintyText.of(record.cell(:flow_uncertainty))
+      else fail bad_cell(record, :flow_uncertainty),
+    grade: GradeText.of(record.cell(:grade)) else fail bad_cell(record, :grade),
+    grade_uncertainty: GradeUncertaintyText.of(record.cell(:grade_uncertainty))
+      else fail bad_cell(record, :grade_uncertainty),
+    basis: entry.BasisText.of(record.cell(:basis)) else fail bad_cell(record, :basis),
+    solids_percent: entry.SolidsText.of(record.cell(:solids_percent))
+      else fail bad_cell(record, :solids_percent),
+    solids_uncertainty: entry.SolidsUncertaintyText.of(record.cell(:solids_uncertainty))
+      else fail bad_cell(record, :solids_uncertainty),
+    density: entry.DensityText.of(record.cell(:density)) else fail bad_cell(record, :density),
   }
 
-  table.add(typed, is_product: cells[7].trim().equals_no_case_ascii("yes"))
+  table.add(typed, is_product: record.cell(:product).trim().equals_no_case_ascii("yes"))
   stream = table.streams.last()?.id else panic("a stream was just added")
-  for quantity in named_aside(cells[8].trim()) {
+  for quantity in named_aside(record.cell(:set_aside).trim()) {
     table.set_aside(Instrument { stream, quantity }, true)
   }
 }
 
-// Someone else's table may have remarks in this column, such as "low grade overflow".
-table named_aside(cell: Str) -> List<Quantity> {
-  "flow"                      => [:flow]
-  "grade"                     => [:grade]
-  "solids"                    => [:solids]
-  "flow and grade"            => [:flow, :grade]
-  "flow and solids"           => [:flow, :solids]
-  "grade and solids"          => [:grade, :solids]
-  "flow and grade and solids" => [:flow, :grade, :solids]
-  else                        => []
+// Someone else's table may have remarks in this column, such as "low grade overflow". So it counts
+// only if Export would say it in the same words.
+fn named_aside(cell: Str) -> List<Quantity> {
+  named = Quantity.all.filter(quantity => cell.contains(quantity.word))
+  if cell == aside_text(named) { named } else { [] }
 }
 
-fn bad_cell(cells: [Text], column: Size, line: Int) -> Unreadable {
-  :bad_cell(line, headings.all[column], cells[column].trim())
+fn bad_cell(record: Record, column: Column) -> Unreadable {
+  :bad_cell(record.line, column.heading, record.cell(column).trim())
 }
 
 pub fn Unreadable.explanation(self) -> Text {

@@ -274,7 +274,7 @@ test "a wet cell that can't be read is refused by its line and heading" {
 }
 
 test "a table that's read by order is refused if it has a wet cell's heading, in any column" {
-  heading = headings.of_wet_cells[each(0..4)]
+  heading = each("Basis", "Solids %", "Solids ±", "Ore density")
   for top in ["Flux,From,To", "Flux,De,Vers", "Flux,To,From"] {
     for gap in 1..20 {
       table = "{top}{",".repeat(gap)}{respelled(heading, gap % 4)}\na,x,y"

@@ -2,8 +2,8 @@
 import uploads
 import widgets/dialog
 import ../rules/exchange
-import ../rules/headings
 import ../rules/sheet { Sheet }
+import ../rules/table_columns
 import ../workbook
 
 // A full sheet is a few kilobytes, so anything this large is the wrong file.
@@ -16,6 +16,10 @@ fn attempt_to_read(text: Str, title: Str) -> Attempt {
   :ready(exchange.read(text, title), exchange.assumptions(text)) catch problem {
     :refused(problem.explanation())
   }
+}
+
+fn headings(columns: [table_columns.Column]) -> Text {
+  columns.map(column => column.heading).join(", ")
 }
 
 pub view Importer(on.close) {
@@ -55,7 +59,7 @@ pub view Importer(on.close) {
         "Paste cells from a spreadsheet, or choose a CSV file. This takes the place of the sheet that's open."
       </p>
       <p class="muted">
-        "The columns are {headings.all[..headings.columns_by_order].join(", ")}. If the first row has From and To, and only headings that Export writes, they may come in any order, once each, and may include {headings.of_wet_cells.join(", ")}. Any other table is read in the order above, and is refused if it has one of those last four, a stream's Basis, or a heading in the wrong column."
+        "The columns are {headings(table_columns.read_by_order)}. If the first row has From and To, and only headings that Export writes, they may come in any order, once each, and may include {headings(table_columns.wet)}. Any other table is read in the order above, and is refused if it has one of those last four, a stream's Basis, or a heading in the wrong column."
       </p>
       <uploads.DropZone on.files={load(value)}>
         <textarea
