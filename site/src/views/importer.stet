@@ -1,9 +1,9 @@
 // The dialog that takes a whole table, from a file or from cells that were copied.
 import uploads
 import widgets/dialog
-import ../rules/exchange
+import ../exchange/columns
+import ../exchange/importing
 import ../rules/sheet { Sheet }
-import ../rules/table_columns
 import ../workbook
 
 // A full sheet is a few kilobytes, so anything this large is the wrong file.
@@ -13,14 +13,12 @@ type Attempt = waiting | ready(Sheet, assumptions: List<Text>) | refused(Text)
 
 fn attempt_to_read(text: Str, title: Str) -> Attempt {
   if text.is_blank() { return :waiting }
-  :ready(exchange.read(text, title), exchange.assumptions(text)) catch problem {
+  :ready(importing.read(text, title), importing.assumptions(text)) catch problem {
     :refused(problem.explanation())
   }
 }
 
-fn headings(columns: [table_columns.Column]) -> Text {
-  columns.map(column => column.heading).join(", ")
-}
+fn headings(listed: [columns.Column]) -> Text { listed.map(column => column.heading).join(", ") }
 
 pub view Importer(on.close) {
   var text = ""
@@ -59,7 +57,7 @@ pub view Importer(on.close) {
         "Paste cells from a spreadsheet, or choose a CSV file. This takes the place of the sheet that's open."
       </p>
       <p class="muted">
-        "The columns are {headings(table_columns.read_by_order)}. If the first row has From and To, and only headings that Export writes, they may come in any order, once each, and may include {headings(table_columns.wet)}. Any other table is read in the order above, and is refused if it has one of those last four, a stream's Basis, or a heading in the wrong column."
+        "The columns are {headings(columns.read_by_order)}. If the first row has From and To, and only headings that Export writes, they may come in any order, once each, and may include {headings(columns.wet)}. Any other table is read in the order above, and is refused if it has one of those last four, a stream's Basis, or a heading in the wrong column."
       </p>
       <uploads.DropZone on.files={load(value)}>
         <textarea

@@ -3,7 +3,7 @@ import browser
 import icons { Icon }
 import widgets/menus
 import ../examples { Example }
-import ../rules/exchange
+import ../exchange/exporting
 import ../rules/sheet { Sheet }
 import ../workbook
 import ./importer { Importer }
@@ -87,5 +87,5 @@ fn description(sheet: Sheet) -> Text {
 fn download() {
   title = workbook.sheet.title.trim()
   name = if title.is_empty() { "Mass balance" } else { title }
-  Files.download(File([exchange.write(workbook.sheet, workbook.flows)], "{name}.csv"))
+  Files.download(File([exporting.write(workbook.sheet, workbook.flows)], "{name}.csv"))
 }

@@ -1,5 +1,5 @@
 // The columns that Export writes, whose headings are the only ones that Import knows.
-import ./plant
+import ../rules/plant
 
 // Import reads a wet cell only by its heading. It never reads a result, which is worked out afresh.
 pub type Kind = name | reading | mark | wet | result
@@ -34,6 +34,7 @@ pub table Column      | heading: Str            | kind: Kind | meaning: Str? {
 }
 
 pub const names = Column.all.filter(column => column.kind == :name)
+pub const ends: List<Column> = [:from, :to]
 pub const readings = Column.all.filter(column => column.kind == :reading)
 pub const wet = Column.all.filter(column => column.kind == :wet)
 pub const read_by_order = Column.all.filter(column => column.meaning is not none)

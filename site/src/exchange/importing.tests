@@ -1,15 +1,7 @@
 import random
-import ./helpers { balance_of, sheet_of }
-import ./made_up
-
-test "a written table has the readings as typed, and then the results" {
-  lines = ["Feed | | M | 300,0 | 2 | 20 | exact", "Sand* | M | Stock | 296 | 2", "Lost | M | M"]
-  expect write(sheet_of(lines), balance_of(lines).ledger).lines()[1..] == [
-    `Feed,,M,"300,0",2,20,exact,,,298.0,1.4,20.00,,59.6,0.3,,,,,,,,,,`,
-    "Sand,M,Stock,296,2,,,yes,,298.0,1.4,20.00,0.00,59.6,0.3,,,,,,,,,,",
-    "Lost,M,M,,,,,,,,,,,,,,,,,,,,,,",
-  ]
-}
+import ../rules/helpers { sheet_of }
+import ../rules/made_up
+import ./exporting { write }
 
 test "a written table reads back the same, whatever its names" (
   names: List<(Text, Text)>,
@@ -125,7 +117,7 @@ test "no mix of separators, quotes and line breaks in its names spoils an export
 }
 
 // Each number could be read in any column of numbers, so nothing but its heading can place it.
-const columns = [
+const sample_row = [
   ("Stream", "Sand"),
   ("From", "Screen"),
   ("To", "Stock"),
@@ -165,13 +157,13 @@ test "known headings are read as what they say, in any order and spelling, which
   for seed in 0..2000 {
     var rng = random.new(u64(seed))
     var order =
-      List.filled_by(columns.size, at => at).filter(at => at is 1 | 2 or rng.below(4) < seed % 5)
+      List.filled_by(sample_row.size, at => at).filter(at => at is 1 | 2 or rng.below(4) < seed % 5)
     rng.shuffle(edit order)
     separator = [",", ";", "\t"][rng.below(3)]
-    top = order.map(at => respelled(columns[at].0, rng.below(4))).join(separator)
-    row = order.map(at => columns[at].1).join(separator)
+    top = order.map(at => respelled(sample_row[at].0, rng.below(4))).join(separator)
+    row = order.map(at => sample_row[at].1).join(separator)
     expect imported_cells("{top}\n{row}")
-      == List.filled_by(9, at => if order.has(at) { "{columns[at].1}" } else { "" })
+      == List.filled_by(9, at => if order.has(at) { "{sample_row[at].1}" } else { "" })
   }
 }
 
@@ -184,12 +176,12 @@ test "among unknown headings, one of the first nine is read as what it says or e
     unknown = (known + 1) % order.size
     named = order.filter(at => at == known or (at != unknown and rng.below(2) == 0))
     top = order.map(
-      at => respelled(if named.has(at) { columns[at].0 } else { "Other {at}" }, rng.below(4))
+      at => respelled(if named.has(at) { sample_row[at].0 } else { "Other {at}" }, rng.below(4))
     )
-    table = "{top.join(",")}\n{columns[..order.size].map(it => it.1).join(",")}"
+    table = "{top.join(",")}\n{sample_row[..order.size].map(it => it.1).join(",")}"
     if named.all(at => at >= 9 or order[at] == at) {
       cells = imported_cells(table)
-      expect named.all(at => at >= 9 or cells[at] == columns[at].1)
+      expect named.all(at => at >= 9 or cells[at] == sample_row[at].1)
     } else {
       expect read(table, "") fails _
       refused += 1
@@ -230,14 +222,6 @@ test "under known headings, a row of units is passed over, and a bad row is repo
   expect read(top + "2%;lots;y;x", "") fails Unreadable.bad_cell(3, "Flow t/h", "lots")
   expect read(top + "Signed by Salma", "") fails Unreadable.too_few_columns(3)
   expect read(top, "") fails Unreadable.no_streams
-}
-
-test "the wet cells and the water figures are written after the others" {
-  lines = ["Feed | | M | 500 | exact", "Pulp | M | | 1710 | 10 ||| m3 | 25 | exact | 2.5"]
-  written = write(sheet_of(lines), balance_of(lines).ledger).lines()
-  expect written[0].contains("P2O5 t/h,P2O5 t/h ±,Basis,Solids %,Solids ±,Ore density,Balanced")
-  expect written[2]
-    == "Pulp,M,,1710,10,,,,,500.0,0.0,,,,,m3,25,exact,2.5,1700.0,0.0,25.00,,1500.0,0.0"
 }
 
 test "an export from before there were wet cells reads as it did" {
