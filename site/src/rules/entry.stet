@@ -34,7 +34,7 @@ pub type FlowText = Text
     "Type a flow from 0 to a billion, such as 412.5, with no thousands comma and up to six decimals."
 
 pub type GradeText = Text
-  where it.is_blank() or read_grade(it) is not none,
+  where it.is_blank() or read_percent(it) is not none,
     "Type a grade from 0 to 100, such as 28.4, with a point and up to six decimals."
 
 pub type FlowUncertaintyText = Text
@@ -50,7 +50,7 @@ pub type GradeUncertaintyText = Text
 pub type BasisText = Text where read_basis(it) is not none, "Type dry, wet, m3 or water."
 
 pub type SolidsText = Text
-  where it.is_blank() or read_grade(it) is not none,
+  where it.is_blank() or read_percent(it) is not none,
     "Type the solids' share of the wet weight from 0 to 100, such as 28.5, with up to six decimals."
 
 pub type SolidsUncertaintyText = Text
@@ -94,11 +94,12 @@ fn could_be_thousands(digits: Str) -> Bool {
   rest.size == 3 and 1 <= whole.size <= 3 and whole != "0"
 }
 
-pub fn read_grade(text: Str) -> Amount? {
-  claim if result is some(grade) { grade <= 100 }
+// Reads a grade or a Solids %, from 0 to 100.
+pub fn read_percent(text: Str) -> Amount? {
+  claim if result is some(percent) { percent <= 100 }
 
-  grade = try read_amount(text.trim().strip_suffix("%") else text)
-  if grade <= 100 { grade } else { none }
+  percent = try read_amount(text.trim().strip_suffix("%") else text)
+  if percent <= 100 { percent } else { none }
 }
 
 pub fn read_uncertainty(text: Str) -> Uncertainty? {

@@ -12,9 +12,9 @@ test "what isn't plainly one number is refused" {
 }
 
 test "a grade is a percentage" {
-  expect read_grade("28.4 %") == some(28.4)
-  expect read_grade("100") == some(100)
-  expect read_grade("100.01") is none
+  expect read_percent("28.4 %") == some(28.4)
+  expect read_percent("100") == some(100)
+  expect read_percent("100.01") is none
 }
 
 test "an uncertainty is exact, absolute or a percentage" {

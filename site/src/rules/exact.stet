@@ -84,7 +84,7 @@ fn reading_rules(layout: Unknowns, scale: F64, at: Size, link: Link) -> List<Rul
   }
 
   if link.solids_percent is some(percent) and percent.is_held() {
-    reason = Reason.reading(Instrument { stream: link.id, quantity: :solids })
+    reason = Reason.reading(Instrument { stream: link.id, quantity: :solids_percent })
     rules.push(Rule { reason, material: :solids, equation: held(layout.solids_assay(at, percent)) })
   }
 

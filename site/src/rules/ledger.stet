@@ -216,7 +216,7 @@ pub fn Ledger.balanced(self, line: Line, quantity: Quantity) -> Figure? {
   match quantity {
     :flow => metered(line, @decimals)
     :grade => line.grade
-    :solids => line.solids_percent
+    :solids_percent => line.solids_percent
   }
 }
 

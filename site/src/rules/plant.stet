@@ -36,7 +36,7 @@ pub fn Link.reading(self, quantity: Quantity) -> Reading? {
   match quantity {
     :flow => @flow
     :grade => @grade
-    :solids => @solids_percent
+    :solids_percent => @solids_percent
   }
 }
 
@@ -257,7 +257,7 @@ pub fn Plant.without(self, instrument: Instrument) -> Plant {
       ..link,
       flow: if is_its and instrument.quantity == :flow { none } else { link.flow },
       grade: if is_its and instrument.quantity == :grade { none } else { link.grade },
-      solids_percent: if is_its and instrument.quantity == :solids {
+      solids_percent: if is_its and instrument.quantity == :solids_percent {
         none
       } else {
         link.solids_percent
@@ -271,7 +271,7 @@ pub fn Plant.without(self, instrument: Instrument) -> Plant {
     match instrument.quantity {
       :flow => link.flow = none
       :grade => link.grade = none
-      :solids => link.solids_percent = none
+      :solids_percent => link.solids_percent = none
     }
   }
 
@@ -294,7 +294,7 @@ pub fn set_aside_in(sheet: Sheet) -> List<Instrument> {
     // An imported table with no Solids % may have the remark "solids" in its ninth column.
     is_typed = not stream.typed.solids_percent.is_blank()
     if stream.is_solids_aside and is_typed and solids_reading(stream) is none {
-      found.push(Instrument { stream: stream.id, quantity: :solids })
+      found.push(Instrument { stream: stream.id, quantity: :solids_percent })
     }
   }
 
@@ -368,28 +368,28 @@ pub fn flow_reading(stream: Stream) -> Reading? {
 
 pub fn grade_reading(stream: Stream) -> Reading? {
   claim if entry.read_uncertainty(stream.typed.grade_uncertainty) == some(:exact) {
-    is_held_at(result, entry.read_grade(stream.typed.grade))
+    is_held_at(result, entry.read_percent(stream.typed.grade))
   }
 
   claim if entry.read_uncertainty(stream.typed.grade_uncertainty) != some(:exact) {
-    gives_way(result, entry.read_grade(stream.typed.grade), stream.is_grade_aside)
+    gives_way(result, entry.read_percent(stream.typed.grade), stream.is_grade_aside)
   }
 
-  amount = try entry.read_grade(stream.typed.grade)
+  amount = try entry.read_percent(stream.typed.grade)
   uncertainty = entry.read_uncertainty(stream.typed.grade_uncertainty) else usual_for_grade
   reading(amount, uncertainty, stream.is_grade_aside)
 }
 
 pub fn solids_reading(stream: Stream) -> Reading? {
   claim if entry.read_uncertainty(stream.typed.solids_uncertainty) == some(:exact) {
-    is_held_at(result, entry.read_grade(stream.typed.solids_percent))
+    is_held_at(result, entry.read_percent(stream.typed.solids_percent))
   }
 
   claim if entry.read_uncertainty(stream.typed.solids_uncertainty) != some(:exact) {
-    gives_way(result, entry.read_grade(stream.typed.solids_percent), stream.is_solids_aside)
+    gives_way(result, entry.read_percent(stream.typed.solids_percent), stream.is_solids_aside)
   }
 
-  amount = try entry.read_grade(stream.typed.solids_percent)
+  amount = try entry.read_percent(stream.typed.solids_percent)
   uncertainty = entry.read_uncertainty(stream.typed.solids_uncertainty) else usual_for_solids
   reading(amount, uncertainty, stream.is_solids_aside)
 }

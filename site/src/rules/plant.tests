@@ -92,7 +92,7 @@ test "Solids % is a reading, good to a point unless it says otherwise, but not o
 
 test "a Solids % can be set aside unless it's exact, and comes back when it's retyped" {
   var sheet = sheet_of(["a | x | y |||||| 30", "b | x | y |||||| 30 | exact", "c | x | y"])
-  readings = [1, 2, 3].map(stream => Instrument { stream, quantity: :solids })
+  readings = [1, 2, 3].map(stream => Instrument { stream, quantity: :solids_percent })
   for reading in readings { sheet.set_aside(reading, true) }
   expect set_aside_in(sheet) == [readings[0]] and Plant.of(sheet).instruments() == [readings[1]]
   var typed = copy sheet.streams[0].typed

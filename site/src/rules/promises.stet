@@ -50,9 +50,9 @@ spec fn keeps_exact_cell(stream: Stream, row: Row) -> Bool {
   if plant.is_connected(stream) {
     is_kept(entry.read_amount(typed.flow), typed.flow_uncertainty, flow_text(row))
       and if not is_water_line(typed) {
-        is_kept(entry.read_grade(typed.grade), typed.grade_uncertainty, row.grade.text)
+        is_kept(entry.read_percent(typed.grade), typed.grade_uncertainty, row.grade.text)
           and is_kept(
-            entry.read_grade(typed.solids_percent),
+            entry.read_percent(typed.solids_percent),
             typed.solids_uncertainty,
             row.solids_percent.text,
           )

@@ -6,10 +6,11 @@ import ./entry { Basis, FlowText, FlowUncertaintyText, GradeText, GradeUncertain
 // The work of testing every reading grows with the fourth power of this.
 pub const max_streams = 100
 
+// The three kinds of reading. `word` names one on the page, as in "Pulp solids", and in an export.
 pub table Quantity | word: Str {
   flow             | "flow"
   grade            | "grade"
-  solids           | "solids"
+  solids_percent   | "solids"
 }
 
 // Names one reading, which is one instrument or one assay.
@@ -91,7 +92,7 @@ pub fn Stream.is_aside(self, quantity: Quantity) -> Bool {
   match quantity {
     :flow => @is_flow_aside
     :grade => @is_grade_aside
-    :solids => @is_solids_aside
+    :solids_percent => @is_solids_aside
   }
 }
 
@@ -132,7 +133,7 @@ pub fn Sheet.typed_text(self, instrument: Instrument) -> Text {
   match instrument.quantity {
     :flow => typed.flow.trim()
     :grade => typed.grade.replace("%", "").trim()
-    :solids => typed.solids_percent.replace("%", "").trim()
+    :solids_percent => typed.solids_percent.replace("%", "").trim()
   }
 }
 
@@ -218,7 +219,7 @@ pub fn Sheet.set_aside(edit self, instrument: Instrument, is_aside: Bool) {
   match instrument.quantity {
     :flow => @streams[at].is_flow_aside = is_aside
     :grade => @streams[at].is_grade_aside = is_aside
-    :solids => @streams[at].is_solids_aside = is_aside
+    :solids_percent => @streams[at].is_solids_aside = is_aside
   }
 }
 

@@ -152,7 +152,7 @@ test "a lone faulty Solids % or wet flow among perfect readings is always among 
     faulty = plant.instruments().filter(it => it.quantity != :grade).get(seed % 5) else continue
     edit link = plant.links[faulty.stream - 1]
     if faulty.quantity == :flow and edit link.flow is some(flow) { flow.amount += 60 }
-    if faulty.quantity == :solids and edit link.solids_percent is some(percent) {
+    if faulty.quantity == :solids_percent and edit link.solids_percent is some(percent) {
       percent.amount += 5
     }
 

@@ -85,7 +85,7 @@ view Cell(row: Row, field: Str, text: Str) {
     "typed.grade" => <Reading text={text} stream={row.id} quantity={:grade}/>
     "typed.grade_uncertainty" => <OrHint text={text} hint={grade_hint}/>
     "typed.basis" => <OrHint text={text} hint="dry"/>
-    "typed.solids_percent" => <Reading text={text} stream={row.id} quantity={:solids}/>
+    "typed.solids_percent" => <Reading text={text} stream={row.id} quantity={:solids_percent}/>
     "typed.solids_uncertainty" => <OrHint text={text} hint={solids_hint}/>
     "typed.density" => <OrHint text={text} hint={density_hint}/>
     "flow.text" => <Result balanced={row.flow}/>

@@ -31,10 +31,10 @@ proof fn exact_cell_is_kept(sheet: Sheet, planned: Plant, checked: Ledger, table
 
     if not is_water_line(typed) {
       prove identical(line.link.reading(:grade), plant.grade_reading(sheet.streams[at]))
-      prove is_kept(entry.read_grade(typed.grade), typed.grade_uncertainty, row.grade.text)
-      prove identical(line.link.reading(:solids), plant.solids_reading(sheet.streams[at]))
+      prove is_kept(entry.read_percent(typed.grade), typed.grade_uncertainty, row.grade.text)
+      prove identical(line.link.reading(:solids_percent), plant.solids_reading(sheet.streams[at]))
       prove is_kept(
-        entry.read_grade(typed.solids_percent),
+        entry.read_percent(typed.solids_percent),
         typed.solids_uncertainty,
         row.solids_percent.text,
       )
