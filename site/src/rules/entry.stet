@@ -24,11 +24,6 @@ pub type Density = Millionths where 1 < it <= 10
 
 pub const usual_density: Density = 2.8
 
-// These stand in when a reading has been typed and its uncertainty hasn't.
-pub const usual_flow_uncertainty = "5%"
-pub const usual_grade_uncertainty = "0.5"
-pub const usual_solids_uncertainty = "1"
-
 pub type FlowText = Text
   where it.is_blank() or read_amount(it) is not none,
     "Type a flow from 0 to a billion, such as 412.5, with no thousands comma and up to six decimals."

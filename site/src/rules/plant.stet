@@ -1,7 +1,7 @@
 // The plant that a sheet describes: its places, the streams between them and their readings.
 import text_search
 import unicode
-import ./entry { Amount, Basis, Density, Uncertainty }
+import ./entry { Amount, Basis, Density }
 import ./sheet { Instrument, Quantity, Sheet, Stream }
 
 // `deviation` is one standard deviation, in the reading's own unit.
@@ -163,14 +163,15 @@ spec fn role_for(is_entered: Bool, is_left: Bool) -> Role? {
 spec fn has_readings_of(link: Link, stream: Stream) -> Bool {
   link.id == stream.id
     and link.is_product == stream.is_product
-    and identical(link.flow, flow_reading(stream))
     and link.basis == entry.read_basis(stream.typed.basis)
     and link.density == entry.read_density(stream.typed.density)
-    and identical(link.grade, if link.basis == :water { none } else { grade_reading(stream) })
-    and identical(
-      link.solids_percent,
-      if link.basis == :water { none } else { solids_reading(stream) },
-    )
+    and every quantity: Quantity {
+      is_left_out = link.basis == :water and quantity != :flow
+      identical(
+        link.reading(quantity),
+        if is_left_out { none } else { reading_of(stream, quantity) },
+      )
+    }
 }
 
 fn link_for(stream: Stream, keys: [PlaceKey]) -> Link {
@@ -182,9 +183,9 @@ fn link_for(stream: Stream, keys: [PlaceKey]) -> Link {
     name: stream.label(),
     from: keys.find(source_key(stream)) else panic("every source is a place"),
     to: keys.find(destination_key(stream)) else panic("every destination is a place"),
-    flow: flow_reading(stream),
-    grade: if basis == :water { none } else { grade_reading(stream) },
-    solids_percent: if basis == :water { none } else { solids_reading(stream) },
+    flow: reading_of(stream, :flow),
+    grade: if basis == :water { none } else { reading_of(stream, :grade) },
+    solids_percent: if basis == :water { none } else { reading_of(stream, :solids_percent) },
     basis,
     density: entry.read_density(stream.typed.density) else panic("the cell takes only a density"),
     is_product: stream.is_product,
@@ -280,25 +281,21 @@ pub fn Plant.without(self, instrument: Instrument) -> Plant {
 
 // The readings that are in the sheet, but that the balance goes without.
 pub fn set_aside_in(sheet: Sheet) -> List<Instrument> {
-  var found = List<Instrument>()
-  for stream in sheet.streams {
-    if stream.is_flow_aside and flow_reading(stream) is none {
-      found.push(Instrument { stream: stream.id, quantity: :flow })
-    }
+  sheet.streams.flat_map(stream => {
+    aside = Quantity.all.filter(quantity => is_set_aside(stream, quantity))
+    aside.map(quantity => Instrument { stream: stream.id, quantity })
+  })
+}
 
-    if stream.typed.flow_basis() == :water { continue }
-    if stream.is_grade_aside and grade_reading(stream) is none {
-      found.push(Instrument { stream: stream.id, quantity: :grade })
-    }
+fn is_set_aside(stream: Stream, quantity: Quantity) -> Bool {
+  if not stream.is_aside(quantity) { return false }
 
-    // An imported table with no Solids % may have the remark "solids" in its ninth column.
-    is_typed = not stream.typed.solids_percent.is_blank()
-    if stream.is_solids_aside and is_typed and solids_reading(stream) is none {
-      found.push(Instrument { stream: stream.id, quantity: :solids_percent })
-    }
-  }
+  // A water line's grade and Solids % are left out anyway.
+  if quantity != :flow and stream.typed.flow_basis() == :water { return false }
 
-  found
+  // An imported table with no Solids % may have the remark "solids" under Set aside.
+  if quantity == :solids_percent and stream.typed.solids_percent.is_blank() { return false }
+  reading_of(stream, quantity) is none
 }
 
 // A row with neither end, or with the same place at both, can't be part of any balance.
@@ -352,46 +349,52 @@ spec fn has_places_of(names: Map<PlaceKey, Text>, streams: [Stream]) -> Bool {
   }
 }
 
-pub fn flow_reading(stream: Stream) -> Reading? {
-  claim if entry.read_uncertainty(stream.typed.flow_uncertainty) == some(:exact) {
-    is_held_at(result, entry.read_amount(stream.typed.flow))
+// An exact reading can't be set aside, since the balance would then move it.
+pub fn reading_of(stream: Stream, quantity: Quantity) -> Reading? {
+  // This names the cells itself, so that it doesn't share a slip with `Typed.cells`.
+  claim match quantity {
+    :flow => is_as_typed(
+      result,
+      entry.read_amount(stream.typed.flow),
+      stream.typed.flow_uncertainty,
+      stream.is_flow_aside,
+    )
+    :grade => is_as_typed(
+      result,
+      entry.read_percent(stream.typed.grade),
+      stream.typed.grade_uncertainty,
+      stream.is_grade_aside,
+    )
+    :solids_percent => is_as_typed(
+      result,
+      entry.read_percent(stream.typed.solids_percent),
+      stream.typed.solids_uncertainty,
+      stream.is_solids_aside,
+    )
   }
 
-  claim if entry.read_uncertainty(stream.typed.flow_uncertainty) != some(:exact) {
-    gives_way(result, entry.read_amount(stream.typed.flow), stream.is_flow_aside)
+  cells = stream.typed.cells(quantity)
+  amount = try quantity.read(cells.value)
+  uncertainty = entry.read_uncertainty(cells.uncertainty) else usual_uncertainties[Int(quantity)]
+  deviation = match uncertainty {
+    :exact => return Reading { amount, is_exact: true, deviation: 0.0 }
+    :absolute(size) => entry.to_float(size)
+    :percent(share) => entry.to_float(amount) * entry.to_float(share) / 100.0
   }
 
-  amount = try entry.read_amount(stream.typed.flow)
-  uncertainty = entry.read_uncertainty(stream.typed.flow_uncertainty) else usual_for_flow
-  reading(amount, uncertainty, stream.is_flow_aside)
+  if stream.is_aside(quantity) { none } else { Reading { amount, is_exact: false, deviation } }
 }
 
-pub fn grade_reading(stream: Stream) -> Reading? {
-  claim if entry.read_uncertainty(stream.typed.grade_uncertainty) == some(:exact) {
-    is_held_at(result, entry.read_percent(stream.typed.grade))
+const usual_uncertainties = Quantity.all.map(
+  quantity => entry.read_uncertainty(quantity.usual_uncertainty) else panic("it reads")
+)
+
+spec fn is_as_typed(found: Reading?, typed: Amount?, uncertainty: Str, is_aside: Bool) -> Bool {
+  if entry.read_uncertainty(uncertainty) == some(:exact) {
+    is_held_at(found, typed)
+  } else {
+    gives_way(found, typed, is_aside)
   }
-
-  claim if entry.read_uncertainty(stream.typed.grade_uncertainty) != some(:exact) {
-    gives_way(result, entry.read_percent(stream.typed.grade), stream.is_grade_aside)
-  }
-
-  amount = try entry.read_percent(stream.typed.grade)
-  uncertainty = entry.read_uncertainty(stream.typed.grade_uncertainty) else usual_for_grade
-  reading(amount, uncertainty, stream.is_grade_aside)
-}
-
-pub fn solids_reading(stream: Stream) -> Reading? {
-  claim if entry.read_uncertainty(stream.typed.solids_uncertainty) == some(:exact) {
-    is_held_at(result, entry.read_percent(stream.typed.solids_percent))
-  }
-
-  claim if entry.read_uncertainty(stream.typed.solids_uncertainty) != some(:exact) {
-    gives_way(result, entry.read_percent(stream.typed.solids_percent), stream.is_solids_aside)
-  }
-
-  amount = try entry.read_percent(stream.typed.solids_percent)
-  uncertainty = entry.read_uncertainty(stream.typed.solids_uncertainty) else usual_for_solids
-  reading(amount, uncertainty, stream.is_solids_aside)
 }
 
 spec fn is_held_at(found: Reading?, typed: Amount?) -> Bool {
@@ -404,21 +407,4 @@ spec fn gives_way(found: Reading?, typed: Amount?, is_aside: Bool) -> Bool {
     some(kept) => not kept.is_exact and not is_aside and typed == kept.amount
     none => is_aside or typed is none
   }
-}
-
-const usual_for_flow = entry.read_uncertainty(entry.usual_flow_uncertainty) else panic("it reads")
-const usual_for_grade = entry.read_uncertainty(entry.usual_grade_uncertainty) else panic("it reads")
-
-const usual_for_solids =
-  entry.read_uncertainty(entry.usual_solids_uncertainty) else panic("it reads")
-
-// An exact reading can't be set aside, since the balance would then move it.
-fn reading(amount: Amount, uncertainty: Uncertainty, is_aside: Bool) -> Reading? {
-  deviation = match uncertainty {
-    :exact => return Reading { amount, is_exact: true, deviation: 0.0 }
-    :absolute(size) => entry.to_float(size)
-    :percent(share) => entry.to_float(amount) * entry.to_float(share) / 100.0
-  }
-
-  if is_aside { none } else { Reading { amount, is_exact: false, deviation } }
 }

@@ -1,16 +1,21 @@
 // The table that the engineer fills in. It holds only what was typed, and never a result.
 import fields { Fields }
 import json { Json }
-import ./entry { Basis, FlowText, FlowUncertaintyText, GradeText, GradeUncertaintyText }
+import ./entry { Amount, Basis, FlowText, FlowUncertaintyText, GradeText, GradeUncertaintyText }
 
 // The work of testing every reading grows with the fourth power of this.
 pub const max_streams = 100
 
 // The three kinds of reading. `word` names one on the page, as in "Pulp solids", and in an export.
-pub table Quantity | word: Str {
-  flow             | "flow"
-  grade            | "grade"
-  solids_percent   | "solids"
+// `usual_uncertainty` stands in when a reading has been typed and its uncertainty hasn't.
+pub table Quantity | word: Str | usual_uncertainty: Str {
+  flow             | "flow"    | "5%"
+  grade            | "grade"   | "0.5"
+  solids_percent   | "solids"  | "1"
+}
+
+pub fn Quantity.read(self, text: Str) -> Amount? {
+  if self == :flow { entry.read_amount(text) } else { entry.read_percent(text) }
 }
 
 // Names one reading, which is one instrument or one assay.
@@ -33,6 +38,21 @@ pub data Typed {
 }
 
 pub Typed is Fields
+
+// The two cells that a reading is typed in.
+pub data Cells { value: Str, uncertainty: Str }
+
+pub fn Typed.cells(self, quantity: Quantity) -> Cells {
+  match quantity {
+    :flow => Cells { value: @flow, uncertainty: @flow_uncertainty }
+    :grade => Cells { value: @grade, uncertainty: @grade_uncertainty }
+    :solids_percent => Cells { value: @solids_percent, uncertainty: @solids_uncertainty }
+  }
+}
+
+fn Typed.has_same_reading(self, other: Typed, quantity: Quantity) -> Bool {
+  @cells(quantity) == other.cells(quantity) and (quantity != :flow or @basis == other.basis)
+}
 
 pub fn Typed.flow_basis(self) -> Basis {
   entry.read_basis(@basis) else panic("the cell takes only a basis")
@@ -96,6 +116,14 @@ pub fn Stream.is_aside(self, quantity: Quantity) -> Bool {
   }
 }
 
+fn Stream.set_aside(edit self, quantity: Quantity, is_aside: Bool) {
+  match quantity {
+    :flow => @is_flow_aside = is_aside
+    :grade => @is_grade_aside = is_aside
+    :solids_percent => @is_solids_aside = is_aside
+  }
+}
+
 pub type Sheet {
   pub title: Text = "",
   pub readonly streams: List<Stream> = [],
@@ -130,11 +158,7 @@ pub fn Sheet.name_of(self, instrument: Instrument) -> Text {
 // A reading as it was typed, but for any spaces around it or percent sign after it.
 pub fn Sheet.typed_text(self, instrument: Instrument) -> Text {
   typed = @stream(instrument.stream)?.typed else return ""
-  match instrument.quantity {
-    :flow => typed.flow.trim()
-    :grade => typed.grade.replace("%", "").trim()
-    :solids_percent => typed.solids_percent.replace("%", "").trim()
-  }
+  typed.cells(instrument.quantity).value.replace("%", "").trim()
 }
 
 // A reading's unit, as it's written after a number.
@@ -187,19 +211,8 @@ pub fn Sheet.retype(edit self, id: Int, typed: Typed) {
 
   at = @streams.find_where(stream => stream.id == id) else return
   edit stream = @streams[at]
-  was = copy stream.typed
-  if (typed.flow, typed.flow_uncertainty, typed.basis)
-      != (was.flow, was.flow_uncertainty, was.basis) {
-    stream.is_flow_aside = false
-  }
-
-  if (typed.grade, typed.grade_uncertainty) != (was.grade, was.grade_uncertainty) {
-    stream.is_grade_aside = false
-  }
-
-  if typed.solids_percent != was.solids_percent
-      or typed.solids_uncertainty != was.solids_uncertainty {
-    stream.is_solids_aside = false
+  for quantity in Quantity.all {
+    if not typed.has_same_reading(stream.typed, quantity) { stream.set_aside(quantity, false) }
   }
 
   stream.typed = typed
@@ -216,11 +229,7 @@ pub fn Sheet.set_aside(edit self, instrument: Instrument, is_aside: Bool) {
   }
 
   at = @streams.find_where(stream => stream.id == instrument.stream) else return
-  match instrument.quantity {
-    :flow => @streams[at].is_flow_aside = is_aside
-    :grade => @streams[at].is_grade_aside = is_aside
-    :solids_percent => @streams[at].is_solids_aside = is_aside
-  }
+  @streams[at].set_aside(instrument.quantity, is_aside)
 }
 
 pub fn Sheet.mark_product(edit self, id: Int, is_product: Bool) {

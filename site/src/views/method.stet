@@ -1,6 +1,7 @@
 // How to fill in the sheet, and how its answers are worked out.
 import widgets/dialog
 import ../rules/entry
+import ../rules/sheet { Quantity }
 import ../rules/shelf
 
 pub view Method(on.close) {
@@ -11,7 +12,7 @@ pub view Method(on.close) {
         "Each row is a stream of ore or of water. A place that ore both enters and leaves is a machine, and has to balance. So is a tank that only water enters and leaves. Any other is a source or an outlet, as is an end that's left blank."
       </Topic>
       <Topic title="Uncertainty">
-        "Give one standard deviation. For a flow, type a percentage such as 2%, or an amount in the flow's own unit. For a grade or a Solids %, type points such as 0.3. Left blank, they're {entry.usual_flow_uncertainty} for a flow, {entry.usual_grade_uncertainty} for a grade and {entry.usual_solids_uncertainty} for a Solids %. Type exact for a reading that mustn't move."
+        "Give one standard deviation. For a flow, type a percentage such as 2%, or an amount in the flow's own unit. For a grade or a Solids %, type points such as 0.3. Left blank, they're {Quantity.flow.usual_uncertainty} for a flow, {Quantity.grade.usual_uncertainty} for a grade and {Quantity.solids_percent.usual_uncertainty} for a Solids %. Type exact for a reading that mustn't move."
       </Topic>
       <Topic title="Wet readings">
         "Basis says what a flow measures: dry solids in t/h, wet t/h of solids and water together, m3 an hour of pulp, or water. Solids % is the solids' share of the wet weight, and is a reading like any other. Pulp's volume is its water plus its solids divided by the Ore density, which is {entry.to_float(entry.usual_density)} t/m³ if blank and is never adjusted. No moisture is ever assumed. Balanced t/h, the grades and the recovery are on dry solids."

@@ -61,14 +61,6 @@ pub fn save(edits: [grid.Edit<Row>]) {
 }
 
 view Cell(row: Row, field: Str, text: Str) {
-  flow_hint = if row.typed.flow.is_blank() { "" } else { entry.usual_flow_uncertainty }
-  grade_hint = if row.typed.grade.is_blank() { "" } else { entry.usual_grade_uncertainty }
-  solids_hint = if row.typed.solids_percent.is_blank() {
-    ""
-  } else {
-    entry.usual_solids_uncertainty
-  }
-
   density_hint = if row.typed.flow_basis() == :m3 {
     entry.to_float(entry.usual_density).without_exponent()
   } else {
@@ -81,12 +73,15 @@ view Cell(row: Row, field: Str, text: Str) {
       <Reading text={text} stream={row.id} quantity={:flow}/>
       <Unit text={row.unit}/>
     }
-    "typed.flow_uncertainty" => <OrHint text={text} hint={flow_hint}/>
+    "typed.flow_uncertainty" => <OrHint text={text} hint={uncertainty_hint(row, :flow)}/>
     "typed.grade" => <Reading text={text} stream={row.id} quantity={:grade}/>
-    "typed.grade_uncertainty" => <OrHint text={text} hint={grade_hint}/>
+    "typed.grade_uncertainty" => <OrHint text={text} hint={uncertainty_hint(row, :grade)}/>
     "typed.basis" => <OrHint text={text} hint="dry"/>
     "typed.solids_percent" => <Reading text={text} stream={row.id} quantity={:solids_percent}/>
-    "typed.solids_uncertainty" => <OrHint text={text} hint={solids_hint}/>
+    "typed.solids_uncertainty" => <OrHint
+      text={text}
+      hint={uncertainty_hint(row, :solids_percent)}
+    />
     "typed.density" => <OrHint text={text} hint={density_hint}/>
     "flow.text" => <Result balanced={row.flow}/>
     "grade.text" => <Result balanced={row.grade}/>
@@ -99,6 +94,10 @@ view Cell(row: Row, field: Str, text: Str) {
     "water.text" => <Result balanced={row.water}/>
     else => "{text}"
   }
+}
+
+fn uncertainty_hint(row: Row, quantity: Quantity) -> Str {
+  if row.typed.cells(quantity).value.is_blank() { "" } else { quantity.usual_uncertainty }
 }
 
 view Unit(text: Str) {

@@ -26,13 +26,16 @@ proof fn exact_cell_is_kept(sheet: Sheet, planned: Plant, checked: Ledger, table
     (typed, row) = (sheet.streams[at].typed, table[at])
     prove is_kept(entry.read_amount(typed.flow), typed.flow_uncertainty, flow_text(row)) by {
       prove figure.spells(flow_text(row), checked.balanced(line, :flow))
-      prove identical(line.link.reading(:flow), plant.flow_reading(sheet.streams[at]))
+      prove identical(line.link.reading(:flow), plant.reading_of(sheet.streams[at], :flow))
     }
 
     if not is_water_line(typed) {
-      prove identical(line.link.reading(:grade), plant.grade_reading(sheet.streams[at]))
+      prove identical(line.link.reading(:grade), plant.reading_of(sheet.streams[at], :grade))
       prove is_kept(entry.read_percent(typed.grade), typed.grade_uncertainty, row.grade.text)
-      prove identical(line.link.reading(:solids_percent), plant.solids_reading(sheet.streams[at]))
+      prove identical(
+        line.link.reading(:solids_percent),
+        plant.reading_of(sheet.streams[at], :solids_percent),
+      )
       prove is_kept(
         entry.read_percent(typed.solids_percent),
         typed.solids_uncertainty,
