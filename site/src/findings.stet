@@ -6,6 +6,7 @@ import ./rules/exact { Conflict }
 import ./rules/ledger { Ledger }
 import ./rules/plant { Plant }
 import ./rules/sheet { Instrument, Sheet, Stream, Typed }
+import ./rules/stoppages { Cause }
 import ./rules/suspects { Trial, Verdict }
 import ./rules/unknowns
 
@@ -198,28 +199,18 @@ fn about_unused_cells(stream: Stream) -> Text? {
   "{stream.label()} is a water line, so its {cells} left out."
 }
 
-// The routes are blamed for the streams that they'd stop with no readings at all, and the exact
-// readings only for the others that they'd stop with no meter held at 0.
 fn about_stopped(sheet: Sheet, figures: Ledger) -> List<Text> {
-  stopped = concerns.stopped_streams(figures)
-  if stopped.is_empty() { return [] }
-  whole = Plant.of(sheet)
-  open_unread = concerns.open_without(whole, whole.instruments())
-  open_without_zeros = concerns.open_without(whole, whole.held_zeros())
-  by_readings = stopped.filter(id => open_unread.has(id))
-  causes = [
-    (
-      "The routes only balance",
-      stopped.filter(id => not open_unread.has(id)),
-      " A stream may be missing.",
-    ),
-    ("The exact readings only hold", by_readings.filter(id => not open_without_zeros.has(id)), ""),
-    ("The readings only hold", by_readings.filter(id => open_without_zeros.has(id)), ""),
-  ]
-
-  causes.filter(((_, ids, _)) => not ids.is_empty()).map(((cause, ids, advice)) => {
+  stopped = stoppages.find(figures)
+  Cause.all.filter_map(cause => {
+    ids = stopped.filter(it => it.cause == cause).map(it => it.stream)
+    if ids.is_empty() { return none }
     what = if ids.all(id => is_empty(figures, id)) { "nothing" } else { "no ore" }
-    "{cause} if {what} flows in {stream_names(sheet, ids)}.{advice}"
+    condition = "if {what} flows in {stream_names(sheet, ids)}"
+    match cause {
+      :routes => "The routes only balance {condition}. A stream may be missing."
+      :exact_readings => "The exact readings only hold {condition}."
+      :held_zeros => "The readings only hold {condition}."
+    }
   })
 }
 

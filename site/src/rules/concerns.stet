@@ -1,14 +1,11 @@
 // Least squares knows nothing of physics, so a balance can add up and still be impossible. These
 // are reported and not corrected, since they're the best clue that a reading or a route is wrong.
 import ./balance { Balance }
-import ./exact
 import ./figure { Figure }
 import ./headlines { Headlines }
 import ./ledger { Ledger, Line }
-import ./plant { Plant }
-import ./sheet { Instrument }
 import ./shortfall { Shortfall }
-import ./unknowns { Material, Unknowns }
+import ./unknowns { Material }
 
 // A headline, or an outlet's share of the feed's phosphate.
 pub type Share = recovery | mass_yield | product_grade | feed_grade | outlet(stream: Int)
@@ -112,31 +109,6 @@ spec fn are_in_range(found: Headlines) -> Bool {
 
 spec fn is_in_range(found: Figure?) -> Bool {
   if found is some(percent) { 0 <= percent.units <= 100 * pow10(percent.decimals) }
-}
-
-// The streams that held readings or the routes leave with no flow, though none was read as 0. That
-// may be true, but it's also the only way for two different exact grades to be the same ore.
-pub fn stopped_streams(ledger: Ledger) -> List<Int> {
-  stopped = ledger.lines.filter(line => {
-    load = ledger.figure(line, unknowns.load_of(line.link)) else return false
-    is_read_as_0 = [line.link.flow, line.link.solids_percent].any(it => it?.amount == some(0))
-    load.units == 0 and load.deviation < 1e-9 and not is_read_as_0
-  })
-
-  stopped.map(line => line.link.id)
-}
-
-// The streams whose flow the exact rules would leave open, without these readings.
-pub fn open_without(plant: Plant, readings: [Instrument]) -> List<Int> {
-  var rest = copy plant, open = List<Int>()
-  for reading in readings { rest = rest.without(reading) }
-  known = exact.solutions(rest) else panic("fewer rules can't conflict")
-  layout = Unknowns.of(rest)
-  for at, link in rest.links {
-    if not known.determines([layout.term(at, unknowns.load_of(link))]) { open.push(link.id) }
-  }
-
-  open
 }
 
 // The stream's solids, or else its flow on its own basis, if that's below zero.

@@ -220,6 +220,11 @@ pub fn Ledger.balanced(self, line: Line, quantity: Quantity) -> Figure? {
   }
 }
 
+// The plant that was balanced.
+pub fn Ledger.plant(self) -> Plant {
+  Plant { places: @places, links: @lines.map(line => line.link) }
+}
+
 pub fn Ledger.line(self, id: Int) -> Line? { @lines.first_where(line => line.link.id == id) }
 
 pub fn Ledger.inflow(self, place: Int, material: Material) -> Figure? {
@@ -285,7 +290,7 @@ fn Ledger.whole_units(self, material: Material) -> List<Int> {
   })
 
   if not @balances(material) { return rounding.round_each(flows) }
-  rounding.round_together(Plant { places: @places, links: @lines.map(line => line.link) }, flows)
+  rounding.round_together(@plant(), flows)
 }
 
 fn whole_pulp(line: Line) -> Figure? {
