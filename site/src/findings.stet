@@ -85,7 +85,7 @@ fn about_balance(sheet: Sheet, balance: Balance, verdict: Verdict) -> Finding {
         "No one reading stands out. The uncertainties may be too small, or a stream may be missing."
       Finding { tone: :warning, title: "The readings disagree", detail }
     }
-    _ if not concerns.find(balance).is_empty() => {
+    _ if not concerns.to_report(balance).is_empty() => {
       detail = "The sums close, but not in a way that a real plant could. Check the readings and the routes named below."
       Finding { tone: :danger, title: "This balance is impossible", detail }
     }
@@ -132,7 +132,7 @@ pub fn notes(sheet: Sheet, balanced: Balance?) -> List<(Tone, Text)> {
   var found = List<(Tone, Text)>()
   if balanced is some(balance) {
     figures = balance.ledger
-    for concern in concerns.find(balance) {
+    for concern in concerns.to_report(balance) {
       found.push((:danger, about_concern(sheet, figures, concern)))
     }
 

@@ -22,16 +22,21 @@ pub type Concern =
   | overloaded(machines: List<Size>)
   | bad_blend(machines: List<Size>)
 
-pub fn find(balance: Balance) -> List<Concern> {
+// What's wrong with one stream, each part judged by itself.
+data Flaws { flow: Concern? = none, grade: Concern? = none, water: Concern? = none }
+
+// The concerns that get a note. One fault can raise many, so these are only the plainest clues.
+pub fn to_report(balance: Balance) -> List<Concern> {
   claim if result.is_empty() { looks_possible(balance) }
   claim every it in balance.shortfalls { result.has(:short(it)) }
   claim every concern in result {
     if concern is :short(it) { it.shows_in(balance.ledger) }
   }
 
-  ledger = balance.ledger
-  causes = ledger.lines.filter_map(line => concern_about(ledger, line))
-    + ledger.lines.filter_map(line => concern_about_water(ledger, line))
+  // A stream that runs backward takes its P₂O₅ and its water with it, so it gets just that note.
+  streams = flaws_in(balance.ledger)
+  causes = streams.filter_map(it => it.flow else it.grade)
+    + streams.filter_map(it => if it.flow is none { it.water } else { none })
     + balance.shortfalls.map(it => Concern.short(it))
 
   if not causes.is_empty() { return causes }
@@ -45,11 +50,11 @@ pub fn find(balance: Balance) -> List<Concern> {
   if shares.is_empty() { balance.bad_blends.map(it => Concern.bad_blend(it)) } else { shares }
 }
 
-// Whether a real plant could give these readings, allowing for solids or water that scatter alone
-// may have put below zero. Such a stream's note hides any about its machines, so those are looked
-// at too. It hides a share that's out of range as well, but that's its own symptom.
+// Whether a real plant could give these readings. This goes by every concern, with a note or not.
+// It's more lenient than `looks_possible`, since it excuses solids or water that scatter alone may
+// have put below zero, and with them a share that's out of range, which is their symptom.
 pub fn could_be_real(balance: Balance) -> Bool {
-  claim if find(balance).is_empty() { result }
+  claim if to_report(balance) returns noted and noted.is_empty() { result }
   claim if result {
     balance.shortfalls.is_empty() and balance.overloads.is_empty() and balance.bad_blends.is_empty()
   }
@@ -60,21 +65,19 @@ pub fn could_be_real(balance: Balance) -> Bool {
     }
   }
 
-  find(balance).all(it => it is :runs_backward(_, true) | :negative_water(_, true))
-    and balance.ledger.lines.all(line => hides_nothing(balance.ledger, line))
+  streams = flaws_in(balance.ledger)
+  are_shares_excused = streams.any(it => it.flow is not none or it.water is not none)
+  streams.all(it => it.are_excusable())
+    and (are_shares_excused or impossible_shares(balance.headlines).is_empty())
+    and balance.shortfalls.is_empty()
     and balance.overloads.is_empty()
     and balance.bad_blends.is_empty()
 }
 
-// A stream that runs backward gets just that note, however far out its water or its P₂O₅ is.
-fn hides_nothing(ledger: Ledger, line: Line) -> Bool {
-  if backward_flow(ledger, line) is none { return true }
-  if ledger.figure(line, :water) is some(water) and not may_be_scatter(water) { return false }
-  if line.grade is some(grade) and grade.units >= 0 and not grade.is_above_100() { return true }
-  phosphate = ledger.figure(line, :phosphate) else return true
-  solids = ledger.figure(line, :solids) else return may_be_scatter(phosphate)
-  may_be_scatter(phosphate)
-    and phosphate.value() - phosphate.leeway() <= solids.value() + solids.leeway()
+fn Flaws.are_excusable(self) -> Bool {
+  @flow is none | some(:runs_backward(_, true))
+    and @grade is none
+    and @water is none | some(:negative_water(_, true))
 }
 
 // No machines were found short, overloaded or with a bad blend, no flow is shown below zero, and no
@@ -111,6 +114,40 @@ spec fn is_in_range(found: Figure?) -> Bool {
   if found is some(percent) { 0 <= percent.units <= 100 * pow10(percent.decimals) }
 }
 
+fn flaws_in(ledger: Ledger) -> List<Flaws> { ledger.lines.map(line => Flaws.of(ledger, line)) }
+
+fn Flaws.of(ledger: Ledger, line: Line) -> Flaws {
+  claim if result.flow is none { backward_flow(ledger, line) is none }
+  claim if result.flow is none and result.grade is none {
+    (ledger.figure(line, :phosphate)?.units else 0) >= 0 and is_in_range(line.grade)
+  }
+
+  claim if result.flow is none and result.water is none {
+    (ledger.figure(line, :water)?.units else 0) >= 0 and is_in_range(line.solids_percent)
+  }
+
+  (id, backward) = (line.link.id, backward_flow(ledger, line))
+  var flaws = Flaws {}
+  if backward is some(flow) { flaws.flow = :runs_backward(id, may_be_scatter(flow)) }
+
+  has_real_grade = if backward is none {
+    shows_real_grade(ledger, line)
+  } else {
+    may_have_real_grade(ledger, line)
+  }
+
+  if not has_real_grade { flaws.grade = :impossible_grade(id) }
+
+  // A Solids % means nothing if the solids or the water are below zero.
+  if ledger.figure(line, :water) is some(water) and water.units < 0 {
+    flaws.water = :negative_water(id, may_be_scatter(water))
+  } else if backward is none and is_out_of_range(line.solids_percent) {
+    flaws.water = :impossible_solids_percent(id)
+  }
+
+  flaws
+}
+
 // The stream's solids, or else its flow on its own basis, if that's below zero.
 fn backward_flow(ledger: Ledger, line: Line) -> Figure? {
   if ledger.figure(line, :solids) is some(solids) and solids.units < 0 { return solids }
@@ -120,43 +157,25 @@ fn backward_flow(ledger: Ledger, line: Line) -> Figure? {
 
 fn may_be_scatter(negative: Figure) -> Bool { -negative.value() <= negative.leeway() }
 
-fn concern_about(ledger: Ledger, line: Line) -> Concern? {
-  claim if result is none {
-    backward_flow(ledger, line) is none
-      and (ledger.figure(line, :phosphate)?.units else 0) >= 0
-      and is_in_range(line.grade)
-  }
-
-  solids = ledger.figure(line, :solids)
-  phosphate = ledger.figure(line, :phosphate)?.units else 0
-  grade = line.grade?.units else 0
-  if backward_flow(ledger, line) is some(flow) {
-    return :runs_backward(line.link.id, may_be_scatter(flow))
-  }
-
-  // Rounding can put the phosphate one unit above the solids.
-  is_too_rich =
-    line.grade?.is_above_100() == true or (solids is some(most) and phosphate > most.units + 1)
-  if is_too_rich or grade < 0 or phosphate < 0 { :impossible_grade(line.link.id) } else { none }
+fn is_out_of_range(found: Figure?) -> Bool {
+  found is some(percent) and (percent.units < 0 or percent.is_above_100())
 }
 
-// A stream that runs backward takes its water with it, so that needs no second note.
-fn concern_about_water(ledger: Ledger, line: Line) -> Concern? {
-  claim if result is none and backward_flow(ledger, line) is none {
-    (ledger.figure(line, :water)?.units else 0) >= 0 and is_in_range(line.solids_percent)
-  }
+// Rounding can put the phosphate one unit above the solids.
+fn shows_real_grade(ledger: Ledger, line: Line) -> Bool {
+  phosphate = ledger.figure(line, :phosphate)?.units else 0
+  is_too_rich = ledger.figure(line, :solids) is some(solids) and phosphate > solids.units + 1
+  not (is_too_rich or phosphate < 0 or is_out_of_range(line.grade))
+}
 
-  if backward_flow(ledger, line) is not none { return none }
-  if ledger.figure(line, :water) is some(water) and water.units < 0 {
-    return :negative_water(line.link.id, may_be_scatter(water))
-  }
-
-  percent = try line.solids_percent
-  if percent.units < 0 or percent.is_above_100() {
-    :impossible_solids_percent(line.link.id)
-  } else {
-    none
-  }
+// A stream that runs backward may show any grade. So it's enough that scatter could put its
+// phosphate between nothing and all of its solids.
+fn may_have_real_grade(ledger: Ledger, line: Line) -> Bool {
+  if line.grade is not none and not is_out_of_range(line.grade) { return true }
+  phosphate = ledger.figure(line, :phosphate) else return true
+  solids = ledger.figure(line, :solids) else return may_be_scatter(phosphate)
+  may_be_scatter(phosphate)
+    and phosphate.value() - phosphate.leeway() <= solids.value() + solids.leeway()
 }
 
 fn impossible_shares(found: Headlines) -> List<Concern> {

@@ -1,6 +1,6 @@
 import ./helpers { balance_of }
 
-fn concerns_of<S: Shown>(lines: [S]) -> List<Concern> { find(balance_of(lines)) }
+fn concerns_of<S: Shown>(lines: [S]) -> List<Concern> { to_report(balance_of(lines)) }
 
 test "a sound plant raises no concern, whatever its blanks" {
   expect concerns_of(["a | | M | 100 | 1 | 20", "b | M | | 60 | 1 | 30", "c | M |", "d | M |"])
@@ -37,7 +37,7 @@ test "rounding can put the phosphate one digit above the solids, but not two" {
     (solids, rich) = (ledger.Tons(100, some(0.0)), ledger.Tons(phosphate, some(0.0)))
     line = Line { link: plant.links[0], solids, phosphate: rich, grade: none }
     checked = Ledger.check(plant.places, [line], 1) else panic("there's no machine")
-    expect concern_about(checked, line) == concern
+    expect Flaws.of(checked, line) == Flaws { grade: concern }
   }
 }
 

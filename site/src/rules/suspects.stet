@@ -31,8 +31,8 @@ pub type Trial {
   // By how much the misfit falls, in hundredths.
   pub readonly relief: Size = 0,
   pub readonly do_others_agree: Bool = false,
-  // This overlooks solids or water below zero that scatter may explain.
-  pub readonly is_possible: Bool = false,
+  // Whether the plant that they give is possible, but for what scatter may explain.
+  pub readonly could_be_real: Bool = false,
 }
   claim @has_balance or (@implied is none and @relief == 0)
 
@@ -43,7 +43,7 @@ pub fn Trial.distance(self) -> F64 { (F64(@relief) / 100.0).sqrt() }
 pub fn Trial.is_checked(self) -> Bool { @implied is not none or @relief > 0 }
 
 fn Trial.explains(self) -> Bool {
-  @relief >= telling_relief and @do_others_agree and @is_possible
+  @relief >= telling_relief and @do_others_agree and @could_be_real
 }
 
 pub type Verdict =
@@ -71,7 +71,7 @@ pub fn try_without(plant: Plant, whole: Balance, instrument: Instrument) -> Tria
     is_confirmed: implied is some(it) and reading is some(typed) and it.is_near(typed.amount),
     relief: ((whole.misfit - rest.misfit) * 100.0).round().to_int_clamped(0, 1 << 55),
     do_others_agree: is_believable(rest),
-    is_possible: concerns.could_be_real(rest),
+    could_be_real: concerns.could_be_real(rest),
   }
 }
 
@@ -89,14 +89,14 @@ pub fn ranked(trials: [Trial]) -> List<Trial> {
 
 // What it means for a reading to explain the disagreement. Two deviations are a misfit of 4.
 spec fn clears_it_up(trial: Trial) -> Bool {
-  trial.relief >= 400 and trial.do_others_agree and trial.is_possible
+  trial.relief >= 400 and trial.do_others_agree and trial.could_be_real
 }
 
 // If some reading explains it, those that leave an impossible plant don't count.
 spec fn is_near_best(trial: Trial, trials: [Trial]) -> Bool {
   every other in trials {
     other.relief <= trial.relief + 200
-      or (not other.is_possible and any one in trials { clears_it_up(one) })
+      or (not other.could_be_real and any one in trials { clears_it_up(one) })
   }
 }
 
@@ -118,7 +118,7 @@ pub fn judge(whole: Balance, trials: [Trial]) -> Verdict {
   // Nor is one let off that fits about as well, unless that would make the plant impossible.
   claim if result is :suspects(accused) {
     every trial in trials {
-      if trial.is_possible and is_near_best(trial, trials) {
+      if trial.could_be_real and is_near_best(trial, trials) {
         any named in accused { identical(named, trial) }
       }
     }
@@ -126,7 +126,7 @@ pub fn judge(whole: Balance, trials: [Trial]) -> Verdict {
 
   // If some reading explains the disagreement, no suspect leaves an impossible plant.
   claim if result is :suspects(accused) and (any trial in trials { clears_it_up(trial) }) {
-    every trial in accused { trial.is_possible }
+    every trial in accused { trial.could_be_real }
   }
 
   // Nor is a meter at 0 that explains it ever let off.
@@ -155,11 +155,11 @@ fn likeliest(trials: [Trial]) -> List<Trial> {
   claim result.is_empty() == trials.is_empty()
   claim every accused in result {
     (is_near_best(accused, trials) or (accused.is_meter_at_0 and clears_it_up(accused)))
-      and (accused.is_possible or not any one in trials { clears_it_up(one) })
+      and (accused.could_be_real or not any one in trials { clears_it_up(one) })
   }
 
   claim every trial in trials {
-    if (trial.is_possible and is_near_best(trial, trials))
+    if (trial.could_be_real and is_near_best(trial, trials))
         or (trial.is_meter_at_0 and clears_it_up(trial)) {
       any named in result { identical(named, trial) }
     }
@@ -172,9 +172,9 @@ fn likeliest(trials: [Trial]) -> List<Trial> {
     trial.relief + rival_margin >= best or (trial.is_meter_at_0 and trial.explains())
   })
 
-  possible = rivals.filter(trial => trial.is_possible)
+  possible = rivals.filter(trial => trial.could_be_real)
   prove if any one in trials { clears_it_up(one) } {
-    any trial in rivals { trial.is_possible }
+    any trial in rivals { trial.could_be_real }
   }
 
   if possible.is_empty() { rivals } else { possible }
@@ -183,7 +183,7 @@ fn likeliest(trials: [Trial]) -> List<Trial> {
 // If some reading explains the disagreement, those that leave an impossible plant don't count.
 fn best_relief(trials: [Trial]) -> Size? {
   claim if any one in trials { clears_it_up(one) } {
-    any trial in trials { trial.is_possible and result == some(trial.relief) }
+    any trial in trials { trial.could_be_real and result == some(trial.relief) }
   }
 
   claim (result is none) == trials.is_empty()
@@ -192,5 +192,5 @@ fn best_relief(trials: [Trial]) -> Size? {
   }
 
   is_explained = trials.any(trial => trial.explains())
-  trials.filter(trial => trial.is_possible or not is_explained).map(trial => trial.relief).max()
+  trials.filter(trial => trial.could_be_real or not is_explained).map(trial => trial.relief).max()
 }

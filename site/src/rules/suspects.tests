@@ -170,7 +170,7 @@ test "a lone faulty Solids % or wet flow among perfect readings is always among 
 // Whether the others agree without this reading, on a plant that has nothing wrong with it.
 fn is_sound_without(plant: Plant, trial: Trial) -> Bool {
   :balanced(rest) = Outcome.of(plant.without(trial.instrument)) else return false
-  trial.do_others_agree and concerns.find(rest).is_empty()
+  trial.do_others_agree and concerns.to_report(rest).is_empty()
 }
 
 fn runs_far_backward_without(plant: Plant, trial: Trial) -> Bool {
