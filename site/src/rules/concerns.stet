@@ -174,8 +174,7 @@ fn may_have_real_grade(ledger: Ledger, line: Line) -> Bool {
   if line.grade is not none and not is_out_of_range(line.grade) { return true }
   phosphate = ledger.figure(line, :phosphate) else return true
   solids = ledger.figure(line, :solids) else return may_be_scatter(phosphate)
-  may_be_scatter(phosphate)
-    and phosphate.value() - phosphate.leeway() <= solids.value() + solids.leeway()
+  may_be_scatter(phosphate) and phosphate.likely_range().0 <= solids.likely_range().1
 }
 
 fn impossible_shares(found: Headlines) -> List<Concern> {

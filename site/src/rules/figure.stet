@@ -26,6 +26,8 @@ pub fn units_in_one(decimals: Decimals) -> Int {
   entry.units_in_one / step(decimals)
 }
 
+pub fn last_digit(decimals: Decimals) -> F64 { 1.0 / F64(units_in_one(decimals)) }
+
 // Any digits beyond `decimals` are dropped.
 pub fn Figure.of(amount: Amount, decimals: Decimals, deviation: F64 = 0.0) -> Figure {
   Figure { units: amount.units / step(decimals), decimals, deviation }
@@ -77,6 +79,11 @@ pub fn Figure.deviation_text(self) -> Text {
 // How far scatter alone may have put it from the truth, which is two deviations as they're shown.
 pub fn Figure.leeway(self) -> F64 {
   2.0 * (@deviation_text().to_float() else panic("a deviation is written as a number"))
+}
+
+pub fn Figure.likely_range(self) -> (F64, F64) {
+  (value, leeway) = (@value(), @leeway())
+  (value - leeway, value + leeway)
 }
 
 // Whether a cell has all of this figure's digits and nothing else, or is empty if there's none.
