@@ -106,12 +106,7 @@ fn rounded_tons(plant: Plant, fit: Fit, material: Material, decimals: Decimals) 
     is_shown: estimates[at] is not none,
   })
 
-  rounded = if unknowns.balanced_in(plant).has(material) {
-    rounding.round_together(plant, flows)
-  } else {
-    rounding.round_each(flows)
-  }
-
+  rounded = rounding.round_flows(plant, material, flows)
   List.filled_by(rounded.size, at => Tons(rounded[at], estimates[at]?.deviation))
 }
 

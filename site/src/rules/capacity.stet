@@ -11,7 +11,7 @@ pub fn overloaded_groups(checked: Ledger) -> List<List<Size>> {
   unsplit =
     checked.lines.filter(line => line.pulp is not none and checked.figure(line, :solids) is none)
   if unsplit.is_empty() { return [] }
-  materials = [Material.solids, :water].filter(material => checked.balances(material))
+  materials = [Material.solids, :water].filter(material => checked.must_balance(material))
   filling.groups_in(checked, materials).filter(machines => {
     unsplit.any(line => filling.meets(line, machines))
       and is_overloaded(checked, machines, materials)

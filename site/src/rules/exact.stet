@@ -53,7 +53,7 @@ fn rules_of(plant: Plant) -> List<Rule> {
   (layout, scale) = (Unknowns.of(plant), unknowns.scale_of(plant))
   var rules = List<Rule>()
   for at, link in plant.links { rules.append(reading_rules(layout, scale, at, link)) }
-  for material in unknowns.balanced_in(plant) {
+  for material in Material.all.filter(it => it.must_balance(plant.has_water_line())) {
     for place in plant.machines() {
       equation = zero_sum(net_inflow(plant, layout, place, material))
       rules.push(Rule { reason: :machine(place), material, equation })

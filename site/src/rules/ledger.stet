@@ -47,9 +47,9 @@ pub type Ledger {
 spec fn keeps_the_rules(places: [Place], lines: [Line], decimals: Decimals) -> Bool {
   machines_balance = every at, place in places {
     place.role != :machine
-      or (balances(lines, at, :solids)
-        and balances(lines, at, :phosphate)
-        and (balances(lines, at, :water) or not has_water_line(lines)))
+      or (adds_up(lines, at, :solids)
+        and adds_up(lines, at, :phosphate)
+        and (adds_up(lines, at, :water) or not has_water_line(lines)))
   }
 
   machines_balance and every line in lines { is_sound(line, decimals) }
@@ -57,12 +57,7 @@ spec fn keeps_the_rules(places: [Place], lines: [Line], decimals: Decimals) -> B
 
 fn has_water_line(lines: [Line]) -> Bool { lines.any(line => line.link.is_water_line()) }
 
-// Whether every machine has to balance this.
-pub fn Ledger.balances(self, material: Material) -> Bool {
-  material != :water or has_water_line(@lines)
-}
-
-spec fn balances(lines: [Line], machine: Int, material: Material) -> Bool {
+spec fn adds_up(lines: [Line], machine: Int, material: Material) -> Bool {
   lines.filter(line => line.link.to == machine).sum(line => line.tons(material).units)
     == lines.filter(line => line.link.from == machine).sum(line => line.tons(material).units)
 }
@@ -86,7 +81,7 @@ pub fn Ledger.check(places: [Place], lines: [Line], decimals: Decimals) -> Ledge
 }
 
 fn net_inflow(lines: [Line], machine: Int, material: Material) -> Int {
-  claim (result == 0) == balances(lines, machine, material)
+  claim (result == 0) == adds_up(lines, machine, material)
 
   var net = 0
   for line in lines {
@@ -220,6 +215,10 @@ pub fn Ledger.balanced(self, line: Line, quantity: Quantity) -> Figure? {
   }
 }
 
+pub fn Ledger.must_balance(self, material: Material) -> Bool {
+  material.must_balance(has_water_line(@lines))
+}
+
 // The plant that was balanced.
 pub fn Ledger.plant(self) -> Plant {
   Plant { places: @places, links: @lines.map(line => line.link) }
@@ -250,9 +249,10 @@ fn Ledger.total(self, lines: [Line], material: Material) -> Figure? {
 pub fn Ledger.in_whole_tons(self) -> Ledger? {
   claim if result is some(whole) { whole.decimals == 0 and differs_only_in_flows(whole, self) }
 
-  solids = @whole_units(:solids)
-  phosphate = @whole_units(:phosphate)
-  water = @whole_units(:water)
+  plant = @plant()
+  solids = rounding.round_flows(plant, :solids, @in_tons(:solids))
+  phosphate = rounding.round_flows(plant, :phosphate, @in_tons(:phosphate))
+  water = rounding.round_flows(plant, :water, @in_tons(:water))
   lines = List.filled_by(@lines.size, at => {
     line = @lines[at]
     Line {
@@ -283,14 +283,11 @@ pub spec fn differs_only_in_flows(one: Ledger, other: Ledger) -> Bool {
     }
 }
 
-fn Ledger.whole_units(self, material: Material) -> List<Int> {
-  flows = @lines.map(line => Unrounded {
+fn Ledger.in_tons(self, material: Material) -> List<Unrounded> {
+  @lines.map(line => Unrounded {
     value: F64(line.tons(material).units) / F64(figure.units_in_one(@decimals)),
     is_shown: line.tons(material).deviation is not none,
   })
-
-  if not @balances(material) { return rounding.round_each(flows) }
-  rounding.round_together(@plant(), flows)
 }
 
 fn whole_pulp(line: Line) -> Figure? {
@@ -326,7 +323,7 @@ pub fn is_quotient(found: Figure, part: Tally, whole: Tally, times: u8) -> Bool 
 
 pub proof fn what_enters_a_machine_leaves_it(ledger: Ledger, machine: Size, material: Material) {
   require machine < ledger.places.size and ledger.places[machine].role == :machine
-  require ledger.balances(material)
+  require ledger.must_balance(material)
   claim if ledger.inflow(machine, material) is some(entering)
       and ledger.outflow(machine, material) is some(leaving) {
     entering.units == leaving.units and entering.decimals == leaving.decimals
@@ -336,7 +333,7 @@ pub proof fn what_enters_a_machine_leaves_it(ledger: Ledger, machine: Size, mate
 // The same, counting the hidden value of each stream that's blank.
 pub proof fn machine_balances(ledger: Ledger, machine: Size, material: Material) {
   require machine < ledger.places.size and ledger.places[machine].role == :machine
-  require ledger.balances(material)
+  require ledger.must_balance(material)
   claim ledger.lines.sum(line => if line.link.to == machine { units_in(line, material) } else { 0 })
     == ledger.lines.sum(line => if line.link.from == machine {
       units_in(line, material)

@@ -218,7 +218,6 @@ pub fn Plant.is_wet(self) -> Bool {
   @links.any(link => link.basis != :dry or link.solids_percent is not none)
 }
 
-// With none, water must come and go by ways that aren't on the sheet, so it can't be balanced.
 pub fn Plant.has_water_line(self) -> Bool { @links.any(link => link.is_water_line()) }
 
 pub fn Plant.can_set_aside(self, instrument: Instrument) -> Bool {

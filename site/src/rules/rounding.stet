@@ -4,6 +4,7 @@
 // balanced network can always be kept balanced by rounding each flow either up or down. So this
 // rounds to the nearest, and then carries each spare unit away by the streams that mind least.
 import ./plant { Plant }
+import ./unknowns { Material }
 
 // A flow never moves a whole unit, so one that's already whole stays as it is.
 const furthest_move = 0.99999
@@ -16,8 +17,14 @@ data Move { link: Size, change: Int, from: Size }
 
 data Route { cost: F64, last_move: Move? }
 
-// The flows are in the order of the plant's streams. If they didn't balance, nor will the result.
-pub fn round_together(plant: Plant, flows: [Unrounded]) -> List<Int> {
+// The flows are of one material, and in the order of the plant's streams.
+pub fn round_flows(plant: Plant, material: Material, flows: [Unrounded]) -> List<Int> {
+  is_balanced = material.must_balance(plant.has_water_line())
+  if is_balanced { round_together(plant, flows) } else { round_each(flows) }
+}
+
+// If the flows didn't balance, nor will the result.
+fn round_together(plant: Plant, flows: [Unrounded]) -> List<Int> {
   var rounded = round_each(flows)
   for machine in plant.machines() {
     for _ in 0..plant.links.size {
@@ -31,7 +38,7 @@ pub fn round_together(plant: Plant, flows: [Unrounded]) -> List<Int> {
   rounded
 }
 
-pub fn round_each(flows: [Unrounded]) -> List<Int> {
+fn round_each(flows: [Unrounded]) -> List<Int> {
   flows.map(flow => flow.value.round().to_int_clamped(-(1 << 53), 1 << 53))
 }
 

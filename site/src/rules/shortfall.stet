@@ -18,7 +18,7 @@ pub fn find(ledger: Ledger, fit: Fit) -> List<Shortfall> {
   claim every it in result { it.shows_in(ledger) }
 
   var found = List<Shortfall>()
-  for material in Material.all.filter(material => ledger.balances(material)) {
+  for material in Material.all.filter(material => ledger.must_balance(material)) {
     for side in [1, -1] {
       network = Network.of(ledger, fit, material, side)
       for machines in network.short_groups() {

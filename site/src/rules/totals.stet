@@ -48,12 +48,12 @@ fn of_machine(ledger: Ledger, machine: Size) -> Totals {
     and figure.spells(result.solids_out, ledger.outflow(machine, :solids))
     and figure.spells(result.phosphate_in, ledger.inflow(machine, :phosphate))
     and figure.spells(result.phosphate_out, ledger.outflow(machine, :phosphate))
-  claim if ledger.balances(:water) {
+  claim if ledger.must_balance(:water) {
     figure.spells(result.water_in, ledger.inflow(machine, :water))
       and figure.spells(result.water_out, ledger.outflow(machine, :water))
   }
 
-  has_water = ledger.balances(:water)
+  has_water = ledger.must_balance(:water)
   Totals {
     name: ledger.places[machine].name,
     gap: gap_as_read(ledger, machine) else "",

@@ -13,9 +13,10 @@ pub table Material | word: Str {
 
 pub const of_ore: List<Material> = [:solids, :phosphate]
 
-// What each of this plant's machines has to balance.
-pub fn balanced_in(plant: Plant) -> List<Material> {
-  if plant.has_water_line() { Material.all } else { of_ore }
+// Whether every machine has to balance this. With no water line, water must come and go by ways
+// that aren't on the sheet.
+pub fn Material.must_balance(self, has_water_line: Bool) -> Bool {
+  self != :water or has_water_line
 }
 
 // What a stream is there to carry.

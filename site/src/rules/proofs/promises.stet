@@ -115,7 +115,7 @@ proof fn ore_is_the_plants(
 
 proof fn water_line_is_found(sheet: Sheet, planned: Plant, checked: Ledger, table: [Row]) {
   require is_drawn(sheet, planned, checked, table)
-  claim if has_water_line(table) { checked.balances(:water) }
+  claim if has_water_line(table) { checked.must_balance(:water) }
 
   connected = sheet.streams.filter(plant.is_connected)
   if has_water_line(table) {
@@ -199,7 +199,7 @@ spec fn ledger_total(checked: Ledger, end: End, place: Size, material: Material)
 
 proof fn both_ends_agree(checked: Ledger, place: Size, material: Material) {
   require place < checked.places.size and checked.places[place].role == :machine
-  require checked.balances(material)
+  require checked.must_balance(material)
   claim ledger_total(checked, :to, place, material) == ledger_total(checked, :from, place, material)
 
   ledger.machine_balances(checked, place, material)
