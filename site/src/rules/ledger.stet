@@ -1,5 +1,7 @@
 // The only way for a stream's adjusted figures to reach the page. The fit and the rounding are only
-// tested, so whatever they propose has to pass the plain checks here.
+// tested, so whatever they propose has to pass the plain checks here. `keeps_the_rules` states
+// them: every machine adds up, and every line `is_sound`. `Ledger.check` makes them, and nothing
+// else makes a Ledger. The rest of the file reads figures out of one.
 import ./entry
 import ./figure { Figure, Decimals }
 import ./plant { Link, Place, Plant, Reading }
@@ -7,8 +9,10 @@ import ./rounding { Unrounded }
 import ./sheet { Quantity }
 import ./unknowns { Material }
 
+part ledger/tallies, ledger/whole_flows, proofs/ledger
+
 // A flow in units of the last digit. One that isn't determined has no deviation. It still has a
-// value, to show that the blanks could be filled in so as to balance, but no other file can read
+// value, to show that the blanks could be filled in so as to balance, but no other module can read
 // it.
 pub type Tons { units: Int, deviation: F64? }
 
@@ -34,7 +38,7 @@ fn Line.tons(self, material: Material) -> Tons {
   }
 }
 
-// A proof may speak of a hidden value, though no other file's code can read it.
+// A proof may speak of a hidden value, though no other module's code can read it.
 pub spec fn units_in(line: Line, material: Material) -> Int { line.tons(material).units }
 
 pub type Ledger {
@@ -92,6 +96,7 @@ fn net_inflow(lines: [Line], machine: Int, material: Material) -> Int {
   net
 }
 
+// Its held readings stay put, its figures agree with each other, and a water line has no ore.
 fn is_sound(line: Line, decimals: Decimals) -> Bool {
   holds_flow(line, decimals)
     and holds_exact_grade(line)
@@ -243,163 +248,4 @@ fn Ledger.total(self, lines: [Line], material: Material) -> Figure? {
 
   if lines.any(line => line.tons(material).deviation is none) { return none }
   Figure { units: lines.sum(line => line.tons(material).units), decimals: @decimals }
-}
-
-// The same balance with its flows rounded up or down to whole numbers, if those pass the checks.
-pub fn Ledger.in_whole_tons(self) -> Ledger? {
-  claim if result is some(whole) { whole.decimals == 0 and differs_only_in_flows(whole, self) }
-
-  plant = @plant()
-  solids = rounding.round_flows(plant, :solids, @in_tons(:solids))
-  phosphate = rounding.round_flows(plant, :phosphate, @in_tons(:phosphate))
-  water = rounding.round_flows(plant, :water, @in_tons(:water))
-  lines = List.filled_by(@lines.size, at => {
-    line = @lines[at]
-    Line {
-      ..line,
-      solids: Tons(solids[at], line.solids.deviation),
-      phosphate: Tons(phosphate[at], line.phosphate.deviation),
-      water: Tons(water[at], line.water.deviation),
-      pulp: whole_pulp(line),
-    }
-  })
-
-  Ledger.check(@places, lines, 0)
-}
-
-// They have the same places, streams, grades and Solids %, and the same flows are blank.
-pub spec fn differs_only_in_flows(one: Ledger, other: Ledger) -> Bool {
-  one.places == other.places
-    and one.lines.size == other.lines.size
-    and every at, line in one.lines {
-      twin = other.lines[at]
-      identical(line.link, twin.link)
-        and identical(line.grade, twin.grade)
-        and identical(line.solids_percent, twin.solids_percent)
-        and (line.pulp is none) == (twin.pulp is none)
-        and every material: Material {
-          (one.figure(line, material) is none) == (other.figure(twin, material) is none)
-        }
-    }
-}
-
-fn Ledger.in_tons(self, material: Material) -> List<Unrounded> {
-  @lines.map(line => Unrounded {
-    value: F64(line.tons(material).units) / F64(figure.units_in_one(@decimals)),
-    is_shown: line.tons(material).deviation is not none,
-  })
-}
-
-fn whole_pulp(line: Line) -> Figure? {
-  if line.link.has_exact_fraction() { line.pulp } else { line.pulp?.whole() }
-}
-
-// The sum of some flows, hidden or not, and the most that rounding can have moved it.
-pub type Tally { units: Int, slack: Int }
-
-// A flow that's shown was rounded up or down. A hidden one may take a spare unit from every stream.
-pub fn Ledger.tally(self, lines: [Line], material: Material) -> Tally {
-  hidden = lines.count(line => line.tons(material).deviation is none)
-  Tally {
-    units: lines.sum(line => line.tons(material).units),
-    slack: lines.size + hidden * @lines.size,
-  }
-}
-
-pub fn is_percentage(percent: Figure, part: Tally, whole: Tally) -> Bool {
-  is_quotient(percent, part, whole, 100)
-}
-
-// Whether a figure is so many times one tally over another, to within its last digit and their
-// slack.
-pub fn is_quotient(found: Figure, part: Tally, whole: Tally, times: u8) -> Bool {
-  claim never panics
-
-  (shown, all) = (i128(found.units), i128(Int(times) * figure.units_in_one(found.decimals)))
-  prove 0 <= all <= 255_000_000
-  gap = shown * whole.units - all * part.units
-  gap.abs() <= i128(whole.units).abs() + (shown.abs() + 1) * whole.slack + all * part.slack
-}
-
-pub proof fn what_enters_a_machine_leaves_it(ledger: Ledger, machine: Size, material: Material) {
-  require machine < ledger.places.size and ledger.places[machine].role == :machine
-  require ledger.must_balance(material)
-  claim if ledger.inflow(machine, material) is some(entering)
-      and ledger.outflow(machine, material) is some(leaving) {
-    entering.units == leaving.units and entering.decimals == leaving.decimals
-  }
-}
-
-// The same, counting the hidden value of each stream that's blank.
-pub proof fn machine_balances(ledger: Ledger, machine: Size, material: Material) {
-  require machine < ledger.places.size and ledger.places[machine].role == :machine
-  require ledger.must_balance(material)
-  claim ledger.lines.sum(line => if line.link.to == machine { units_in(line, material) } else { 0 })
-    == ledger.lines.sum(line => if line.link.from == machine {
-      units_in(line, material)
-    } else {
-      0
-    })
-}
-
-pub proof fn exact_readings_never_move(ledger: Ledger, line: Line) {
-  require any kept in ledger.lines { identical(kept, line) }
-  claim every quantity: Quantity {
-    if line.link.reading(quantity) is some(typed) and typed.is_exact {
-      ledger.balanced(line, quantity) is some(figure) and figure.equals(typed.amount)
-    }
-  }
-}
-
-pub proof fn a_water_line_carries_no_ore(ledger: Ledger, line: Line) {
-  require any kept in ledger.lines { identical(kept, line) }
-  claim if line.link.basis == :water {
-    units_in(line, :solids) == 0 and units_in(line, :phosphate) == 0
-  }
-}
-
-pub proof fn a_held_flow_of_0_carries_nothing(ledger: Ledger, line: Line) {
-  require any kept in ledger.lines { identical(kept, line) }
-  claim if line.link.flow is some(flow) and flow.is_held() and flow.amount == 0 {
-    units_in(line, :solids) == 0 and units_in(line, :water) == 0
-  }
-}
-
-pub proof fn a_wet_row_agrees_with_itself(ledger: Ledger, line: Line) {
-  require any kept in ledger.lines { identical(kept, line) }
-  claim if ledger.figure(line, :solids) is some(solids)
-      and ledger.figure(line, :water) is some(water)
-      and line.solids_percent is some(percent) {
-    is_solids_percent(percent, solids.units, water.units)
-  }
-
-  claim if ledger.figure(line, :solids) is some(solids)
-      and ledger.figure(line, :water) is some(water)
-      and ledger.balanced(line, :flow) is some(flow) {
-    density = line.link.density.units
-    is_alike = flow.decimals == ledger.decimals
-
-    // The flow's last digit goes this many times into the others'.
-    parts = if is_alike { 1 } else { pow10(flow.decimals) }
-    (dry, rest) = (parts * solids.units, flow.units - parts * water.units)
-    (is_alike or (ledger.decimals == 0 and line.link.has_exact_fraction()))
-      and match line.link.basis {
-        :dry => is_alike and flow.units == solids.units
-        :wet => (rest - dry).abs() < 3 * parts
-        :m3 => (rest * density - dry * 1_000_000).abs() < 3 * parts * density
-        :water => is_alike and flow.units == water.units
-      }
-  }
-}
-
-// The bound allows for one in the last digit of each of the three figures.
-pub proof fn a_grade_is_phosphate_over_solids(ledger: Ledger, line: Line) {
-  require any kept in ledger.lines { identical(kept, line) }
-  claim if line.grade is some(grade)
-      and ledger.figure(line, :solids) is some(solids)
-      and ledger.figure(line, :phosphate) is some(phosphate) {
-    all = 100 * pow10(grade.decimals)
-    (grade.units * solids.units - all * phosphate.units).abs()
-      <= solids.units.abs() + grade.units.abs() + 1 + all
-  }
 }
