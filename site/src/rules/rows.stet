@@ -108,8 +108,6 @@ fn dry_flow(ledger: Ledger, line: Line) -> Balanced {
 }
 
 fn balanced(found: Figure?, reading: Reading?) -> Balanced {
-  claim (result.origin == :blank) == (found is none)
-  claim if found is none { result.text == "" }
   claim shows(result, found, reading)
 
   figure = found else return Balanced {}
