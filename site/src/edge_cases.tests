@@ -37,6 +37,9 @@ test "a loop on a shut line carries nothing, until a meter says that it runs" {
   expect column_texts(tab, :balanced_grade)[1..3] == ["0.00 20.00 ±0.30", "0.00 22.00 ±0.30"]
   expect notes(tab) == ["The readings only hold if nothing flows in Ground, Return and Sand."]
 
+  // The other assay differs, but on a shut line that adds nothing to the misfit.
+  expect tab.texts(css(".readings td"))[..4] == ["Ground grade", "20", "22.00 ±0.30", "0.0 σ"]
+
   enter(tab, 3, :flow, "50")
   enter(tab, 3, :flow_uncertainty, "1")
   expect column_texts(tab, :balanced_flow)[1] == "deduced 50.00 ±1.00"

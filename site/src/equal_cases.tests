@@ -21,6 +21,7 @@ test "one assay for two belts leaves only their split unknown" {
   expect verdict(tab)[0] == "The readings agree" and notes(tab) == [blank_belts]
   expect column_texts(tab, :balanced_flow)[3..] == ["", ""]
   expect column_texts(tab, :balanced_grade)[3..] == ["0.00 30.80 ±0.20", "0.00 30.80 ±0.20"]
+  expect page_helpers.distances(tab)[6..] == ["nothing checks it", "nothing checks it"]
   expect headlines(tab)[..2] == ["80.9%", "± 0.6"]
 }
 
