@@ -163,15 +163,14 @@ spec fn role_for(is_entered: Bool, is_left: Bool) -> Role? {
 spec fn has_readings_of(link: Link, stream: Stream) -> Bool {
   link.id == stream.id
     and link.is_product == stream.is_product
+    and identical(link.flow, reading_of(stream, :flow))
     and link.basis == entry.read_basis(stream.typed.basis)
     and link.density == entry.read_density(stream.typed.density)
-    and every quantity: Quantity {
-      is_left_out = link.basis == :water and quantity != :flow
-      identical(
-        link.reading(quantity),
-        if is_left_out { none } else { reading_of(stream, quantity) },
-      )
-    }
+    and identical(link.grade, if link.basis == :water { none } else { reading_of(stream, :grade) })
+    and identical(
+      link.solids_percent,
+      if link.basis == :water { none } else { reading_of(stream, :solids_percent) },
+    )
 }
 
 fn link_for(stream: Stream, keys: [PlaceKey]) -> Link {
