@@ -5,9 +5,11 @@ import ../rules/rows { Row }
 import ../rules/sheet { Quantity, Sheet, Stream }
 import ./columns { Column }
 
+const heading_row = Column.all.map(column => "{column.heading}")
+
 pub fn write(sheet: Sheet, ledger: Ledger?) -> Text {
   var writer = csv.Writer.for_people(',')
-  writer.write_row(Column.all.map(column => "{column.heading}"))
+  writer.write_row(heading_row)
   for at, row in rows.rows_of(sheet, ledger) {
     writer.write_row(Column.all.map(column => cell_of(sheet.streams[at], row, column)))
   }
